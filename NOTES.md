@@ -1,0 +1,57 @@
+# Notes
+
+## Open questions
+
+The brief leaves these open. Each says what the library does today.
+
+- **Does the suspect plate go on hold with its descendants?** Yes.
+- **Does a later hold reopen a debt that was settled?** No. But while a loan is open, a daughter that passed inspection stops counting for as long as it's held.
+- **Who "has" a plate that was cut up?** Its borrower, even after repaying, since they may still be growing from it. So they get the notice of a hold.
+- **Does a report stop a plate from going out?** No, only the keeper's hold does. The desk warns the keeper about a strain that has an open report.
+- **Who is a member?** Anyone who confirms an email address. To take members only by invitation, change share/joining.stet.
+
+## Rules that must always hold
+
+Who may see and do what:
+
+- A visitor sees nothing but the sign-in form.
+- A member sees every strain, every plate, every hold and the whole lineage.
+- A member can reserve a plate, cancel their own reservation, register daughters of a plate that they have on loan, wait for a strain, and report contamination.
+- Only the keeper adds strains and originals, makes transfers in the library, hands plates over, inspects, discards, extends or forgives a loan, places and lifts holds, and manages people. A keeper can also borrow, as any member does.
+- Only the keeper sees who has someone else's plate. That covers who reserved it, who grew it, who reported it and who is waiting, since each would give the borrower away.
+- Nobody reads another person's notices.
+
+Lending:
+
+- A plate is promised to one person at a time. The promise ends only when they or the keeper cancel it, or it lapses.
+- Nobody is made a borrower unless they asked, by reserving or by joining the waiting list.
+- A strain's last clean plate is never lent. A clean plate is one that's in the library, has passed inspection and isn't on hold.
+- A plate that has gone out never comes back.
+- A daughter reaches the shelf only after the keeper has inspected it.
+- A loan is repaid only by two of the borrower's daughters of that plate, which passed inspection and aren't on hold.
+
+Contamination:
+
+- A hold covers the suspect plate and all its descendants, including those that are registered later.
+- Whoever has a plate that goes on hold gets a notice.
+- A held plate can't be reserved, go out, be shelved or settle a debt.
+- Lifting one hold leaves any others standing.
+
+Lineage:
+
+- Every plate can be traced to an original of its own strain. Its ancestry is never rewritten, and its record is never deleted.
+
+## Other rules
+
+- A reservation has to leave a clean plate that's promised to nobody. If a hold or a discard then takes that one, the last clean plate stays in the library even though it's reserved.
+- A reservation lasts 7 days, held or not, and a loan 28 days from the handover. The keeper can add 14 days at a time. Each deadline has 24 hours' grace, so the day that's shown is good to its end in any time zone.
+- A member may have 3 plates reserved or on loan, one of each strain, and can't reserve while a loan is overdue.
+- A loan isn't overdue while its plate is on hold, or while enough daughters to repay it are with the keeper.
+- Up to 6 daughters of one loan can wait for inspection. Spare ones can still be shelved after the loan is repaid.
+- A daughter that's discarded before the loan is repaid doesn't count towards it.
+- A plate can't be dated in the future, or before its parent.
+- The keeper's own transfers go straight to the shelf, leave the parent there, and never count towards anyone's debt.
+- When a plate comes free, it's reserved for whoever has waited longest for the strain. Someone who can't borrow just then is passed over, and keeps their place. Disabling a member takes them off every list.
+- Any member can report any plate, and can have one open report on it.
+- The keeper's remarks, and the reasons for holds, can be read by every member. What a member writes in a report is for the keeper alone.
+- Each notice is also sent by email.
