@@ -1,0 +1,10 @@
+// The strains, as any member may browse them.
+import server/backend { User }
+import ../share/strain { Strain }
+import ./state { State }
+
+pub data Listing { key id: Int, strain: Strain }
+
+export query list(_user: User, db: State) -> List<Listing> {
+  db.strains.all().map(row => Listing { id: row.key(), strain: row.value() })
+}
