@@ -1,8 +1,31 @@
 @import "stet/look";
 
-/* The build works out the page's colors from this one. `stet doc PAGE-PARTS.look` has the other settings, and the classes. */
-@palette { color: #0f766e }
+/* Moss green on warm paper, with a book face for headings and a typewriter for what's filled in. */
+@palette { color: #4a6338; gray: warm }
 
+:root {
+  --radius: 6px;
+  --font-heading: "Iowan Old Style", "Palatino Linotype", Palatino, Georgia, "Liberation Serif", serif;
+  --font-typed: "American Typewriter", "Courier Prime", "Courier New", "Liberation Mono", monospace;
+  --background: light-dark(#f6f2e8, #191713);
+  --card: light-dark(#fffdf7, #23201b);
+}
+
+h1 { font-size: 2.1rem }
+h2 { font-size: 1.4rem }
+.brand { font-family: var(--font-heading); font-size: 1.2rem }
+.prose { max-width: 62ch; white-space: pre-line; overflow-wrap: anywhere }
+
+.facts { display: flex; flex-wrap: wrap; gap: .75rem 2rem; margin: 0 }
+.facts dt { color: var(--muted-foreground); font-size: .72rem; letter-spacing: .06em; text-transform: uppercase }
+.facts dd { margin: 0; overflow-wrap: anywhere }
+
+.strain-heading { --drawing-size: 7rem; align-items: center }
+.strain-heading hgroup { flex: 1 }
+
+.field-row { display: flex; flex-wrap: wrap; gap: 1rem; align-items: start }
+.field-row > :not(svg) { flex: 1 1 10rem }
+.long-form { max-width: 42rem }
 .short-form { max-width: 28rem }
 .account-link { color: inherit; text-decoration: none }
 

@@ -2,6 +2,7 @@
 // the reply is sent. rules.stet has what every change must obey.
 part rules
 
+import calls
 import server/members
 import server/saved_state
 import server/store
@@ -29,4 +30,8 @@ pub const store_options: saved_state.Options = saved_state.Options {
     names: :confirmed_emails,
     top_role: Role.keeper.rank(),  // so that a keeper who leaves can be removed by the next one
   },
+}
+
+pub fn State.strain(self, id: Int) -> Strain {
+  @strains.get(id) else fail calls.not_found("There's no such strain in the catalog.")
 }

@@ -2,12 +2,14 @@
 // import that file here.
 import calls { CallError }
 import site
-import ./layout { Lobby }
 import ./account_screen
 import ./catalog_screen
+import ./layout { Lobby }
 import ./people_screen
 import ./reset_screens
 import ./sign_in { SignInForm }
+import ./strain_forms
+import ./strain_screen
 
 // The page's settings, which an ordinary app leaves as they are.
 const config = site.Config {}

@@ -1,0 +1,41 @@
+// How the keeper adds strains to the catalog, and corrects them.
+import calls { Edit }
+import unicode
+import server/backend { Staff }
+import ../share/strain { Name, Strain }
+import ./state { State }
+
+// allow(mass-assignment): every field of a strain is the keeper's to set
+export mutation add(_keeper: Staff, edit db: State, strain: Strain) -> Int {
+  id = db.strains.size() + 1
+  db.strains.insert(id, fit_into_catalog(db, id, strain))
+  id
+}
+
+// allow(mass-assignment): every field of a strain is the keeper's to set
+export mutation update(_keeper: Staff, edit db: State, id: Int, change: Edit<Strain>) -> Strain {
+  strain = fit_into_catalog(db, id, change.over(db.strain(id)))
+  db.strains.put(id, strain)
+  strain
+}
+
+// Refuses a second entry for the same strain. Members browse by species, so one that's already in
+// the catalog keeps the spelling that it has there.
+fn fit_into_catalog(db: State, id: Int, strain: Strain) -> Strain {
+  var fitted = copy strain
+  for row in db.strains.all() {
+    other = row.value()
+    if row.key() == id or not is_same(other.species, strain.species) { continue }
+    if is_same(other.name, strain.name) {
+      fail calls.invalid("The catalog already has that strain.", field: "name")
+    }
+
+    fitted.species = other.species
+  }
+
+  fitted
+}
+
+fn is_same(first: Name, second: Name) -> Bool {
+  unicode.name_key(first) == unicode.name_key(second)
+}

@@ -1,0 +1,54 @@
+import test_tabs { css }
+import server/scenarios
+import ./account { joined, signed_in }
+import ./main { play }
+import ./catalog
+
+with scenarios
+
+pub const oyster = Strain { name: "Harbor Blue", species: "Oyster", fruits_from: 10, fruits_to: 18 }
+
+test "the keeper adds a strain, is stopped at a backwards range, and corrects it" with test_tabs {
+  play(() => {
+    tab = signed_in("admin").open_tab("/")
+    tab.click("Add a strain")
+    tab.type("Strain name", "Harbor Blue")
+    tab.type("Species", "Oyster")
+    tab.type("Fruits from (°C)", "18")
+    tab.type("Fruits up to (°C)", "10")
+    tab.click("Add to the catalog")
+    expect tab.has_text(css("form"), "has to go from cooler to warmer")
+    tab.type("Fruits up to (°C)", "24")
+    tab.click("Add to the catalog")
+    expect tab.address() == "/strains/1" and tab.has_text(css(".facts"), "18–24 °C")
+
+    tab.click("Edit")
+    tab.type("Grows on", "Straw")
+    tab.click("Save")
+    expect tab.has_text(css(".facts"), "Straw")
+  })
+}
+
+test "a species keeps one spelling, and a strain has one entry" {
+  play(() => {
+    keeper = signed_in("admin")
+    _ = keeper.send(Server.strains.add(oyster))
+    expect keeper.send(Server.strains.add(Strain { ..oyster, name: "harbor blue " })) fails e
+      and e.message == "The catalog already has that strain."
+    id = keeper.send(Server.strains.add(Strain { ..oyster, name: "Pearl", species: "OYSTER " }))
+    expect keeper.send(Server.catalog.strain(id)).strain.species == "Oyster"
+  })
+}
+
+test "a member can't add or edit a strain, and a stale edit is refused" {
+  play(() => {
+    (keeper, ann) = (signed_in("admin"), joined("ann"))
+    id = keeper.send(Server.strains.add(oyster))
+    rename = Server.strains.update(id, Edit.of(oyster, Strain { ..oyster, name: "Pearl" }))
+    expect ann.send(Server.strains.add(oyster)) fails e and e.kind is :forbidden
+    expect ann.send(rename) fails e and e.kind is :forbidden
+
+    _ = keeper.send(Server.strains.update(id, Edit.of(oyster, Strain { ..oyster, name: "Dove" })))
+    expect keeper.send(rename) fails e and e.code == "changed_elsewhere"
+  })
+}
