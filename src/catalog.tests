@@ -1,7 +1,8 @@
-import test_tabs { open_tab }
+import test_tabs { css, open_tab }
 import server/scenarios { anonymous }
-import ./account { join_by_form }
+import ./account { join_by_form, joined, signed_in }
 import ./main { play }
+import ./strains { oyster }
 
 test "a newcomer finds an empty catalog, and a visitor is refused" with scenarios, test_tabs {
   play(() => {
@@ -9,5 +10,45 @@ test "a newcomer finds an empty catalog, and a visitor is refused" with scenario
     join_by_form(tab, "ann")
     expect tab.is_visible("The library has no cultures yet.")
     expect anonymous().send(Server.catalog.list()) fails e and e.kind is :signed_out
+  })
+}
+
+test "a member narrows the catalog by species, temperature and words" with scenarios, test_tabs {
+  play(() => {
+    keeper = signed_in("admin")
+    for added in [
+      Strain {
+        name: "Donko",
+        species: "Shiitake",
+        fruits_from: 7,
+        fruits_to: 12,
+        substrate: "Oak",
+      },
+      Strain { name: "Summer White", species: "Oyster", fruits_from: 20, fruits_to: 28 },
+      oyster,
+    ] {
+      _ = keeper.send(Server.strains.add(added))
+    }
+
+    (tab, names) = (joined("ann").open_tab("/"), css(".strain-card h2"))
+    expect tab.texts(names) == ["Harbor Blue", "Summer White", "Donko"]
+    expect tab.texts(css(".thermometer")) == ["10–18 °C", "20–28 °C", "7–12 °C"]
+    expect not tab.is_visible("Add a strain")
+
+    // Each end of a range counts.
+    tab.type("Coolest", "18")
+    tab.type("Warmest", "20")
+    expect tab.texts(names) == ["Harbor Blue", "Summer White"] and tab.is_visible("2 of 3 strains")
+    tab.type("Warmest", "19")
+    expect tab.texts(names) == ["Harbor Blue"]
+    tab.click(css("button", text: "Shiitake"))
+    expect tab.is_visible("No strain fits all of that.")
+
+    tab.click("Show every strain")
+    tab.click(css("button", text: "Oyster"))
+    expect tab.texts(names) == ["Harbor Blue", "Summer White"]
+    tab.click("All species")
+    tab.type("Search", "oak shii")
+    expect tab.texts(names) == ["Donko"]
   })
 }
