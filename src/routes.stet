@@ -1,6 +1,7 @@
 // The server's routes.
 import server/backend
 import server/http
+import ./accession
 import ./account
 import ./account_mail
 import ./catalog
@@ -18,6 +19,7 @@ pub fn config() -> http.Config {
 
 // A file's add_routes serves its queries and mutations.
 pub fn add(edit router: backend.Router) {
+  accession.add_routes(edit router)
   account.add_routes(edit router)
   catalog.add_routes(edit router)
   people.add_routes(edit router)

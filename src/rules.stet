@@ -9,7 +9,7 @@ pub State is saved_state.Stored {
 
   fn rules(before: State, after: State, edit tx: saved_state.Tx) {
     // A new table won't compile until it's listed here.
-    State { names, strains } = after
+    State { names, strains, plates, stamps } = after
     is_keeper = roles.is_keeper(tx.role)
 
     only_own_name = names.all_changes(before.names, (member_id, _, _) => member_id == tx.user_id)
@@ -20,5 +20,50 @@ pub State is saved_state.Stored {
     kept_strains =
       tx.keeps_rule("only the keeper edits strains, and none is deleted", keeper_edits_strains)
     proved require kept_strains
+
+    keeps_pedigrees = plates.all_changes(before.plates, (_, was, now) => {
+      was is none or was?.pedigree() == now?.pedigree()
+    })
+
+    kept_pedigrees = tx.keeps_rule("a plate's ancestry is never rewritten", keeps_pedigrees)
+    proved require kept_pedigrees
+
+    moves_in_order = plates.all_changes(before.plates, (_, was, now) => {
+      may_move(was?.status, now?.status, is_keeper)
+    })
+
+    kept_order = tx.keeps_rule("a plate goes from one status to the next in order", moves_in_order)
+    proved require kept_order
+
+    kept_stamps =
+      tx.keeps_rule("a stamp is never changed", stamps.all_old_rows(before.stamps, _ => false))
+    proved require kept_stamps
   }
+
+  // These are true of all the rows, so a release also tests them on the rows that it starts with.
+  fn invariants(before: State, after: State, edit checks: saved_state.Checks) {
+    is_traceable = after.plates.all_new_values(
+      before.plates,
+      plate => plate.pedigree(),
+      pedigree => after.is_traceable(pedigree),
+    )
+    kept_lineage = checks.keeps_rule("every plate can be traced to an original", is_traceable)
+    proved require kept_lineage
+  }
+}
+
+// The steps that a plate's status can take in one change. None is a plate that isn't registered.
+fn may_move(from: Status?, to: Status?, is_keeper: Bool) -> Bool {
+  match (from, to) {
+    (none, some(:shelved)) | (some(:shelved | :reserved), some(:discarded)) => is_keeper
+    else => from == to
+  }
+}
+
+// A plate is an original, or else its ancestors are its parent and all of its parent's.
+fn State.is_traceable(self, pedigree: Pedigree) -> Bool {
+  Pedigree { strain_id, ancestors, source, .. } = pedigree
+  number = ancestors.last() else return source is :original and @strains.has(strain_id)
+  parent = @plates.get(number) else return false
+  parent.strain_id == strain_id and ancestors == parent.ancestors + [number]
 }

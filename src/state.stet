@@ -1,12 +1,14 @@
 // What the server saves. Rows are held in memory, and each change is synced to a log on disk before
 // the reply is sent. rules.stet has what every change must obey.
-part rules
+part collection, rules
 
 import calls
 import server/members
 import server/saved_state
 import server/store
+import ../share/plate { Mark, Remark, Status }
 import ../share/strain { Strain }
+import ./records { Pedigree, Plate, PlateIndexes, Stamp }
 import ./roles
 import ./roles { Role }
 
@@ -16,7 +18,9 @@ pub type UserName = Text
 
 pub type State {
   pub names: store.Table<Text, UserName> = store.Table(),  // by member id
-  pub strains: store.Table<Int, Strain> = store.Table(),   // by id, counting from 1
+  pub strains: store.Table<Int, Strain> = store.Table(),  // by id, counting from 1
+  pub plates: store.Table<Int, Plate, store.InMemory, PlateIndexes> = store.Table(),  // by number
+  stamps: store.Table<(Int, Int), Stamp> = store.Table(),  // by plate, in order
 }
 
 pub State is store.Tables
@@ -30,8 +34,4 @@ pub const store_options: saved_state.Options = saved_state.Options {
     names: :confirmed_emails,
     top_role: Role.keeper.rank(),  // so that a keeper who leaves can be removed by the next one
   },
-}
-
-pub fn State.strain(self, id: Int) -> Strain {
-  @strains.get(id) else fail calls.not_found("There's no such strain in the catalog.")
 }

@@ -1,11 +1,29 @@
 // These tests break each rule on purpose. The mutations never do, so nothing else would notice if
 // a rule were weakened or removed.
+import time
 
 const oyster = Strain { name: "Harbor Blue", species: "Oyster", fruits_from: 10, fruits_to: 18 }
+
+fn plate(number: Int, ancestors: List<Int>, status: Status = :shelved) -> Plate {
+  Plate {
+    number,
+    strain_id: 1,
+    ancestors,
+    source: if ancestors.is_empty() { :original } else { :transfer },
+    medium: :malt,
+    plated_on: time.date(Moment.epoch()),
+    status,
+  }
+}
+
+fn put(edit db: State, plate: Plate) { db.plates.put(plate.number, plate) }
 
 fn sample_state() -> State {
   var sample = State {}
   sample.strains.insert(1, oyster)
+  put(edit sample, plate(1, []))
+  put(edit sample, plate(2, [1]))
+  sample.stamp(1, :accessioned, Moment.epoch())
   sample
 }
 
@@ -28,4 +46,22 @@ test "only the keeper edits strains, and none is deleted" {
   expect broken_by("keeper", db => db.strains.put(2, oyster)) == ""
   expect broken_by("ann", db => db.strains.put(2, oyster)).contains("edits strains")
   expect broken_by("keeper", db => db.strains.remove(1)).contains("none is deleted")
+}
+
+test "a plate's ancestry is never rewritten, and nor are its stamps" {
+  expect broken_by("keeper", db => put(edit db, plate(2, []))).contains("ancestry")
+  expect broken_by("keeper", db => db.plates.remove(2)).contains("ancestry")
+  expect broken_by("keeper", db => db.stamps.remove((1, 0))).contains("stamp")
+}
+
+test "every plate can be traced to an original of its own strain" {
+  expect broken_by("keeper", db => put(edit db, plate(9, [1, 2]))) == ""
+  orphan = each(plate(9, [2]), plate(9, [1, 8]), Plate { ..plate(9, [1]), strain_id: 2 })
+  expect broken_by("keeper", db => put(edit db, orphan)).contains("traced")
+}
+
+test "only the keeper shelves or discards a plate" {
+  expect broken_by("keeper", db => put(edit db, plate(2, [1], :discarded))) == ""
+  changed = each(plate(9, [1]), plate(2, [1], :discarded))
+  expect broken_by("ann", db => put(edit db, changed)).contains("in order")
 }

@@ -1,0 +1,26 @@
+// What the scenes share: a small collection, and the calls that people make over and over.
+import time
+import server/scenarios { TestClient }
+import ./accession
+import ./accession { Batch }
+import ./account { signed_in }
+import ./strains
+import ./strains { oyster }
+
+// A scene starts on March 1, 2027.
+pub fn day(text: Str) -> time.Date { time.Date.parse(text) else panic("not a date") }
+
+pub fn batch(count: Int) -> Batch { Batch { count, medium: :malt, plated_on: day("2027-03-01") } }
+
+// Returns the keeper of a library whose strain 1 has this family, all on the shelf:
+//
+//     1 ─┬─ 2 ─── 4
+//        └─ 3
+pub fn stocked_library() -> TestClient {
+  keeper = signed_in("admin")
+  id = keeper.send(Server.strains.add(oyster))
+  _ = keeper.send(Server.accession.add_original(id, :potato, day("2027-01-10"), "Wild, on alder"))
+  _ = keeper.send(Server.accession.transfer(1, batch(2)))
+  _ = keeper.send(Server.accession.transfer(2, batch(1)))
+  keeper
+}

@@ -1,0 +1,22 @@
+// Finding strains and plates. None of this is secret from any member.
+part of state
+
+pub fn State.strain(self, id: Int) -> Strain {
+  @strains.get(id) else fail calls.not_found("There's no such strain in the catalog.")
+}
+
+pub fn State.plate(self, number: Int) -> Plate {
+  plate = @plates.get(number) else fail calls.not_found("There's no plate with that number.")
+  if plate.number != number { panic("a plate is saved under its own number") }
+  plate
+}
+
+pub fn State.plates_of(self, strain_id: Int) -> List<Plate> {
+  @plates.all_with_key(it => it.strain, strain_id).values()
+}
+
+pub fn State.stamps_on(self, number: Int) -> List<Stamp> { @stamps.all().under(number).values() }
+
+pub fn State.stamp(edit self, number: Int, mark: Mark, at: Moment, remark: Remark = "") {
+  @stamps.insert((number, @stamps.count_under(number)), Stamp { mark, at, remark })
+}

@@ -1,0 +1,48 @@
+// The rows that the library saves.
+import time
+import server/store
+import ../share/plate { Mark, Medium, Remark, Source, Status }
+
+// Every member may see all of a plate's row, so it names nobody.
+pub data Plate {
+  number: Int,
+  strain_id: Int,
+  ancestors: List<Int>,  // from the original down to its parent
+  source: Source,
+  medium: Medium,
+  plated_on: time.Date,
+  status: Status,
+}
+
+pub fn Plate.parent(self) -> Int? { @ancestors.last() }
+
+pub fn Plate.transfers(self) -> Int { @ancestors.size }
+
+// Whether this is the plate with that number, or one of its descendants.
+pub fn Plate.is_in_line_of(self, number: Int) -> Bool {
+  @number == number or @ancestors.has(number)
+}
+
+// What's settled for good when a plate is registered.
+pub data Pedigree { number: Int, strain_id: Int, ancestors: List<Int>, source: Source }
+
+pub fn Plate.pedigree(self) -> Pedigree {
+  Pedigree { number: @number, strain_id: @strain_id, ancestors: @ancestors, source: @source }
+}
+
+pub data PlateIndexes {
+  strain: store.Index<Int>,
+  in_library: store.Index<Int>,  // by strain
+  parent: store.Index<Int>,
+}
+
+pub PlateIndexes is store.Indexes<Int, Plate> {
+  fn add_keys(edit self, _number: Int, plate: Plate) {
+    @strain.add(plate.strain_id)
+    if plate.status.is_in_library() { @in_library.add(plate.strain_id) }
+    if plate.parent() is some(parent) { @parent.add(parent) }
+  }
+}
+
+// One event in a plate's history. Every member may read it.
+pub data Stamp { mark: Mark, at: Moment, remark: Remark }
