@@ -14,6 +14,7 @@
 h1 { font-size: 2.1rem }
 h2 { font-size: 1.4rem }
 .brand { font-family: var(--font-heading); font-size: 1.2rem }
+.plate-code { font-family: var(--font-typed); font-weight: bold; white-space: nowrap }
 .prose { max-width: 62ch; white-space: pre-line; overflow-wrap: anywhere }
 
 .facts { display: flex; flex-wrap: wrap; gap: .75rem 2rem; margin: 0 }
@@ -22,6 +23,9 @@ h2 { font-size: 1.4rem }
 
 .strain-heading { --drawing-size: 7rem; align-items: center }
 .strain-heading hgroup { flex: 1 }
+
+.record-screen { display: grid; grid-template-columns: minmax(0, 1fr); gap: 1rem; width: 100%; max-width: 58rem; margin-inline: auto }
+@media print { .toolbar { display: none } }
 
 .field-row { display: flex; flex-wrap: wrap; gap: 1rem; align-items: start }
 .field-row > :not(svg) { flex: 1 1 10rem }

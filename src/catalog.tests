@@ -1,6 +1,7 @@
 import test_tabs { css, open_tab }
 import server/scenarios { anonymous }
 import ./account { join_by_form, joined, signed_in }
+import ./club { stocked_library }
 import ./main { play }
 import ./strains { oyster }
 
@@ -50,5 +51,25 @@ test "a member narrows the catalog by species, temperature and words" with scena
     tab.click("All species")
     tab.type("Search", "oak shii")
     expect tab.texts(names) == ["Donko"]
+  })
+}
+
+test "a strain's screen lists its plates, and draws each in its generation"
+    with scenarios, test_tabs {
+  play(() => {
+    tab = stocked_library().open_tab("/strains/1")
+    tab.click("Add an original")
+    tab.type("Medium", "water")
+    tab.type("Date plated", "2027-02-14")
+    tab.click("Accession it")
+
+    expect tab.texts(css("tbody td:nth-child(2)")) == ["0", "1", "1", "2", "0"]
+    expect tab.has_text(css("tr", showing: "LC-0005"), "Water agar")
+    expect tab.texts(css(".generation")) == ["Original", "Transfer 1", "Transfer 2"]
+
+    // Plate 4 is two columns along, in the top row, and a line comes to it from plate 2.
+    expect tab.attribute(css("[href='/plates/4'] g"), "transform") == "translate(358 56)"
+    expect tab.attribute(css("[href='/plates/5'] g"), "transform") == "translate(22 148)"
+    expect tab.count(css(".descent")) == 3 and tab.count(css("[d='M306 56h18V56h20']")) == 1
   })
 }

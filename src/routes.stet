@@ -6,6 +6,7 @@ import ./account
 import ./account_mail
 import ./catalog
 import ./people
+import ./register
 import ./reset
 import ./state { database }
 import ./strains
@@ -23,6 +24,7 @@ pub fn add(edit router: backend.Router) {
   account.add_routes(edit router)
   catalog.add_routes(edit router)
   people.add_routes(edit router)
+  register.add_routes(edit router)
   reset.add_routes(edit router)
   strains.add_routes(edit router)
   backend.add_sign_out(edit router, database)

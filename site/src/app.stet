@@ -6,6 +6,8 @@ import ./account_screen
 import ./catalog_screen
 import ./layout { Lobby }
 import ./people_screen
+import ./plate_screen
+import ./register_screen
 import ./reset_screens
 import ./sign_in { SignInForm }
 import ./strain_forms

@@ -39,6 +39,10 @@ pub view Shell(children: view()) in Layout {
           <Icon name={icons.book_open}/>
           "Catalog"
         </a>
+        <a href="/plates" aria-current={if @section == "plates" { "page" }}>
+          <Icon name={icons.scroll_text}/>
+          "Register"
+        </a>
       </nav>
       <a class="row account-link" href="/account" aria-label="Your account">
         <Avatar name={@me.name}/>

@@ -1,13 +1,18 @@
-// One strain.
+// One strain: how it grows, the plates that are in the library, and its family tree.
 import ../../share/strain { Strain }
+import ../../src/accession
 import ../../src/account
 import ../../src/catalog
+import ./family_tree { FamilyTree }
 import ./layout { Shell }
 import ./mushroom { Mushroom }
+import ./parts { FormDialog, PlatingFields, PublicRemark }
+import ./shelf { Shelf }
 
 view StrainScreen(id: Int) at "/strains/{id}" in Shell {
   live me = await Server.account.me()
   live page = await Server.catalog.strain(id)
+  var is_adding = false
 
   <title>{@page.strain.name}</title>
   <header class="strain-heading">
@@ -16,9 +21,41 @@ view StrainScreen(id: Int) at "/strains/{id}" in Shell {
       <h1>{@page.strain.name}</h1>
       <p>"{@page.strain.species} " <i>{@page.strain.latin_name}</i></p>
     </hgroup>
-    if @me.is_keeper { <a class="button" href="/strains/{id}/edit">"Edit"</a> }
+    if @me.is_keeper {
+      <a class="button" href="/strains/{id}/edit">"Edit"</a>
+      <button on.click={@is_adding = true}>"Add an original"</button>
+    }
   </header>
   <GrowingNotes strain={@page.strain}/>
+  <section>
+    <h2>"In the library"</h2>
+    <Shelf plates={@page.plates.filter(plate => plate.status.is_in_library())}/>
+  </section>
+  if not @page.plates.is_empty() {
+    <section>
+      <h2>"Family tree"</h2>
+      <FamilyTree plates={@page.plates}/>
+    </section>
+  }
+  if @is_adding {
+    <OriginalForm strain_id={id} on.close={@is_adding = false}/>
+  }
+}
+
+view OriginalForm(strain_id: Int, on.close) {
+  <FormDialog
+    title="A new original"
+    accept="Accession it"
+    on.close={on.close()}
+    on.submit={
+      _ = await Server.accession.add_original(strain_id, form)
+      on.close()
+    }
+  >
+    <p class="muted">"An original begins a family. Transfers are counted from it."</p>
+    <PlatingFields/>
+    <PublicRemark label="Where it came from" name="provenance"/>
+  </FormDialog>
 }
 
 view GrowingNotes(strain: Strain) {

@@ -1,0 +1,84 @@
+// A plate's record, laid out like a printed accession form that has been typed on and stamped.
+import locale
+import ../../share/plate { code }
+import ../../src/register { Record }
+import ./family_tree { FamilyTree }
+import ./mushroom { Mushroom }
+import ./parts { PlateLink }
+
+pub view AccessionForm(record: Record) {
+  live plate = record.plate
+
+  <article class="accession-form light">
+    <header>
+      <Mushroom habit={record.strain.habit} tint={record.strain.tint}/>
+      <div>
+        <p class="printed">"Living Culture Lending Library"</p>
+        <p class="form-title">"Culture accession record"</p>
+      </div>
+      <div class="serial">
+        <p class="printed">"Accession no."</p>
+        <h1>{code(@plate.number)}</h1>
+      </div>
+    </header>
+    <dl>
+      <Box label="Strain" span={2}>
+        <a href="/strains/{record.strain_id}">{record.strain.name}</a>
+      </Box>
+      <Box label="Species" span={2}>
+        "{record.strain.species} " <i>{record.strain.latin_name}</i>
+      </Box>
+      <Box label="Transfers from original"><strong class="large">"{@plate.transfers}"</strong></Box>
+      <Box label="Parent plate">
+        if @plate.parent is some(parent) { <PlateLink number={parent}/> } else { "None" }
+      </Box>
+      <Box label="Original plate">
+        <PlateLink number={record.ancestors.first() else @plate.number}/>
+      </Box>
+      <Box label="Descendants">"{record.descendant_count}"</Box>
+      <Box label="Date plated">{locale.date(@plate.plated_on)}</Box>
+      <Box label="Medium">{@plate.medium.label}</Box>
+      <Box label="Fruits at">"{record.strain.fruits_from}–{record.strain.fruits_to} °C"</Box>
+      <Box label="Received as">{record.source.label}</Box>
+      <Box label="Status" span={4}>{@plate.status.label}</Box>
+      <Box label="Stamps" span={4}><Stamps record={record}/></Box>
+      <Box label="Keeper's remarks" span={4}><Remarks record={record}/></Box>
+      <Box label="Family tree" span={4}>
+        <FamilyTree
+          plates={record.family}
+          marked={record.ancestors + [@plate.number]}
+          current={@plate.number}
+        />
+      </Box>
+    </dl>
+    <footer class="printed">
+      "Form LC-1 · Keep with the culture · Do not remove from the register"
+    </footer>
+  </article>
+}
+
+view Box(label: Str, span: Int = 1, children: view()) {
+  <div class="box span-{span}" role="group" aria-label={label}>
+    <dt class="printed">{label}</dt>
+    <dd>children()</dd>
+  </div>
+}
+
+view Stamps(record: Record) {
+  <ul class="stamps">
+    for i, stamp in record.stamps key i {
+      <li class="stamp ink-{stamp.mark.name}">
+        <b>{stamp.mark.label}</b>
+        " {locale.moment_date(stamp.at)}"
+      </li>
+    }
+  </ul>
+}
+
+view Remarks(record: Record) {
+  <div class="ruled">
+    for i, stamp in record.stamps if not stamp.remark.is_blank() key i {
+      <p>"{stamp.mark.label}: {stamp.remark}"</p>
+    }
+  </div>
+}

@@ -1,0 +1,72 @@
+// One plate's record, and what this person can do with the plate.
+import calls
+import icons { Icon }
+import widgets/toasts
+import ../../share/plate { code, codes }
+import ../../src/accession
+import ../../src/accession { Specimen }
+import ../../src/account
+import ../../src/entries { Entry }
+import ../../src/register
+import ./accession_form { AccessionForm }
+import ./layout { Shell }
+import ./parts { BatchFields, FormDialog, PublicRemark }
+
+view PlateScreen(number: Int) at "/plates/{number}" in Shell {
+  live me = await Server.account.me()
+  live record = await Server.register.record(number)
+
+  <title>"{code(number)}, {@record.strain.name}"</title>
+  <div class="record-screen">
+    <div class="row toolbar">
+      <a href="/strains/{@record.strain_id}">"← {@record.strain.name}"</a>
+      <button class="ghost end" on.click={Window.print()}>
+        <Icon name={icons.printer}/>"Print"
+      </button>
+      if @me.is_keeper and @record.plate.status.is_in_library() {
+        <TransferButton number={number}/>
+        <DiscardButton plate={@record.plate}/>
+      }
+    </div>
+    <AccessionForm record={@record}/>
+  </div>
+}
+
+view TransferButton(number: Int) {
+  var is_open = false
+
+  <button on.click={@is_open = true}>"Make transfers"</button>
+  if @is_open {
+    <FormDialog
+      title="Transfers from {code(number)}"
+      accept="Shelve them"
+      on.close={@is_open = false}
+      on.submit={
+        numbers = await Server.accession.transfer(number, form)
+        toasts.show("Shelved {codes(numbers)}.", kind: :success)
+        @is_open = false
+      }
+    >
+      <p class="muted">"The daughters go straight to the shelf, and this plate stays there."</p>
+      <BatchFields count={2}/>
+    </FormDialog>
+  }
+}
+
+view DiscardButton(plate: Entry) {
+  live decision = calls.deciding_on(Specimen { number: plate.number, status: plate.status })
+  var is_open = false
+
+  <button on.click={@is_open = true}>"Discard"</button>
+  if @is_open {
+    <FormDialog
+      title="Discard {code(plate.number)}?"
+      accept="Discard it"
+      on.close={@is_open = false}
+      on.submit={await Server.accession.discard(@decision.seen, form)}
+    >
+      <p class="muted">"Its record stays in the register. This can't be undone."</p>
+      <PublicRemark label="Reason" name="reason" required/>
+    </FormDialog>
+  }
+}

@@ -1,0 +1,55 @@
+import test_tabs { BrowserTab, css }
+import server/scenarios
+import ./accession
+import ./account { joined }
+import ./club { batch, stocked_library }
+import ./main { play }
+
+with scenarios, test_tabs
+
+// Returns what's typed in one box of the accession form.
+pub fn box(tab: BrowserTab, label: Str) -> Text {
+  tab.texts(css(".box[aria-label=\"{label}\"] dd")).join("")
+}
+
+test "a record has the plate's pedigree, and a tree of its close family" {
+  play(() => {
+    keeper = stocked_library()
+    expect keeper.send(Server.accession.transfer(4, batch(2))) == [5, 6]
+    expect keeper.send(Server.accession.transfer(6, batch(1))) == [7]
+
+    tab = joined("ann").open_tab("/plates/4")
+    expect tab.texts(css("h1")) == ["LC-0004"] and box(tab, "Strain") == "Harbor Blue"
+    expect box(tab, "Transfers from original") == "2" and box(tab, "Descendants") == "3"
+    expect box(tab, "Parent plate") == "LC-0002" and box(tab, "Original plate") == "LC-0001"
+    expect not tab.is_visible("Discard") and not tab.is_visible("Make transfers")
+
+    // Its aunt, plate 3, is only on the strain's tree.
+    expect tab.texts(css(".dish .code")).map(it => Text(it[6..])) == ["1", "2", "4", "5", "6", "7"]
+    expect tab.texts(css(".dish.marked .code")) == ["LC-0001", "LC-0002", "LC-0004"]
+
+    tab.click(css(".dish[href='/plates/1'] .agar"))
+    expect box(tab, "Transfers from original") == "0" and box(tab, "Descendants") == "6"
+    expect box(tab, "Keeper's remarks") == "Accessioned: Wild, on alder"
+  })
+}
+
+test "the keeper makes transfers and discards the parent, and the register lists them all" {
+  play(() => {
+    tab = stocked_library().open_tab("/plates/3")
+    tab.click("Make transfers")
+    tab.click("Shelve them")
+    expect tab.is_visible("Shelved LC-0005, LC-0006.") and box(tab, "Descendants") == "2"
+    tab.click("Discard")
+    tab.type("Reason", "Dried out")
+    tab.click("Discard it")
+    expect tab.texts(css(".stamp b")).map(it => it.lower_ascii()) == ["accessioned", "discarded"]
+
+    tab.click("Register")
+    expect tab.texts(css("tbody td:nth-child(4)")) == ["2", "2", "2", "1", "1", "0"]
+    tab.type(css("input[type=search]"), "0003")
+    expect tab.texts(css("tbody .badge")) == ["Discarded"]
+    tab.visit("/plates/99")
+    expect tab.is_visible("There's no plate with that number.")
+  })
+}
