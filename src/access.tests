@@ -32,6 +32,10 @@ test "only the keeper can tell what a member's email address is" with scenarios 
   })
 }
 
+const only_for_keepers = """
+  /_calls/accession/* /_calls/people/* /_calls/samples/* /_calls/strains/*
+  """
+
 // This is called for each of two users, on one server. If the test can't make an export work, it
 // prints a line to add here, and a release waits for that.
 fn set_up_users(name: Str) -> Customer {
@@ -41,7 +45,7 @@ fn set_up_users(name: Str) -> Customer {
   Customer {
     people: [user],
     staff: [copy admin],  // They may see every user's data.
-    staff_only: ["/_calls/people/*", "/_calls/strains/*", "/_calls/accession/*"],
+    staff_only: [only_for_keepers],
     refused: [(signed_out, "/_calls/account/me")],
     leavers: [(leaver, admin.new_call(Server.people.set_disabled(leaver_id, true)))],
   }

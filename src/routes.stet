@@ -8,6 +8,7 @@ import ./catalog
 import ./people
 import ./register
 import ./reset
+import ./samples
 import ./state { database }
 import ./strains
 
@@ -26,6 +27,7 @@ pub fn add(edit router: backend.Router) {
   people.add_routes(edit router)
   register.add_routes(edit router)
   reset.add_routes(edit router)
+  samples.add_routes(edit router)
   strains.add_routes(edit router)
   backend.add_sign_out(edit router, database)
   router.background(() => account_mail.send_codes(database))

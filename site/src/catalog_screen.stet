@@ -5,6 +5,7 @@ import widgets/range_slider { Range }
 import ../../share/strain { coldest, Strain, warmest }
 import ../../src/account
 import ../../src/catalog { Listing }
+import ../../src/samples
 import ./layout { Shell }
 import ./mushroom { Mushroom }
 
@@ -33,7 +34,12 @@ view CatalogScreen(edit search: Text = "", edit species: Text = "") at "/" in Sh
     }
   </header>
   if @listings.is_empty() {
-    <p class="empty">"The library has no cultures yet."</p>
+    <div class="empty">
+      <p>"The library has no cultures yet."</p>
+      if @me.is_keeper {
+        <button class="primary" on.click={await Server.samples.load()}>"Load the sample collection"</button>
+      }
+    </div>
   } else {
     <Filters listings={@listings} search={edit @search} species={edit @species}/>
     <p class="muted" role="status">
