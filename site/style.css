@@ -9,10 +9,14 @@
   --font-typed: "American Typewriter", "Courier Prime", "Courier New", "Liberation Mono", monospace;
   --background: light-dark(#f6f2e8, #191713);
   --card: light-dark(#fffdf7, #23201b);
+  --secondary: light-dark(#ede7d7, #332e27);
+  --muted: light-dark(#ede8da, #2b2721);
+  --border: light-dark(#ded6c2, #3a352d);
 }
 
 h1 { font-size: 2.1rem }
-h2 { font-size: 1.4rem }
+h2 { font-family: var(--font-heading); font-size: 1.4rem }
+main section { border-top: 1px solid var(--input) }
 .brand { font-family: var(--font-heading); font-size: 1.2rem }
 .plate-code { font-family: var(--font-typed); font-weight: bold; white-space: nowrap }
 .prose { max-width: 62ch; white-space: pre-line; overflow-wrap: anywhere }
@@ -22,7 +26,7 @@ h2 { font-size: 1.4rem }
 .facts dd { margin: 0; overflow-wrap: anywhere }
 
 .strain-heading { --drawing-size: 7rem; align-items: center }
-.strain-heading hgroup { flex: 1 }
+.strain-heading hgroup { flex: 1; margin-inline-start: .75rem }
 
 .record-screen { display: grid; grid-template-columns: minmax(0, 1fr); gap: 1rem; width: 100%; max-width: 58rem; margin-inline: auto }
 @media print { .toolbar { display: none } }

@@ -14,5 +14,5 @@ export query list(_user: User, db: State) -> List<Listing> {
 pub data StrainPage { strain: Strain, plates: List<Entry> }
 
 export query strain(_user: User, db: State, id: Int) -> StrainPage {
-  StrainPage { strain: db.strain(id), plates: db.plates_of(id).map(entry) }
+  StrainPage { strain: db.strain(id), plates: db.plates_of(id).map(plate => entry(db, plate)) }
 }

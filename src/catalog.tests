@@ -68,8 +68,9 @@ test "a strain's screen lists its plates, and draws each in its generation"
     expect tab.texts(css(".generation")) == ["Original", "Transfer 1", "Transfer 2"]
 
     // Plate 4 is two columns along, in the top row, and a line comes to it from plate 2.
-    expect tab.attribute(css("[href='/plates/4'] g"), "transform") == "translate(358 56)"
-    expect tab.attribute(css("[href='/plates/5'] g"), "transform") == "translate(22 148)"
+    expect tab.attribute(css("g:has(> [href='/plates/4'])"), "transform") == "translate(358 56)"
+    expect tab.attribute(css("g:has(> [href='/plates/5'])"), "transform") == "translate(22 148)"
+    expect tab.bounding_boxes(css(".dish .agar")).count(box => box.width > 20.0) == 5
     expect tab.count(css(".descent")) == 3 and tab.count(css("[d='M306 56h18V56h20']")) == 1
   })
 }

@@ -15,6 +15,12 @@ pub fn State.plates_of(self, strain_id: Int) -> List<Plate> {
   @plates.all_with_key(it => it.strain, strain_id).values()
 }
 
+pub fn State.is_held(self, plate: Plate) -> Bool {
+  @is_suspect(plate.number) or plate.ancestors.any(number => @is_suspect(number))
+}
+
+fn State.is_suspect(self, number: Int) -> Bool { @holds.count_by(it => it.standing, number) > 0 }
+
 pub fn State.stamps_on(self, number: Int) -> List<Stamp> { @stamps.all().under(number).values() }
 
 pub fn State.stamp(edit self, number: Int, mark: Mark, at: Moment, remark: Remark = "") {

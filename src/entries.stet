@@ -2,6 +2,7 @@
 import time
 import ../share/plate { Medium, Status }
 import ./records { Plate }
+import ./state { State }
 
 pub data Entry {
   key number: Int,
@@ -10,9 +11,10 @@ pub data Entry {
   medium: Medium,
   plated_on: time.Date,
   status: Status,
+  is_held: Bool,
 }
 
-pub fn entry(plate: Plate) -> Entry {
+pub fn entry(db: State, plate: Plate) -> Entry {
   Entry {
     number: plate.number,
     parent: plate.parent(),
@@ -20,5 +22,6 @@ pub fn entry(plate: Plate) -> Entry {
     medium: plate.medium,
     plated_on: plate.plated_on,
     status: plate.status,
+    is_held: db.is_held(plate),
   }
 }

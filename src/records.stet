@@ -1,7 +1,7 @@
 // The rows that the library saves.
 import time
 import server/store
-import ../share/plate { Mark, Medium, Remark, Source, Status }
+import ../share/plate { Mark, Medium, Reason, Remark, Source, Status }
 
 // Every member may see all of a plate's row, so it names nobody.
 pub data Plate {
@@ -46,3 +46,19 @@ pub PlateIndexes is store.Indexes<Int, Plate> {
 
 // One event in a plate's history. Every member may read it.
 pub data Stamp { mark: Mark, at: Moment, remark: Remark }
+
+// A hold names only its earliest suspect, and what it covers is worked out from the lineage. So it
+// covers daughters that are registered later, and lifting it can't disturb another hold.
+pub data Hold { suspect: Int, reason: Reason, placed_at: Moment, lifting: Lifting? = none }
+
+pub data Lifting { at: Moment, remark: Remark }
+
+pub fn Hold.is_standing(self) -> Bool { @lifting is none }
+
+pub data HoldIndexes { standing: store.Index<Int> }  // by suspect
+
+pub HoldIndexes is store.Indexes<Int, Hold> {
+  fn add_keys(edit self, _id: Int, hold: Hold) {
+    if hold.is_standing() { @standing.add(hold.suspect) }
+  }
+}

@@ -23,13 +23,13 @@ export query record(_user: User, db: State, number: Int) -> Record {
   plate = db.plate(number)
   family = db.plates_of(plate.strain_id).filter(other => is_close_family(other, plate))
   Record {
-    plate: entry(plate),
+    plate: entry(db, plate),
     strain_id: plate.strain_id,
     strain: db.strain(plate.strain_id),
     source: plate.source,
     ancestors: plate.ancestors,
     descendant_count: family.count(other => other.ancestors.has(number)),
-    family: family.map(entry),
+    family: family.map(other => entry(db, other)),
     stamps: db.stamps_on(number).map(it => Stamp { mark: it.mark, at: it.at, remark: it.remark }),
   }
 }
@@ -44,6 +44,6 @@ pub data Line { strain: Text, species: Text, plate: Entry }
 export query list(_user: User, db: State) -> List<Line> {
   db.plates.all().values().map(plate => {
     strain = db.strain(plate.strain_id)
-    Line { strain: strain.name, species: strain.species, plate: entry(plate) }
+    Line { strain: strain.name, species: strain.species, plate: entry(db, plate) }
   })
 }

@@ -28,7 +28,7 @@ test "a record has the plate's pedigree, and a tree of its close family" {
     expect tab.texts(css(".dish .code")).map(it => Text(it[6..])) == ["1", "2", "4", "5", "6", "7"]
     expect tab.texts(css(".dish.marked .code")) == ["LC-0001", "LC-0002", "LC-0004"]
 
-    tab.click(css(".dish[href='/plates/1'] .agar"))
+    tab.click(css(".dish[href='/plates/1'] .code"))
     expect box(tab, "Transfers from original") == "0" and box(tab, "Descendants") == "6"
     expect box(tab, "Keeper's remarks") == "Accessioned: Wild, on alder"
   })

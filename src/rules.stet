@@ -9,7 +9,7 @@ pub State is saved_state.Stored {
 
   fn rules(before: State, after: State, edit tx: saved_state.Tx) {
     // A new table won't compile until it's listed here.
-    State { names, strains, plates, stamps } = after
+    State { names, strains, plates, stamps, holds } = after
     is_keeper = roles.is_keeper(tx.role)
 
     only_own_name = names.all_changes(before.names, (member_id, _, _) => member_id == tx.user_id)
@@ -38,6 +38,21 @@ pub State is saved_state.Stored {
     kept_stamps =
       tx.keeps_rule("a stamp is never changed", stamps.all_old_rows(before.stamps, _ => false))
     proved require kept_stamps
+
+    keeper_decides_holds = holds.all_changes(before.holds, (_, was, now) => {
+      is_keeper and is_placed_or_lifted(was, now)
+    })
+
+    kept_holds = tx.keeps_rule(
+      "only the keeper places or lifts a hold, and none is edited",
+      keeper_decides_holds,
+    )
+    proved require kept_holds
+
+    lifts_one =
+      holds.total_change(before.holds, hold => if hold.is_standing() { 0 } else { 1 }) <= 1
+    kept_other_holds = tx.keeps_rule("lifting one hold leaves the others standing", lifts_one)
+    proved require kept_other_holds
   }
 
   // These are true of all the rows, so a release also tests them on the rows that it starts with.
@@ -58,6 +73,11 @@ fn may_move(from: Status?, to: Status?, is_keeper: Bool) -> Bool {
     (none, some(:shelved)) | (some(:shelved | :reserved), some(:discarded)) => is_keeper
     else => from == to
   }
+}
+
+fn is_placed_or_lifted(was: Hold?, now: Hold?) -> Bool {
+  hold = now else return false
+  if was is none { hold.is_standing() } else { was == Hold { ..hold, lifting: none } }
 }
 
 // A plate is an original, or else its ancestors are its parent and all of its parent's.

@@ -8,7 +8,7 @@ import server/saved_state
 import server/store
 import ../share/plate { Mark, Remark, Status }
 import ../share/strain { Strain }
-import ./records { Pedigree, Plate, PlateIndexes, Stamp }
+import ./records { Hold, HoldIndexes, Pedigree, Plate, PlateIndexes, Stamp }
 import ./roles
 import ./roles { Role }
 
@@ -21,6 +21,7 @@ pub type State {
   pub strains: store.Table<Int, Strain> = store.Table(),  // by id, counting from 1
   pub plates: store.Table<Int, Plate, store.InMemory, PlateIndexes> = store.Table(),  // by number
   stamps: store.Table<(Int, Int), Stamp> = store.Table(),  // by plate, in order
+  pub holds: store.Table<Int, Hold, store.InMemory, HoldIndexes> = store.Table(),  // by number
 }
 
 pub State is store.Tables

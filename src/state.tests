@@ -3,6 +3,8 @@
 import time
 
 const oyster = Strain { name: "Harbor Blue", species: "Oyster", fruits_from: 10, fruits_to: 18 }
+const hold = Hold { suspect: 3, reason: "Mold", placed_at: Moment.epoch() }
+const lifted = Hold { ..hold, lifting: records.Lifting { at: Moment.epoch(), remark: "" } }
 
 fn plate(number: Int, ancestors: List<Int>, status: Status = :shelved) -> Plate {
   Plate {
@@ -23,6 +25,8 @@ fn sample_state() -> State {
   sample.strains.insert(1, oyster)
   put(edit sample, plate(1, []))
   put(edit sample, plate(2, [1]))
+  put(edit sample, plate(3, [1]))
+  for id in [1, 2] { sample.holds.put(id, hold) }
   sample.stamp(1, :accessioned, Moment.epoch())
   sample
 }
@@ -64,4 +68,16 @@ test "only the keeper shelves or discards a plate" {
   expect broken_by("keeper", db => put(edit db, plate(2, [1], :discarded))) == ""
   changed = each(plate(9, [1]), plate(2, [1], :discarded))
   expect broken_by("ann", db => put(edit db, changed)).contains("in order")
+}
+
+test "only the keeper places or lifts a hold, one at a time" {
+  expect broken_by("keeper", db => db.holds.put(1, lifted)) == ""
+  expect broken_by("ann", db => db.holds.put(1, lifted)).contains("only the keeper")
+  expect broken_by("ann", db => db.holds.put(3, hold)).contains("only the keeper")
+  expect broken_by("keeper", db => db.holds.remove(1)).contains("none is edited")
+  expect broken_by("keeper", db => db.holds.put(1, Hold { ..hold, suspect: 2 }))
+    .contains("none is edited")
+  expect broken_by("keeper", db => {
+    for id in [1, 2] { db.holds.put(id, lifted) }
+  }).contains("leaves the others")
 }

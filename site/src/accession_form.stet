@@ -8,6 +8,7 @@ import ./parts { PlateLink }
 
 pub view AccessionForm(record: Record) {
   live plate = record.plate
+  live line = record.ancestors + [record.plate.number]
 
   <article class="accession-form light">
     <header>
@@ -44,11 +45,7 @@ pub view AccessionForm(record: Record) {
       <Box label="Stamps" span={4}><Stamps record={record}/></Box>
       <Box label="Keeper's remarks" span={4}><Remarks record={record}/></Box>
       <Box label="Family tree" span={4}>
-        <FamilyTree
-          plates={record.family}
-          marked={record.ancestors + [@plate.number]}
-          current={@plate.number}
-        />
+        <FamilyTree plates={record.family} marked={@line} current={@plate.number}/>
       </Box>
     </dl>
     <footer class="printed">

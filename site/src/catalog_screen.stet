@@ -37,7 +37,9 @@ view CatalogScreen(edit search: Text = "", edit species: Text = "") at "/" in Sh
     <div class="empty">
       <p>"The library has no cultures yet."</p>
       if @me.is_keeper {
-        <button class="primary" on.click={await Server.samples.load()}>"Load the sample collection"</button>
+        <button class="primary" on.click={await Server.samples.load()}>
+          "Load the sample collection"
+        </button>
       }
     </div>
   } else {

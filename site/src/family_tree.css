@@ -1,4 +1,4 @@
-.family-tree { margin: 0 }
+.family-tree { max-width: 60rem; margin: 0; font-family: var(--font-sans) }
 svg { display: block; width: 100%; height: auto }
 
 .generation { fill: var(--muted-foreground); font-size: 10px; letter-spacing: .08em; text-transform: uppercase }

@@ -50,21 +50,22 @@ pub view FamilyTree(plates: [Entry], marked: [Int] = [], current: Int? = none) {
   </figure>
 }
 
+// The link has to be inside an SVG tag of this view's own, or it's made as HTML and isn't drawn.
 view Dish(plate: Entry, y: F64, is_marked: Bool, is_current: Bool) {
-  <a
-    href="/plates/{plate.number}"
-    class="dish is-{plate.status.name}"
-    class.marked={is_marked}
-    aria-current={if is_current { "true" }}
-  >
-    <g transform="translate({x_of(plate.transfers)} {y})">
+  <g transform="translate({x_of(plate.transfers)} {y})">
+    <a
+      href="/plates/{plate.number}"
+      class="dish is-{plate.status.name}"
+      class.marked={is_marked}
+      aria-current={if is_current { "true" }}
+    >
       <rect x="-19" y="-19" width="135" height="38" rx="19"/>
       <circle class="agar" r="14"/>
       <circle class="colony" r="8"/>
       <text class="code" x="20" y="-2">{code(plate.number)}</text>
       <text class="caption" x="20" y="11">{plate.status.label}</text>
-    </g>
-  </a>
+    </a>
+  </g>
 }
 
 fn x_of(transfers: Int) -> Int { 22 + transfers * column_width }

@@ -21,7 +21,7 @@ view CapAndStem() {
   <path class="stem" d="M19 48C28 59 72 59 81 48Z"/>
   <path class="fine" d="M28 50L36 54M38 50L43 55M50 50V56M62 50L57 55M72 50L64 54"/>
   <path class="cap" d="M17 47C17 15 83 15 83 47C70 52 30 52 17 47Z"/>
-  <path class="flecks" d="M30 40h3M40 31h3M48 41h4M57 31h2M66 40h3"/>
+  <path class="flecks" d="M26 41C28 34 35 30 43 29"/>
 }
 
 view Shelves() {

@@ -37,6 +37,7 @@ view TransferButton(number: Int) {
 
   <button on.click={@is_open = true}>"Make transfers"</button>
   if @is_open {
+    // allow(unchecked-edit): this only adds plates, and its fields start from suggestions
     <FormDialog
       title="Transfers from {code(number)}"
       accept="Shelve them"
