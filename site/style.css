@@ -9,6 +9,7 @@
   --font-typed: "American Typewriter", "Courier Prime", "Courier New", "Liberation Mono", monospace;
   --background: light-dark(#f6f2e8, #191713);
   --card: light-dark(#fffdf7, #23201b);
+  --alarm: light-dark(#b3261e, #f2998e);
   --secondary: light-dark(#ede7d7, #332e27);
   --muted: light-dark(#ede8da, #2b2721);
   --border: light-dark(#ded6c2, #3a352d);
@@ -19,6 +20,7 @@ h2 { font-family: var(--font-heading); font-size: 1.4rem }
 main section { border-top: 1px solid var(--input) }
 .brand { font-family: var(--font-heading); font-size: 1.2rem }
 .plate-code { font-family: var(--font-typed); font-weight: bold; white-space: nowrap }
+.badges { display: inline-flex; flex-wrap: wrap; gap: .3rem }
 .prose { max-width: 62ch; white-space: pre-line; overflow-wrap: anywhere }
 
 .facts { display: flex; flex-wrap: wrap; gap: .75rem 2rem; margin: 0 }
@@ -30,6 +32,9 @@ main section { border-top: 1px solid var(--input) }
 
 .record-screen { display: grid; grid-template-columns: minmax(0, 1fr); gap: 1rem; width: 100%; max-width: 58rem; margin-inline: auto }
 @media print { .toolbar { display: none } }
+
+.list p { margin: 0 }
+.list > li > div:first-child { flex: 1 1 14rem }
 
 .field-row { display: flex; flex-wrap: wrap; gap: 1rem; align-items: start }
 .field-row > :not(svg) { flex: 1 1 10rem }

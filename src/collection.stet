@@ -15,6 +15,16 @@ pub fn State.plates_of(self, strain_id: Int) -> List<Plate> {
   @plates.all_with_key(it => it.strain, strain_id).values()
 }
 
+// The plate and all its descendants, in order of number.
+pub fn State.line_of(self, number: Int) -> List<Plate> {
+  @plates_of(@plate(number).strain_id).filter(plate => plate.is_in_line_of(number))
+}
+
+// The strain's plates that are in the library and not on hold, whether or not they're reserved.
+pub fn State.clean_plates(self, strain_id: Int) -> List<Plate> {
+  @plates.all_with_key(it => it.in_library, strain_id).values().filter(plate => not @is_held(plate))
+}
+
 pub fn State.is_held(self, plate: Plate) -> Bool {
   @is_suspect(plate.number) or plate.ancestors.any(number => @is_suspect(number))
 }

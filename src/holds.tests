@@ -1,9 +1,11 @@
-import server/scenarios { TestClient }
+import test_tabs { css }
+import server/scenarios { TestClient, wait }
 import ./accession
 import ./account { joined }
 import ./catalog
 import ./club { batch, stocked_library }
 import ./main { play }
+import ./register { box }
 
 with scenarios
 
@@ -47,5 +49,39 @@ test "a member can't place or lift a hold" {
     expect ann.send(Server.holds.place(1, "Spite")) fails e and e.kind is :forbidden
     expect ann.send(Server.holds.lift(id, "")) fails e and e.kind is :forbidden
     expect held(ann) == [4]
+  })
+}
+
+test "the keeper traces a plate back, sees what a hold would do, and later lifts it"
+    with test_tabs {
+  play(() => {
+    keeper = stocked_library()
+    tab = keeper.open_tab("/plates/4")
+    tab.click("Place a hold")
+    expect tab.texts(css(".choice .plate-code")) == ["LC-0001", "LC-0002", "LC-0004"]
+    expect tab.has_text(css(".alert"), "holds 1 plate, and leaves the strain with 3 clean plates")
+    tab.click(css("input[aria-label='LC-0002']"))
+    expect tab.has_text(css(".alert"), "holds 2 plates, and leaves the strain with 2 clean plates")
+    expect tab.texts(css(".dish.marked .code")) == ["LC-0002", "LC-0004"]
+    tab.type("Reason", "Green mold")
+    tab.click("Place the hold")
+    expect tab.has_text(css("[aria-label='Standing holds']"), "2 plates")
+
+    record = joined("ann").open_tab("/plates/4")
+    expect box(record, "Status") == "On the shelf, on hold" and record.count(css(".ink-hold")) == 1
+    expect record.texts(css(".dish.held .code")) == ["LC-0002", "LC-0004"]
+
+    tab.click("Lift hold 1")
+    tab.type("What you found", "Clean at 14 days")
+    tab.click("Lift the hold")
+    expect tab.is_visible("Nothing is on hold.")
+    record.reload()
+    expect box(record, "Status") == "On the shelf" and record.count(css(".ink-lifted")) == 1
+    expect box(record, "Keeper's remarks").contains("Hold 1 lifted: Clean at 14 days")
+
+    // That hold isn't part of a later daughter's story.
+    wait(1m)
+    expect keeper.send(Server.accession.transfer(4, batch(1))) == [5]
+    expect keeper.send(Server.register.record(5)).holds.is_empty()
   })
 }

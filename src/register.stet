@@ -3,10 +3,20 @@ import server/backend { User }
 import ../share/plate { Mark, Source }
 import ../share/strain { Strain }
 import ./entries { Entry, entry }
-import ./records { Plate }
+import ./records { Hold, Plate }
 import ./state { State }
 
 pub data Stamp { mark: Mark, at: Moment, remark: Text }
+
+// A hold that covers the plate, or once did.
+pub data HoldNote {
+  key id: Int,
+  suspect: Int,
+  reason: Text,
+  placed_at: Moment,
+  lifted_at: Moment?,
+  finding: Text,
+}
 
 pub data Record {
   plate: Entry,
@@ -17,6 +27,7 @@ pub data Record {
   descendant_count: Int,
   family: List<Entry>,  // its ancestors, its sisters, itself and its descendants
   stamps: List<Stamp>,
+  holds: List<HoldNote>,
 }
 
 export query record(_user: User, db: State, number: Int) -> Record {
@@ -31,7 +42,29 @@ export query record(_user: User, db: State, number: Int) -> Record {
     descendant_count: family.count(other => other.ancestors.has(number)),
     family: family.map(other => entry(db, other)),
     stamps: db.stamps_on(number).map(it => Stamp { mark: it.mark, at: it.at, remark: it.remark }),
+    holds: holds_on(db, plate),
   }
+}
+
+// This leaves out a hold that was lifted before the plate was registered.
+fn holds_on(db: State, plate: Plate) -> List<HoldNote> {
+  registered_at = db.stamps_on(plate.number)[0].at
+  var notes = List<HoldNote>()
+  for row in db.holds.all() {
+    Hold { suspect, reason, placed_at, lifting } = row.value()
+    if not plate.is_in_line_of(suspect) { continue }
+    if lifting is some(lifted) and lifted.at < registered_at { continue }
+    notes.push(HoldNote {
+      id: row.key(),
+      suspect,
+      reason,
+      placed_at,
+      lifted_at: lifting?.at,
+      finding: lifting?.remark else "",
+    })
+  }
+
+  notes
 }
 
 fn is_close_family(other: Plate, plate: Plate) -> Bool {

@@ -37,10 +37,10 @@ test "a record has the plate's pedigree, and a tree of its close family" {
 test "the keeper makes transfers and discards the parent, and the register lists them all" {
   play(() => {
     tab = stocked_library().open_tab("/plates/3")
-    tab.click("Make transfers")
+    tab.click("Make transfers from LC-0003")
     tab.click("Shelve them")
     expect tab.is_visible("Shelved LC-0005, LC-0006.") and box(tab, "Descendants") == "2"
-    tab.click("Discard")
+    tab.click("Discard LC-0003")
     tab.type("Reason", "Dried out")
     tab.click("Discard it")
     expect tab.texts(css(".stamp b")).map(it => it.lower_ascii()) == ["accessioned", "discarded"]

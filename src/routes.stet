@@ -5,6 +5,7 @@ import ./accession
 import ./account
 import ./account_mail
 import ./catalog
+import ./desk
 import ./holds
 import ./people
 import ./register
@@ -25,6 +26,7 @@ pub fn add(edit router: backend.Router) {
   accession.add_routes(edit router)
   account.add_routes(edit router)
   catalog.add_routes(edit router)
+  desk.add_routes(edit router)
   holds.add_routes(edit router)
   people.add_routes(edit router)
   register.add_routes(edit router)

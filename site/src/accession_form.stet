@@ -41,7 +41,10 @@ pub view AccessionForm(record: Record) {
       <Box label="Medium">{@plate.medium.label}</Box>
       <Box label="Fruits at">"{record.strain.fruits_from}–{record.strain.fruits_to} °C"</Box>
       <Box label="Received as">{record.source.label}</Box>
-      <Box label="Status" span={4}>{@plate.status.label}</Box>
+      <Box label="Status" span={4}>
+        {@plate.status.label}
+        if @plate.is_held { <strong class="held">", on hold"</strong> }
+      </Box>
       <Box label="Stamps" span={4}><Stamps record={record}/></Box>
       <Box label="Keeper's remarks" span={4}><Remarks record={record}/></Box>
       <Box label="Family tree" span={4}>
@@ -69,6 +72,20 @@ view Stamps(record: Record) {
         " {locale.moment_date(stamp.at)}"
       </li>
     }
+    for hold in record.holds {
+      <li
+        class="stamp"
+        class.ink-hold={hold.lifted_at is none}
+        class.ink-lifted={hold.lifted_at is not none}
+      >
+        <b>"Hold {hold.id}"</b>
+        if hold.lifted_at is some(lifted_at) {
+          " Lifted {locale.moment_date(lifted_at)}"
+        } else {
+          " Do not lend · {locale.moment_date(hold.placed_at)}"
+        }
+      </li>
+    }
   </ul>
 }
 
@@ -76,6 +93,10 @@ view Remarks(record: Record) {
   <div class="ruled">
     for i, stamp in record.stamps if not stamp.remark.is_blank() key i {
       <p>"{stamp.mark.label}: {stamp.remark}"</p>
+    }
+    for hold in record.holds {
+      <p>"Hold {hold.id}, from " <PlateLink number={hold.suspect}/> ": {hold.reason}"</p>
+      if not hold.finding.is_blank() { <p>"Hold {hold.id} lifted: {hold.finding}"</p> }
     }
   </div>
 }

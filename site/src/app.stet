@@ -4,6 +4,8 @@ import calls { CallError }
 import site
 import ./account_screen
 import ./catalog_screen
+import ./desk_screen
+import ./hold_screen
 import ./layout { Lobby }
 import ./people_screen
 import ./plate_screen

@@ -20,3 +20,9 @@ svg { display: block; width: 100%; height: auto }
 .is-awaiting .agar { stroke-dasharray: 3 2.5 }
 .is-rejected .colony, .is-discarded .colony { display: none }
 .is-rejected .code, .is-discarded .code { fill: var(--muted-foreground); text-decoration: line-through }
+
+.held { --agar: #eeb0a6; --rim: #b3261e }
+.held .caption { fill: var(--alarm); font-weight: bold }
+.bar { stroke: #b3261e; stroke-width: 2.5 }
+.warns .descent.marked { stroke: var(--alarm) }
+.warns .marked rect { fill: color-mix(in srgb, var(--alarm) 16%, transparent) }

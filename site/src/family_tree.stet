@@ -11,14 +11,20 @@ const heading_height = 56.0
 // A small family is drawn at the same scale as one of this many generations.
 const fewest_columns = 5
 
-// `marked` are the plates to pick out, such as the line from an original to the plate in hand.
-pub view FamilyTree(plates: [Entry], marked: [Int] = [], current: Int? = none) {
+// `marked` are the plates to pick out, such as the line from an original to the plate in hand. With
+// `warns`, they're about to go on hold.
+pub view FamilyTree(
+  plates: [Entry],
+  marked: [Int] = [],
+  current: Int? = none,
+  warns: Bool = false,
+) {
   live rows = tree_layout.rows(plates.map(it => Link { number: it.number, parent: it.parent }))
   live generations = (plates.map(it => it.transfers).max() else 0) + 1
   live width = max(@generations, fewest_columns) * column_width
   live height = y_of(@rows.values().max() else 0.0) + row_height + 20.0
 
-  <figure class="family-tree">
+  <figure class="family-tree" class.warns={warns}>
     <Zoomable label="Family tree">
       <svg viewBox="0 0 {@width} {@height}">
         for transfers in 0..@generations {
@@ -56,14 +62,18 @@ view Dish(plate: Entry, y: F64, is_marked: Bool, is_current: Bool) {
     <a
       href="/plates/{plate.number}"
       class="dish is-{plate.status.name}"
+      class.held={plate.is_held}
       class.marked={is_marked}
       aria-current={if is_current { "true" }}
     >
       <rect x="-19" y="-19" width="135" height="38" rx="19"/>
       <circle class="agar" r="14"/>
       <circle class="colony" r="8"/>
+      if plate.is_held { <path class="bar" d="M-10 10L10 -10"/> }
       <text class="code" x="20" y="-2">{code(plate.number)}</text>
-      <text class="caption" x="20" y="11">{plate.status.label}</text>
+      <text class="caption" x="20" y="11">
+        if plate.is_held { "On hold" } else { "{plate.status.label}" }
+      </text>
     </a>
   </g>
 }

@@ -43,6 +43,12 @@ pub view Shell(children: view()) in Layout {
           <Icon name={icons.scroll_text}/>
           "Register"
         </a>
+        if @me.is_keeper {
+          <a href="/desk" aria-current={if @section is "desk" | "people" { "page" }}>
+            <Icon name={icons.stamp}/>
+            "Desk"
+          </a>
+        }
       </nav>
       <a class="row account-link" href="/account" aria-label="Your account">
         <Avatar name={@me.name}/>

@@ -11,7 +11,12 @@ pub view PlateLink(number: Int) {
 }
 
 pub view StatusBadge(plate: Entry) {
-  <span class="badge {tone(plate.status)}">{plate.status.label}</span>
+  <span class="badges">
+    <span class="badge {if plate.is_held { "" } else { tone(plate.status) }}">
+      {plate.status.label}
+    </span>
+    if plate.is_held { <span class="badge danger">"On hold"</span> }
+  </span>
 }
 
 table tone(status: Status) -> Literal {
@@ -21,18 +26,28 @@ table tone(status: Status) -> Literal {
   else      => ""
 }
 
-// A form in a dialog, with a heading and its two buttons.
-pub view FormDialog(title: Str, accept: Str, on.close, children: view(), ...form) {
-  <dialog.Dialog aria-label={title} on.close={on.close()}>
-    <form ...>
-      <h2>{title}</h2>
-      children()
-      <footer>
-        <button type="button" on.click={on.close()}>"Cancel"</button>
-        <button class="primary">{accept}</button>
-      </footer>
-    </form>
-  </dialog.Dialog>
+// A button that opens a form in a dialog. `title` heads the dialog, and is the button's full name.
+pub view FormButton(
+  label: Str,
+  title: Str,
+  accept: Str,
+  edit is_open: Bool,
+  children: view(),
+  ...form,
+) {
+  <button aria-label={title} on.click={@is_open = true}>{label}</button>
+  if @is_open {
+    <dialog.Dialog aria-label={title} on.close={@is_open = false}>
+      <form ...>
+        <h2>{title}</h2>
+        children()
+        <footer>
+          <button type="button" on.click={@is_open = false}>"Cancel"</button>
+          <button class="primary">{accept}</button>
+        </footer>
+      </form>
+    </dialog.Dialog>
+  }
 }
 
 // The fields `medium` and `plated_on`.

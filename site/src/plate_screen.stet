@@ -10,7 +10,7 @@ import ../../src/entries { Entry }
 import ../../src/register
 import ./accession_form { AccessionForm }
 import ./layout { Shell }
-import ./parts { BatchFields, FormDialog, PublicRemark }
+import ./parts { BatchFields, FormButton, PublicRemark }
 
 view PlateScreen(number: Int) at "/plates/{number}" in Shell {
   live me = await Server.account.me()
@@ -27,6 +27,9 @@ view PlateScreen(number: Int) at "/plates/{number}" in Shell {
         <TransferButton number={number}/>
         <DiscardButton plate={@record.plate}/>
       }
+      if @me.is_keeper {
+        <a class="button" href="/plates/{number}/hold">"Place a hold"</a>
+      }
     </div>
     <AccessionForm record={@record}/>
   </div>
@@ -35,39 +38,35 @@ view PlateScreen(number: Int) at "/plates/{number}" in Shell {
 view TransferButton(number: Int) {
   var is_open = false
 
-  <button on.click={@is_open = true}>"Make transfers"</button>
-  if @is_open {
-    // allow(unchecked-edit): this only adds plates, and its fields start from suggestions
-    <FormDialog
-      title="Transfers from {code(number)}"
-      accept="Shelve them"
-      on.close={@is_open = false}
-      on.submit={
-        numbers = await Server.accession.transfer(number, form)
-        toasts.show("Shelved {codes(numbers)}.", kind: :success)
-        @is_open = false
-      }
-    >
-      <p class="muted">"The daughters go straight to the shelf, and this plate stays there."</p>
-      <BatchFields count={2}/>
-    </FormDialog>
-  }
+  // allow(unchecked-edit): this only adds plates, and its fields start from suggestions
+  <FormButton
+    label="Make transfers"
+    title="Make transfers from {code(number)}"
+    accept="Shelve them"
+    is_open={edit @is_open}
+    on.submit={
+      numbers = await Server.accession.transfer(number, form)
+      toasts.show("Shelved {codes(numbers)}.", kind: :success)
+      @is_open = false
+    }
+  >
+    <p class="muted">"The daughters go straight to the shelf, and this plate stays there."</p>
+    <BatchFields count={2}/>
+  </FormButton>
 }
 
 view DiscardButton(plate: Entry) {
   live decision = calls.deciding_on(Specimen { number: plate.number, status: plate.status })
   var is_open = false
 
-  <button on.click={@is_open = true}>"Discard"</button>
-  if @is_open {
-    <FormDialog
-      title="Discard {code(plate.number)}?"
-      accept="Discard it"
-      on.close={@is_open = false}
-      on.submit={await Server.accession.discard(@decision.seen, form)}
-    >
-      <p class="muted">"Its record stays in the register. This can't be undone."</p>
-      <PublicRemark label="Reason" name="reason" required/>
-    </FormDialog>
-  }
+  <FormButton
+    label="Discard"
+    title="Discard {code(plate.number)}"
+    accept="Discard it"
+    is_open={edit @is_open}
+    on.submit={await Server.accession.discard(@decision.seen, form)}
+  >
+    <p class="muted">"Its record stays in the register. This can't be undone."</p>
+    <PublicRemark label="Reason" name="reason" required/>
+  </FormButton>
 }

@@ -16,6 +16,7 @@ data Row {
   transfers: Int,
   plated_on: time.Date,
   status: Text,
+  hold: Text,
 }
 
 Row is fields.Fields
@@ -31,6 +32,7 @@ view RegisterScreen() at "/plates" in Shell {
     transfers: line.plate.transfers,
     plated_on: line.plate.plated_on,
     status: line.plate.status.label,
+    hold: if line.plate.is_held { "On hold" } else { "Not on hold" },
   })
 
   live columns = [
@@ -40,6 +42,7 @@ view RegisterScreen() at "/plates" in Shell {
     data_table.column("transfers", "Transfers", searchable: false),
     data_table.column("plated_on", "Plated", searchable: false),
     data_table.column("status", "Status", filter: true),
+    data_table.column("hold", "Hold", filter: true, hidden: true, searchable: false),
   ]
   live table = data_table.table(@rows, row => row.code, @columns)
 

@@ -6,13 +6,12 @@ import ../../src/catalog
 import ./family_tree { FamilyTree }
 import ./layout { Shell }
 import ./mushroom { Mushroom }
-import ./parts { FormDialog, PlatingFields, PublicRemark }
+import ./parts { FormButton, PlatingFields, PublicRemark }
 import ./shelf { Shelf }
 
 view StrainScreen(id: Int) at "/strains/{id}" in Shell {
   live me = await Server.account.me()
   live page = await Server.catalog.strain(id)
-  var is_adding = false
 
   <title>{@page.strain.name}</title>
   <header class="strain-heading">
@@ -23,7 +22,7 @@ view StrainScreen(id: Int) at "/strains/{id}" in Shell {
     </hgroup>
     if @me.is_keeper {
       <a class="button" href="/strains/{id}/edit">"Edit"</a>
-      <button on.click={@is_adding = true}>"Add an original"</button>
+      <OriginalButton strain_id={id}/>
     }
   </header>
   <GrowingNotes strain={@page.strain}/>
@@ -37,25 +36,25 @@ view StrainScreen(id: Int) at "/strains/{id}" in Shell {
       <FamilyTree plates={@page.plates}/>
     </section>
   }
-  if @is_adding {
-    <OriginalForm strain_id={id} on.close={@is_adding = false}/>
-  }
 }
 
-view OriginalForm(strain_id: Int, on.close) {
-  <FormDialog
-    title="A new original"
+view OriginalButton(strain_id: Int) {
+  var is_open = false
+
+  <FormButton
+    label="Add an original"
+    title="Add an original"
     accept="Accession it"
-    on.close={on.close()}
+    is_open={edit @is_open}
     on.submit={
       _ = await Server.accession.add_original(strain_id, form)
-      on.close()
+      @is_open = false
     }
   >
     <p class="muted">"An original begins a family. Transfers are counted from it."</p>
     <PlatingFields/>
     <PublicRemark label="Where it came from" name="provenance"/>
-  </FormDialog>
+  </FormButton>
 }
 
 view GrowingNotes(strain: Strain) {

@@ -1,0 +1,61 @@
+// Where the keeper looks back along a plate's line, and picks the earliest suspect.
+import locale
+import router
+import widgets/toasts
+import ../../share/plate { code }
+import ../../src/holds
+import ../../src/holds { Choice }
+import ./family_tree { FamilyTree }
+import ./layout { Shell }
+import ./parts { PublicRemark }
+
+view HoldScreen(number: Int) at "/plates/{number}/hold" in Shell {
+  live plan = await Server.holds.plan(number)
+  var suspect = number
+  live chosen = @plan.choices.first_where(choice => choice.plate.number == @suspect)
+
+  <title>"Trace {code(number)}"</title>
+  <hgroup>
+    <h1>"Trace {code(number)}"</h1>
+    <p>
+      "Pick the earliest plate of {@plan.strain} that you suspect. It goes on hold with all its descendants."
+    </p>
+  </hgroup>
+  <FamilyTree plates={@plan.family} marked={@chosen?.covered else []} current={number} warns/>
+  <form
+    class="card long-form"
+    on.submit={
+      id = await Server.holds.place(@suspect, form)
+      toasts.show("Hold {id} is in place.", kind: :success)
+      router.push("/desk")
+    }
+  >
+    <fieldset>
+      <legend>"Earliest suspect plate"</legend>
+      for choice in @plan.choices key choice.plate.number {
+        <label class="choice">
+          <input
+            type="radio"
+            aria-label={code(choice.plate.number)}
+            checked={@suspect == choice.plate.number}
+            on.change={@suspect = choice.plate.number}
+          />
+          <span class="plate-code">{code(choice.plate.number)}</span>
+          <span class="muted">"plated {locale.date(choice.plate.plated_on)}"</span>
+        </label>
+      }
+    </fieldset>
+    if @chosen is some(choice) { <Consequences choice={choice}/> }
+    <PublicRemark label="Reason" name="reason" required/>
+    <footer>
+      <button class="danger">"Place the hold"</button>
+      <button type="button" on.click={router.push("/plates/{number}")}>"Cancel"</button>
+    </footer>
+  </form>
+}
+
+view Consequences(choice: Choice) {
+  <p class="alert" class.warning={choice.clean_left == 0} role="status">
+    "This holds {choice.covered.size.with_noun("plate", "plates")}, and leaves the strain with {choice.clean_left.with_noun("clean plate", "clean plates")}."
+  </p>
+}
