@@ -44,7 +44,7 @@ Lineage:
 ## Other rules
 
 - A reservation has to leave a clean plate that's promised to nobody. If a hold or a discard then takes that one, the last clean plate stays in the library even though it's reserved.
-- A reservation lasts 7 days, held or not, and a loan 28 days from the handover. The keeper can add 14 days at a time. Each deadline has 24 hours' grace, so the day that's shown is good to its end in any time zone.
+- A reservation lasts 7 days, held or not, and a loan 28 days from the handover. The keeper can add 14 days at a time, which count from today if it's late. Each deadline has 24 hours' grace, so the day that's shown is good to its end in any time zone.
 - A member may have 3 plates reserved or on loan, one of each strain, and can't reserve while a loan is overdue.
 - A loan isn't overdue while its plate is on hold, or while enough daughters to repay it are with the keeper.
 - Up to 6 daughters of one loan can wait for inspection. Spare ones can still be shelved after the loan is repaid.

@@ -13,6 +13,10 @@ pub table Status | label: Str {
 
 pub fn Status.is_in_library(self) -> Bool { self is :shelved | :reserved }
 
+pub fn Status.is_open_loan(self) -> Bool { self is :reserved | :lent }
+
+pub fn Status.has_borrower(self) -> Bool { self is :reserved | :lent | :repaid | :written_off }
+
 pub table Source | label: Str {
   original       | "Original culture"
   transfer       | "Library transfer"

@@ -52,7 +52,8 @@ export mutation discard(
   plate = db.plate(number)
   if not plate.status.is_in_library() { fail calls.invalid("{code(number)} isn't in the library.") }
   seen.check_unchanged(Specimen { number, status: plate.status })
-  db.plates.put(number, Plate { ..plate, status: :discarded })
+  if plate.status is :reserved { db.release(plate) }
+  db.plates.put(number, Plate { ..plate, status: :discarded, deadline: none })
   db.stamp(number, :discarded, tx.now, reason)
 }
 

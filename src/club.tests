@@ -1,9 +1,14 @@
 // What the scenes share: a small collection, and the calls that people make over and over.
+import calls { Seen }
 import time
 import server/scenarios { TestClient }
+import ../share/plate { Status }
 import ./accession
 import ./accession { Batch }
 import ./account { signed_in }
+import ./loans
+import ./loans { Loan }
+import ./register
 import ./strains
 import ./strains { oyster }
 
@@ -23,4 +28,18 @@ pub fn stocked_library() -> TestClient {
   _ = keeper.send(Server.accession.transfer(1, batch(2)))
   _ = keeper.send(Server.accession.transfer(2, batch(1)))
   keeper
+}
+
+// The plate's loan, as this person's screen would show it now.
+pub fn loan(viewer: TestClient, number: Int) -> Seen<Loan> {
+  Seen.of(viewer.send(Server.register.record(number)).loan else panic("they can't see a loan"))
+}
+
+pub fn lend(keeper: TestClient, member: TestClient, number: Int) {
+  member.send(Server.loans.reserve(number))
+  keeper.send(Server.loans.hand_over(loan(keeper, number)))
+}
+
+pub fn status_of(viewer: TestClient, number: Int) -> Status {
+  viewer.send(Server.register.record(number)).plate.status
 }

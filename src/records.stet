@@ -2,6 +2,7 @@
 import time
 import server/store
 import ../share/plate { Mark, Medium, Reason, Remark, Source, Status }
+import ../share/terms
 
 // Every member may see all of a plate's row, so it names nobody.
 pub data Plate {
@@ -12,6 +13,7 @@ pub data Plate {
   medium: Medium,
   plated_on: time.Date,
   status: Status,
+  deadline: Moment? = none,  // for collecting it, or for repaying it
 }
 
 pub fn Plate.parent(self) -> Int? { @ancestors.last() }
@@ -21,6 +23,10 @@ pub fn Plate.transfers(self) -> Int { @ancestors.size }
 // Whether this is the plate with that number, or one of its descendants.
 pub fn Plate.is_in_line_of(self, number: Int) -> Bool {
   @number == number or @ancestors.has(number)
+}
+
+pub fn Plate.has_lapsed(self, now: Moment) -> Bool {
+  @status is :reserved and @deadline is some(deadline) and terms.has_passed(deadline, now)
 }
 
 // What's settled for good when a plate is registered.
@@ -34,6 +40,7 @@ pub data PlateIndexes {
   strain: store.Index<Int>,
   in_library: store.Index<Int>,  // by strain
   parent: store.Index<Int>,
+  lapses: store.Due,
 }
 
 pub PlateIndexes is store.Indexes<Int, Plate> {
@@ -41,7 +48,14 @@ pub PlateIndexes is store.Indexes<Int, Plate> {
     @strain.add(plate.strain_id)
     if plate.status.is_in_library() { @in_library.add(plate.strain_id) }
     if plate.parent() is some(parent) { @parent.add(parent) }
+    if plate.status is :reserved and plate.deadline is some(day) { @lapses.add(day + terms.grace) }
   }
+}
+
+pub data BorrowerIndexes { member: store.Index<Text> }
+
+pub BorrowerIndexes is store.Indexes<Int, Text> {
+  fn add_keys(edit self, _number: Int, member_id: Text) { @member.add(member_id) }
 }
 
 // One event in a plate's history. Every member may read it.

@@ -3,8 +3,9 @@ import server/backend { User }
 import ../share/plate { Mark, Source }
 import ../share/strain { Strain }
 import ./entries { Entry, entry }
+import ./loans { Loan, loan_of }
 import ./records { Hold, Plate }
-import ./state { State }
+import ./state { as_member, State }
 
 pub data Stamp { mark: Mark, at: Moment, remark: Text }
 
@@ -28,9 +29,10 @@ pub data Record {
   family: List<Entry>,  // its ancestors, its sisters, itself and its descendants
   stamps: List<Stamp>,
   holds: List<HoldNote>,
+  loan: Loan?,  // only for its borrower and the keeper
 }
 
-export query record(_user: User, db: State, number: Int) -> Record {
+export query record(user: User, db: State, number: Int) -> Record {
   plate = db.plate(number)
   family = db.plates_of(plate.strain_id).filter(other => is_close_family(other, plate))
   Record {
@@ -43,6 +45,7 @@ export query record(_user: User, db: State, number: Int) -> Record {
     family: family.map(other => entry(db, other)),
     stamps: db.stamps_on(number).map(it => Stamp { mark: it.mark, at: it.at, remark: it.remark }),
     holds: holds_on(db, plate),
+    loan: loan_of(db, as_member(user), plate),
   }
 }
 

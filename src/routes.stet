@@ -7,6 +7,7 @@ import ./account_mail
 import ./catalog
 import ./desk
 import ./holds
+import ./loans
 import ./people
 import ./register
 import ./reset
@@ -28,12 +29,14 @@ pub fn add(edit router: backend.Router) {
   catalog.add_routes(edit router)
   desk.add_routes(edit router)
   holds.add_routes(edit router)
+  loans.add_routes(edit router)
   people.add_routes(edit router)
   register.add_routes(edit router)
   reset.add_routes(edit router)
   samples.add_routes(edit router)
   strains.add_routes(edit router)
   backend.add_sign_out(edit router, database)
+  router.background(() => loans.end_lapsed_reservations())
   router.background(() => account_mail.send_codes(database))
   router.background(() => account_mail.send_links(database))
 }

@@ -9,7 +9,7 @@ pub State is saved_state.Stored {
 
   fn rules(before: State, after: State, edit tx: saved_state.Tx) {
     // A new table won't compile until it's listed here.
-    State { names, strains, plates, stamps, holds } = after
+    State { names, strains, plates, stamps, holds, borrowers } = after
     is_keeper = roles.is_keeper(tx.role)
 
     only_own_name = names.all_changes(before.names, (member_id, _, _) => member_id == tx.user_id)
@@ -53,6 +53,40 @@ pub State is saved_state.Stored {
       holds.total_change(before.holds, hold => if hold.is_standing() { 0 } else { 1 }) <= 1
     kept_other_holds = tx.keeps_rule("lifting one hold leaves the others standing", lifts_one)
     proved require kept_other_holds
+
+    keeps_promises = borrowers.all_changes(before.borrowers, (number, was, _) => {
+      member_id = was else return true
+      plate = before.plates.get(number) else return true
+      plate.status is :reserved
+        and (member_id == tx.user_id or is_keeper or plate.has_lapsed(tx.now))
+    })
+
+    kept_promises = tx.keeps_rule("a promise stands until it's canceled or lapses", keeps_promises)
+    proved require kept_promises
+
+    borrowers_asked =
+      borrowers.all_changes(before.borrowers, (_, _, now) => now is none or now == tx.user_id)
+    kept_consent = tx.keeps_rule("nobody is made a borrower unless they asked", borrowers_asked)
+    proved require kept_consent
+
+    no_held_plate_moves = plates.all_changes(before.plates, (_, was, now) => {
+      plate = now else return true
+      was?.status == plate.status or not plate.status.is_open_loan() or not after.is_held(plate)
+    })
+
+    kept_held_plates = tx.keeps_rule("a held plate isn't reserved or lent", no_held_plate_moves)
+    proved require kept_held_plates
+
+    a_clean_plate_stays = plates.all_changes(before.plates, (_, was, now) => {
+      plate = now else return true
+      was?.status == :lent
+        or plate.status is not :lent
+        or not after.clean_plates(plate.strain_id).is_empty()
+    })
+
+    kept_last_plates =
+      tx.keeps_rule("a strain's last clean plate is never lent", a_clean_plate_stays)
+    proved require kept_last_plates
   }
 
   // These are true of all the rows, so a release also tests them on the rows that it starts with.
@@ -64,6 +98,16 @@ pub State is saved_state.Stored {
     )
     kept_lineage = checks.keeps_rule("every plate can be traced to an original", is_traceable)
     proved require kept_lineage
+
+    borrowers_match = after.plates.all_changes(
+      before.plates,
+      (number, _, _) => after.borrower_matches(number),
+    )
+      and after.borrowers.all_changes(
+        before.borrowers,
+        (number, _, _) => after.borrower_matches(number),
+      )
+    checks.guard_rule("a plate has a borrower just when it's promised or lent", borrowers_match)
   }
 }
 
@@ -71,6 +115,8 @@ pub State is saved_state.Stored {
 fn may_move(from: Status?, to: Status?, is_keeper: Bool) -> Bool {
   match (from, to) {
     (none, some(:shelved)) | (some(:shelved | :reserved), some(:discarded)) => is_keeper
+    (some(:reserved), some(:lent)) | (some(:lent), some(:written_off)) => is_keeper
+    (some(:shelved), some(:reserved)) | (some(:reserved), some(:shelved)) => true
     else => from == to
   }
 }
@@ -78,6 +124,10 @@ fn may_move(from: Status?, to: Status?, is_keeper: Bool) -> Bool {
 fn is_placed_or_lifted(was: Hold?, now: Hold?) -> Bool {
   hold = now else return false
   if was is none { hold.is_standing() } else { was == Hold { ..hold, lifting: none } }
+}
+
+fn State.borrower_matches(self, number: Int) -> Bool {
+  @borrowers.has(number) == (@plates.get(number)?.status.has_borrower() == true)
 }
 
 // A plate is an original, or else its ancestors are its parent and all of its parent's.

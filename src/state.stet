@@ -1,14 +1,17 @@
 // What the server saves. Rows are held in memory, and each change is synced to a log on disk before
 // the reply is sent. rules.stet has what every change must obey.
-part collection, rules
+part access, collection, lending, rules
 
 import calls
+import server/backend { Staff, User }
 import server/members
 import server/saved_state
 import server/store
 import ../share/plate { Mark, Remark, Status }
 import ../share/strain { Strain }
-import ./records { Hold, HoldIndexes, Pedigree, Plate, PlateIndexes, Stamp }
+import ../share/terms
+import ../share/terms { Obstacle }
+import ./records { BorrowerIndexes, Hold, HoldIndexes, Pedigree, Plate, PlateIndexes, Stamp }
 import ./roles
 import ./roles { Role }
 
@@ -22,6 +25,11 @@ pub type State {
   pub plates: store.Table<Int, Plate, store.InMemory, PlateIndexes> = store.Table(),  // by number
   stamps: store.Table<(Int, Int), Stamp> = store.Table(),  // by plate, in order
   pub holds: store.Table<Int, Hold, store.InMemory, HoldIndexes> = store.Table(),  // by number
+
+  // The member that each plate is promised or was lent to. A plate only ever goes out once, so its
+  // number is the key, and there's no way to save two borrowers. This is the library's one secret.
+  // It isn't `pub`, which hides more than a `Private` row would, since any code can read its owner.
+  borrowers: store.Table<Int, Text, store.InMemory, BorrowerIndexes> = store.Table(),
 }
 
 pub State is store.Tables

@@ -20,12 +20,19 @@ fn plate(number: Int, ancestors: List<Int>, status: Status = :shelved) -> Plate 
 
 fn put(edit db: State, plate: Plate) { db.plates.put(plate.number, plate) }
 
+fn promise(edit db: State, plate: Plate, member_id: Str) {
+  put(edit db, plate)
+  db.borrowers.put(plate.number, member_id)
+}
+
+// Plates 2, 3 and 4 are daughters of 1. Plate 3 is under two holds, and Ann has reserved 4.
 fn sample_state() -> State {
   var sample = State {}
   sample.strains.insert(1, oyster)
   put(edit sample, plate(1, []))
   put(edit sample, plate(2, [1]))
   put(edit sample, plate(3, [1]))
+  promise(edit sample, plate(4, [1], :reserved), "ann")
   for id in [1, 2] { sample.holds.put(id, hold) }
   sample.stamp(1, :accessioned, Moment.epoch())
   sample
@@ -80,4 +87,33 @@ test "only the keeper places or lifts a hold, one at a time" {
   expect broken_by("keeper", db => {
     for id in [1, 2] { db.holds.put(id, lifted) }
   }).contains("leaves the others")
+}
+
+test "a plate is promised to one person, who asked for it" {
+  expect broken_by("bo", db => promise(edit db, plate(2, [1], :reserved), "bo")) == ""
+  expect broken_by("bo", db => promise(edit db, plate(4, [1], :reserved), "bo"))
+    .contains("promise stands")
+  expect broken_by("bo", db => db.release(plate(4, [1]))).contains("promise stands")
+  expect broken_by(each("ann", "keeper"), db => db.release(plate(4, [1]))) == ""
+  expect broken_by("keeper", db => promise(edit db, plate(2, [1], :reserved), "bo"))
+    .contains("unless they asked")
+  expect broken_by("ann", db => put(edit db, plate(4, [1]))).contains("has a borrower")
+}
+
+test "only the keeper hands a plate over, and not a held one or the last clean one" {
+  lent = plate(4, [1], :lent)
+  expect broken_by("keeper", db => put(edit db, lent)) == ""
+  expect broken_by("ann", db => put(edit db, lent)).contains("in order")
+  expect broken_by("bo", db => promise(edit db, plate(3, [1], :reserved), "bo"))
+    .contains("a held plate")
+  expect broken_by("keeper", db => {
+    put(edit db, lent)
+    db.holds.put(3, Hold { ..hold, suspect: 1 })
+  }).contains("a held plate")
+
+  expect broken_by("keeper", db => {
+    for changed in [plate(1, [], :discarded), plate(2, [1], :discarded), lent] {
+      put(edit db, changed)
+    }
+  }).contains("last clean plate")
 }

@@ -44,6 +44,7 @@ view HoldRow(hold: StandingHold) {
 view LiftButton(id: Int) {
   var is_open = false
 
+  // allow(unchecked-edit): the field starts empty, and a hold that has been lifted is refused
   <FormButton
     label="Lift"
     title="Lift hold {id}"

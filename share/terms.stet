@@ -1,0 +1,23 @@
+// The library's terms of lending.
+
+pub const days_to_collect = 7
+pub const days_on_loan = 28
+pub const days_per_extension = 14
+pub const plates_owed = 2
+pub const most_open_loans = 3
+
+// A deadline is shown as a date. With this long to spare, all of that day counts in any time zone.
+pub const grace = 24h
+
+pub fn has_passed(deadline: Moment, now: Moment) -> Bool { now >= deadline + grace }
+
+// What can stop a plate from being reserved or handed over.
+pub table Obstacle | message: Str {
+  held             | "This plate is on hold, so it can't go out."
+  promised         | "This plate is already promised to someone."
+  off_shelf        | "This plate isn't on the shelf."
+  last_clean       | "A strain's last clean plate stays in the library."
+  overdue          | "You have an overdue loan. Register its daughters before you borrow again."
+  has_strain       | "You already have a plate of this strain reserved or on loan."
+  at_limit         | "You already have three plates reserved or on loan."
+}

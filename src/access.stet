@@ -1,0 +1,27 @@
+// Who may see who has a plate. `State.borrowers` can't be read outside this module, so queries and
+// mutations have to come through here, and say who is asking.
+part of state
+
+// Only this module can make one, so a query can't ask as someone else.
+pub check Viewer { pub readonly id: Text, pub readonly is_keeper: Bool }
+
+pub fn as_member(user: User) -> Viewer {
+  Viewer { id: user.id, is_keeper: roles.is_keeper(user.role) }
+}
+
+pub fn as_keeper(keeper: Staff) -> Viewer { Viewer { id: keeper.id, is_keeper: true } }
+
+// The id of whoever reserved or borrowed the plate, if the viewer may know it.
+pub fn State.borrower(self, viewer: Viewer, number: Int) -> Text? {
+  claim if result is some(id) { viewer.is_keeper or id == viewer.id }
+
+  id = try @borrowers.get(number)
+  if viewer.is_keeper or id == viewer.id { id } else { none }
+}
+
+// The plates that the viewer has reserved or ever borrowed.
+pub fn State.own_loans(self, viewer: Viewer) -> List<Plate> { @borrowed_by(viewer.id) }
+
+pub fn State.own_obstacle(self, viewer: Viewer, strain_id: Int, now: Moment) -> Obstacle? {
+  @borrowing_obstacle(viewer.id, strain_id, now)
+}

@@ -1,0 +1,66 @@
+// When a plate can be promised or handed over, and who it's promised to.
+part of state
+
+// Returns why nobody can reserve this plate, or none if it's free to lend.
+pub fn State.reserving_obstacle(self, plate: Plate) -> Obstacle? {
+  if plate.status is :reserved { return :promised }
+  if plate.status is not :shelved { return :off_shelf }
+  if @is_held(plate) { return :held }
+
+  // A plate that's promised is as good as gone, so it can't be the one that stays.
+  others = @clean_plates(plate.strain_id).filter(other => other.number != plate.number)
+  if others.any(other => other.status is :shelved) { none } else { :last_clean }
+}
+
+// A hold or a discard may have come since the plate was reserved, so this looks again.
+pub fn State.handover_obstacle(self, plate: Plate) -> Obstacle? {
+  if @is_held(plate) { return :held }
+  if @clean_plates(plate.strain_id).any(other => other.number != plate.number) {
+    none
+  } else {
+    :last_clean
+  }
+}
+
+pub fn State.is_overdue(self, plate: Plate, now: Moment) -> Bool {
+  plate.status is :lent
+    and plate.deadline is some(due)
+    and terms.has_passed(due, now)
+    and not @is_held(plate)
+}
+
+// Returns why this member can't borrow any plate of the strain just now, or none if they can.
+fn State.borrowing_obstacle(self, member_id: Str, strain_id: Int, now: Moment) -> Obstacle? {
+  open = @borrowed_by(member_id).filter(plate => plate.status.is_open_loan())
+  if open.any(plate => plate.strain_id == strain_id) { return :has_strain }
+  if open.any(plate => @is_overdue(plate, now)) { return :overdue }
+  if open.size >= terms.most_open_loans { :at_limit } else { none }
+}
+
+fn State.borrowed_by(self, member_id: Str) -> List<Plate> {
+  @borrowers
+    .all_with_key(it => it.member, member_id)
+    .keys()
+    .filter_map(number => @plates.get(number))
+}
+
+// Reserves the plate for whoever is making this change.
+pub fn State.reserve(edit self, tx: saved_state.Tx, number: Int) {
+  plate = @plate(number)
+  obstacle = @borrowing_obstacle(tx.user_id, plate.strain_id, tx.now)
+  if obstacle is some(found) { fail calls.invalid(found.message) }
+  if @reserving_obstacle(plate) is some(found) { fail calls.invalid(found.message) }
+  @promise(plate, tx.user_id, tx.now)
+}
+
+fn State.promise(edit self, plate: Plate, member_id: Str, now: Moment) {
+  @borrowers.insert(plate.number, member_id)
+  deadline = now + 24h * terms.days_to_collect
+  @plates.put(plate.number, Plate { ..plate, status: :reserved, deadline })
+}
+
+// Ends a reservation, and puts the plate back on the shelf.
+pub fn State.release(edit self, plate: Plate) {
+  @borrowers.remove(plate.number)
+  @plates.put(plate.number, Plate { ..plate, status: :shelved, deadline: none })
+}

@@ -1,0 +1,80 @@
+// A loan, from the reservation until the plate goes out, and what the keeper can do about it after.
+import calls { Seen }
+import server/backend { Staff, Tx, User }
+import server/jobs
+import ../share/plate { code, Reason, Status }
+import ../share/terms
+import ./records { Plate }
+import ./state { as_keeper, as_member, database, State, Viewer }
+
+// A loan as someone saw it. A plate can be promised to someone else while a screen is open, so the
+// page passes all of this back, and the mutation refuses if any of it has changed.
+pub data Loan { key number: Int, status: Status, borrower_id: Text, deadline: Moment? }
+
+// Returns none unless the plate has a borrower, and the viewer may know who that is.
+pub fn loan_of(db: State, viewer: Viewer, plate: Plate) -> Loan? {
+  borrower_id = try db.borrower(viewer, plate.number)
+  Loan { number: plate.number, status: plate.status, borrower_id, deadline: plate.deadline }
+}
+
+export mutation reserve(_user: User, edit db: State, edit tx: Tx, number: Int) {
+  db.reserve(tx, number)
+}
+
+export mutation cancel(user: User, edit db: State, seen: Seen<Loan>) {
+  db.release(as_seen(db, as_member(user), seen, :reserved))
+}
+
+export mutation hand_over(keeper: Staff, edit db: State, edit tx: Tx, seen: Seen<Loan>) {
+  plate = as_seen(db, as_keeper(keeper), seen, :reserved)
+  if db.handover_obstacle(plate) is some(obstacle) { fail calls.invalid(obstacle.message) }
+  deadline = tx.now + 24h * terms.days_on_loan
+  db.plates.put(plate.number, Plate { ..plate, status: :lent, deadline })
+  db.stamp(plate.number, :lent, tx.now)
+}
+
+// A loan that's already late gets its extra days from today.
+export mutation extend(keeper: Staff, edit db: State, edit tx: Tx, seen: Seen<Loan>) {
+  plate = as_seen(db, as_keeper(keeper), seen, :lent)
+  due = plate.deadline else panic("a loan has a due date")
+  deadline = (if due < tx.now { tx.now } else { due }) + 24h * terms.days_per_extension
+  db.plates.put(plate.number, Plate { ..plate, deadline })
+  db.stamp(plate.number, :extended, tx.now)
+}
+
+// Forgives the debt, as when the borrowed plate turns out to have been contaminated.
+export mutation write_off(
+  keeper: Staff,
+  edit db: State,
+  edit tx: Tx,
+  seen: Seen<Loan>,
+  reason: Reason,
+) {
+  plate = as_seen(db, as_keeper(keeper), seen, :lent)
+  db.plates.put(plate.number, Plate { ..plate, status: :written_off, deadline: none })
+  db.stamp(plate.number, :written_off, tx.now, reason)
+}
+
+// Returns the plate, if its loan is the viewer's business, has that status and is as they saw it.
+// Someone else's loan is refused before it's compared, so guessing at its borrower tells nothing.
+fn as_seen(db: State, viewer: Viewer, seen: Seen<Loan>, status: Status) -> Plate {
+  plate = db.plate(seen.value.number)
+  if plate.status != status {
+    fail calls.invalid("{code(plate.number)} is now marked “{plate.status.label}”.")
+  }
+
+  loan =
+    loan_of(db, viewer, plate) else fail calls.forbidden("That plate is promised to someone else.")
+  seen.check_unchanged(loan)
+  plate
+}
+
+// Puts each plate back on the shelf when its reservation runs out, until the server stops.
+pub fn end_lapsed_reservations() {
+  jobs.when_due(database, db => db.plates.times(it => it.lapses), lapse)
+}
+
+fn lapse(edit db: State, edit tx: Tx, number: Int) {
+  plate = db.plate(number) catch _ { panic("a plate that's due is there") }
+  if plate.has_lapsed(tx.now) { db.release(plate) }
+}
