@@ -1,18 +1,36 @@
 // The strains, as any member may browse them.
-import server/backend { User }
+import server/backend { Now, User }
 import ../share/strain { Strain }
+import ../share/terms { Obstacle }
 import ./entries { Entry, entry }
-import ./state { State }
+import ./state { as_member, State }
 
-pub data Listing { key id: Int, strain: Strain }
+pub data Listing { key id: Int, strain: Strain, to_lend: Int }
 
 export query list(_user: User, db: State) -> List<Listing> {
-  db.strains.all().map(row => Listing { id: row.key(), strain: row.value() })
+  db.strains.all().map(row => Listing {
+    id: row.key(),
+    strain: row.value(),
+    to_lend: db.count_to_lend(row.key()),
+  })
 }
 
-// `plates` has all that the strain has ever had, in order of number.
-pub data StrainPage { strain: Strain, plates: List<Entry> }
+pub data StrainPage {
+  strain: Strain,
+  plates: List<Entry>,  // all that it has ever had, in order of number
+  to_lend: Int,
+  obstacle: Obstacle?,  // to this member's borrowing any of them
+  reservable: List<Int>,
+}
 
-export query strain(_user: User, db: State, id: Int) -> StrainPage {
-  StrainPage { strain: db.strain(id), plates: db.plates_of(id).map(plate => entry(db, plate)) }
+export query strain(user: User, db: State, now: Now, id: Int) -> StrainPage {
+  obstacle = db.own_obstacle(as_member(user), id, now)
+  free = db.clean_plates(id).filter(plate => db.reserving_obstacle(plate) is none)
+  StrainPage {
+    strain: db.strain(id),
+    plates: db.plates_of(id).map(plate => entry(db, plate)),
+    to_lend: db.count_to_lend(id),
+    obstacle,
+    reservable: if obstacle is none { free.map(plate => plate.number) } else { [] },
+  }
 }

@@ -3,13 +3,10 @@ import calls { Seen }
 import time
 import server/scenarios { TestClient }
 import ../share/plate { Status }
-import ./accession
 import ./accession { Batch }
 import ./account { signed_in }
-import ./loans
 import ./loans { Loan }
 import ./register
-import ./strains
 import ./strains { oyster }
 
 // A scene starts on March 1, 2027.

@@ -12,6 +12,11 @@ pub fn State.reserving_obstacle(self, plate: Plate) -> Obstacle? {
   if others.any(other => other.status is :shelved) { none } else { :last_clean }
 }
 
+// How many more of the strain's plates could be reserved.
+pub fn State.count_to_lend(self, strain_id: Int) -> Int {
+  max(0, @clean_plates(strain_id).count(plate => plate.status is :shelved) - 1)
+}
+
 // A hold or a discard may have come since the plate was reserved, so this looks again.
 pub fn State.handover_obstacle(self, plate: Plate) -> Obstacle? {
   if @is_held(plate) { return :held }

@@ -1,13 +1,11 @@
 import tasks
 import server/scenarios { kill, start, TestClient, wait }
 import ../share/strain
-import ./accession
 import ./accession { Specimen }
 import ./account { joined, signed_in }
 import ./club { batch, day, lend, loan, status_of, stocked_library }
 import ./holds
 import ./main { play }
-import ./strains
 import ./strains { oyster }
 
 with scenarios

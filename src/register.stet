@@ -1,7 +1,8 @@
 // The record of each plate, and the register that lists them all.
-import server/backend { User }
+import server/backend { Now, User }
 import ../share/plate { Mark, Source }
 import ../share/strain { Strain }
+import ../share/terms { Obstacle }
 import ./entries { Entry, entry }
 import ./loans { Loan, loan_of }
 import ./records { Hold, Plate }
@@ -29,10 +30,12 @@ pub data Record {
   family: List<Entry>,  // its ancestors, its sisters, itself and its descendants
   stamps: List<Stamp>,
   holds: List<HoldNote>,
-  loan: Loan?,  // only for its borrower and the keeper
+  loan: Loan?,          // only for its borrower and the keeper
+  obstacle: Obstacle?,  // to this member's reserving it
 }
 
-export query record(user: User, db: State, number: Int) -> Record {
+export query record(user: User, db: State, now: Now, number: Int) -> Record {
+  viewer = as_member(user)
   plate = db.plate(number)
   family = db.plates_of(plate.strain_id).filter(other => is_close_family(other, plate))
   Record {
@@ -45,7 +48,8 @@ export query record(user: User, db: State, number: Int) -> Record {
     family: family.map(other => entry(db, other)),
     stamps: db.stamps_on(number).map(it => Stamp { mark: it.mark, at: it.at, remark: it.remark }),
     holds: holds_on(db, plate),
-    loan: loan_of(db, as_member(user), plate),
+    loan: loan_of(db, viewer, plate),
+    obstacle: db.reserving_obstacle(plate) else db.own_obstacle(viewer, plate.strain_id, now),
   }
 }
 

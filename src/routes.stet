@@ -4,6 +4,7 @@ import server/http
 import ./accession
 import ./account
 import ./account_mail
+import ./bench
 import ./catalog
 import ./desk
 import ./holds
@@ -26,6 +27,7 @@ pub fn config() -> http.Config {
 pub fn add(edit router: backend.Router) {
   accession.add_routes(edit router)
   account.add_routes(edit router)
+  bench.add_routes(edit router)
   catalog.add_routes(edit router)
   desk.add_routes(edit router)
   holds.add_routes(edit router)

@@ -9,10 +9,8 @@ import server/saved_state
 import server/store
 import ../share/plate { Mark, Remark, Status }
 import ../share/strain { Strain }
-import ../share/terms
 import ../share/terms { Obstacle }
 import ./records { BorrowerIndexes, Hold, HoldIndexes, Pedigree, Plate, PlateIndexes, Stamp }
-import ./roles
 import ./roles { Role }
 
 // A form shows the message that follows each `where`.

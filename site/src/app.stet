@@ -3,6 +3,7 @@
 import calls { CallError }
 import site
 import ./account_screen
+import ./bench_screen
 import ./catalog_screen
 import ./desk_screen
 import ./hold_screen

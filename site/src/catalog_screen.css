@@ -18,6 +18,7 @@
 .strain-card:hover { border-color: var(--primary) }
 .strain-card h2 { margin: 0; font-size: 1.25rem; overflow-wrap: anywhere }
 .strain-card p { margin: 0; overflow-wrap: anywhere }
+.strain-card .availability { margin-top: .35rem }
 .strain-card h2 a { color: inherit; text-decoration: none }
 .strain-card h2 a::after { content: ""; position: absolute; inset: 0 }
 

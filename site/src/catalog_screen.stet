@@ -8,6 +8,7 @@ import ../../src/catalog { Listing }
 import ../../src/samples
 import ./layout { Shell }
 import ./mushroom { Mushroom }
+import ./parts { Availability }
 
 const any_temperature = Range { low: coldest, high: warmest }
 
@@ -107,6 +108,7 @@ view StrainCard(listing: Listing) {
       <h2><a href="/strains/{listing.id}">{@strain.name}</a></h2>
       <p>{@strain.species}</p>
       <p class="muted"><i>{@strain.latin_name}</i></p>
+      <p class="availability"><Availability to_lend={listing.to_lend}/></p>
     </div>
     <Thermometer from={@strain.fruits_from} to={@strain.fruits_to}/>
   </li>

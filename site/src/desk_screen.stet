@@ -1,6 +1,5 @@
 // The keeper's desk.
 import locale
-import ../../src/desk
 import ../../src/desk { StandingHold }
 import ../../src/holds
 import ./layout { Shell }

@@ -3,7 +3,6 @@ import locale
 import router
 import widgets/toasts
 import ../../share/plate { code }
-import ../../src/holds
 import ../../src/holds { Choice }
 import ./family_tree { FamilyTree }
 import ./layout { Shell }

@@ -43,6 +43,10 @@ pub view Shell(children: view()) in Layout {
           <Icon name={icons.scroll_text}/>
           "Register"
         </a>
+        <a href="/bench" aria-current={if @section == "bench" { "page" }}>
+          <Icon name={icons.flask_conical}/>
+          "My bench"
+        </a>
         if @me.is_keeper {
           <a href="/desk" aria-current={if @section is "desk" | "people" { "page" }}>
             <Icon name={icons.stamp}/>

@@ -26,6 +26,12 @@ table tone(status: Status) -> Literal {
   else      => ""
 }
 
+pub view Availability(to_lend: Int) {
+  <span class="status" class.success={to_lend > 0}>
+    if to_lend > 0 { "{to_lend.with_noun("plate", "plates")} to lend" } else { "None to lend" }
+  </span>
+}
+
 // A button that opens a form in a dialog. `title` heads the dialog, and is the button's full name.
 pub view FormButton(
   label: Str,

@@ -3,13 +3,13 @@ import calls
 import icons { Icon }
 import widgets/toasts
 import ../../share/plate { code, codes }
-import ../../src/accession
 import ../../src/accession { Specimen }
 import ../../src/account
 import ../../src/entries { Entry }
 import ../../src/register
 import ./accession_form { AccessionForm }
 import ./layout { Shell }
+import ./loan_parts { ReserveButton }
 import ./parts { BatchFields, FormButton, PublicRemark }
 
 view PlateScreen(number: Int) at "/plates/{number}" in Shell {
@@ -30,7 +30,11 @@ view PlateScreen(number: Int) at "/plates/{number}" in Shell {
       if @me.is_keeper {
         <a class="button" href="/plates/{number}/hold">"Place a hold"</a>
       }
+      if @record.obstacle is none { <ReserveButton number={number} class="primary"/> }
     </div>
+    if @record.plate.status is :shelved and @record.obstacle is some(obstacle) {
+      <p class="alert toolbar">{obstacle.message}</p>
+    }
     <AccessionForm record={@record}/>
   </div>
 }

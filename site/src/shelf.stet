@@ -5,13 +5,14 @@ import time
 import extra/data_table
 import ../../share/plate { code }
 import ../../src/entries { Entry }
+import ./loan_parts { ReserveButton }
 import ./parts { PlateLink, StatusBadge }
 
 data Row { number: Int, code: Text, transfers: Int, medium: Text, plated_on: time.Date }
 
 Row is fields.Fields
 
-pub view Shelf(plates: [Entry]) {
+pub view Shelf(plates: [Entry], reservable: [Int]) {
   live rows = plates.map(plate => Row {
     number: plate.number,
     code: code(plate.number),
@@ -26,6 +27,7 @@ pub view Shelf(plates: [Entry]) {
     data_table.column("medium", "Medium"),
     data_table.column("plated_on", "Plated"),
     data_table.column("status", "Status", has_data: false),
+    data_table.actions_column("Reserve", width: 110),
   ]
   live table = data_table.table(@rows, row => "{row.number}", @columns, is_paged: false)
 
@@ -40,6 +42,9 @@ pub view Shelf(plates: [Entry]) {
         "code" => <PlateLink number={row.number}/>
         "status" => <StatusBadge plate={plate}/>
         "plated_on" => "{locale.date(row.plated_on)}"
+        "actions" => if reservable.has(row.number) {
+          <ReserveButton number={row.number} class="small"/>
+        }
         else => "{@table.cell_text(row, field)}"
       }
     }

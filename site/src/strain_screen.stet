@@ -1,12 +1,13 @@
 // One strain: how it grows, the plates that are in the library, and its family tree.
 import ../../share/strain { Strain }
+import ../../share/terms
 import ../../src/accession
 import ../../src/account
-import ../../src/catalog
+import ../../src/catalog { StrainPage }
 import ./family_tree { FamilyTree }
 import ./layout { Shell }
 import ./mushroom { Mushroom }
-import ./parts { FormButton, PlatingFields, PublicRemark }
+import ./parts { Availability, FormButton, PlatingFields, PublicRemark }
 import ./shelf { Shelf }
 
 view StrainScreen(id: Int) at "/strains/{id}" in Shell {
@@ -25,10 +26,16 @@ view StrainScreen(id: Int) at "/strains/{id}" in Shell {
       <OriginalButton strain_id={id}/>
     }
   </header>
-  <GrowingNotes strain={@page.strain}/>
+  <div class="columns">
+    <GrowingNotes strain={@page.strain}/>
+    <Lending page={@page}/>
+  </div>
   <section>
     <h2>"In the library"</h2>
-    <Shelf plates={@page.plates.filter(plate => plate.status.is_in_library())}/>
+    <Shelf
+      plates={@page.plates.filter(plate => plate.status.is_in_library())}
+      reservable={@page.reservable}
+    />
   </section>
   if not @page.plates.is_empty() {
     <section>
@@ -36,6 +43,21 @@ view StrainScreen(id: Int) at "/strains/{id}" in Shell {
       <FamilyTree plates={@page.plates}/>
     </section>
   }
+}
+
+view Lending(page: StrainPage) {
+  <aside class="card stack lending">
+    <strong><Availability to_lend={page.to_lend}/></strong>
+    <p class="muted">
+      if page.obstacle is some(obstacle) {
+        "{obstacle.message}"
+      } else if page.to_lend == 0 {
+        "The library always keeps one clean plate of a strain, and has none to spare just now."
+      } else {
+        "Pick one below. You'll owe {terms.plates_owed} fresh plates from it, {terms.days_on_loan} days after you collect it."
+      }
+    </p>
+  </aside>
 }
 
 view OriginalButton(strain_id: Int) {
@@ -58,7 +80,7 @@ view OriginalButton(strain_id: Int) {
 }
 
 view GrowingNotes(strain: Strain) {
-  <div class="stack">
+  <div class="stack wide">
     if not strain.notes.is_blank() { <p class="prose">{strain.notes}</p> }
     <dl class="facts">
       <div><dt>"Fruits at"</dt><dd>"{strain.fruits_from}–{strain.fruits_to} °C"</dd></div>

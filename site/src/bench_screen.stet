@@ -1,0 +1,68 @@
+// A member's bench: what they've reserved, what they owe, and what they've borrowed before.
+import ../../share/terms
+import ../../src/bench { ListedLoan }
+import ./layout { Shell }
+import ./loan_parts { CancelButton, Deadline }
+import ./mushroom { Mushroom }
+import ./parts { PlateLink, StatusBadge }
+
+view BenchScreen() at "/bench" in Shell {
+  live bench = await Server.bench.mine()
+  live open = @bench.loans.filter(listed => listed.loan.status.is_open_loan())
+  live past = @bench.loans.filter(listed => not listed.loan.status.is_open_loan()).reversed()
+
+  <title>"My bench"</title>
+  <hgroup>
+    <h1>"My bench"</h1>
+    <p>"You have {@open.size} of {terms.most_open_loans} plates reserved or on loan."</p>
+  </hgroup>
+  if @open.is_empty() { <HowItWorks/> }
+  for listed in @open { <LoanCard listed={listed}/> }
+  if not @past.is_empty() {
+    <section aria-label="Past loans">
+      <h2>"Past loans"</h2>
+      <ul class="list">
+        for listed in @past {
+          <li>
+            <div><p><PlateLink number={listed.number}/> " {listed.strain.name}"</p></div>
+            <StatusBadge plate={listed.plate}/>
+          </li>
+        }
+      </ul>
+    </section>
+  }
+}
+
+view HowItWorks() {
+  <div class="card stack">
+    <ol class="steps">
+      <li>
+        <h2>"Reserve a plate"</h2>
+        "Collect it from the keeper within {terms.days_to_collect} days."
+      </li>
+      <li><h2>"Cut it up"</h2> "It's yours to grow from, and it never goes back."</li>
+      <li>
+        <h2>"Repay with daughters"</h2>
+        "Bring the keeper {terms.plates_owed} fresh plates from it within {terms.days_on_loan} days."
+      </li>
+    </ol>
+    <p><a class="button primary" href="/">"Browse the catalog"</a></p>
+  </div>
+}
+
+view LoanCard(listed: ListedLoan) {
+  <article class="card stack loan-card">
+    <header class="row">
+      <Mushroom habit={listed.strain.habit} tint={listed.strain.tint}/>
+      <div>
+        <h2><a href="/strains/{listed.strain_id}">{listed.strain.name}</a></h2>
+        <p><PlateLink number={listed.number}/> " · " <Deadline listed={listed}/></p>
+      </div>
+      <StatusBadge plate={listed.plate}/>
+      if listed.loan.status is :reserved { <CancelButton loan={listed.loan}/> }
+    </header>
+    if listed.obstacle is some(obstacle) {
+      <p class="alert warning">"You can't collect it just now. {obstacle.message}"</p>
+    }
+  </article>
+}

@@ -1,0 +1,44 @@
+// A member's own reservations and loans.
+import server/backend { Now, User }
+import ../share/strain { Strain }
+import ../share/terms { Obstacle }
+import ./account
+import ./entries { Entry, entry }
+import ./loans { Loan, loan_of }
+import ./records { Plate }
+import ./state { as_member, State, Viewer }
+
+// A loan with all that's shown about it, here and on the keeper's desk.
+pub data ListedLoan {
+  key number: Int,
+  loan: Loan,
+  plate: Entry,
+  strain_id: Int,
+  strain: Strain,
+  borrower: Text,
+  is_overdue: Bool,
+  obstacle: Obstacle?,  // to collecting it
+}
+
+pub fn list_loans(db: State, viewer: Viewer, plates: [Plate], now: Moment) -> List<ListedLoan> {
+  plates.sorted_by(plate => plate.deadline else now).filter_map(plate => {
+    loan = try loan_of(db, viewer, plate)
+    some(ListedLoan {
+      number: plate.number,
+      borrower: account.name_of(db, loan.borrower_id),
+      loan,
+      plate: entry(db, plate),
+      strain_id: plate.strain_id,
+      strain: db.strain(plate.strain_id),
+      is_overdue: db.is_overdue(plate, now),
+      obstacle: if plate.status is :reserved { db.handover_obstacle(plate) } else { none },
+    })
+  })
+}
+
+pub data Bench { loans: List<ListedLoan> }
+
+export query mine(user: User, db: State, now: Now) -> Bench {
+  viewer = as_member(user)
+  Bench { loans: list_loans(db, viewer, db.own_loans(viewer), now) }
+}
