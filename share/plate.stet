@@ -17,6 +17,9 @@ pub fn Status.is_open_loan(self) -> Bool { self is :reserved | :lent }
 
 pub fn Status.has_borrower(self) -> Bool { self is :reserved | :lent | :repaid | :written_off }
 
+// Whether a daughter got through inspection, and hasn't been thrown away since.
+pub fn Status.has_passed(self) -> Bool { self is :shelved or @has_borrower() }
+
 pub table Source | label: Str {
   original       | "Original culture"
   transfer       | "Library transfer"

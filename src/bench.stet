@@ -17,6 +17,8 @@ pub data ListedLoan {
   strain: Strain,
   borrower: Text,
   is_overdue: Bool,
+  daughters: List<Entry>,
+  credits: Int,         // how many of those count towards the debt
   obstacle: Obstacle?,  // to collecting it
 }
 
@@ -31,6 +33,8 @@ pub fn list_loans(db: State, viewer: Viewer, plates: [Plate], now: Moment) -> Li
       strain_id: plate.strain_id,
       strain: db.strain(plate.strain_id),
       is_overdue: db.is_overdue(plate, now),
+      daughters: db.repayments(plate.number).map(daughter => entry(db, daughter)),
+      credits: db.credits(plate.number).size,
       obstacle: if plate.status is :reserved { db.handover_obstacle(plate) } else { none },
     })
   })

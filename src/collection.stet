@@ -15,6 +15,10 @@ pub fn State.plates_of(self, strain_id: Int) -> List<Plate> {
   @plates.all_with_key(it => it.strain, strain_id).values()
 }
 
+pub fn State.plates_that_are(self, status: Status) -> List<Plate> {
+  @plates.all_with_key(it => it.status, Int(status)).values()
+}
+
 // The plate and all its descendants, in order of number.
 pub fn State.line_of(self, number: Int) -> List<Plate> {
   @plates_of(@plate(number).strain_id).filter(plate => plate.is_in_line_of(number))

@@ -52,4 +52,5 @@ export mutation lift(_keeper: Staff, edit db: State, edit tx: Tx, id: Int, remar
   hold = db.holds.get(id) else fail calls.not_found("There's no such hold.")
   if not hold.is_standing() { fail calls.invalid("That hold has already been lifted.") }
   db.holds.put(id, Hold { ..hold, lifting: Lifting { at: tx.now, remark } })
+  db.settle_debts(edit tx)
 }

@@ -27,13 +27,6 @@ pub fn State.handover_obstacle(self, plate: Plate) -> Obstacle? {
   }
 }
 
-pub fn State.is_overdue(self, plate: Plate, now: Moment) -> Bool {
-  plate.status is :lent
-    and plate.deadline is some(due)
-    and terms.has_passed(due, now)
-    and not @is_held(plate)
-}
-
 // Returns why this member can't borrow any plate of the strain just now, or none if they can.
 fn State.borrowing_obstacle(self, member_id: Str, strain_id: Int, now: Moment) -> Obstacle? {
   open = @borrowed_by(member_id).filter(plate => plate.status.is_open_loan())

@@ -40,12 +40,14 @@ pub data PlateIndexes {
   strain: store.Index<Int>,
   in_library: store.Index<Int>,  // by strain
   parent: store.Index<Int>,
+  status: store.Index<Int>,
   lapses: store.Due,
 }
 
 pub PlateIndexes is store.Indexes<Int, Plate> {
   fn add_keys(edit self, _number: Int, plate: Plate) {
     @strain.add(plate.strain_id)
+    @status.add(Int(plate.status))
     if plate.status.is_in_library() { @in_library.add(plate.strain_id) }
     if plate.parent() is some(parent) { @parent.add(parent) }
     if plate.status is :reserved and plate.deadline is some(day) { @lapses.add(day + terms.grace) }

@@ -11,6 +11,7 @@ import ./holds
 import ./loans
 import ./people
 import ./register
+import ./repayments
 import ./reset
 import ./samples
 import ./state { database }
@@ -34,6 +35,7 @@ pub fn add(edit router: backend.Router) {
   loans.add_routes(edit router)
   people.add_routes(edit router)
   register.add_routes(edit router)
+  repayments.add_routes(edit router)
   reset.add_routes(edit router)
   samples.add_routes(edit router)
   strains.add_routes(edit router)

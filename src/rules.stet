@@ -71,10 +71,11 @@ pub State is saved_state.Stored {
 
     no_held_plate_moves = plates.all_changes(before.plates, (_, was, now) => {
       plate = now else return true
-      was?.status == plate.status or not plate.status.is_open_loan() or not after.is_held(plate)
+      not is_vouched_for(was?.status, plate.status) or not after.is_held(plate)
     })
 
-    kept_held_plates = tx.keeps_rule("a held plate isn't reserved or lent", no_held_plate_moves)
+    kept_held_plates =
+      tx.keeps_rule("a held plate isn't passed, reserved or lent", no_held_plate_moves)
     proved require kept_held_plates
 
     a_clean_plate_stays = plates.all_changes(before.plates, (_, was, now) => {
@@ -87,6 +88,27 @@ pub State is saved_state.Stored {
     kept_last_plates =
       tx.keeps_rule("a strain's last clean plate is never lent", a_clean_plate_stays)
     proved require kept_last_plates
+
+    borrowers_register = plates.all_changes(before.plates, (_, was, now) => {
+      plate = now else return true
+      was is not none or plate.source is not :repayment or before.is_offered_by(tx.user_id, plate)
+    })
+
+    kept_daughters = tx.keeps_rule(
+      "only a plate's borrower offers its daughters, for inspection",
+      borrowers_register,
+    )
+    proved require kept_daughters
+
+    debts_are_paid = plates.all_changes(before.plates, (number, was, now) => {
+      was?.status == :repaid
+        or now?.status != :repaid
+        or after.credits(number).size >= terms.plates_owed
+    })
+
+    kept_debts =
+      tx.keeps_rule("a debt is settled only by two clean, inspected daughters", debts_are_paid)
+    proved require kept_debts
   }
 
   // These are true of all the rows, so a release also tests them on the rows that it starts with.
@@ -115,10 +137,22 @@ pub State is saved_state.Stored {
 fn may_move(from: Status?, to: Status?, is_keeper: Bool) -> Bool {
   match (from, to) {
     (none, some(:shelved)) | (some(:shelved | :reserved), some(:discarded)) => is_keeper
-    (some(:reserved), some(:lent)) | (some(:lent), some(:written_off)) => is_keeper
+    (some(:reserved), some(:lent)) | (some(:lent), some(:repaid | :written_off)) => is_keeper
+    (none, some(:awaiting)) => true
+    (some(:awaiting), some(:shelved | :rejected)) => is_keeper
     (some(:shelved), some(:reserved)) | (some(:reserved), some(:shelved)) => true
     else => from == to
   }
+}
+
+// Whether the library vouches for a plate by this step, which it can't do for one that's held.
+fn is_vouched_for(from: Status?, to: Status) -> Bool {
+  (to.is_open_loan() and from != to) or (from == :awaiting and to.has_passed())
+}
+
+fn State.is_offered_by(self, member_id: Str, daughter: Plate) -> Bool {
+  parent = daughter.parent() else return false
+  daughter.status is :awaiting and @borrowers.get(parent) == member_id
 }
 
 fn is_placed_or_lifted(was: Hold?, now: Hold?) -> Bool {

@@ -1,13 +1,13 @@
 // What the server saves. Rows are held in memory, and each change is synced to a log on disk before
 // the reply is sent. rules.stet has what every change must obey.
-part access, collection, lending, rules
+part access, collection, debts, lending, rules
 
 import calls
 import server/backend { Staff, User }
 import server/members
 import server/saved_state
 import server/store
-import ../share/plate { Mark, Remark, Status }
+import ../share/plate { codes, Mark, Remark, Status }
 import ../share/strain { Strain }
 import ../share/terms { Obstacle }
 import ./records { BorrowerIndexes, Hold, HoldIndexes, Pedigree, Plate, PlateIndexes, Stamp }

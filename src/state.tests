@@ -18,6 +18,10 @@ fn plate(number: Int, ancestors: List<Int>, status: Status = :shelved) -> Plate 
   }
 }
 
+fn daughter(number: Int, status: Status) -> Plate {
+  Plate { ..plate(number, [1, 5], status), source: :repayment }
+}
+
 fn put(edit db: State, plate: Plate) { db.plates.put(plate.number, plate) }
 
 fn promise(edit db: State, plate: Plate, member_id: Str) {
@@ -25,7 +29,8 @@ fn promise(edit db: State, plate: Plate, member_id: Str) {
   db.borrowers.put(plate.number, member_id)
 }
 
-// Plates 2, 3 and 4 are daughters of 1. Plate 3 is under two holds, and Ann has reserved 4.
+// Plates 2 to 5 are daughters of 1. Plate 3 is under two holds, and Ann has reserved 4. Bo has
+// borrowed 5, and of its daughters, 6 has passed and 7 is waiting for inspection.
 fn sample_state() -> State {
   var sample = State {}
   sample.strains.insert(1, oyster)
@@ -33,6 +38,9 @@ fn sample_state() -> State {
   put(edit sample, plate(2, [1]))
   put(edit sample, plate(3, [1]))
   promise(edit sample, plate(4, [1], :reserved), "ann")
+  promise(edit sample, plate(5, [1], :lent), "bo")
+  put(edit sample, daughter(6, :shelved))
+  put(edit sample, daughter(7, :awaiting))
   for id in [1, 2] { sample.holds.put(id, hold) }
   sample.stamp(1, :accessioned, Moment.epoch())
   sample
@@ -112,8 +120,38 @@ test "only the keeper hands a plate over, and not a held one or the last clean o
   }).contains("a held plate")
 
   expect broken_by("keeper", db => {
-    for changed in [plate(1, [], :discarded), plate(2, [1], :discarded), lent] {
-      put(edit db, changed)
+    put(edit db, lent)
+    for gone in [plate(1, [], :discarded), plate(2, [1], :discarded), daughter(6, :discarded)] {
+      put(edit db, gone)
     }
   }).contains("last clean plate")
+}
+
+test "only a plate's borrower offers its daughters, and only the keeper passes them" {
+  expect broken_by("bo", db => put(edit db, daughter(9, :awaiting))) == ""
+  expect broken_by("ann", db => put(edit db, daughter(9, :awaiting))).contains("borrower offers")
+  expect broken_by("keeper", db => put(edit db, daughter(9, :shelved))).contains("for inspection")
+  expect broken_by("bo", db => put(edit db, daughter(7, :shelved))).contains("in order")
+  expect broken_by("keeper", db => {
+    put(edit db, daughter(7, :shelved))
+    db.holds.put(3, Hold { ..hold, suspect: 5 })
+  }).contains("a held plate")
+}
+
+fn pass_and_settle(edit db: State) {
+  put(edit db, daughter(7, :shelved))
+  put(edit db, plate(5, [1], :repaid))
+}
+
+test "a debt is settled only by two clean, inspected daughters" {
+  expect broken_by("keeper", db => pass_and_settle(edit db)) == ""
+  expect broken_by("keeper", db => put(edit db, plate(5, [1], :repaid))).contains("a debt")
+  expect broken_by("keeper", db => {
+    pass_and_settle(edit db)
+    db.holds.put(3, Hold { ..hold, suspect: 6 })
+  }).contains("a debt")
+}
+
+test "a plate that has gone out never comes back" {
+  expect broken_by("keeper", db => db.release(plate(5, [1]))).contains("in order")
 }

@@ -5,6 +5,7 @@ import ./layout { Shell }
 import ./loan_parts { CancelButton, Deadline }
 import ./mushroom { Mushroom }
 import ./parts { PlateLink, StatusBadge }
+import ./repayment { Repayment }
 
 view BenchScreen() at "/bench" in Shell {
   live bench = await Server.bench.mine()
@@ -64,5 +65,6 @@ view LoanCard(listed: ListedLoan) {
     if listed.obstacle is some(obstacle) {
       <p class="alert warning">"You can't collect it just now. {obstacle.message}"</p>
     }
+    if listed.loan.status is :lent { <Repayment listed={listed}/> }
   </article>
 }

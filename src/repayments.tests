@@ -1,0 +1,127 @@
+import test_tabs { css }
+import server/scenarios { becomes_true, TestClient, wait }
+import ./accession { Specimen }
+import ./account { joined, signed_in }
+import ./bench
+import ./club { batch, lend, loan, status_of, stocked_library }
+import ./holds
+import ./loans
+import ./main { play }
+
+with scenarios
+
+// Returns the keeper, and Ann, who has borrowed plate 3 and registered its daughters 5 and 6.
+pub fn two_daughters() -> (TestClient, TestClient) {
+  (keeper, ann) = (stocked_library(), joined("ann"))
+  lend(keeper, ann, 3)
+  expect ann.send(Server.repayments.register(3, batch(2))) == [5, 6]
+  (keeper, ann)
+}
+
+test "a member repays a loan, and a rejected daughter doesn't count" with test_tabs {
+  play(() => {
+    (keeper, ann) = (stocked_library(), joined("ann"))
+    lend(keeper, ann, 3)
+    tab = ann.open_tab("/bench")
+    expect tab.is_visible("Due Mar 29, 2027") and tab.is_visible("0 of 2 repaid")
+    tab.click("Register daughters of LC-0003")
+    tab.type("Number of plates", "7")
+    tab.click("Register them")
+    expect tab.is_visible("Enter from 1 to 6 plates.")
+    tab.type("Number of plates", "4")
+    tab.click("Register them")
+    expect tab.is_visible("Write LC-0005, LC-0006, LC-0007, LC-0008 on the lids.")
+
+    keeper.send(Server.repayments.pass(5))
+    keeper.send(Server.repayments.reject(6, "Wet spot"))
+    states: List<Text> = ["On the shelf", "Rejected", "Awaiting inspection", "Awaiting inspection"]
+    expect becomes_true(15s, () => tab.texts(css(".daughters .badge")) == states)
+    expect tab.is_visible("1 of 2 repaid") and tab.count(css(".credits .filled")) == 1
+
+    keeper.send(Server.repayments.pass(7))
+    expect becomes_true(15s, () => tab.is_visible("Lent and repaid"))
+    keeper.send(Server.repayments.pass(8))
+    expect ann.send(Server.repayments.register(3, batch(1))) fails e and e.kind is :forbidden
+  })
+}
+
+test "only its borrower registers a plate's daughters, and only the keeper inspects them, once" {
+  play(() => {
+    ((keeper, ann), bo) = (two_daughters(), joined("bo"))
+    bo.send(Server.loans.reserve(4))
+    for other in [copy bo, copy keeper] {
+      expect other.send(Server.repayments.register(3, batch(1))) fails e and e.kind is :forbidden
+    }
+
+    expect bo.send(Server.repayments.register(4, batch(1))) fails e and e.kind is :forbidden
+    expect ann.send(Server.repayments.register(3, batch(5))) fails e
+      and e.message.contains("Only six")
+    expect ann.send(Server.repayments.pass(5)) fails e and e.kind is :forbidden
+    expect ann.send(Server.repayments.reject(5, "Oops")) fails e and e.kind is :forbidden
+    expect joined("cy").send(Server.loans.reserve(5)) fails e
+      and e.message.contains("isn't on the shelf")
+
+    keeper.send(Server.repayments.reject(5, "Mold"))
+    expect keeper.send(Server.repayments.pass(5)) fails e and e.message.contains("isn't waiting")
+  })
+}
+
+test "a held daughter can't pass until the hold is lifted" {
+  play(() => {
+    (keeper, ann) = two_daughters()
+    hold = keeper.send(Server.holds.place(each(1, 3, 5), "Mold"))
+    expect keeper.send(Server.repayments.pass(5)) fails e and e.message.contains("on hold")
+    keeper.send(Server.holds.lift(hold, ""))
+    for number in [5, 6] { keeper.send(Server.repayments.pass(number)) }
+    expect status_of(ann, 3) is :repaid
+  })
+}
+
+test "a daughter that's held after it passed settles nothing, until its last hold is lifted" {
+  play(() => {
+    (keeper, ann) = two_daughters()
+    keeper.send(Server.repayments.pass(5))
+    (first, second) =
+      (keeper.send(Server.holds.place(5, "Mold")), keeper.send(Server.holds.place(5, "Mites")))
+    keeper.send(Server.repayments.pass(6))
+    keeper.send(Server.holds.lift(first, ""))
+    expect status_of(ann, 3) is :lent and ann.send(Server.bench.mine()).loans[0].credits == 1
+
+    is_discarded = each(false, true)
+    if is_discarded {
+      keeper.send(
+        Server.accession.discard(calls.Seen.of(Specimen { number: 5, status: :shelved }), "Mold")
+      )
+    }
+
+    keeper.send(Server.holds.lift(second, ""))
+    expect status_of(ann, 3) == if is_discarded { :lent } else { :repaid }
+  })
+}
+
+test "the keeper's own transfers from a plate don't pay its borrower's debt" {
+  play(() => {
+    (keeper, ann) = (stocked_library(), joined("ann"))
+    lend(keeper, ann, 1)
+    expect ann.send(Server.repayments.register(1, batch(1))) == [5]
+    keeper.send(Server.repayments.pass(5))
+    expect status_of(ann, 1) is :lent
+    keeper.send(Server.loans.write_off(loan(keeper, 1), "Moved away"))
+    expect status_of(ann, 1) is :written_off
+  })
+}
+
+fn is_overdue(member: TestClient) -> Bool { member.send(Server.bench.mine()).loans[0].is_overdue }
+
+test "a borrower isn't overdue while they're waiting for the keeper" {
+  play(() => {
+    _ = two_daughters()
+    wait(24h * 30)
+    (keeper, ann) = (signed_in("admin"), signed_in("ann"))
+    expect not is_overdue(ann)
+    keeper.send(Server.repayments.reject(5, "Mold"))
+    expect is_overdue(ann)
+    _ = keeper.send(Server.holds.place(3, "Mold"))
+    expect not is_overdue(ann)
+  })
+}
