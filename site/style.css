@@ -36,6 +36,10 @@ main section { border-top: 1px solid var(--input) }
 .list p { margin: 0 }
 .list > li > div:first-child { flex: 1 1 14rem }
 
+.trays { --column-width: 24rem; align-items: start }
+.loan-buttons { flex-wrap: nowrap; justify-content: end }
+.loan-buttons dialog { text-align: start; white-space: normal }
+
 .field-row { display: flex; flex-wrap: wrap; gap: 1rem; align-items: start }
 .field-row > :not(svg) { flex: 1 1 10rem }
 .long-form { max-width: 42rem }

@@ -19,6 +19,13 @@ pub fn State.borrower(self, viewer: Viewer, number: Int) -> Text? {
   if viewer.is_keeper or id == viewer.id { id } else { none }
 }
 
+// A borrower's daughter is grown by whoever borrowed its parent, so that's just as secret.
+pub fn State.grower(self, viewer: Viewer, plate: Plate) -> Text? {
+  claim if result is some(id) { viewer.is_keeper or id == viewer.id }
+
+  if plate.source is :repayment { @borrower(viewer, try plate.parent()) } else { none }
+}
+
 // The plates that the viewer has reserved or ever borrowed.
 pub fn State.own_loans(self, viewer: Viewer) -> List<Plate> { @borrowed_by(viewer.id) }
 

@@ -1,6 +1,9 @@
 // What needs the keeper's attention.
-import server/backend { Staff }
-import ./state { State }
+import server/backend { Now, Staff }
+import ./account
+import ./bench { list_loans, ListedLoan }
+import ./entries { Entry, entry }
+import ./state { as_keeper, State, Viewer }
 
 pub data StandingHold {
   key id: Int,
@@ -11,9 +14,36 @@ pub data StandingHold {
   plate_count: Int,
 }
 
-pub data Desk { holds: List<StandingHold> }
+pub data Inspection { plate: Entry, strain: Text, grower: Text }
 
-export query overview(_keeper: Staff, db: State) -> Desk { Desk { holds: standing_holds(db) } }
+pub data Desk {
+  pickups: List<ListedLoan>,
+  inspections: List<Inspection>,
+  holds: List<StandingHold>,
+  loans: List<ListedLoan>,
+  clean_count: Int,
+  held_count: Int,
+}
+
+export query overview(keeper: Staff, db: State, now: Now) -> Desk {
+  viewer = as_keeper(keeper)
+  Desk {
+    pickups: list_loans(db, viewer, db.plates_that_are(:reserved), now),
+    inspections: inspections(db, viewer),
+    holds: standing_holds(db),
+    loans: list_loans(db, viewer, db.plates_that_are(:lent), now),
+    clean_count: db.strains.all().keys().sum(id => db.clean_plates(id).size),
+    held_count: db.plates.all().values().count(plate => db.is_held(plate)),
+  }
+}
+
+fn inspections(db: State, viewer: Viewer) -> List<Inspection> {
+  db.plates_that_are(:awaiting).map(plate => Inspection {
+    plate: entry(db, plate),
+    strain: db.strain(plate.strain_id).name,
+    grower: account.name_of(db, db.grower(viewer, plate) else ""),
+  })
+}
 
 fn standing_holds(db: State) -> List<StandingHold> {
   db.holds.all_by(it => it.standing).to_list().map(((id, hold)) => {

@@ -3,10 +3,11 @@ import server/backend { Now, User }
 import ../share/plate { Mark, Source }
 import ../share/strain { Strain }
 import ../share/terms { Obstacle }
+import ./account
 import ./entries { Entry, entry }
 import ./loans { Loan, loan_of }
 import ./records { Hold, Plate }
-import ./state { as_member, State }
+import ./state { as_member, State, Viewer }
 
 pub data Stamp { mark: Mark, at: Moment, remark: Text }
 
@@ -30,6 +31,8 @@ pub data Record {
   family: List<Entry>,  // its ancestors, its sisters, itself and its descendants
   stamps: List<Stamp>,
   holds: List<HoldNote>,
+  borrower: Text,
+  grower: Text,
   loan: Loan?,          // only for its borrower and the keeper
   obstacle: Obstacle?,  // to this member's reserving it
 }
@@ -48,9 +51,25 @@ export query record(user: User, db: State, now: Now, number: Int) -> Record {
     family: family.map(other => entry(db, other)),
     stamps: db.stamps_on(number).map(it => Stamp { mark: it.mark, at: it.at, remark: it.remark }),
     holds: holds_on(db, plate),
+    borrower: if plate.status.has_borrower() {
+      who(db, viewer, db.borrower(viewer, number))
+    } else {
+      "None"
+    },
+    grower: if plate.source is :repayment {
+      who(db, viewer, db.grower(viewer, plate))
+    } else {
+      "The library"
+    },
     loan: loan_of(db, viewer, plate),
     obstacle: db.reserving_obstacle(plate) else db.own_obstacle(viewer, plate.strain_id, now),
   }
+}
+
+// `member_id` is none if the viewer may not know it.
+fn who(db: State, viewer: Viewer, member_id: Text?) -> Text {
+  id = member_id else return "Known to the keeper"
+  if id == viewer.id { "You" } else { account.name_of(db, id) }
 }
 
 // This leaves out a hold that was lifted before the plate was registered.

@@ -41,10 +41,12 @@ pub view AccessionForm(record: Record) {
       <Box label="Medium">{@plate.medium.label}</Box>
       <Box label="Fruits at">"{record.strain.fruits_from}–{record.strain.fruits_to} °C"</Box>
       <Box label="Received as">{record.source.label}</Box>
-      <Box label="Status" span={4}>
+      <Box label="Status" span={2}>
         {@plate.status.label}
         if @plate.is_held { <strong class="held">", on hold"</strong> }
       </Box>
+      <Box label="Grown by">{record.grower}</Box>
+      <Box label="Borrower">{record.borrower}</Box>
       <Box label="Stamps" span={4}><Stamps record={record}/></Box>
       <Box label="Keeper's remarks" span={4}><Remarks record={record}/></Box>
       <Box label="Family tree" span={4}>

@@ -1,9 +1,8 @@
-// The keeper's desk.
-import locale
-import ../../src/desk { StandingHold }
-import ../../src/holds
+// The keeper's desk, with a tray for each kind of job.
+import ../../src/desk { Desk }
+import ./desk_loans { LoanTable }
+import ./desk_rows { HoldRow, InspectionRow, PickupRow }
 import ./layout { Shell }
-import ./parts { FormButton, PlateLink, PublicRemark }
 
 view DeskScreen() at "/desk" in Shell {
   live desk = await Server.desk.overview()
@@ -13,9 +12,37 @@ view DeskScreen() at "/desk" in Shell {
     <h1>"Keeper's desk"</h1>
     <a class="button" href="/people">"People"</a>
   </header>
-  <Tray title="Standing holds" count={@desk.holds.size} empty="Nothing is on hold.">
-    for hold in @desk.holds { <HoldRow hold={hold}/> }
-  </Tray>
+  <Figures desk={@desk}/>
+  <div class="columns trays">
+    <Tray title="To hand over" count={@desk.pickups.size} empty="No plates are reserved.">
+      for listed in @desk.pickups { <PickupRow listed={listed}/> }
+    </Tray>
+    <Tray title="To inspect" count={@desk.inspections.size} empty="No daughters are waiting.">
+      for inspection in @desk.inspections key inspection.plate.number {
+        <InspectionRow inspection={inspection}/>
+      }
+    </Tray>
+  </div>
+  <div class="columns trays">
+    <Tray title="Standing holds" count={@desk.holds.size} empty="Nothing is on hold.">
+      for hold in @desk.holds { <HoldRow hold={hold}/> }
+    </Tray>
+  </div>
+  <section>
+    <h2>"Out on loan"</h2>
+    <LoanTable loans={@desk.loans}/>
+  </section>
+}
+
+view Figures(desk: Desk) {
+  live overdue = desk.loans.count(listed => listed.is_overdue)
+
+  <dl class="stats">
+    <div><dt>"Clean plates"</dt><dd>"{desk.clean_count}"</dd></div>
+    <div><dt>"On loan"</dt><dd>"{desk.loans.size}"</dd></div>
+    <div><dt>"Overdue"</dt><dd class.danger={@overdue > 0}>"{@overdue}"</dd></div>
+    <div><dt>"Plates on hold"</dt><dd>"{desk.held_count}"</dd></div>
+  </dl>
 }
 
 view Tray(title: Str, count: Int, empty: Str, children: view()) {
@@ -25,33 +52,4 @@ view Tray(title: Str, count: Int, empty: Str, children: view()) {
     </h2>
     if count == 0 { <p class="muted">{empty}</p> } else { <ul class="list">children()</ul> }
   </section>
-}
-
-view HoldRow(hold: StandingHold) {
-  <li>
-    <div>
-      <p>"Hold {hold.id} from " <PlateLink number={hold.suspect}/> " {hold.strain}"</p>
-      <p class="prose">{hold.reason}</p>
-      <small>
-        "{hold.plate_count.with_noun("plate", "plates")} · since {locale.moment_date(hold.placed_at)}"
-      </small>
-    </div>
-    <LiftButton id={hold.id}/>
-  </li>
-}
-
-view LiftButton(id: Int) {
-  var is_open = false
-
-  // allow(unchecked-edit): the field starts empty, and a hold that has been lifted is refused
-  <FormButton
-    label="Lift"
-    title="Lift hold {id}"
-    accept="Lift the hold"
-    is_open={edit @is_open}
-    on.submit={await Server.holds.lift(id, form)}
-  >
-    <p class="muted">"A plate that's under another hold as well stays on hold."</p>
-    <PublicRemark label="What you found" name="remark"/>
-  </FormButton>
 }

@@ -1,0 +1,104 @@
+// The rows in the trays on the keeper's desk.
+import calls
+import locale
+import widgets/toasts
+import ../../share/plate { code }
+import ../../src/bench { ListedLoan }
+import ../../src/desk { Inspection, StandingHold }
+import ../../src/holds
+import ../../src/loans
+import ../../src/repayments
+import ./loan_parts { CancelButton, Deadline }
+import ./parts { FormButton, PlateLink, PublicRemark }
+
+pub view PickupRow(listed: ListedLoan) {
+  live decision = calls.deciding_on(listed.loan)
+
+  <li>
+    <div>
+      <p><PlateLink number={listed.number}/> " {listed.strain.name}"</p>
+      <small>"For {listed.borrower} · " <Deadline listed={listed}/></small>
+      if listed.obstacle is some(obstacle) { <p class="danger">{obstacle.message}</p> }
+    </div>
+    <CancelButton loan={listed.loan}/>
+    if listed.obstacle is none {
+      <button
+        aria-label="Hand over {code(listed.number)}"
+        on.click={
+          await Server.loans.hand_over(@decision.seen)
+          toasts.show("{code(listed.number)} is lent to {listed.borrower}.", kind: :success)
+        }
+      >
+        "Hand over"
+      </button>
+    }
+  </li>
+}
+
+pub view InspectionRow(inspection: Inspection) {
+  live plate = inspection.plate
+  var is_rejecting = false
+
+  <li>
+    <div>
+      <p><PlateLink number={@plate.number}/> " {inspection.strain}"</p>
+      <small>
+        "Grown by {inspection.grower} · {@plate.medium.label} · {locale.date(@plate.plated_on)}"
+      </small>
+      if @plate.is_held {
+        <p class="danger">"This plate is on hold, so it can't pass."</p>
+      }
+    </div>
+    // allow(unchecked-edit): the field starts empty, and a plate that has been inspected is refused
+    <FormButton
+      label="Reject"
+      title="Reject {code(@plate.number)}"
+      accept="Reject it"
+      is_open={edit @is_rejecting}
+      on.submit={await Server.repayments.reject(@plate.number, form)}
+    >
+      <p class="muted">"It won't be shelved, and won't count towards the loan."</p>
+      <PublicRemark label="Reason" name="reason" required/>
+    </FormButton>
+    if not @plate.is_held {
+      <button
+        aria-label="Pass {code(@plate.number)}"
+        on.click={
+          await Server.repayments.pass(@plate.number)
+          toasts.show("{code(@plate.number)} has passed.", kind: :success)
+        }
+      >
+        "Pass"
+      </button>
+    }
+  </li>
+}
+
+pub view HoldRow(hold: StandingHold) {
+  <li>
+    <div>
+      <p>"Hold {hold.id} from " <PlateLink number={hold.suspect}/> " {hold.strain}"</p>
+      <p class="prose">{hold.reason}</p>
+      <small>
+        "{hold.plate_count.with_noun("plate", "plates")} · since {locale.moment_date(hold.placed_at)}"
+      </small>
+    </div>
+    <LiftButton id={hold.id}/>
+  </li>
+}
+
+view LiftButton(id: Int) {
+  var is_open = false
+
+  // allow(unchecked-edit): the field starts empty, and a hold that has been lifted is refused
+  <FormButton
+    label="Lift"
+    title="Lift hold {id}"
+    accept="Lift the hold"
+    is_open={edit @is_open}
+    on.submit={await Server.holds.lift(id, form)}
+  >
+    <p class="muted">"A plate that's under another hold as well stays on hold."</p>
+    <PublicRemark label="What you found" name="remark"/>
+  </FormButton>
+}

@@ -1,0 +1,77 @@
+import test_tabs { BrowserTab, css }
+import server/scenarios { becomes_true, wait }
+import ./account { joined, signed_in }
+import ./club { lend, status_of, stocked_library }
+import ./holds
+import ./loans
+import ./main { play }
+import ./register { box }
+import ./repayments { two_daughters }
+
+with scenarios, test_tabs
+
+fn figures(tab: BrowserTab) -> List<Text> { tab.texts(css(".stats dd")) }
+
+test "the keeper hands a plate over, and isn't offered one that's held" {
+  play(() => {
+    (keeper, ann, bo) = (stocked_library(), joined("ann"), joined("bo"))
+    ann.send(Server.loans.reserve(3))
+    bo.send(Server.loans.reserve(4))
+    _ = keeper.send(Server.holds.place(4, "Mold"))
+    tab = keeper.open_tab("/desk")
+    expect figures(tab) == ["3", "0", "0", "1"]
+    expect tab.has_text(css("li", showing: "For bo"), "on hold")
+      and not tab.is_visible("Hand over LC-0004")
+
+    tab.click("Hand over LC-0003")
+    expect tab.has_text(css("tr", showing: "ann"), "Due Mar 29, 2027")
+    expect figures(tab) == ["2", "1", "0", "1"]
+    tab.click("Extend LC-0003")
+    expect tab.has_text(css("tr", showing: "ann"), "Due Apr 12, 2027")
+    expect ann.open_tab("/desk").count(css(".stats")) == 0
+  })
+}
+
+test "the keeper inspects two daughters" {
+  play(() => {
+    (keeper, ann) = two_daughters()
+    tab = keeper.open_tab("/desk")
+    expect tab.count(css("li"), showing: "Grown by ann") == 2
+    tab.click("Pass LC-0005")
+    tab.click("Reject LC-0006")
+    tab.type("Reason", "Wet spot")
+    tab.click("Reject it")
+    expect tab.is_visible("No daughters are waiting.") and tab.is_visible("1 of 2 repaid")
+    expect status_of(ann, 5) is :shelved and status_of(ann, 6) is :rejected
+  })
+}
+
+test "a loan shows as overdue after its day, and the keeper writes it off" {
+  play(() => {
+    lend(stocked_library(), joined("ann"), 3)
+    wait(24h * 29 - 1h)
+    tab = signed_in("admin").open_tab("/desk")
+    expect figures(tab) == ["3", "1", "0", "0"]
+    tab.close()
+    wait(2h)
+
+    later = signed_in("admin").open_tab("/desk")
+    expect figures(later) == ["3", "1", "1", "0"] and later.is_visible("Overdue since Mar 29, 2027")
+    later.click("Write off LC-0003")
+    later.type("Reason", "Stalled")
+    later.click("Forgive the debt")
+    expect figures(later) == ["3", "0", "0", "0"]
+  })
+}
+
+test "a record names its borrower and its grower only to them and the keeper" {
+  play(() => {
+    ((keeper, ann), bo) = (two_daughters(), joined("bo"))
+    for (viewer, name) in [(keeper, "ann"), (ann, "You"), (bo, "Known to the keeper")] {
+      tab = viewer.open_tab("/plates/3")
+      expect box(tab, "Borrower") == name and box(tab, "Grown by") == "The library"
+      tab.visit("/plates/5")
+      expect box(tab, "Borrower") == "None" and box(tab, "Grown by") == name
+    }
+  })
+}
