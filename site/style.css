@@ -21,6 +21,10 @@ main section { border-top: 1px solid var(--input) }
 .brand { font-family: var(--font-heading); font-size: 1.2rem }
 .plate-code { font-family: var(--font-typed); font-weight: bold; white-space: nowrap }
 .badges { display: inline-flex; flex-wrap: wrap; gap: .3rem }
+.shell nav a { position: relative }
+.count { min-width: 1.15rem; padding: 0 .3rem; border-radius: 1rem; background: #b3261e; color: #fff; font-size: .7rem; font-weight: bold; line-height: 1.15rem; text-align: center }
+@media (max-width: 40rem) { .count { position: absolute; top: .1rem; left: 55% } }
+
 .prose { max-width: 62ch; white-space: pre-line; overflow-wrap: anywhere }
 
 .facts { display: flex; flex-wrap: wrap; gap: .75rem 2rem; margin: 0 }

@@ -32,3 +32,12 @@ pub fn State.own_loans(self, viewer: Viewer) -> List<Plate> { @borrowed_by(viewe
 pub fn State.own_obstacle(self, viewer: Viewer, strain_id: Int, now: Moment) -> Obstacle? {
   @borrowing_obstacle(viewer.id, strain_id, now)
 }
+
+// Returns none if the row is someone else's, even for the keeper.
+pub fn own<T>(viewer: Viewer, stored: Private<T>) -> read T? {
+  from stored
+
+  claim if result is not none { stored.owner == viewer.id }
+
+  stored.read(private_rows.read_as(viewer.id))
+}

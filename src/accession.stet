@@ -52,7 +52,12 @@ export mutation discard(
   plate = db.plate(number)
   if not plate.status.is_in_library() { fail calls.invalid("{code(number)} isn't in the library.") }
   seen.check_unchanged(Specimen { number, status: plate.status })
-  if plate.status is :reserved { db.release(plate) }
+  if plate.status is :reserved {
+    news = "{code(number)} has been discarded, which ends your reservation. The keeper's reason: {reason}"
+    db.notify_holder(edit tx, plate, :reservation, news)
+    db.release(plate)
+  }
+
   db.plates.put(number, Plate { ..plate, status: :discarded, deadline: none })
   db.stamp(number, :discarded, tx.now, reason)
 }

@@ -3,6 +3,7 @@ import calls
 import server/backend { Password, Session, User }
 import ../share/joining { anyone_may_join }
 import ./account_mail
+import ./notices
 import ./roles
 import ./state { database, State }
 
@@ -10,10 +11,14 @@ pub type UserName = state.UserName
 
 pub fn name_of(db: State, user_id: Str) -> Text { db.names.get(user_id) else "" }
 
-pub data Me { name: Text, is_keeper: Bool }
+pub data Me { name: Text, is_keeper: Bool, unread_count: Int }
 
 export query me(user: User, db: State) -> Me {
-  Me { name: name_of(db, user.id), is_keeper: roles.is_keeper(user.role) }
+  Me {
+    name: name_of(db, user.id),
+    is_keeper: roles.is_keeper(user.role),
+    unread_count: notices.unread_count(user, db),
+  }
 }
 
 // The page calls this twice: the first call mails a code, and the second brings it. Without that, a

@@ -31,4 +31,5 @@ fn State.settle(edit self, edit tx: saved_state.Tx, number: Int) {
   if plate.status is not :lent or credits.size < terms.plates_owed { return }
   @plates.put(number, Plate { ..plate, status: :repaid, deadline: none })
   @stamp(number, :repaid, tx.now, "with {codes(credits[..terms.plates_owed])}")
+  @notify_holder(edit tx, plate, :loan, "Your loan of {code(number)} is repaid. Thank you!")
 }

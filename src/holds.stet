@@ -7,28 +7,34 @@ import ./records { Hold, Lifting, Plate }
 import ./state { State }
 
 // What would follow from taking one plate as the earliest suspect.
-pub data Choice { plate: Entry, covered: List<Int>, clean_left: Int }
+pub data Choice { plate: Entry, covered: List<Int>, clean_left: Int, holder_count: Int }
 
 // `choices` go from the original down to the plate that's being traced.
 pub data Plan { strain: Text, family: List<Entry>, choices: List<Choice> }
 
-export query plan(_keeper: Staff, db: State, number: Int) -> Plan {
+export query plan(keeper: Staff, db: State, number: Int) -> Plan {
   plate = db.plate(number)
   Plan {
     strain: db.strain(plate.strain_id).name,
     family: db.line_of(plate.ancestors.first() else number).map(other => entry(db, other)),
-    choices: (plate.ancestors + [number]).map(suspect => choice(db, db.plate(suspect))),
+    choices: (plate.ancestors + [number]).map(suspect => choice(keeper, db, db.plate(suspect))),
   }
 }
 
-fn choice(db: State, suspect: Plate) -> Choice {
+fn choice(keeper: Staff, db: State, suspect: Plate) -> Choice {
+  covered = db.line_of(suspect.number)
   Choice {
     plate: entry(db, suspect),
-    covered: db.line_of(suspect.number).map(plate => plate.number),
+    covered: covered.map(plate => plate.number),
+    holder_count: db.count_holders(keeper, covered),
     clean_left: db.clean_plates(suspect.strain_id)
       .count(plate => not plate.is_in_line_of(suspect.number)),
   }
 }
+
+const advice = """
+  A held plate can't be collected or repay a loan. If you have it at home, keep it and anything grown from it sealed and apart.
+  """
 
 // Returns the hold's number.
 export mutation place(
@@ -38,9 +44,13 @@ export mutation place(
   suspect: Int,
   reason: Reason,
 ) -> Int {
-  _ = db.plate(suspect)
+  covered = db.line_of(suspect)
   id = db.holds.size() + 1
   db.holds.insert(id, Hold { suspect, reason, placed_at: tx.now })
+  db.notify_holders(edit tx, covered, :hold, codes => {
+    "Hold {id} covers {codes}. {advice} The keeper's reason: {reason}"
+  })
+
   id
 }
 
@@ -52,5 +62,20 @@ export mutation lift(_keeper: Staff, edit db: State, edit tx: Tx, id: Int, remar
   hold = db.holds.get(id) else fail calls.not_found("There's no such hold.")
   if not hold.is_standing() { fail calls.invalid("That hold has already been lifted.") }
   db.holds.put(id, Hold { ..hold, lifting: Lifting { at: tx.now, remark } })
+  announce_lifting(edit db, edit tx, id, db.line_of(hold.suspect))
   db.settle_debts(edit tx)
+}
+
+fn announce_lifting(edit db: State, edit tx: Tx, id: Int, covered: [Plate]) {
+  (cleared, still_held) =
+    (covered.filter(it => not db.is_held(it)), covered.filter(it => db.is_held(it)))
+  db.notify_holders(
+    edit tx,
+    cleared,
+    :hold_lifted,
+    codes => "Hold {id} has been lifted, which clears {codes}.",
+  )
+  db.notify_holders(edit tx, still_held, :hold, codes => {
+    "Hold {id} has been lifted, but another hold still covers {codes}."
+  })
 }

@@ -21,8 +21,11 @@ export mutation reserve(_user: User, edit db: State, edit tx: Tx, number: Int) {
   db.reserve(tx, number)
 }
 
-export mutation cancel(user: User, edit db: State, seen: Seen<Loan>) {
-  db.release(as_seen(db, as_member(user), seen, :reserved))
+export mutation cancel(user: User, edit db: State, edit tx: Tx, seen: Seen<Loan>) {
+  plate = as_seen(db, as_member(user), seen, :reserved)
+  news = "The keeper has canceled your reservation of {code(plate.number)}."
+  db.notify_holder(edit tx, plate, :reservation, news)
+  db.release(plate)
 }
 
 export mutation hand_over(keeper: Staff, edit db: State, edit tx: Tx, seen: Seen<Loan>) {
@@ -40,6 +43,8 @@ export mutation extend(keeper: Staff, edit db: State, edit tx: Tx, seen: Seen<Lo
   deadline = (if due < tx.now { tx.now } else { due }) + 24h * terms.days_per_extension
   db.plates.put(plate.number, Plate { ..plate, deadline })
   db.stamp(plate.number, :extended, tx.now)
+  news = "You have {terms.days_per_extension} more days to repay {code(plate.number)}."
+  db.notify_holder(edit tx, plate, :loan, news)
 }
 
 // Forgives the debt, as when the borrowed plate turns out to have been contaminated.
@@ -53,6 +58,8 @@ export mutation write_off(
   plate = as_seen(db, as_keeper(keeper), seen, :lent)
   db.plates.put(plate.number, Plate { ..plate, status: :written_off, deadline: none })
   db.stamp(plate.number, :written_off, tx.now, reason)
+  news = "You owe nothing more for {code(plate.number)}. The keeper's reason: {reason}"
+  db.notify_holder(edit tx, plate, :loan, news)
 }
 
 // Returns the plate, if its loan is the viewer's business, has that status and is as they saw it.
@@ -76,5 +83,8 @@ pub fn end_lapsed_reservations() {
 
 fn lapse(edit db: State, edit tx: Tx, number: Int) {
   plate = db.plate(number) catch _ { panic("a plate that's due is there") }
-  if plate.has_lapsed(tx.now) { db.release(plate) }
+  if not plate.has_lapsed(tx.now) { return }
+  news = "{code(number)} wasn't collected in time, so your reservation has lapsed."
+  db.notify_holder(edit tx, plate, :reservation, news)
+  db.release(plate)
 }

@@ -3,6 +3,7 @@ import time
 import server/store
 import ../share/plate { Mark, Medium, Reason, Remark, Source, Status }
 import ../share/terms
+import ../share/topic { Topic }
 
 // Every member may see all of a plate's row, so it names nobody.
 pub data Plate {
@@ -78,3 +79,5 @@ pub HoldIndexes is store.Indexes<Int, Hold> {
     if hold.is_standing() { @standing.add(hold.suspect) }
   }
 }
+
+pub data Notice { topic: Topic, plate: Int, text: Text, at: Moment, is_read: Bool = false }

@@ -38,6 +38,7 @@ export mutation pass(_keeper: Staff, edit db: State, edit tx: Tx, number: Int) {
 
   db.plates.put(number, Plate { ..plate, status: :shelved })
   db.stamp(number, :passed, tx.now)
+  db.notify_holder(edit tx, plate, :inspection, "{code(number)} has passed inspection.")
   db.settle_debts(edit tx)
 }
 
@@ -45,6 +46,8 @@ export mutation reject(_keeper: Staff, edit db: State, edit tx: Tx, number: Int,
   plate = awaiting(db, number)
   db.plates.put(number, Plate { ..plate, status: :rejected })
   db.stamp(number, :rejected, tx.now, reason)
+  news = "{code(number)} didn't pass inspection. The keeper's reason: {reason}"
+  db.notify_holder(edit tx, plate, :inspection, news)
 }
 
 fn awaiting(db: State, number: Int) -> Plate {

@@ -9,6 +9,7 @@ import ./catalog
 import ./desk
 import ./holds
 import ./loans
+import ./notices
 import ./people
 import ./register
 import ./repayments
@@ -33,6 +34,7 @@ pub fn add(edit router: backend.Router) {
   desk.add_routes(edit router)
   holds.add_routes(edit router)
   loans.add_routes(edit router)
+  notices.add_routes(edit router)
   people.add_routes(edit router)
   register.add_routes(edit router)
   repayments.add_routes(edit router)

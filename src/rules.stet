@@ -9,7 +9,7 @@ pub State is saved_state.Stored {
 
   fn rules(before: State, after: State, edit tx: saved_state.Tx) {
     // A new table won't compile until it's listed here.
-    State { names, strains, plates, stamps, holds, borrowers } = after
+    State { names, strains, plates, stamps, holds, notices, borrowers } = after
     is_keeper = roles.is_keeper(tx.role)
 
     only_own_name = names.all_changes(before.names, (member_id, _, _) => member_id == tx.user_id)
@@ -109,6 +109,16 @@ pub State is saved_state.Stored {
     kept_debts =
       tx.keeps_rule("a debt is settled only by two clean, inspected daughters", debts_are_paid)
     proved require kept_debts
+
+    holders_are_told = holds.all_changes(before.holds, (_, was, now) => {
+      hold = now else return true
+      was is not none or after.has_told_holders(before, hold.suspect)
+    })
+
+    tx.guard_rule("whoever has a plate that goes on hold gets a notice", holders_are_told)
+
+    only_own_notices = notices.all_old_rows(before.notices, notice => notice.owner == tx.user_id)
+    tx.guard_rule("nobody changes another person's notices", only_own_notices)
   }
 
   // These are true of all the rows, so a release also tests them on the rows that it starts with.
@@ -153,6 +163,14 @@ fn is_vouched_for(from: Status?, to: Status) -> Bool {
 fn State.is_offered_by(self, member_id: Str, daughter: Plate) -> Bool {
   parent = daughter.parent() else return false
   daughter.status is :awaiting and @borrowers.get(parent) == member_id
+}
+
+fn State.has_told_holders(self, before: State, suspect: Int) -> Bool {
+  @plates.all().values().all(plate => {
+    member_id = @holder(plate) else return true
+    not plate.is_in_line_of(suspect)
+      or @notices.count_under(member_id) > before.notices.count_under(member_id)
+  })
 }
 
 fn is_placed_or_lifted(was: Hold?, now: Hold?) -> Bool {

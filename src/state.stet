@@ -1,16 +1,20 @@
 // What the server saves. Rows are held in memory, and each change is synced to a log on disk before
 // the reply is sent. rules.stet has what every change must obey.
-part access, collection, debts, lending, rules
+part access, collection, debts, lending, notifying, rules
 
 import calls
 import server/backend { Staff, User }
 import server/members
+import server/private_rows { Private }
 import server/saved_state
 import server/store
-import ../share/plate { codes, Mark, Remark, Status }
+import ../share/plate { code, codes, Mark, Remark, Status }
 import ../share/strain { Strain }
 import ../share/terms { Obstacle }
-import ./records { BorrowerIndexes, Hold, HoldIndexes, Pedigree, Plate, PlateIndexes, Stamp }
+import ../share/topic { Topic }
+import ./records {
+  BorrowerIndexes, Hold, HoldIndexes, Notice, Pedigree, Plate, PlateIndexes, Stamp,
+}
 import ./roles { Role }
 
 // A form shows the message that follows each `where`.
@@ -23,6 +27,7 @@ pub type State {
   pub plates: store.Table<Int, Plate, store.InMemory, PlateIndexes> = store.Table(),  // by number
   stamps: store.Table<(Int, Int), Stamp> = store.Table(),  // by plate, in order
   pub holds: store.Table<Int, Hold, store.InMemory, HoldIndexes> = store.Table(),  // by number
+  pub notices: store.Table<(Text, Int), Private<Notice>> = store.Table(),  // by member, in order
 
   // The member that each plate is promised or was lent to. A plate only ever goes out once, so its
   // number is the key, and there's no way to save two borrowers. This is the library's one secret.

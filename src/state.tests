@@ -3,6 +3,7 @@
 import time
 
 const oyster = Strain { name: "Harbor Blue", species: "Oyster", fruits_from: 10, fruits_to: 18 }
+const notice = Notice { topic: :hold, plate: 5, text: "Beware", at: Moment.epoch() }
 const hold = Hold { suspect: 3, reason: "Mold", placed_at: Moment.epoch() }
 const lifted = Hold { ..hold, lifting: records.Lifting { at: Moment.epoch(), remark: "" } }
 
@@ -42,6 +43,7 @@ fn sample_state() -> State {
   put(edit sample, daughter(6, :shelved))
   put(edit sample, daughter(7, :awaiting))
   for id in [1, 2] { sample.holds.put(id, hold) }
+  sample.notices.put(("bo", 0), Private("bo", notice))
   sample.stamp(1, :accessioned, Moment.epoch())
   sample
 }
@@ -154,4 +156,17 @@ test "a debt is settled only by two clean, inspected daughters" {
 
 test "a plate that has gone out never comes back" {
   expect broken_by("keeper", db => db.release(plate(5, [1]))).contains("in order")
+}
+
+fn notify_bo(edit db: State) { db.notices.put(("bo", 1), Private("bo", notice)) }
+
+test "whoever has a plate that goes on hold gets a notice, which nobody else can change" {
+  on_bos_plate = Hold { ..hold, suspect: each(5, 7) }
+  expect broken_by("keeper", db => db.holds.put(3, on_bos_plate)).contains("gets a notice")
+  expect broken_by("keeper", db => {
+    db.holds.put(3, on_bos_plate)
+    notify_bo(edit db)
+  }) == ""
+
+  expect broken_by("keeper", db => db.notices.remove(("bo", 0))).contains("another person's")
 }

@@ -8,6 +8,7 @@ import ./catalog_screen
 import ./desk_screen
 import ./hold_screen
 import ./layout { Lobby }
+import ./notices_screen
 import ./people_screen
 import ./plate_screen
 import ./register_screen

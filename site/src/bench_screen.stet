@@ -64,6 +64,10 @@ view LoanCard(listed: ListedLoan) {
     </header>
     if listed.obstacle is some(obstacle) {
       <p class="alert warning">"You can't collect it just now. {obstacle.message}"</p>
+    } else if listed.plate.is_held {
+      <p class="alert danger">
+        "This plate is on hold. Keep it and its daughters sealed and apart. They can't repay the loan until the keeper lifts the hold."
+      </p>
     }
     if listed.loan.status is :lent { <Repayment listed={listed}/> }
   </article>

@@ -56,5 +56,6 @@ view HoldScreen(number: Int) at "/plates/{number}/hold" in Shell {
 view Consequences(choice: Choice) {
   <p class="alert" class.warning={choice.clean_left == 0} role="status">
     "This holds {choice.covered.size.with_noun("plate", "plates")}, and leaves the strain with {choice.clean_left.with_noun("clean plate", "clean plates")}."
+    " {choice.holder_count.with_noun("member", "members")} will get a notice."
   </p>
 }

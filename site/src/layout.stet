@@ -47,6 +47,11 @@ pub view Shell(children: view()) in Layout {
           <Icon name={icons.flask_conical}/>
           "My bench"
         </a>
+        <a href="/notices" aria-current={if @section == "notices" { "page" }}>
+          <Icon name={icons.bell}/>
+          "Notices"
+          if @me.unread_count > 0 { <span class="count">"{@me.unread_count}"</span> }
+        </a>
         if @me.is_keeper {
           <a href="/desk" aria-current={if @section is "desk" | "people" { "page" }}>
             <Icon name={icons.stamp}/>

@@ -1,0 +1,84 @@
+import test_tabs { css }
+import server/scenarios { becomes_true, TestClient, wait }
+import ./account { joined, signed_in }
+import ./club { batch, lend, loan, stocked_library }
+import ./holds
+import ./loans
+import ./main { play }
+import ./repayments { two_daughters }
+
+with scenarios
+
+// What they've been told, oldest first.
+pub fn told(member: TestClient) -> List<Text> {
+  member.send(Server.notices.mine()).reversed().map(notice => notice.text)
+}
+
+test "a hold tells whoever has one of its plates, about their own plates only" {
+  play(() => {
+    ((keeper, ann), bo, cy) = (two_daughters(), joined("bo"), joined("cy"))
+    lend(keeper, cy, 4)
+    keeper.send(Server.repayments.pass(5))
+    bo.send(Server.loans.reserve(5))
+    expect keeper.send(Server.holds.plan(5)).choices.map(it => it.holder_count) == [3, 2, 1]
+
+    _ = keeper.send(Server.holds.place(3, "Green mold"))
+    expect told(ann).size == 2 and told(ann)[1].starts_with("Hold 1 covers LC-0003, LC-0006.")
+    expect told(bo).size == 1 and told(bo)[0].starts_with("Hold 1 covers LC-0005.")
+    expect told(bo)[0].ends_with("Green mold")
+    expect told(cy).is_empty() and told(keeper).is_empty()
+  })
+}
+
+test "someone who has repaid is still warned, and is only cleared when the last hold is lifted" {
+  play(() => {
+    (keeper, ann) = two_daughters()
+    for number in [5, 6] { keeper.send(Server.repayments.pass(number)) }
+    expect told(ann)[2] == "Your loan of LC-0003 is repaid. Thank you!"
+
+    (wide, narrow) =
+      (keeper.send(Server.holds.place(1, "Mold")), keeper.send(Server.holds.place(3, "Mites")))
+    keeper.send(Server.holds.lift(wide, ""))
+    keeper.send(Server.holds.lift(narrow, ""))
+    expect told(ann)[3].starts_with("Hold 1 covers LC-0003.")
+    expect told(ann)[5] == "Hold 1 has been lifted, but another hold still covers LC-0003."
+    expect told(ann)[6] == "Hold 2 has been lifted, which clears LC-0003."
+  })
+}
+
+test "a member is told when their reservation ends, unless they ended it" {
+  play(() => {
+    (keeper, ann) = (stocked_library(), joined("ann"))
+    for canceler in [copy ann, copy keeper] {
+      ann.send(Server.loans.reserve(3))
+      canceler.send(Server.loans.cancel(loan(ann, 3)))
+    }
+
+    ann.send(Server.loans.reserve(4))
+    wait(24h * 9)
+    expect told(signed_in("ann")) == [
+      "The keeper has canceled your reservation of LC-0003.",
+      "LC-0004 wasn't collected in time, so your reservation has lapsed.",
+    ]
+  })
+}
+
+test "the header counts unread notices, and one that comes late isn't marked as read"
+    with test_tabs {
+  play(() => {
+    (keeper, ann) = two_daughters()
+    keeper.send(Server.repayments.reject(5, "Wet spot"))
+    (tab, unread) = (ann.open_tab("/notices"), css("nav [href='/notices'] .count"))
+    expect tab.texts(unread) == ["1"] and tab.has_text(css(".notice"), "Wet spot")
+
+    tab.set_network(:late_request(2s))
+    tab.click("Mark all as read")
+    _ = keeper.send(Server.holds.place(6, "Mold"))
+    tab.set_network(:ok)
+    wait(20s)
+    expect tab.count(css(".notice")) == 2 and tab.count(css(".unread.urgent")) == 1
+    expect tab.texts(unread) == ["1"]
+    tab.click("Mark all as read")
+    expect tab.count(unread) == 0
+  })
+}

@@ -1,0 +1,58 @@
+// Leaving notices for people. A caller can reach whoever has a plate without learning who that is.
+part of state
+
+pub fn State.notify(
+  edit self,
+  edit tx: saved_state.Tx,
+  member_id: Str,
+  topic: Topic,
+  plate: Int,
+  text: Str,
+) {
+  key = (Text(member_id), @notices.count_under(member_id))
+  @notices.insert(key, Private(member_id, Notice { topic, plate, text, at: tx.now }))
+}
+
+// Nobody needs to be told what they've just done themselves.
+pub fn State.notify_holder(
+  edit self,
+  edit tx: saved_state.Tx,
+  plate: Plate,
+  topic: Topic,
+  text: Str,
+) {
+  member_id = @holder(plate) else return
+  if member_id != tx.user_id { @notify(edit tx, member_id, topic, plate.number, text) }
+}
+
+// Leaves one notice for each person who has any of these plates. `text_for` gets the codes of
+// theirs.
+pub fn State.notify_holders(
+  edit self,
+  edit tx: saved_state.Tx,
+  plates: [Plate],
+  topic: Topic,
+  text_for: fn(Text) -> Text,
+) {
+  for member_id, numbers in @by_holder(plates) {
+    @notify(edit tx, member_id, topic, numbers[0], text_for(codes(numbers)))
+  }
+}
+
+pub fn State.count_holders(self, _keeper: Staff, plates: [Plate]) -> Int { @by_holder(plates).size }
+
+fn State.by_holder(self, plates: [Plate]) -> Map<Text, List<Int>> {
+  var numbers = Map<Text, List<Int>>()
+  for plate in plates {
+    if @holder(plate) is some(member_id) { numbers.get_or_insert(member_id, []).push(plate.number) }
+  }
+
+  numbers
+}
+
+// Whoever has the plate, or has been promised it. A daughter is its grower's until it's shelved.
+fn State.holder(self, plate: Plate) -> Text? {
+  @borrowers.get(
+    if plate.status is :awaiting | :rejected { try plate.parent() } else { plate.number }
+  )
+}
