@@ -5,5 +5,6 @@ pub table Topic | title: Str {
   hold_lifted   | "Hold lifted"
   reservation   | "Your reservation"
   inspection    | "Inspection"
+  report        | "Your report"
   loan          | "Your loan"
 }

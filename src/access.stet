@@ -41,3 +41,8 @@ pub fn own<T>(viewer: Viewer, stored: Private<T>) -> read T? {
 
   stored.read(private_rows.read_as(viewer.id))
 }
+
+// Only a keeper's request has a `Staff` to pass.
+pub fn for_keeper(_keeper: Staff, stored: Private<Report>) -> Report {
+  stored.read(private_rows.read_as(stored.owner)) else panic("that reader is its owner's")
+}

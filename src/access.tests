@@ -35,7 +35,7 @@ test "only the keeper can tell what a member's email address is" with scenarios 
 const only_for_keepers = """
   /_calls/accession/* /_calls/desk/* /_calls/holds/* /_calls/people/* /_calls/samples/* /_calls/strains/*
   /_calls/loans/hand_over /_calls/loans/extend /_calls/loans/write_off
-  /_calls/repayments/pass /_calls/repayments/reject
+  /_calls/repayments/pass /_calls/repayments/reject /_calls/reports/close
   """
 
 // This is called for each of two users, on one server. If the test can't make an export work, it

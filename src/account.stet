@@ -11,13 +11,15 @@ pub type UserName = state.UserName
 
 pub fn name_of(db: State, user_id: Str) -> Text { db.names.get(user_id) else "" }
 
-pub data Me { name: Text, is_keeper: Bool, unread_count: Int }
+pub data Me { name: Text, is_keeper: Bool, unread_count: Int, report_count: Int }
 
 export query me(user: User, db: State) -> Me {
+  is_keeper = roles.is_keeper(user.role)
   Me {
     name: name_of(db, user.id),
-    is_keeper: roles.is_keeper(user.role),
+    is_keeper,
     unread_count: notices.unread_count(user, db),
+    report_count: if is_keeper { db.reports.size() } else { 0 },
   }
 }
 

@@ -6,6 +6,7 @@ import ./account
 import ./entries { Entry, entry }
 import ./loans { Loan, loan_of }
 import ./records { Plate }
+import ./reports
 import ./state { as_member, State, Viewer }
 
 // A loan with all that's shown about it, here and on the keeper's desk.
@@ -40,9 +41,16 @@ pub fn list_loans(db: State, viewer: Viewer, plates: [Plate], now: Moment) -> Li
   })
 }
 
-pub data Bench { loans: List<ListedLoan> }
+// `reported` has the borrowed plates that this member has an open report on.
+pub data Bench { loans: List<ListedLoan>, reported: List<Int> }
 
 export query mine(user: User, db: State, now: Now) -> Bench {
   viewer = as_member(user)
-  Bench { loans: list_loans(db, viewer, db.own_loans(viewer), now) }
+  plates = db.own_loans(viewer)
+  Bench {
+    loans: list_loans(db, viewer, plates, now),
+    reported: plates
+      .map(plate => plate.number)
+      .filter(number => reports.has_reported(user, db, number)),
+  }
 }

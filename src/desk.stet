@@ -3,6 +3,7 @@ import server/backend { Now, Staff }
 import ./account
 import ./bench { list_loans, ListedLoan }
 import ./entries { Entry, entry }
+import ./reports { open_reports, OpenReport }
 import ./state { as_keeper, State, Viewer }
 
 pub data StandingHold {
@@ -17,6 +18,7 @@ pub data StandingHold {
 pub data Inspection { plate: Entry, strain: Text, grower: Text }
 
 pub data Desk {
+  reports: List<OpenReport>,
   pickups: List<ListedLoan>,
   inspections: List<Inspection>,
   holds: List<StandingHold>,
@@ -28,6 +30,7 @@ pub data Desk {
 export query overview(keeper: Staff, db: State, now: Now) -> Desk {
   viewer = as_keeper(keeper)
   Desk {
+    reports: open_reports(keeper, db),
     pickups: list_loans(db, viewer, db.plates_that_are(:reserved), now),
     inspections: inspections(db, viewer),
     holds: standing_holds(db),

@@ -1,16 +1,22 @@
 // How the keeper puts a suspect plate and its descendants on hold, and lifts the hold again.
 import calls
 import server/backend { Staff, Tx }
-import ../share/plate { Reason, Remark }
+import ../share/plate { code, Reason, Remark }
 import ./entries { Entry, entry }
 import ./records { Hold, Lifting, Plate }
+import ./reports { OpenReport }
 import ./state { State }
 
 // What would follow from taking one plate as the earliest suspect.
 pub data Choice { plate: Entry, covered: List<Int>, clean_left: Int, holder_count: Int }
 
 // `choices` go from the original down to the plate that's being traced.
-pub data Plan { strain: Text, family: List<Entry>, choices: List<Choice> }
+pub data Plan {
+  strain: Text,
+  family: List<Entry>,
+  choices: List<Choice>,
+  reports: List<OpenReport>,
+}
 
 export query plan(keeper: Staff, db: State, number: Int) -> Plan {
   plate = db.plate(number)
@@ -18,6 +24,7 @@ export query plan(keeper: Staff, db: State, number: Int) -> Plan {
     strain: db.strain(plate.strain_id).name,
     family: db.line_of(plate.ancestors.first() else number).map(other => entry(db, other)),
     choices: (plate.ancestors + [number]).map(suspect => choice(keeper, db, db.plate(suspect))),
+    reports: reports.open_reports(keeper, db).filter(report => report.plate.number == number),
   }
 }
 
@@ -36,16 +43,25 @@ const advice = """
   A held plate can't be collected or repay a loan. If you have it at home, keep it and anything grown from it sealed and apart.
   """
 
-// Returns the hold's number.
+// Returns the hold's number. `report_id` is the report that it answers, if there is one.
 export mutation place(
-  _keeper: Staff,
+  keeper: Staff,
   edit db: State,
   edit tx: Tx,
   suspect: Int,
   reason: Reason,
+  report_id: Text? = none,
 ) -> Int {
   covered = db.line_of(suspect)
   id = db.holds.size() + 1
+  if report_id is some(answered) {
+    thanks = "Thank you. The keeper has placed hold {id} on {code(suspect)} and its descendants."
+    reported = reports.answer(keeper, edit db, edit tx, answered, thanks)
+    if not db.plate(reported).is_in_line_of(suspect) {
+      fail calls.invalid("That hold wouldn't cover {code(reported)}, which was reported.")
+    }
+  }
+
   db.holds.insert(id, Hold { suspect, reason, placed_at: tx.now })
   db.notify_holders(edit tx, covered, :hold, codes => {
     "Hold {id} covers {codes}. {advice} The keeper's reason: {reason}"

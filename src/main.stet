@@ -16,8 +16,8 @@ import ./people
 import ./routes
 import ./state { database }
 
-// Only this function can look inside a private row. That doesn't cover a copy of what's in one.
-claim never uses private_rows.read_as except [state.own]
+// Only these can look inside a private row. That doesn't cover a copy of what's in one.
+claim never uses private_rows.read_as except [state.own, state.for_keeper]
 
 fn main() {
   system.private_file_modes()  // so that this machine's other users can't read what it saves

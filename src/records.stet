@@ -81,3 +81,5 @@ pub HoldIndexes is store.Indexes<Int, Hold> {
 }
 
 pub data Notice { topic: Topic, plate: Int, text: Text, at: Moment, is_read: Bool = false }
+
+pub data Report { plate: Int, observation: Reason, at: Moment }

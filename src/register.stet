@@ -7,6 +7,7 @@ import ./account
 import ./entries { Entry, entry }
 import ./loans { Loan, loan_of }
 import ./records { Hold, Plate }
+import ./reports
 import ./state { as_member, State, Viewer }
 
 pub data Stamp { mark: Mark, at: Moment, remark: Text }
@@ -33,6 +34,7 @@ pub data Record {
   holds: List<HoldNote>,
   borrower: Text,
   grower: Text,
+  has_reported: Bool,
   loan: Loan?,          // only for its borrower and the keeper
   obstacle: Obstacle?,  // to this member's reserving it
 }
@@ -61,6 +63,7 @@ export query record(user: User, db: State, now: Now, number: Int) -> Record {
     } else {
       "The library"
     },
+    has_reported: reports.has_reported(user, db, number),
     loan: loan_of(db, viewer, plate),
     obstacle: db.reserving_obstacle(plate) else db.own_obstacle(viewer, plate.strain_id, now),
   }

@@ -13,6 +13,7 @@ import ./notices
 import ./people
 import ./register
 import ./repayments
+import ./reports
 import ./reset
 import ./samples
 import ./state { database }
@@ -38,6 +39,7 @@ pub fn add(edit router: backend.Router) {
   people.add_routes(edit router)
   register.add_routes(edit router)
   repayments.add_routes(edit router)
+  reports.add_routes(edit router)
   reset.add_routes(edit router)
   samples.add_routes(edit router)
   strains.add_routes(edit router)

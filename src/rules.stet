@@ -9,7 +9,7 @@ pub State is saved_state.Stored {
 
   fn rules(before: State, after: State, edit tx: saved_state.Tx) {
     // A new table won't compile until it's listed here.
-    State { names, strains, plates, stamps, holds, notices, borrowers } = after
+    State { names, strains, plates, stamps, holds, notices, reports, borrowers } = after
     is_keeper = roles.is_keeper(tx.role)
 
     only_own_name = names.all_changes(before.names, (member_id, _, _) => member_id == tx.user_id)
@@ -119,6 +119,15 @@ pub State is saved_state.Stored {
 
     only_own_notices = notices.all_old_rows(before.notices, notice => notice.owner == tx.user_id)
     tx.guard_rule("nobody changes another person's notices", only_own_notices)
+
+    reports_are_honest = reports.all_changes(before.reports, (_, was, now) => {
+      if was is none { now?.owner == tx.user_id } else { now is none and is_keeper }
+    })
+
+    tx.guard_rule(
+      "a report is in its sender's name, and only the keeper closes it",
+      reports_are_honest,
+    )
   }
 
   // These are true of all the rows, so a release also tests them on the rows that it starts with.

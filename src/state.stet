@@ -13,7 +13,7 @@ import ../share/strain { Strain }
 import ../share/terms { Obstacle }
 import ../share/topic { Topic }
 import ./records {
-  BorrowerIndexes, Hold, HoldIndexes, Notice, Pedigree, Plate, PlateIndexes, Stamp,
+  BorrowerIndexes, Hold, HoldIndexes, Notice, Pedigree, Plate, PlateIndexes, Report, Stamp,
 }
 import ./roles { Role }
 
@@ -28,6 +28,7 @@ pub type State {
   stamps: store.Table<(Int, Int), Stamp> = store.Table(),  // by plate, in order
   pub holds: store.Table<Int, Hold, store.InMemory, HoldIndexes> = store.Table(),  // by number
   pub notices: store.Table<(Text, Int), Private<Notice>> = store.Table(),  // by member, in order
+  pub reports: store.Table<Text, Private<Report>> = store.Table(),  // by id
 
   // The member that each plate is promised or was lent to. A plate only ever goes out once, so its
   // number is the key, and there's no way to save two borrowers. This is the library's one secret.

@@ -4,6 +4,7 @@ import time
 
 const oyster = Strain { name: "Harbor Blue", species: "Oyster", fruits_from: 10, fruits_to: 18 }
 const notice = Notice { topic: :hold, plate: 5, text: "Beware", at: Moment.epoch() }
+const report = Report { plate: 5, observation: "Green", at: Moment.epoch() }
 const hold = Hold { suspect: 3, reason: "Mold", placed_at: Moment.epoch() }
 const lifted = Hold { ..hold, lifting: records.Lifting { at: Moment.epoch(), remark: "" } }
 
@@ -44,6 +45,7 @@ fn sample_state() -> State {
   put(edit sample, daughter(7, :awaiting))
   for id in [1, 2] { sample.holds.put(id, hold) }
   sample.notices.put(("bo", 0), Private("bo", notice))
+  sample.reports.put("1", Private("bo", report))
   sample.stamp(1, :accessioned, Moment.epoch())
   sample
 }
@@ -169,4 +171,12 @@ test "whoever has a plate that goes on hold gets a notice, which nobody else can
   }) == ""
 
   expect broken_by("keeper", db => db.notices.remove(("bo", 0))).contains("another person's")
+}
+
+test "a report is in its sender's name, and only the keeper closes it" {
+  expect broken_by("bo", db => db.reports.put("2", Private("bo", report))) == ""
+  expect broken_by("ann", db => db.reports.put("2", Private("bo", report)))
+    .contains("sender's name")
+  expect broken_by("keeper", db => db.reports.remove("1")) == ""
+  expect broken_by("ann", db => db.reports.remove("1")).contains("closes it")
 }

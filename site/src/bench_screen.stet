@@ -18,7 +18,9 @@ view BenchScreen() at "/bench" in Shell {
     <p>"You have {@open.size} of {terms.most_open_loans} plates reserved or on loan."</p>
   </hgroup>
   if @open.is_empty() { <HowItWorks/> }
-  for listed in @open { <LoanCard listed={listed}/> }
+  for listed in @open {
+    <LoanCard listed={listed} has_reported={@bench.reported.has(listed.number)}/>
+  }
   if not @past.is_empty() {
     <section aria-label="Past loans">
       <h2>"Past loans"</h2>
@@ -51,7 +53,7 @@ view HowItWorks() {
   </div>
 }
 
-view LoanCard(listed: ListedLoan) {
+view LoanCard(listed: ListedLoan, has_reported: Bool) {
   <article class="card stack loan-card">
     <header class="row">
       <Mushroom habit={listed.strain.habit} tint={listed.strain.tint}/>
@@ -69,6 +71,6 @@ view LoanCard(listed: ListedLoan) {
         "This plate is on hold. Keep it and its daughters sealed and apart. They can't repay the loan until the keeper lifts the hold."
       </p>
     }
-    if listed.loan.status is :lent { <Repayment listed={listed}/> }
+    if listed.loan.status is :lent { <Repayment listed={listed} has_reported={has_reported}/> }
   </article>
 }

@@ -8,10 +8,46 @@ import ../../src/desk { Inspection, StandingHold }
 import ../../src/holds
 import ../../src/loans
 import ../../src/repayments
+import ../../src/reports { OpenReport }
 import ./loan_parts { CancelButton, Deadline }
 import ./parts { FormButton, PlateLink, PublicRemark }
 
-pub view PickupRow(listed: ListedLoan) {
+pub view ReportRow(report: OpenReport) {
+  live number = report.plate.number
+  var is_closing = false
+
+  <li>
+    <div>
+      <p>
+        <PlateLink number={@number}/>
+        " {report.strain} "
+        if report.plate.is_held { <span class="badge danger">"On hold"</span> }
+      </p>
+      <p class="prose">"“{report.observation}”"</p>
+      <small>"From {report.reporter} · {locale.moment_date(report.at)}"</small>
+    </div>
+    // allow(unchecked-edit): the field starts empty, and a report that has been answered is refused
+    <FormButton
+      label="Close"
+      title="Close the report on {code(@number)}"
+      accept="Send the reply"
+      is_open={edit @is_closing}
+      on.submit={await Server.reports.close(report.id, form)}
+    >
+      <p class="muted">"This places no hold. Only {report.reporter} sees your reply."</p>
+      <div><label>"Your reply" <textarea name="reply" required></textarea></label></div>
+    </FormButton>
+    <a
+      class="button primary"
+      aria-label="Trace {code(@number)}"
+      href="/plates/{@number}/hold?report={report.id}"
+    >
+      "Trace"
+    </a>
+  </li>
+}
+
+pub view PickupRow(listed: ListedLoan, is_reported: Bool) {
   live decision = calls.deciding_on(listed.loan)
 
   <li>
@@ -19,6 +55,9 @@ pub view PickupRow(listed: ListedLoan) {
       <p><PlateLink number={listed.number}/> " {listed.strain.name}"</p>
       <small>"For {listed.borrower} · " <Deadline listed={listed}/></small>
       if listed.obstacle is some(obstacle) { <p class="danger">{obstacle.message}</p> }
+      if is_reported {
+        <p class="warning">"This strain has an open report. Look at that first."</p>
+      }
     </div>
     <CancelButton loan={listed.loan}/>
     if listed.obstacle is none {

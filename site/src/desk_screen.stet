@@ -1,7 +1,7 @@
 // The keeper's desk, with a tray for each kind of job.
 import ../../src/desk { Desk }
 import ./desk_loans { LoanTable }
-import ./desk_rows { HoldRow, InspectionRow, PickupRow }
+import ./desk_rows { HoldRow, InspectionRow, PickupRow, ReportRow }
 import ./layout { Shell }
 
 view DeskScreen() at "/desk" in Shell {
@@ -14,18 +14,26 @@ view DeskScreen() at "/desk" in Shell {
   </header>
   <Figures desk={@desk}/>
   <div class="columns trays">
+    <Tray title="Reports" count={@desk.reports.size} empty="No contamination has been reported.">
+      for report in @desk.reports { <ReportRow report={report}/> }
+    </Tray>
+    <Tray title="Standing holds" count={@desk.holds.size} empty="Nothing is on hold.">
+      for hold in @desk.holds { <HoldRow hold={hold}/> }
+    </Tray>
+  </div>
+  <div class="columns trays">
     <Tray title="To hand over" count={@desk.pickups.size} empty="No plates are reserved.">
-      for listed in @desk.pickups { <PickupRow listed={listed}/> }
+      for listed in @desk.pickups {
+        <PickupRow
+          listed={listed}
+          is_reported={@desk.reports.any(it => it.strain_id == listed.strain_id)}
+        />
+      }
     </Tray>
     <Tray title="To inspect" count={@desk.inspections.size} empty="No daughters are waiting.">
       for inspection in @desk.inspections key inspection.plate.number {
         <InspectionRow inspection={inspection}/>
       }
-    </Tray>
-  </div>
-  <div class="columns trays">
-    <Tray title="Standing holds" count={@desk.holds.size} empty="Nothing is on hold.">
-      for hold in @desk.holds { <HoldRow hold={hold}/> }
     </Tray>
   </div>
   <section>

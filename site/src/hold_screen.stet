@@ -2,16 +2,24 @@
 import locale
 import router
 import widgets/toasts
-import ../../share/plate { code }
+import ../../share/plate { code, Reason }
 import ../../src/holds { Choice }
 import ./family_tree { FamilyTree }
 import ./layout { Shell }
 import ./parts { PublicRemark }
 
-view HoldScreen(number: Int) at "/plates/{number}/hold" in Shell {
+view HoldScreen(number: Int, report: Text? = none) at "/plates/{number}/hold" in Shell {
   live plan = await Server.holds.plan(number)
   var suspect = number
   live chosen = @plan.choices.first_where(choice => choice.plate.number == @suspect)
+
+  action place(reason: Reason) {
+    skip if running
+
+    id = await Server.holds.place(@suspect, reason, report)
+    toasts.show("Hold {id} is in place.", kind: :success)
+    router.push("/desk")
+  }
 
   <title>"Trace {code(number)}"</title>
   <hgroup>
@@ -20,15 +28,13 @@ view HoldScreen(number: Int) at "/plates/{number}/hold" in Shell {
       "Pick the earliest plate of {@plan.strain} that you suspect. It goes on hold with all its descendants."
     </p>
   </hgroup>
+  for open in @plan.reports {
+    <blockquote class="prose">
+      "“{open.observation}” " <small>"from {open.reporter}"</small>
+    </blockquote>
+  }
   <FamilyTree plates={@plan.family} marked={@chosen?.covered else []} current={number} warns/>
-  <form
-    class="card long-form"
-    on.submit={
-      id = await Server.holds.place(@suspect, form)
-      toasts.show("Hold {id} is in place.", kind: :success)
-      router.push("/desk")
-    }
-  >
+  <form class="card long-form" on.submit={place(form)}>
     <fieldset>
       <legend>"Earliest suspect plate"</legend>
       for choice in @plan.choices key choice.plate.number {

@@ -56,6 +56,7 @@ pub view Shell(children: view()) in Layout {
           <a href="/desk" aria-current={if @section is "desk" | "people" { "page" }}>
             <Icon name={icons.stamp}/>
             "Desk"
+            if @me.report_count > 0 { <span class="count">"{@me.report_count}"</span> }
           </a>
         }
       </nav>

@@ -11,6 +11,7 @@ import ./accession_form { AccessionForm }
 import ./layout { Shell }
 import ./loan_parts { ReserveButton }
 import ./parts { BatchFields, FormButton, PublicRemark }
+import ./report_button { ReportButton }
 
 view PlateScreen(number: Int) at "/plates/{number}" in Shell {
   live me = await Server.account.me()
@@ -29,6 +30,8 @@ view PlateScreen(number: Int) at "/plates/{number}" in Shell {
       }
       if @me.is_keeper {
         <a class="button" href="/plates/{number}/hold">"Place a hold"</a>
+      } else {
+        <ReportButton number={number} has_reported={@record.has_reported}/>
       }
       if @record.obstacle is none { <ReserveButton number={number} class="primary"/> }
     </div>

@@ -5,11 +5,15 @@ import ../../share/terms
 import ../../src/bench { ListedLoan }
 import ../../src/repayments
 import ./parts { BatchFields, FormButton, PlateLink, StatusBadge }
+import ./report_button { ReportButton }
 
-pub view Repayment(listed: ListedLoan) {
+pub view Repayment(listed: ListedLoan, has_reported: Bool) {
   <div class="row repayment">
     <Credits count={listed.credits}/>
-    <span class="end"><RegisterButton number={listed.number}/></span>
+    <div class="row end">
+      <ReportButton number={listed.number} has_reported={has_reported}/>
+      <RegisterButton number={listed.number}/>
+    </div>
   </div>
   if not listed.daughters.is_empty() {
     <ul class="list daughters" aria-label="Daughters of {code(listed.number)}">
