@@ -51,7 +51,7 @@ Lineage:
 - A daughter that's discarded before the loan is repaid doesn't count towards it.
 - A plate can't be dated in the future, or before its parent.
 - The keeper's own transfers go straight to the shelf, leave the parent there, and never count towards anyone's debt.
-- When a plate comes free, it's reserved for whoever has waited longest for the strain. Someone who can't borrow just then is passed over, and keeps their place. Disabling a member takes them off every list.
+- When a plate comes free, it's reserved for whoever has waited longest for the strain, who gets the newest plate if there's a choice. Someone who can't borrow just then is passed over, and keeps their place. Disabling a member takes them off every list.
 - Any member can report any plate, and can have one open report on it.
 - The keeper's remarks, and the reasons for holds, can be read by every member. What a member writes in a report is for the keeper alone.
 - Each notice is also sent by email.

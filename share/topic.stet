@@ -3,6 +3,7 @@
 pub table Topic | title: Str {
   hold          | "Contamination hold"
   hold_lifted   | "Hold lifted"
+  turn          | "It's your turn"
   reservation   | "Your reservation"
   inspection    | "Inspection"
   report        | "Your report"

@@ -41,14 +41,19 @@ pub fn list_loans(db: State, viewer: Viewer, plates: [Plate], now: Moment) -> Li
   })
 }
 
+pub data Wait { key strain_id: Int, strain: Text, place: Int }
+
 // `reported` has the borrowed plates that this member has an open report on.
-pub data Bench { loans: List<ListedLoan>, reported: List<Int> }
+pub data Bench { loans: List<ListedLoan>, reported: List<Int>, waits: List<Wait> }
 
 export query mine(user: User, db: State, now: Now) -> Bench {
   viewer = as_member(user)
   plates = db.own_loans(viewer)
   Bench {
     loans: list_loans(db, viewer, plates, now),
+    waits: db.strains.all().to_list().filter_map(((id, strain)) => {
+      some(Wait { strain_id: id, strain: strain.name, place: try db.place_in_queue(viewer, id) })
+    }),
     reported: plates
       .map(plate => plate.number)
       .filter(number => reports.has_reported(user, db, number)),

@@ -21,6 +21,8 @@ pub data StrainPage {
   to_lend: Int,
   obstacle: Obstacle?,  // to this member's borrowing any of them
   reservable: List<Int>,
+  queue_length: Int,
+  place_in_queue: Int?,
 }
 
 export query strain(user: User, db: State, now: Now, id: Int) -> StrainPage {
@@ -32,5 +34,7 @@ export query strain(user: User, db: State, now: Now, id: Int) -> StrainPage {
     to_lend: db.count_to_lend(id),
     obstacle,
     reservable: if obstacle is none { free.map(plate => plate.number) } else { [] },
+    queue_length: db.queue_length(id),
+    place_in_queue: db.place_in_queue(as_member(user), id),
   }
 }

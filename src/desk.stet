@@ -17,12 +17,16 @@ pub data StandingHold {
 
 pub data Inspection { plate: Entry, strain: Text, grower: Text }
 
+// A strain that has nothing to lend, or that people are waiting for.
+pub data Shortage { key strain_id: Int, strain: Text, clean_count: Int, waiting: List<Text> }
+
 pub data Desk {
   reports: List<OpenReport>,
   pickups: List<ListedLoan>,
   inspections: List<Inspection>,
   holds: List<StandingHold>,
   loans: List<ListedLoan>,
+  shortages: List<Shortage>,
   clean_count: Int,
   held_count: Int,
 }
@@ -35,6 +39,7 @@ export query overview(keeper: Staff, db: State, now: Now) -> Desk {
     inspections: inspections(db, viewer),
     holds: standing_holds(db),
     loans: list_loans(db, viewer, db.plates_that_are(:lent), now),
+    shortages: shortages(keeper, db),
     clean_count: db.strains.all().keys().sum(id => db.clean_plates(id).size),
     held_count: db.plates.all().values().count(plate => db.is_held(plate)),
   }
@@ -58,5 +63,17 @@ fn standing_holds(db: State) -> List<StandingHold> {
       placed_at: hold.placed_at,
       plate_count: db.line_of(hold.suspect).size,
     }
+  })
+}
+
+fn shortages(keeper: Staff, db: State) -> List<Shortage> {
+  short = db.strains.all()
+    .to_list()
+    .filter(((id, _)) => db.count_to_lend(id) == 0 or db.queue_length(id) > 0)
+  short.map(((id, strain)) => Shortage {
+    strain_id: id,
+    strain: strain.name,
+    clean_count: db.clean_plates(id).size,
+    waiting: db.queue_for_keeper(keeper, id).map(member_id => account.name_of(db, member_id)),
   })
 }

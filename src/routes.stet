@@ -18,6 +18,7 @@ import ./reset
 import ./samples
 import ./state { database }
 import ./strains
+import ./waiting
 
 // To keep one user from filling the server, add `calls_per_tenant` (`stet doc OVERLOAD`).
 pub fn config() -> http.Config {
@@ -43,6 +44,7 @@ pub fn add(edit router: backend.Router) {
   reset.add_routes(edit router)
   samples.add_routes(edit router)
   strains.add_routes(edit router)
+  waiting.add_routes(edit router)
   backend.add_sign_out(edit router, database)
   router.background(() => loans.end_lapsed_reservations())
   router.background(() => account_mail.send_codes(database))

@@ -7,9 +7,13 @@ pub State is saved_state.Stored {
   keeps_jobs = true
   staff_role = Role.keeper.rank()
 
+  fn add_to_change(_before: State, edit after: State, edit tx: saved_state.Tx) {
+    after.serve_queues(edit tx)
+  }
+
   fn rules(before: State, after: State, edit tx: saved_state.Tx) {
     // A new table won't compile until it's listed here.
-    State { names, strains, plates, stamps, holds, notices, reports, borrowers } = after
+    State { names, strains, plates, stamps, holds, notices, reports, borrowers, waiting } = after
     is_keeper = roles.is_keeper(tx.role)
 
     only_own_name = names.all_changes(before.names, (member_id, _, _) => member_id == tx.user_id)
@@ -64,10 +68,22 @@ pub State is saved_state.Stored {
     kept_promises = tx.keeps_rule("a promise stands until it's canceled or lapses", keeps_promises)
     proved require kept_promises
 
-    borrowers_asked =
-      borrowers.all_changes(before.borrowers, (_, _, now) => now is none or now == tx.user_id)
+    borrowers_asked = borrowers.all_changes(before.borrowers, (number, _, now) => {
+      member_id = now else return true
+      plate = plates.get(number) else return false
+      member_id == tx.user_id or before.waiting.has((plate.strain_id, member_id))
+    })
+
     kept_consent = tx.keeps_rule("nobody is made a borrower unless they asked", borrowers_asked)
     proved require kept_consent
+
+    only_own_places = waiting.all_changes(before.waiting, ((strain_id, member_id), _, now) => {
+      is_served = after.borrowed_by(member_id)
+        .any(plate => plate.strain_id == strain_id and plate.status is :reserved)
+      member_id == tx.user_id or (now is none and (is_keeper or is_served))
+    })
+
+    tx.guard_rule("nobody takes or gives up another member's place on a list", only_own_places)
 
     no_held_plate_moves = plates.all_changes(before.plates, (_, was, now) => {
       plate = now else return true
@@ -155,10 +171,10 @@ pub State is saved_state.Stored {
 // The steps that a plate's status can take in one change. None is a plate that isn't registered.
 fn may_move(from: Status?, to: Status?, is_keeper: Bool) -> Bool {
   match (from, to) {
-    (none, some(:shelved)) | (some(:shelved | :reserved), some(:discarded)) => is_keeper
+    (none, some(:shelved | :reserved)) | (some(:shelved | :reserved), some(:discarded)) => is_keeper
     (some(:reserved), some(:lent)) | (some(:lent), some(:repaid | :written_off)) => is_keeper
     (none, some(:awaiting)) => true
-    (some(:awaiting), some(:shelved | :rejected)) => is_keeper
+    (some(:awaiting), some(:shelved | :reserved | :rejected)) => is_keeper
     (some(:shelved), some(:reserved)) | (some(:reserved), some(:shelved)) => true
     else => from == to
   }

@@ -1,6 +1,6 @@
 // What the server saves. Rows are held in memory, and each change is synced to a log on disk before
 // the reply is sent. rules.stet has what every change must obey.
-part access, collection, debts, lending, notifying, rules
+part access, collection, debts, lending, notifying, queues, rules
 
 import calls
 import server/backend { Staff, User }
@@ -34,6 +34,9 @@ pub type State {
   // number is the key, and there's no way to save two borrowers. This is the library's one secret.
   // It isn't `pub`, which hides more than a `Private` row would, since any code can read its owner.
   borrowers: store.Table<Int, Text, store.InMemory, BorrowerIndexes> = store.Table(),
+
+  // By strain and member. Each has a ticket, which sorts after those that were given out earlier.
+  waiting: store.Table<(Int, Text), Text> = store.Table(),
 }
 
 pub State is store.Tables

@@ -46,6 +46,7 @@ fn sample_state() -> State {
   for id in [1, 2] { sample.holds.put(id, hold) }
   sample.notices.put(("bo", 0), Private("bo", notice))
   sample.reports.put("1", Private("bo", report))
+  sample.waiting.put((1, "cy"), "1")
   sample.stamp(1, :accessioned, Moment.epoch())
   sample
 }
@@ -179,4 +180,14 @@ test "a report is in its sender's name, and only the keeper closes it" {
     .contains("sender's name")
   expect broken_by("keeper", db => db.reports.remove("1")) == ""
   expect broken_by("ann", db => db.reports.remove("1")).contains("closes it")
+}
+
+test "nobody takes or gives up another member's place on a list" {
+  expect broken_by("bo", db => db.waiting.put((1, "bo"), "2")) == ""
+  expect broken_by("keeper", db => db.waiting.put((1, "bo"), "2")).contains("place on a list")
+  expect broken_by("bo", db => db.waiting.remove((1, "cy"))).contains("place on a list")
+  expect broken_by("ann", db => {
+    db.waiting.remove((1, "cy"))
+    promise(edit db, plate(4, [1], :reserved), "cy")
+  }) == ""
 }

@@ -1,6 +1,7 @@
 // A member's bench: what they've reserved, what they owe, and what they've borrowed before.
 import ../../share/terms
-import ../../src/bench { ListedLoan }
+import ../../src/bench { ListedLoan, Wait }
+import ../../src/waiting
 import ./layout { Shell }
 import ./loan_parts { CancelButton, Deadline }
 import ./mushroom { Mushroom }
@@ -21,6 +22,14 @@ view BenchScreen() at "/bench" in Shell {
   for listed in @open {
     <LoanCard listed={listed} has_reported={@bench.reported.has(listed.number)}/>
   }
+  if not @bench.waits.is_empty() {
+    <section aria-label="Waiting lists">
+      <h2>"Waiting lists"</h2>
+      <ul class="list">
+        for wait in @bench.waits { <WaitRow wait={wait}/> }
+      </ul>
+    </section>
+  }
   if not @past.is_empty() {
     <section aria-label="Past loans">
       <h2>"Past loans"</h2>
@@ -34,6 +43,22 @@ view BenchScreen() at "/bench" in Shell {
       </ul>
     </section>
   }
+}
+
+view WaitRow(wait: Wait) {
+  <li>
+    <div>
+      <p><a href="/strains/{wait.strain_id}">{wait.strain}</a></p>
+      <small>"You're number {wait.place} in line."</small>
+    </div>
+    <button
+      class="ghost"
+      aria-label="Stop waiting for {wait.strain}"
+      on.click={await Server.waiting.leave(wait.strain_id)}
+    >
+      "Stop waiting"
+    </button>
+  </li>
 }
 
 view HowItWorks() {

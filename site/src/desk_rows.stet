@@ -4,7 +4,7 @@ import locale
 import widgets/toasts
 import ../../share/plate { code }
 import ../../src/bench { ListedLoan }
-import ../../src/desk { Inspection, StandingHold }
+import ../../src/desk { Inspection, Shortage, StandingHold }
 import ../../src/holds
 import ../../src/loans
 import ../../src/repayments
@@ -110,6 +110,18 @@ pub view InspectionRow(inspection: Inspection) {
         "Pass"
       </button>
     }
+  </li>
+}
+
+pub view ShortageRow(shortage: Shortage) {
+  <li>
+    <div>
+      <p><a href="/strains/{shortage.strain_id}">{shortage.strain}</a></p>
+      if not shortage.waiting.is_empty() { <small>"Waiting: {shortage.waiting.join(", ")}"</small> }
+    </div>
+    <span class="badge" class.danger={shortage.clean_count == 0}>
+      {shortage.clean_count.with_noun("clean plate", "clean plates")}
+    </span>
   </li>
 }
 

@@ -1,7 +1,7 @@
 // The keeper's desk, with a tray for each kind of job.
 import ../../src/desk { Desk }
 import ./desk_loans { LoanTable }
-import ./desk_rows { HoldRow, InspectionRow, PickupRow, ReportRow }
+import ./desk_rows { HoldRow, InspectionRow, PickupRow, ReportRow, ShortageRow }
 import ./layout { Shell }
 
 view DeskScreen() at "/desk" in Shell {
@@ -36,6 +36,9 @@ view DeskScreen() at "/desk" in Shell {
       }
     </Tray>
   </div>
+  <Tray title="Running low" count={@desk.shortages.size} empty="Every strain has a plate to lend.">
+    for shortage in @desk.shortages { <ShortageRow shortage={shortage}/> }
+  </Tray>
   <section>
     <h2>"Out on loan"</h2>
     <LoanTable loans={@desk.loans}/>

@@ -4,6 +4,7 @@ import ../../share/terms
 import ../../src/accession
 import ../../src/account
 import ../../src/catalog { StrainPage }
+import ../../src/waiting
 import ./family_tree { FamilyTree }
 import ./layout { Shell }
 import ./mushroom { Mushroom }
@@ -28,7 +29,7 @@ view StrainScreen(id: Int) at "/strains/{id}" in Shell {
   </header>
   <div class="columns">
     <GrowingNotes strain={@page.strain}/>
-    <Lending page={@page}/>
+    <Lending id={id} page={@page}/>
   </div>
   <section>
     <h2>"In the library"</h2>
@@ -45,7 +46,7 @@ view StrainScreen(id: Int) at "/strains/{id}" in Shell {
   }
 }
 
-view Lending(page: StrainPage) {
+view Lending(id: Int, page: StrainPage) {
   <aside class="card stack lending">
     <strong><Availability to_lend={page.to_lend}/></strong>
     <p class="muted">
@@ -57,6 +58,19 @@ view Lending(page: StrainPage) {
         "Pick one below. You'll owe {terms.plates_owed} fresh plates from it, {terms.days_on_loan} days after you collect it."
       }
     </p>
+    if page.place_in_queue is some(place) {
+      <p>
+        "You're number {place} of {page.queue_length} in line. When it's your turn, a plate is reserved for you."
+      </p>
+      <button on.click={await Server.waiting.leave(id)}>"Stop waiting"</button>
+    } else if page.to_lend == 0 and page.obstacle != :has_strain {
+      if page.queue_length > 0 {
+        <p>"{page.queue_length.with_noun("member is", "members are")} waiting."</p>
+      }
+      <button class="primary" on.click={await Server.waiting.join(id)}>
+        "Join the waiting list"
+      </button>
+    }
   </aside>
 }
 

@@ -1,0 +1,54 @@
+// The waiting list for each strain. Whoever is first gets the next plate, so who is waiting is as
+// secret as who is borrowing.
+part of state
+
+// The ids of the members who are waiting, from the first to the last.
+fn State.queue(self, strain_id: Int) -> List<Text> {
+  @waiting.all()
+    .under(strain_id)
+    .to_list()
+    .sorted_by(((_, ticket)) => ticket)
+    .map(((key, _)) => key.1)
+}
+
+pub fn State.queue_for_keeper(self, _keeper: Staff, strain_id: Int) -> List<Text> {
+  @queue(strain_id)
+}
+
+pub fn State.queue_length(self, strain_id: Int) -> Int { @waiting.count_under(strain_id) }
+
+// The first place is 1. It's none if the viewer isn't waiting.
+pub fn State.place_in_queue(self, viewer: Viewer, strain_id: Int) -> Int? {
+  @queue(strain_id).find(viewer.id).map(index => index + 1)
+}
+
+// Someone who is already waiting keeps their place.
+pub fn State.join_queue(edit self, edit tx: saved_state.Tx, strain_id: Int) {
+  _ = @strain(strain_id)
+  if @borrowing_obstacle(tx.user_id, strain_id, tx.now) == :has_strain {
+    fail calls.invalid(Obstacle.has_strain.message)
+  }
+
+  key = (strain_id, tx.user_id)
+  if not @waiting.has(key) { @waiting.insert(key, tx.new_id()) }
+}
+
+pub fn State.leave_queue(edit self, member_id: Str, strain_id: Int) {
+  @waiting.remove((strain_id, member_id))
+}
+
+// Runs at the end of every change, so a plate is never free while someone could take it in turn.
+fn State.serve_queues(edit self, edit tx: saved_state.Tx) {
+  in_turn = @waiting.all().to_list().sorted_by(((_, ticket)) => ticket)
+  for ((strain_id, member_id), _) in in_turn { @offer_plate(edit tx, strain_id, member_id) }
+}
+
+// The newest plate goes, which leaves the library those that are nearer the original.
+fn State.offer_plate(edit self, edit tx: saved_state.Tx, strain_id: Int, member_id: Str) {
+  if @borrowing_obstacle(member_id, strain_id, tx.now) is not none { return }
+  plate = @clean_plates(strain_id).last_where(it => @reserving_obstacle(it) is none) else return
+  @waiting.remove((strain_id, member_id))
+  @promise(plate, member_id, tx.now)
+  news = "{code(plate.number)} is reserved for you. Collect it within {terms.days_to_collect} days."
+  @notify(edit tx, member_id, :turn, plate.number, news)
+}
