@@ -1,5 +1,7 @@
 import test_tabs { css }
-import server/scenarios { becomes_true, TestClient, wait }
+import server/scenarios {
+  becomes_true, checkpoint, kill, last_as_reply, set_peer, start, TestClient, wait,
+}
 import ./account { joined, signed_in }
 import ./club { batch, lend, loan, stocked_library }
 import ./holds
@@ -80,5 +82,25 @@ test "the header counts unread notices, and one that comes late isn't marked as 
     expect tab.texts(unread) == ["1"]
     tab.click("Mark all as read")
     expect tab.count(unread) == 0
+  })
+}
+
+test "a hold is mailed to the borrower, even if the relay is down and the server restarts" {
+  play(() => {
+    (keeper, ann, _) = (stocked_library(), joined("ann"), joined("bo"))
+    lend(keeper, ann, 4)
+    set_peer("smtp", :down)
+    _ = keeper.send(Server.holds.place(2, "Green mold"))
+    wait(1m)
+    kill()
+    set_peer("smtp", :ok)
+    since = checkpoint()
+    start([])
+
+    expect becomes_true(20m, () => not since.outgoing_calls("MAIL ann@example.com").is_empty())
+    letter = last_as_reply(since.outgoing_calls("MAIL ann@example.com"))
+    expect letter.contains("Hold 1 covers LC-0004.")
+      and letter.contains("https://app.example/notices")
+    expect since.outgoing_calls("MAIL bo@example.com").is_empty()
   })
 }

@@ -1,6 +1,8 @@
 // Leaving notices for people. A caller can reach whoever has a plate without learning who that is.
 part of state
 
+import server/jobs { Queue }
+
 pub fn State.notify(
   edit self,
   edit tx: saved_state.Tx,
@@ -11,6 +13,11 @@ pub fn State.notify(
 ) {
   key = (Text(member_id), @notices.count_under(member_id))
   @notices.insert(key, Private(member_id, Notice { topic, plate, text, at: tx.now }))
+  Letters {}.add(edit tx, member_id, Letter {
+    member_id,
+    subject: "{topic.title}: {code(plate)}",
+    text,
+  })
 }
 
 // Nobody needs to be told what they've just done themselves.

@@ -9,6 +9,7 @@ import ./catalog
 import ./desk
 import ./holds
 import ./loans
+import ./notice_mail
 import ./notices
 import ./people
 import ./register
@@ -47,6 +48,7 @@ pub fn add(edit router: backend.Router) {
   waiting.add_routes(edit router)
   backend.add_sign_out(edit router, database)
   router.background(() => loans.end_lapsed_reservations())
+  router.background(() => notice_mail.send_letters())
   router.background(() => account_mail.send_codes(database))
   router.background(() => account_mail.send_links(database))
 }

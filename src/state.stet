@@ -12,6 +12,7 @@ import ../share/plate { code, codes, Mark, Remark, Status }
 import ../share/strain { Strain }
 import ../share/terms { Obstacle }
 import ../share/topic { Topic }
+import ./notice_mail { Letter, Letters }
 import ./records {
   BorrowerIndexes, Hold, HoldIndexes, Notice, Pedigree, Plate, PlateIndexes, Report, Stamp,
 }
