@@ -95,6 +95,8 @@ pub fn enter_daughters(
   batch: Batch,
   source: Source,
 ) -> List<Int> {
+  claim only_adds_daughters(old db, db, parent, batch, source)
+
   check_has_come(batch.plated_on, now)
   if batch.plated_on < parent.plated_on {
     fail calls.invalid("A plate can't be older than its parent.", field: "plated_on")
@@ -102,6 +104,8 @@ pub fn enter_daughters(
 
   var numbers = List<Int>()
   for _ in 0..batch.count {
+    invariant only_adds_daughters(old db, db, parent, batch, source)
+
     number = db.plates.size() + 1
     db.plates.insert(number, daughter_of(parent, number, batch, source))
     db.stamp(number, if source is :repayment { :registered } else { :accessioned }, now)
@@ -111,7 +115,28 @@ pub fn enter_daughters(
   numbers
 }
 
+spec fn only_adds_daughters(
+  before: State,
+  after: State,
+  parent: Plate,
+  batch: Batch,
+  source: Source,
+) -> Bool {
+  every number: Int {
+    identical(after.plates.row(number), before.plates.row(number))
+      or (before.plates.row(number) is none
+        and identical(after.plates.row(number), some(daughter_of(parent, number, batch, source))))
+  }
+}
+
 fn daughter_of(parent: Plate, number: Int, batch: Batch, source: Source) -> Plate {
+  claim result.transfers() == parent.transfers() + 1 and result.parent() == parent.number
+
+  // No daughter escapes a hold that covers her parent.
+  claim every suspect: Int {
+    if parent.is_in_line_of(suspect) { result.is_in_line_of(suspect) }
+  }
+
   Plate {
     number,
     strain_id: parent.strain_id,

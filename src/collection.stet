@@ -6,7 +6,11 @@ pub fn State.strain(self, id: Int) -> Strain {
 }
 
 pub fn State.plate(self, number: Int) -> Plate {
-  plate = @plates.get(number) else fail calls.not_found("There's no plate with that number.")
+  @find_plate(number) else fail calls.not_found("There's no plate with that number.")
+}
+
+pub fn State.find_plate(self, number: Int) -> Plate? {
+  plate = try @plates.get(number)
   if plate.number != number { panic("a plate is saved under its own number") }
   plate
 }
@@ -30,10 +34,22 @@ pub fn State.clean_plates(self, strain_id: Int) -> List<Plate> {
 }
 
 pub fn State.is_held(self, plate: Plate) -> Bool {
-  @is_suspect(plate.number) or plate.ancestors.any(number => @is_suspect(number))
+  is_under_hold(@holds, plate.number, plate.ancestors)
 }
 
-fn State.is_suspect(self, number: Int) -> Bool { @holds.count_by(it => it.standing, number) > 0 }
+fn is_under_hold(holds: Holds, number: Int, ancestors: [Int]) -> Bool {
+  claim result == any id: Int {
+    holds.row(id) is some(hold)
+      and hold.lifting is none
+      and (hold.suspect == number or ancestors.has(hold.suspect))
+  }
+
+  for hold in holds.all_with_key(it => it.is_standing, true).values() {
+    if hold.suspect == number or ancestors.has(hold.suspect) { return true }
+  }
+
+  false
+}
 
 pub fn State.stamps_on(self, number: Int) -> List<Stamp> { @stamps.all().under(number).values() }
 

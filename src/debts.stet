@@ -6,9 +6,23 @@ pub fn State.repayments(self, number: Int) -> List<Plate> {
   @plates.all_with_key(it => it.parent, number).values().filter(plate => plate.source is :repayment)
 }
 
-// The daughters that count towards the debt just now.
-pub fn State.credits(self, number: Int) -> List<Plate> {
-  @repayments(number).filter(plate => plate.status.has_passed() and not @is_held(plate))
+// The numbers of the daughters that count towards the debt just now.
+pub fn State.credits(self, number: Int) -> List<Int> {
+  claim every daughter in result { @is_credit(daughter, number) }
+  claim result.size < 2 or result[0] != result[1]
+
+  @plates
+    .all_with_key(it => it.parent, number)
+    .keys()
+    .filter(daughter => @is_credit(daughter, number))
+}
+
+fn State.is_credit(self, daughter: Int, borrowed: Int) -> Bool {
+  plate = @plates.get(daughter) else return false
+  plate.parent() == borrowed
+    and plate.source is :repayment
+    and plate.status.has_passed()
+    and not @is_held(plate)
 }
 
 // A borrower isn't late while they're waiting for the keeper, whether to inspect or to lift a hold.
@@ -22,14 +36,38 @@ pub fn State.is_overdue(self, plate: Plate, now: Moment) -> Bool {
 // Closes each loan that has enough credits. It gains them by an inspection, or when a hold is
 // lifted.
 pub fn State.settle_debts(edit self, edit tx: saved_state.Tx) {
-  for listed in @plates_that_are(:lent) { @settle(edit tx, listed.number) }
+  claim @has_only_settled(old self)
+  claim @plates.has_same_origin((old self).plates) and @stamps.has_same_origin((old self).stamps)
+
+  for listed in @plates_that_are(:lent) {
+    invariant @has_only_settled(old self)
+
+    @settle(edit tx, listed.number)
+  }
+}
+
+spec fn State.has_only_settled(self, earlier: State) -> Bool {
+  every number: Int {
+    identical(@plates.row(number), earlier.plates.row(number))
+      or (earlier.plates.row(number) is some(was)
+        and was.status is :lent
+        and @plates.row(number) is some(now)
+        and identical(now, Plate {
+          ..was,
+          status: :repaid,
+          deadline: none,
+          repaid_with: now.repaid_with,
+        })
+        and earlier.is_paid_by(number, now.repaid_with))
+  }
 }
 
 fn State.settle(edit self, edit tx: saved_state.Tx, number: Int) {
-  plate = @plate(number)
-  credits = @credits(number).map(daughter => daughter.number)
+  plate = @find_plate(number) else return
+  credits = @credits(number)
   if plate.status is not :lent or credits.size < terms.plates_owed { return }
-  @plates.put(number, Plate { ..plate, status: :repaid, deadline: none })
-  @stamp(number, :repaid, tx.now, "with {codes(credits[..terms.plates_owed])}")
+  repaid_with: List<Int> = credits[..terms.plates_owed]
+  @plates.put(number, Plate { ..plate, status: :repaid, deadline: none, repaid_with })
+  @stamp(number, :repaid, tx.now)
   @notify_holder(edit tx, plate, :loan, "Your loan of {code(number)} is repaid. Thank you!")
 }

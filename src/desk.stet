@@ -54,7 +54,7 @@ fn inspections(db: State, viewer: Viewer) -> List<Inspection> {
 }
 
 fn standing_holds(db: State) -> List<StandingHold> {
-  db.holds.all_by(it => it.standing).to_list().map(((id, hold)) => {
+  db.holds.all_with_key(it => it.is_standing, true).to_list().map(((id, hold)) => {
     StandingHold {
       id,
       suspect: hold.suspect,

@@ -52,6 +52,12 @@ export mutation place(
   reason: Reason,
   report_id: Text? = none,
 ) -> Int {
+  claim if succeeds {
+    every plate: Plate {
+      if plate.is_in_line_of(suspect) { db.is_held(plate) }
+    }
+  }
+
   covered = db.line_of(suspect)
   id = db.holds.size() + 1
   if report_id is some(answered) {
@@ -71,8 +77,13 @@ export mutation place(
 }
 
 export mutation lift(_keeper: Staff, edit db: State, edit tx: Tx, id: Int, remark: Remark) {
+  // A plate that another standing hold covers is still held afterwards.
   claim every other: Int {
-    other == id or db.holds.row(other) == (old db).holds.row(other)
+    every plate: Plate {
+      if other != id and (old db).holds.row(other) is some(standing) and standing.is_standing() {
+        if plate.is_in_line_of(standing.suspect) { db.is_held(plate) }
+      }
+    }
   }
 
   hold = db.holds.get(id) else fail calls.not_found("There's no such hold.")

@@ -3,13 +3,27 @@ part of state
 
 // Returns why nobody can reserve this plate, or none if it's free to lend.
 pub fn State.reserving_obstacle(self, plate: Plate) -> Obstacle? {
+  // The rules would all hold if nothing were ever lent, so this says exactly when a plate is free.
+  claim (result is none)
+    == (plate.status is :shelved and not @is_held(plate) and any number: Int {
+      @plates.row(number) is some(other)
+        and number != plate.number
+        and other.strain_id == plate.strain_id
+        and other.status is :shelved
+        and not @is_held(other)
+    })
+
   if plate.status is :reserved { return :promised }
   if plate.status is not :shelved { return :off_shelf }
   if @is_held(plate) { return :held }
 
   // A plate that's promised is as good as gone, so it can't be the one that stays.
-  others = @clean_plates(plate.strain_id).filter(other => other.number != plate.number)
-  if others.any(other => other.status is :shelved) { none } else { :last_clean }
+  for number in @plates.all_with_key(it => it.in_library, plate.strain_id).keys() {
+    other = @plates.get(number) else continue
+    if number != plate.number and other.status is :shelved and not @is_held(other) { return none }
+  }
+
+  :last_clean
 }
 
 // How many more of the strain's plates could be reserved.
@@ -20,11 +34,25 @@ pub fn State.count_to_lend(self, strain_id: Int) -> Int {
 // A hold or a discard may have come since the plate was reserved, so this looks again.
 pub fn State.handover_obstacle(self, plate: Plate) -> Obstacle? {
   if @is_held(plate) { return :held }
-  if @clean_plates(plate.strain_id).any(other => other.number != plate.number) {
-    none
-  } else {
-    :last_clean
+  if @has_other_clean_plate(plate) { none } else { :last_clean }
+}
+
+fn State.has_other_clean_plate(self, plate: Plate) -> Bool {
+  claim result == any number: Int {
+    number != plate.number
+      and @plates.row(number) is some(other)
+      and other.strain_id == plate.strain_id
+      and other.status is :shelved | :reserved
+      and not @is_held(other)
   }
+
+  for number in @plates.all_with_key(it => it.in_library, plate.strain_id).keys() {
+    if number != plate.number and @plates.get(number) is some(other) and not @is_held(other) {
+      return true
+    }
+  }
+
+  false
 }
 
 // Returns why this member can't borrow any plate of the strain just now, or none if they can.
@@ -44,6 +72,10 @@ fn State.borrowed_by(self, member_id: Str) -> List<Plate> {
 
 // Reserves the plate for whoever is making this change.
 pub fn State.reserve(edit self, tx: saved_state.Tx, number: Int) {
+  claim if succeeds {
+    (old self).borrowers.row(number) is none and @borrowers.row(number) == tx.user_id
+  }
+
   plate = @plate(number)
   obstacle = @borrowing_obstacle(tx.user_id, plate.strain_id, tx.now)
   if obstacle is some(found) { fail calls.invalid(found.message) }

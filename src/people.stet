@@ -83,7 +83,7 @@ export mutation set_disabled(
 ) {
   if is_disabled {
     members.disable(edit tx, id, members.as_staff(staff), database)
-    for strain_id in db.strains.all().keys() { db.leave_queue(id, strain_id) }
+    db.leave_all_queues(id)
   } else {
     members.enable(edit tx, id, members.as_staff(staff), database)
   }

@@ -37,18 +37,74 @@ pub fn State.leave_queue(edit self, member_id: Str, strain_id: Int) {
   @waiting.remove((strain_id, member_id))
 }
 
-// Runs at the end of every change, so a plate is never free while someone could take it in turn.
-fn State.serve_queues(edit self, edit tx: saved_state.Tx) {
-  in_turn = @waiting.all().to_list().sorted_by(((_, ticket)) => ticket)
-  for ((strain_id, member_id), _) in in_turn { @offer_plate(edit tx, strain_id, member_id) }
+pub fn State.leave_all_queues(edit self, member_id: Str) {
+  claim @has_no_newcomers(old self) and @waiting.has_same_origin((old self).waiting)
+
+  for strain_id in @strains.all().keys() {
+    invariant @has_no_newcomers(old self)
+
+    @leave_queue(member_id, strain_id)
+  }
 }
 
-// The newest plate goes, which leaves the library those that are nearer the original.
+spec fn State.has_no_newcomers(self, earlier: State) -> Bool {
+  every key: (Int, Text) {
+    @waiting.row(key) is none or earlier.waiting.row(key) is not none
+  }
+}
+
+// Runs at the end of every change, so a plate is never free while someone could take it in turn.
+fn State.serve_queues(edit self, edit tx: saved_state.Tx) {
+  claim @has_only_served(old self)
+  claim @plates.has_same_origin((old self).plates)
+    and @borrowers.has_same_origin((old self).borrowers)
+
+  in_turn = @waiting.all().to_list().sorted_by(((_, ticket)) => ticket)
+  for ((strain_id, member_id), _) in in_turn {
+    invariant @has_only_served(old self)
+    invariant @has_no_newcomers(old self)
+
+    @offer_plate(edit tx, strain_id, member_id)
+  }
+}
+
+spec fn State.has_only_served(self, earlier: State) -> Bool {
+  every number: Int {
+    (identical(@plates.row(number), earlier.plates.row(number))
+        and identical(@borrowers.row(number), earlier.borrowers.row(number)))
+      or (earlier.plates.row(number) is some(was)
+        and was.status is :shelved
+        and not earlier.is_held(was)
+        and earlier.borrowers.row(number) is none
+        and @plates.row(number) is some(now)
+        and identical(now, Plate { ..was, status: :reserved, deadline: now.deadline })
+        and @borrowers.row(number) is some(member_id)
+        and earlier.waiting.row((was.strain_id, member_id)) is not none)
+  }
+}
+
 fn State.offer_plate(edit self, edit tx: saved_state.Tx, strain_id: Int, member_id: Str) {
+  if not @waiting.has((strain_id, member_id)) { return }
   if @borrowing_obstacle(member_id, strain_id, tx.now) is not none { return }
-  plate = @clean_plates(strain_id).last_where(it => @reserving_obstacle(it) is none) else return
+  plate = @next_to_lend(strain_id) else return
   @waiting.remove((strain_id, member_id))
   @promise(plate, member_id, tx.now)
   news = "{code(plate.number)} is reserved for you. Collect it within {terms.days_to_collect} days."
   @notify(edit tx, member_id, :turn, plate.number, news)
+}
+
+// The newest plate goes, which leaves the library those that are nearer the original.
+fn State.next_to_lend(self, strain_id: Int) -> Plate? {
+  claim if result is some(plate) {
+    @plates.row(plate.number) == plate
+      and plate.strain_id == strain_id
+      and plate.status is :shelved
+      and not @is_held(plate)
+  }
+
+  for number in reverse @plates.all_with_key(it => it.in_library, strain_id).keys() {
+    if @find_plate(number) is some(plate) and @reserving_obstacle(plate) is none { return plate }
+  }
+
+  none
 }

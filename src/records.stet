@@ -14,7 +14,8 @@ pub data Plate {
   medium: Medium,
   plated_on: time.Date,
   status: Status,
-  deadline: Moment? = none,  // for collecting it, or for repaying it
+  deadline: Moment? = none,     // for collecting it, or for repaying it
+  repaid_with: List<Int> = [],  // the daughters that settled its loan
 }
 
 pub fn Plate.parent(self) -> Int? { @ancestors.last() }
@@ -72,12 +73,12 @@ pub data Lifting { at: Moment, remark: Remark }
 
 pub fn Hold.is_standing(self) -> Bool { @lifting is none }
 
-pub data HoldIndexes { standing: store.Index<Int> }  // by suspect
+pub type Holds = store.Table<Int, Hold, store.InMemory, HoldIndexes>
+
+pub data HoldIndexes { is_standing: store.Index<Bool> }
 
 pub HoldIndexes is store.Indexes<Int, Hold> {
-  fn add_keys(edit self, _id: Int, hold: Hold) {
-    if hold.is_standing() { @standing.add(hold.suspect) }
-  }
+  fn add_keys(edit self, _id: Int, hold: Hold) { @is_standing.add(hold.is_standing()) }
 }
 
 pub data Notice { topic: Topic, plate: Int, text: Text, at: Moment, is_read: Bool = false }

@@ -29,6 +29,7 @@ pub data Record {
   source: Source,
   ancestors: List<Int>,
   descendant_count: Int,
+  repaid_with: List<Int>,
   family: List<Entry>,  // its ancestors, its sisters, itself and its descendants
   stamps: List<Stamp>,
   holds: List<HoldNote>,
@@ -50,6 +51,7 @@ export query record(user: User, db: State, now: Now, number: Int) -> Record {
     source: plate.source,
     ancestors: plate.ancestors,
     descendant_count: family.count(other => other.ancestors.has(number)),
+    repaid_with: plate.repaid_with,
     family: family.map(other => entry(db, other)),
     stamps: db.stamps_on(number).map(it => Stamp { mark: it.mark, at: it.at, remark: it.remark }),
     holds: holds_on(db, plate),

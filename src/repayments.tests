@@ -7,6 +7,7 @@ import ./club { batch, lend, loan, status_of, stocked_library }
 import ./holds
 import ./loans
 import ./main { play }
+import ./register
 
 with scenarios
 
@@ -41,6 +42,7 @@ test "a member repays a loan, and a rejected daughter doesn't count" with test_t
     keeper.send(Server.repayments.pass(7))
     expect becomes_true(15s, () => tab.is_visible("Lent and repaid"))
     keeper.send(Server.repayments.pass(8))
+    expect ann.send(Server.register.record(3)).repaid_with == [5, 7]
     expect ann.send(Server.repayments.register(3, batch(1))) fails e and e.kind is :forbidden
   })
 }

@@ -1,6 +1,7 @@
 // What the server saves. Rows are held in memory, and each change is synced to a log on disk before
 // the reply is sent. rules.stet has what every change must obey.
 part access, collection, debts, lending, notifying, queues, rules
+part rules/hold_rules, rules/lending_rules, rules/lineage_rules
 
 import calls
 import server/backend { Staff, User }
@@ -14,7 +15,7 @@ import ../share/terms { Obstacle }
 import ../share/topic { Topic }
 import ./notice_mail { Letter, Letters }
 import ./records {
-  BorrowerIndexes, Hold, HoldIndexes, Notice, Pedigree, Plate, PlateIndexes, Report, Stamp,
+  BorrowerIndexes, Hold, Holds, Notice, Pedigree, Plate, PlateIndexes, Report, Stamp,
 }
 import ./roles { Role }
 
@@ -27,7 +28,7 @@ pub type State {
   pub strains: store.Table<Int, Strain> = store.Table(),  // by id, counting from 1
   pub plates: store.Table<Int, Plate, store.InMemory, PlateIndexes> = store.Table(),  // by number
   stamps: store.Table<(Int, Int), Stamp> = store.Table(),  // by plate, in order
-  pub holds: store.Table<Int, Hold, store.InMemory, HoldIndexes> = store.Table(),  // by number
+  pub holds: Holds = store.Table(),  // by number
   pub notices: store.Table<(Text, Int), Private<Notice>> = store.Table(),  // by member, in order
   pub reports: store.Table<Text, Private<Report>> = store.Table(),  // by id
 

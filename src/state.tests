@@ -121,7 +121,7 @@ test "only the keeper hands a plate over, and not a held one or the last clean o
     .contains("a held plate")
   expect broken_by("keeper", db => {
     put(edit db, lent)
-    db.holds.put(3, Hold { ..hold, suspect: 1 })
+    db.holds.put(3, Hold { ..hold, suspect: 4 })
   }).contains("a held plate")
 
   expect broken_by("keeper", db => {
@@ -145,12 +145,15 @@ test "only a plate's borrower offers its daughters, and only the keeper passes t
 
 fn pass_and_settle(edit db: State) {
   put(edit db, daughter(7, :shelved))
-  put(edit db, plate(5, [1], :repaid))
+  put(edit db, repaid([6, 7]))
 }
+
+fn repaid(repaid_with: List<Int>) -> Plate { Plate { ..plate(5, [1], :repaid), repaid_with } }
 
 test "a debt is settled only by two clean, inspected daughters" {
   expect broken_by("keeper", db => pass_and_settle(edit db)) == ""
-  expect broken_by("keeper", db => put(edit db, plate(5, [1], :repaid))).contains("a debt")
+  too_few = each(repaid([6]), repaid([6, 6]), repaid([6, 7]), repaid([6, 2]))
+  expect broken_by("keeper", db => put(edit db, too_few)).contains("a debt")
   expect broken_by("keeper", db => {
     pass_and_settle(edit db)
     db.holds.put(3, Hold { ..hold, suspect: 6 })

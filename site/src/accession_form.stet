@@ -1,6 +1,6 @@
 // A plate's record, laid out like a printed accession form that has been typed on and stamped.
 import locale
-import ../../share/plate { code }
+import ../../share/plate { code, codes }
 import ../../src/register { Record }
 import ./family_tree { FamilyTree }
 import ./mushroom { Mushroom }
@@ -43,6 +43,7 @@ pub view AccessionForm(record: Record) {
       <Box label="Received as">{record.source.label}</Box>
       <Box label="Status" span={2}>
         {@plate.status.label}
+        if not record.repaid_with.is_empty() { " with {codes(record.repaid_with)}" }
         if @plate.is_held { <strong class="held">", on hold"</strong> }
       </Box>
       <Box label="Grown by">{record.grower}</Box>
