@@ -25,6 +25,8 @@ main section { border-top: 1px solid var(--input) }
 .count { min-width: 1.15rem; padding: 0 .3rem; border-radius: 1rem; background: #b3261e; color: #fff; font-size: .7rem; font-weight: bold; line-height: 1.15rem; text-align: center }
 @media (max-width: 40rem) { .count { position: absolute; top: .1rem; left: 55% } }
 
+.badge { font-family: var(--font-sans); letter-spacing: 0 }
+.alert { max-width: none }
 .prose { max-width: 62ch; white-space: pre-line; overflow-wrap: anywhere }
 
 .facts { display: flex; flex-wrap: wrap; gap: .75rem 2rem; margin: 0 }
@@ -38,9 +40,15 @@ main section { border-top: 1px solid var(--input) }
 @media print { .toolbar { display: none } }
 
 .list p { margin: 0 }
-.list > li > div:first-child { flex: 1 1 14rem }
+.list small { white-space: normal }
 
-.trays { --column-width: 24rem; align-items: start }
+.trays { display: grid; grid-template-columns: repeat(2, minmax(0, 1fr)); gap: 1rem; margin-top: 1.5rem }
+main .tray { margin: 0; padding: 1.1rem 1.25rem; border-top-color: var(--border); align-content: start }
+.tray:last-child { grid-column: 1 / -1 }
+@media (max-width: 56rem) { .trays { grid-template-columns: minmax(0, 1fr) } }
+@media (max-width: 40rem) { .tray li:has(> button) > div { flex-basis: 100% } }
+
+.report-quote { margin: 1rem 0; padding-inline-start: 1rem; border-inline-start: 3px solid var(--alarm); color: inherit; font-family: var(--font-heading); font-size: 1.15rem }
 .loan-buttons { flex-wrap: nowrap; justify-content: end }
 .loan-buttons dialog { text-align: start; white-space: normal }
 
@@ -50,6 +58,12 @@ main section { border-top: 1px solid var(--input) }
 .short-form { max-width: 28rem }
 .account-link { color: inherit; text-decoration: none }
 
+.masthead { display: grid; gap: .5rem; justify-items: center; margin-top: 3vh; text-align: center }
+.masthead p { margin: 0 }
+.masthead-title { font: 600 2rem/1.15 var(--font-heading) }
+.specimens { display: flex; gap: .75rem; margin-bottom: .5rem }
+
+.sign-in h1 { font-size: 1.4rem }
 .sign-in { width: 100%; max-width: 24rem; margin-inline: auto }
 .signed-out { visibility: hidden }
 .sign-in-again { width: 26rem; border: 0; background: none; box-shadow: none }

@@ -8,6 +8,7 @@ import ./strains { oyster }
 test "a newcomer finds an empty catalog, and a visitor is refused" with scenarios, test_tabs {
   play(() => {
     tab = open_tab("/")
+    expect tab.is_visible("Living Culture Lending Library")
     join_by_form(tab, "ann")
     expect tab.is_visible("The library has no cultures yet.")
     expect anonymous().send(Server.catalog.list()) fails e and e.kind is :signed_out

@@ -24,6 +24,7 @@ test "the keeper hands a plate over, and isn't offered one that's held" {
       and not tab.is_visible("Hand over LC-0004")
 
     tab.click("Hand over LC-0003")
+    tab.click("Lend it")
     expect tab.has_text(css("tr", showing: "ann"), "Due Mar 29, 2027")
     expect figures(tab) == ["2", "1", "0", "1"]
     tab.click("Extend LC-0003")

@@ -1,5 +1,8 @@
 /* The form is paper, so it keeps these colors in dark mode too. */
 .accession-form {
+  --card: #fffbee;
+  --border: #ded6c2;
+  --alarm: #b3261e;
   --ink: #33291f;
   --rule: #6f6351;
   padding: clamp(.75rem, 3vw, 2.25rem);
@@ -42,7 +45,8 @@ dd { margin: .2rem 0 0; color: inherit; font: 1rem/1.35 var(--font-typed); overf
 
 @media (max-width: 40rem) {
   dl { grid-template-columns: repeat(2, minmax(0, 1fr)) }
-  header { --drawing-size: 3rem; gap: .75rem }
+  header { --drawing-size: 3rem; gap: .75rem; padding-bottom: 0 }
+  .stamps { zoom: .8 }
   .serial { flex: 1 0 100%; text-align: center }
 }
 

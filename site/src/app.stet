@@ -7,7 +7,7 @@ import ./bench_screen
 import ./catalog_screen
 import ./desk_screen
 import ./hold_screen
-import ./layout { Lobby }
+import ./layout { FrontDoor, Layout }
 import ./notices_screen
 import ./people_screen
 import ./plate_screen
@@ -22,12 +22,16 @@ const config = site.Config {}
 
 // This takes a screen's place if there's no such address, or if a query that the screen awaits is
 // refused.
-view ErrorPage(error: CallError) at else in Lobby {
-  // If a session has just ended, the layout is already offering a sign-in.
-  if error.kind is :signed_out and not Server.session_ended {
-    <SignInForm/>
-  } else {
-    <h1>{error.message}</h1>
-    <a href="/">"Go to the catalog"</a>
-  }
+view ErrorPage(error: CallError) at else in Layout {
+  <FrontDoor>
+    // If a session has just ended, the layout is already offering a sign-in.
+    if error.kind is :signed_out and not Server.session_ended {
+      <SignInForm/>
+    } else {
+      <div class="card stack sign-in">
+        <h1>{error.message}</h1>
+        <a href="/">"Go to the catalog"</a>
+      </div>
+    }
+  </FrontDoor>
 }

@@ -1,6 +1,7 @@
 // The rows in the trays on the keeper's desk.
 import calls
 import locale
+import widgets/dialog
 import widgets/toasts
 import ../../share/plate { code }
 import ../../src/bench { ListedLoan }
@@ -64,8 +65,14 @@ pub view PickupRow(listed: ListedLoan, is_reported: Bool) {
       <button
         aria-label="Hand over {code(listed.number)}"
         on.click={
-          await Server.loans.hand_over(@decision.seen)
-          toasts.show("{code(listed.number)} is lent to {listed.borrower}.", kind: :success)
+          question = "Hand {code(listed.number)} to {listed.borrower}?"
+          if await dialog.confirm(
+            question,
+            detail: "A plate that goes out never comes back.",
+            accept: "Lend it",
+          ) {
+            await Server.loans.hand_over(@decision.seen)
+          }
         }
       >
         "Hand over"

@@ -13,15 +13,13 @@ view DeskScreen() at "/desk" in Shell {
     <a class="button" href="/people">"People"</a>
   </header>
   <Figures desk={@desk}/>
-  <div class="columns trays">
+  <div class="trays">
     <Tray title="Reports" count={@desk.reports.size} empty="No contamination has been reported.">
       for report in @desk.reports { <ReportRow report={report}/> }
     </Tray>
     <Tray title="Standing holds" count={@desk.holds.size} empty="Nothing is on hold.">
       for hold in @desk.holds { <HoldRow hold={hold}/> }
     </Tray>
-  </div>
-  <div class="columns trays">
     <Tray title="To hand over" count={@desk.pickups.size} empty="No plates are reserved.">
       for listed in @desk.pickups {
         <PickupRow
@@ -35,10 +33,14 @@ view DeskScreen() at "/desk" in Shell {
         <InspectionRow inspection={inspection}/>
       }
     </Tray>
+    <Tray
+      title="Running low"
+      count={@desk.shortages.size}
+      empty="Every strain has a plate to lend."
+    >
+      for shortage in @desk.shortages { <ShortageRow shortage={shortage}/> }
+    </Tray>
   </div>
-  <Tray title="Running low" count={@desk.shortages.size} empty="Every strain has a plate to lend.">
-    for shortage in @desk.shortages { <ShortageRow shortage={shortage}/> }
-  </Tray>
   <section>
     <h2>"Out on loan"</h2>
     <LoanTable loans={@desk.loans}/>
@@ -57,7 +59,7 @@ view Figures(desk: Desk) {
 }
 
 view Tray(title: Str, count: Int, empty: Str, children: view()) {
-  <section aria-label={title}>
+  <section class="card tray" aria-label={title}>
     <h2>
       "{title} " if count > 0 { <span class="badge">"{count}"</span> }
     </h2>

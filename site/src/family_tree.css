@@ -1,4 +1,4 @@
-.family-tree { max-width: 60rem; margin: 0; font-family: var(--font-sans) }
+.family-tree { margin: .5rem 0 0; font-family: var(--font-sans) }
 svg { display: block; width: 100%; height: auto }
 
 .generation { fill: var(--muted-foreground); font-size: 10px; letter-spacing: .08em; text-transform: uppercase }
@@ -6,8 +6,8 @@ svg { display: block; width: 100%; height: auto }
 .descent.marked { stroke: var(--primary-text); stroke-width: 2 }
 
 .dish { text-decoration: none; --agar: light-dark(#e9e3d3, #38332b); --rim: var(--input) }
-.dish rect { fill: transparent }
-.dish:hover rect, .dish[aria-current] rect { fill: color-mix(in srgb, var(--primary) 14%, transparent) }
+.dish rect { fill: var(--card); stroke: var(--border) }
+.dish:hover rect, .dish[aria-current] rect { fill: color-mix(in srgb, var(--primary) 14%, var(--card)) }
 .dish[aria-current] rect { stroke: var(--primary-text) }
 .agar { fill: var(--agar); stroke: var(--rim); stroke-width: 1.5 }
 .colony { fill: #fffdf7; stroke: #fffdf7; stroke-width: 4; stroke-dasharray: 1 1.1 }
@@ -25,4 +25,6 @@ svg { display: block; width: 100%; height: auto }
 .held .caption { fill: var(--alarm); font-weight: bold }
 .bar { stroke: #b3261e; stroke-width: 2.5 }
 .warns .descent.marked { stroke: var(--alarm) }
-.warns .marked rect { fill: color-mix(in srgb, var(--alarm) 16%, transparent) }
+.warns .marked rect { fill: color-mix(in srgb, var(--alarm) 16%, var(--card)); stroke: var(--alarm) }
+
+@media print { .family-tree :global(button) { display: none } }

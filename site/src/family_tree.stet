@@ -8,8 +8,8 @@ const column_width = 168
 const row_height = 46.0
 const heading_height = 56.0
 
-// A small family is drawn at the same scale as one of this many generations.
-const fewest_columns = 5
+// This leaves room for the zoom buttons.
+const fewest_columns = 2
 
 // `marked` are the plates to pick out, such as the line from an original to the plate in hand. With
 // `warns`, they're about to go on hold.
@@ -24,7 +24,7 @@ pub view FamilyTree(
   live width = max(@generations, fewest_columns) * column_width
   live height = y_of(@rows.values().max() else 0.0) + row_height + 20.0
 
-  <figure class="family-tree" class.warns={warns}>
+  <figure class="family-tree" class.warns={warns} style.max-width="{@width * 8 / 7}px">
     <Zoomable label="Family tree">
       <svg viewBox="0 0 {@width} {@height}">
         for transfers in 0..@generations {

@@ -29,7 +29,7 @@ view HoldScreen(number: Int, report: Text? = none) at "/plates/{number}/hold" in
     </p>
   </hgroup>
   for open in @plan.reports {
-    <blockquote class="prose">
+    <blockquote class="prose report-quote">
       "“{open.observation}” " <small>"from {open.reporter}"</small>
     </blockquote>
   }
@@ -45,8 +45,11 @@ view HoldScreen(number: Int, report: Text? = none) at "/plates/{number}/hold" in
             checked={@suspect == choice.plate.number}
             on.change={@suspect = choice.plate.number}
           />
-          <span class="plate-code">{code(choice.plate.number)}</span>
-          <span class="muted">"plated {locale.date(choice.plate.plated_on)}"</span>
+          <span>
+            <span class="plate-code">{code(choice.plate.number)}</span> <span class="muted">
+              " plated {locale.date(choice.plate.plated_on)}"
+            </span>
+          </span>
         </label>
       }
     </fieldset>

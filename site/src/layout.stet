@@ -5,6 +5,7 @@ import router
 import widgets/dialog
 import widgets/toasts
 import ../../src/account
+import ./mushroom { Mushroom }
 import ./sign_in { SignInAgain }
 
 // Goes around every screen, including the sign-in form.
@@ -22,7 +23,22 @@ pub view Layout(children: view()) {
 }
 
 // Goes around the screens that need no account.
-pub view Lobby(children: view()) in Layout { <main class="flow narrow">children()</main> }
+pub view Lobby(children: view()) in Layout { <FrontDoor>children()</FrontDoor> }
+
+pub view FrontDoor(children: view()) {
+  <main class="flow narrow">
+    <div class="masthead">
+      <div class="specimens">
+        <Mushroom habit={:shelf} tint={:slate}/>
+        <Mushroom habit={:cap} tint={:brown}/>
+        <Mushroom habit={:cluster} tint={:amber}/>
+      </div>
+      <p class="masthead-title">"Living Culture Lending Library"</p>
+      <p class="muted">"Borrow a mushroom culture, and repay it with fresh plates."</p>
+    </div>
+    children()
+  </main>
+}
 
 // Goes around the screens that need an account.
 pub view Shell(children: view()) in Layout {
