@@ -15,12 +15,14 @@
   --border: light-dark(#ded6c2, #3a352d);
 }
 
+/* Type, and the small parts that many screens have */
 h1 { font-size: 2.1rem }
 h2 { font-family: var(--font-heading); font-size: 1.4rem }
 main section { border-top: 1px solid var(--input) }
 .brand { font-family: var(--font-heading); font-size: 1.2rem }
 .plate-code { font-family: var(--font-typed); font-weight: bold; white-space: nowrap }
 .badges { display: inline-flex; flex-wrap: wrap; gap: .3rem }
+.account-link { color: inherit; text-decoration: none }
 .shell nav a { position: relative }
 .count { min-width: 1.15rem; padding: 0 .3rem; border-radius: 1rem; background: #b3261e; color: #fff; font-size: .7rem; font-weight: bold; line-height: 1.15rem; text-align: center }
 @media (max-width: 40rem) { .count { position: absolute; top: .1rem; left: 55% } }
@@ -29,6 +31,7 @@ main section { border-top: 1px solid var(--input) }
 .alert { max-width: none }
 .prose { max-width: 62ch; white-space: pre-line; overflow-wrap: anywhere }
 
+/* A strain, and a plate's record */
 .facts { display: flex; flex-wrap: wrap; gap: .75rem 2rem; margin: 0 }
 .facts dt { color: var(--muted-foreground); font-size: .72rem; letter-spacing: .06em; text-transform: uppercase }
 .facts dd { margin: 0; overflow-wrap: anywhere }
@@ -37,8 +40,9 @@ main section { border-top: 1px solid var(--input) }
 .strain-heading hgroup { flex: 1; margin-inline-start: .75rem }
 
 .record-screen { display: grid; grid-template-columns: minmax(0, 1fr); gap: 1rem; width: 100%; max-width: 58rem; margin-inline: auto }
-@media print { .toolbar { display: none } }
+@media print { .toolbar, .shell > header { display: none } }
 
+/* The desk */
 .list p { margin: 0 }
 .list small { white-space: normal }
 
@@ -52,17 +56,19 @@ main .tray { margin: 0; padding: 1.1rem 1.25rem; border-top-color: var(--border)
 .loan-buttons { flex-wrap: nowrap; justify-content: end }
 .loan-buttons dialog { text-align: start; white-space: normal }
 
+/* Forms */
 .field-row { display: flex; flex-wrap: wrap; gap: 1rem; align-items: start }
 .field-row > :not(svg) { flex: 1 1 10rem }
 .long-form { max-width: 42rem }
 .short-form { max-width: 28rem }
-.account-link { color: inherit; text-decoration: none }
 
+/* Signing in */
 .masthead { display: grid; gap: .5rem; justify-items: center; margin-top: 3vh; text-align: center }
 .masthead p { margin: 0 }
 .masthead-title { font: 600 2rem/1.15 var(--font-heading) }
 .specimens { display: flex; gap: .75rem; margin-bottom: .5rem }
 
+.dead-end { margin-top: 4rem }
 .sign-in h1 { font-size: 1.4rem }
 .sign-in { width: 100%; max-width: 24rem; margin-inline: auto }
 .signed-out { visibility: hidden }

@@ -23,15 +23,13 @@ const config = site.Config {}
 // This takes a screen's place if there's no such address, or if a query that the screen awaits is
 // refused.
 view ErrorPage(error: CallError) at else in Layout {
-  <FrontDoor>
-    // If a session has just ended, the layout is already offering a sign-in.
-    if error.kind is :signed_out and not Server.session_ended {
-      <SignInForm/>
-    } else {
-      <div class="card stack sign-in">
-        <h1>{error.message}</h1>
-        <a href="/">"Go to the catalog"</a>
-      </div>
-    }
-  </FrontDoor>
+  // If a session has just ended, the layout is already offering a sign-in.
+  if error.kind is :signed_out and not Server.session_ended {
+    <FrontDoor><SignInForm/></FrontDoor>
+  } else {
+    <div class="card stack sign-in dead-end">
+      <h1>{error.message}</h1>
+      <a href="/">"Go to the catalog"</a>
+    </div>
+  }
 }
