@@ -47,6 +47,7 @@ Lineage:
 - A reservation lasts 7 days, held or not, and a loan 28 days from the handover. The keeper can add 14 days at a time, which count from today if it's late. Each deadline has 24 hours' grace, so the day that's shown is good to its end in any time zone.
 - A member may have 3 plates reserved or on loan, one of each strain, and can't reserve while a loan is overdue.
 - A loan isn't overdue while its plate is on hold, or while enough daughters to repay it are with the keeper.
+- A borrower who still has daughters to grow is reminded a week before the loan is due.
 - Up to 6 daughters of one loan can wait for inspection. Spare ones can still be shelved after the loan is repaid.
 - A daughter that's discarded before the loan is repaid doesn't count towards it.
 - A plate can't be dated in the future, or before its parent.

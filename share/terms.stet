@@ -3,6 +3,7 @@
 pub const days_to_collect = 7
 pub const days_on_loan = 28
 pub const days_per_extension = 14
+pub const days_of_warning = 7
 pub const plates_owed = 2
 pub const most_open_loans = 3
 

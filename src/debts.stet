@@ -25,12 +25,16 @@ fn State.is_credit(self, daughter: Int, borrowed: Int) -> Bool {
     and not @is_held(plate)
 }
 
-// A borrower isn't late while they're waiting for the keeper, whether to inspect or to lift a hold.
-pub fn State.is_overdue(self, plate: Plate, now: Moment) -> Bool {
-  due = plate.deadline else return false
-  if plate.status is not :lent or not terms.has_passed(due, now) or @is_held(plate) { return false }
+// How many daughters the borrower has yet to register. It's 0 while they're waiting for the keeper,
+// whether to inspect or to lift a hold.
+pub fn State.daughters_to_grow(self, plate: Plate) -> Int {
+  if plate.status is not :lent or @is_held(plate) { return 0 }
   offered = @repayments(plate.number).count(it => it.status is :awaiting or it.status.has_passed())
-  offered < terms.plates_owed
+  max(0, terms.plates_owed - offered)
+}
+
+pub fn State.is_overdue(self, plate: Plate, now: Moment) -> Bool {
+  plate.deadline is some(due) and terms.has_passed(due, now) and @daughters_to_grow(plate) > 0
 }
 
 // Closes each loan that has enough credits. It gains them by an inspection, or when a hold is

@@ -5,6 +5,7 @@ import server/jobs
 import ../share/plate { code, Reason, Status }
 import ../share/terms
 import ./records { Plate }
+import ./reminders
 import ./state { as_keeper, as_member, database, State, Viewer }
 
 // A loan as someone saw it. A plate can be promised to someone else while a screen is open, so the
@@ -34,6 +35,7 @@ export mutation hand_over(keeper: Staff, edit db: State, edit tx: Tx, seen: Seen
   deadline = tx.now + 24h * terms.days_on_loan
   db.plates.put(plate.number, Plate { ..plate, status: :lent, deadline })
   db.stamp(plate.number, :lent, tx.now)
+  reminders.schedule(edit db, plate.number, deadline)
 }
 
 // A loan that's already late gets its extra days from today.
@@ -43,6 +45,7 @@ export mutation extend(keeper: Staff, edit db: State, edit tx: Tx, seen: Seen<Lo
   deadline = (if due < tx.now { tx.now } else { due }) + 24h * terms.days_per_extension
   db.plates.put(plate.number, Plate { ..plate, deadline })
   db.stamp(plate.number, :extended, tx.now)
+  reminders.schedule(edit db, plate.number, deadline)
   news = "You have {terms.days_per_extension} more days to repay {code(plate.number)}."
   db.notify_holder(edit tx, plate, :loan, news)
 }

@@ -62,6 +62,12 @@ pub BorrowerIndexes is store.Indexes<Int, Text> {
   fn add_keys(edit self, _number: Int, member_id: Text) { @member.add(member_id) }
 }
 
+pub data ReminderIndexes { due: store.Due }
+
+pub ReminderIndexes is store.Indexes<Int, Moment> {
+  fn add_keys(edit self, _number: Int, at: Moment) { @due.add(at) }
+}
+
 // One event in a plate's history. Every member may read it.
 pub data Stamp { mark: Mark, at: Moment, remark: Remark }
 

@@ -13,6 +13,7 @@ import ./notice_mail
 import ./notices
 import ./people
 import ./register
+import ./reminders
 import ./repayments
 import ./reports
 import ./reset
@@ -48,6 +49,7 @@ pub fn add(edit router: backend.Router) {
   waiting.add_routes(edit router)
   backend.add_sign_out(edit router, database)
   router.background(() => loans.end_lapsed_reservations())
+  router.background(() => reminders.send_when_due())
   router.background(() => notice_mail.send_letters())
   router.background(() => account_mail.send_codes(database))
   router.background(() => account_mail.send_links(database))

@@ -26,6 +26,7 @@ pub State is saved_state.Stored {
       reports: _,
       borrowers: _,
       waiting: _,
+      reminders: _,
     } = after
 
     (member_id, is_keeper) = (tx.user_id, roles.is_keeper(tx.role))

@@ -15,7 +15,8 @@ import ../share/terms { Obstacle }
 import ../share/topic { Topic }
 import ./notice_mail { Letter, Letters }
 import ./records {
-  BorrowerIndexes, Hold, Holds, Notice, Pedigree, Plate, PlateIndexes, Report, Stamp,
+  BorrowerIndexes, Hold, Holds, Notice, Pedigree, Plate, PlateIndexes, ReminderIndexes, Report,
+  Stamp,
 }
 import ./roles { Role }
 
@@ -31,6 +32,8 @@ pub type State {
   pub holds: Holds = store.Table(),  // by number
   pub notices: store.Table<(Text, Int), Private<Notice>> = store.Table(),  // by member, in order
   pub reports: store.Table<Text, Private<Report>> = store.Table(),  // by id
+  // by plate
+  pub reminders: store.Table<Int, Moment, store.InMemory, ReminderIndexes> = store.Table(),
 
   // The member that each plate is promised or was lent to. A plate only ever goes out once, so its
   // number is the key, and there's no way to save two borrowers. This is the library's one secret.
