@@ -1,9 +1,23 @@
+import calls { Edit, Seen }
 import server/access_test { Customer }
-import server/scenarios { anonymous }
+import server/scenarios { anonymous, Reply, TestClient }
 import server/two_worlds
+import ../share/strain { Strain }
+import ./accession
 import ./account { joined, signed_in }
+import ./club { batch, day, lend, loan, stocked_library }
+import ./desk
+import ./holds
+import ./loans { Loan }
 import ./main { play }
 import ./people { invited }
+import ./register
+import ./repayments
+import ./reports
+import ./reset
+import ./samples
+import ./strains { oyster }
+import ./waiting
 
 // This fails if a member can see or change what's another's, or use what's only for the keeper. It
 // finds each export by itself, so only what's meant to be shared is listed.
@@ -14,6 +28,8 @@ test "each route keeps users apart" with scenarios {
     :shared("/_calls/reset/*"),
     :shared("/_calls/catalog/*"),
     :shared("/_calls/register/*"),
+    :shared_input("/_calls/loans/reserve /_calls/reports/send", "number"),
+    :shared_input("/_calls/waiting/*", "strain_id"),
   ])
 }
 
@@ -29,7 +45,70 @@ test "only the keeper can tell what a member's email address is" with scenarios 
       () => admin.post_call(Server.people.invite("Ann", "ann@example.com", :member)),
       () => admin.post_call(Server.people.invite("Ann", "amy@example.com", :member)),
     )
+    for outsider in [bo, anonymous()] { try_keepers_calls(outsider) }
   })
+}
+
+test "a member can't tell who borrowed, grew, reported or is waiting" with scenarios {
+  set_time_limit(5m)
+  two_worlds.run(play, worlds => {
+    (keeper, ann, bo, cy) = (stocked_library(), joined("ann"), joined("bo"), joined("cy"))
+    _ = worlds.secretly_either(
+      owner: keeper,
+      outsiders: [cy, anonymous()],
+      () => use_the_library(keeper, ann, bo),
+      () => use_the_library(keeper, bo, ann),
+    )
+
+    // Cy takes the daughter that one of them grew, and it then goes on hold.
+    cy.send(Server.loans.reserve(5))
+    _ = keeper.send(Server.holds.place(1, "Mold"))
+
+    for outsider in [copy cy, anonymous()] { try_keepers_calls(outsider) }
+
+    // A right guess at the borrower is refused just as a wrong one is.
+    record = cy.send(Server.register.record(4))
+    for guess in keeper.send(Server.people.list()) {
+      guessed = Loan {
+        number: 4,
+        status: record.plate.status,
+        borrower_id: guess.id,
+        deadline: none,
+      }
+
+      expect cy.send(Server.loans.cancel(Seen.of(guessed))) fails e and e.kind is :forbidden
+    }
+  })
+}
+
+// These are the calls that `two_worlds` can't make up arguments for.
+fn try_keepers_calls(outsider: TestClient) {
+  for reply in [
+    outsider.post_call(Server.strains.add(oyster)),
+    outsider.post_call(Server.strains.update(1, Edit.of(oyster, oyster))),
+    outsider.post_call(Server.samples.load()),
+    outsider.post_call(
+      Server.accession.discard(Seen.of(accession.Specimen { number: 4, status: :reserved }), "Dry")
+    ),
+    outsider.post_call(Server.repayments.reject(6, "Wet")),
+    outsider.post_call(Server.reports.close("1", "No")),
+    outsider.post_call(Server.reset.set_password("a-guess", "a-password")),
+  ] {
+    expect 400 <= reply.status() < 500
+  }
+}
+
+fn use_the_library(keeper: TestClient, grower: TestClient, other: TestClient) -> Reply {
+  lend(keeper, grower, 3)
+  _ = grower.send(Server.repayments.register(3, batch(2)))
+  keeper.send(Server.repayments.pass(5))
+  other.send(Server.loans.reserve(4))
+  other.send(Server.waiting.join(keeper.send(Server.strains.add(Strain {
+    ..oyster,
+    name: "Rare",
+  }))))
+
+  grower.post_call(Server.reports.send(3, "Green at the cut"))
 }
 
 const only_for_keepers = """
@@ -44,6 +123,7 @@ fn set_up_users(name: Str) -> Customer {
   (user, signed_out, admin) = (joined(name), joined("old-{name}"), signed_in("admin"))
   expect signed_out.post("/_calls/sign_out", "").status() == 204
   (leaver, leaver_id) = invited("left-{name}", :keeper)
+  give_plates(admin, user, name)
   Customer {
     people: [user],
     staff: [copy admin],  // They may see every user's data.
@@ -51,4 +131,32 @@ fn set_up_users(name: Str) -> Customer {
     refused: [(signed_out, "/_calls/account/me")],
     leavers: [(leaver, admin.new_call(Server.people.set_disabled(leaver_id, true)))],
   }
+}
+
+// Gives the member a loan with a daughter, a reservation, a report and a notice. Strains
+// are public, so they mustn't have the member's name in them, which the test takes for a leak.
+fn give_plates(keeper: TestClient, member: TestClient, name: Str) {
+  (lent, reserved) =
+    (new_plate(keeper, "First {name.size}"), new_plate(keeper, "Second {name.size}"))
+  lend(keeper, member, lent)
+  daughters = member.send(Server.repayments.register(lent, batch(1)))
+  keeper.send(Server.repayments.reject(daughters[0], "Wet spot"))
+  member.send(Server.reports.send(daughters[0], "Wet"))
+  report = keeper.send(Server.desk.overview()).reports.last() else panic("it has just been sent")
+  _ = keeper.send(Server.holds.place(daughters[0], "Bacteria", report.id))
+  member.send(Server.reports.send(lent, "Seen by {name}"))
+  member.send(Server.loans.reserve(reserved))
+  member.send(Server.loans.cancel(loan(member, reserved)))
+  member.send(Server.loans.reserve(reserved))
+  member.send(Server.waiting.join(keeper.send(Server.strains.add(Strain {
+    ..oyster,
+    name: "Rare {name.size}",
+  }))))
+}
+
+// Adds a strain with three plates, and returns the number of one.
+fn new_plate(keeper: TestClient, name: Str) -> Int {
+  id = keeper.send(Server.strains.add(Strain { ..oyster, name }))
+  original = keeper.send(Server.accession.add_original(id, :malt, day("2027-01-01"), ""))
+  keeper.send(Server.accession.transfer(original, batch(2)))[0]
 }
