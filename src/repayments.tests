@@ -7,6 +7,7 @@ import ./club { batch, lend, loan, status_of, stocked_library }
 import ./holds
 import ./loans
 import ./main { play }
+import ./notices { told }
 import ./register
 
 with scenarios
@@ -125,5 +126,17 @@ test "a borrower isn't overdue while they're waiting for the keeper" {
     expect is_overdue(ann)
     _ = keeper.send(Server.holds.place(3, "Mold"))
     expect not is_overdue(ann)
+  })
+}
+
+test "the inspection that settles a loan is saved whole and once, even if the server crashes" {
+  play(() => {
+    (keeper, ann) = two_daughters()
+    keeper.send(Server.repayments.pass(5))
+    same_call = keeper.with_header("idempotency-key", "second-pass")
+    _ = simulate(() => same_call.post_call(Server.repayments.pass(6)))
+    same_call.send(Server.repayments.pass(6))
+    expect status_of(ann, 3) is :repaid and status_of(ann, 6) is :shelved
+    expect told(ann).size == 3
   })
 }
