@@ -49,7 +49,7 @@ Lineage:
 - A loan isn't overdue while its plate is on hold, or while enough daughters to repay it are with the keeper.
 - A borrower who still has daughters to grow is reminded a week before the loan is due.
 - Up to 6 daughters of one loan can wait for inspection. Spare ones can still be shelved after the loan is repaid.
-- A daughter that's discarded before the loan is repaid doesn't count towards it.
+- A daughter that's discarded before the loan is repaid doesn't count towards it, and its grower is told.
 - A plate can't be dated in the future, or before its parent.
 - The keeper's own transfers go straight to the shelf, leave the parent there, and never count towards anyone's debt.
 - When a plate comes free, it's reserved for whoever has waited longest for the strain, who gets the newest plate if there's a choice. Someone who can't borrow just then is passed over, and keeps their place. Disabling a member takes them off every list.

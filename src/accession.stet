@@ -60,6 +60,15 @@ export mutation discard(
 
   db.plates.put(number, Plate { ..plate, status: :discarded, deadline: none })
   db.stamp(number, :discarded, tx.now, reason)
+  tell_grower(edit db, edit tx, plate)
+}
+
+// A discarded daughter stops counting, so a grower whose loan is still open may owe another.
+fn tell_grower(edit db: State, edit tx: Tx, discarded: Plate) {
+  parent = db.plate(discarded.parent() else return)
+  if discarded.source is not :repayment or parent.status is not :lent { return }
+  news = "{code(discarded.number)} has been discarded, so it no longer counts towards your loan."
+  db.notify_holder(edit tx, parent, :loan, news)
 }
 
 pub fn enter_original(

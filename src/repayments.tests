@@ -95,6 +95,8 @@ test "a daughter that's held after it passed settles nothing, until its last hol
       keeper.send(
         Server.accession.discard(calls.Seen.of(Specimen { number: 5, status: :shelved }), "Mold")
       )
+      expect told(ann).last()
+        == "LC-0005 has been discarded, so it no longer counts towards your loan."
     }
 
     keeper.send(Server.holds.lift(second, ""))
