@@ -10,7 +10,7 @@ pub const most_open_loans = 3
 // A deadline is shown as a date. With this long to spare, all of that day counts in any time zone.
 pub const grace = 24h
 
-pub fn has_passed(deadline: Moment, now: Moment) -> Bool { now >= deadline + grace }
+pub fn has_passed(deadline: Moment, now: Moment) -> Bool { now - deadline >= grace }
 
 // What can stop a plate from being reserved or handed over.
 pub table Obstacle | message: Str {

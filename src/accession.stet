@@ -124,6 +124,7 @@ pub fn enter_daughters(
   numbers
 }
 
+// For the proofs of the rules: the only plates that change are new daughters of this parent.
 spec fn only_adds_daughters(
   before: State,
   after: State,

@@ -18,6 +18,14 @@ pub fn State.credits(self, number: Int) -> List<Int> {
 }
 
 fn State.is_credit(self, daughter: Int, borrowed: Int) -> Bool {
+  // The rule about debts calls this too, so only this claim would notice a mistake in it.
+  claim result
+    == (@plates.row(daughter) is some(row)
+      and row.ancestors.last() == borrowed
+      and row.source is :repayment
+      and row.status is not :awaiting | :rejected | :discarded
+      and not @is_held(row))
+
   plate = @plates.get(daughter) else return false
   plate.parent() == borrowed
     and plate.source is :repayment
@@ -50,6 +58,7 @@ pub fn State.settle_debts(edit self, edit tx: saved_state.Tx) {
   }
 }
 
+// Each plate is as it was, or else its loan has been repaid with daughters that counted.
 spec fn State.has_only_settled(self, earlier: State) -> Bool {
   every number: Int {
     identical(@plates.row(number), earlier.plates.row(number))

@@ -33,6 +33,8 @@ pub fn State.count_to_lend(self, strain_id: Int) -> Int {
 
 // A hold or a discard may have come since the plate was reserved, so this looks again.
 pub fn State.handover_obstacle(self, plate: Plate) -> Obstacle? {
+  claim (result is none) == (not @is_held(plate) and @has_other_clean_plate(plate))
+
   if @is_held(plate) { return :held }
   if @has_other_clean_plate(plate) { none } else { :last_clean }
 }

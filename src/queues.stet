@@ -68,6 +68,8 @@ fn State.serve_queues(edit self, edit tx: saved_state.Tx) {
   }
 }
 
+// Every change's proof rests on this. Each plate is as it was, or else it was clean and on the
+// shelf, and is now reserved for someone who was waiting.
 spec fn State.has_only_served(self, earlier: State) -> Bool {
   every number: Int {
     (identical(@plates.row(number), earlier.plates.row(number))
@@ -84,7 +86,7 @@ spec fn State.has_only_served(self, earlier: State) -> Bool {
 }
 
 fn State.offer_plate(edit self, edit tx: saved_state.Tx, strain_id: Int, member_id: Str) {
-  if not @waiting.has((strain_id, member_id)) { return }
+  if not @waiting.has((strain_id, member_id)) { panic("each place on a list is visited once") }
   if @borrowing_obstacle(member_id, strain_id, tx.now) is not none { return }
   plate = @next_to_lend(strain_id) else return
   @waiting.remove((strain_id, member_id))

@@ -41,6 +41,7 @@ fn enter(edit db: State, now: Moment, sample: Sample) {
 
 const three_weeks = 24h * 21
 
+// For the proofs of the rules: the only plates that change are new, on the shelf and traceable.
 spec fn only_shelves(before: State, after: State) -> Bool {
   every number: Int {
     identical(after.plates.row(number), before.plates.row(number))
