@@ -76,3 +76,15 @@ test "a record names its borrower and its grower only to them and the keeper" {
     }
   })
 }
+
+test "a strain is running low once it has nothing to lend" {
+  play(() => {
+    keeper = stocked_library()
+    (tab, tray) = (keeper.open_tab("/desk"), css("[aria-label='Running low']"))
+    _ = keeper.send(Server.holds.place(2, "Mold"))
+    tab.reload()
+    expect tab.has_text(tray, "Every strain has a plate to lend.")
+    joined("ann").send(Server.loans.reserve(3))
+    expect becomes_true(15s, () => tab.has_text(tray, "2 clean plates"))
+  })
+}

@@ -104,3 +104,12 @@ test "a hold is mailed to the borrower, even if the relay is down and the server
     expect since.outgoing_calls("MAIL bo@example.com").is_empty()
   })
 }
+
+test "a grower is warned about a daughter that was rejected, which they may still have" {
+  play(() => {
+    (keeper, ann) = two_daughters()
+    keeper.send(Server.repayments.reject(5, "Wet spot"))
+    _ = keeper.send(Server.holds.place(5, "Bacteria"))
+    expect told(ann)[1].starts_with("Hold 1 covers LC-0005.")
+  })
+}

@@ -2,7 +2,8 @@ import test_tabs { BrowserTab, css }
 import server/scenarios
 import ./accession
 import ./account { joined }
-import ./club { batch, stocked_library }
+import ./club { batch, day, stocked_library }
+import ./holds
 import ./main { play }
 
 with scenarios, test_tabs
@@ -51,5 +52,25 @@ test "the keeper makes transfers and discards the parent, and the register lists
     expect tab.texts(css("tbody .badge")) == ["Discarded"]
     tab.visit("/plates/99")
     expect tab.is_visible("There's no plate with that number.")
+  })
+}
+
+test "a record's tree has its sisters, but not their daughters or another original" {
+  play(() => {
+    keeper = stocked_library()
+    _ = keeper.send(Server.accession.add_original(1, :malt, day("2027-01-01"), ""))
+    expect keeper.send(Server.register.record(3)).family.map(it => it.number) == [1, 2, 3]
+    expect keeper.send(Server.register.record(5)).family.map(it => it.number) == [5]
+  })
+}
+
+test "the register can be narrowed to the plates that are on hold" {
+  play(() => {
+    keeper = stocked_library()
+    _ = keeper.send(Server.holds.place(2, "Mold"))
+    tab = keeper.open_tab("/plates")
+    tab.click(css("button", text: "Hold"))
+    tab.click(css("[role=option], [role=menuitemcheckbox], label", showing: "On hold"))
+    expect tab.texts(css("tbody .plate-code")) == ["LC-0004", "LC-0002"]
   })
 }
