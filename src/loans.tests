@@ -19,9 +19,9 @@ const last_clean = "A strain's last clean plate stays in the library."
 
 test "of four members who race for one plate, exactly one gets it" {
   play(() => {
+    _ = stocked_library()
+    members = ["ann", "bo", "cy", "di"].map(name => joined(name))
     simulate(only: [], () => {
-      _ = stocked_library()
-      members = ["ann", "bo", "cy", "di"].map(name => joined(name))
       replies = tasks.map_index(4, i => members[i].post_call(Server.loans.reserve(3)))
       expect replies.count(reply => reply.status() == 200) == 1
       expect replies.count(reply => reply.contains("already promised")) == 3
@@ -31,9 +31,9 @@ test "of four members who race for one plate, exactly one gets it" {
 
 test "four members race for a strain's four plates, and one plate stays" {
   play(() => {
+    _ = stocked_library()
+    members = ["ann", "bo", "cy", "di"].map(name => joined(name))
     simulate(only: [], () => {
-      _ = stocked_library()
-      members = ["ann", "bo", "cy", "di"].map(name => joined(name))
       replies = tasks.map_index(4, i => members[i].post_call(Server.loans.reserve(i + 1)))
       expect replies.count(reply => reply.status() == 200) == 3
       expect replies.count(reply => reply.contains("last clean plate")) == 1

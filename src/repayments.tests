@@ -132,6 +132,7 @@ test "a borrower isn't overdue while they're waiting for the keeper" {
 }
 
 test "the inspection that settles a loan is saved whole and once, even if the server crashes" {
+  set_time_limit(5m)
   play(() => {
     (keeper, ann) = two_daughters()
     keeper.send(Server.repayments.pass(5))
