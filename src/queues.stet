@@ -55,13 +55,13 @@ spec fn State.has_no_newcomers(self, earlier: State) -> Bool {
 
 // Runs at the end of every change, so a plate is never free while someone could take it in turn.
 fn State.serve_queues(edit self, edit tx: saved_state.Tx) {
-  claim @has_only_served(old self)
+  claim @has_only_served(old self, tx.now)
   claim @plates.has_same_origin((old self).plates)
     and @borrowers.has_same_origin((old self).borrowers)
 
   in_turn = @waiting.all().to_list().sorted_by(((_, ticket)) => ticket)
   for ((strain_id, member_id), _) in in_turn {
-    invariant @has_only_served(old self)
+    invariant @has_only_served(old self, tx.now)
     invariant @has_no_newcomers(old self)
 
     @offer_plate(edit tx, strain_id, member_id)
@@ -69,8 +69,8 @@ fn State.serve_queues(edit self, edit tx: saved_state.Tx) {
 }
 
 // Every change's proof rests on this. Each plate is as it was, or else it was clean and on the
-// shelf, and is now reserved for someone who was waiting.
-spec fn State.has_only_served(self, earlier: State) -> Bool {
+// shelf, and is now reserved, for the full time, for someone who was waiting.
+spec fn State.has_only_served(self, earlier: State, now: Moment) -> Bool {
   every number: Int {
     (identical(@plates.row(number), earlier.plates.row(number))
         and identical(@borrowers.row(number), earlier.borrowers.row(number)))
@@ -78,8 +78,9 @@ spec fn State.has_only_served(self, earlier: State) -> Bool {
         and was.status is :shelved
         and not earlier.is_held(was)
         and earlier.borrowers.row(number) is none
-        and @plates.row(number) is some(now)
-        and identical(now, Plate { ..was, status: :reserved, deadline: now.deadline })
+        and @plates.row(number) is some(served)
+        and identical(served, Plate { ..was, status: :reserved, deadline: served.deadline })
+        and served.deadline == now + 24h * terms.days_to_collect
         and @borrowers.row(number) is some(member_id)
         and earlier.waiting.row((was.strain_id, member_id)) is not none)
   }

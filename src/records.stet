@@ -29,9 +29,7 @@ pub fn Plate.is_in_line_of(self, number: Int) -> Bool {
 
 pub fn Plate.has_lapsed(self, now: Moment) -> Bool {
   // The rule about promises calls this too.
-  claim if result {
-    @status is :reserved and @deadline is some(last_day) and last_day < now
-  }
+  claim result == (@status is :reserved and @deadline is some(last_day) and now - last_day >= 24h)
 
   @status is :reserved and @deadline is some(deadline) and terms.has_passed(deadline, now)
 }

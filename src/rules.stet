@@ -55,6 +55,15 @@ pub State is saved_state.Stored {
     kept_promises = tx.keeps_rule("a promise stands until it's canceled or lapses", promises_stand)
     proved require kept_promises
 
+    full_term = promises_get_full_term(before, after, tx.now)
+    kept_full_term = tx.keeps_rule("a new promise gets its full time to collect", full_term)
+    proved require kept_full_term
+
+    dates_stand = keeps_deadlines(before, after, member_id, is_keeper, tx.now)
+    kept_dates =
+      tx.keeps_rule("a deadline is set by the terms, and only the keeper extends it", dates_stand)
+    proved require kept_dates
+
     asked = borrowers_asked(before, after, member_id)
     kept_consent = tx.keeps_rule("nobody is made a borrower unless they asked", asked)
     proved require kept_consent

@@ -17,8 +17,18 @@ fn plate(number: Int, ancestors: List<Int>, status: Status = :shelved) -> Plate 
     medium: :malt,
     plated_on: time.date(Moment.epoch()),
     status,
+    deadline: if status is :reserved {
+      some(day(7))
+    } else if status is :lent {
+      day(28)
+    } else {
+      none
+    },
   }
 }
+
+// The sample's plates were reserved and lent on day 0.
+fn day(count: Int) -> Moment { Moment.epoch() + 24h * count }
 
 fn daughter(number: Int, status: Status) -> Plate {
   Plate { ..plate(number, [1, 5], status), source: :repayment }
@@ -53,9 +63,13 @@ fn sample_state() -> State {
 
 // Returns the name of a rule that this edit of the sample breaks, or "" if it's allowed.
 fn broken_by(user_id: Str, make_edit: fn(edit State)) -> Text {
+  broken_at(day(0), user_id, make_edit)
+}
+
+fn broken_at(now: Moment, user_id: Str, make_edit: fn(edit State)) -> Text {
   before = sample_state()
   role = if user_id == "keeper" { Role.keeper } else { Role.member }
-  var after = copy before, tx = saved_state.fake_tx(user_id, Moment.epoch(), role.rank())
+  var after = copy before, tx = saved_state.fake_tx(user_id, now, role.rank())
   make_edit(edit after)
   saved_state.run_rules(before, after, edit tx)
   if tx.broken_rule is some(broken) { "{broken.text()}" } else { "" }
@@ -111,6 +125,46 @@ test "a plate is promised to one person, who asked for it" {
   expect broken_by("keeper", db => promise(edit db, plate(2, [1], :reserved), "bo"))
     .contains("unless they asked")
   expect broken_by("ann", db => put(edit db, plate(4, [1]))).contains("has a borrower")
+}
+
+test "a job ends a promise only when its day of grace is over" {
+  expect broken_at(day(8) - 1ms, "", db => db.release(plate(4, [1]))).contains("promise stands")
+  expect broken_at(day(8), "", db => db.release(plate(4, [1]))) == ""
+}
+
+fn dated(number: Int, status: Status, last_day: Int) -> Plate {
+  Plate { ..plate(number, [1], status), deadline: day(last_day) }
+}
+
+test "a new promise gets a week, even if it follows someone else's" {
+  expect broken_at(day(3), "bo", db => promise(edit db, dated(2, :reserved, 10), "bo")) == ""
+  expect broken_at(day(3), "bo", db => promise(edit db, dated(2, :reserved, each(9, 11)), "bo"))
+    .contains("full time")
+  expect broken_at(day(3), "ann", db => promise(edit db, dated(4, :reserved, 10), "cy")) == ""
+  expect broken_at(day(3), "ann", db => promise(edit db, dated(4, :reserved, 7), "cy"))
+    .contains("full time")
+}
+
+test "nobody moves or renews a reservation's deadline" {
+  (user_id, moved) = (each("ann", "bo", "keeper", ""), dated(4, :reserved, each(1, 10, 21)))
+  expect broken_at(day(3), user_id, db => put(edit db, moved)).contains("a deadline")
+}
+
+test "a loan lasts 28 days from the handover" {
+  expect broken_at(day(3), "keeper", db => put(edit db, dated(4, :lent, 31))) == ""
+  expect broken_at(day(3), "keeper", db => put(edit db, dated(4, :lent, each(7, 28, 32))))
+    .contains("a deadline")
+}
+
+test "only the keeper extends a loan, by 14 days, which count from today if it's late" {
+  (today, due, wrong_day) = each((3, 42, 17), (3, 42, 56), (28, 42, 27), (40, 54, 42))
+  extended = dated(5, :lent, due)
+  expect broken_at(day(today), "keeper", db => put(edit db, extended)) == ""
+  expect broken_at(day(today), each("bo", "ann", ""), db => put(edit db, extended))
+    .contains("a deadline")
+  for wrong in [dated(5, :lent, wrong_day), Plate { ..extended, deadline: none }] {
+    expect broken_at(day(today), "keeper", db => put(edit db, wrong)).contains("a deadline")
+  }
 }
 
 test "only the keeper hands a plate over, and not a held one or the last clean one" {

@@ -5,8 +5,71 @@ fn keeps_promises(before: State, after: State, user_id: Str, is_keeper: Bool, no
   after.borrowers.all_changes(before.borrowers, (number, was, _) => {
     member_id = was else return true
     plate = before.plates.get(number) else return true
-    plate.status is :reserved and (member_id == user_id or is_keeper or plate.has_lapsed(now))
+    may_end_promise(plate, member_id == user_id or is_keeper, now)
   })
+}
+
+fn may_end_promise(plate: Plate, is_borrower_or_keeper: Bool, now: Moment) -> Bool {
+  plate.status is :reserved and (is_borrower_or_keeper or plate.has_lapsed(now))
+}
+
+// So nobody is given a plate with only what was left of someone else's week.
+fn promises_get_full_term(before: State, after: State, now: Moment) -> Bool {
+  after.borrowers.all_changes(before.borrowers, (number, _, borrower) => {
+    if borrower is none { return true }
+    after.plates.get(number) is some(plate)
+      and plate.status is :reserved
+      and plate.deadline == now + 24h * terms.days_to_collect
+  })
+}
+
+// A promise lapses by its deadline, so `keeps_promises` would mean little without this.
+fn keeps_deadlines(
+  before: State,
+  after: State,
+  user_id: Str,
+  is_keeper: Bool,
+  now: Moment,
+) -> Bool {
+  after.plates.all_changes(before.plates, (number, was, changed) => {
+    plate = changed else return true
+    if was?.status == plate.status and was?.deadline == plate.deadline { return true }
+    match plate.status {
+      :reserved => plate.deadline == now + 24h * terms.days_to_collect
+        and (was?.status != :reserved
+          or is_passed_on(before, after, number, user_id, is_keeper, now))
+      :lent => if was is some(loan) and loan.status is :lent {
+        is_keeper and is_extension(loan.deadline, plate.deadline, now)
+      } else {
+        plate.deadline == now + 24h * terms.days_on_loan
+      }
+      else => true
+    }
+  })
+}
+
+// One change can end a promise, and reserve the plate again for someone who was waiting.
+fn is_passed_on(
+  before: State,
+  after: State,
+  number: Int,
+  user_id: Str,
+  is_keeper: Bool,
+  now: Moment,
+) -> Bool {
+  before.plates.get(number) is some(plate)
+    and may_end_promise(plate, before.borrowers.get(number) == user_id or is_keeper, now)
+    and after.borrowers.get(number) is some(next)
+    and before.waiting.has((plate.strain_id, next))
+}
+
+fn is_extension(from: Moment?, to: Moment?, now: Moment) -> Bool {
+  // An extension never costs the borrower any time.
+  claim if result {
+    from is some(was_due) and to is some(due) and was_due <= due and now <= due
+  }
+
+  from is some(due) and to == max(due, now) + 24h * terms.days_per_extension
 }
 
 fn borrowers_asked(before: State, after: State, user_id: Str) -> Bool {
