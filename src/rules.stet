@@ -81,6 +81,11 @@ pub State is saved_state.Stored {
     kept_debts = tx.keeps_rule("a debt is settled only by two clean, inspected daughters", paid)
     proved require kept_debts
 
+    // This is only proved, and never runs. `invariants` tests the same of the rows at a start.
+    if not tx.skips_proof {
+      proved require if before.has_sound_loans() { after.has_sound_loans() }
+    }
+
     places_stand = keeps_places(before, after, member_id, is_keeper)
     tx.guard_rule("nobody takes or gives up another member's place on a list", places_stand)
 
@@ -127,6 +132,11 @@ pub State is saved_state.Stored {
     checks.guard_rule(
       "a plate has a borrower just when it's promised or lent",
       borrowers_match(before, after),
+    )
+
+    checks.guard_rule(
+      "a plate has a deadline just while it's reserved or on loan",
+      deadlines_match(before, after),
     )
   }
 }

@@ -127,6 +127,17 @@ test "a plate is promised to one person, who asked for it" {
   expect broken_by("ann", db => put(edit db, plate(4, [1]))).contains("has a borrower")
 }
 
+test "a plate isn't reserved for nobody, or left with a deadline that it doesn't need" {
+  expect broken_by("bo", db => put(edit db, plate(2, [1], :reserved))).contains("has a borrower")
+  expect broken_by("ann", db => db.borrowers.remove(4)).contains("has a borrower")
+  expect broken_by("keeper", db => put(edit db, plate(4, [1], :discarded)))
+    .contains("has a borrower")
+
+  expect broken_by("keeper", db => put(edit db, plate(5, [1], :written_off))) == ""
+  stale = each(dated(5, :written_off, 28), dated(2, :shelved, 7))
+  expect broken_by("keeper", db => put(edit db, stale)).contains("has a deadline")
+}
+
 test "a job ends a promise only when its day of grace is over" {
   expect broken_at(day(8) - 1ms, "", db => db.release(plate(4, [1]))).contains("promise stands")
   expect broken_at(day(8), "", db => db.release(plate(4, [1]))) == ""

@@ -80,6 +80,22 @@ fn borrowers_asked(before: State, after: State, user_id: Str) -> Bool {
   })
 }
 
+// A plate has a borrower just when it's promised or has gone out, and a deadline just while its
+// loan is open. This names the statuses itself, so as to share no helper with the code.
+spec fn State.has_sound_loans(self) -> Bool {
+  every number: Int {
+    if @plates.row(number) is some(plate) {
+      (@borrowers.row(number) is not none)
+          == (plate.status is :reserved | :lent | :repaid | :written_off)
+        and (plate.deadline is not none) == (plate.status is :reserved | :lent)
+    } else {
+      @borrowers.row(number) is none
+    }
+  }
+}
+
+pub proof fn new_library_has_sound_loans() { claim State {}.has_sound_loans() }
+
 fn borrowers_match(before: State, after: State) -> Bool {
   after.plates.all_changes(before.plates, (number, _, _) => after.borrower_matches(number))
     and after.borrowers.all_changes(
@@ -90,6 +106,13 @@ fn borrowers_match(before: State, after: State) -> Bool {
 
 fn State.borrower_matches(self, number: Int) -> Bool {
   @borrowers.has(number) == (@plates.get(number)?.status.has_borrower() == true)
+}
+
+fn deadlines_match(before: State, after: State) -> Bool {
+  after.plates.all_changes(before.plates, (_, _, now) => {
+    plate = now else return true
+    (plate.deadline is not none) == plate.status.is_open_loan()
+  })
 }
 
 fn keeps_a_clean_plate(before: State, after: State) -> Bool {
