@@ -16,8 +16,9 @@ import ./people
 import ./routes
 import ./state { database }
 
-// Only these can look inside a private row. That doesn't cover a copy of what's in one.
-claim never uses private_rows.read_as except [state.own, state.for_keeper]
+// Only these can look inside a private row. That doesn't cover a copy of what's in one. The rules
+// read a hold's notices, and send no reply.
+claim never uses private_rows.read_as except [state.own, state.for_keeper, state.State.rules]
 
 fn main() {
   system.private_file_modes()  // so that this machine's other users can't read what it saves

@@ -3,7 +3,7 @@
 import time
 
 const oyster = Strain { name: "Harbor Blue", species: "Oyster", fruits_from: 10, fruits_to: 18 }
-const notice = Notice { topic: :hold, plate: 5, text: "Beware", at: Moment.epoch() }
+const notice = Notice { topic: :hold, plate: 5, text: "LC-0005, LC-0007", at: Moment.epoch() }
 const report = Report { plate: 5, observation: "Green", at: Moment.epoch() }
 const hold = Hold { suspect: 3, reason: "Mold", placed_at: Moment.epoch() }
 const lifted = Hold { ..hold, lifting: records.Lifting { at: Moment.epoch(), remark: "" } }
@@ -229,16 +229,52 @@ test "a plate that has gone out never comes back" {
   expect broken_by("keeper", db => db.release(plate(5, [1]))).contains("in order")
 }
 
-fn notify_bo(edit db: State) { db.notices.put(("bo", 1), Private("bo", notice)) }
+fn warning(number: Int, text: Str) -> Notice { Notice { ..notice, plate: number, text } }
 
-test "whoever has a plate that goes on hold gets a notice, which nobody else can change" {
-  on_bos_plate = Hold { ..hold, suspect: each(5, 7) }
-  expect broken_by("keeper", db => db.holds.put(3, on_bos_plate)).contains("gets a notice")
+// Places a hold, and leaves each of these members a notice.
+fn broken_by_hold(suspect: Int, notices: [(Str, Notice)]) -> Text {
+  broken_by("keeper", db => {
+    db.holds.put(3, Hold { ..hold, suspect })
+    for index, (member_id, left) in notices {
+      db.notices.put((Text(member_id), index + 1), Private(member_id, copy left))
+    }
+  })
+}
+
+test "whoever has reserved, borrowed or grown a plate that goes on hold gets a notice" {
+  (to_ann, to_bo) = (warning(4, "LC-0004"), warning(5, "LC-0005, LC-0007"))
+  expect broken_by_hold(each(1, 4, 5, 7), []).contains("gets a notice")
+  expect broken_by_hold(each(2, 6), []) == ""
+  expect broken_by_hold(7, [("bo", warning(7, "LC-0007"))]) == ""
+  expect broken_by_hold(1, [("ann", to_ann), ("bo", to_bo)]) == ""
+  expect broken_by_hold(1, [("ann", to_ann)]).contains("gets a notice")
+  expect broken_by_hold(1, [("bo", to_bo)]).contains("gets a notice")
+  expect broken_by_hold(1, [("bo", to_ann), ("ann", to_bo)]).contains("gets a notice")
+}
+
+test "only a new, unread warning that names each of their held plates counts as that notice" {
+  right = warning(5, "LC-0005, LC-0007")
+  expect broken_by_hold(5, [("bo", right)]) == ""
+  for wrong in [
+    Notice { ..right, topic: :report },
+    Notice { ..right, topic: :hold_lifted },
+    Notice { ..right, plate: 2 },
+    Notice { ..right, text: "LC-0005" },
+    Notice { ..right, text: "LC-0007" },
+    Notice { ..right, is_read: true },
+  ] {
+    expect broken_by_hold(5, [("bo", wrong)]).contains("gets a notice")
+  }
+
+  // Bo is shown the notices that are both under his id and his own.
+  (filed_under, owner) = each(("bo", "ann"), ("ann", "bo"))
   expect broken_by("keeper", db => {
-    db.holds.put(3, on_bos_plate)
-    notify_bo(edit db)
-  }) == ""
+    db.holds.put(3, Hold { ..hold, suspect: 5 })
+    db.notices.put((Text(filed_under), 1), Private(owner, copy right))
+  }).contains("gets a notice")
+}
 
+test "nobody changes another person's notices" {
   expect broken_by("keeper", db => db.notices.remove(("bo", 0))).contains("another person's")
 }
 

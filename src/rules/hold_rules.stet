@@ -32,18 +32,42 @@ fn is_vouched_for(from: Status?, to: Status) -> Bool {
   (to.is_open_loan() and from != to) or (from == :awaiting and to.has_passed())
 }
 
+// The code goes from each plate to its holder. This goes from each loan to its plates, and doesn't
+// call `holder`, so that a slip there can't change both.
 fn holders_are_told(before: State, after: State) -> Bool {
-  after.holds.all_new_values(
-    before.holds,
-    hold => (hold.suspect, hold.placed_at),
-    ((suspect, _)) => {
-      after.plates.all().values().all(plate => {
-        member_id = after.holder(plate) else return true
-        is_told = after.notices.count_under(member_id) > before.notices.count_under(member_id)
-        is_told or not plate.is_in_line_of(suspect)
-      })
-    },
-  )
+  after.holds.all_changes(before.holds, (_, was, now) => {
+    hold = now else return true
+    if was is not none { return true }
+    before.borrowers.all().to_list().all(((borrowed, member_id)) => {
+      covered = before.in_borrowers_hands(borrowed).filter(it => it.is_in_line_of(hold.suspect))
+      if covered.is_empty() { return true }
+      told = new_notices(before, after, member_id)
+      covered.all(plate => told.any(notice => after.is_warning(notice, plate.number, hold.suspect)))
+    })
+  })
+}
+
+// A plate that's reserved or has gone out, and those of its daughters that never reached the shelf.
+fn State.in_borrowers_hands(self, borrowed: Int) -> List<Plate> {
+  daughters = @plates.all_with_key(it => it.parent, borrowed).values()
+  @plates.get_all([borrowed]).map(((_, plate)) => plate)
+    + daughters.filter(it => it.status is :awaiting | :rejected)
+}
+
+// What this change has left for the member, where they'll find it and can read it.
+fn new_notices(before: State, after: State, member_id: Str) -> List<Notice> {
+  after.notices.all().under(member_id).to_list().filter_map(((key, stored)) => {
+    if before.notices.has(key) { return none }
+    some(copy try stored.read(private_rows.read_as(member_id)))
+  })
+}
+
+// One notice names all of a person's plates, and links to one of them.
+fn State.is_warning(self, notice: Notice, number: Int, suspect: Int) -> Bool {
+  notice.topic is :hold
+    and not notice.is_read
+    and notice.text.contains(code(number))
+    and @plates.get(notice.plate)?.is_in_line_of(suspect) == true
 }
 
 fn reports_are_honest(before: State, after: State, user_id: Str, is_keeper: Bool) -> Bool {
