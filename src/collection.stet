@@ -25,6 +25,22 @@ pub fn State.plates_that_are(self, status: Status) -> List<Plate> {
 
 // The plate and all its descendants, in order of number.
 pub fn State.line_of(self, number: Int) -> List<Plate> {
+  claim if succeeds {
+    every other: Int {
+      if @plates.row(other) is some(plate) and @plates.row(number)?.strain_id == plate.strain_id {
+        if plate.is_in_line_of(number) { result.has(plate) }
+      }
+    }
+  }
+
+  claim if succeeds {
+    every plate in result {
+      plate.is_in_line_of(number)
+        and @plates.row(number)?.strain_id == plate.strain_id
+        and any other: Int { @plates.row(other) == plate }
+    }
+  }
+
   @plates_of(@plate(number).strain_id).filter(plate => plate.is_in_line_of(number))
 }
 

@@ -58,6 +58,8 @@ export mutation place(
     }
   }
 
+  claim if succeeds { state.has_warned_holders(old db, db) }
+
   covered = db.line_of(suspect)
   id = db.holds.size() + 1
   if report_id is some(answered) {

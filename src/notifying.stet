@@ -41,16 +41,73 @@ pub fn State.notify_holders(
   topic: Topic,
   text_for: fn(Text) -> Text,
 ) {
-  for member_id, numbers in @by_holder(plates) {
+  claim every plate in plates {
+    if @holder(plate) is some(member_id) { @has_told(old self, member_id, topic, plates) }
+  }
+
+  claim @keeps_notices(old self)
+
+  holders = @by_holder(plates)
+  for member_id, numbers in holders {
+    invariant @keeps_notices(old self)
+    invariant every told, _ in holders {
+      _rest.has(told) or @has_told(old self, told, topic, plates)
+    }
+
     @notify(edit tx, member_id, topic, numbers[0], text_for(codes(numbers)))
+  }
+}
+
+pub spec fn State.keeps_notices(self, earlier: State) -> Bool {
+  every key: (Text, Int) {
+    earlier.notices.row(key) is none or identical(@notices.row(key), earlier.notices.row(key))
+  }
+}
+
+// The member has a new, unread notice on this topic, about one of these plates that they have.
+pub spec fn State.has_told(
+  self,
+  earlier: State,
+  member_id: Text,
+  topic: Topic,
+  plates: [Plate],
+) -> Bool {
+  any index: Int {
+    any notice: Notice {
+      earlier.notices.row((member_id, index)) is none
+        and identical(@notices.row((member_id, index)), some(Private(member_id, notice)))
+        and notice.topic == topic
+        and not notice.is_read
+        and any plate in plates {
+          plate.number == notice.plate and earlier.holder(plate) == member_id
+        }
+    }
   }
 }
 
 pub fn State.count_holders(self, _keeper: Staff, plates: [Plate]) -> Int { @by_holder(plates).size }
 
 fn State.by_holder(self, plates: [Plate]) -> Map<Text, List<Int>> {
+  claim every plate in plates {
+    if @holder(plate) is some(member_id) { result.has(member_id) }
+  }
+
+  claim every member_id, theirs in result {
+    theirs.size > 0
+      and any plate in plates { plate.number == theirs[0] and @holder(plate) == member_id }
+  }
+
   var numbers = Map<Text, List<Int>>()
-  for plate in plates {
+  for at, plate in plates {
+    invariant every done in plates[..at] {
+      if @holder(done) is some(member_id) { numbers.has(member_id) }
+    }
+
+    invariant every member_id, theirs in numbers {
+      theirs.size > 0
+        and any first in plates { first.number == theirs[0] and @holder(first) == member_id }
+    }
+
     if @holder(plate) is some(member_id) { numbers.get_or_insert(member_id, []).push(plate.number) }
   }
 

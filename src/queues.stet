@@ -56,6 +56,7 @@ spec fn State.has_no_newcomers(self, earlier: State) -> Bool {
 // Runs at the end of every change, so a plate is never free while someone could take it in turn.
 fn State.serve_queues(edit self, edit tx: saved_state.Tx) {
   claim @has_only_served(old self, tx.now)
+  claim @keeps_notices(old self)
   claim @plates.has_same_origin((old self).plates)
     and @borrowers.has_same_origin((old self).borrowers)
 
@@ -63,6 +64,7 @@ fn State.serve_queues(edit self, edit tx: saved_state.Tx) {
   for ((strain_id, member_id), _) in in_turn {
     invariant @has_only_served(old self, tx.now)
     invariant @has_no_newcomers(old self)
+    invariant @keeps_notices(old self)
 
     @offer_plate(edit tx, strain_id, member_id)
   }

@@ -108,6 +108,9 @@ pub State is saved_state.Stored {
       "whoever has a plate that goes on hold gets a notice",
       holders_are_told(before, after),
     )
+    if not tx.skips_proof {
+      proved require has_warned_holders(before, after)
+    }
 
     honest = reports_are_honest(before, after, member_id, is_keeper)
     tx.guard_rule("a report is in its sender's name, and only the keeper closes it", honest)

@@ -70,6 +70,49 @@ fn State.is_warning(self, notice: Notice, number: Int, suspect: Int) -> Bool {
     and @plates.get(notice.plate)?.is_in_line_of(suspect) == true
 }
 
+// The part of that rule that's proved, which is all but the notice's wording.
+pub spec fn has_warned_holders(before: State, after: State) -> Bool {
+  every id: Int {
+    if before.holds.row(id) is none and after.holds.row(id) is some(hold) {
+      every number: Int {
+        every member_id: Text {
+          if before.has_in_line(member_id, number, hold.suspect) {
+            has_warned(before, after, member_id, hold.suspect)
+          }
+        }
+      }
+    }
+  }
+}
+
+spec fn has_warned(before: State, after: State, member_id: Text, suspect: Int) -> Bool {
+  any index: Int {
+    any notice: Notice {
+      before.notices.row((member_id, index)) is none
+        and identical(after.notices.row((member_id, index)), some(Private(member_id, notice)))
+        and notice.topic is :hold
+        and not notice.is_read
+        and any number: Int {
+          before.plates.row(number)?.number == notice.plate
+            and before.has_in_line(member_id, number, suspect)
+        }
+    }
+  }
+}
+
+// Whether the member has this plate, and it's the suspect or descends from it. That a descendant is
+// of the same strain is the rule that every plate can be traced.
+spec fn State.has_in_line(self, member_id: Text, number: Int, suspect: Int) -> Bool {
+  @plates.row(number) is some(plate)
+    and (plate.number == suspect or plate.ancestors.has(suspect))
+    and @plates.row(suspect)?.strain_id == plate.strain_id
+    and if plate.status is :awaiting | :rejected {
+      plate.ancestors.last() is some(parent) and @borrowers.row(parent) == member_id
+    } else {
+      @borrowers.row(plate.number) == member_id
+    }
+}
+
 fn reports_are_honest(before: State, after: State, user_id: Str, is_keeper: Bool) -> Bool {
   after.reports.all_changes(before.reports, (_, was, now) => {
     if was is none { now?.owner == user_id } else { now is none and is_keeper }
