@@ -1,5 +1,5 @@
 // A member's own notices.
-import server/backend { User }
+import server/backend { Tx, User }
 import server/private_rows { Private }
 import ../share/topic { Topic }
 import ./records
@@ -21,8 +21,9 @@ pub fn unread_count(user: User, db: State) -> Int {
 }
 
 // `newest_id` is the newest that they were shown, so one that has come since stays unread.
-export mutation mark_read(user: User, edit db: State, newest_id: Int) {
+export mutation mark_read(user: User, edit db: State, edit tx: Tx, newest_id: Int) {
   for (key, stored) in db.notices.all().under(user.id).to_list() {
+    if stored.owner != tx.user_id { continue }  // The rules know the caller only by `tx`.
     notice = own(as_member(user), stored) else continue
     if key.1 > newest_id or notice.is_read { continue }
     db.notices.put(key, Private(user.id, records.Notice { ..notice, is_read: true }))

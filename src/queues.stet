@@ -56,7 +56,8 @@ spec fn State.has_no_newcomers(self, earlier: State) -> Bool {
 // Runs at the end of every change, so a plate is never free while someone could take it in turn.
 fn State.serve_queues(edit self, edit tx: saved_state.Tx) {
   claim @has_only_served(old self, tx.now)
-  claim @keeps_notices(old self)
+  claim @has_served_leavers(old self) and @waiting.has_same_origin((old self).waiting)
+  claim @keeps_notices(old self) and @notices.has_same_origin((old self).notices)
   claim @plates.has_same_origin((old self).plates)
     and @borrowers.has_same_origin((old self).borrowers)
 
@@ -64,6 +65,7 @@ fn State.serve_queues(edit self, edit tx: saved_state.Tx) {
   for ((strain_id, member_id), _) in in_turn {
     invariant @has_only_served(old self, tx.now)
     invariant @has_no_newcomers(old self)
+    invariant @has_served_leavers(old self)
     invariant @keeps_notices(old self)
 
     @offer_plate(edit tx, strain_id, member_id)
@@ -85,6 +87,14 @@ spec fn State.has_only_served(self, earlier: State, now: Moment) -> Bool {
         and served.deadline == now + 24h * terms.days_to_collect
         and @borrowers.row(number) is some(member_id)
         and earlier.waiting.row((was.strain_id, member_id)) is not none)
+  }
+}
+
+// Each place on a list is as it was, or else that member now has a plate of the strain.
+spec fn State.has_served_leavers(self, earlier: State) -> Bool {
+  every key: (Int, Text) {
+    identical(@waiting.row(key), earlier.waiting.row(key))
+      or (@waiting.row(key) is none and @is_promised_a_plate(key.1, key.0))
   }
 }
 

@@ -87,7 +87,9 @@ pub State is saved_state.Stored {
     }
 
     places_stand = keeps_places(before, after, member_id, is_keeper)
-    tx.guard_rule("nobody takes or gives up another member's place on a list", places_stand)
+    kept_places =
+      tx.keeps_rule("nobody takes or gives up another member's place on a list", places_stand)
+    proved require kept_places
 
     // ## Contamination
 
@@ -113,7 +115,9 @@ pub State is saved_state.Stored {
     }
 
     honest = reports_are_honest(before, after, member_id, is_keeper)
-    tx.guard_rule("a report is in its sender's name, and only the keeper closes it", honest)
+    kept_reports =
+      tx.keeps_rule("a report is in its sender's name, and only the keeper closes it", honest)
+    proved require kept_reports
 
     // ## People
 
@@ -121,7 +125,8 @@ pub State is saved_state.Stored {
     tx.guard_rule("only the keeper can set someone else's name", only_own_name or is_keeper)
 
     only_own_notices = notices.all_old_rows(before.notices, notice => notice.owner == member_id)
-    tx.guard_rule("nobody changes another person's notices", only_own_notices)
+    kept_notices = tx.keeps_rule("nobody changes another person's notices", only_own_notices)
+    proved require kept_notices
   }
 
   // These are true of all the rows, so a release also tests them on the rows that it starts with.

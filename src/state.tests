@@ -202,6 +202,14 @@ test "only a plate's borrower offers its daughters, and only the keeper passes t
   expect broken_by("ann", db => put(edit db, daughter(9, :awaiting))).contains("borrower offers")
   expect broken_by("keeper", db => put(edit db, daughter(9, :shelved))).contains("for inspection")
   expect broken_by("bo", db => put(edit db, daughter(7, :shelved))).contains("in order")
+  for unearned in [
+    plate(9, [], :awaiting),
+    plate(9, [1], :awaiting),
+    Plate { ..daughter(9, :awaiting), ancestors: [1, 4] },  // Ann has only reserved plate 4.
+  ] {
+    expect broken_by("ann", db => put(edit db, unearned)).contains("borrower offers")
+  }
+
   expect broken_by("keeper", db => {
     put(edit db, daughter(7, :shelved))
     db.holds.put(3, Hold { ..hold, suspect: 5 })
@@ -223,6 +231,15 @@ test "a debt is settled only by two clean, inspected daughters" {
     pass_and_settle(edit db)
     db.holds.put(3, Hold { ..hold, suspect: 6 })
   }).contains("a debt")
+}
+
+test "the record of what repaid a loan can't be changed to what didn't" {
+  var before = sample_state(), tx = saved_state.fake_tx("keeper", day(0), Role.keeper.rank())
+  pass_and_settle(edit before)
+  var after = copy before
+  put(edit after, repaid([6, 2]))
+  saved_state.run_rules(before, after, edit tx)
+  expect tx.broken_rule is some(broken) and "{broken.text()}".contains("a debt")
 }
 
 test "a plate that has gone out never comes back" {

@@ -7,6 +7,6 @@ export mutation join(_user: User, edit db: State, edit tx: Tx, strain_id: Int) {
   db.join_queue(edit tx, strain_id)
 }
 
-export mutation leave(user: User, edit db: State, strain_id: Int) {
-  db.leave_queue(user.id, strain_id)
+export mutation leave(_user: User, edit db: State, edit tx: Tx, strain_id: Int) {
+  db.leave_queue(tx.user_id, strain_id)
 }

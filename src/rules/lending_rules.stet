@@ -125,16 +125,21 @@ fn keeps_a_clean_plate(before: State, after: State) -> Bool {
 fn offers_own_daughters(before: State, after: State, user_id: Str) -> Bool {
   after.plates.all_changes(before.plates, (_, was, now) => {
     plate = now else return true
-    if was is not none or plate.source is not :repayment { return true }
+    if was is not none { return true }
+
+    // `may_move` lets anyone add a plate that's awaiting, so that mustn't pass for the keeper's.
+    if plate.source is not :repayment { return plate.status is not :awaiting }
     parent = plate.parent() else return false
-    plate.status is :awaiting and before.borrowers.get(parent) == user_id
+    plate.status is :awaiting
+      and before.borrowers.get(parent) == user_id
+      and before.plates.get(parent)?.status == :lent
   })
 }
 
 fn repaid_loans_are_paid(before: State, after: State) -> Bool {
   after.plates.all_changes(before.plates, (number, was, now) => {
     plate = now else return true
-    was?.status == :repaid
+    (was?.status == :repaid and was?.repaid_with == plate.repaid_with)
       or plate.status is not :repaid
       or after.is_paid_by(number, plate.repaid_with)
   })
@@ -150,8 +155,27 @@ fn State.is_paid_by(self, number: Int, daughters: [Int]) -> Bool {
 // Someone else's place only goes because they've been served, or because the keeper says so.
 fn keeps_places(before: State, after: State, user_id: Str, is_keeper: Bool) -> Bool {
   after.waiting.all_changes(before.waiting, ((strain_id, member_id), _, now) => {
-    is_served = after.borrowed_by(member_id)
-      .any(plate => plate.strain_id == strain_id and plate.status is :reserved)
-    member_id == user_id or (now is none and (is_keeper or is_served))
+    member_id == user_id
+      or (now is none and (is_keeper or after.has_reserved(member_id, strain_id)))
   })
+}
+
+fn State.has_reserved(self, member_id: Str, strain_id: Int) -> Bool {
+  claim result == @is_promised_a_plate(member_id, strain_id)
+
+  for number in @borrowers.all_with_key(it => it.member, member_id).keys() {
+    plate = @plates.get(number) else continue
+    if plate.strain_id == strain_id and plate.status is :reserved { return true }
+  }
+
+  false
+}
+
+spec fn State.is_promised_a_plate(self, member_id: Str, strain_id: Int) -> Bool {
+  any number: Int {
+    @borrowers.row(number) == member_id
+      and @plates.row(number) is some(plate)
+      and plate.strain_id == strain_id
+      and plate.status is :reserved
+  }
 }
