@@ -1,26 +1,31 @@
 // Plays long random stories on the real server and on a plain model, and compares them after each
-// step. The model is written from NOTES.md, and shares no code with the server. It follows parent
-// links, where the server keeps a list of ancestors.
+// step. The model is written from NOTES.md, and shares no code or constant with the server. It
+// follows parent links, where the server keeps a list of ancestors, and counts time in whole days.
 import calls { Seen }
 import random
-import server/scenarios { kill, Reply, start, TestClient }
+import server/scenarios { checkpoint, kill, move_clock, Reply, start, TestClient, wait }
 import ../share/plate { Status }
+import ../share/strain { Strain }
 import ./accession { Specimen }
-import ./account { joined }
+import ./account { joined, signed_in }
 import ./bench
 import ./catalog
 import ./club { batch, day, stocked_library }
 import ./holds
 import ./loans { Loan }
 import ./main { play }
+import ./notices { told }
 import ./register
 import ./repayments
+import ./strains { oyster }
 import ./waiting
 
 type Step =
   | reserve
   | cancel
   | hand_over
+  | extend
+  | write_off
   | register
   | pass
   | reject
@@ -30,33 +35,78 @@ type Step =
   | hold
   | lift
   | wait
+  | stop_waiting
+  | next_day
+  | next_week
 
-data ModelPlate { parent: Int?, status: Status, is_repayment: Bool = false, borrower: Int? = none }
+// What a story may come upon. The tests expect these, so that they can't quietly stop being tried.
+type Turn =
+  | repaid
+  | warned
+  | refused_at_limit
+  | refused_as_overdue
+  | lapsed
+  | served_after_lapse
+  | extended_early
+  | extended_late
+  | passed_over
+  | overtaken
 
-// Plates and holds are under their numbers, and members are 0, 1 and 2. There's only one strain.
+data ModelPlate {
+  strain: Int,
+  parent: Int?,
+  status: Status,
+  is_repayment: Bool = false,
+  borrower: Int? = none,
+  last_day: Int? = none,
+  promised_in: Int = 0,  // which change reserved it, since the oldest reservation lapses first
+}
+
+data Place { strain: Int, member: Int }
+
+// A member is a position in this list, and the last is the keeper, who may borrow too.
+const names: List<Text> = ["ann", "bo", "cy", "admin"]
+const the_keeper = 3
+
+// Plates and holds are under their numbers.
 data Model {
   plates: Map<Int, ModelPlate> = Map(),
   holds: Map<Int, Int> = Map(),
   holds_placed: Int = 0,
-  queue: List<Int> = [],
+  queue: List<Place> = [],
+  warnings: List<(Int, Text)> = [],  // to whom, and how each begins
+  today: Int = 0,
+  changes: Int = 0,
+  turns: Set<Turn> = Set(),
 }
 
 fn Model.at(self, number: Int) -> ModelPlate { @plates.get(number) else panic("no such plate") }
 
-fn Model.set(edit self, number: Int, status: Status, borrower: Int?) {
-  @plates[number] = ModelPlate { ..@at(number), status, borrower }
+fn Model.set(edit self, number: Int, status: Status, borrower: Int?, last_day: Int? = none) {
+  @plates[number] = ModelPlate { ..@at(number), status, borrower, last_day }
 }
 
-fn Model.add(edit self, parent: Int?, status: Status) {
-  @plates[@plates.size + 1] = ModelPlate { parent, status, is_repayment: status is :awaiting }
+fn Model.promise(edit self, number: Int, member: Int) {
+  @set(number, :reserved, member, last_day: @today + 7)
+  @plates[number] = ModelPlate { ..@at(number), promised_in: @changes }
+}
+
+fn Model.add(edit self, strain: Int, parent: Int?, status: Status) {
+  is_repayment = status is :awaiting
+  @plates[@plates.size + 1] = ModelPlate { strain, parent, status, is_repayment }
+}
+
+fn Model.descends_from(self, number: Int, suspect: Int) -> Bool {
+  number == suspect or (@at(number).parent is some(parent) and @descends_from(parent, suspect))
 }
 
 fn Model.is_held(self, number: Int) -> Bool {
-  @holds.values().has(number) or (@at(number).parent is some(parent) and @is_held(parent))
+  @holds.any((_, suspect) => @descends_from(number, suspect))
 }
 
-fn Model.clean(self, status: Status) -> List<Int> {
-  @plates.keys().filter(number => @at(number).status == status and not @is_held(number))
+fn Model.clean(self, strain: Int, status: Status) -> List<Int> {
+  @plates.keys()
+    .filter(it => @at(it).strain == strain and @at(it).status == status and not @is_held(it))
 }
 
 fn Model.open_loans(self, member: Int) -> List<Int> {
@@ -67,127 +117,338 @@ fn Model.daughters(self, number: Int) -> List<Int> {
   @plates.keys().filter(it => @at(it).is_repayment and @at(it).parent == number)
 }
 
+// The last day is good to its end.
+fn Model.is_late(self, number: Int) -> Bool {
+  @at(number).last_day is some(last_day) and @today > last_day
+}
+
+fn Model.is_overdue(self, number: Int) -> Bool {
+  @at(number).status is :lent
+    and @is_late(number)
+    and not @is_held(number)
+    and @daughters(number).count(it => @at(it).status is not :rejected | :discarded) < 2
+}
+
+fn Model.has_strain(self, member: Int, strain: Int) -> Bool {
+  @open_loans(member).any(it => @at(it).strain == strain)
+}
+
+fn Model.may_borrow(self, member: Int, strain: Int) -> Bool {
+  open = @open_loans(member)
+  open.size < 3 and not @has_strain(member, strain) and not open.any(it => @is_overdue(it))
+}
+
+fn Model.free(self, strain: Int) -> List<Int> {
+  shelved = @clean(strain, :shelved)
+  if shelved.size > 1 { shelved } else { [] }
+}
+
+// A step that's about a strain takes the plate's, and :lift takes the number as a hold's.
 fn Model.allows(self, step: Step, member: Int, number: Int) -> Bool {
   plate = @at(number)
+  strain = plate.strain
   match step {
     :reserve =>
-      @open_loans(member).is_empty() and @clean(:shelved).has(number) and @clean(:shelved).size > 1
-    :cancel => plate.status is :reserved and plate.borrower == member
-    :hand_over =>
-      @clean(:reserved).has(number) and @clean(:reserved).size + @clean(:shelved).size > 1
+      plate.status is :shelved and @may_borrow(member, strain) and @free(strain).has(number)
+    :cancel => plate.status is :reserved and (plate.borrower == member or member == the_keeper)
+    :hand_over => plate.status is :reserved
+      and not @is_held(number)
+      and @clean(strain, :reserved).size + @clean(strain, :shelved).size > 1
+    :extend | :write_off => plate.status is :lent
     :register => plate.status is :lent
       and plate.borrower == member
       and @daughters(number).count(it => @at(it).status is :awaiting) < 6
-    :pass => @clean(:awaiting).has(number)
+    :pass => plate.status is :awaiting and not @is_held(number)
     :reject => plate.status is :awaiting
     :transfer | :discard => plate.status is :shelved | :reserved
-    :original | :hold => true
     :lift => @holds.has(number)
-    :wait => @open_loans(member).is_empty()
+    :wait => not @has_strain(member, strain)
+    :original | :hold | :stop_waiting | :next_day | :next_week => true
   }
 }
 
 fn Model.take_step(edit self, step: Step, member: Int, number: Int) {
+  plate = @at(number)
+  place = Place { strain: plate.strain, member }
   match step {
-    :reserve => @set(number, :reserved, member)
+    :reserve => @promise(number, member)
     :cancel | :pass => @set(number, :shelved, none)
-    :hand_over => @set(number, :lent, @at(number).borrower)
-    :register => @add(number, :awaiting)
-    :reject => @set(number, :rejected, none)
-    :original => @add(none, :shelved)
-    :transfer => @add(number, :shelved)
-    :discard => @set(number, :discarded, none)
-    :hold => {
-      @holds_placed += 1
-      @holds[@holds_placed] = number
+    :hand_over => @set(number, :lent, plate.borrower, last_day: @today + 28)
+    :extend => {
+      @turns.add(if @is_late(number) { :extended_late } else { :extended_early })
+      due = plate.last_day else panic("a loan has a last day")
+      @set(number, :lent, plate.borrower, last_day: max(due, @today) + 14)
     }
+    :write_off => @set(number, :written_off, plate.borrower)
+    :register => @add(plate.strain, number, :awaiting)
+    :reject => @set(number, :rejected, none)
+    :original => @add(plate.strain, none, :shelved)
+    :transfer => @add(plate.strain, number, :shelved)
+    :discard => @set(number, :discarded, none)
+    :hold => @place_hold(number)
     :lift => _ = @holds.swap_remove(number)
-    :wait => if not @queue.has(member) { @queue.push(member) }
+    :wait => if not @queue.has(place) { @queue.push(place) }
+    :stop_waiting => @queue.retain(other => other != place)
+    :next_day => @pass_days(1)
+    :next_week => @pass_days(7)
   }
 
+  @settle_debts()
+  @serve()
+}
+
+fn Model.place_hold(edit self, suspect: Int) {
+  @holds_placed += 1
+  @holds[@holds_placed] = suspect
+  for member in 0..names.size {
+    theirs = @plates.keys().filter(it => @descends_from(it, suspect) and @has(member, it))
+    if theirs.is_empty() { continue }
+    lids = theirs.map(it => "LC-{it.zero_pad(4)}").join(", ")
+    @warnings.push((member, "Hold {@holds_placed} covers {lids}"))
+    @turns.add(:warned)
+  }
+}
+
+fn Model.has(self, member: Int, number: Int) -> Bool {
+  plate = @at(number)
+  plate.borrower == member
+    or (plate.status is :awaiting | :rejected
+      and plate.parent is some(parent)
+      and @at(parent).borrower == member)
+}
+
+fn Model.pass_days(edit self, days: Int) {
+  @today += days
+  lapsed = @plates.keys().filter(it => @at(it).status is :reserved and @is_late(it))
+  for number in lapsed.sorted_by(it => @at(it).promised_in) {
+    @set(number, :shelved, none)
+    waited = @queue.size
+    @serve()
+    @turns.add(if @queue.size < waited { :served_after_lapse } else { :lapsed })
+  }
+}
+
+fn Model.settle_debts(edit self) {
   for lent in @plates.keys().filter(it => @at(it).status is :lent) {
-    good = @daughters(lent).filter(it => @at(it).status is :shelved | :reserved | :lent | :repaid)
-    if good.count(it => not @is_held(it)) >= 2 { @set(lent, :repaid, @at(lent).borrower) }
+    good = @daughters(lent).filter(it => @at(it).status is not :awaiting | :rejected | :discarded)
+    if good.count(it => not @is_held(it)) >= 2 {
+      @set(lent, :repaid, @at(lent).borrower)
+      @turns.add(:repaid)
+    }
+  }
+}
+
+// This ends each change.
+fn Model.serve(edit self) {
+  var still_waiting = List<Place>()
+  for place in copy @queue {
+    newest = @free(place.strain).max()
+    if newest is some(number) and @may_borrow(place.member, place.strain) {
+      @promise(number, place.member)
+      if still_waiting.any(ahead => ahead.strain == place.strain) { @turns.add(:overtaken) }
+    } else {
+      if newest is not none { @turns.add(:passed_over) }
+      still_waiting.push(place)
+    }
   }
 
-  while not @queue.is_empty() and @clean(:shelved).size > 1 {
-    first = @queue.remove(0)
-    @set(@clean(:shelved).max() else panic("there are two"), :reserved, first)
+  @queue = still_waiting
+  @changes += 1
+}
+
+fn Model.note_refusal(edit self, step: Step, member: Int, number: Int) {
+  strain = @at(number).strain
+  if step is not :reserve or not @free(strain).has(number) or @has_strain(member, strain) { return }
+  is_overdue = @open_loans(member).any(it => @is_overdue(it))
+  is_full = @open_loans(member).size == 3
+  if is_overdue != is_full {
+    @turns.add(if is_full { :refused_at_limit } else { :refused_as_overdue })
   }
 }
 
 fn send(keeper: TestClient, member: TestClient, step: Step, number: Int) -> Reply {
   record = keeper.send(Server.register.record(number))
-  status = record.plate.status
+  (status, strain) = (record.plate.status, record.strain_id)
   loan = Seen.of(record.loan else Loan { number, status, borrower_id: "", deadline: none })
   match step {
     :reserve => member.post_call(Server.loans.reserve(number))
     :cancel => member.post_call(Server.loans.cancel(loan))
     :hand_over => keeper.post_call(Server.loans.hand_over(loan))
+    :extend => keeper.post_call(Server.loans.extend(loan))
+    :write_off => keeper.post_call(Server.loans.write_off(loan, "Lost"))
     :register => member.post_call(Server.repayments.register(number, batch(1)))
     :pass => keeper.post_call(Server.repayments.pass(number))
     :reject => keeper.post_call(Server.repayments.reject(number, "Wet"))
-    :original => keeper.post_call(Server.accession.add_original(1, :malt, day("2027-01-01"), ""))
+    :original =>
+      keeper.post_call(Server.accession.add_original(strain, :malt, day("2027-01-01"), ""))
     :transfer => keeper.post_call(Server.accession.transfer(number, batch(1)))
     :discard =>
       keeper.post_call(Server.accession.discard(Seen.of(Specimen { number, status }), "Dry"))
     :hold => keeper.post_call(Server.holds.place(number, "Mold"))
     :lift => keeper.post_call(Server.holds.lift(number, ""))
-    :wait => member.post_call(Server.waiting.join(1))
+    :wait => member.post_call(Server.waiting.join(strain))
+    :stop_waiting => member.post_call(Server.waiting.leave(strain))
+    :next_day | :next_week => panic("time isn't a call")
   }
 }
 
-fn compare(model: Model, members: [TestClient]) {
-  for index, member in members {
-    page = member.send(Server.catalog.strain(1))
-    expected =
-      model.plates.map((number, plate) => (plate.parent, plate.status, model.is_held(number)))
-    expect page.plates.map(plate => (plate.parent, plate.status, plate.is_held)) == expected
-    expect page.reservable
-      == model.plates.keys().filter(number => model.allows(:reserve, index, number))
-    expect page.place_in_queue == model.queue.find(index).map(place => place + 1)
+// Compares what each member is shown of their own affairs, and of this plate and its strain.
+fn compare(model: Model, members: [TestClient], began: Moment, number: Int) {
+  listed = members[0].send(Server.register.list()).map(line => line.plate)
+  expect listed.map(plate => (plate.parent, plate.status, plate.is_held))
+    == model.plates.map((each, plate) => (plate.parent, plate.status, model.is_held(each)))
 
-    borrowed = member.send(Server.bench.mine()).loans.map(listed => listed.number).sorted()
-    expect borrowed == model.plates.keys().filter(number => model.at(number).borrower == index)
+  for index, member in members {
+    compare_strain(model, member, index, model.at(number).strain)
+    compare_bench(model, member, index, began)
+
+    borrower = model.at(number).borrower
+    may_know = borrower is not none and (borrower == index or index == the_keeper)
+    expect (member.send(Server.register.record(number)).loan is not none) == may_know
   }
+}
+
+fn compare_strain(model: Model, member: TestClient, index: Int, strain: Int) {
+  page = member.send(Server.catalog.strain(strain))
+  expect page.plates.map(plate => (plate.parent, plate.status, plate.is_held))
+    == model.plates.keys()
+      .filter(it => model.at(it).strain == strain)
+      .map(it => (model.at(it).parent, model.at(it).status, model.is_held(it)))
+  expect page.reservable == if model.may_borrow(index, strain) { model.free(strain) } else { [] }
+
+  queue = model.queue.filter(place => place.strain == strain).map(place => place.member)
+  expect page.place_in_queue == queue.find(index).map(place => place + 1)
+  expect page.queue_length == queue.size
+}
+
+fn compare_bench(model: Model, member: TestClient, index: Int, began: Moment) {
+  bench = member.send(Server.bench.mine())
+  shown = bench.loans.sorted_by(it => it.number).map(it => {
+    (it.number, it.loan.deadline.map(deadline => (deadline - began).ms() / 24h.ms()), it.is_overdue)
+  })
+
+  borrowed = model.plates.keys().filter(it => model.at(it).borrower == index)
+  expect shown == borrowed.map(it => (it, model.at(it).last_day, model.is_overdue(it)))
+  expect bench.waits.map(it => it.strain_id)
+    == model.queue.filter(it => it.member == index).map(it => it.strain).sorted()
+}
+
+fn compare_warnings(model: Model, members: [TestClient]) {
+  for index, member in members {
+    beginnings = told(member).map(text => Text(text.cut('.').0))
+    expect beginnings.filter(it => it.starts_with("Hold") and not it.contains("lifted"))
+      == model.warnings.filter(it => it.0 == index).map(it => it.1)
+  }
+}
+
+// Strain 1 is as in `stocked_library`, and each other has an original and two daughters.
+fn stock(strain_count: Int) -> Model {
+  keeper = stocked_library()
+  var model = Model {}
+  for parent in [none, some(1), some(1), some(2)] { model.add(1, parent, :shelved) }
+  for strain in 2..=strain_count {
+    _ = keeper.send(Server.strains.add(Strain { ..oyster, name: "Strain {strain}" }))
+    original = keeper.send(Server.accession.add_original(strain, :malt, day("2027-01-01"), ""))
+    _ = keeper.send(Server.accession.transfer(original, batch(2)))
+    for parent in [none, some(original), some(original)] { model.add(strain, parent, :shelved) }
+  }
+
+  model
+}
+
+// The plates to try the step on, which are mostly those that it's allowed on. A member who may not
+// borrow asks for one that's free, so that their own limits are what refuses them.
+fn Model.choices(self, step: Step, member: Int, edit rng: random.Rng) -> List<Int> {
+  all = @plates.keys()
+  fitting = all.filter(it => @allows(step, member, it))
+  if not fitting.is_empty() {
+    return if rng.below(4) == 0 { all } else { fitting }
+  }
+
+  near = all.filter(it => @free(@at(it).strain).has(it) and not @has_strain(member, @at(it).strain))
+  if step is :reserve and not near.is_empty() { near } else { all }
+}
+
+// Returns the turns that the story took. Only the first `borrower_count` people act as members.
+fn play_story(
+  seed: u64,
+  steps: [Step],
+  length: Int,
+  strain_count: Int,
+  borrower_count: Int,
+) -> Set<Turn> {
+  began = Moment.from_ms(checkpoint().at)
+  var rng = random.new(seed), model = stock(strain_count)
+  for name in names[..the_keeper] { _ = joined(name) }
+  var members = names.map(name => signed_in(name))
+
+  for count in 1..=length {
+    (step, member) = (steps[rng.below(steps.size)], rng.below(borrower_count))
+    choices = model.choices(step, member, edit rng)
+    number = choices[rng.below(choices.size)]
+
+    if step is :next_day | :next_week {
+      move_clock(if step is :next_day { 24h } else { 24h * 7 })
+      wait(5s)                                      // for the jobs that are now due
+      members = names.map(name => signed_in(name))  // A session lasts only 30 days.
+      model.take_step(step, member, number)
+    } else if model.allows(step, member, number) {
+      expect send(members[the_keeper], members[member], step, number).status() == 200
+      model.take_step(step, member, number)
+    } else {
+      expect 400 <= send(members[the_keeper], members[member], step, number).status() < 500
+      model.note_refusal(step, member, number)
+    }
+
+    if count % 70 == 0 {
+      kill()
+      start([])
+    }
+
+    compare(model, members, began, number)
+  }
+
+  compare_warnings(model, members)
+  model.turns
 }
 
 // A step that moves a loan along comes up more often, so that stories get as far as repayment.
-const steps: List<Step> = [
+const busy_day: List<Step> = [
   :reserve, :reserve, :cancel, :hand_over, :hand_over, :register, :register, :register, :pass,
   :pass, :pass, :reject, :original, :transfer, :discard, :hold, :lift, :lift, :wait,
 ]
 
-test "the server agrees with a plain model" with scenarios {
+test "the server agrees with a plain model, on one strain's busy day" with scenarios {
   set_time_limit(5m)
-  var rng = random.new(u64(each(1..=4)))
+  seed = u64(each(1..=4))
   play(() => {
-    (keeper, members) = (stocked_library(), ["ann", "bo", "cy"].map(name => joined(name)))
-    var model = Model {}
-    for parent in [none, some(1), some(1), some(2)] { model.add(parent, :shelved) }
+    expect play_story(seed, busy_day, 200, strain_count: 1, borrower_count: 3).has(:repaid)
+  })
+}
 
-    for count in 1..=200 {
-      (step, member) = (steps[rng.below(steps.size)], rng.below(3))
-      fitting = model.plates.keys().filter(it => model.allows(step, member, it))
-      choices = if fitting.is_empty() or rng.below(4) == 0 { model.plates.keys() } else { fitting }
-      number = choices[rng.below(choices.size)]
+// Members borrow more than they repay here, so that they reach their limits and fall behind.
+const season: List<Step> = [
+  :reserve, :reserve, :reserve, :reserve, :reserve, :cancel, :hand_over, :hand_over, :hand_over,
+  :extend, :write_off, :register, :register, :register, :register, :pass, :pass, :pass, :reject,
+  :original, :transfer, :discard, :hold, :lift, :lift, :wait, :wait, :wait, :wait, :stop_waiting,
+  :next_day, :next_day, :next_week, :next_week, :next_week,
+]
 
-      reply = send(keeper, members[member], step, number)
-      if model.allows(step, member, number) {
-        expect reply.status() == 200
-        model.take_step(step, member, number)
-      } else {
-        expect 400 <= reply.status() < 500
-      }
+test "the server agrees with a plain model, over a season with four strains" with scenarios {
+  set_time_limit(5m)
 
-      if count % 70 == 0 {
-        kill()
-        start([])
-      }
+  // About one story in four takes every turn. If a change to the steps loses one, find other seeds.
+  seed = u64(each(5, 10, 11, 15))
+  play(() => {
+    turns = play_story(seed, season, 300, strain_count: 4, borrower_count: 4)
+    expect Turn.all.filter(turn => not turns.has(turn)).is_empty()
+  })
+}
 
-      compare(model, members)
-    }
-
-    expect model.plates.values().map(it => it.status).has(:repaid)
+// `stet test --for 5m` keeps giving this one new seeds.
+test "the server agrees with a plain model, in any short story" (seed: u64) with scenarios {
+  set_time_limit(5m)
+  play(() => {
+    _ = play_story(seed, season, 50, strain_count: 4, borrower_count: 2)
   })
 }
