@@ -1,11 +1,11 @@
-import calls { Edit, Seen }
+import calls { Seen }
 import server/access_test { Customer }
 import server/scenarios { anonymous, Reply, TestClient }
 import server/two_worlds
 import ../share/strain { Strain }
 import ./accession
 import ./account { joined, signed_in }
-import ./club { batch, day, lend, loan, stocked_library }
+import ./club { batch, day, lend, loan, stocked_library, try_keepers_calls }
 import ./desk
 import ./holds
 import ./loans { Loan }
@@ -14,8 +14,6 @@ import ./people { invited }
 import ./register
 import ./repayments
 import ./reports
-import ./reset
-import ./samples
 import ./strains { oyster }
 import ./waiting
 
@@ -79,23 +77,6 @@ test "a member can't tell who borrowed, grew, reported or is waiting" with scena
       expect cy.send(Server.loans.cancel(Seen.of(guessed))) fails e and e.kind is :forbidden
     }
   })
-}
-
-// These are the calls that `two_worlds` can't make up arguments for.
-fn try_keepers_calls(outsider: TestClient) {
-  for reply in [
-    outsider.post_call(Server.strains.add(oyster)),
-    outsider.post_call(Server.strains.update(1, Edit.of(oyster, oyster))),
-    outsider.post_call(Server.samples.load()),
-    outsider.post_call(
-      Server.accession.discard(Seen.of(accession.Specimen { number: 4, status: :reserved }), "Dry")
-    ),
-    outsider.post_call(Server.repayments.reject(6, "Wet")),
-    outsider.post_call(Server.reports.close("1", "No")),
-    outsider.post_call(Server.reset.set_password("a-guess", "a-password")),
-  ] {
-    expect 400 <= reply.status() < 500
-  }
 }
 
 fn use_the_library(keeper: TestClient, grower: TestClient, other: TestClient) -> Reply {

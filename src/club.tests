@@ -1,12 +1,17 @@
 // What the scenes share: a small collection, and the calls that people make over and over.
-import calls { Seen }
+import calls { Edit, Seen }
 import time
 import server/scenarios { TestClient }
 import ../share/plate { Status }
+import ../share/strain { Strain }
 import ./accession { Batch }
 import ./account { signed_in }
 import ./loans { Loan }
 import ./register
+import ./repayments
+import ./reports
+import ./reset
+import ./samples
 import ./strains { oyster }
 
 // A scene starts on March 1, 2027.
@@ -27,6 +32,17 @@ pub fn stocked_library() -> TestClient {
   keeper
 }
 
+// Adds a strain with an original and its daughters, and returns the strain's id.
+pub fn add_strain(keeper: TestClient, name: Str, daughters: Int = 2) -> Int {
+  id = keeper.send(Server.strains.add(Strain { ..oyster, name }))
+  original = keeper.send(Server.accession.add_original(id, :malt, day("2027-01-01"), ""))
+  if daughters > 0 {
+    _ = keeper.send(Server.accession.transfer(original, batch(daughters)))
+  }
+
+  id
+}
+
 // The plate's loan, as this person's screen would show it now.
 pub fn loan(viewer: TestClient, number: Int) -> Seen<Loan> {
   Seen.of(viewer.send(Server.register.record(number)).loan else panic("they can't see a loan"))
@@ -39,4 +55,21 @@ pub fn lend(keeper: TestClient, member: TestClient, number: Int) {
 
 pub fn status_of(viewer: TestClient, number: Int) -> Status {
   viewer.send(Server.register.record(number)).plate.status
+}
+
+// These are the calls that `two_worlds` can't make up arguments for.
+pub fn try_keepers_calls(outsider: TestClient) {
+  for reply in [
+    outsider.post_call(Server.strains.add(oyster)),
+    outsider.post_call(Server.strains.update(1, Edit.of(oyster, oyster))),
+    outsider.post_call(Server.samples.load()),
+    outsider.post_call(
+      Server.accession.discard(Seen.of(accession.Specimen { number: 4, status: :reserved }), "Dry")
+    ),
+    outsider.post_call(Server.repayments.reject(6, "Wet")),
+    outsider.post_call(Server.reports.close("1", "No")),
+    outsider.post_call(Server.reset.set_password("a-guess", "a-password")),
+  ] {
+    expect 400 <= reply.status() < 500
+  }
 }

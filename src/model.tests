@@ -5,19 +5,17 @@ import calls { Seen }
 import random
 import server/scenarios { checkpoint, kill, move_clock, Reply, start, TestClient, wait }
 import ../share/plate { Status }
-import ../share/strain { Strain }
 import ./accession { Specimen }
 import ./account { joined, signed_in }
 import ./bench
 import ./catalog
-import ./club { batch, day, stocked_library }
+import ./club { add_strain, batch, day, stocked_library }
 import ./holds
 import ./loans { Loan }
 import ./main { play }
 import ./notices { told }
 import ./register
 import ./repayments
-import ./strains { oyster }
 import ./waiting
 
 type Step =
@@ -347,9 +345,8 @@ fn stock(strain_count: Int) -> Model {
   var model = Model {}
   for parent in [none, some(1), some(1), some(2)] { model.add(1, parent, :shelved) }
   for strain in 2..=strain_count {
-    _ = keeper.send(Server.strains.add(Strain { ..oyster, name: "Strain {strain}" }))
-    original = keeper.send(Server.accession.add_original(strain, :malt, day("2027-01-01"), ""))
-    _ = keeper.send(Server.accession.transfer(original, batch(2)))
+    expect add_strain(keeper, "Strain {strain}") == strain
+    original = model.plates.size + 1
     for parent in [none, some(original), some(original)] { model.add(strain, parent, :shelved) }
   }
 
