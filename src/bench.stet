@@ -24,8 +24,16 @@ pub data ListedLoan {
 }
 
 pub fn list_loans(db: State, viewer: Viewer, plates: [Plate], now: Moment) -> List<ListedLoan> {
-  plates.sorted_by(plate => plate.deadline else now).filter_map(plate => {
-    loan = try loan_of(db, viewer, plate)
+  in_order = plates.sorted_by(plate => plate.deadline else now)
+  describe(db, in_order.map(plate => loan_of(db, viewer, plate)), now)
+}
+
+// This looks up no borrower, which lets privacy.stet prove that it shows only those that it's
+// given.
+fn describe(db: State, loans: [Loan?], now: Moment) -> List<ListedLoan> {
+  loans.filter_map(visible => {
+    loan = try visible
+    plate = db.plate(loan.number)
     some(ListedLoan {
       number: plate.number,
       borrower: account.name_of(db, loan.borrower_id),
@@ -51,11 +59,17 @@ export query mine(user: User, db: State, now: Now) -> Bench {
   plates = db.own_loans(viewer)
   Bench {
     loans: list_loans(db, viewer, plates, now),
-    waits: db.strains.all().to_list().filter_map(((id, strain)) => {
-      some(Wait { strain_id: id, strain: strain.name, place: try db.place_in_queue(viewer, id) })
-    }),
-    reported: plates
-      .map(plate => plate.number)
-      .filter(number => reports.has_reported(user, db, number)),
+    waits: waits_of(db, viewer),
+    reported: reported_of(user, db, plates),
   }
+}
+
+fn waits_of(db: State, viewer: Viewer) -> List<Wait> {
+  db.strains.all().to_list().filter_map(((id, strain)) => {
+    some(Wait { strain_id: id, strain: strain.name, place: try db.place_in_queue(viewer, id) })
+  })
+}
+
+fn reported_of(user: User, db: State, plates: [Plate]) -> List<Int> {
+  plates.map(plate => plate.number).filter(number => reports.has_reported(user, db, number))
 }

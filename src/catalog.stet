@@ -27,14 +27,18 @@ pub data StrainPage {
 
 export query strain(user: User, db: State, now: Now, id: Int) -> StrainPage {
   obstacle = db.own_obstacle(as_member(user), id, now)
-  free = db.clean_plates(id).filter(plate => db.reserving_obstacle(plate) is none)
   StrainPage {
     strain: db.strain(id),
     plates: db.plates_of(id).map(plate => entry(db, plate)),
     to_lend: db.count_to_lend(id),
     obstacle,
-    reservable: if obstacle is none { free.map(plate => plate.number) } else { [] },
+    reservable: if obstacle is none { free_plates(db, id) } else { [] },
     queue_length: db.queue_length(id),
     place_in_queue: db.place_in_queue(as_member(user), id),
   }
+}
+
+fn free_plates(db: State, strain_id: Int) -> List<Int> {
+  free = db.clean_plates(strain_id).filter(plate => db.reserving_obstacle(plate) is none)
+  free.map(plate => plate.number)
 }

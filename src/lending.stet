@@ -66,10 +66,14 @@ fn State.borrowing_obstacle(self, member_id: Str, strain_id: Int, now: Moment) -
 }
 
 fn State.borrowed_by(self, member_id: Str) -> List<Plate> {
-  @borrowers
-    .all_with_key(it => it.member, member_id)
-    .keys()
-    .filter_map(number => @plates.get(number))
+  @numbers_borrowed_by(member_id).filter_map(number => @plates.get(number))
+}
+
+fn State.numbers_borrowed_by(self, member_id: Str) -> List<Int> {
+  claim every number: Int { result.has(number) == (@borrowers.row(number) == member_id) }
+  claim result.strictly_sorted((a, b) => a < b)
+
+  @borrowers.all_with_key(it => it.member, member_id).keys()
 }
 
 // Reserves the plate for whoever is making this change.

@@ -1,6 +1,6 @@
 // What the server saves. Rows are held in memory, and each change is synced to a log on disk before
 // the reply is sent. rules.stet has what every change must obey.
-part access, collection, debts, lending, notifying, queues, rules
+part access, collection, debts, lending, notifying, privacy, queues, rules
 part rules/hold_rules, rules/lending_rules, rules/lineage_rules
 
 import calls
