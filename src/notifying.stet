@@ -98,16 +98,7 @@ fn State.by_holder(self, plates: [Plate]) -> Map<Text, List<Int>> {
   }
 
   var numbers = Map<Text, List<Int>>()
-  for at, plate in plates {
-    invariant every done in plates[..at] {
-      if @holder(done) is some(member_id) { numbers.has(member_id) }
-    }
-
-    invariant every member_id, theirs in numbers {
-      theirs.size > 0
-        and any first in plates { first.number == theirs[0] and @holder(first) == member_id }
-    }
-
+  for plate in plates {
     if @holder(plate) is some(member_id) { numbers.get_or_insert(member_id, []).push(plate.number) }
   }
 

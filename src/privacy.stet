@@ -1,7 +1,9 @@
 // Proves that what a member is sent doesn't depend on who has someone else's plate. Each proof
 // asks, gives any such plate to any other person, and asks again. Nothing calls this code.
 //
-// A new query that a member can call needs a proof here. secrecy.tests finds it by itself.
+// Give each new query that a member can call a proof here. Until then, only the tests cover it. In
+// a query that looks up a borrower, a `filter` that uses the State has to be in a helper that
+// doesn't.
 part of state
 
 import server/backend { Now, Tx }
@@ -62,12 +64,23 @@ pub fn record_keeps_secret(
   strain_id = db.plates.get(number)?.strain_id else 0
   before = outcome(() => register.record(user, db, now, number))
   obstacle = db.own_obstacle(as_member(user), strain_id, now)
-  borrower = db.borrower(as_member(user), number)
+  spec earlier = db
   db.make_swap(user, swap)
   obstacle_after = db.own_obstacle(as_member(user), strain_id, now)
   prove identical(obstacle, obstacle_after)
-  borrower_after = db.borrower(as_member(user), number)
-  prove identical(borrower, borrower_after)
+  viewer = as_member(user)
+  prove every asked: Int {
+    identical(db.borrower(viewer, asked), earlier.borrower(viewer, asked))
+  }
+
+  prove every plate: Plate {
+    identical(db.grower(viewer, plate), earlier.grower(viewer, plate))
+  }
+
+  prove every plate: Plate {
+    identical(loans.loan_of(db, viewer, plate), loans.loan_of(earlier, viewer, plate))
+  }
+
   after = outcome(() => register.record(user, db, now, number))
   proof_only(identical(before, after))
 }
