@@ -24,6 +24,8 @@ Who may see and do what:
 Lending:
 
 - A plate is promised to one person at a time. The promise ends only when they or the keeper cancel it, or it lapses.
+- A plate has a borrower just when it's promised or has gone out, and a deadline just while it's reserved or on loan.
+- A reservation's deadline never moves. A loan's moves only when the keeper extends it, and never to an earlier day.
 - Nobody is made a borrower unless they asked, by reserving or by joining the waiting list.
 - A strain's last clean plate is never lent. A clean plate is one that's in the library, has passed inspection and isn't on hold.
 - A plate that has gone out never comes back.
@@ -33,7 +35,7 @@ Lending:
 Contamination:
 
 - A hold covers the suspect plate and all its descendants, including those that are registered later.
-- Whoever has a plate that goes on hold gets a notice.
+- Whoever has a plate that goes on hold gets a notice of that hold, which names the plate.
 - A held plate can't be reserved, go out, be shelved or settle a debt.
 - Lifting one hold leaves any others standing.
 
@@ -49,6 +51,7 @@ Lineage:
 - A loan isn't overdue while its plate is on hold, or while enough daughters to repay it are with the keeper.
 - A borrower who still has daughters to grow is reminded a week before the loan is due.
 - Up to 6 daughters of one loan can wait for inspection. Spare ones can still be shelved after the loan is repaid.
+- A daughter that's registered under a standing hold brings no new notice, since its grower has had one for the parent.
 - A daughter that's discarded before the loan is repaid doesn't count towards it, and its grower is told.
 - A plate can't be dated in the future, or before its parent.
 - The keeper's own transfers go straight to the shelf, leave the parent there, and never count towards anyone's debt.
