@@ -1,6 +1,6 @@
 import test_tabs { BrowserTab, css }
 import server/scenarios { becomes_true, wait }
-import ./account { joined, signed_in }
+import ./account { joined, joined_as, signed_in }
 import ./club { lend, status_of, stocked_library }
 import ./holds
 import ./loans
@@ -86,5 +86,17 @@ test "a strain is running low once it has nothing to lend" {
     expect tab.has_text(tray, "Every strain has a plate to lend.")
     joined("ann").send(Server.loans.reserve(3))
     expect becomes_true(15s, () => tab.has_text(tray, "2 clean plates"))
+  })
+}
+
+test "the keeper can tell a stranger from the member whose name they've taken" {
+  play(() => {
+    (keeper, ann, stranger) = (stocked_library(), joined_as("ann", "Ann"), joined_as("zed", "Ann"))
+    ann.send(Server.loans.reserve(3))
+    stranger.send(Server.loans.reserve(4))
+    tab = keeper.open_tab("/desk")
+    expect tab.has_text(css("li", showing: "LC-0003"), "ann@example.com")
+    tab.click("Hand over LC-0004")
+    expect tab.has_text(css("dialog"), "zed@example.com")
   })
 }
