@@ -1,12 +1,14 @@
 import test_tabs { BrowserTab, css }
 import server/scenarios { becomes_true, wait }
 import ./account { joined, joined_as, signed_in }
-import ./club { lend, status_of, stocked_library }
+import ./club { add_strain, batch, lend, status_of, stocked_library }
 import ./holds
 import ./loans
 import ./main { play }
 import ./register { box }
 import ./repayments { two_daughters }
+import ./reports
+import ./waiting
 
 with scenarios, test_tabs
 
@@ -98,5 +100,32 @@ test "the keeper can tell a stranger from the member whose name they've taken" {
     expect tab.has_text(css("li", showing: "LC-0003"), "ann@example.com")
     tab.click("Hand over LC-0004")
     expect tab.has_text(css("dialog"), "zed@example.com")
+  })
+}
+
+test "wherever the keeper is shown a member, it's with their address" {
+  play(() => {
+    (keeper, name) = (stocked_library(), each("Namesake", "You"))
+    [grower, collector, reporter, waiter] = ["a", "b", "c", "d"].map(it => joined_as(it, name))
+    lend(keeper, grower, 3)
+    expect grower.send(Server.repayments.register(3, batch(1))) == [5]
+    collector.send(Server.loans.reserve(4))
+    reporter.send(Server.reports.send(2, "Green"))
+    waiter.send(Server.waiting.join(add_strain(keeper, "Rare", daughters: 0)))
+
+    tab = keeper.open_tab("/desk")
+    for (address, part, who) in [
+      ("/desk", "tbody", "a"),
+      ("/desk", "[aria-label='To inspect']", "a"),
+      ("/desk", "[aria-label='To hand over']", "b"),
+      ("/desk", "[aria-label='Reports']", "c"),
+      ("/desk", "[aria-label='Running low']", "d"),
+      ("/plates/2/hold", "blockquote", "c"),
+      ("/plates/4", "[aria-label='Borrower']", "b"),
+      ("/plates/5", "[aria-label='Grown by']", "a"),
+    ] {
+      tab.visit(address)
+      expect tab.has_text(css(part), "{who}@example.com ({name})")
+    }
   })
 }

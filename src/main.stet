@@ -12,6 +12,7 @@ import server/earlier_pages
 import server/http
 import server/private_rows
 import server/saved_state
+import ./account
 import ./people
 import ./routes
 import ./state { database }
@@ -19,6 +20,9 @@ import ./state { database }
 // Only these can look inside a private row. That doesn't cover a copy of what's in one. The rules
 // read a hold's notices, and send no reply.
 claim never uses private_rows.read_as except [state.own, state.for_keeper, state.State.rules]
+
+// Anyone can call themselves anything, so a name is only sent to its owner, or beside its address.
+claim never uses account.name_of except [account.me, people.list]
 
 fn main() {
   system.private_file_modes()  // so that this machine's other users can't read what it saves
