@@ -58,4 +58,5 @@ Lineage:
 - When a plate comes free, it's reserved for whoever has waited longest for the strain, who gets the newest plate if there's a choice. Someone who can't borrow just then is passed over, and keeps their place. Disabling a member takes them off every list.
 - Any member can report any plate, and can have one open report on it.
 - The keeper's remarks, and the reasons for holds, can be read by every member. What a member writes in a report is for the keeper alone.
+- Two members may have the same name, so the keeper is always shown a member's email address with it.
 - Each notice is also sent by email.

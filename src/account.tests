@@ -8,9 +8,7 @@ import ./people { invited }
 
 // `Server.FILE.NAME(…)` makes the call that the page would. A client's `send` sends it and returns
 // the result, or fails as it would on the page. `post_call` returns the whole reply.
-pub fn joined(name: Str) -> TestClient {
-  joined_as(name, name)
-}
+pub fn joined(name: Str) -> TestClient { joined_as(name, name) }
 
 // `name` makes their address, and `shown` is what they call themselves.
 pub fn joined_as(name: Str, shown: Str) -> TestClient {

@@ -2,7 +2,6 @@
 import server/backend { Now, User }
 import ../share/strain { Strain }
 import ../share/terms { Obstacle }
-import ./account
 import ./entries { Entry, entry }
 import ./loans { Loan, loan_of }
 import ./records { Plate }
@@ -16,7 +15,6 @@ pub data ListedLoan {
   plate: Entry,
   strain_id: Int,
   strain: Strain,
-  borrower: Text,
   is_overdue: Bool,
   daughters: List<Entry>,
   credits: Int,         // how many of those count towards the debt
@@ -36,7 +34,6 @@ fn describe(db: State, loans: [Loan?], now: Moment) -> List<ListedLoan> {
     plate = db.plate(loan.number)
     some(ListedLoan {
       number: plate.number,
-      borrower: account.name_of(db, loan.borrower_id),
       loan,
       plate: entry(db, plate),
       strain_id: plate.strain_id,

@@ -1,6 +1,5 @@
 // What needs the keeper's attention.
 import server/backend { Now, Staff }
-import ./account
 import ./bench { list_loans, ListedLoan }
 import ./entries { Entry, entry }
 import ./reports { open_reports, OpenReport }
@@ -15,10 +14,10 @@ pub data StandingHold {
   plate_count: Int,
 }
 
-pub data Inspection { plate: Entry, strain: Text, grower: Text }
+pub data Inspection { plate: Entry, strain: Text, grower_id: Text }
 
 // A strain that has nothing to lend, or that people are waiting for.
-pub data Shortage { key strain_id: Int, strain: Text, clean_count: Int, waiting: List<Text> }
+pub data Shortage { key strain_id: Int, strain: Text, clean_count: Int, waiting_ids: List<Text> }
 
 pub data Desk {
   reports: List<OpenReport>,
@@ -49,7 +48,7 @@ fn inspections(db: State, viewer: Viewer) -> List<Inspection> {
   db.plates_that_are(:awaiting).map(plate => Inspection {
     plate: entry(db, plate),
     strain: db.strain(plate.strain_id).name,
-    grower: account.name_of(db, db.grower(viewer, plate) else ""),
+    grower_id: db.grower(viewer, plate) else panic("only a borrower's daughter is inspected"),
   })
 }
 
@@ -74,6 +73,6 @@ fn shortages(keeper: Staff, db: State) -> List<Shortage> {
     strain_id: id,
     strain: strain.name,
     clean_count: db.clean_plates(id).size,
-    waiting: db.queue_for_keeper(keeper, id).map(member_id => account.name_of(db, member_id)),
+    waiting_ids: db.queue_for_keeper(keeper, id),
   })
 }

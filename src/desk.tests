@@ -70,7 +70,11 @@ test "a loan shows as overdue after its day, and the keeper writes it off" {
 test "a record names its borrower and its grower only to them and the keeper" {
   play(() => {
     ((keeper, ann), bo) = (two_daughters(), joined("bo"))
-    for (viewer, name) in [(keeper, "ann"), (ann, "You"), (bo, "Known to the keeper")] {
+    for (viewer, name) in [
+      (keeper, "ann@example.com (ann)"),
+      (ann, "You"),
+      (bo, "Known to the keeper"),
+    ] {
       tab = viewer.open_tab("/plates/3")
       expect box(tab, "Borrower") == name and box(tab, "Grown by") == "The library"
       tab.visit("/plates/5")
@@ -106,7 +110,8 @@ test "the keeper can tell a stranger from the member whose name they've taken" {
 test "wherever the keeper is shown a member, it's with their address" {
   play(() => {
     (keeper, name) = (stocked_library(), each("Namesake", "You"))
-    [grower, collector, reporter, waiter] = ["a", "b", "c", "d"].map(it => joined_as(it, name))
+    (grower, collector) = (joined_as("a", name), joined_as("b", name))
+    (reporter, waiter) = (joined_as("c", name), joined_as("d", name))
     lend(keeper, grower, 3)
     expect grower.send(Server.repayments.register(3, batch(1))) == [5]
     collector.send(Server.loans.reserve(4))

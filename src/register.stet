@@ -3,7 +3,6 @@ import server/backend { Now, User }
 import ../share/plate { Mark, Source }
 import ../share/strain { Strain }
 import ../share/terms { Obstacle }
-import ./account
 import ./entries { Entry, entry }
 import ./loans { Loan, loan_of }
 import ./records { Hold, Plate }
@@ -22,6 +21,9 @@ pub data HoldNote {
   finding: Text,
 }
 
+// Who borrowed or grew a plate, as far as the viewer may know. Only the keeper is sent an id.
+pub type Party = secret | you | member(id: Text)
+
 pub data Record {
   plate: Entry,
   strain_id: Int,
@@ -33,8 +35,8 @@ pub data Record {
   family: List<Entry>,  // its ancestors, its sisters, itself and its descendants
   stamps: List<Stamp>,
   holds: List<HoldNote>,
-  borrower: Text,
-  grower: Text,
+  borrower: Party?,
+  grower: Party?,  // none if the library grew it
   has_reported: Bool,
   loan: Loan?,          // only for its borrower and the keeper
   obstacle: Obstacle?,  // to this member's reserving it
@@ -56,15 +58,11 @@ export query record(user: User, db: State, now: Now, number: Int) -> Record {
     stamps: db.stamps_on(number).map(it => Stamp { mark: it.mark, at: it.at, remark: it.remark }),
     holds: holds_on(db, plate),
     borrower: if plate.status.has_borrower() {
-      who(db, viewer, db.borrower(viewer, number))
+      who(viewer, db.borrower(viewer, number))
     } else {
-      "None"
+      none
     },
-    grower: if plate.source is :repayment {
-      who(db, viewer, db.grower(viewer, plate))
-    } else {
-      "The library"
-    },
+    grower: if plate.source is :repayment { who(viewer, db.grower(viewer, plate)) } else { none },
     has_reported: reports.has_reported(user, db, number),
     loan: loan_of(db, viewer, plate),
     obstacle: db.reserving_obstacle(plate) else db.own_obstacle(viewer, plate.strain_id, now),
@@ -72,9 +70,9 @@ export query record(user: User, db: State, now: Now, number: Int) -> Record {
 }
 
 // `member_id` is none if the viewer may not know it.
-fn who(db: State, viewer: Viewer, member_id: Text?) -> Text {
-  id = member_id else return "Known to the keeper"
-  if id == viewer.id { "You" } else { account.name_of(db, id) }
+fn who(viewer: Viewer, member_id: Text?) -> Party {
+  id = member_id else return :secret
+  if id == viewer.id { :you } else { :member(id) }
 }
 
 // This leaves out a hold that was lifted before the plate was registered.

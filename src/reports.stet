@@ -4,7 +4,6 @@ import calls
 import server/backend { Staff, Tx, User }
 import server/private_rows { Private }
 import ../share/plate { code, Reason }
-import ./account
 import ./entries { Entry, entry }
 import ./records { Report }
 import ./state { as_member, for_keeper, own, State }
@@ -30,7 +29,7 @@ pub data OpenReport {
   plate: Entry,
   strain_id: Int,
   strain: Text,
-  reporter: Text,
+  reporter_id: Text,
   observation: Text,
   at: Moment,
 }
@@ -45,7 +44,7 @@ pub fn open_reports(keeper: Staff, db: State) -> List<OpenReport> {
       plate: entry(db, plate),
       strain_id: plate.strain_id,
       strain: db.strain(plate.strain_id).name,
-      reporter: account.name_of(db, stored.owner),
+      reporter_id: stored.owner,
       observation: report.observation,
       at: report.at,
     }

@@ -7,6 +7,7 @@ import ./holds
 import ./loans
 import ./main { play }
 import ./notices { told }
+import ./people { id_of }
 
 with scenarios
 
@@ -67,6 +68,7 @@ test "a report is sent once, and is only answered by the keeper, with a hold tha
     expect ann.send(Server.reports.close(id, "Never mind")) fails e and e.kind is :forbidden
     expect keeper.send(Server.holds.place(3, "Mold", id)) fails e
       and e.message.contains("wouldn't cover LC-0004")
-    expect keeper.send(Server.desk.overview()).reports.map(it => it.reporter) == ["ann", "bo"]
+    expect keeper.send(Server.desk.overview()).reports.map(it => it.reporter_id)
+      == ["ann", "bo"].map(name => id_of(keeper, name))
   })
 }

@@ -34,7 +34,10 @@ test "a member joins the list, sees their place, and gets the next plate" with t
     tab = bo.open_tab("/strains/1")
     tab.click("Join the waiting list")
     expect tab.has_text(css(".lending"), "You're number 2 of 2")
-    expect keeper.open_tab("/desk").has_text(css("[aria-label='Running low']"), "Waiting: cy, bo")
+    expect keeper.open_tab("/desk").has_text(
+      css("[aria-label='Running low']"),
+      "Waiting: cy@example.com (cy), bo@example.com (bo)",
+    )
 
     // Joining again doesn't cost Cy their place.
     cy.send(Server.waiting.join(1))

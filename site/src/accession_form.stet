@@ -1,10 +1,11 @@
 // A plate's record, laid out like a printed accession form that has been typed on and stamped.
 import locale
 import ../../share/plate { code, codes }
-import ../../src/register { Record }
+import ../../src/register { Party, Record }
 import ./family_tree { FamilyTree }
 import ./mushroom { Mushroom }
 import ./parts { PlateLink }
+import ./roster { MemberLabel }
 
 pub view AccessionForm(record: Record) {
   live plate = record.plate
@@ -46,8 +47,12 @@ pub view AccessionForm(record: Record) {
         if not record.repaid_with.is_empty() { " with {codes(record.repaid_with)}" }
         if @plate.is_held { <strong class="held">", on hold"</strong> }
       </Box>
-      <Box label="Grown by">{record.grower}</Box>
-      <Box label="Borrower">{record.borrower}</Box>
+      <Box label="Grown by">
+        if record.grower is some(party) { <Who party={party}/> } else { "The library" }
+      </Box>
+      <Box label="Borrower">
+        if record.borrower is some(party) { <Who party={party}/> } else { "None" }
+      </Box>
       <Box label="Stamps" span={4}><Stamps record={record}/></Box>
       <Box label="Keeper's remarks" span={4}><Remarks record={record}/></Box>
       <Box label="Family tree" span={4}>
@@ -65,6 +70,14 @@ view Box(label: Str, span: Int = 1, children: view()) {
     <dt class="printed">{label}</dt>
     <dd>children()</dd>
   </div>
+}
+
+view Who(party: Party) {
+  match party {
+    :secret => "Known to the keeper"
+    :you => "You"
+    :member(id) => <MemberLabel member_id={id}/>
+  }
 }
 
 view Stamps(record: Record) {

@@ -7,20 +7,22 @@ import ../../share/plate { code }
 import ../../share/terms
 import ../../src/bench { ListedLoan }
 import ../../src/loans { Loan }
+import ../../src/people { Person }
 import ./loan_parts { Deadline }
 import ./parts { FormButton, PlateLink, PublicRemark }
 import ./repayment { Credits }
+import ./roster
 
 data Row { number: Int, code: Text, strain: Text, borrower: Text, due: Moment?, credits: Int }
 
 Row is fields.Fields
 
-pub view LoanTable(loans: [ListedLoan]) {
+pub view LoanTable(loans: [ListedLoan], people: [Person]) {
   live rows = loans.map(listed => Row {
     number: listed.number,
     code: code(listed.number),
     strain: listed.strain.name,
-    borrower: listed.borrower,
+    borrower: roster.label(people, listed.loan.borrower_id),
     due: listed.loan.deadline,
     credits: listed.credits,
   })

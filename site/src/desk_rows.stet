@@ -8,13 +8,16 @@ import ../../src/bench { ListedLoan }
 import ../../src/desk { Inspection, Shortage, StandingHold }
 import ../../src/holds
 import ../../src/loans
+import ../../src/people { Person }
 import ../../src/repayments
 import ../../src/reports { OpenReport }
 import ./loan_parts { CancelButton, Deadline }
 import ./parts { FormButton, PlateLink, PublicRemark }
+import ./roster
 
-pub view ReportRow(report: OpenReport) {
+pub view ReportRow(report: OpenReport, people: [Person]) {
   live number = report.plate.number
+  live reporter = roster.label(people, report.reporter_id)
   var is_closing = false
 
   <li>
@@ -25,7 +28,7 @@ pub view ReportRow(report: OpenReport) {
         if report.plate.is_held { <span class="badge danger">"On hold"</span> }
       </p>
       <p class="prose">"“{report.observation}”"</p>
-      <small>"From {report.reporter} · {locale.moment_date(report.at)}"</small>
+      <small>"From {@reporter} · {locale.moment_date(report.at)}"</small>
     </div>
     // allow(unchecked-edit): the field starts empty, and a report that has been answered is refused
     <FormButton
@@ -35,7 +38,7 @@ pub view ReportRow(report: OpenReport) {
       is_open={edit @is_closing}
       on.submit={await Server.reports.close(report.id, form)}
     >
-      <p class="muted">"This places no hold. Only {report.reporter} sees your reply."</p>
+      <p class="muted">"This places no hold. Only {@reporter} sees your reply."</p>
       <div><label>"Your reply" <textarea name="reply" required></textarea></label></div>
     </FormButton>
     <a
@@ -48,13 +51,14 @@ pub view ReportRow(report: OpenReport) {
   </li>
 }
 
-pub view PickupRow(listed: ListedLoan, is_reported: Bool) {
+pub view PickupRow(listed: ListedLoan, is_reported: Bool, people: [Person]) {
+  live borrower = roster.label(people, listed.loan.borrower_id)
   live decision = calls.deciding_on(listed.loan)
 
   <li>
     <div>
       <p><PlateLink number={listed.number}/> " {listed.strain.name}"</p>
-      <small>"For {listed.borrower} · " <Deadline listed={listed}/></small>
+      <small>"For {@borrower} · " <Deadline listed={listed}/></small>
       if listed.obstacle is some(obstacle) { <p class="danger">{obstacle.message}</p> }
       if is_reported {
         <p class="warning">"This strain has an open report. Look at that first."</p>
@@ -65,7 +69,7 @@ pub view PickupRow(listed: ListedLoan, is_reported: Bool) {
       <button
         aria-label="Hand over {code(listed.number)}"
         on.click={
-          question = "Hand {code(listed.number)} to {listed.borrower}?"
+          question = "Hand {code(listed.number)} to {@borrower}?"
           if await dialog.confirm(
             question,
             detail: "A plate that goes out never comes back.",
@@ -81,16 +85,15 @@ pub view PickupRow(listed: ListedLoan, is_reported: Bool) {
   </li>
 }
 
-pub view InspectionRow(inspection: Inspection) {
+pub view InspectionRow(inspection: Inspection, people: [Person]) {
   live plate = inspection.plate
+  live grower = roster.label(people, inspection.grower_id)
   var is_rejecting = false
 
   <li>
     <div>
       <p><PlateLink number={@plate.number}/> " {inspection.strain}"</p>
-      <small>
-        "Grown by {inspection.grower} · {@plate.medium.label} · {locale.date(@plate.plated_on)}"
-      </small>
+      <small>"Grown by {@grower} · {@plate.medium.label} · {locale.date(@plate.plated_on)}"</small>
       if @plate.is_held {
         <p class="danger">"This plate is on hold, so it can't pass."</p>
       }
@@ -120,11 +123,13 @@ pub view InspectionRow(inspection: Inspection) {
   </li>
 }
 
-pub view ShortageRow(shortage: Shortage) {
+pub view ShortageRow(shortage: Shortage, people: [Person]) {
+  live waiting = shortage.waiting_ids.map(id => roster.label(people, id))
+
   <li>
     <div>
       <p><a href="/strains/{shortage.strain_id}">{shortage.strain}</a></p>
-      if not shortage.waiting.is_empty() { <small>"Waiting: {shortage.waiting.join(", ")}"</small> }
+      if not @waiting.is_empty() { <small>"Waiting: {@waiting.join(", ")}"</small> }
     </div>
     <span class="badge" class.danger={shortage.clean_count == 0}>
       {shortage.clean_count.with_noun("clean plate", "clean plates")}

@@ -1,11 +1,13 @@
 // The keeper's desk, with a tray for each kind of job.
 import ../../src/desk { Desk }
+import ../../src/people
 import ./desk_loans { LoanTable }
 import ./desk_rows { HoldRow, InspectionRow, PickupRow, ReportRow, ShortageRow }
 import ./layout { Shell }
 
 view DeskScreen() at "/desk" in Shell {
   live desk = await Server.desk.overview()
+  live people = await Server.people.list()
 
   <title>"Keeper's desk"</title>
   <header>
@@ -15,7 +17,7 @@ view DeskScreen() at "/desk" in Shell {
   <Figures desk={@desk}/>
   <div class="trays">
     <Tray title="Reports" count={@desk.reports.size} empty="No contamination has been reported.">
-      for report in @desk.reports { <ReportRow report={report}/> }
+      for report in @desk.reports { <ReportRow report={report} people={@people}/> }
     </Tray>
     <Tray title="Standing holds" count={@desk.holds.size} empty="Nothing is on hold.">
       for hold in @desk.holds { <HoldRow hold={hold}/> }
@@ -25,12 +27,13 @@ view DeskScreen() at "/desk" in Shell {
         <PickupRow
           listed={listed}
           is_reported={@desk.reports.any(it => it.strain_id == listed.strain_id)}
+          people={@people}
         />
       }
     </Tray>
     <Tray title="To inspect" count={@desk.inspections.size} empty="No daughters are waiting.">
       for inspection in @desk.inspections key inspection.plate.number {
-        <InspectionRow inspection={inspection}/>
+        <InspectionRow inspection={inspection} people={@people}/>
       }
     </Tray>
     <Tray
@@ -38,12 +41,12 @@ view DeskScreen() at "/desk" in Shell {
       count={@desk.shortages.size}
       empty="Every strain has a plate to lend."
     >
-      for shortage in @desk.shortages { <ShortageRow shortage={shortage}/> }
+      for shortage in @desk.shortages { <ShortageRow shortage={shortage} people={@people}/> }
     </Tray>
   </div>
   <section>
     <h2>"Out on loan"</h2>
-    <LoanTable loans={@desk.loans}/>
+    <LoanTable loans={@desk.loans} people={@people}/>
   </section>
 }
 

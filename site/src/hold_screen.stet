@@ -7,6 +7,7 @@ import ../../src/holds { Choice }
 import ./family_tree { FamilyTree }
 import ./layout { Shell }
 import ./parts { PublicRemark }
+import ./roster { MemberLabel }
 
 view HoldScreen(number: Int, report: Text? = none) at "/plates/{number}/hold" in Shell {
   live plan = await Server.holds.plan(number)
@@ -30,7 +31,7 @@ view HoldScreen(number: Int, report: Text? = none) at "/plates/{number}/hold" in
   </hgroup>
   for open in @plan.reports {
     <blockquote class="prose report-quote">
-      "“{open.observation}” " <small>"from {open.reporter}"</small>
+      "“{open.observation}” " <small>"from " <MemberLabel member_id={open.reporter_id}/></small>
     </blockquote>
   }
   <FamilyTree plates={@plan.family} marked={@chosen?.covered else []} current={number} warns/>
