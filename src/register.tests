@@ -5,6 +5,7 @@ import ./account { joined }
 import ./club { batch, day, stocked_library }
 import ./holds
 import ./main { play }
+import ./repayments { two_daughters }
 
 with scenarios, test_tabs
 
@@ -72,5 +73,14 @@ test "the register can be narrowed to the plates that are on hold" {
     tab.click(css("button", text: "Hold"))
     tab.click(css("[role=option], [role=menuitemcheckbox], label", showing: "On hold"))
     expect tab.texts(css("tbody .plate-code")) == ["LC-0004", "LC-0002"]
+  })
+}
+
+test "the form that's printed to go with a daughter doesn't say who grew it" {
+  play(() => {
+    tab = two_daughters().0.open_tab("/plates/5")
+    expect box(tab, "Grown by") == "ann@example.com (ann)"
+    tab.set_printing(true)
+    expect not tab.screen().contains("ann@example.com")
   })
 }
