@@ -1,9 +1,10 @@
 import test_tabs { BrowserTab, css }
-import server/scenarios
+import server/scenarios { TestClient }
 import ./accession
 import ./account { joined }
 import ./club { batch, day, stocked_library }
 import ./holds
+import ./loans
 import ./main { play }
 import ./repayments { two_daughters }
 
@@ -82,5 +83,29 @@ test "the form that's printed to go with a daughter doesn't say who grew it" {
     expect box(tab, "Grown by") == "ann@example.com (ann)"
     tab.set_printing(true)
     expect not tab.screen().contains("ann@example.com")
+  })
+}
+
+fn printed(viewer: TestClient, number: Int) -> Text {
+  tab = viewer.open_tab("/plates/{number}")
+  tab.set_printing(true)
+  paper = tab.screen()
+  tab.close()
+  paper
+}
+
+test "whoever prints a record, it's the one that an outsider would print" {
+  set_time_limit(5m)
+  play(() => {
+    ((keeper, ann), bo, outsider) = (two_daughters(), joined("bo"), joined("cy"))
+    keeper.send(Server.repayments.pass(5))
+    bo.send(Server.loans.reserve(5))
+
+    // These have neither a borrower nor a grower, a borrower, both, and a grower.
+    for number in [1, 3, 5, 6] {
+      public = printed(outsider, number)
+      expect public.contains("LC-000{number}")
+      for insider in [copy keeper, copy ann, copy bo] { expect printed(insider, number) == public }
+    }
   })
 }
