@@ -59,4 +59,5 @@ Lineage:
 - Any member can report any plate, and can have one open report on it.
 - The keeper's remarks, and the reasons for holds, can be read by every member. What a member writes in a report is for the keeper alone.
 - Two members may have the same name, so the keeper is always shown a member's email address with it.
+- A printed record names no borrower or grower, even the keeper's copy, since it's kept with the culture.
 - Each notice is also sent by email.

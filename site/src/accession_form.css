@@ -50,6 +50,10 @@ dd { margin: .2rem 0 0; color: inherit; font: 1rem/1.35 var(--font-typed); overf
   .serial { flex: 1 0 100%; text-align: center }
 }
 
+.on-paper { display: none }
+
 @media print {
+  .on-screen { display: none }
+  .on-paper { display: inline }
   .accession-form { padding: 0; box-shadow: none; print-color-adjust: exact }
 }

@@ -72,12 +72,18 @@ view Box(label: Str, span: Int = 1, children: view()) {
   </div>
 }
 
+const secret = "Known to the keeper"
+
+// A printed form goes with the culture to its next borrower, so on paper it names nobody.
 view Who(party: Party) {
-  match party {
-    :secret => "Known to the keeper"
-    :you => "You"
-    :member(id) => <MemberLabel member_id={id}/>
-  }
+  <span class="on-screen">
+    match party {
+      :secret => "{secret}"
+      :you => "You"
+      :member(id) => <MemberLabel member_id={id}/>
+    }
+  </span>
+  <span class="on-paper">{secret}</span>
 }
 
 view Stamps(record: Record) {
