@@ -131,6 +131,35 @@ test "a borrower isn't overdue while they're waiting for the keeper" {
   })
 }
 
+// Returns the keeper, and Ann. Her daughter 5 has passed, gone out to Bo, and gone on hold.
+fn one_daughter_spoiled() -> (TestClient, TestClient) {
+  (keeper, ann) = two_daughters()
+  keeper.send(Server.repayments.pass(5))
+  lend(keeper, joined("bo"), 5)
+  _ = keeper.send(Server.holds.place(5, "Mold"))
+  (keeper, ann)
+}
+
+test "a borrower is told when a hold stops one of their daughters from counting" {
+  play(() => {
+    (_, ann) = one_daughter_spoiled()
+    expect told(ann).last()
+      == "LC-0005 is on hold, so it doesn't count towards your loan of LC-0003 unless that's lifted."
+  })
+}
+
+test "a held daughter that has left the library doesn't excuse a late loan" {
+  play(() => {
+    one_daughter_spoiled().0.send(Server.repayments.pass(6))
+    wait(24h * 30)
+    (keeper, ann) = (signed_in("admin"), signed_in("ann"))
+    expect is_overdue(ann)
+    expect told(ann).last() == "LC-0003 is nearly due. Please register 1 more daughter."
+    keeper.send(Server.holds.lift(1, ""))
+    expect status_of(ann, 3) is :repaid
+  })
+}
+
 test "the inspection that settles a loan is saved whole and once, even if the server crashes" {
   set_time_limit(5m)
   play(() => {
