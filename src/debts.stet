@@ -36,9 +36,28 @@ fn State.is_credit(self, daughter: Int, borrowed: Int) -> Bool {
 // How many daughters the borrower has yet to register. It's 0 while they're waiting for the keeper,
 // whether to inspect or to lift a hold.
 pub fn State.daughters_to_grow(self, plate: Plate) -> Int {
+  // A debt is only put off by two daughters that count, or that the keeper can still decide on.
+  claim if result == 0 and plate.status is :lent and not @is_held(plate) {
+    any first: Int {
+      any second: Int {
+        first != second
+          and @counts_or_is_with_keeper(first, plate.number)
+          and @counts_or_is_with_keeper(second, plate.number)
+      }
+    }
+  }
+
   if plate.status is not :lent or @is_held(plate) { return 0 }
   offered = @repayments(plate.number).count(it => it.status is :awaiting or it.status.has_passed())
   max(0, terms.plates_owed - offered)
+}
+
+spec fn State.counts_or_is_with_keeper(self, daughter: Int, borrowed: Int) -> Bool {
+  @is_credit(daughter, borrowed)
+    or (@plates.row(daughter) is some(row)
+      and row.ancestors.last() == borrowed
+      and row.source is :repayment
+      and row.status is :awaiting | :shelved | :reserved)
 }
 
 pub fn State.is_overdue(self, plate: Plate, now: Moment) -> Bool {

@@ -124,7 +124,28 @@ fn Model.is_overdue(self, number: Int) -> Bool {
   @at(number).status is :lent
     and @is_late(number)
     and not @is_held(number)
-    and @daughters(number).count(it => @at(it).status is not :rejected | :discarded) < 2
+    and @daughters(number).count(it => @counts(it) or @is_with_keeper(it)) < 2
+}
+
+fn Model.counts(self, daughter: Int) -> Bool {
+  @at(daughter).status is not :awaiting | :rejected | :discarded and not @is_held(daughter)
+}
+
+fn Model.is_with_keeper(self, number: Int) -> Bool {
+  @at(number).status is :awaiting | :shelved | :reserved
+}
+
+// How many daughters count towards each loan that's out.
+fn Model.credits(self) -> Map<Int, Int> {
+  lent = @plates.keys().filter(it => @at(it).status is :lent)
+  Map.of(lent, number => (number, @daughters(number).count(it => @counts(it))))
+}
+
+// The borrowers who now owe more than they did, and so have to be told. That leaves out the keeper,
+// whose own doing it was.
+fn Model.set_back_since(self, earlier: Map<Int, Int>) -> List<Int> {
+  set_back = @credits().keys().filter(it => (@credits().get(it) else 0) < (earlier.get(it) else 0))
+  set_back.filter_map(it => @at(it).borrower).filter(it => it != the_keeper)
 }
 
 fn Model.has_strain(self, member: Int, strain: Int) -> Bool {
@@ -228,8 +249,7 @@ fn Model.pass_days(edit self, days: Int) {
 
 fn Model.settle_debts(edit self) {
   for lent in @plates.keys().filter(it => @at(it).status is :lent) {
-    good = @daughters(lent).filter(it => @at(it).status is not :awaiting | :rejected | :discarded)
-    if good.count(it => not @is_held(it)) >= 2 {
+    if @daughters(lent).count(it => @counts(it)) >= 2 {
       @set(lent, :repaid, @at(lent).borrower)
       @turns.add(:repaid)
     }
@@ -390,8 +410,12 @@ fn play_story(
       members = names.map(name => signed_in(name))  // A session lasts only 30 days.
       model.take_step(step, member, number)
     } else if model.allows(step, member, number) {
+      (credits, notice_counts) = (model.credits(), members.map(it => told(it).size))
       expect send(members[the_keeper], members[member], step, number).status() == 200
       model.take_step(step, member, number)
+      for borrower in model.set_back_since(credits) {
+        expect told(members[borrower]).size > notice_counts[borrower]
+      }
     } else {
       expect 400 <= send(members[the_keeper], members[member], step, number).status() < 500
       model.note_refusal(step, member, number)
