@@ -48,11 +48,11 @@ Lineage:
 - A reservation has to leave a clean plate that's promised to nobody. If a hold or a discard then takes that one, the last clean plate stays in the library even though it's reserved.
 - A reservation lasts 7 days, held or not, and a loan 28 days from the handover. The keeper can add 14 days at a time, which count from today if it's late. Each deadline has 24 hours' grace, so the day that's shown is good to its end in any time zone.
 - A member may have 3 plates reserved or on loan, one of each strain, and can't reserve while a loan is overdue.
-- A loan isn't overdue while its plate is on hold, or while enough daughters to repay it are with the keeper.
+- A loan isn't overdue while its plate is on hold, or while two of its daughters count, are registered for inspection, or are on hold in the library. A held daughter that has gone out to someone else has to be replaced.
 - A borrower who still has daughters to grow is reminded a week before the loan is due.
 - Up to 6 daughters of one loan can wait for inspection. Spare ones can still be shelved after the loan is repaid.
 - A daughter that's registered under a standing hold brings no new notice, since its grower has had one for the parent.
-- A daughter that's discarded before the loan is repaid doesn't count towards it, and its grower is told.
+- A daughter that's discarded before the loan is repaid doesn't count towards it, and its grower is told. They're also told when a hold stops one from counting.
 - A plate can't be dated in the future, or before its parent.
 - The keeper's own transfers go straight to the shelf, leave the parent there, and never count towards anyone's debt.
 - When a plate comes free, it's reserved for whoever has waited longest for the strain, who gets the newest plate if there's a choice. Someone who can't borrow just then is passed over, and keeps their place. Disabling a member takes them off every list.

@@ -48,8 +48,24 @@ pub fn State.daughters_to_grow(self, plate: Plate) -> Int {
   }
 
   if plate.status is not :lent or @is_held(plate) { return 0 }
-  offered = @repayments(plate.number).count(it => it.status is :awaiting or it.status.has_passed())
-  max(0, terms.plates_owed - offered)
+  offered = @plates
+    .all_with_key(it => it.parent, plate.number)
+    .keys()
+    .filter(daughter => @is_offered(daughter))
+  prove offered.size < 2
+    or (offered[0] != offered[1]
+      and @counts_or_is_with_keeper(offered[0], plate.number)
+      and @counts_or_is_with_keeper(offered[1], plate.number))
+  max(0, terms.plates_owed - offered.size)
+}
+
+// The keeper can reject or discard a held daughter, but not one that has gone out to someone else.
+fn State.is_offered(self, daughter: Int) -> Bool {
+  plate = @plates.get(daughter) else return false
+  if plate.source is not :repayment { return false }
+  plate.status is :awaiting
+    or plate.status.is_in_library()
+    or (plate.status.has_passed() and not @is_held(plate))
 }
 
 spec fn State.counts_or_is_with_keeper(self, daughter: Int, borrowed: Int) -> Bool {

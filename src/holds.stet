@@ -70,12 +70,24 @@ export mutation place(
     }
   }
 
+  tell_grower(edit db, edit tx, db.plate(suspect))
+  prove db.keeps_notices(old db)
   db.holds.insert(id, Hold { suspect, reason, placed_at: tx.now })
   db.notify_holders(edit tx, covered, :hold, codes => {
     "Hold {id} covers {codes}. {advice} The keeper's reason: {reason}"
   })
 
   id
+}
+
+// Call this just before the suspect goes on hold, which stops it from counting towards a loan. Any
+// other plate that the hold covers has its parent covered too, so its grower gets the hold's
+// notice.
+fn tell_grower(edit db: State, edit tx: Tx, suspect: Plate) {
+  parent = db.plate(suspect.parent() else return)
+  if parent.status is not :lent or not db.credits(parent.number).has(suspect.number) { return }
+  news = "{code(suspect.number)} is on hold, so it doesn't count towards your loan of {code(parent.number)} unless that's lifted."
+  db.notify_holder(edit tx, parent, :loan, news)
 }
 
 export mutation lift(_keeper: Staff, edit db: State, edit tx: Tx, id: Int, remark: Remark) {
