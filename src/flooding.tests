@@ -1,13 +1,16 @@
 // Anyone can join, so no member may be able to bury the keeper's desk or use up the club's mail.
+import calls { Seen }
+import random
 import server/scenarios { TestClient }
 import ./accession
 import ./account { joined }
 import ./bench
-import ./club { batch, loan, stocked_library }
+import ./club { add_strain, batch, lend, stocked_library }
 import ./desk
 import ./loans
 import ./main { play }
 import ./notices { told }
+import ./repayments
 import ./reports
 import ./waiting
 
@@ -15,7 +18,7 @@ with scenarios
 
 fn cancel_all(member: TestClient) {
   for listed in member.send(Server.bench.mine()).loans {
-    member.send(Server.loans.cancel(loan(member, listed.number)))
+    if listed.loan.status is :reserved { member.send(Server.loans.cancel(Seen.of(listed.loan))) }
   }
 }
 
@@ -43,5 +46,37 @@ test "a member who reports every plate leaves only thirty reports on the desk" {
     (keeper, ann) = (large_library(), joined("ann"))
     for number in 1..=64 { _ = ann.post_call(Server.reports.send(number, "Green")) }
     expect keeper.send(Server.desk.overview()).reports.size == 30
+  })
+}
+
+// All that a member can change. Give a new mutation for members a case here.
+type Act = reserve | cancel | join | leave | report | register | mark_read
+
+test "whatever members do in a day with no keeper, each adds only so much" {
+  set_time_limit(5m)
+  var rng = random.new(u64(each(1..=3)))
+  play(() => {
+    keeper = large_library()
+    scarce = add_strain(keeper, "Scarce", daughters: 1)  // so that they can pass its plate around
+    members = ["ann", "bo", "cy"].map(name => joined(name))
+    lend(keeper, members[0], 3)
+
+    for _ in 0..1_500 {
+      (member, strain, number) = (members[rng.below(3)], 1 + rng.below(scarce), 1 + rng.below(66))
+      match Act.all[rng.below(Act.all.size)] {
+        :reserve => _ = member.post_call(Server.loans.reserve(number))
+        :cancel => cancel_all(member)
+        :join => _ = member.post_call(Server.waiting.join(strain))
+        :leave => member.send(Server.waiting.leave(strain))
+        :report => _ = member.post_call(Server.reports.send(number, "Green"))
+        :register => _ = member.post_call(Server.repayments.register(3, batch(1)))
+        :mark_read => member.send(Server.notices.mark_read(Int.max_value()))
+      }
+    }
+
+    // Someone who has had their ten turns keeps the places that they have, one for each strain.
+    for member in members { expect told(member).size <= 10 + 2 }
+    desk = keeper.send(Server.desk.overview())
+    expect desk.reports.size == 3 * 30 and desk.inspections.size == 6
   })
 }
