@@ -56,7 +56,8 @@ Lineage:
 - A plate can't be dated in the future, or before its parent.
 - The keeper's own transfers go straight to the shelf, leave the parent there, and never count towards anyone's debt.
 - When a plate comes free, it's reserved for whoever has waited longest for the strain, who gets the newest plate if there's a choice. Someone who can't borrow just then is passed over, and keeps their place. Disabling a member takes them off every list.
-- Any member can report any plate, and can have one open report on it.
+- Someone who has had 10 turns in 24 hours can't join another list until that's no longer so. They keep their places, and can still reserve a free plate.
+- Any member can report any plate, and can have one open report on it, and 30 in all.
 - The keeper's remarks, and the reasons for holds, can be read by every member. What a member writes in a report is for the keeper alone.
 - Two members may have the same name, so the keeper is always shown a member's email address with it.
 - A printed record names no borrower or grower, even the keeper's copy, since it's kept with the culture.

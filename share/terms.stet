@@ -7,6 +7,10 @@ pub const days_of_warning = 7
 pub const plates_owed = 2
 pub const most_open_loans = 3
 
+// These are well above what anyone needs, and keep one member from flooding the mail or the desk.
+pub const most_turns_a_day = 10
+pub const most_open_reports = 30
+
 // A deadline is shown as a date. With this long to spare, all of that day counts in any time zone.
 pub const grace = 24h
 

@@ -1,7 +1,7 @@
 // Anyone can join, so no member may be able to bury the keeper's desk or use up the club's mail.
 import calls { Seen }
 import random
-import server/scenarios { TestClient }
+import server/scenarios { TestClient, wait }
 import ./accession
 import ./account { joined }
 import ./bench
@@ -46,6 +46,39 @@ test "a member who reports every plate leaves only thirty reports on the desk" {
     (keeper, ann) = (large_library(), joined("ann"))
     for number in 1..=64 { _ = ann.post_call(Server.reports.send(number, "Green")) }
     expect keeper.send(Server.desk.overview()).reports.size == 30
+  })
+}
+
+test "someone who is waiting for twelve strains gets every turn, and can join again the next day" {
+  play(() => {
+    (keeper, ann) = (stocked_library(), joined("ann"))
+    for index in 0..12 {
+      ann.send(Server.waiting.join(add_strain(keeper, "Rare {index}", daughters: 0)))
+    }
+
+    for original in 5..=16 {
+      _ = keeper.send(Server.accession.transfer(original, batch(1)))
+      cancel_all(ann)
+    }
+
+    expect told(ann).size == 12
+    expect ann.send(Server.waiting.join(1)) fails e and e.message.contains("Try again tomorrow")
+    ann.send(Server.loans.reserve(3))
+    wait(24h)
+    ann.send(Server.waiting.join(2))
+  })
+}
+
+test "a member can report all that three loans put in their hands, and more once answered" {
+  play(() => {
+    (keeper, ann) = (large_library(), joined("ann"))
+
+    // Three borrowed plates with six daughters each would be 21.
+    for number in 1..=30 { ann.send(Server.reports.send(number, "Green")) }
+    expect ann.send(Server.reports.send(31, "Green")) fails e and e.message.contains("in person")
+    joined("bo").send(Server.reports.send(31, "Green"))
+    keeper.send(Server.reports.close(keeper.send(Server.desk.overview()).reports[0].id, "Clean"))
+    ann.send(Server.reports.send(31, "Green"))
   })
 }
 

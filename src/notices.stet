@@ -20,6 +20,14 @@ pub fn unread_count(user: User, db: State) -> Int {
   stored.count(row => own(as_member(user), row)?.is_read == false)
 }
 
+// How many plates the waiting lists have reserved for them in the last 24 hours.
+pub fn recent_turn_count(user: User, db: State, now: Moment) -> Int {
+  stored = db.notices.all().under(user.id).values()
+  stored.count(row => {
+    own(as_member(user), row) is some(notice) and notice.topic is :turn and now - notice.at < 24h
+  })
+}
+
 // `newest_id` is the newest that they were shown, so one that has come since stays unread.
 export mutation mark_read(user: User, edit db: State, edit tx: Tx, newest_id: Int) {
   for (key, stored) in db.notices.all().under(user.id).to_list() {

@@ -4,6 +4,7 @@ import calls
 import server/backend { Staff, Tx, User }
 import server/private_rows { Private }
 import ../share/plate { code, Reason }
+import ../share/terms
 import ./entries { Entry, entry }
 import ./records { Report }
 import ./state { as_member, for_keeper, own, State }
@@ -12,6 +13,13 @@ export mutation send(user: User, edit db: State, edit tx: Tx, number: Int, obser
   _ = db.plate(number)
   if has_reported(user, db, number) {
     fail calls.invalid("You've already reported this plate, and the keeper will answer soon.")
+  }
+
+  open_count = db.reports.all().values().count(stored => stored.owner == user.id)
+  if open_count >= terms.most_open_reports {
+    fail calls.invalid(
+      "The keeper has yet to answer {open_count} of your reports. Keep this plate sealed, and tell them in person."
+    )
   }
 
   db.reports.insert(
