@@ -1,6 +1,6 @@
 import test_tabs { css }
 import server/scenarios {
-  becomes_true, checkpoint, kill, last_as_reply, set_peer, start, TestClient, wait,
+  becomes_true, checkpoint, kill, last_as_reply, PeerResponse, set_peer, start, TestClient, wait,
 }
 import ./account { joined, signed_in }
 import ./club { batch, lend, loan, stocked_library }
@@ -103,6 +103,24 @@ test "a hold is mailed to the borrower, even if the relay is down and the server
       and letter.contains("https://app.example/notices")
     expect since.outgoing_calls("MAIL bo@example.com").is_empty()
   })
+}
+
+// Whether a hold's warning is mailed to Ann, if the relay behaves like this for a while first.
+fn is_mailed_after(trouble: PeerResponse, lasting: Duration) -> Bool {
+  keeper = stocked_library()
+  lend(keeper, joined("ann"), 4)
+  set_peer("smtp", trouble)
+  _ = keeper.send(Server.holds.place(2, "Green mold"))
+  wait(lasting)
+  set_peer("smtp", :ok)
+  since = checkpoint()
+  wait(1h)
+  letters = since.outgoing_calls("MAIL ann@example.com")
+  not letters.is_empty() and last_as_reply(letters).contains("Hold 1 covers LC-0004.")
+}
+
+test "a hold is still mailed if the relay refuses it at first, as when its allowance is used up" {
+  play(() => { expect is_mailed_after(:status(550), 1h) })
 }
 
 test "a grower is warned about a daughter that was rejected, which they may still have" {
