@@ -123,6 +123,12 @@ test "a hold is still mailed if the relay refuses it at first, as when its allow
   play(() => { expect is_mailed_after(:status(550), 1h) })
 }
 
+test "a hold is mailed once the relay is well, whatever ailed it for up to two weeks" {
+  set_time_limit(5m)
+  trouble = each(PeerResponse.status(451), :status(535), :status(552), :status(554), :down, :drop)
+  play(() => { expect is_mailed_after(trouble, each(10m, 24h * 13)) })
+}
+
 test "a grower is warned about a daughter that was rejected, which they may still have" {
   play(() => {
     (keeper, ann) = two_daughters()
