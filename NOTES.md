@@ -61,4 +61,4 @@ Lineage:
 - The keeper's remarks, and the reasons for holds, can be read by every member. What a member writes in a report is for the keeper alone.
 - Two members may have the same name, so the keeper is always shown a member's email address with it.
 - A printed record names no borrower or grower, even the keeper's copy, since it's kept with the culture.
-- Each notice is also sent by email.
+- Each notice is also sent by email. If the relay is down or refuses it, it's tried again for 14 days, so letters can arrive out of order.

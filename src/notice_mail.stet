@@ -22,10 +22,17 @@ pub Letters is jobs.Queue {
 // Runs until the server stops. `account_mail.send_links` logs what's wrong with the settings.
 pub fn send_letters() {
   (mailer, site_url) = (mail_settings.mailer(), mail_settings.site_url()) catch _ { return }
-  Letters {}.run_calls(database, :one_peer, job => send(mailer, site_url, job))
+
+  // A relay can refuse for a reason that passes, such as a full mailbox or a spent allowance.
+  options = jobs.Options { give_up: :not_ever }
+  Letters {}.run_calls(database, :one_peer, job => send(mailer, site_url, job), options: options)
 }
 
+// Without a limit, a mailbox that's gone would be tried forever.
+const longest_wait = 24h * 14
+
 fn send(mailer: Mailer, site_url: Href, job: jobs.Job<Letter>) {
+  if Clock.now() - job.added_at > longest_wait { fail jobs.give_up(error.other("too old to send")) }
   member = database.members().get(job.value.member_id) else return
   address =
     smtp.Address.parse_international(member.name) else fail jobs.give_up(error.other("bad address"))

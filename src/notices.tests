@@ -129,6 +129,10 @@ test "a hold is mailed once the relay is well, whatever ailed it for up to two w
   play(() => { expect is_mailed_after(trouble, each(10m, 24h * 13)) })
 }
 
+test "a letter that has been refused for two weeks is given up" {
+  play(() => { expect not is_mailed_after(:status(550), 24h * 15) })
+}
+
 test "a grower is warned about a daughter that was rejected, which they may still have" {
   play(() => {
     (keeper, ann) = two_daughters()
