@@ -312,3 +312,32 @@ test "nobody takes or gives up another member's place on a list" {
     promise(edit db, plate(4, [1], :reserved), "cy")
   }) == ""
 }
+
+// A library with 100 standing holds, whose strains each have an original and 300 daughters. The
+// daughters descend from one plate, which is on hold, so the original is the last clean plate.
+fn stricken_library(strain_count: Int) -> State {
+  var db = State {}
+  for id in 1..=100 { db.holds.put(id, Hold { ..hold, suspect: -id }) }
+  for strain_id in 1..=strain_count {
+    (original, suspect) = (strain_id * 1_000, strain_id * 1_000 + 1)
+    db.strains.put(strain_id, oyster)
+    db.holds.put(100 + strain_id, Hold { ..hold, suspect })
+    put(edit db, Plate { ..plate(original, []), strain_id })
+    put(edit db, Plate { ..plate(suspect, [original]), strain_id })
+    for number in suspect + 1..suspect + 300 {
+      put(edit db, Plate { ..plate(number, [original, suspect]), strain_id })
+    }
+  }
+
+  db
+}
+
+// Every change ends by serving the lists, and no other change can run meanwhile. This takes well
+// under a second, and minutes if a strain's plates are searched for each person who is waiting.
+test "a long list for a strain that's on hold is served quickly" {
+  set_time_limit(10s)
+  var db = stricken_library(1), tx = saved_state.fake_tx("ann", day(0), Role.member.rank())
+  for member in 0..20_000 { db.waiting.put((1, "{member}"), member.zero_pad(5)) }
+  db.serve_queues(edit tx)
+  expect db.waiting.size() == 20_000
+}
