@@ -341,3 +341,23 @@ test "a long list for a strain that's on hold is served quickly" {
   db.serve_queues(edit tx)
   expect db.waiting.size() == 20_000
 }
+
+test "long lists are served quickly and in turn, however many strains and spare plates there are" {
+  set_time_limit(10s)
+  (strain_count, spare_count) = (each(1, 5), each(0, 2))
+  var db = stricken_library(strain_count)
+  var tx = saved_state.fake_tx("ann", day(0), Role.member.rank())
+  for member in 0..20_000 {
+    db.waiting.put((1 + member % strain_count, "{member}"), member.zero_pad(5))
+  }
+
+  // Only the last strain has spares. The others' lists, which come between, have nothing to give.
+  original = strain_count * 1_000
+  for spare in 0..spare_count {
+    put(edit db, Plate { ..plate(original + 500 + spare, [original]), strain_id: strain_count })
+  }
+
+  db.serve_queues(edit tx)
+  expect db.borrowers.all().values().reversed()
+    == List.filled_by(spare_count, turn => Text("{(turn + 1) * strain_count - 1}"))
+}
