@@ -61,6 +61,8 @@ fn State.serve_queues(edit self, edit tx: saved_state.Tx) {
   claim @plates.has_same_origin((old self).plates)
     and @borrowers.has_same_origin((old self).borrowers)
 
+  // Serving never frees a plate, so a strain that has run out needn't be searched again.
+  var run_out = Set<Int>()
   in_turn = @waiting.all().to_list().sorted_by(((_, ticket)) => ticket)
   for ((strain_id, member_id), _) in in_turn {
     invariant @has_only_served(old self, tx.now)
@@ -68,7 +70,11 @@ fn State.serve_queues(edit self, edit tx: saved_state.Tx) {
     invariant @has_served_leavers(old self)
     invariant @keeps_notices(old self)
 
-    @offer_plate(edit tx, strain_id, member_id)
+    if run_out.has(strain_id) or @borrowing_obstacle(member_id, strain_id, tx.now) is not none {
+      continue
+    }
+
+    if not @offer_plate(edit tx, strain_id, member_id) { run_out.add(strain_id) }
   }
 }
 
@@ -98,14 +104,15 @@ spec fn State.has_served_leavers(self, earlier: State) -> Bool {
   }
 }
 
-fn State.offer_plate(edit self, edit tx: saved_state.Tx, strain_id: Int, member_id: Str) {
+// Returns false if the strain has no plate to lend.
+fn State.offer_plate(edit self, edit tx: saved_state.Tx, strain_id: Int, member_id: Str) -> Bool {
   if not @waiting.has((strain_id, member_id)) { panic("each place on a list is visited once") }
-  if @borrowing_obstacle(member_id, strain_id, tx.now) is not none { return }
-  plate = @next_to_lend(strain_id) else return
+  plate = @next_to_lend(strain_id) else return false
   @waiting.remove((strain_id, member_id))
   @promise(plate, member_id, tx.now)
   news = "{code(plate.number)} is reserved for you. Collect it within {terms.days_to_collect} days."
   @notify(edit tx, member_id, :turn, plate.number, news)
+  true
 }
 
 // The newest plate goes, which leaves the library those that are nearer the original.
