@@ -40,6 +40,18 @@ test "a species keeps one spelling, and a strain has one entry" {
   })
 }
 
+test "the keeper can correct the spelling of a species that two strains share" {
+  play(() => {
+    (keeper, misspelled) = (signed_in("admin"), Strain { ..oyster, species: "oYster" })
+    for name in ["Harbor Blue", "Pearl"] {
+      _ = keeper.send(Server.strains.add(Strain { ..misspelled, name }))
+    }
+
+    _ = keeper.send(Server.strains.update(1, Edit.of(misspelled, oyster)))
+    expect keeper.send(Server.catalog.list()).map(it => it.strain.species) == ["Oyster", "Oyster"]
+  })
+}
+
 test "a member can't add or edit a strain, and a stale edit is refused" {
   play(() => {
     (keeper, ann) = (signed_in("admin"), joined("ann"))
