@@ -52,6 +52,41 @@ test "the keeper can correct the spelling of a species that two strains share" {
   })
 }
 
+const spellings: List<Text> = ["Oyster", "oyster", "OYSTER ", "Shiitake", "shiitake"]
+
+type Spelling = Int where 0 <= it < 5
+
+fn species_key(species: Str) -> Text { species.trim().lower_ascii() }
+
+test "an edit that's accepted always shows, and a species is left with one spelling" (
+  first: Spelling,
+  second: Spelling,
+  third: Spelling,
+  typed: Spelling,
+) {
+  play(() => {
+    keeper = signed_in("admin")
+    for index, spelling in [first, second, third] {
+      _ = keeper.send(Server.strains.add(Strain {
+        ..oyster,
+        name: "No. {index}",
+        species: spellings[spelling],
+      }))
+    }
+
+    before = keeper.send(Server.catalog.list()).map(it => it.strain)
+    edited = Strain { ..before[0], species: spellings[typed] }
+    _ = keeper.send(Server.strains.update(1, Edit.of(before[0], edited)))
+    after = keeper.send(Server.catalog.list()).map(it => it.strain)
+
+    expect (after[0] == before[0]) == (edited == before[0])
+    expect after.map(it => species_key(it.species))
+      == [edited, before[1], before[2]].map(it => species_key(it.species))
+    expect Set.of(after.map(it => it.species)).size
+      == Set.of(after.map(it => species_key(it.species))).size
+  })
+}
+
 test "a member can't add or edit a strain, and a stale edit is refused" {
   play(() => {
     (keeper, ann) = (signed_in("admin"), joined("ann"))
