@@ -53,6 +53,7 @@ Lineage:
 - Up to 6 daughters of one loan can wait for inspection. Spare ones can still be shelved after the loan is repaid.
 - A daughter that's registered under a standing hold brings no new notice, since its grower has had one for the parent.
 - A daughter that's discarded before the loan is repaid doesn't count towards it, and its grower is told. They're also told when a hold stops one from counting.
+- A species has one spelling. A new strain takes the catalog's, and correcting its capitals in one strain corrects them in all.
 - A plate can't be dated in the future, or before its parent.
 - The keeper's own transfers go straight to the shelf, leave the parent there, and never count towards anyone's debt.
 - When a plate comes free, it's reserved for whoever has waited longest for the strain, who gets the newest plate if there's a choice. Someone who can't borrow just then is passed over, and keeps their place. Disabling a member takes them off every list.

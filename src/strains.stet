@@ -14,9 +14,26 @@ export mutation add(_keeper: Staff, edit db: State, strain: Strain) -> Int {
 
 // allow(mass-assignment): every field of a strain is the keeper's to set
 export mutation update(_keeper: Staff, edit db: State, id: Int, change: Edit<Strain>) -> Strain {
-  strain = fit_into_catalog(db, id, change.over(db.strain(id)))
+  saved = db.strain(id)
+  typed = change.over(saved)
+  if typed.species != saved.species and is_same(typed.species, saved.species) {
+    respell(edit db, typed.species)
+  }
+
+  strain = fit_into_catalog(db, id, typed)
   db.strains.put(id, strain)
   strain
+}
+
+// Gives every strain of the species this spelling of it.
+fn respell(edit db: State, species: Name) {
+  for (id, strain) in db.strains.all().to_list() {
+    invariant every kept: Int {
+      (old db).strains.row(kept) is none or db.strains.row(kept) is not none
+    }
+
+    if is_same(strain.species, species) { db.strains.put(id, Strain { ..strain, species }) }
+  }
 }
 
 // Refuses a second entry for the same strain. Members browse by species, so one that's already in
