@@ -105,6 +105,7 @@ pub fn enter_daughters(
   source: Source,
 ) -> List<Int> {
   claim only_adds_daughters(old db, db, parent, batch, source)
+  claim if source is :repayment { db.has_only_registered(old db) }
 
   check_has_come(batch.plated_on, now)
   if batch.plated_on < parent.plated_on {
@@ -114,6 +115,7 @@ pub fn enter_daughters(
   var numbers = List<Int>()
   for _ in 0..batch.count {
     invariant only_adds_daughters(old db, db, parent, batch, source)
+    invariant if source is :repayment { db.has_only_registered(old db) }
 
     number = db.plates.size() + 1
     db.plates.insert(number, daughter_of(parent, number, batch, source))

@@ -72,3 +72,11 @@ pub fn State.stamps_on(self, number: Int) -> List<Stamp> { @stamps.all().under(n
 pub fn State.stamp(edit self, number: Int, mark: Mark, at: Moment, remark: Remark = "") {
   @stamps.insert((number, @stamps.count_under(number)), Stamp { mark, at, remark })
 }
+
+// For the proofs of the rules: the only stamps that change are new, and say “Registered”.
+pub spec fn State.has_only_registered(self, earlier: State) -> Bool {
+  every key: (Int, Int) {
+    identical(@stamps.row(key), earlier.stamps.row(key))
+      or (earlier.stamps.row(key) is none and @stamps.row(key)?.mark == :registered)
+  }
+}

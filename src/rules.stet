@@ -41,6 +41,14 @@ pub State is saved_state.Stored {
       tx.keeps_rule("a plate's ancestry is never rewritten", keeps_pedigrees(before, after))
     proved require kept_pedigrees
 
+    kept_numbers =
+      tx.keeps_rule("a plate is saved under its own number", has_own_numbers(before, after))
+    proved require kept_numbers
+
+    platings_stay = keeps_platings(before, after, is_keeper)
+    kept_platings = tx.keeps_rule("no member changes a plate's date or medium", platings_stay)
+    proved require kept_platings
+
     in_order = moves_in_order(before, after, is_keeper)
     kept_order = tx.keeps_rule("a plate goes from one status to the next in order", in_order)
     proved require kept_order
@@ -48,6 +56,11 @@ pub State is saved_state.Stored {
     stamps_stay = stamps.all_old_rows(before.stamps, _ => false)
     kept_stamps = tx.keeps_rule("a stamp is never changed", stamps_stay)
     proved require kept_stamps
+
+    keeper_stamps =
+      stamps.all_changes(before.stamps, (_, _, now) => is_keeper or now?.mark == :registered)
+    kept_marks = tx.keeps_rule("only the keeper stamps anything but a registration", keeper_stamps)
+    proved require kept_marks
 
     // ## Lending
 

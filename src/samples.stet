@@ -47,6 +47,7 @@ spec fn only_shelves(before: State, after: State) -> Bool {
     identical(after.plates.row(number), before.plates.row(number))
       or (before.plates.row(number) is none
         and after.plates.row(number) is some(plate)
+        and plate.number == number
         and plate.status is :shelved
         and after.is_traceable(plate.pedigree()))
   }

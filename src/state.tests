@@ -92,9 +92,36 @@ test "a plate's ancestry is never rewritten, and nor are its stamps" {
   expect broken_by("keeper", db => db.stamps.remove((1, 0))).contains("stamp")
 }
 
+test "only the keeper could correct a plate's date or medium" {
+  for rewritten in [
+    Plate { ..plate(2, [1]), medium: :water },
+    Plate { ..plate(2, [1]), plated_on: time.date(day(1)) },
+  ] {
+    expect broken_by("keeper", db => put(edit db, rewritten)) == ""
+    expect broken_by("ann", db => put(edit db, rewritten)).contains("date or medium")
+  }
+}
+
+test "a plate is saved under its own number" {
+  expect broken_by("bo", db => db.plates.put(9, daughter(7, :awaiting))).contains("its own number")
+}
+
+test "a member's only stamp is the one for registering a daughter" {
+  expect broken_by("bo", db => db.stamp(7, :registered, day(0))) == ""
+  for mark in Mark.all.filter(it => it is not :registered) {
+    expect broken_by("keeper", db => db.stamp(7, mark, day(0))) == ""
+    expect broken_by("bo", db => db.stamp(7, mark, day(0))).contains("only the keeper stamps")
+  }
+}
+
 test "every plate can be traced to an original of its own strain" {
   expect broken_by("keeper", db => put(edit db, plate(9, [1, 2]))) == ""
-  orphan = each(plate(9, [2]), plate(9, [1, 8]), Plate { ..plate(9, [1]), strain_id: 2 })
+  orphan = each(
+    plate(9, [2]),
+    plate(9, [1, 8]),
+    Plate { ..plate(9, [1]), strain_id: 2 },
+    Plate { ..plate(9, [1]), source: :original },
+  )
   expect broken_by("keeper", db => put(edit db, orphan)).contains("traced")
 }
 

@@ -8,6 +8,20 @@ fn keeps_pedigrees(before: State, after: State) -> Bool {
   )
 }
 
+fn keeps_platings(before: State, after: State, is_keeper: Bool) -> Bool {
+  after.plates.all_changes(before.plates, (_, was, now) => {
+    is_keeper or was is none or (was?.plated_on == now?.plated_on and was?.medium == now?.medium)
+  })
+}
+
+// A hold finds a plate by the number in its row, and everything else by its key.
+fn has_own_numbers(before: State, after: State) -> Bool {
+  after.plates.all_changes(
+    before.plates,
+    (number, was, now) => was is not none or now?.number == number,
+  )
+}
+
 fn plates_are_traceable(before: State, after: State) -> Bool {
   after.plates.all_new_values(
     before.plates,
@@ -21,7 +35,9 @@ pub fn State.is_traceable(self, pedigree: Pedigree) -> Bool {
   Pedigree { strain_id, ancestors, source, .. } = pedigree
   number = ancestors.last() else return source is :original and @strains.has(strain_id)
   parent = @plates.get(number) else return false
-  parent.strain_id == strain_id and ancestors == parent.ancestors + [number]
+  source is not :original
+    and parent.strain_id == strain_id
+    and ancestors == parent.ancestors + [number]
 }
 
 fn moves_in_order(before: State, after: State, is_keeper: Bool) -> Bool {
