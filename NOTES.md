@@ -8,7 +8,12 @@ The brief leaves these open. Each says what the library does today.
 - **Does a later hold reopen a debt that was settled?** No. But while a loan is open, a daughter that passed inspection stops counting for as long as it's held.
 - **Who "has" a plate that was cut up?** Its borrower, even after repaying, since they may still be growing from it. So they get the notice of a hold.
 - **Does a report stop a plate from going out?** No, only the keeper's hold does. The desk warns the keeper about a strain that has an open report.
-- **Who is a member?** Anyone who confirms an email address. To take members only by invitation, change share/joining.stet.
+- **Who is a member?** Anyone who confirms an email address. Every limit is for one account, so someone with several addresses can reserve every spare plate. To take members only by invitation, change share/joining.stet.
+- **Should a member keep their turn if their reserved plate is held or discarded?** They don't. A held reservation lapses after its week, though they couldn't collect it, and they start again at the back of the list. Its week could pause, or they could go back to the front.
+- **Should registering daughters be enough to put off a late loan?** It is, even if they're never brought in, until the keeper rejects them. The member can then register two more. The keeper could be asked to mark them as received.
+- **Can a daughter be dated before its parent was handed over?** Yes, as long as it's no older than its parent. It could be refused, at the cost of a handover that the keeper recorded late.
+- **Should the reason for a write-off or a rejection be public?** It is, and the form warns against naming anyone, but "moved away" can still give a borrower away. It could go only to the borrower.
+- **Should disabling a member end their reservations?** It doesn't, so those stand until they lapse or the keeper cancels them. A disabled member is still mailed their notices, since they may have a held plate.
 
 ## Rules that must always hold
 
