@@ -5,7 +5,8 @@ import server/scenarios { TestClient }
 import ../share/plate { Status }
 import ../share/strain { Strain }
 import ./accession { Batch }
-import ./account { signed_in }
+import ./account { joined, signed_in }
+import ./catalog
 import ./loans { Loan }
 import ./register
 import ./repayments
@@ -13,6 +14,7 @@ import ./reports
 import ./reset
 import ./samples
 import ./strains { oyster }
+import ./waiting
 
 // A scene starts on March 1, 2027.
 pub fn day(text: Str) -> time.Date { time.Date.parse(text) else panic("not a date") }
@@ -42,6 +44,19 @@ pub fn add_strain(keeper: TestClient, name: Str, daughters: Int = 2) -> Int {
 
   id
 }
+
+// Returns the keeper, Ann and Bo. Strain 1 has only its original, 1, and a transfer, 2. Ann has
+// just reserved 2, and Bo is on the waiting list.
+pub fn one_spare_plate() -> (TestClient, TestClient, TestClient) {
+  (keeper, ann, bo) = (signed_in("admin"), joined("ann"), joined("bo"))
+  id = add_strain(keeper, "Scarce", daughters: 1)
+  ann.send(Server.loans.reserve(2))
+  bo.send(Server.waiting.join(id))
+  (keeper, ann, bo)
+}
+
+// Their place on strain 1's waiting list.
+pub fn place_of(member: TestClient) -> Int? { member.send(Server.catalog.strain(1)).place_in_queue }
 
 // The plate's loan, as this person's screen would show it now.
 pub fn loan(viewer: TestClient, number: Int) -> Seen<Loan> {

@@ -1,4 +1,4 @@
-// Anyone can join, so no member may be able to bury the keeper's desk or use up the club's mail.
+// No member may be able to bury the keeper's desk or use up the club's mail.
 import calls { Seen }
 import random
 import server/scenarios { TestClient, wait }

@@ -1,6 +1,7 @@
-import test_tabs { open_tab }
+import test_tabs { css, open_tab }
 import server/scenarios { TestClient, anonymous, checkpoint }
-import ./account { mailed_code, signed_in }
+import ./account { mailed_code, sign_in_by_form, signed_in }
+import ./club { one_spare_plate, place_of }
 import ./main { play }
 import ./people
 import ./reset
@@ -36,6 +37,22 @@ test "the keeper invites another keeper, demotes them, and disables them"
     expect ann.send(Server.people.list()) fails e and e.kind is :forbidden
     office.click("Disable ann@example.com")
     expect ann.send(Server.people.list()) fails e and e.kind is :signed_out
+  })
+}
+
+test "someone who is invited chooses a password, signs in and joins a list"
+    with scenarios, test_tabs {
+  play(() => {
+    ((keeper, _, bo), since) = (one_spare_plate(), checkpoint())
+    keeper.send(Server.people.invite("Cy", "cy@example.com", :member))
+    tab = open_tab("/reset#{mailed_code("cy", since)}")
+    tab.type("Password", "a-password")
+    tab.click("Set password")
+    tab.click("Sign in with it")
+    sign_in_by_form(tab, "cy", "a-password")
+    tab.visit("/strains/1")
+    tab.click("Join the waiting list")
+    expect tab.has_text(css(".lending"), "You're number 2 of 2") and place_of(bo) == 1
   })
 }
 
