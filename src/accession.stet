@@ -53,9 +53,8 @@ export mutation discard(
   if not plate.status.is_in_library() { fail calls.invalid("{code(number)} isn't in the library.") }
   seen.check_unchanged(Specimen { number, status: plate.status })
   if plate.status is :reserved {
-    news = "{code(number)} has been discarded, which ends your reservation. The keeper's reason: {reason}"
-    db.notify_holder(edit tx, plate, :reservation, news)
-    db.release(plate)
+    cause = "{code(number)} has been discarded, which ends your reservation. The keeper's reason: “{reason}”."
+    db.release_keeping_turn(edit tx, plate, cause)
   }
 
   db.plates.put(number, Plate { ..plate, status: :discarded, deadline: none })

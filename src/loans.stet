@@ -3,7 +3,7 @@ import calls { Seen }
 import server/backend { Staff, Tx, User }
 import server/jobs
 import ../share/plate { code, Reason, Status }
-import ../share/terms
+import ../share/terms { Obstacle }
 import ./records { Plate }
 import ./reminders
 import ./state { as_keeper, as_member, database, State, Viewer }
@@ -25,6 +25,11 @@ export mutation reserve(_user: User, edit db: State, edit tx: Tx, number: Int) {
 export mutation cancel(user: User, edit db: State, edit tx: Tx, seen: Seen<Loan>) {
   plate = as_seen(db, as_member(user), seen, :reserved)
   news = "The keeper has canceled your reservation of {code(plate.number)}."
+  is_own = db.borrower(as_member(user), plate.number) == tx.user_id
+  if not is_own and db.handover_obstacle(plate) is some(obstacle) {
+    return db.release_keeping_turn(edit tx, plate, "{news} It was {as_cause(obstacle)}.")
+  }
+
   db.notify_holder(edit tx, plate, :reservation, news)
   db.release(plate)
 }
@@ -87,7 +92,19 @@ pub fn end_lapsed_reservations() {
 fn lapse(edit db: State, edit tx: Tx, number: Int) {
   plate = db.plate(number) catch _ { panic("a plate that's due is there") }
   if not plate.has_lapsed(tx.now) { return }
+  if db.handover_obstacle(plate) is some(obstacle) {
+    cause = "Your reservation has lapsed while {code(number)} was {as_cause(obstacle)}."
+    return db.release_keeping_turn(edit tx, plate, cause)
+  }
+
   news = "{code(number)} wasn't collected in time, so your reservation has lapsed."
   db.notify_holder(edit tx, plate, :reservation, news)
   db.release(plate)
+}
+
+// Only these two obstacles can stop a handover.
+fn as_cause(obstacle: Obstacle) -> Text {
+  require obstacle is :held | :last_clean
+
+  if obstacle is :held { "on hold" } else { "the strain's last clean plate, which can't go out" }
 }

@@ -99,7 +99,7 @@ test "a screen that's out of date can't hand over or discard what's now someone 
     expect keeper.send(Server.accession.discard(on_shelf, "Dry")) fails e
       and e.code == "changed_elsewhere"
     keeper.send(Server.accession.discard(Seen.of(Specimen { number: 3, status: :reserved }), "Dry"))
-    bo.send(Server.loans.reserve(4))
+    expect loan(bo, 4).value.status is :reserved  // Bo has kept his turn.
   })
 }
 

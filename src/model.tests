@@ -72,6 +72,7 @@ data Model {
   holds: Map<Int, Int> = Map(),
   holds_placed: Int = 0,
   queue: List<Place> = [],
+  kept: List<Place> = [],            // the places in the queue that are kept turns
   warnings: List<(Int, Text)> = [],  // to whom, and how each begins
   today: Int = 0,
   changes: Int = 0,
@@ -162,6 +163,11 @@ fn Model.free(self, strain: Int) -> List<Int> {
   if shelved.size > 1 { shelved } else { [] }
 }
 
+fn Model.can_go_out(self, number: Int) -> Bool {
+  strain = @at(number).strain
+  not @is_held(number) and @clean(strain, :reserved).size + @clean(strain, :shelved).size > 1
+}
+
 // A step that's about a strain takes the plate's, and :lift takes the number as a hold's.
 fn Model.allows(self, step: Step, member: Int, number: Int) -> Bool {
   plate = @at(number)
@@ -170,9 +176,7 @@ fn Model.allows(self, step: Step, member: Int, number: Int) -> Bool {
     :reserve =>
       plate.status is :shelved and @may_borrow(member, strain) and @free(strain).has(number)
     :cancel => plate.status is :reserved and (plate.borrower == member or member == the_keeper)
-    :hand_over => plate.status is :reserved
-      and not @is_held(number)
-      and @clean(strain, :reserved).size + @clean(strain, :shelved).size > 1
+    :hand_over => plate.status is :reserved and @can_go_out(number)
     :extend | :write_off => plate.status is :lent
     :register => plate.status is :lent
       and plate.borrower == member
@@ -191,7 +195,11 @@ fn Model.take_step(edit self, step: Step, member: Int, number: Int) {
   place = Place { strain: plate.strain, member }
   match step {
     :reserve => @promise(number, member)
-    :cancel | :pass => @set(number, :shelved, none)
+    :cancel => {
+      if plate.borrower != member and not @can_go_out(number) { @keep_turn(number) }
+      @set(number, :shelved, none)
+    }
+    :pass => @set(number, :shelved, none)
     :hand_over => @set(number, :lent, plate.borrower, last_day: @today + 28)
     :extend => {
       @turns.add(if @is_late(number) { :extended_late } else { :extended_early })
@@ -203,7 +211,10 @@ fn Model.take_step(edit self, step: Step, member: Int, number: Int) {
     :reject => @set(number, :rejected, none)
     :original => @add(plate.strain, none, :shelved)
     :transfer => @add(plate.strain, number, :shelved)
-    :discard => @set(number, :discarded, none)
+    :discard => {
+      if plate.status is :reserved { @keep_turn(number) }
+      @set(number, :discarded, none)
+    }
     :hold => @place_hold(number)
     :lift => _ = @holds.swap_remove(number)
     :wait => if not @queue.has(place) { @queue.push(place) }
@@ -214,6 +225,13 @@ fn Model.take_step(edit self, step: Step, member: Int, number: Int) {
 
   @settle_debts()
   @serve()
+}
+
+fn Model.keep_turn(edit self, number: Int) {
+  plate = @at(number)
+  place = Place { strain: plate.strain, member: plate.borrower else panic("it's reserved") }
+  @queue.insert(@kept.size, place)
+  @kept.push(place)
 }
 
 fn Model.place_hold(edit self, suspect: Int) {
@@ -240,6 +258,7 @@ fn Model.pass_days(edit self, days: Int) {
   @today += days
   lapsed = @plates.keys().filter(it => @at(it).status is :reserved and @is_late(it))
   for number in lapsed.sorted_by(it => @at(it).promised_in) {
+    if not @can_go_out(number) { @keep_turn(number) }
     @set(number, :shelved, none)
     waited = @queue.size
     @serve()
@@ -270,6 +289,7 @@ fn Model.serve(edit self) {
     }
   }
 
+  @kept.retain(place => still_waiting.has(place))
   @queue = still_waiting
   @changes += 1
 }
@@ -459,7 +479,7 @@ test "the server agrees with a plain model, over a season with four strains" wit
   set_time_limit(5m)
 
   // About one story in four takes every turn. If a change to the steps loses one, find other seeds.
-  seed = u64(each(5, 10, 11, 15))
+  seed = u64(each(5, 9, 11, 13))
   play(() => {
     turns = play_story(seed, season, 300, strain_count: 4, borrower_count: 4)
     expect Turn.all.filter(turn => not turns.has(turn)).is_empty()

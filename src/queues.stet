@@ -33,6 +33,20 @@ pub fn State.join_queue(edit self, edit tx: saved_state.Tx, strain_id: Int) {
   if not @waiting.has(key) { @waiting.insert(key, tx.new_id()) }
 }
 
+// Ends a reservation whose plate couldn't be collected, and keeps that member's turn. `cause`
+// begins their notice.
+pub fn State.release_keeping_turn(edit self, edit tx: saved_state.Tx, plate: Plate, cause: Str) {
+  member_id = @borrowers.get(plate.number) else panic("a reserved plate has a borrower")
+  @waiting.put((plate.strain_id, member_id), kept_ticket(edit tx))
+  news = "{cause} You've kept your turn on the waiting list."
+  @notify_holder(edit tx, plate, :reservation, news)
+  @release(plate)
+}
+
+// Any other ticket is a new id, which is in hex and sorts after the earlier ones. The hyphen puts
+// this one ahead of all those, and its id puts it behind earlier kept turns.
+fn kept_ticket(edit tx: saved_state.Tx) -> Text { "-{tx.new_id()}" }
+
 pub fn State.leave_queue(edit self, member_id: Str, strain_id: Int) {
   @waiting.remove((strain_id, member_id))
 }

@@ -40,7 +40,7 @@ pub type State {
   // It isn't `pub`, which hides more than a `Private` row would, since any code can read its owner.
   borrowers: store.Table<Int, Text, store.InMemory, BorrowerIndexes> = store.Table(),
 
-  // By strain and member. Each has a ticket, which sorts after those that were given out earlier.
+  // By strain and member. Each has a ticket, and the one that sorts first is served first.
   waiting: store.Table<(Int, Text), Text> = store.Table(),
 }
 

@@ -67,7 +67,10 @@ fn broken_by(user_id: Str, make_edit: fn(edit State)) -> Text {
 }
 
 fn broken_at(now: Moment, user_id: Str, make_edit: fn(edit State)) -> Text {
-  before = sample_state()
+  broken_from(sample_state(), now, user_id, make_edit)
+}
+
+fn broken_from(before: State, now: Moment, user_id: Str, make_edit: fn(edit State)) -> Text {
   role = if user_id == "keeper" { Role.keeper } else { Role.member }
   var after = copy before, tx = saved_state.fake_tx(user_id, now, role.rank())
   make_edit(edit after)
@@ -337,6 +340,46 @@ test "nobody takes or gives up another member's place on a list" {
   expect broken_by("ann", db => {
     db.waiting.remove((1, "cy"))
     promise(edit db, plate(4, [1], :reserved), "cy")
+  }) == ""
+}
+
+type Trouble = nothing | held | last_clean
+
+// Like `broken_by`, where this trouble has come to plate 4, and the edit follows the end of Ann's
+// reservation of it on day 8. The spare plates are gone, or whoever got a place would be served.
+fn broken_on_release(trouble: Trouble, user_id: Str, make_edit: fn(edit State)) -> Text {
+  var before = sample_state()
+  for spare in [plate(2, [1], :discarded), daughter(6, :discarded)] { put(edit before, spare) }
+  if trouble is :held { before.holds.put(3, Hold { ..hold, suspect: 4 }) }
+  if trouble is :last_clean { put(edit before, plate(1, [], :discarded)) }
+  broken_from(before, day(8), user_id, db => {
+    db.release(plate(4, [1]))
+    make_edit(edit db)
+  })
+}
+
+test "a turn is kept only for a member who couldn't collect, on that strain's list" {
+  (trouble, user_id) = (each(Trouble.held, :last_clean), each("keeper", ""))
+  expect broken_on_release(trouble, user_id, db => db.waiting.put((1, "ann"), "-2")) == ""
+  for broken in [
+    broken_on_release(:nothing, user_id, db => db.waiting.put((1, "ann"), "2")),
+    broken_on_release(trouble, user_id, db => db.waiting.put((2, "ann"), "-2")),
+    broken_on_release(trouble, user_id, db => db.waiting.put((1, "bo"), "-2")),
+    broken_on_release(trouble, user_id, db => db.waiting.put((1, "cy"), "2")),
+    broken_by(user_id, db => db.waiting.put((1, "ann"), "-2")),
+  ] {
+    expect broken.contains("place on a list")
+  }
+}
+
+test "a reservation counts as asking for another plate only if its turn is kept" {
+  other = Plate { ..plate(1, [], :reserved), deadline: day(15) }
+  expect broken_on_release(:held, "keeper", db => promise(edit db, other, "ann")) == ""
+  expect broken_on_release(:nothing, "keeper", db => promise(edit db, other, "ann"))
+    .contains("unless they asked")
+  expect broken_on_release(:nothing, "keeper", db => {
+    put(edit db, plate(4, [1], :discarded))
+    promise(edit db, other, "ann")
   }) == ""
 }
 

@@ -76,7 +76,9 @@ fn borrowers_asked(before: State, after: State, user_id: Str) -> Bool {
   after.borrowers.all_changes(before.borrowers, (number, _, now) => {
     member_id = now else return true
     plate = after.plates.get(number) else return false
-    member_id == user_id or before.waiting.has((plate.strain_id, member_id))
+    member_id == user_id
+      or before.waiting.has((plate.strain_id, member_id))
+      or may_keep_turn(before, after, member_id, plate.strain_id, user_id)
   })
 }
 
@@ -152,12 +154,48 @@ fn State.is_paid_by(self, number: Int, daughters: [Int]) -> Bool {
     and @is_credit(daughters[1], number)
 }
 
-// Someone else's place only goes because they've been served, or because the keeper says so.
+// Someone else's place only goes because they've been served, or because the keeper says so. They
+// only get one by keeping their turn.
 fn keeps_places(before: State, after: State, user_id: Str, is_keeper: Bool) -> Bool {
   after.waiting.all_changes(before.waiting, ((strain_id, member_id), _, now) => {
     member_id == user_id
       or (now is none and (is_keeper or after.has_reserved(member_id, strain_id)))
+      or (now is not none and may_keep_turn(before, after, member_id, strain_id, user_id))
   })
+}
+
+// Whether this change has taken from the member a plate of the strain that they couldn't collect.
+fn may_keep_turn(
+  before: State,
+  after: State,
+  member_id: Str,
+  strain_id: Int,
+  user_id: Str,
+) -> Bool {
+  for number in before.borrowers.all_with_key(it => it.member, member_id).keys() {
+    if is_lost_blamelessly(before, after, number, strain_id, user_id) { return true }
+  }
+
+  false
+}
+
+// The plate was reserved, and is discarded, or else someone other than its borrower has ended the
+// promise while it couldn't go out. `keeps_promises` says who may do that.
+fn is_lost_blamelessly(
+  before: State,
+  after: State,
+  number: Int,
+  strain_id: Int,
+  user_id: Str,
+) -> Bool {
+  plate = before.plates.get(number) else return false
+  borrower = before.borrowers.get(number)
+  plate.strain_id == strain_id
+    and plate.status is :reserved
+    and after.borrowers.get(number) != borrower
+    and (after.plates.get(number)?.status == :discarded
+      or (borrower != user_id
+        and (before.is_held(plate) or not before.has_other_clean_plate(plate))))
 }
 
 fn State.has_reserved(self, member_id: Str, strain_id: Int) -> Bool {
