@@ -4,6 +4,7 @@ pub const days_to_collect = 7
 pub const days_on_loan = 28
 pub const days_per_extension = 14
 pub const days_of_warning = 7
+pub const days_to_bring_in = 14  // from the due date, for daughters that have been registered
 pub const plates_owed = 2
 pub const most_open_loans = 3
 
@@ -23,6 +24,7 @@ pub table Obstacle | message: Str {
   off_shelf        | "This plate isn't on the shelf."
   last_clean       | "A strain's last clean plate stays in the library."
   overdue          | "You have an overdue loan. Register its daughters before you borrow again."
+  not_brought_in   | "You have an overdue loan. Bring its daughters in for inspection before you borrow again. There's no need to register more."
   has_strain       | "You already have a plate of this strain reserved or on loan."
   at_limit         | "You already have three plates reserved or on loan."
 }

@@ -16,6 +16,7 @@ pub data ListedLoan {
   strain_id: Int,
   strain: Strain,
   is_overdue: Bool,
+  has_daughters_to_bring: Bool,
   daughters: List<Entry>,
   credits: Int,         // how many of those count towards the debt
   obstacle: Obstacle?,  // to collecting it
@@ -39,6 +40,7 @@ fn describe(db: State, loans: [Loan?], now: Moment) -> List<ListedLoan> {
       strain_id: plate.strain_id,
       strain: db.strain(plate.strain_id),
       is_overdue: db.is_overdue(plate, now),
+      has_daughters_to_bring: db.has_daughters_to_bring(plate),
       daughters: db.repayments(plate.number).map(daughter => entry(db, daughter)),
       credits: db.credits(plate.number).size,
       obstacle: if plate.status is :reserved { db.handover_obstacle(plate) } else { none },

@@ -48,15 +48,24 @@ pub fn State.daughters_to_grow(self, plate: Plate) -> Int {
   }
 
   if plate.status is not :lent or @is_held(plate) { return 0 }
-  offered = @plates
-    .all_with_key(it => it.parent, plate.number)
-    .keys()
-    .filter(daughter => @is_offered(daughter))
+  offered = @offered_for(plate.number)
   prove offered.size < 2
     or (offered[0] != offered[1]
       and @counts_or_is_with_keeper(offered[0], plate.number)
       and @counts_or_is_with_keeper(offered[1], plate.number))
   max(0, terms.plates_owed - offered.size)
+}
+
+// Whether the borrower has registered enough daughters, but only with some that await inspection.
+pub fn State.has_daughters_to_bring(self, plate: Plate) -> Bool {
+  if plate.status is not :lent { return false }
+  offered = @offered_for(plate.number)
+  inspected = offered.filter(daughter => @plates.get(daughter)?.status != :awaiting)
+  inspected.size < terms.plates_owed <= offered.size and not @is_held(plate)
+}
+
+fn State.offered_for(self, number: Int) -> List<Int> {
+  @plates.all_with_key(it => it.parent, number).keys().filter(daughter => @is_offered(daughter))
 }
 
 // The keeper can reject or discard a held daughter, but not one that has gone out to someone else.
@@ -77,7 +86,10 @@ spec fn State.counts_or_is_with_keeper(self, daughter: Int, borrowed: Int) -> Bo
 }
 
 pub fn State.is_overdue(self, plate: Plate, now: Moment) -> Bool {
-  plate.deadline is some(due) and terms.has_passed(due, now) and @daughters_to_grow(plate) > 0
+  due = plate.deadline else return false
+  if not terms.has_passed(due, now) { return false }
+  @daughters_to_grow(plate) > 0
+    or (terms.has_passed(due + 24h * terms.days_to_bring_in, now) and @has_daughters_to_bring(plate))
 }
 
 // Closes each loan that has enough credits. It gains them by an inspection, or when a hold is

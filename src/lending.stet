@@ -61,7 +61,9 @@ fn State.has_other_clean_plate(self, plate: Plate) -> Bool {
 fn State.borrowing_obstacle(self, member_id: Str, strain_id: Int, now: Moment) -> Obstacle? {
   open = @borrowed_by(member_id).filter(plate => plate.status.is_open_loan())
   if open.any(plate => plate.strain_id == strain_id) { return :has_strain }
-  if open.any(plate => @is_overdue(plate, now)) { return :overdue }
+  overdue = open.filter(plate => @is_overdue(plate, now))
+  if overdue.any(plate => @daughters_to_grow(plate) > 0) { return :overdue }
+  if not overdue.is_empty() { return :not_brought_in }
   if open.size >= terms.most_open_loans { :at_limit } else { none }
 }
 

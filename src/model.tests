@@ -49,6 +49,8 @@ type Turn =
   | extended_late
   | passed_over
   | overtaken
+  | kept_turn
+  | not_brought_in
 
 data ModelPlate {
   strain: Int,
@@ -125,15 +127,19 @@ fn Model.is_overdue(self, number: Int) -> Bool {
   @at(number).status is :lent
     and @is_late(number)
     and not @is_held(number)
-    and @daughters(number).count(it => @counts(it) or @is_with_keeper(it)) < 2
+    and @daughters(number).count(it => @counts(it) or @puts_off(it, number)) < 2
 }
 
 fn Model.counts(self, daughter: Int) -> Bool {
   @at(daughter).status is not :awaiting | :rejected | :discarded and not @is_held(daughter)
 }
 
-fn Model.is_with_keeper(self, number: Int) -> Bool {
-  @at(number).status is :awaiting | :shelved | :reserved
+fn Model.puts_off(self, daughter: Int, lent: Int) -> Bool {
+  match @at(daughter).status {
+    :shelved | :reserved => true
+    :awaiting => @at(lent).last_day is some(due) and @today <= due + 14
+    else => false
+  }
 }
 
 // How many daughters count towards each loan that's out.
@@ -232,6 +238,7 @@ fn Model.keep_turn(edit self, number: Int) {
   place = Place { strain: plate.strain, member: plate.borrower else panic("it's reserved") }
   @queue.insert(@kept.size, place)
   @kept.push(place)
+  @turns.add(:kept_turn)
 }
 
 fn Model.place_hold(edit self, suspect: Int) {
@@ -256,6 +263,11 @@ fn Model.has(self, member: Int, number: Int) -> Bool {
 
 fn Model.pass_days(edit self, days: Int) {
   @today += days
+  for number in @plates.keys().filter(it => @is_overdue(it)) {
+    registered = @daughters(number).count(it => @counts(it) or @at(it).status is :awaiting)
+    if registered >= 2 { @turns.add(:not_brought_in) }
+  }
+
   lapsed = @plates.keys().filter(it => @at(it).status is :reserved and @is_late(it))
   for number in lapsed.sorted_by(it => @at(it).promised_in) {
     if not @can_go_out(number) { @keep_turn(number) }
@@ -479,7 +491,7 @@ test "the server agrees with a plain model, over a season with four strains" wit
   set_time_limit(5m)
 
   // About one story in four takes every turn. If a change to the steps loses one, find other seeds.
-  seed = u64(each(5, 9, 11, 13))
+  seed = u64(each(5, 9, 11, 18))
   play(() => {
     turns = play_story(seed, season, 300, strain_count: 4, borrower_count: 4)
     expect Turn.all.filter(turn => not turns.has(turn)).is_empty()

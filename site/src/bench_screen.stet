@@ -95,6 +95,10 @@ view LoanCard(listed: ListedLoan, has_reported: Bool) {
       <p class="alert danger">
         "This plate is on hold. Keep it and its daughters sealed and apart. They can't repay the loan until the keeper lifts the hold."
       </p>
+    } else if listed.has_daughters_to_bring {
+      <p class="alert" class.warning={listed.is_overdue}>
+        "Bring this plate's daughters in for the keeper to inspect. There's no need to register more."
+      </p>
     }
     if listed.loan.status is :lent { <Repayment listed={listed} has_reported={has_reported}/> }
   </article>
