@@ -48,6 +48,9 @@ pub table Mark | label: Str {
   discarded    | "Discarded"
 }
 
+// Whether the remark on such a stamp is only for the plate's borrower and the keeper.
+pub fn Mark.has_private_remark(self) -> Bool { self is :written_off }
+
 pub const largest_batch = 6
 
 pub type Count = Int where 1 <= it <= largest_batch, "Enter from 1 to 6 plates."

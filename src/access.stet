@@ -1,5 +1,6 @@
-// Who may see who has a plate. `State.borrowers` can't be read outside this module, so queries and
-// mutations have to come through here, and say who is asking.
+// Who may see who has a plate, or why its loan was written off. `State.borrowers` and `State.stamps`
+// can't be read outside this module, so queries and mutations have to come through here, and say
+// who is asking.
 part of state
 
 // Only this module can make one, so a query can't ask as someone else.
@@ -24,6 +25,16 @@ pub fn State.grower(self, viewer: Viewer, plate: Plate) -> Text? {
   claim if result is some(id) { viewer.is_keeper or id == viewer.id }
 
   if plate.source is :repayment { @borrower(viewer, try plate.parent()) } else { none }
+}
+
+// A write-off's reason can give the borrower away, so it's blank for anyone who may not know them.
+pub fn State.stamps_on(self, viewer: Viewer, number: Int) -> List<Stamp> {
+  stamps = @stamps.all().under(number).values()
+  if @borrower(viewer, number) is none { stamps.map(for_outsider) } else { stamps }
+}
+
+fn for_outsider(stamp: Stamp) -> Stamp {
+  Stamp { ..stamp, remark: if stamp.mark.has_private_remark() { "" } else { stamp.remark } }
 }
 
 // The plates that the viewer has reserved or ever borrowed.

@@ -71,7 +71,7 @@ pub ReminderIndexes is store.Indexes<Int, Moment> {
   fn add_keys(edit self, _number: Int, at: Moment) { @due.add(at) }
 }
 
-// One event in a plate's history. Every member may read it.
+// One event in a plate's history. Every member may read it, apart from a write-off's remark.
 pub data Stamp { mark: Mark, at: Moment, remark: Remark }
 
 // A hold names only its earliest suspect, and what it covers is worked out from the lineage. So it

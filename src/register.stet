@@ -55,7 +55,8 @@ export query record(user: User, db: State, now: Now, number: Int) -> Record {
     descendant_count: family.count(other => other.ancestors.has(number)),
     repaid_with: plate.repaid_with,
     family: family.map(other => entry(db, other)),
-    stamps: db.stamps_on(number).map(it => Stamp { mark: it.mark, at: it.at, remark: it.remark }),
+    stamps: db.stamps_on(viewer, number)
+      .map(it => Stamp { mark: it.mark, at: it.at, remark: it.remark }),
     holds: holds_on(db, plate),
     borrower: if plate.status.has_borrower() {
       who(viewer, db.borrower(viewer, number))
@@ -77,7 +78,7 @@ fn who(viewer: Viewer, member_id: Text?) -> Party {
 
 // This leaves out a hold that was lifted before the plate was registered.
 fn holds_on(db: State, plate: Plate) -> List<HoldNote> {
-  registered_at = db.stamps_on(plate.number)[0].at
+  registered_at = db.registered_at(plate.number)
   var notes = List<HoldNote>()
   for row in db.holds.all() {
     Hold { suspect, reason, placed_at, lifting } = row.value()

@@ -114,7 +114,7 @@ view Stamps(record: Record) {
 view Remarks(record: Record) {
   <div class="ruled">
     for i, stamp in record.stamps if not stamp.remark.is_blank() key i {
-      <p>"{stamp.mark.label}: {stamp.remark}"</p>
+      <p class.on-screen={stamp.mark.has_private_remark()}>"{stamp.mark.label}: {stamp.remark}"</p>
     }
     for hold in record.holds {
       <p>"Hold {hold.id}, from " <PlateLink number={hold.suspect}/> ": {hold.reason}"</p>

@@ -9,7 +9,7 @@ import ../../src/bench { ListedLoan }
 import ../../src/loans { Loan }
 import ../../src/people { Person }
 import ./loan_parts { Deadline }
-import ./parts { FormButton, PlateLink, PublicRemark }
+import ./parts { FormButton, PlateLink }
 import ./repayment { Credits }
 import ./roster
 
@@ -78,7 +78,13 @@ view LoanButtons(loan: Loan) {
       <p class="muted">
         "The borrower will owe nothing more for this plate. This can't be undone."
       </p>
-      <PublicRemark label="Reason" name="reason" required/>
+      <div>
+        <label>
+          "Reason"
+          <textarea aria-label="Reason" name="reason" required></textarea>
+          <small>"Only the borrower and the keeper can read this, and it's never printed."</small>
+        </label>
+      </div>
     </FormButton>
   </div>
 }
