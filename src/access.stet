@@ -1,6 +1,6 @@
-// Who may see who has a plate, or why its loan was written off. `State.borrowers` and `State.stamps`
-// can't be read outside this module, so queries and mutations have to come through here, and say
-// who is asking.
+// Who may see who has a plate, or why its loan was written off. `State.borrowers` and
+// `State.stamps` can't be read outside this module, so queries and mutations have to come through
+// here, and say who is asking.
 part of state
 
 // Only this module can make one, so a query can't ask as someone else.
@@ -11,6 +11,10 @@ pub fn as_member(user: User) -> Viewer {
 }
 
 pub fn as_keeper(keeper: Staff) -> Viewer { Viewer { id: keeper.id, is_keeper: true } }
+
+fn is_disabled(tx: saved_state.Tx, member_id: Str) -> Bool {
+  tx.members.get(member_id)?.disabled == true
+}
 
 // The id of whoever reserved or borrowed the plate, if the viewer may know it.
 pub fn State.borrower(self, viewer: Viewer, number: Int) -> Text? {

@@ -68,7 +68,9 @@ fn is_under_hold(holds: Holds, number: Int, ancestors: [Int]) -> Bool {
 }
 
 // The time of the plate's first stamp. access.stet gives out the stamps themselves.
-pub fn State.registered_at(self, number: Int) -> Moment { @stamps.all().under(number).values()[0].at }
+pub fn State.registered_at(self, number: Int) -> Moment {
+  @stamps.all().under(number).values()[0].at
+}
 
 pub fn State.stamp(edit self, number: Int, mark: Mark, at: Moment, remark: Remark = "") {
   @stamps.insert((number, @stamps.count_under(number)), Stamp { mark, at, remark })

@@ -89,7 +89,8 @@ pub fn State.is_overdue(self, plate: Plate, now: Moment) -> Bool {
   due = plate.deadline else return false
   if not terms.has_passed(due, now) { return false }
   @daughters_to_grow(plate) > 0
-    or (terms.has_passed(due + 24h * terms.days_to_bring_in, now) and @has_daughters_to_bring(plate))
+    or (terms.has_passed(due + 24h * terms.days_to_bring_in, now)
+      and @has_daughters_to_bring(plate))
 }
 
 // Closes each loan that has enough credits. It gains them by an inspection, or when a hold is

@@ -102,3 +102,14 @@ pub fn State.release(edit self, plate: Plate) {
   @borrowers.remove(plate.number)
   @plates.put(plate.number, Plate { ..plate, status: :shelved, deadline: none })
 }
+
+// For a member who is being disabled, and so keeps no turn.
+pub fn State.release_all(edit self, edit tx: saved_state.Tx, member_id: Str) {
+  for number in @numbers_borrowed_by(member_id) {
+    plate = @find_plate(number) else panic("a plate is never deleted")
+    if plate.status is not :reserved { continue }
+    news = "Your reservation of {code(number)} ended when your account was disabled."
+    @notify(edit tx, member_id, :reservation, number, news)
+    @release(plate)
+  }
+}

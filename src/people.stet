@@ -73,7 +73,8 @@ export mutation set_role(staff: Staff, edit _db: State, edit tx: Tx, id: Text, r
   members.set_role(edit tx, id, role.rank(), members.as_staff(staff), database)
 }
 
-// For someone who has left. They're signed out and can't sign in, and their loans stay on record.
+// For someone who has left. They're signed out and can't sign in, and lose their reservations and
+// their places on the lists. Their loans stand.
 export mutation set_disabled(
   staff: Staff,
   edit db: State,
@@ -84,6 +85,7 @@ export mutation set_disabled(
   if is_disabled {
     members.disable(edit tx, id, members.as_staff(staff), database)
     db.leave_all_queues(id)
+    db.release_all(edit tx, id)
   } else {
     members.enable(edit tx, id, members.as_staff(staff), database)
   }

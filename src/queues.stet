@@ -37,8 +37,14 @@ pub fn State.join_queue(edit self, edit tx: saved_state.Tx, strain_id: Int) {
 // begins their notice.
 pub fn State.release_keeping_turn(edit self, edit tx: saved_state.Tx, plate: Plate, cause: Str) {
   member_id = @borrowers.get(plate.number) else panic("a reserved plate has a borrower")
-  @waiting.put((plate.strain_id, member_id), kept_ticket(edit tx))
-  news = "{cause} You've kept your turn on the waiting list."
+  var news = Text(cause)
+
+  // An earlier release let a disabled member's reservations stand.
+  if not is_disabled(tx, member_id) {
+    @waiting.put((plate.strain_id, member_id), kept_ticket(edit tx))
+    news.add(" You've kept your turn on the waiting list.")
+  }
+
   @notify_holder(edit tx, plate, :reservation, news)
   @release(plate)
 }

@@ -104,6 +104,11 @@ pub State is saved_state.Stored {
       tx.keeps_rule("nobody takes or gives up another member's place on a list", places_stand)
     proved require kept_places
 
+    tx.guard_rule(
+      "no disabled member gains a reservation or a place",
+      disabled_gain_nothing(before, after, tx),
+    )
+
     // ## Contamination
 
     decided = keeper_decides_holds(before, after, is_keeper)

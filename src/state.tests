@@ -383,6 +383,21 @@ test "a reservation counts as asking for another plate only if its turn is kept"
   }) == ""
 }
 
+test "no disabled member gains a reservation or a place" {
+  var before = sample_state(), tx = saved_state.fake_tx("keeper", day(0), Role.keeper.rank())
+  leaver = members.add_account(edit tx, "di", members.no_password(), database).id
+  members.disable(edit tx, leaver, members.allowed_by_app(), database)
+  before.borrowers.put(4, leaver)
+
+  // With the whole strain on hold they're left waiting, and otherwise they're served.
+  before.holds.put(3, Hold { ..hold, suspect: each(1, 4) })
+  var after = copy before
+  after.release(plate(4, [1]))
+  after.waiting.put((1, leaver), "-2")
+  saved_state.run_rules(before, after, edit tx)
+  expect tx.broken_rule is some(broken) and "{broken.text()}".contains("no disabled member")
+}
+
 // A library with 100 standing holds, whose strains each have an original and 300 daughters. The
 // daughters descend from one plate, which is on hold, so the original is the last clean plate.
 fn stricken_library(strain_count: Int) -> State {

@@ -198,6 +198,14 @@ fn is_lost_blamelessly(
         and (before.is_held(plate) or not before.has_other_clean_plate(plate))))
 }
 
+fn disabled_gain_nothing(before: State, after: State, tx: saved_state.Tx) -> Bool {
+  after.borrowers.all_new_values(before.borrowers, id => id, id => not is_disabled(tx, id))
+    and after.waiting.all_changes(
+      before.waiting,
+      ((_, id), _, now) => now is none or not is_disabled(tx, id),
+    )
+}
+
 fn State.has_reserved(self, member_id: Str, strain_id: Int) -> Bool {
   claim result == @is_promised_a_plate(member_id, strain_id)
 
