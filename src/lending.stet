@@ -59,7 +59,12 @@ fn State.has_other_clean_plate(self, plate: Plate) -> Bool {
 
 // Returns why this member can't borrow any plate of the strain just now, or none if they can.
 fn State.borrowing_obstacle(self, member_id: Str, strain_id: Int, now: Moment) -> Obstacle? {
-  open = @borrowed_by(member_id).filter(plate => plate.status.is_open_loan())
+  @obstacle_from(@borrowed_by(member_id), strain_id, now)
+}
+
+// This looks up no borrower, which lets privacy.stet prove that it goes only by these plates.
+fn State.obstacle_from(self, borrowed: [Plate], strain_id: Int, now: Moment) -> Obstacle? {
+  open = borrowed.filter(plate => plate.status.is_open_loan())
   if open.any(plate => plate.strain_id == strain_id) { return :has_strain }
   overdue = open.filter(plate => @is_overdue(plate, now))
   if overdue.any(plate => @daughters_to_grow(plate) > 0) { return :overdue }
@@ -105,11 +110,32 @@ pub fn State.release(edit self, plate: Plate) {
 
 // For a member who is being disabled, and so keeps no turn.
 pub fn State.release_all(edit self, edit tx: saved_state.Tx, member_id: Str) {
+  claim @has_only_released(old self, member_id)
+  claim @keeps_notices(old self) and @notices.has_same_origin((old self).notices)
+  claim @plates.has_same_origin((old self).plates)
+    and @borrowers.has_same_origin((old self).borrowers)
+
   for number in @numbers_borrowed_by(member_id) {
+    invariant @has_only_released(old self, member_id)
+    invariant @keeps_notices(old self)
+
     plate = @find_plate(number) else panic("a plate is never deleted")
     if plate.status is not :reserved { continue }
     news = "Your reservation of {code(number)} ended when your account was disabled."
     @notify(edit tx, member_id, :reservation, number, news)
     @release(plate)
+  }
+}
+
+// Each plate is as it was, or else it was reserved for this member, and is back on the shelf.
+spec fn State.has_only_released(self, earlier: State, member_id: Str) -> Bool {
+  every number: Int {
+    (identical(@plates.row(number), earlier.plates.row(number))
+        and identical(@borrowers.row(number), earlier.borrowers.row(number)))
+      or (earlier.plates.row(number) is some(was)
+        and was.status is :reserved
+        and earlier.borrowers.row(number) == member_id
+        and identical(@plates.row(number), some(Plate { ..was, status: :shelved, deadline: none }))
+        and @borrowers.row(number) is none)
   }
 }

@@ -98,8 +98,8 @@ fn State.serve_queues(edit self, edit tx: saved_state.Tx) {
   }
 }
 
-// Every change's proof rests on this. Each plate is as it was, or else it was clean and on the
-// shelf, and is now reserved, for the full time, for someone who was waiting.
+// Every change's proof rests on this. Each plate is as it was, or else it was on the shelf, clean
+// and not the last, and is now reserved, for the full time, for someone who was waiting.
 spec fn State.has_only_served(self, earlier: State, now: Moment) -> Bool {
   every number: Int {
     (identical(@plates.row(number), earlier.plates.row(number))
@@ -107,12 +107,24 @@ spec fn State.has_only_served(self, earlier: State, now: Moment) -> Bool {
       or (earlier.plates.row(number) is some(was)
         and was.status is :shelved
         and not earlier.is_held(was)
+        and earlier.has_another_on_shelf(number, was.strain_id)
         and earlier.borrowers.row(number) is none
         and @plates.row(number) is some(served)
         and identical(served, Plate { ..was, status: :reserved, deadline: served.deadline })
         and served.deadline == now + 24h * terms.days_to_collect
         and @borrowers.row(number) is some(member_id)
         and earlier.waiting.row((was.strain_id, member_id)) is not none)
+  }
+}
+
+// This is why a turn that's kept for a last clean plate can't just renew its reservation.
+spec fn State.has_another_on_shelf(self, number: Int, strain_id: Int) -> Bool {
+  any other: Int {
+    other != number
+      and @plates.row(other) is some(plate)
+      and plate.strain_id == strain_id
+      and plate.status is :shelved
+      and not @is_held(plate)
   }
 }
 
@@ -126,6 +138,9 @@ spec fn State.has_served_leavers(self, earlier: State) -> Bool {
 
 // Returns false if the strain has no plate to lend.
 fn State.offer_plate(edit self, edit tx: saved_state.Tx, strain_id: Int, member_id: Str) -> Bool {
+  claim @has_only_served(old self, tx.now) and tx.now == (old tx).now
+  claim @has_served_leavers(old self) and @keeps_notices(old self)
+
   if not @waiting.has((strain_id, member_id)) { panic("each place on a list is visited once") }
   plate = @next_to_lend(strain_id) else return false
   @waiting.remove((strain_id, member_id))
@@ -142,6 +157,7 @@ fn State.next_to_lend(self, strain_id: Int) -> Plate? {
       and plate.strain_id == strain_id
       and plate.status is :shelved
       and not @is_held(plate)
+      and @has_another_on_shelf(plate.number, strain_id)
   }
 
   for number in reverse @plates.all_with_key(it => it.in_library, strain_id).keys() {

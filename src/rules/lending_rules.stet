@@ -172,6 +172,11 @@ fn may_keep_turn(
   strain_id: Int,
   user_id: Str,
 ) -> Bool {
+  claim result == any number: Int {
+    before.borrowers.row(number) == member_id
+      and is_lost_blamelessly(before, after, number, strain_id, user_id)
+  }
+
   for number in before.borrowers.all_with_key(it => it.member, member_id).keys() {
     if is_lost_blamelessly(before, after, number, strain_id, user_id) { return true }
   }
