@@ -58,9 +58,17 @@ pub fn State.daughters_to_grow(self, plate: Plate) -> Int {
 
 // Whether the borrower has registered enough daughters, but only with some that await inspection.
 pub fn State.has_daughters_to_bring(self, plate: Plate) -> Bool {
+  claim if not result and plate.status is :lent and not @is_held(plate) {
+    @daughters_to_grow(plate) > 0 or @has_two_passed_daughters(plate.number)
+  }
+
   if plate.status is not :lent { return false }
   offered = @offered_for(plate.number)
   inspected = offered.filter(daughter => @plates.get(daughter)?.status != :awaiting)
+  prove inspected.size < 2
+    or (inspected[0] != inspected[1]
+      and @is_passed_daughter(inspected[0], plate.number)
+      and @is_passed_daughter(inspected[1], plate.number))
   inspected.size < terms.plates_owed <= offered.size and not @is_held(plate)
 }
 
@@ -86,11 +94,38 @@ spec fn State.counts_or_is_with_keeper(self, daughter: Int, borrowed: Int) -> Bo
 }
 
 pub fn State.is_overdue(self, plate: Plate, now: Moment) -> Bool {
+  // Nobody is overdue before their day is out, or while their plate is held.
+  claim if result {
+    plate.status is :lent
+      and not @is_held(plate)
+      and plate.deadline is some(day)
+      and now - day >= 24h
+  }
+
+  // Whatever a borrower registers, they can't put off a loan for more than 14 days and the grace.
+  claim if plate.status is :lent and plate.deadline is some(day) and now - day >= 24h * 15 {
+    result or @is_held(plate) or @has_two_passed_daughters(plate.number)
+  }
+
   due = plate.deadline else return false
   if not terms.has_passed(due, now) { return false }
   @daughters_to_grow(plate) > 0
     or (terms.has_passed(due + 24h * terms.days_to_bring_in, now)
       and @has_daughters_to_bring(plate))
+}
+
+spec fn State.has_two_passed_daughters(self, borrowed: Int) -> Bool {
+  any first: Int {
+    any second: Int {
+      first != second
+        and @is_passed_daughter(first, borrowed)
+        and @is_passed_daughter(second, borrowed)
+    }
+  }
+}
+
+spec fn State.is_passed_daughter(self, daughter: Int, borrowed: Int) -> Bool {
+  @counts_or_is_with_keeper(daughter, borrowed) and @plates.row(daughter)?.status != :awaiting
 }
 
 // Closes each loan that has enough credits. It gains them by an inspection, or when a hold is

@@ -111,11 +111,14 @@ pub fn State.release(edit self, plate: Plate) {
 // For a member who is being disabled, and so keeps no turn.
 pub fn State.release_all(edit self, edit tx: saved_state.Tx, member_id: Str) {
   claim @has_only_released(old self, member_id)
+  claim every number: Int { not @is_reserved_for(number, member_id) }
   claim @keeps_notices(old self) and @notices.has_same_origin((old self).notices)
   claim @plates.has_same_origin((old self).plates)
     and @borrowers.has_same_origin((old self).borrowers)
 
-  for number in @numbers_borrowed_by(member_id) {
+  numbers = @numbers_borrowed_by(member_id)
+  for done, number in numbers {
+    invariant every at in 0..done { not @is_reserved_for(numbers[at], member_id) }
     invariant @has_only_released(old self, member_id)
     invariant @keeps_notices(old self)
 
@@ -125,6 +128,15 @@ pub fn State.release_all(edit self, edit tx: saved_state.Tx, member_id: Str) {
     @notify(edit tx, member_id, :reservation, number, news)
     @release(plate)
   }
+}
+
+spec fn State.is_reserved_for(self, number: Int, member_id: Str) -> Bool {
+  @borrowers.row(number) == member_id and @plates.row(number)?.status == :reserved
+}
+
+// The member has no reservation, and no place on any strain's list.
+pub spec fn State.has_nothing_coming(self, member_id: Text) -> Bool {
+  (every number: Int { not @is_reserved_for(number, member_id) }) and @is_on_no_list(member_id)
 }
 
 // Each plate is as it was, or else it was reserved for this member, and is back on the shelf.

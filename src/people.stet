@@ -82,6 +82,8 @@ export mutation set_disabled(
   id: Text,
   is_disabled: Bool,
 ) {
+  claim if succeeds and is_disabled { db.has_nothing_coming(id) }
+
   if is_disabled {
     members.disable(edit tx, id, members.as_staff(staff), database)
     db.leave_all_queues(id)

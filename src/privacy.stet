@@ -85,6 +85,23 @@ pub fn record_keeps_secret(
   proof_only(identical(before, after))
 }
 
+// A write-off's reason could give the borrower away too. Only this query sends any stamps.
+pub fn record_hides_write_off_reason(
+  db: State,
+  user: User,
+  now: Now,
+  number: Int,
+) -> ProofOnly<Bool> fails nothing {
+  claim result
+
+  if user.role >= Role.keeper.rank() or db.borrowers.get(number) == user.id {
+    return proof_only(true)
+  }
+
+  record = register.record(user, db, now, number) catch _ { return proof_only(true) }
+  proof_only(record.stamps.all(stamp => stamp.mark is not :written_off or stamp.remark == ""))
+}
+
 pub fn register_keeps_secret(edit db: State, user: User, swap: Swap) -> ProofOnly<Bool>
     fails nothing {
   claim result

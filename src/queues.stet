@@ -59,11 +59,20 @@ pub fn State.leave_queue(edit self, member_id: Str, strain_id: Int) {
 
 pub fn State.leave_all_queues(edit self, member_id: Str) {
   claim @has_no_newcomers(old self) and @waiting.has_same_origin((old self).waiting)
+  claim @is_on_no_list(member_id)
 
-  for strain_id in @strains.all().keys() {
+  strain_ids = @strains.all().keys()
+  for done, strain_id in strain_ids {
+    invariant every at in 0..done { @waiting.row((strain_ids[at], member_id)) is none }
     invariant @has_no_newcomers(old self)
 
     @leave_queue(member_id, strain_id)
+  }
+}
+
+spec fn State.is_on_no_list(self, member_id: Str) -> Bool {
+  every strain_id: Int {
+    @strains.row(strain_id) is none or @waiting.row((strain_id, member_id)) is none
   }
 }
 
