@@ -14,6 +14,7 @@ import ./holds
 import ./loans { Loan }
 import ./main { play }
 import ./notices { told }
+import ./people { id_of }
 import ./register
 import ./repayments
 import ./waiting
@@ -34,6 +35,7 @@ type Step =
   | lift
   | wait
   | stop_waiting
+  | leave_and_return
   | next_day
   | next_week
 
@@ -192,6 +194,7 @@ fn Model.allows(self, step: Step, member: Int, number: Int) -> Bool {
     :transfer | :discard => plate.status is :shelved | :reserved
     :lift => @holds.has(number)
     :wait => not @has_strain(member, strain)
+    :leave_and_return => member != the_keeper
     :original | :hold | :stop_waiting | :next_day | :next_week => true
   }
 }
@@ -225,6 +228,12 @@ fn Model.take_step(edit self, step: Step, member: Int, number: Int) {
     :lift => _ = @holds.swap_remove(number)
     :wait => if not @queue.has(place) { @queue.push(place) }
     :stop_waiting => @queue.retain(other => other != place)
+    :leave_and_return => {
+      @queue.retain(other => other.member != member)
+      for theirs in @open_loans(member).filter(it => @at(it).status is :reserved) {
+        @set(theirs, :shelved, none)
+      }
+    }
     :next_day => @pass_days(1)
     :next_week => @pass_days(7)
   }
@@ -338,7 +347,7 @@ fn send(keeper: TestClient, member: TestClient, step: Step, number: Int) -> Repl
     :lift => keeper.post_call(Server.holds.lift(number, ""))
     :wait => member.post_call(Server.waiting.join(strain))
     :stop_waiting => member.post_call(Server.waiting.leave(strain))
-    :next_day | :next_week => panic("time isn't a call")
+    :leave_and_return | :next_day | :next_week => panic("that isn't one call")
   }
 }
 
@@ -441,6 +450,14 @@ fn play_story(
       wait(5s)                                      // for the jobs that are now due
       members = names.map(name => signed_in(name))  // A session lasts only 30 days.
       model.take_step(step, member, number)
+    } else if step is :leave_and_return {
+      keeper = copy members[the_keeper]
+      for is_disabled in [true, false] {
+        keeper.send(Server.people.set_disabled(id_of(keeper, names[member]), is_disabled))
+      }
+
+      members[member] = signed_in(names[member])
+      model.take_step(step, member, number)
     } else if model.allows(step, member, number) {
       (credits, notice_counts) = (model.credits(), members.map(it => told(it).size))
       expect send(members[the_keeper], members[member], step, number).status() == 200
@@ -495,6 +512,21 @@ test "the server agrees with a plain model, over a season with four strains" wit
   play(() => {
     turns = play_story(seed, season, 300, strain_count: 4, borrower_count: 4)
     expect Turn.all.filter(turn => not turns.has(turn)).is_empty()
+  })
+}
+
+// Plates are lost faster than they're collected here, so kept turns pile up, and members leave.
+const bad_year: List<Step> = [
+  :reserve, :reserve, :wait, :wait, :wait, :stop_waiting, :cancel, :hand_over, :original, :original,
+  :transfer, :discard, :discard, :discard, :hold, :hold, :lift, :next_week, :next_week,
+  :leave_and_return,
+]
+
+test "the server agrees with a plain model, when plates are lost and members leave" with scenarios {
+  set_time_limit(5m)
+  seed = u64(each(1..=3))
+  play(() => {
+    expect play_story(seed, bad_year, 200, strain_count: 2, borrower_count: 3).has(:kept_turn)
   })
 }
 
