@@ -133,6 +133,9 @@ fn give_plates(keeper: TestClient, member: TestClient, name: Str) {
     ..oyster,
     name: "Rare {name.size}",
   }))))
+
+  // A handover works only once, so the test can try it as someone else only if it comes last.
+  lend(keeper, member, new_plate(keeper, "Third {name.size}"))
 }
 
 // Adds a strain with three plates, and returns the number of one.

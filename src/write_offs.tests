@@ -57,6 +57,9 @@ test "nothing that's sent to another member depends on a write-off's reason" {
       () => keeper.post_call(Server.loans.write_off(seen, "In the hospital")),
     )
 
+    bo.send(Server.loans.reserve(4))
+    bo.send(Server.loans.cancel(loan(bo, 4)))
+
     // Bo borrows a daughter of that plate, and a hold then covers both.
     keeper.send(Server.repayments.pass(5))
     lend(keeper, bo, 5)
