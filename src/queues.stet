@@ -61,9 +61,7 @@ pub fn State.leave_all_queues(edit self, member_id: Str) {
   claim @has_no_newcomers(old self) and @waiting.has_same_origin((old self).waiting)
   claim @is_on_no_list(member_id)
 
-  strain_ids = @strains.all().keys()
-  for done, strain_id in strain_ids {
-    invariant every at in 0..done { @waiting.row((strain_ids[at], member_id)) is none }
+  for strain_id in @strains.all().keys() {
     invariant @has_no_newcomers(old self)
 
     @leave_queue(member_id, strain_id)
