@@ -4,8 +4,8 @@
 
 Each says what the library does today.
 
-- **Should a hold on an uninspected daughter give a late loan more time?** It doesn't, unless the borrowed plate is held too. After the 14 days the loan is overdue, and its borrower is asked to bring the daughter in, though it can't pass while it's held. The keeper can reject it, lift the hold or extend the loan.
-- **Should a disabled member be mailed that a held daughter no longer counts towards their loan?** They aren't. It's a notice about their debt, and that plate has left their hands.
+- **Should a disabled grower be mailed that a condemned daughter has to be replaced?** Only if they also have a newly condemned plate, since it's then part of their notice of the confirmation. By itself it's a notice about their debt, like the one for a held daughter.
+- **Should a standing hold still cover a plate that another hold has condemned?** It does. Its page lists that plate as condemned, and a new hold's notice names it, and says that it should still be destroyed. The desk's counts leave it out, and nothing that then becomes of that hold changes it.
 
 ## Rules that must always hold
 
@@ -14,31 +14,34 @@ Who may see and do what:
 - A visitor sees nothing but the sign-in form. Nobody creates their own account: the keeper invites each member.
 - A member sees every strain, every plate, every hold and the whole lineage.
 - A member can reserve a plate, cancel their own reservation, register daughters of a plate that they have on loan, wait for a strain, and report contamination.
-- Only the keeper adds strains and originals, makes transfers in the library, hands plates over, inspects, discards, extends or forgives a loan, places and lifts holds, and manages people. A keeper can also borrow, as any member does.
+- Only the keeper adds strains and originals, makes transfers in the library, hands plates over, inspects, discards, extends or forgives a loan, places, lifts and confirms holds, clears branches, sees a hold's page, and manages people. A keeper can also borrow, as any member does.
 - Only the keeper sees who has someone else's plate. That covers who reserved it, who grew it, who reported it and who is waiting, since each would give the borrower away.
 - Only the borrower and the keeper read a write-off's reason, however old it is. Nothing that's sent to any other member reveals it, and no printed record shows it.
 - Nobody reads another person's notices.
 
 Lending:
 
-- A plate is promised to one person at a time. The promise ends only when they or the keeper cancel it, it lapses, or the keeper discards the plate or disables them.
+- A plate is promised to one person at a time. The promise ends only when they or the keeper cancel it, it lapses, or the keeper discards or condemns the plate or disables them.
 - A plate has a borrower just when it's promised or has gone out, and a deadline just while it's reserved or on loan.
-- A reservation's deadline never moves. A loan's moves only when the keeper extends it, and never to an earlier day.
+- A reservation's deadline never moves. A loan's moves only when the keeper extends it or it gets time to recover, and never to an earlier day.
 - Nobody is made a borrower unless they asked, by reserving or by joining the waiting list. For a kept turn, the reservation that ended counts as asking.
 - Nobody is on a waiting list unless they joined it or kept a turn, and neither changes anyone else's order on it.
 - Disabling a member leaves them with no reservation and no place on a list, and no disabled member gains either.
 - A strain's last clean plate is never lent. A clean plate is one that's in the library, has passed inspection and isn't on hold.
 - A plate that has gone out never comes back.
 - A daughter reaches the shelf only after the keeper has inspected it.
-- A loan is repaid only by two of the borrower's daughters of that plate, which passed inspection and aren't on hold.
-- A settled debt is never reopened, even by a later hold.
+- A loan is repaid only by two of the borrower's daughters of that plate, which passed inspection and aren't on hold or condemned.
+- A settled debt is never reopened, even by a later hold or its confirmation.
 
 Contamination:
 
-- A hold covers the suspect plate and all its descendants, including those that are registered later.
+- A hold covers the suspect plate and all its descendants, including those that are registered later, apart from the branches that have been cleared from it.
 - Whoever has a plate that goes on hold gets a notice of that hold, which names the plate. A borrower still has a plate after repaying, since they may be growing from it.
 - A held plate can't be reserved, go out, be shelved or settle a debt.
-- Lifting one hold leaves any others standing.
+- Lifting or confirming one hold leaves any others standing. A hold that's lifted or confirmed never changes again.
+- Clearing frees only that branch, from that hold. Confirming condemns exactly what that hold still covers.
+- A condemned plate stays condemned. It's never again shelved, reserved, lent or counted towards an open debt, and nobody owes anything for borrowing it.
+- A condemned plate can't be cleared from any hold, and no notice calls it clear.
 
 Lineage:
 
@@ -53,12 +56,20 @@ Lineage:
 - Canceling your own reservation keeps no turn, even for a keeper. A keeper who discards their own reserved plate keeps their turn, and gets no notice of what they did themselves.
 - A member may have 3 plates reserved or on loan, one of each strain, and can't reserve while a loan is overdue.
 - A loan isn't overdue while its plate is on hold, or while two of its daughters count, await inspection, or are on hold in the library. A daughter that has passed stops counting for as long as it's held, and has to be replaced if it has gone out to someone else.
-- Daughters that await inspection put off a loan only until 14 days after its due date, with the day's grace, whenever they were registered. They can still pass and repay it. An extension moves that limit with the due date.
+- Daughters that await inspection put off a loan only until 14 days after its due date, with the day's grace, whenever they were registered. They can still pass and repay it. An extension moves that limit with the due date. A hold on just such a daughter gives no more time, though she can't pass while it stands.
 - A borrower who has registered enough daughters is asked to bring them in, and not to register more. Their bench says so from then on, unless the borrowed plate is held. A refusal says so too, unless another overdue loan of theirs is still short of daughters.
 - A borrower who still has daughters to grow is reminded a week before the loan is due.
 - Up to 6 daughters of one loan can wait for inspection. Spare ones can still be shelved after the loan is repaid.
 - A daughter that's registered under a standing hold brings no new notice, since its grower has had one for the parent.
 - A daughter that's discarded before the loan is repaid doesn't count towards it, and its grower is told. They're also told when a hold stops one from counting.
+- The keeper can clear any plate that a hold covers, other than its suspect. That plate and its descendants, including later ones, leave that hold, and follow the usual rules at once, even if their parent is still held. Whoever has one is told that it's clear, or that another hold still covers it. They hear no more of that hold.
+- Confirming a hold discards its plates that are in the library, rejects those that await inspection, and writes off those that are on loan. Members who had reserved them keep their turns, earliest reservation first, and then by lowest plate number.
+- Whoever has a newly condemned plate, or its reservation, gets one notice of the confirmation. It names their plates, says what became of their loan or reservation, and tells them to destroy those at home, and anything grown from them that wasn't cleared.
+- A grower whose loan stays open is told that a condemned daughter doesn't count. They're told to replace her unless two others count, await inspection or are in the library.
+- Before confirming, the keeper sees how many plates will be discarded and rejected, loans written off, members told and clean plates left, with a warning if none is left. It's refused, and shown afresh, if those numbers, the plates, their statuses or what the grower would be told have changed since.
+- A finding is required and public. Each plate that's cleared or newly condemned gets a dated stamp with the hold's number, and the finding goes in the keeper's remarks, in print too. A plate that's registered in a branch after it was cleared shows nothing of that hold.
+- A condemned plate reads "Condemned" wherever it would read "On hold".
+- A loan gets time to recover when a lifting or a clearing leaves its plate under no hold, or a confirmation condemns a daughter that was registered for it, even a rejected one. If it's still open, it becomes due 14 days from then, unless it's already due later. A moved date brings an extension's stamp, a notice and a fresh reminder.
 - A species has one spelling. A new strain takes the catalog's, and correcting its capitals in one strain corrects them in all.
 - A plate can't be dated in the future, or before its parent. A daughter may be dated before the handover, since handovers get recorded late.
 - The keeper's own transfers go straight to the shelf, leave the parent there, and never count towards anyone's debt.
@@ -71,4 +82,4 @@ Lineage:
 - Two members may have the same name, so the keeper is always shown a member's email address with it.
 - A printed record names no borrower or grower, even the keeper's copy, since it's kept with the culture.
 - Each notice is also sent by email. If the relay is down or refuses it, it's tried again for 14 days, so letters can arrive out of order.
-- Of the notices that are left while a member is disabled, only those of a hold or its lifting are mailed. A letter that was already waiting still goes.
+- Of the notices that are left while a member is disabled, only those of a hold, or its lifting, clearing or confirmation, are mailed. One about their debt isn't, even that a held daughter no longer counts. A letter that was already waiting still goes.
