@@ -31,6 +31,9 @@ pub fn State.grower(self, viewer: Viewer, plate: Plate) -> Text? {
   if plate.source is :repayment { @borrower(viewer, try plate.parent()) } else { none }
 }
 
+// The id of whoever has the plate or its reservation. It's none if no member does.
+pub fn State.holder_for_keeper(self, _keeper: Staff, plate: Plate) -> Text? { @holder(plate) }
+
 // A write-off's reason can give the borrower away, so it's blank for anyone who may not know them.
 pub fn State.stamps_on(self, viewer: Viewer, number: Int) -> List<Stamp> {
   stamps = @stamps.all().under(number).values()

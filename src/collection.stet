@@ -44,6 +44,12 @@ pub fn State.line_of(self, number: Int) -> List<Plate> {
   @plates_of(@plate(number).strain_id).filter(plate => plate.is_in_line_of(number))
 }
 
+pub fn State.standing_hold(self, id: Int) -> Hold {
+  hold = @holds.get(id) else fail calls.not_found("There's no such hold.")
+  if not hold.is_standing() { fail calls.invalid("That hold has already been lifted.") }
+  hold
+}
+
 // The strain's plates that are in the library and not on hold, whether or not they're reserved.
 pub fn State.clean_plates(self, strain_id: Int) -> List<Plate> {
   @plates.all_with_key(it => it.in_library, strain_id).values().filter(plate => not @is_held(plate))

@@ -90,6 +90,30 @@ fn tell_grower(edit db: State, edit tx: Tx, suspect: Plate) {
   db.notify_holder(edit tx, parent, :loan, news)
 }
 
+pub data CoveredPlate { plate: Entry, holder_id: Text? }
+
+// A standing hold, as its page shows it.
+pub data Review {
+  suspect: Int,
+  strain: Text,
+  reason: Text,
+  placed_at: Moment,
+  covered: List<CoveredPlate>,
+}
+
+export query review(keeper: Staff, db: State, id: Int) -> Review {
+  hold = db.standing_hold(id)
+  Review {
+    suspect: hold.suspect,
+    strain: db.strain(db.plate(hold.suspect).strain_id).name,
+    reason: hold.reason,
+    placed_at: hold.placed_at,
+    covered: db.line_of(hold.suspect).map(plate => {
+      CoveredPlate { plate: entry(db, plate), holder_id: db.holder_for_keeper(keeper, plate) }
+    }),
+  }
+}
+
 export mutation lift(_keeper: Staff, edit db: State, edit tx: Tx, id: Int, remark: Remark) {
   // A plate that another standing hold covers is still held afterwards.
   claim every other: Int {
@@ -100,8 +124,7 @@ export mutation lift(_keeper: Staff, edit db: State, edit tx: Tx, id: Int, remar
     }
   }
 
-  hold = db.holds.get(id) else fail calls.not_found("There's no such hold.")
-  if not hold.is_standing() { fail calls.invalid("That hold has already been lifted.") }
+  hold = db.standing_hold(id)
   db.holds.put(id, Hold { ..hold, lifting: Lifting { at: tx.now, remark } })
   announce_lifting(edit db, edit tx, id, db.line_of(hold.suspect))
   db.settle_debts(edit tx)

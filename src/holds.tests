@@ -4,7 +4,9 @@ import ./accession
 import ./account { joined }
 import ./catalog
 import ./club { batch, stocked_library }
+import ./kept_turns { discard }
 import ./main { play }
+import ./moldy_line { Club, held_line, lid }
 import ./register { box }
 
 with scenarios
@@ -83,5 +85,41 @@ test "the keeper traces a plate back, sees what a hold would do, and later lifts
     wait(1m)
     expect keeper.send(Server.accession.transfer(4, batch(1))) == [5]
     expect keeper.send(Server.register.record(5)).holds.is_empty()
+  })
+}
+
+test "a hold's page lists its plates and who has each, for the keeper alone" with test_tabs {
+  play(() => {
+    Club { keeper, ann, .. } = held_line()
+    tab = keeper.open_tab("/desk")
+    tab.click("Review hold 1")
+    expect tab.is_visible("It covers 8 plates") and tab.is_visible("Green mold")
+    (by_ann, library) = ("ann@example.com (ann)", "The library")
+    expect tab.texts(css("tbody .plate-code")) == List.filled_by(8, i => Text("LC-000{i + 2}"))
+    expect tab.texts(css("tbody .badge:first-child")) == [
+      "On the shelf", "On loan", "Reserved", "Lent and repaid", "On the shelf", "On the shelf",
+      "Awaiting inspection", "Awaiting inspection",
+    ]
+    expect tab.texts(css("tbody td:nth-child(4)")) == [
+      library,
+      by_ann,
+      "bo@example.com (bo)",
+      "cy@example.com (cy)",
+      library,
+      library,
+      by_ann,
+      by_ann,
+    ]
+
+    discard(keeper, lid.g)
+    tab.reload()
+    expect tab.has_text(css("tr", showing: "LC-0006"), "Nobody")
+    expect ann.send(Server.holds.review(1)) fails e and e.kind is :forbidden
+    expect ann.open_tab("/holds/1").count(css("table")) == 0
+
+    keeper.send(Server.holds.lift(1, ""))
+    tab.reload()
+    expect tab.is_visible("That hold has already been lifted.")
+    expect keeper.send(Server.holds.review(2)) fails e and e.kind is :not_found
   })
 }

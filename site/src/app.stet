@@ -13,6 +13,7 @@ import ./people_screen
 import ./plate_screen
 import ./register_screen
 import ./reset_screens
+import ./review_screen
 import ./sign_in { SignInForm }
 import ./strain_forms
 import ./strain_screen

@@ -69,7 +69,7 @@ pub view Shell(children: view()) in Layout {
           if @me.unread_count > 0 { <span class="count">"{@me.unread_count}"</span> }
         </a>
         if @me.is_keeper {
-          <a href="/desk" aria-current={if @section is "desk" | "people" { "page" }}>
+          <a href="/desk" aria-current={if @section is "desk" | "holds" | "people" { "page" }}>
             <Icon name={icons.stamp}/>
             "Desk"
             if @me.report_count > 0 { <span class="count">"{@me.report_count}"</span> }

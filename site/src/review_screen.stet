@@ -1,0 +1,68 @@
+// A standing hold's page, where the keeper sees it through.
+import fields
+import locale
+import extra/data_table { DataTable }
+import ../../share/plate { code }
+import ../../src/holds { CoveredPlate }
+import ../../src/people { Person }
+import ./layout { Shell }
+import ./parts { PlateLink, StatusBadge }
+import ./roster
+
+view ReviewScreen(id: Int) at "/holds/{id}" in Shell {
+  live review = await Server.holds.review(id)
+  live people = await Server.people.list()
+
+  <title>"Hold {id}"</title>
+  <hgroup>
+    <h1>"Hold {id}"</h1>
+    <p>
+      "From " <PlateLink number={@review.suspect}/>
+      " {@review.strain} · since {locale.moment_date(@review.placed_at)}"
+    </p>
+  </hgroup>
+  <blockquote class="prose report-quote">{@review.reason}</blockquote>
+  <section>
+    <h2>"It covers {@review.covered.size.with_noun("plate", "plates")}"</h2>
+    <CoveredTable covered={@review.covered} people={@people}/>
+  </section>
+}
+
+data Row { number: Int, code: Text, parent: Text, status: Text, holder: Text }
+
+Row is fields.Fields
+
+view CoveredTable(covered: [CoveredPlate], people: [Person]) {
+  live plates = Map.of(covered, it => (it.plate.number, it.plate))
+  live rows = covered.map(it => Row {
+    number: it.plate.number,
+    code: code(it.plate.number),
+    parent: it.plate.parent.map(code) else "None",
+    status: it.plate.status.label,
+    holder: who_has(it, people),
+  })
+
+  live columns = [
+    data_table.column("code", "Plate"),
+    data_table.column("parent", "Parent"),
+    data_table.column("status", "Status"),
+    data_table.column("holder", "Who has it"),
+  ]
+  live table = data_table.table(@rows, row => row.code, @columns)
+
+  <DataTable table={@table} label="Covered plates">
+    view cell(row, field) {
+      plate = @plates.get(row.number) else return
+      match field {
+        "code" => <PlateLink number={row.number}/>
+        "status" => <StatusBadge plate={plate}/>
+        else => "{@table.cell_text(row, field)}"
+      }
+    }
+  </DataTable>
+}
+
+fn who_has(covered: CoveredPlate, people: [Person]) -> Text {
+  if covered.holder_id is some(id) { return roster.label(people, id) }
+  if covered.plate.status.is_in_library() { "The library" } else { "Nobody" }
+}
