@@ -46,6 +46,7 @@ pub table Mark | label: Str {
   repaid       | "Repaid"
   written_off  | "Written off"
   discarded    | "Discarded"
+  cleared      | "Cleared"
 }
 
 // Whether the remark on such a stamp is only for the plate's borrower and the keeper.

@@ -8,4 +8,7 @@ pub table Topic | title: Str {
   inspection    | "Inspection"
   report        | "Your report"
   loan          | "Your loan"
+  cleared       | "Cleared from a hold"
 }
+
+pub fn Topic.is_about_hold(self) -> Bool { self is :hold | :hold_lifted | :cleared }

@@ -53,8 +53,8 @@ main .tray { margin: 0; padding: 1.1rem 1.25rem; border-top-color: var(--border)
 @media (max-width: 40rem) { .tray li:has(> button) > div { flex-basis: 100% } }
 
 .report-quote { margin: 1rem 0; padding-inline-start: 1rem; border-inline-start: 3px solid var(--alarm); color: inherit; font-family: var(--font-heading); font-size: 1.15rem }
-.loan-buttons { flex-wrap: nowrap; justify-content: end }
-.loan-buttons dialog { text-align: start; white-space: normal }
+.table-buttons { flex-wrap: nowrap; justify-content: end }
+.table-buttons dialog { text-align: start; white-space: normal }
 
 /* Forms */
 .field-row { display: flex; flex-wrap: wrap; gap: 1rem; align-items: start }

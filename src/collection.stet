@@ -50,6 +50,11 @@ pub fn State.standing_hold(self, id: Int) -> Hold {
   hold
 }
 
+// In order of number.
+pub fn State.covered_by(self, hold: Hold) -> List<Plate> {
+  @line_of(hold.suspect).filter(plate => hold.covers(plate))
+}
+
 // The strain's plates that are in the library and not on hold, whether or not they're reserved.
 pub fn State.clean_plates(self, strain_id: Int) -> List<Plate> {
   @plates.all_with_key(it => it.in_library, strain_id).values().filter(plate => not @is_held(plate))
@@ -64,10 +69,13 @@ fn is_under_hold(holds: Holds, number: Int, ancestors: [Int]) -> Bool {
     holds.row(id) is some(hold)
       and hold.lifting is none
       and (hold.suspect == number or ancestors.has(hold.suspect))
+      and every clearing in hold.clearings {
+        clearing.branch != number and not ancestors.has(clearing.branch)
+      }
   }
 
   for hold in holds.all_with_key(it => it.is_standing, true).values() {
-    if hold.suspect == number or ancestors.has(hold.suspect) { return true }
+    if hold.covers_line(number, ancestors) { return true }
   }
 
   false
@@ -78,8 +86,15 @@ pub fn State.registered_at(self, number: Int) -> Moment {
   @stamps.all().under(number).values()[0].at
 }
 
-pub fn State.stamp(edit self, number: Int, mark: Mark, at: Moment, remark: Remark = "") {
-  @stamps.insert((number, @stamps.count_under(number)), Stamp { mark, at, remark })
+pub fn State.stamp(
+  edit self,
+  number: Int,
+  mark: Mark,
+  at: Moment,
+  remark: Remark = "",
+  hold: Int? = none,
+) {
+  @stamps.insert((number, @stamps.count_under(number)), Stamp { mark, at, remark, hold })
 }
 
 // For the proofs of the rules: the only stamps that change are new, and say “Registered”.

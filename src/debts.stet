@@ -128,8 +128,8 @@ spec fn State.is_passed_daughter(self, daughter: Int, borrowed: Int) -> Bool {
   @counts_or_is_with_keeper(daughter, borrowed) and @plates.row(daughter)?.status != :awaiting
 }
 
-// Closes each loan that has enough credits. It gains them by an inspection, or when a hold is
-// lifted.
+// Closes each loan that has enough credits. It gains them by an inspection, or when a daughter
+// leaves a hold.
 pub fn State.settle_debts(edit self, edit tx: saved_state.Tx) {
   claim @has_only_settled(old self)
   claim @plates.has_same_origin((old self).plates) and @stamps.has_same_origin((old self).stamps)

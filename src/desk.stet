@@ -60,7 +60,7 @@ fn standing_holds(db: State) -> List<StandingHold> {
       strain: db.strain(db.plate(hold.suspect).strain_id).name,
       reason: hold.reason,
       placed_at: hold.placed_at,
-      plate_count: db.line_of(hold.suspect).size,
+      plate_count: db.covered_by(hold).size,
     }
   })
 }

@@ -1,9 +1,10 @@
-// How the keeper puts a suspect plate and its descendants on hold, and lifts the hold again.
+// How the keeper puts a suspect plate and its descendants on hold, and sees that hold through.
 import calls
 import server/backend { Staff, Tx }
 import ../share/plate { code, Reason, Remark }
+import ../share/topic { Topic }
 import ./entries { Entry, entry }
-import ./records { Hold, Lifting, Plate }
+import ./records { Clearing, Hold, Lifting, Plate }
 import ./reports { OpenReport }
 import ./state { State }
 
@@ -108,7 +109,7 @@ export query review(keeper: Staff, db: State, id: Int) -> Review {
     strain: db.strain(db.plate(hold.suspect).strain_id).name,
     reason: hold.reason,
     placed_at: hold.placed_at,
-    covered: db.line_of(hold.suspect).map(plate => {
+    covered: db.covered_by(hold).map(plate => {
       CoveredPlate { plate: entry(db, plate), holder_id: db.holder_for_keeper(keeper, plate) }
     }),
   }
@@ -119,27 +120,56 @@ export mutation lift(_keeper: Staff, edit db: State, edit tx: Tx, id: Int, remar
   claim every other: Int {
     every plate: Plate {
       if other != id and (old db).holds.row(other) is some(standing) and standing.is_standing() {
-        if plate.is_in_line_of(standing.suspect) { db.is_held(plate) }
+        if standing.covers(plate) { db.is_held(plate) }
       }
     }
   }
 
   hold = db.standing_hold(id)
   db.holds.put(id, Hold { ..hold, lifting: Lifting { at: tx.now, remark } })
-  announce_lifting(edit db, edit tx, id, db.line_of(hold.suspect))
-  db.settle_debts(edit tx)
+  let_go(edit db, edit tx, db.covered_by(hold), :hold_lifted, "Hold {id} has been lifted")
 }
 
-fn announce_lifting(edit db: State, edit tx: Tx, id: Int, covered: [Plate]) {
-  (cleared, still_held) =
-    (covered.filter(it => not db.is_held(it)), covered.filter(it => db.is_held(it)))
-  db.notify_holders(
-    edit tx,
-    cleared,
-    :hold_lifted,
-    codes => "Hold {id} has been lifted, which clears {codes}.",
-  )
-  db.notify_holders(edit tx, still_held, :hold, codes => {
-    "Hold {id} has been lifted, but another hold still covers {codes}."
+// Takes the plate and all its descendants out of this hold.
+export mutation clear(
+  _keeper: Staff,
+  edit db: State,
+  edit tx: Tx,
+  id: Int,
+  number: Int,
+  finding: Reason,
+) {
+  (hold, plate) = (db.standing_hold(id), db.plate(number))
+  if not hold.covers(plate) {
+    fail calls.invalid("Hold {id} doesn't cover {code(number)}.")
+  }
+
+  if number == hold.suspect {
+    fail calls.invalid("{code(number)} is the suspect. If it's clean, lift the hold.")
+  }
+
+  branch = db.covered_by(hold).filter(it => it.is_in_line_of(number))
+  db.holds.put(id, Hold {
+    ..hold,
+    clearings: hold.clearings + [Clearing { branch: number, at: tx.now }],
   })
+
+  for cleared in branch {
+    db.stamp(cleared.number, :cleared, tx.now, finding, hold: id)
+  }
+
+  let_go(edit db, edit tx, branch, :cleared, "The keeper has taken a branch out of hold {id}")
+}
+
+// Call this once the plates have left a hold. `cause` begins each notice, and `topic` is for those
+// that say a plate is clear.
+fn let_go(edit db: State, edit tx: Tx, plates: [Plate], topic: Topic, cause: Str) {
+  (freed, still_held) =
+    (plates.filter(it => not db.is_held(it)), plates.filter(it => db.is_held(it)))
+  db.notify_holders(edit tx, freed, topic, codes => "{cause}, which clears {codes}.")
+  db.notify_holders(edit tx, still_held, :hold, codes => {
+    "{cause}, but another hold still covers {codes}."
+  })
+
+  db.settle_debts(edit tx)
 }

@@ -11,7 +11,7 @@ import ./register { box }
 
 with scenarios
 
-fn held(member: TestClient) -> List<Int> {
+pub fn held(member: TestClient) -> List<Int> {
   member.send(Server.catalog.strain(1)).plates.filter(it => it.is_held).map(it => it.number)
 }
 

@@ -25,7 +25,7 @@ fn with_a_loan() -> (TestClient, TestClient, TestClient) {
   (keeper, ann, bo)
 }
 
-fn set_disabled(keeper: TestClient, name: Str, is_disabled: Bool) {
+pub fn set_disabled(keeper: TestClient, name: Str, is_disabled: Bool) {
   keeper.send(Server.people.set_disabled(id_of(keeper, name), is_disabled))
 }
 

@@ -15,7 +15,7 @@ pub fn State.notify(
   @notices.insert(key, Private(member_id, Notice { topic, plate, text, at: tx.now }))
 
   // Someone who has left may still have a contaminated plate, but needn't hear of anything else.
-  if topic is not :hold | :hold_lifted and is_disabled(tx, member_id) { return }
+  if not topic.is_about_hold() and is_disabled(tx, member_id) { return }
   Letters {}.add(edit tx, member_id, Letter {
     member_id,
     subject: "{topic.title}: {code(plate)}",

@@ -72,15 +72,34 @@ pub ReminderIndexes is store.Indexes<Int, Moment> {
 }
 
 // One event in a plate's history. Every member may read it, apart from a write-off's remark.
-pub data Stamp { mark: Mark, at: Moment, remark: Remark }
+// If it has a hold's number, its remark is the keeper's finding about that hold.
+pub data Stamp { mark: Mark, at: Moment, remark: Remark, hold: Int? = none }
 
-// A hold names only its earliest suspect, and what it covers is worked out from the lineage. So it
-// covers daughters that are registered later, and lifting it can't disturb another hold.
-pub data Hold { suspect: Int, reason: Reason, placed_at: Moment, lifting: Lifting? = none }
+// A hold names only its earliest suspect and the branches that have been cleared, and what it
+// covers is worked out from the lineage. So that takes in daughters that are registered later, and
+// nothing that becomes of it can disturb another hold.
+pub data Hold {
+  suspect: Int,
+  reason: Reason,
+  placed_at: Moment,
+  clearings: List<Clearing> = [],  // from the first to the latest
+  lifting: Lifting? = none,
+}
+
+// `branch` is the plate that left the hold, with all its descendants.
+pub data Clearing { branch: Int, at: Moment }
 
 pub data Lifting { at: Moment, remark: Remark }
 
 pub fn Hold.is_standing(self) -> Bool { @lifting is none }
+
+// Whether the hold covers the plate, for as long as it stands.
+pub fn Hold.covers(self, plate: Plate) -> Bool { @covers_line(plate.number, plate.ancestors) }
+
+pub fn Hold.covers_line(self, number: Int, ancestors: [Int]) -> Bool {
+  (@suspect == number or ancestors.has(@suspect))
+    and @clearings.all(it => it.branch != number and not ancestors.has(it.branch))
+}
 
 pub type Holds = store.Table<Int, Hold, store.InMemory, HoldIndexes>
 

@@ -9,17 +9,15 @@ import ./records { Hold, Plate }
 import ./reports
 import ./state { as_member, State, Viewer }
 
-pub data Stamp { mark: Mark, at: Moment, remark: Text }
+pub data Stamp { mark: Mark, at: Moment, remark: Text, hold: Int? }
 
 // A hold that covers the plate, or once did.
-pub data HoldNote {
-  key id: Int,
-  suspect: Int,
-  reason: Text,
-  placed_at: Moment,
-  lifted_at: Moment?,
-  finding: Text,
-}
+pub data HoldNote { key id: Int, suspect: Int, reason: Text, placed_at: Moment, ending: Ending? }
+
+// How a hold came to cover the plate no longer. A clearing's finding is on the plate's own stamp.
+pub data Ending { way: Way, at: Moment, finding: Text = "" }
+
+pub type Way = lifted | cleared
 
 // Who borrowed or grew a plate, as far as the viewer may know. Only the keeper is sent an id.
 pub type Party = secret | you | member(id: Text)
@@ -56,7 +54,7 @@ export query record(user: User, db: State, now: Now, number: Int) -> Record {
     repaid_with: plate.repaid_with,
     family: family.map(other => entry(db, other)),
     stamps: db.stamps_on(viewer, number)
-      .map(it => Stamp { mark: it.mark, at: it.at, remark: it.remark }),
+      .map(it => Stamp { mark: it.mark, at: it.at, remark: it.remark, hold: it.hold }),
     holds: holds_on(db, plate),
     borrower: if plate.status.has_borrower() {
       who(viewer, db.borrower(viewer, number))
@@ -76,25 +74,28 @@ fn who(viewer: Viewer, member_id: Text?) -> Party {
   if id == viewer.id { :you } else { :member(id) }
 }
 
-// This leaves out a hold that was lifted before the plate was registered.
+// This leaves out a hold that had ended, or let its branch go, before the plate was registered.
 fn holds_on(db: State, plate: Plate) -> List<HoldNote> {
   registered_at = db.registered_at(plate.number)
   var notes = List<HoldNote>()
   for row in db.holds.all() {
-    Hold { suspect, reason, placed_at, lifting } = row.value()
-    if not plate.is_in_line_of(suspect) { continue }
-    if lifting is some(lifted) and lifted.at < registered_at { continue }
-    notes.push(HoldNote {
-      id: row.key(),
-      suspect,
-      reason,
-      placed_at,
-      lifted_at: lifting?.at,
-      finding: lifting?.remark else "",
-    })
+    hold = row.value()
+    if not plate.is_in_line_of(hold.suspect) { continue }
+    ending = ending_for(hold, plate)
+    if ending is some(ended) and ended.at < registered_at { continue }
+    Hold { suspect, reason, placed_at, .. } = hold
+    notes.push(HoldNote { id: row.key(), suspect, reason, placed_at, ending })
   }
 
   notes
+}
+
+fn ending_for(hold: Hold, plate: Plate) -> Ending? {
+  if hold.clearings.first_where(it => plate.is_in_line_of(it.branch)) is some(clearing) {
+    return Ending { way: :cleared, at: clearing.at }
+  }
+
+  hold.lifting.map(lifting => Ending { way: :lifted, at: lifting.at, finding: lifting.remark })
 }
 
 fn is_close_family(other: Plate, plate: Plate) -> Bool {

@@ -86,7 +86,7 @@ test "the form that's printed to go with a daughter doesn't say who grew it" {
   })
 }
 
-fn printed(viewer: TestClient, number: Int) -> Text {
+pub fn printed(viewer: TestClient, number: Int) -> Text {
   tab = viewer.open_tab("/plates/{number}")
   tab.set_printing(true)
   paper = tab.screen()

@@ -113,7 +113,7 @@ pub State is saved_state.Stored {
 
     decided = keeper_decides_holds(before, after, is_keeper)
     kept_holds =
-      tx.keeps_rule("only the keeper places or lifts a hold, and none is edited", decided)
+      tx.keeps_rule("only the keeper places a hold or decides on it, and none is edited", decided)
     proved require kept_holds
 
     kept_others =

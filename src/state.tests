@@ -146,6 +146,34 @@ test "only the keeper places or lifts a hold, one at a time" {
   }).contains("leaves the others")
 }
 
+fn cleared(from: Hold, branches: [Int]) -> Hold {
+  Hold { ..from, clearings: branches.map(branch => records.Clearing { branch, at: day(0) }) }
+}
+
+// Like `broken_by`, where hold 1 is `was`, and is then changed to `now`.
+fn broken_by_deciding(user_id: Str, was: Hold, now: Hold) -> Text {
+  var before = sample_state()
+  before.holds.put(1, was)
+  broken_from(before, day(0), user_id, db => db.holds.put(1, now))
+}
+
+test "only the keeper clears a branch, of a standing hold, and that's never undone" {
+  wide = Hold { ..hold, suspect: 1 }
+  expect broken_by_deciding("keeper", cleared(wide, [2]), cleared(wide, [2, 6])) == ""
+  for broken in [
+    broken_by_deciding("ann", wide, cleared(wide, [2])),
+    broken_by_deciding("keeper", wide, cleared(wide, [1])),
+    broken_by_deciding("keeper", wide, cleared(wide, [2, 6])),
+    broken_by_deciding("keeper", cleared(wide, [2]), cleared(wide, [6])),
+    broken_by_deciding("keeper", cleared(wide, [2]), wide),
+    broken_by_deciding("keeper", lifted, cleared(lifted, [2])),
+    broken_by_deciding("keeper", lifted, hold),
+    broken_by("keeper", db => db.holds.put(3, cleared(hold, [2]))),
+  ] {
+    expect broken.contains("none is edited")
+  }
+}
+
 test "a plate is promised to one person, who asked for it" {
   expect broken_by("bo", db => promise(edit db, plate(2, [1], :reserved), "bo")) == ""
   expect broken_by("bo", db => promise(edit db, plate(4, [1], :reserved), "bo"))

@@ -91,34 +91,38 @@ view Stamps(record: Record) {
     for i, stamp in record.stamps key i {
       <li class="stamp ink-{stamp.mark.name}">
         <b>{stamp.mark.label}</b>
+        if stamp.hold is some(id) { " Hold {id} ·" }
         " {locale.moment_date(stamp.at)}"
       </li>
     }
     for hold in record.holds {
-      <li
-        class="stamp"
-        class.ink-hold={hold.lifted_at is none}
-        class.ink-lifted={hold.lifted_at is not none}
-      >
-        <b>"Hold {hold.id}"</b>
-        if hold.lifted_at is some(lifted_at) {
-          " Lifted {locale.moment_date(lifted_at)}"
-        } else {
+      if hold.ending is none {
+        <li class="stamp ink-hold">
+          <b>"Hold {hold.id}"</b>
           " Do not lend · {locale.moment_date(hold.placed_at)}"
-        }
-      </li>
+        </li>
+      } else if hold.ending is some(ending) and ending.way is :lifted {
+        <li class="stamp ink-lifted">
+          <b>"Hold {hold.id}"</b>
+          " Lifted {locale.moment_date(ending.at)}"
+        </li>
+      }
     }
   </ul>
 }
 
 view Remarks(record: Record) {
   <div class="ruled">
-    for i, stamp in record.stamps if not stamp.remark.is_blank() key i {
+    for i, stamp in record.stamps if stamp.hold is none and not stamp.remark.is_blank() key i {
       <p class.on-screen={stamp.mark.has_private_remark()}>"{stamp.mark.label}: {stamp.remark}"</p>
     }
     for hold in record.holds {
       <p>"Hold {hold.id}, from " <PlateLink number={hold.suspect}/> ": {hold.reason}"</p>
-      if not hold.finding.is_blank() { <p>"Hold {hold.id} lifted: {hold.finding}"</p> }
+      if record.stamps.first_where(it => it.hold == hold.id) is some(stamp) {
+        <p>"{stamp.mark.label}, hold {hold.id}: {stamp.remark}"</p>
+      } else if hold.ending is some(ending) and not ending.finding.is_blank() {
+        <p>"Hold {hold.id} {ending.way.name}: {ending.finding}"</p>
+      }
     }
   </div>
 }

@@ -93,7 +93,7 @@ view LoanCard(listed: ListedLoan, has_reported: Bool) {
       <p class="alert warning">"You can't collect it just now. {obstacle.message}"</p>
     } else if listed.plate.is_held {
       <p class="alert danger">
-        "This plate is on hold. Keep it and its daughters sealed and apart. They can't repay the loan until the keeper lifts the hold."
+        "This plate is on hold. Keep it and its held daughters sealed and apart. Those can't repay the loan until the keeper clears them or lifts the hold."
       </p>
     } else if listed.has_daughters_to_bring {
       <p class="alert" class.warning={listed.is_overdue}>

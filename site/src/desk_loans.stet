@@ -58,7 +58,7 @@ view LoanButtons(loan: Loan) {
   live decision = calls.deciding_on(loan)
   var is_writing_off = false
 
-  <div class="row loan-buttons">
+  <div class="row table-buttons">
     <button
       aria-label="Extend {code(loan.number)}"
       on.click={

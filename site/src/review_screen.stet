@@ -2,11 +2,12 @@
 import fields
 import locale
 import extra/data_table { DataTable }
+import widgets/toasts
 import ../../share/plate { code }
-import ../../src/holds { CoveredPlate }
+import ../../src/holds { CoveredPlate, Review }
 import ../../src/people { Person }
 import ./layout { Shell }
-import ./parts { PlateLink, StatusBadge }
+import ./parts { FormButton, PlateLink, PublicRemark, StatusBadge }
 import ./roster
 
 view ReviewScreen(id: Int) at "/holds/{id}" in Shell {
@@ -24,7 +25,7 @@ view ReviewScreen(id: Int) at "/holds/{id}" in Shell {
   <blockquote class="prose report-quote">{@review.reason}</blockquote>
   <section>
     <h2>"It covers {@review.covered.size.with_noun("plate", "plates")}"</h2>
-    <CoveredTable covered={@review.covered} people={@people}/>
+    <CoveredTable id={id} review={@review} people={@people}/>
   </section>
 }
 
@@ -32,9 +33,9 @@ data Row { number: Int, code: Text, parent: Text, status: Text, holder: Text }
 
 Row is fields.Fields
 
-view CoveredTable(covered: [CoveredPlate], people: [Person]) {
-  live plates = Map.of(covered, it => (it.plate.number, it.plate))
-  live rows = covered.map(it => Row {
+view CoveredTable(id: Int, review: Review, people: [Person]) {
+  live plates = Map.of(review.covered, it => (it.plate.number, it.plate))
+  live rows = review.covered.map(it => Row {
     number: it.plate.number,
     code: code(it.plate.number),
     parent: it.plate.parent.map(code) else "None",
@@ -47,6 +48,7 @@ view CoveredTable(covered: [CoveredPlate], people: [Person]) {
     data_table.column("parent", "Parent"),
     data_table.column("status", "Status"),
     data_table.column("holder", "Who has it"),
+    data_table.actions_column("Clear", width: 100),
   ]
   live table = data_table.table(@rows, row => row.code, @columns)
 
@@ -56,10 +58,34 @@ view CoveredTable(covered: [CoveredPlate], people: [Person]) {
       match field {
         "code" => <PlateLink number={row.number}/>
         "status" => <StatusBadge plate={plate}/>
+        "actions" => if row.number != review.suspect { <ClearButton id={id} number={row.number}/> }
         else => "{@table.cell_text(row, field)}"
       }
     }
   </DataTable>
+}
+
+view ClearButton(id: Int, number: Int) {
+  var is_open = false
+
+  <div class="row table-buttons">
+    // allow(unchecked-edit): the field starts empty, and a plate that has left the hold is refused
+    <FormButton
+      label="Clear"
+      title="Clear {code(number)} and its descendants"
+      accept="Clear the branch"
+      is_open={edit @is_open}
+      on.submit={
+        await Server.holds.clear(id, number, form)
+        toasts.show("The branch from {code(number)} has left hold {id}.", kind: :success)
+      }
+    >
+      <p class="muted">
+        "They leave hold {id}, and so do later ones. A plate that's under another hold as well stays on hold."
+      </p>
+      <PublicRemark label="What you found" name="finding" required/>
+    </FormButton>
+  </div>
 }
 
 fn who_has(covered: CoveredPlate, people: [Person]) -> Text {

@@ -2,15 +2,17 @@
 part of state
 
 fn keeper_decides_holds(before: State, after: State, is_keeper: Bool) -> Bool {
-  after.holds.all_changes(
-    before.holds,
-    (_, was, now) => is_keeper and is_placed_or_lifted(was, now),
-  )
+  after.holds.all_changes(before.holds, (_, was, now) => is_keeper and is_next_step(was, now))
 }
 
-fn is_placed_or_lifted(was: Hold?, now: Hold?) -> Bool {
+// A hold is placed whole. While it stands, it can lose a branch or be lifted.
+fn is_next_step(was: Hold?, now: Hold?) -> Bool {
   hold = now else return false
-  if was is none { hold.is_standing() } else { was == Hold { ..hold, lifting: none } }
+  earlier = was else return hold.is_standing() and hold.clearings.is_empty()
+  if not hold.is_standing() { return earlier == Hold { ..hold, lifting: none } }
+  latest = hold.clearings.last() else return false
+  latest.branch != hold.suspect
+    and hold == Hold { ..earlier, clearings: earlier.clearings + [latest] }
 }
 
 fn lifts_one_at_most(before: State, after: State) -> Bool {
