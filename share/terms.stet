@@ -5,6 +5,7 @@ pub const days_on_loan = 28
 pub const days_per_extension = 14
 pub const days_of_warning = 7
 pub const days_to_bring_in = 14  // from the due date, for daughters that have been registered
+pub const days_to_recover = 14   // from when a plate is freed, or a daughter is condemned
 pub const plates_owed = 2
 pub const most_open_loans = 3
 

@@ -4,6 +4,7 @@ import server/backend { Staff, Tx }
 import ../share/plate { code, Reason, Remark }
 import ../share/topic { Topic }
 import ./entries { Entry, entry }
+import ./loans
 import ./records { Clearing, Hold, Lifting, Plate }
 import ./reports { OpenReport }
 import ./state { State }
@@ -172,4 +173,5 @@ fn let_go(edit db: State, edit tx: Tx, plates: [Plate], topic: Topic, cause: Str
   })
 
   db.settle_debts(edit tx)
+  for plate in freed { loans.give_time_to_recover(edit db, edit tx, plate.number) }
 }

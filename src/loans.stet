@@ -1,5 +1,6 @@
 // A loan, from the reservation until the plate goes out, and what the keeper can do about it after.
 import calls { Seen }
+import time
 import server/backend { Staff, Tx, User }
 import server/jobs
 import ../share/plate { code, Reason, Status }
@@ -48,11 +49,29 @@ export mutation extend(keeper: Staff, edit db: State, edit tx: Tx, seen: Seen<Lo
   plate = as_seen(db, as_keeper(keeper), seen, :lent)
   due = plate.deadline else panic("a loan has a due date")
   deadline = (if due < tx.now { tx.now } else { due }) + 24h * terms.days_per_extension
-  db.plates.put(plate.number, Plate { ..plate, deadline })
-  db.stamp(plate.number, :extended, tx.now)
-  reminders.schedule(edit db, plate.number, deadline)
+  postpone(edit db, tx.now, plate, deadline)
   news = "You have {terms.days_per_extension} more days to repay {code(plate.number)}."
   db.notify_holder(edit tx, plate, :loan, news)
+}
+
+// For a borrower whom a hold has kept from growing daughters, or has cost one. It does nothing
+// unless the plate is on loan, and due sooner.
+pub fn give_time_to_recover(edit db: State, edit tx: Tx, number: Int) {
+  plate = db.find_plate(number) else panic("a plate is never deleted")
+  if plate.status is not :lent { return }
+  due = plate.deadline else panic("a loan has a due date")
+  deadline = tx.now + 24h * terms.days_to_recover
+  if due >= deadline { return }
+  postpone(edit db, tx.now, plate, deadline)
+  db.notify_holders(edit tx, [plate], :loan, codes => {
+    "To give you time to recover, {codes} is now due in {terms.days_to_recover} days, on {time.date(deadline)} (UTC)."
+  })
+}
+
+fn postpone(edit db: State, now: Moment, plate: Plate, deadline: Moment) {
+  db.plates.put(plate.number, Plate { ..plate, deadline })
+  db.stamp(plate.number, :extended, now)
+  reminders.schedule(edit db, plate.number, deadline)
 }
 
 // Forgives the debt, as when the borrowed plate turns out to have been contaminated.

@@ -202,6 +202,7 @@ fn Model.allows(self, step: Step, member: Int, number: Int) -> Bool {
 fn Model.take_step(edit self, step: Step, member: Int, number: Int) {
   plate = @at(number)
   place = Place { strain: plate.strain, member }
+  were_held = @plates.keys().filter(it => @is_held(it))
   match step {
     :reserve => @promise(number, member)
     :cancel => {
@@ -239,7 +240,15 @@ fn Model.take_step(edit self, step: Step, member: Int, number: Int) {
   }
 
   @settle_debts()
+  for freed in were_held.filter(it => not @is_held(it)) { @give_time(freed) }
   @serve()
+}
+
+fn Model.give_time(edit self, number: Int) {
+  plate = @at(number)
+  if plate.status is :lent and plate.last_day is some(due) and due <= @today + 14 {
+    @set(number, :lent, plate.borrower, last_day: @today + 14)
+  }
 }
 
 fn Model.keep_turn(edit self, number: Int) {

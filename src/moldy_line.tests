@@ -3,7 +3,7 @@
 //     O ─── A ─┬─ B ─── E, F    Ann has just collected B, and E and F await inspection.
 //              ├─ C             Bo has reserved C.
 //              └─ D ─── G, H    Cy borrowed D, and repaid it with G and H.
-import server/scenarios { TestClient }
+import server/scenarios { TestClient, wait }
 import ./accession
 import ./account { joined, signed_in }
 import ./club { add_strain, batch, lend }
@@ -17,7 +17,13 @@ pub data Family { o: Int, a: Int, b: Int, c: Int, d: Int, e: Int, f: Int, g: Int
 // The number on each plate's lid.
 pub const lid = Family { o: 1, a: 2, b: 3, c: 4, d: 5, g: 6, h: 7, e: 8, f: 9 }
 
-pub data Club { keeper: TestClient, ann: TestClient, bo: TestClient, cy: TestClient, di: TestClient }
+pub data Club {
+  keeper: TestClient,
+  ann: TestClient,
+  bo: TestClient,
+  cy: TestClient,
+  di: TestClient,
+}
 
 // Bo hasn't reserved C yet.
 pub fn grown_line() -> Club {
@@ -39,4 +45,11 @@ pub fn held_line() -> Club {
   expect club.keeper.send(Server.holds.place(lid.a, "Green mold")) == 1
   club.di.send(Server.waiting.join(1))
   club
+}
+
+// Signs everyone in again, since a session lasts only 30 days.
+pub fn days_later(count: Int) -> Club {
+  wait(24h * count)
+  (keeper, ann, bo) = (signed_in("admin"), signed_in("ann"), signed_in("bo"))
+  Club { keeper, ann, bo, cy: signed_in("cy"), di: signed_in("di") }
 }

@@ -119,7 +119,10 @@ fn check_ending(keeper: TestClient, cy: TestClient) {
   expect desk.holds.map(it => it.suspect) == [2]
   expect cy.send(Server.bench.mine()).loans.map(it => it.number).sorted() == [15, 21]
   expect cy.send(Server.catalog.strain(4)).place_in_queue == 1
-  expect told(cy).last() == "Hold 3 has been lifted, which clears LC-0015, LC-0018, LC-0019."
+  expect told(cy)[2..] == [
+    "Hold 3 has been lifted, which clears LC-0015, LC-0018, LC-0019.",
+    "To give you time to recover, LC-0015 is now due in 14 days, on 2027-04-13 (UTC).",
+  ]
 }
 
 // Cy guesses at every member as the borrower, with the rest of the loan exactly right.

@@ -236,6 +236,30 @@ test "only the keeper extends a loan, by 14 days, which count from today if it's
   }
 }
 
+// Like `broken_by`, where Bo's loan of 5 is held. The keeper lifts that hold, and moves the loan's
+// due date.
+fn broken_by_freeing(today: Int, due: Int, has_other_hold: Bool = false) -> Text {
+  var before = sample_state()
+  before.holds.put(3, Hold { ..hold, suspect: 5 })
+  if has_other_hold { before.holds.put(4, Hold { ..hold, suspect: 5 }) }
+  broken_from(before, day(today), "keeper", db => {
+    db.holds.put(3, Hold { ..lifted, suspect: 5 })
+    put(edit db, dated(5, :lent, due))
+  })
+}
+
+test "a loan gets time to recover only when it's freed, and never loses any by it" {
+  expect broken_by_freeing(20, 34) == ""
+  for broken in [
+    broken_by_freeing(20, 35),
+    broken_by_freeing(10, 24),
+    broken_by_freeing(20, 34, has_other_hold: true),
+    broken_at(day(20), "keeper", db => put(edit db, dated(5, :lent, 34))),
+  ] {
+    expect broken.contains("a deadline")
+  }
+}
+
 test "only the keeper hands a plate over, and not a held one or the last clean one" {
   lent = plate(4, [1], :lent)
   expect broken_by("keeper", db => put(edit db, lent)) == ""

@@ -147,7 +147,9 @@ pub view HoldRow(hold: StandingHold) {
       </small>
     </div>
     <LiftButton id={hold.id}/>
-    <a class="button primary" aria-label="Review hold {hold.id}" href="/holds/{hold.id}">"Review"</a>
+    <a class="button primary" aria-label="Review hold {hold.id}" href="/holds/{hold.id}">
+      "Review"
+    </a>
   </li>
 }
 

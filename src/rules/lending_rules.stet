@@ -39,7 +39,10 @@ fn keeps_deadlines(
         and (was?.status != :reserved
           or is_passed_on(before, after, number, user_id, is_keeper, now))
       :lent => if was is some(loan) and loan.status is :lent {
-        is_keeper and is_extension(loan.deadline, plate.deadline, now)
+        is_keeper
+          and (is_extension(loan.deadline, plate.deadline, now)
+            or (is_time_to_recover(loan.deadline, plate.deadline, now)
+              and needs_recovery(before, after, loan)))
       } else {
         plate.deadline == now + 24h * terms.days_on_loan
       }
@@ -70,6 +73,18 @@ fn is_extension(from: Moment?, to: Moment?, now: Moment) -> Bool {
   }
 
   from is some(due) and to == max(due, now) + 24h * terms.days_per_extension
+}
+
+fn is_time_to_recover(from: Moment?, to: Moment?, now: Moment) -> Bool {
+  from is some(was_due)
+    and to is some(due)
+    and was_due < due
+    and due == now + 24h * terms.days_to_recover
+}
+
+// Whether this change has freed the borrowed plate.
+fn needs_recovery(before: State, after: State, loan: Plate) -> Bool {
+  before.is_held(loan) and not after.is_held(loan)
 }
 
 fn borrowers_asked(before: State, after: State, user_id: Str) -> Bool {
