@@ -47,6 +47,7 @@ pub table Mark | label: Str {
   written_off  | "Written off"
   discarded    | "Discarded"
   cleared      | "Cleared"
+  condemned    | "Condemned"
 }
 
 // Whether the remark on such a stamp is only for the plate's borrower and the keeper.

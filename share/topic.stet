@@ -9,6 +9,7 @@ pub table Topic | title: Str {
   report        | "Your report"
   loan          | "Your loan"
   cleared       | "Cleared from a hold"
+  condemned     | "Contamination confirmed"
 }
 
-pub fn Topic.is_about_hold(self) -> Bool { self is :hold | :hold_lifted | :cleared }
+pub fn Topic.is_about_hold(self) -> Bool { self is :hold | :hold_lifted | :cleared | :condemned }

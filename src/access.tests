@@ -94,7 +94,7 @@ fn use_the_library(keeper: TestClient, grower: TestClient, other: TestClient) ->
 
 const only_for_keepers = """
   /_calls/accession/* /_calls/desk/* /_calls/holds/* /_calls/people/* /_calls/samples/* /_calls/strains/*
-  /_calls/loans/hand_over /_calls/loans/extend /_calls/loans/write_off
+  /_calls/confirmation/* /_calls/loans/hand_over /_calls/loans/extend /_calls/loans/write_off
   /_calls/repayments/pass /_calls/repayments/reject /_calls/reports/close
   """
 
@@ -133,6 +133,10 @@ fn give_plates(keeper: TestClient, member: TestClient, name: Str) {
     ..oyster,
     name: "Rare {name.size}",
   }))))
+
+  // This leaves a hold for the test to decide on.
+  branch = new_plate(keeper, "Moldy {name.size}")
+  keeper.send(Server.holds.clear(keeper.send(Server.holds.place(branch - 1, "Mold")), branch, "Clean"))
 
   // A handover works only once, so the test can try it as someone else only if it comes last.
   lend(keeper, member, new_plate(keeper, "Third {name.size}"))

@@ -7,6 +7,7 @@ import ../share/strain { Strain }
 import ./accession { Batch }
 import ./account { joined, signed_in }
 import ./catalog
+import ./holds
 import ./loans { Loan }
 import ./register
 import ./repayments
@@ -82,6 +83,7 @@ pub fn try_keepers_calls(outsider: TestClient) {
       Server.accession.discard(Seen.of(accession.Specimen { number: 4, status: :reserved }), "Dry")
     ),
     outsider.post_call(Server.repayments.reject(6, "Wet")),
+    outsider.post_call(Server.holds.clear(1, 4, "Clean")),
     outsider.post_call(Server.reports.close("1", "No")),
     outsider.post_call(Server.reset.set_password("a-guess", "a-password")),
   ] {

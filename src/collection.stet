@@ -46,13 +46,19 @@ pub fn State.line_of(self, number: Int) -> List<Plate> {
 
 pub fn State.standing_hold(self, id: Int) -> Hold {
   hold = @holds.get(id) else fail calls.not_found("There's no such hold.")
-  if not hold.is_standing() { fail calls.invalid("That hold has already been lifted.") }
+  if hold.lifting is not none { fail calls.invalid("That hold has already been lifted.") }
+  if hold.confirmation is not none { fail calls.invalid("That hold has already been confirmed.") }
   hold
 }
 
-// In order of number.
+// In order of number. Another hold may have condemned some of them.
 pub fn State.covered_by(self, hold: Hold) -> List<Plate> {
   @line_of(hold.suspect).filter(plate => hold.covers(plate))
+}
+
+// The plates whose fate the hold has yet to decide.
+pub fn State.undecided_under(self, hold: Hold) -> List<Plate> {
+  @covered_by(hold).filter(plate => not plate.is_condemned())
 }
 
 // The strain's plates that are in the library and not on hold, whether or not they're reserved.
@@ -68,6 +74,7 @@ fn is_under_hold(holds: Holds, number: Int, ancestors: [Int]) -> Bool {
   claim result == any id: Int {
     holds.row(id) is some(hold)
       and hold.lifting is none
+      and hold.confirmation is none
       and (hold.suspect == number or ancestors.has(hold.suspect))
       and every clearing in hold.clearings {
         clearing.branch != number and not ancestors.has(clearing.branch)

@@ -24,12 +24,14 @@ fn State.is_credit(self, daughter: Int, borrowed: Int) -> Bool {
       and row.ancestors.last() == borrowed
       and row.source is :repayment
       and row.status is not :awaiting | :rejected | :discarded
+      and row.condemned_by is none
       and not @is_held(row))
 
   plate = @plates.get(daughter) else return false
   plate.parent() == borrowed
     and plate.source is :repayment
     and plate.status.has_passed()
+    and not plate.is_condemned()
     and not @is_held(plate)
 }
 
@@ -79,7 +81,7 @@ fn State.offered_for(self, number: Int) -> List<Int> {
 // The keeper can reject or discard a held daughter, but not one that has gone out to someone else.
 fn State.is_offered(self, daughter: Int) -> Bool {
   plate = @plates.get(daughter) else return false
-  if plate.source is not :repayment { return false }
+  if plate.source is not :repayment or plate.is_condemned() { return false }
   plate.status is :awaiting
     or plate.status.is_in_library()
     or (plate.status.has_passed() and not @is_held(plate))

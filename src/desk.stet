@@ -40,7 +40,9 @@ export query overview(keeper: Staff, db: State, now: Now) -> Desk {
     loans: list_loans(db, viewer, db.plates_that_are(:lent), now),
     shortages: shortages(keeper, db),
     clean_count: db.strains.all().keys().sum(id => db.clean_plates(id).size),
-    held_count: db.plates.all().values().count(plate => db.is_held(plate)),
+    held_count: db.plates.all()
+      .values()
+      .count(plate => not plate.is_condemned() and db.is_held(plate)),
   }
 }
 
@@ -60,7 +62,7 @@ fn standing_holds(db: State) -> List<StandingHold> {
       strain: db.strain(db.plate(hold.suspect).strain_id).name,
       reason: hold.reason,
       placed_at: hold.placed_at,
-      plate_count: db.covered_by(hold).size,
+      plate_count: db.undecided_under(hold).size,
     }
   })
 }

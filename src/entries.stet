@@ -11,7 +11,8 @@ pub data Entry {
   medium: Medium,
   plated_on: time.Date,
   status: Status,
-  is_held: Bool,
+  is_held: Bool,  // false once it's condemned
+  is_condemned: Bool,
 }
 
 pub fn entry(db: State, plate: Plate) -> Entry {
@@ -22,6 +23,7 @@ pub fn entry(db: State, plate: Plate) -> Entry {
     medium: plate.medium,
     plated_on: plate.plated_on,
     status: plate.status,
-    is_held: db.is_held(plate),
+    is_held: not plate.is_condemned() and db.is_held(plate),
+    is_condemned: plate.is_condemned(),
   }
 }

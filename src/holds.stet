@@ -3,6 +3,7 @@ import calls
 import server/backend { Staff, Tx }
 import ../share/plate { code, Reason, Remark }
 import ../share/topic { Topic }
+import ./confirmation { Forecast }
 import ./entries { Entry, entry }
 import ./loans
 import ./records { Clearing, Hold, Lifting, Plate }
@@ -75,8 +76,14 @@ export mutation place(
   tell_grower(edit db, edit tx, db.plate(suspect))
   prove db.keeps_notices(old db)
   db.holds.insert(id, Hold { suspect, reason, placed_at: tx.now })
+  exception = if covered.any(it => it.is_condemned()) {
+    " A condemned plate should still be destroyed."
+  } else {
+    ""
+  }
+
   db.notify_holders(edit tx, covered, :hold, codes => {
-    "Hold {id} covers {codes}. {advice} The keeper's reason: {reason}"
+    "Hold {id} covers {codes}. {advice}{exception} The keeper's reason: {reason}"
   })
 
   id
@@ -101,6 +108,7 @@ pub data Review {
   reason: Text,
   placed_at: Moment,
   covered: List<CoveredPlate>,
+  forecast: Forecast,
 }
 
 export query review(keeper: Staff, db: State, id: Int) -> Review {
@@ -113,6 +121,7 @@ export query review(keeper: Staff, db: State, id: Int) -> Review {
     covered: db.covered_by(hold).map(plate => {
       CoveredPlate { plate: entry(db, plate), holder_id: db.holder_for_keeper(keeper, plate) }
     }),
+    forecast: confirmation.forecast(keeper, db, id, hold),
   }
 }
 
@@ -128,7 +137,7 @@ export mutation lift(_keeper: Staff, edit db: State, edit tx: Tx, id: Int, remar
 
   hold = db.standing_hold(id)
   db.holds.put(id, Hold { ..hold, lifting: Lifting { at: tx.now, remark } })
-  let_go(edit db, edit tx, db.covered_by(hold), :hold_lifted, "Hold {id} has been lifted")
+  let_go(edit db, edit tx, db.undecided_under(hold), :hold_lifted, "Hold {id} has been lifted")
 }
 
 // Takes the plate and all its descendants out of this hold.
@@ -145,11 +154,15 @@ export mutation clear(
     fail calls.invalid("Hold {id} doesn't cover {code(number)}.")
   }
 
+  if plate.is_condemned() {
+    fail calls.invalid("{code(number)} is condemned, so it can't be cleared.")
+  }
+
   if number == hold.suspect {
     fail calls.invalid("{code(number)} is the suspect. If it's clean, lift the hold.")
   }
 
-  branch = db.covered_by(hold).filter(it => it.is_in_line_of(number))
+  branch = db.undecided_under(hold).filter(it => it.is_in_line_of(number))
   db.holds.put(id, Hold {
     ..hold,
     clearings: hold.clearings + [Clearing { branch: number, at: tx.now }],

@@ -3,14 +3,17 @@
 //     O ─── A ─┬─ B ─── E, F    Ann has just collected B, and E and F await inspection.
 //              ├─ C             Bo has reserved C.
 //              └─ D ─── G, H    Cy borrowed D, and repaid it with G and H.
+import calls { Seen }
 import server/scenarios { TestClient, wait }
 import ./accession
 import ./account { joined, signed_in }
 import ./club { add_strain, batch, lend }
+import ./confirmation
 import ./holds
 import ./loans
 import ./repayments
 import ./waiting
+import ./register
 
 pub data Family { o: Int, a: Int, b: Int, c: Int, d: Int, e: Int, f: Int, g: Int, h: Int }
 
@@ -52,4 +55,13 @@ pub fn days_later(count: Int) -> Club {
   wait(24h * count)
   (keeper, ann, bo) = (signed_in("admin"), signed_in("ann"), signed_in("bo"))
   Club { keeper, ann, bo, cy: signed_in("cy"), di: signed_in("di") }
+}
+
+pub fn confirm(keeper: TestClient, id: Int) {
+  seen = Seen.of(keeper.send(Server.holds.review(id)).forecast)
+  keeper.send(Server.confirmation.confirm(seen, "Trichoderma"))
+}
+
+pub fn condemned(viewer: TestClient) -> List<Int> {
+  viewer.send(Server.register.list()).filter(it => it.plate.is_condemned).map(it => it.plate.number)
 }

@@ -37,16 +37,19 @@ pub fn State.join_queue(edit self, edit tx: saved_state.Tx, strain_id: Int) {
 // begins their notice.
 pub fn State.release_keeping_turn(edit self, edit tx: saved_state.Tx, plate: Plate, cause: Str) {
   member_id = @borrowers.get(plate.number) else panic("a reserved plate has a borrower")
-  var news = Text(cause)
-
-  // An earlier release let a disabled member's reservations stand.
-  if not is_disabled(tx, member_id) {
-    @waiting.put((plate.strain_id, member_id), kept_ticket(edit tx))
-    news.add(" You've kept your turn on the waiting list.")
-  }
-
-  @notify_holder(edit tx, plate, :reservation, news)
+  @keep_turn(edit tx, plate.strain_id, member_id)
+  @notify_holder(edit tx, plate, :reservation, "{cause}{about_turn(tx, member_id)}")
   @release(plate)
+}
+
+// An earlier release let a disabled member's reservations stand, but they keep no turn.
+fn State.keep_turn(edit self, edit tx: saved_state.Tx, strain_id: Int, member_id: Str) {
+  if not is_disabled(tx, member_id) { @waiting.put((strain_id, member_id), kept_ticket(edit tx)) }
+}
+
+// What follows the news that their reservation has ended.
+fn about_turn(tx: saved_state.Tx, member_id: Str) -> Text {
+  if is_disabled(tx, member_id) { "" } else { " You've kept your turn on the waiting list." }
 }
 
 // Any other ticket is a new id, which is in hex and sorts after the earlier ones. The hyphen puts

@@ -16,7 +16,10 @@ pub data Plate {
   status: Status,
   deadline: Moment? = none,     // for collecting it, or for repaying it
   repaid_with: List<Int> = [],  // the daughters that settled its loan
-}
+  condemned_by: Int? = none,    // the hold whose confirmation condemned it
+} where condemned_by is none or status is :rejected | :discarded | :repaid | :written_off
+
+pub fn Plate.is_condemned(self) -> Bool { @condemned_by is not none }
 
 pub fn Plate.parent(self) -> Int? { @ancestors.last() }
 
@@ -84,6 +87,7 @@ pub data Hold {
   placed_at: Moment,
   clearings: List<Clearing> = [],  // from the first to the latest
   lifting: Lifting? = none,
+  confirmation: Confirmation? = none,
 }
 
 // `branch` is the plate that left the hold, with all its descendants.
@@ -91,7 +95,9 @@ pub data Clearing { branch: Int, at: Moment }
 
 pub data Lifting { at: Moment, remark: Remark }
 
-pub fn Hold.is_standing(self) -> Bool { @lifting is none }
+pub data Confirmation { at: Moment, finding: Reason }
+
+pub fn Hold.is_standing(self) -> Bool { @lifting is none and @confirmation is none }
 
 // Whether the hold covers the plate, for as long as it stands.
 pub fn Hold.covers(self, plate: Plate) -> Bool { @covers_line(plate.number, plate.ancestors) }

@@ -17,7 +17,7 @@ pub data HoldNote { key id: Int, suspect: Int, reason: Text, placed_at: Moment, 
 // How a hold came to cover the plate no longer. A clearing's finding is on the plate's own stamp.
 pub data Ending { way: Way, at: Moment, finding: Text = "" }
 
-pub type Way = lifted | cleared
+pub type Way = lifted | cleared | confirmed
 
 // Who borrowed or grew a plate, as far as the viewer may know. Only the keeper is sent an id.
 pub type Party = secret | you | member(id: Text)
@@ -93,6 +93,10 @@ fn holds_on(db: State, plate: Plate) -> List<HoldNote> {
 fn ending_for(hold: Hold, plate: Plate) -> Ending? {
   if hold.clearings.first_where(it => plate.is_in_line_of(it.branch)) is some(clearing) {
     return Ending { way: :cleared, at: clearing.at }
+  }
+
+  if hold.confirmation is some(confirmation) {
+    return Ending { way: :confirmed, at: confirmation.at, finding: confirmation.finding }
   }
 
   hold.lifting.map(lifting => Ending { way: :lifted, at: lifting.at, finding: lifting.remark })

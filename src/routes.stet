@@ -6,6 +6,7 @@ import ./account
 import ./account_mail
 import ./bench
 import ./catalog
+import ./confirmation
 import ./desk
 import ./holds
 import ./loans
@@ -35,6 +36,7 @@ pub fn add(edit router: backend.Router) {
   account.add_routes(edit router)
   bench.add_routes(edit router)
   catalog.add_routes(edit router)
+  confirmation.add_routes(edit router)
   desk.add_routes(edit router)
   holds.add_routes(edit router)
   loans.add_routes(edit router)

@@ -116,9 +116,26 @@ pub State is saved_state.Stored {
       tx.keeps_rule("only the keeper places a hold or decides on it, and none is edited", decided)
     proved require kept_holds
 
-    kept_others =
-      tx.keeps_rule("lifting one hold leaves the others standing", lifts_one_at_most(before, after))
+    kept_others = tx.keeps_rule(
+      "lifting or confirming one hold leaves the others standing",
+      ends_one_at_most(before, after),
+    )
     proved require kept_others
+
+    kept_condemned =
+      tx.keeps_rule("a condemned plate never changes", keeps_condemned_plates(before, after))
+    proved require kept_condemned
+
+    kept_cause = tx.keeps_rule(
+      "a plate is condemned only by confirming a hold that covers it",
+      condemns_only_covered(before, after),
+    )
+    proved require kept_cause
+
+    tx.guard_rule(
+      "confirming a hold condemns all that it covers",
+      condemns_all_covered(before, after),
+    )
 
     stay_put = held_plates_stay_put(before, after)
     kept_held_plates = tx.keeps_rule("a held plate isn't passed, reserved or lent", stay_put)

@@ -1,6 +1,6 @@
 // What the server saves. Rows are held in memory, and each change is synced to a log on disk before
 // the reply is sent. rules.stet has what every change must obey.
-part access, collection, debts, lending, notifying, privacy, queues, rules
+part access, collection, condemning, debts, lending, notifying, privacy, queues, rules
 part rules/hold_rules, rules/lending_rules, rules/lineage_rules
 
 import calls
@@ -9,7 +9,7 @@ import server/members
 import server/private_rows { Private }
 import server/saved_state
 import server/store
-import ../share/plate { code, codes, Mark, Remark, Status }
+import ../share/plate { code, codes, Mark, Reason, Remark, Status }
 import ../share/strain { Strain }
 import ../share/terms { Obstacle }
 import ../share/topic { Topic }

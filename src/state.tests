@@ -174,6 +174,54 @@ test "only the keeper clears a branch, of a standing hold, and that's never undo
   }
 }
 
+const confirmed = Hold {
+  ..hold,
+  confirmation: records.Confirmation { at: day(0), finding: "Mold" },
+}
+
+fn doomed(number: Int, by: Int) -> Plate {
+  Plate { ..plate(number, [1], :discarded), condemned_by: by }
+}
+
+fn confirm_first(edit db: State) {
+  db.holds.put(1, confirmed)
+  put(edit db, doomed(3, 1))
+}
+
+test "confirming one hold condemns exactly what it covers" {
+  expect broken_by("keeper", db => confirm_first(edit db)) == ""
+  expect broken_by("keeper", db => db.holds.put(1, confirmed)).contains("condemns all")
+  expect broken_by("keeper", db => put(edit db, doomed(3, 1))).contains("only by confirming")
+  stray = each(doomed(2, 1), doomed(3, 2))
+  expect broken_by("keeper", db => {
+    confirm_first(edit db)
+    put(edit db, stray)
+  }).contains("only by confirming")
+
+  expect broken_by("keeper", db => {
+    confirm_first(edit db)
+    db.holds.put(2, confirmed)
+  }).contains("leaves the others")
+}
+
+test "a confirmed hold and a condemned plate never change" {
+  var before = sample_state()
+  confirm_first(edit before)
+  for hold_now in [
+    hold,
+    lifted,
+    cleared(confirmed, [2]),
+    Hold { ..confirmed, lifting: lifted.lifting },
+  ] {
+    expect broken_from(before, day(0), "keeper", db => db.holds.put(1, hold_now))
+      .contains("none is edited")
+  }
+
+  revived = each(plate(3, [1], :discarded), doomed(3, 2))
+  expect broken_from(before, day(0), "keeper", db => put(edit db, revived))
+    .contains("never changes")
+}
+
 test "a plate is promised to one person, who asked for it" {
   expect broken_by("bo", db => promise(edit db, plate(2, [1], :reserved), "bo")) == ""
   expect broken_by("bo", db => promise(edit db, plate(4, [1], :reserved), "bo"))

@@ -5,18 +5,44 @@ fn keeper_decides_holds(before: State, after: State, is_keeper: Bool) -> Bool {
   after.holds.all_changes(before.holds, (_, was, now) => is_keeper and is_next_step(was, now))
 }
 
-// A hold is placed whole. While it stands, it can lose a branch or be lifted.
+// A hold is placed whole. While it stands, it can lose a branch, be lifted or be confirmed.
 fn is_next_step(was: Hold?, now: Hold?) -> Bool {
   hold = now else return false
   earlier = was else return hold.is_standing() and hold.clearings.is_empty()
-  if not hold.is_standing() { return earlier == Hold { ..hold, lifting: none } }
+  if not earlier.is_standing() { return false }
+  if hold.lifting is not none { return earlier == Hold { ..hold, lifting: none } }
+  if hold.confirmation is not none { return earlier == Hold { ..hold, confirmation: none } }
   latest = hold.clearings.last() else return false
   latest.branch != hold.suspect
     and hold == Hold { ..earlier, clearings: earlier.clearings + [latest] }
 }
 
-fn lifts_one_at_most(before: State, after: State) -> Bool {
+fn ends_one_at_most(before: State, after: State) -> Bool {
   after.holds.total_change(before.holds, hold => if hold.is_standing() { 0 } else { 1 }) <= 1
+}
+
+// The `where` on Plate says what statuses such a plate can have.
+fn keeps_condemned_plates(before: State, after: State) -> Bool {
+  after.plates.all_old_rows(before.plates, plate => plate.condemned_by is none)
+}
+
+fn condemns_only_covered(before: State, after: State) -> Bool {
+  after.plates.all_changes(before.plates, (_, was, now) => {
+    id = now?.condemned_by else return true
+    was is some(plate)
+      and before.holds.get(id) is some(hold)
+      and hold.is_standing()
+      and hold.covers(plate)
+      and after.holds.get(id)?.confirmation is not none
+  })
+}
+
+fn condemns_all_covered(before: State, after: State) -> Bool {
+  after.holds.all_changes(before.holds, (_, _, now) => {
+    hold = now else return true
+    if hold.confirmation is none { return true }
+    after.plates.all().values().all(plate => plate.is_condemned() or not hold.covers(plate))
+  })
 }
 
 fn held_plates_stay_put(before: State, after: State) -> Bool {

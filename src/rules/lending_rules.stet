@@ -82,9 +82,12 @@ fn is_time_to_recover(from: Moment?, to: Moment?, now: Moment) -> Bool {
     and due == now + 24h * terms.days_to_recover
 }
 
-// Whether this change has freed the borrowed plate.
+// Whether this change has freed the borrowed plate, or condemned one of its borrower's daughters.
 fn needs_recovery(before: State, after: State, loan: Plate) -> Bool {
-  before.is_held(loan) and not after.is_held(loan)
+  (before.is_held(loan) and not after.is_held(loan))
+    or before.repayments(loan.number).any(daughter => {
+      not daughter.is_condemned() and after.plates.get(daughter.number)?.condemned_by is not none
+    })
 }
 
 fn borrowers_asked(before: State, after: State, user_id: Str) -> Bool {

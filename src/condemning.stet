@@ -1,0 +1,125 @@
+// What confirming a hold does to its plates, and who is told.
+part of state
+
+// A loan that stays open, though a daughter that was registered for it is condemned.
+pub data Setback { loan: Int, daughter: Int, needs_replacing: Bool }
+
+// Only the suspect can be such a daughter. Any other plate's parent is condemned with it.
+pub fn State.setback_from(self, hold: Hold) -> Setback? {
+  suspect = try @find_plate(hold.suspect)
+  parent = try @find_plate(try suspect.parent())
+  if suspect.is_condemned() or suspect.source is not :repayment or parent.status is not :lent {
+    return none
+  }
+
+  others = @offered_for(parent.number).count(daughter => daughter != suspect.number)
+  Setback {
+    loan: parent.number,
+    daughter: suspect.number,
+    needs_replacing: others < terms.plates_owed,
+  }
+}
+
+// Each member who'd hear of the hold's confirmation, with their plates that it would condemn. A
+// grower who is set back may have none.
+fn State.members_to_tell(self, hold: Hold) -> Map<Text, List<Int>> {
+  var members = @by_holder(@undecided_under(hold))
+  if @setback_from(hold) is some(setback) and @borrowers.get(setback.loan) is some(grower_id) {
+    _ = members.get_or_insert(grower_id, [])
+  }
+
+  members
+}
+
+pub fn State.count_to_tell(self, _keeper: Staff, hold: Hold) -> Int { @members_to_tell(hold).size }
+
+// Call this before the plates are condemned, while it's still known who had reserved them.
+pub fn State.announce_confirmation(
+  edit self,
+  edit tx: saved_state.Tx,
+  id: Int,
+  hold: Hold,
+  finding: Str,
+) {
+  (members, setback) = (@members_to_tell(hold), @setback_from(hold))
+  for member_id, numbers in members {
+    var outcomes = numbers.map(number => fate(tx, member_id, @plate(number))).join("")
+    if setback is some(theirs) and @borrowers.get(theirs.loan) == member_id {
+      if numbers.is_empty() {
+        @notify(edit tx, member_id, :loan, theirs.loan, theirs.news())
+        continue
+      }
+
+      outcomes.add(" {theirs.news()}")
+    }
+
+    news = "Hold {id} has been confirmed, which condemns {codes(numbers)}.{outcomes} {destroy_them} The keeper's finding: {finding}"
+    @notify(edit tx, member_id, :condemned, numbers[0], news)
+  }
+}
+
+const destroy_them =
+  "Destroy any of these that you have at home, and anything grown from them that wasn't cleared."
+
+// What becomes of a member's plate. Each sentence begins with a space.
+fn fate(tx: saved_state.Tx, member_id: Str, plate: Plate) -> Text {
+  lid = code(plate.number)
+  match plate.status {
+    :reserved => " Your reservation of {lid} has ended.{about_turn(tx, member_id)}"
+    :lent => " Your loan of {lid} is written off, so you owe nothing for it."
+    :repaid => " Your loan of {lid} stays repaid."
+    :written_off => " Your loan of {lid} stays written off."
+    :awaiting => " {lid} has been rejected."
+    :rejected | :shelved | :discarded => ""
+  }
+}
+
+fn Setback.news(self) -> Text {
+  news = "{code(@daughter)} is condemned, so it can't count towards your loan of {code(@loan)}, which stays open."
+  if @needs_replacing { "{news} It has to be replaced." } else { news }
+}
+
+// Every reservation lasts as long, so the earliest deadline is the first turn to be kept.
+pub fn State.condemn_all(
+  edit self,
+  edit tx: saved_state.Tx,
+  id: Int,
+  plates: [Plate],
+  finding: Reason,
+) {
+  now = tx.now
+  for plate in plates.sorted_by(it => (it.deadline else now, it.number)) {
+    @condemn(edit tx, id, plate.number, finding)
+  }
+}
+
+fn State.condemn(edit self, edit tx: saved_state.Tx, id: Int, number: Int, finding: Reason) {
+  plate = @find_plate(number) else panic("a plate is never deleted")
+  if plate.status is :reserved {
+    member_id = @borrowers.get(number) else panic("a reserved plate has a borrower")
+    @keep_turn(edit tx, plate.strain_id, member_id)
+    @borrowers.remove(number)
+  }
+
+  @plates.put(number, condemned(plate, id))
+  if closing_mark(plate.status) is some(mark) { @stamp(number, mark, tx.now) }
+  @stamp(number, :condemned, tx.now, finding, hold: id)
+}
+
+fn condemned(plate: Plate, id: Int) -> Plate {
+  Plate { ..plate, status: final_status(plate.status), deadline: none, condemned_by: id }
+}
+
+table final_status(status: Status) -> Status {
+  :shelved or :reserved or :discarded => :discarded
+  :awaiting or :rejected              => :rejected
+  :lent or :written_off               => :written_off
+  :repaid                             => :repaid
+}
+
+table closing_mark(status: Status) -> Mark? {
+  :shelved or :reserved => :discarded
+  :awaiting             => :rejected
+  :lent                 => :written_off
+  else                  => none
+}

@@ -1,0 +1,168 @@
+import server/scenarios { checkpoint, last_as_reply, TestClient, wait }
+import ../share/plate { Status }
+import ./club { batch, place_of, status_of }
+import ./desk
+import ./holds { held }
+import ./kept_turns { discard, reservations }
+import ./leavers { set_disabled }
+import ./main { play }
+import ./moldy_line { Club, condemned, confirm, grown_line, held_line, lid }
+import ./notices { told }
+import ./register
+import ./waiting
+import ./repayments
+
+with scenarios
+
+const ending = "Destroy any of these that you have at home, and anything grown from them that wasn't cleared. The keeper's finding: Trichoderma"
+
+// How many plates would be discarded and rejected, loans written off, members told and plates left.
+pub fn numbers(keeper: TestClient, id: Int) -> List<Int> {
+  it = keeper.send(Server.holds.review(id)).forecast
+  [it.discard_count, it.reject_count, it.write_off_count, it.told_count, it.clean_left]
+}
+
+test "confirming a hold condemns its eight plates, and ends what was pending on each" {
+  play(() => {
+    Club { keeper, bo, di, .. } = held_line()
+    expect numbers(keeper, 1) == [4, 2, 1, 3, 1]
+    confirm(keeper, 1)
+    expect condemned(di) == List.filled_by(8, i => i + 2) and held(di).is_empty()
+    expect [lid.a, lid.c, lid.g, lid.h].all(number => status_of(di, number) is :discarded)
+    expect [lid.e, lid.f, lid.b, lid.d, lid.o].map(number => status_of(di, number))
+      == [Status.rejected, :rejected, :written_off, :repaid, :shelved]
+    expect place_of(bo) == 1 and place_of(di) == 2
+    overview = keeper.send(Server.desk.overview())
+    expect overview.holds.is_empty() and overview.held_count == 0
+
+    marks = [lid.b, lid.c, lid.d, lid.e].map(number => {
+      di.send(Server.register.record(number)).stamps[1..].map(it => it.mark.name).join(" ")
+    })
+
+    expect marks == [
+      "lent written_off condemned",
+      "discarded condemned",
+      "lent repaid condemned",
+      "rejected condemned",
+    ]
+  })
+}
+
+test "each member gets one notice, of their own plates, which is mailed even if they're disabled" {
+  play(() => {
+    Club { keeper, ann, bo, di, .. } = held_line()
+    set_disabled(keeper, "cy", true)
+    wait(1m)
+    since = checkpoint()
+    confirm(keeper, 1)
+    beginning = "Hold 1 has been confirmed, which condemns"
+    expect told(ann)[1..] == [
+      "{beginning} LC-0003, LC-0008, LC-0009. Your loan of LC-0003 is written off, so you owe nothing for it. LC-0008 has been rejected. LC-0009 has been rejected. {ending}",
+    ]
+    expect told(bo)[1..] == [
+      "{beginning} LC-0004. Your reservation of LC-0004 has ended. You've kept your turn on the waiting list. {ending}",
+    ]
+    expect told(di).is_empty() and told(keeper).is_empty()
+
+    wait(1m)
+    letters = since.outgoing_calls("MAIL cy@example.com")
+    expect letters.size == 1
+    expect last_as_reply(letters)
+      .contains("{beginning} LC-0005. Your loan of LC-0005 stays repaid. {ending}")
+  })
+}
+
+test "only the keeper confirms, with a finding, and a hold that has ended takes no more decisions" {
+  play(() => {
+    Club { keeper, ann, .. } = held_line()
+    seen = Seen.of(keeper.send(Server.holds.review(1)).forecast)
+    expect ann.send(Server.confirmation.confirm(seen, "Mold")) fails e and e.kind is :forbidden
+    expect condemned(ann).is_empty()
+
+    way = each("confirmed", "lifted")
+    if way == "lifted" { keeper.send(Server.holds.lift(1, "")) } else { confirm(keeper, 1) }
+    for reply in [
+      keeper.post_call(Server.holds.lift(1, "")),
+      keeper.post_call(Server.holds.clear(1, lid.d, "Clean")),
+      keeper.post_call(Server.confirmation.confirm(seen, "Mold")),
+    ] {
+      expect 400 <= reply.status() < 500 and reply.contains("already been {way}")
+    }
+  })
+}
+
+test "a confirmation is refused, and changes nothing, if what it would do has changed" {
+  play(() => {
+    Club { keeper, ann, bo, .. } = held_line()
+    seen = Seen.of(keeper.send(Server.holds.review(1)).forecast)
+    if each(true, false) {
+      _ = ann.send(Server.repayments.register(lid.b, batch(1)))
+    } else {
+      discard(keeper, lid.g)
+      _ = keeper.send(Server.accession.transfer(lid.h, batch(1)))
+      expect numbers(keeper, 1) == [4, 2, 1, 3, 1]
+    }
+
+    expect keeper.send(Server.confirmation.confirm(seen, "Mold")) fails e
+      and e.message.contains("has changed")
+    expect condemned(ann).is_empty() and held(ann).size == 9 and told(ann).size == 1
+    expect reservations(bo).size == 1
+  })
+}
+
+test "cleared daughters and the debt that they settled outlast the confirmation" {
+  play(() => {
+    Club { keeper, ann, bo, .. } = held_line()
+    for number in [lid.e, lid.f] { keeper.send(Server.holds.clear(1, number, "Clean")) }
+    for number in [lid.e, lid.f] { keeper.send(Server.repayments.pass(number)) }
+    expect numbers(keeper, 1) == [4, 0, 0, 3, 3]
+    confirm(keeper, 1)
+    expect condemned(ann) == [lid.a, lid.b, lid.c, lid.d, lid.g, lid.h]
+    expect status_of(ann, lid.b) is :repaid and reservations(bo) == [(lid.f, 24h * 7)]
+  })
+}
+
+test "one cleared daughter can still pass after her parent is condemned" {
+  play(() => {
+    Club { keeper, ann, .. } = held_line()
+    keeper.send(Server.holds.clear(1, lid.e, "Clean"))
+    confirm(keeper, 1)
+    expect status_of(ann, lid.b) is :written_off and status_of(ann, lid.f) is :rejected
+    keeper.send(Server.repayments.pass(lid.e))
+  })
+}
+
+test "confirming one hold leaves another standing on a branch that was cleared from it" {
+  play(() => {
+    Club { keeper, bo, di, .. } = held_line()
+    _ = keeper.send(Server.holds.place(lid.d, "Mites"))
+    keeper.send(Server.holds.clear(1, lid.d, "Clean"))
+    confirm(keeper, 1)
+    expect condemned(di) == [lid.a, lid.b, lid.c, lid.e, lid.f]
+    expect held(di) == [lid.d, lid.g, lid.h]
+    keeper.send(Server.holds.lift(2, ""))
+    expect reservations(bo) == [(lid.h, 24h * 7)] and reservations(di) == [(lid.g, 24h * 7)]
+  })
+}
+
+test "turns are kept by the earliest reservation, and not by the plate's number" {
+  play(() => {
+    Club { keeper, bo, di, .. } = grown_line()
+    di.send(Server.loans.reserve(lid.h))
+    wait(24h)
+    bo.send(Server.loans.reserve(lid.c))
+    confirm(keeper, keeper.send(Server.holds.place(lid.a, "Mold")))
+    expect place_of(di) == 1 and place_of(bo) == 2
+  })
+}
+
+test "reservations that were made in one change keep their turns by the lowest plate number" {
+  play(() => {
+    Club { keeper, bo, cy, di, .. } = held_line()
+    cy.send(Server.waiting.join(1))
+    keeper.send(Server.holds.lift(1, ""))
+    expect reservations(di)[0].0 == lid.h and reservations(cy)[0].0 == lid.g
+    confirm(keeper, keeper.send(Server.holds.place(lid.a, "Mold")))
+    expect [bo, cy, di].map(member => place_of(member)) == [some(1), 2, 3]
+  })
+}
