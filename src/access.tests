@@ -136,7 +136,9 @@ fn give_plates(keeper: TestClient, member: TestClient, name: Str) {
 
   // This leaves a hold for the test to decide on.
   branch = new_plate(keeper, "Moldy {name.size}")
-  keeper.send(Server.holds.clear(keeper.send(Server.holds.place(branch - 1, "Mold")), branch, "Clean"))
+  keeper.send(
+    Server.holds.clear(keeper.send(Server.holds.place(branch - 1, "Mold")), branch, "Clean")
+  )
 
   // A handover works only once, so the test can try it as someone else only if it comes last.
   lend(keeper, member, new_plate(keeper, "Third {name.size}"))

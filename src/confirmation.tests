@@ -1,3 +1,4 @@
+import test_tabs { css }
 import server/scenarios { checkpoint, last_as_reply, TestClient, wait }
 import ../share/plate { Status }
 import ./club { batch, place_of, status_of }
@@ -8,9 +9,10 @@ import ./leavers { set_disabled }
 import ./main { play }
 import ./moldy_line { Club, condemned, confirm, grown_line, held_line, lid }
 import ./notices { told }
-import ./register
+import ./register { box, printed }
 import ./waiting
 import ./repayments
+import ./reports
 
 with scenarios
 
@@ -164,5 +166,79 @@ test "reservations that were made in one change keep their turns by the lowest p
     expect reservations(di)[0].0 == lid.h and reservations(cy)[0].0 == lid.g
     confirm(keeper, keeper.send(Server.holds.place(lid.a, "Mold")))
     expect [bo, cy, di].map(member => place_of(member)) == [some(1), 2, 3]
+  })
+}
+
+test "the keeper sees what confirming would do, afresh if it changes, and confirms" with test_tabs {
+  play(() => {
+    Club { keeper, ann, .. } = held_line()
+    (tab, figures) = (keeper.open_tab("/holds/1"), css(".stats dd"))
+    expect tab.texts(figures) == ["4", "2", "1", "3", "1"] and tab.count(css(".alert")) == 0
+    tab.type("Your finding", " ")
+    tab.click("Confirm and condemn")
+    expect tab.screen().contains("Say why") and condemned(ann).is_empty()
+
+    // The daughter comes either while the call is on its way, or before the press.
+    tab.type("Your finding", "Trichoderma")
+    is_racing = each(true, false)
+    if is_racing {
+      tab.set_network(:late_request(2s))
+      tab.click("Confirm and condemn")
+    }
+
+    _ = ann.send(Server.repayments.register(lid.b, batch(1)))
+    tab.set_network(:ok)
+    wait(20s)
+    if not is_racing { tab.click("Confirm and condemn") }
+    expect condemned(ann).is_empty() and tab.screen().contains("changed")
+    expect tab.texts(figures) == ["4", "3", "1", "3", "1"]
+
+    tab.click("Confirm and condemn")
+    expect tab.is_visible("Nothing is on hold.") and tab.texts(figures) == ["1", "0", "0", "0"]
+    expect condemned(ann).size == 9
+  })
+}
+
+test "the keeper is warned if no clean plate would be left" with test_tabs {
+  play(() => {
+    keeper = held_line().keeper
+    discard(keeper, lid.o)
+    tab = keeper.open_tab("/holds/1")
+    expect tab.is_visible("This leaves the strain with no clean plate in the library.")
+  })
+}
+
+test "a plate reads “Condemned” wherever it read “On hold”, though another hold stands"
+    with test_tabs {
+  play(() => {
+    Club { keeper, ann, cy, .. } = held_line()
+    cy.send(Server.reports.send(lid.d, "Green"))
+    confirm(keeper, keeper.send(Server.holds.place(lid.d, "Mites")))
+
+    tab = cy.open_tab("/plates/{lid.d}")
+    expect box(tab, "Status") == "Lent and repaid with LC-0006, LC-0007, condemned"
+    expect tab.texts(css(".dish.condemned .caption")) == ["Condemned", "Condemned", "Condemned"]
+    expect tab.texts(css(".ink-condemned")) == ["Condemned Hold 2 · Mar 1, 2027"]
+    paper = printed(ann, lid.g)
+    expect paper.contains("Hold 2 · Mar 1, 2027")
+      and paper.contains("Condemned, hold 2: Trichoderma")
+
+    badges = css(".badge.danger")
+    tab.visit("/bench")
+    expect tab.texts(badges) == ["Condemned"]
+    tab.visit("/notices")
+    expect tab.texts(css(".urgent h2"))[0] == "Contamination confirmed New"
+    tab.visit("/plates")
+    expect tab.texts(badges).count(it => it == "On hold") == 5
+    tab.click(css("button", text: "Hold"))
+    tab.click(css("[role=option], [role=menuitemcheckbox], label", showing: "Condemned"))
+    expect tab.texts(css("tbody .plate-code")) == ["LC-0007", "LC-0006", "LC-0005"]
+
+    desk = keeper.open_tab("/desk")
+    expect desk.texts(css("[aria-label='Reports'] .badge.danger")) == ["Condemned"]
+    expect desk.texts(css(".stats dd"))[3] == "5"
+    desk.click("Review hold 1")
+    expect desk.has_text(css("tr", showing: "cy@example.com"), "Condemned")
+    expect not desk.is_visible("Clear LC-0005 and its descendants")
   })
 }

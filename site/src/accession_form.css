@@ -37,8 +37,8 @@ dd { margin: .2rem 0 0; color: inherit; font: 1rem/1.35 var(--font-typed); overf
 .ink-passed, .ink-repaid { padding-inline: 1.3rem; border-radius: 50%; padding-block: .7rem; color: #2b6234 }
 .ink-cleared { border: 3px solid; color: #2b6234 }
 .ink-lent, .ink-extended { border: 2px solid; color: #24568a }
-.ink-hold { border: 4px solid; color: #b3261e; outline: 1px solid; outline-offset: 2px }
-.stamp.ink-hold b { font-size: 1.5rem }
+.ink-hold, .ink-condemned { border: 4px solid; color: #b3261e; outline: 1px solid; outline-offset: 2px }
+.stamp.ink-hold b, .stamp.ink-condemned b { font-size: 1.5rem }
 .ink-lifted { border: 2px dashed; color: #6f6351 }
 .ink-lifted b { text-decoration: line-through }
 .held { color: #b3261e }

@@ -46,6 +46,7 @@ pub view AccessionForm(record: Record) {
         {@plate.status.label}
         if not record.repaid_with.is_empty() { " with {codes(record.repaid_with)}" }
         if @plate.is_held { <strong class="held">", on hold"</strong> }
+        if @plate.is_condemned { <strong class="held">", condemned"</strong> }
       </Box>
       <Box label="Grown by">
         if record.grower is some(party) { <Who party={party}/> } else { "The library" }

@@ -12,7 +12,7 @@ import ../../src/people { Person }
 import ../../src/repayments
 import ../../src/reports { OpenReport }
 import ./loan_parts { CancelButton, Deadline }
-import ./parts { FormButton, PlateLink, PublicRemark }
+import ./parts { FormButton, PlateLink, PublicRemark, TroubleBadge }
 import ./roster
 
 pub view ReportRow(report: OpenReport, people: [Person]) {
@@ -25,7 +25,7 @@ pub view ReportRow(report: OpenReport, people: [Person]) {
       <p>
         <PlateLink number={@number}/>
         " {report.strain} "
-        if report.plate.is_held { <span class="badge danger">"On hold"</span> }
+        <TroubleBadge plate={report.plate}/>
       </p>
       <p class="prose">"“{report.observation}”"</p>
       <small>"From {@reporter} · {locale.moment_date(report.at)}"</small>
@@ -164,7 +164,9 @@ view LiftButton(id: Int) {
     is_open={edit @is_open}
     on.submit={await Server.holds.lift(id, form)}
   >
-    <p class="muted">"A plate that's under another hold as well stays on hold."</p>
+    <p class="muted">
+      "This tells the growers that their plates are clear, so if the contamination is real, review the hold and confirm it instead. A plate that's under another hold as well stays on hold."
+    </p>
     <PublicRemark label="What you found" name="remark"/>
   </FormButton>
 }

@@ -21,8 +21,8 @@ svg { display: block; width: 100%; height: auto }
 .is-rejected .colony, .is-discarded .colony { display: none }
 .is-rejected .code, .is-discarded .code { fill: var(--muted-foreground); text-decoration: line-through }
 
-.held { --agar: #eeb0a6; --rim: #b3261e }
-.held .caption { fill: var(--alarm); font-weight: bold }
+.held, .condemned { --agar: #eeb0a6; --rim: #b3261e }
+.held .caption, .condemned .caption { fill: var(--alarm); font-weight: bold }
 .bar { stroke: #b3261e; stroke-width: 2.5 }
 .warns .descent.marked { stroke: var(--alarm) }
 .warns .marked rect { fill: color-mix(in srgb, var(--alarm) 16%, var(--card)); stroke: var(--alarm) }

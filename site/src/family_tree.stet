@@ -2,6 +2,7 @@
 import extra/zoomable { Zoomable }
 import ../../share/plate { code }
 import ../../src/entries { Entry }
+import ./parts { trouble }
 import ./tree_layout { Link }
 
 const column_width = 168
@@ -63,6 +64,7 @@ view Dish(plate: Entry, y: F64, is_marked: Bool, is_current: Bool) {
       href="/plates/{plate.number}"
       class="dish is-{plate.status.name}"
       class.held={plate.is_held}
+      class.condemned={plate.is_condemned}
       class.marked={is_marked}
       aria-current={if is_current { "true" }}
     >
@@ -70,10 +72,9 @@ view Dish(plate: Entry, y: F64, is_marked: Bool, is_current: Bool) {
       <circle class="agar" r="14"/>
       <circle class="colony" r="8"/>
       if plate.is_held { <path class="bar" d="M-10 10L10 -10"/> }
+      if plate.is_condemned { <path class="bar" d="M-10 10L10 -10M-10 -10L10 10"/> }
       <text class="code" x="20" y="-2">{code(plate.number)}</text>
-      <text class="caption" x="20" y="11">
-        if plate.is_held { "On hold" } else { "{plate.status.label}" }
-      </text>
+      <text class="caption" x="20" y="11">{trouble(plate) else plate.status.label}</text>
     </a>
   </g>
 }

@@ -24,8 +24,10 @@ view NoticesScreen() at "/notices" in Shell {
 }
 
 view NoticeSlip(notice: Notice) {
-  <li class="card notice" class.unread={not notice.is_read} class.urgent={notice.topic is :hold}>
-    if notice.topic is :hold {
+  live is_urgent = notice.topic is :hold | :condemned
+
+  <li class="card notice" class.unread={not notice.is_read} class.urgent={@is_urgent}>
+    if @is_urgent {
       <Icon name={icons.triangle_alert}/>
     } else {
       <Icon name={icons.mail}/>

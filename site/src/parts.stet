@@ -15,8 +15,16 @@ pub view StatusBadge(plate: Entry) {
     <span class="badge {if plate.is_held { "" } else { tone(plate.status) }}">
       {plate.status.label}
     </span>
-    if plate.is_held { <span class="badge danger">"On hold"</span> }
+    <TroubleBadge plate={plate}/>
   </span>
+}
+
+pub view TroubleBadge(plate: Entry) {
+  if trouble(plate) is some(label) { <span class="badge danger">{label}</span> }
+}
+
+pub fn trouble(plate: Entry) -> Text? {
+  if plate.is_condemned { "Condemned" } else if plate.is_held { "On hold" } else { none }
 }
 
 table tone(status: Status) -> Literal {

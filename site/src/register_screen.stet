@@ -6,7 +6,7 @@ import extra/data_table { DataTable }
 import ../../share/plate { code }
 import ../../src/register
 import ./layout { Shell }
-import ./parts { PlateLink, StatusBadge }
+import ./parts { PlateLink, StatusBadge, trouble }
 
 data Row {
   number: Int,
@@ -32,7 +32,7 @@ view RegisterScreen() at "/plates" in Shell {
     transfers: line.plate.transfers,
     plated_on: line.plate.plated_on,
     status: line.plate.status.label,
-    hold: if line.plate.is_held { "On hold" } else { "Not on hold" },
+    hold: trouble(line.plate) else "Not on hold",
   })
 
   live columns = [

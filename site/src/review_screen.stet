@@ -1,9 +1,12 @@
 // A standing hold's page, where the keeper sees it through.
+import calls
 import fields
 import locale
+import router
 import extra/data_table { DataTable }
 import widgets/toasts
-import ../../share/plate { code }
+import ../../share/plate { code, Reason }
+import ../../src/confirmation { Forecast }
 import ../../src/holds { CoveredPlate, Review }
 import ../../src/people { Person }
 import ./layout { Shell }
@@ -27,6 +30,45 @@ view ReviewScreen(id: Int) at "/holds/{id}" in Shell {
     <h2>"It covers {@review.covered.size.with_noun("plate", "plates")}"</h2>
     <CoveredTable id={id} review={@review} people={@people}/>
   </section>
+  <section>
+    <h2>"Confirm the contamination"</h2>
+    <ConfirmForm forecast={@review.forecast}/>
+  </section>
+}
+
+view ConfirmForm(forecast: Forecast) {
+  live decision = calls.deciding_on(forecast)
+
+  action confirm(finding: Reason) {
+    skip if running
+
+    await Server.confirmation.confirm(@decision.seen, finding)
+    toasts.show("Hold {forecast.hold} is confirmed.", kind: :success)
+    router.push("/desk")
+  }
+
+  <p>
+    "This condemns {forecast.plates.size.with_noun("plate", "plates")}, and can't be undone. Clear any healthy branch first."
+  </p>
+  <dl class="stats">
+    <div><dt>"To discard"</dt><dd>"{forecast.discard_count}"</dd></div>
+    <div><dt>"To reject"</dt><dd>"{forecast.reject_count}"</dd></div>
+    <div><dt>"Loans to write off"</dt><dd>"{forecast.write_off_count}"</dd></div>
+    <div><dt>"Members to tell"</dt><dd>"{forecast.told_count}"</dd></div>
+    <div>
+      <dt>"Clean plates left"</dt>
+      <dd class.danger={forecast.clean_left == 0}>"{forecast.clean_left}"</dd>
+    </div>
+  </dl>
+  <form class="card long-form" on.submit={confirm(form)}>
+    if forecast.clean_left == 0 {
+      <p class="alert warning" role="status">
+        "This leaves the strain with no clean plate in the library."
+      </p>
+    }
+    <PublicRemark label="Your finding" name="finding" required/>
+    <footer><button class="danger">"Confirm and condemn"</button></footer>
+  </form>
 }
 
 data Row { number: Int, code: Text, parent: Text, status: Text, holder: Text }
@@ -58,7 +100,9 @@ view CoveredTable(id: Int, review: Review, people: [Person]) {
       match field {
         "code" => <PlateLink number={row.number}/>
         "status" => <StatusBadge plate={plate}/>
-        "actions" => if row.number != review.suspect { <ClearButton id={id} number={row.number}/> }
+        "actions" => if row.number != review.suspect and not plate.is_condemned {
+          <ClearButton id={id} number={row.number}/>
+        }
         else => "{@table.cell_text(row, field)}"
       }
     }
