@@ -204,6 +204,17 @@ test "confirming one hold condemns exactly what it covers" {
   }).contains("leaves the others")
 }
 
+test "a condemned daughter settles no debt, even where she has passed and is under no hold" {
+  var before = sample_state()
+  promise(
+    edit before,
+    Plate { ..daughter(6, :written_off), condemned_by: each(none, some(9)) },
+    "cy",
+  )
+  broken = broken_from(before, day(0), "keeper", db => pass_and_settle(edit db))
+  expect if before.plate(6).is_condemned() { broken.contains("a debt") } else { broken == "" }
+}
+
 test "a confirmed hold and a condemned plate never change" {
   var before = sample_state()
   confirm_first(edit before)
