@@ -1,4 +1,5 @@
-// These scenes start on a store that was saved by the last release before invitations (e3e3a4c).
+// These scenes start on stores that earlier releases saved. The first is from the last release
+// before invitations (e3e3a4c).
 //
 // In it, Ann, Bo and Cy created their own accounts. Strain 1 has an original and the plates 2 to 4.
 // Ann's loan of 2 was written off with "Moved away", and she has reserved 3. Cy reserved 4, and
@@ -6,10 +7,11 @@
 import server/scenarios { wait }
 import ./account { signed_in }
 import ./club { loan, place_of, status_of }
-import ./holds
+import ./holds { held }
 import ./kept_turns { discard }
 import ./loans
 import ./main { play_on }
+import ./moldy_line { condemned, confirm, lid }
 import ./notices { told }
 import ./people { id_of }
 import ./register
@@ -59,5 +61,28 @@ test "someone who was disabled earlier keeps no turn, and isn't told that they h
     keeper.send(Server.people.set_disabled(id_of(keeper, "cy"), false))
     cy = signed_in("cy")
     expect place_of(cy) is none and told(cy).size == 2 and not told(cy)[1].contains("turn")
+  })
+}
+
+// The last release before holds could be confirmed (280b020) saved this one. It has the family in
+// moldy_line.tests. Di reserved H a day before Bo reserved C, and hold 1 was then placed on A.
+const held_rows: [u8] = embed "../test/held_line/state.0"
+const held_log: [u8] = embed "../test/held_line/state.1"
+const held_repeats: [u8] = embed "../test/held_line/state.repeats"
+
+test "a hold that was saved earlier can be cleared and confirmed, and keeps the turns in order" {
+  files: [(Str, [u8])] = [
+    ("data/state.0", held_rows),
+    ("data/state.1", held_log),
+    ("data/state.repeats", held_repeats),
+  ]
+  play_on(files, () => {
+    wait(72h)
+    keeper = signed_in("admin")
+    expect held(keeper).size == 8 and condemned(keeper).is_empty()
+    keeper.send(Server.holds.clear(1, lid.e, "Clean"))
+    confirm(keeper, 1)
+    expect condemned(keeper) == [lid.a, lid.b, lid.c, lid.d, lid.g, lid.h, lid.f]
+    expect place_of(signed_in("di")) == 1 and place_of(signed_in("bo")) == 2
   })
 }
