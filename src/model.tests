@@ -10,6 +10,7 @@ import ./account { joined, signed_in }
 import ./bench
 import ./catalog
 import ./club { add_strain, batch, day, stocked_library }
+import ./confirmation { numbers }
 import ./holds
 import ./loans { Loan }
 import ./main { play }
@@ -32,7 +33,10 @@ type Step =
   | transfer
   | discard
   | hold
+  | hold_near_loan
   | lift
+  | clear
+  | confirm
   | wait
   | stop_waiting
   | leave_and_return
@@ -54,11 +58,17 @@ type Turn =
   | kept_turn
   | not_brought_in
 
+// The same, for stories in which holds are seen through.
+type Twist = cleared_but_held | recovered | turns_kept_together | condemned_twice | grower_set_back
+
+data ModelHold { suspect: Int, cleared: List<Int> = [] }
+
 data ModelPlate {
   strain: Int,
   parent: Int?,
   status: Status,
   is_repayment: Bool = false,
+  is_condemned: Bool = false,
   borrower: Int? = none,
   last_day: Int? = none,
   promised_in: Int = 0,  // which change reserved it, since the oldest reservation lapses first
@@ -73,7 +83,7 @@ const the_keeper = 3
 // Plates and holds are under their numbers.
 data Model {
   plates: Map<Int, ModelPlate> = Map(),
-  holds: Map<Int, Int> = Map(),
+  holds: Map<Int, ModelHold> = Map(),
   holds_placed: Int = 0,
   queue: List<Place> = [],
   kept: List<Place> = [],            // the places in the queue that are kept turns
@@ -81,6 +91,7 @@ data Model {
   today: Int = 0,
   changes: Int = 0,
   turns: Set<Turn> = Set(),
+  twists: Set<Twist> = Set(),
 }
 
 fn Model.at(self, number: Int) -> ModelPlate { @plates.get(number) else panic("no such plate") }
@@ -104,7 +115,19 @@ fn Model.descends_from(self, number: Int, suspect: Int) -> Bool {
 }
 
 fn Model.is_held(self, number: Int) -> Bool {
-  @holds.any((_, suspect) => @descends_from(number, suspect))
+  not @at(number).is_condemned and @holds.keys().any(id => @covers(id, number))
+}
+
+// Going up from the plate, the suspect comes before any plate that was cleared.
+fn Model.covers(self, id: Int, number: Int) -> Bool {
+  hold = @holds.get(id) else return false
+  if hold.cleared.has(number) { return false }
+  number == hold.suspect or (@at(number).parent is some(parent) and @covers(id, parent))
+}
+
+// The hold to try clearing this plate from, which is the oldest that covers it if there's one.
+fn Model.hold_over(self, number: Int) -> Int {
+  @holds.keys().filter(id => @covers(id, number)).min() else 1
 }
 
 fn Model.clean(self, strain: Int, status: Status) -> List<Int> {
@@ -133,7 +156,9 @@ fn Model.is_overdue(self, number: Int) -> Bool {
 }
 
 fn Model.counts(self, daughter: Int) -> Bool {
-  @at(daughter).status is not :awaiting | :rejected | :discarded and not @is_held(daughter)
+  @at(daughter).status is not :awaiting | :rejected | :discarded
+    and not @is_held(daughter)
+    and not @at(daughter).is_condemned
 }
 
 fn Model.puts_off(self, daughter: Int, lent: Int) -> Bool {
@@ -176,7 +201,8 @@ fn Model.can_go_out(self, number: Int) -> Bool {
   not @is_held(number) and @clean(strain, :reserved).size + @clean(strain, :shelved).size > 1
 }
 
-// A step that's about a strain takes the plate's, and :lift takes the number as a hold's.
+// A step that's about a strain takes the plate's, and :lift and :confirm take the number as a
+// hold's.
 fn Model.allows(self, step: Step, member: Int, number: Int) -> Bool {
   plate = @at(number)
   strain = plate.strain
@@ -192,10 +218,13 @@ fn Model.allows(self, step: Step, member: Int, number: Int) -> Bool {
     :pass => plate.status is :awaiting and not @is_held(number)
     :reject => plate.status is :awaiting
     :transfer | :discard => plate.status is :shelved | :reserved
-    :lift => @holds.has(number)
+    :lift | :confirm => @holds.has(number)
+    :clear => not plate.is_condemned
+      and @covers(@hold_over(number), number)
+      and @holds.get(@hold_over(number))?.suspect != number
     :wait => not @has_strain(member, strain)
     :leave_and_return => member != the_keeper
-    :original | :hold | :stop_waiting | :next_day | :next_week => true
+    :original | :hold | :hold_near_loan | :stop_waiting | :next_day | :next_week => true
   }
 }
 
@@ -225,8 +254,10 @@ fn Model.take_step(edit self, step: Step, member: Int, number: Int) {
       if plate.status is :reserved { @keep_turn(number) }
       @set(number, :discarded, none)
     }
-    :hold => @place_hold(number)
+    :hold | :hold_near_loan => @place_hold(number)
     :lift => _ = @holds.swap_remove(number)
+    :clear => @clear(number)
+    :confirm => @confirm(number)
     :wait => if not @queue.has(place) { @queue.push(place) }
     :stop_waiting => @queue.retain(other => other != place)
     :leave_and_return => {
@@ -246,9 +277,75 @@ fn Model.take_step(edit self, step: Step, member: Int, number: Int) {
 
 fn Model.give_time(edit self, number: Int) {
   plate = @at(number)
-  if plate.status is :lent and plate.last_day is some(due) and due <= @today + 14 {
+  if plate.status is :lent and plate.last_day is some(due) and due < @today + 14 {
     @set(number, :lent, plate.borrower, last_day: @today + 14)
+    @twists.add(:recovered)
   }
+}
+
+fn Model.clear(edit self, number: Int) {
+  id = @hold_over(number)
+  hold = @holds.get(id) else panic("it's standing")
+  @holds[id] = ModelHold { ..hold, cleared: hold.cleared + [number] }
+  if @is_held(number) { @twists.add(:cleared_but_held) }
+}
+
+fn Model.doomed(self, id: Int) -> List<Int> {
+  @plates.keys().filter(it => @covers(id, it) and not @at(it).is_condemned)
+}
+
+// The loans that would stay open, and lose a daughter.
+fn Model.bereaved(self, id: Int) -> List<Int> {
+  doomed = @doomed(id)
+  @plates.keys().filter(it => {
+    @at(it).status is :lent
+      and not doomed.has(it)
+      and @daughters(it).any(daughter => doomed.has(daughter))
+  })
+}
+
+// The numbers that the keeper is shown before confirming.
+fn Model.forecast(self, id: Int) -> List<Int> {
+  doomed = @doomed(id)
+  statuses = doomed.map(it => @at(it).status)
+  strain = @at(@holds.get(id)?.suspect else panic("it's standing")).strain
+  [
+    statuses.count(it => it is :shelved | :reserved),
+    statuses.count(it => it is :awaiting),
+    statuses.count(it => it is :lent),
+    [0, 1, 2, 3].count(member => (doomed + @bereaved(id)).any(it => @has(member, it))),
+    @clean(strain, :shelved).size + @clean(strain, :reserved).size,
+  ]
+}
+
+fn Model.confirm(edit self, id: Int) {
+  (doomed, bereaved) = (@doomed(id), @bereaved(id))
+  if @plates.any((it, plate) => plate.is_condemned and @covers(id, it)) {
+    @twists.add(:condemned_twice)
+  }
+
+  @warn(doomed, "Hold {id} has been confirmed, which condemns")
+  reserved = doomed.filter(it => @at(it).status is :reserved)
+  for number in reserved.sorted_by(it => (@at(it).promised_in, it)) { @keep_turn(number) }
+  if reserved.size > 1 { @twists.add(:turns_kept_together) }
+
+  for number in doomed {
+    match @at(number).status {
+      :shelved | :reserved => @set(number, :discarded, none)
+      :awaiting => @set(number, :rejected, none)
+      :lent => @set(number, :written_off, @at(number).borrower)
+      else => {}
+    }
+
+    @plates[number] = ModelPlate { ..@at(number), is_condemned: true }
+  }
+
+  for number in bereaved {
+    @give_time(number)
+    @twists.add(:grower_set_back)
+  }
+
+  _ = @holds.swap_remove(id)
 }
 
 fn Model.keep_turn(edit self, number: Int) {
@@ -261,12 +358,16 @@ fn Model.keep_turn(edit self, number: Int) {
 
 fn Model.place_hold(edit self, suspect: Int) {
   @holds_placed += 1
-  @holds[@holds_placed] = suspect
+  @holds[@holds_placed] = ModelHold { suspect }
+  @warn(@plates.keys().filter(it => @descends_from(it, suspect)), "Hold {@holds_placed} covers")
+}
+
+fn Model.warn(edit self, plates: [Int], beginning: Str) {
   for member in 0..names.size {
-    theirs = @plates.keys().filter(it => @descends_from(it, suspect) and @has(member, it))
+    theirs = plates.filter(it => @has(member, it))
     if theirs.is_empty() { continue }
     lids = theirs.map(it => "LC-{it.zero_pad(4)}").join(", ")
-    @warnings.push((member, "Hold {@holds_placed} covers {lids}"))
+    @warnings.push((member, "{beginning} {lids}"))
     @turns.add(:warned)
   }
 }
@@ -334,7 +435,7 @@ fn Model.note_refusal(edit self, step: Step, member: Int, number: Int) {
   }
 }
 
-fn send(keeper: TestClient, member: TestClient, step: Step, number: Int) -> Reply {
+fn send(model: Model, keeper: TestClient, member: TestClient, step: Step, number: Int) -> Reply {
   record = keeper.send(Server.register.record(number))
   (status, strain) = (record.plate.status, record.strain_id)
   loan = Seen.of(record.loan else Loan { number, status, borrower_id: "", deadline: none })
@@ -352,8 +453,15 @@ fn send(keeper: TestClient, member: TestClient, step: Step, number: Int) -> Repl
     :transfer => keeper.post_call(Server.accession.transfer(number, batch(1)))
     :discard =>
       keeper.post_call(Server.accession.discard(Seen.of(Specimen { number, status }), "Dry"))
-    :hold => keeper.post_call(Server.holds.place(number, "Mold"))
+    :hold | :hold_near_loan => keeper.post_call(Server.holds.place(number, "Mold"))
     :lift => keeper.post_call(Server.holds.lift(number, ""))
+    :clear => keeper.post_call(Server.holds.clear(model.hold_over(number), number, "Clean"))
+    :confirm => {
+      if not model.holds.has(number) { return keeper.post_call(Server.holds.review(number)) }
+      expect numbers(keeper, number) == model.forecast(number)
+      seen = Seen.of(keeper.send(Server.holds.review(number)).forecast)
+      keeper.post_call(Server.confirmation.confirm(seen, "Mold"))
+    }
     :wait => member.post_call(Server.waiting.join(strain))
     :stop_waiting => member.post_call(Server.waiting.leave(strain))
     :leave_and_return | :next_day | :next_week => panic("that isn't one call")
@@ -365,6 +473,8 @@ fn compare(model: Model, members: [TestClient], began: Moment, number: Int) {
   listed = members[0].send(Server.register.list()).map(line => line.plate)
   expect listed.map(plate => (plate.parent, plate.status, plate.is_held))
     == model.plates.map((each, plate) => (plate.parent, plate.status, model.is_held(each)))
+  expect listed.map(plate => plate.is_condemned)
+    == model.plates.map((_, plate) => plate.is_condemned)
 
   for index, member in members {
     compare_strain(model, member, index, model.at(number).strain)
@@ -423,11 +533,20 @@ fn stock(strain_count: Int) -> Model {
   model
 }
 
+// Whether it's an ancestor of a plate that's reserved or on loan, such a plate, or its daughter.
+fn Model.is_near_loan(self, number: Int) -> Bool {
+  @plates.any((it, plate) => {
+    plate.status is :reserved | :lent and (@descends_from(it, number) or @at(number).parent == it)
+  })
+}
+
 // The plates to try the step on, which are mostly those that it's allowed on. A member who may not
 // borrow asks for one that's free, so that their own limits are what refuses them.
 fn Model.choices(self, step: Step, member: Int, edit rng: random.Rng) -> List<Int> {
   all = @plates.keys()
-  fitting = all.filter(it => @allows(step, member, it))
+  fitting = all.filter(
+    it => @allows(step, member, it) and (step is not :hold_near_loan or @is_near_loan(it))
+  )
   if not fitting.is_empty() {
     return if rng.below(4) == 0 { all } else { fitting }
   }
@@ -436,14 +555,14 @@ fn Model.choices(self, step: Step, member: Int, edit rng: random.Rng) -> List<In
   if step is :reserve and not near.is_empty() { near } else { all }
 }
 
-// Returns the turns that the story took. Only the first `borrower_count` people act as members.
+// Returns the model as the story left it. Only the first `borrower_count` people act as members.
 fn play_story(
   seed: u64,
   steps: [Step],
   length: Int,
   strain_count: Int,
   borrower_count: Int,
-) -> Set<Turn> {
+) -> Model {
   began = Moment.from_ms(checkpoint().at)
   var rng = random.new(seed), model = stock(strain_count)
   for name in names[..the_keeper] { _ = joined(name) }
@@ -469,13 +588,13 @@ fn play_story(
       model.take_step(step, member, number)
     } else if model.allows(step, member, number) {
       (credits, notice_counts) = (model.credits(), members.map(it => told(it).size))
-      expect send(members[the_keeper], members[member], step, number).status() == 200
+      expect send(model, members[the_keeper], members[member], step, number).status() == 200
       model.take_step(step, member, number)
       for borrower in model.set_back_since(credits) {
         expect told(members[borrower]).size > notice_counts[borrower]
       }
     } else {
-      expect 400 <= send(members[the_keeper], members[member], step, number).status() < 500
+      expect 400 <= send(model, members[the_keeper], members[member], step, number).status() < 500
       model.note_refusal(step, member, number)
     }
 
@@ -488,7 +607,7 @@ fn play_story(
   }
 
   compare_warnings(model, members)
-  model.turns
+  model
 }
 
 // A step that moves a loan along comes up more often, so that stories get as far as repayment.
@@ -501,7 +620,7 @@ test "the server agrees with a plain model, on one strain's busy day" with scena
   set_time_limit(5m)
   seed = u64(each(1..=4))
   play(() => {
-    expect play_story(seed, busy_day, 200, strain_count: 1, borrower_count: 3).has(:repaid)
+    expect play_story(seed, busy_day, 200, strain_count: 1, borrower_count: 3).turns.has(:repaid)
   })
 }
 
@@ -519,7 +638,7 @@ test "the server agrees with a plain model, over a season with four strains" wit
   // About one story in four takes every turn. If a change to the steps loses one, find other seeds.
   seed = u64(each(5, 9, 11, 18))
   play(() => {
-    turns = play_story(seed, season, 300, strain_count: 4, borrower_count: 4)
+    turns = play_story(seed, season, 300, strain_count: 4, borrower_count: 4).turns
     expect Turn.all.filter(turn => not turns.has(turn)).is_empty()
   })
 }
@@ -535,7 +654,26 @@ test "the server agrees with a plain model, when plates are lost and members lea
   set_time_limit(5m)
   seed = u64(each(1..=3))
   play(() => {
-    expect play_story(seed, bad_year, 200, strain_count: 2, borrower_count: 3).has(:kept_turn)
+    expect play_story(seed, bad_year, 200, strain_count: 2, borrower_count: 3).turns.has(:kept_turn)
+  })
+}
+
+// Holds are cleared and confirmed here, and new plates come fast enough to replace those lost.
+const outbreak: List<Step> = [
+  :reserve, :reserve, :reserve, :reserve, :reserve, :hand_over, :hand_over, :register, :register,
+  :register, :pass, :pass, :pass, :reject, :original, :transfer, :transfer, :transfer,
+  :hold_near_loan, :hold_near_loan, :hold_near_loan, :clear, :clear, :clear, :confirm, :confirm,
+  :lift, :wait, :wait, :next_day, :next_week,
+]
+
+test "the server agrees with a plain model, when holds are cleared and confirmed" with scenarios {
+  set_time_limit(5m)
+
+  // Each of these stories takes every twist but one.
+  (seed, missed) = each((2, Twist.recovered), (3, :turns_kept_together), (5, :turns_kept_together))
+  play(() => {
+    twists = play_story(u64(seed), outbreak, 300, strain_count: 1, borrower_count: 4).twists
+    expect Twist.all.filter(twist => not twists.has(twist)) == [missed]
   })
 }
 
@@ -543,6 +681,6 @@ test "the server agrees with a plain model, when plates are lost and members lea
 test "the server agrees with a plain model, in any short story" (seed: u64) with scenarios {
   set_time_limit(5m)
   play(() => {
-    _ = play_story(seed, season, 50, strain_count: 4, borrower_count: 2)
+    _ = play_story(seed, each(season, outbreak), 50, strain_count: 4, borrower_count: 2)
   })
 }
