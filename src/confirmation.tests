@@ -1,7 +1,8 @@
+import tasks
 import test_tabs { css }
 import server/scenarios { checkpoint, last_as_reply, TestClient, wait }
 import ../share/plate { Status }
-import ./club { batch, place_of, status_of }
+import ./club { batch, loan, place_of, status_of }
 import ./desk
 import ./holds { held }
 import ./kept_turns { discard, reservations }
@@ -166,6 +167,41 @@ test "reservations that were made in one change keep their turns by the lowest p
     expect reservations(di)[0].0 == lid.h and reservations(cy)[0].0 == lid.g
     confirm(keeper, keeper.send(Server.holds.place(lid.a, "Mold")))
     expect [bo, cy, di].map(member => place_of(member)) == [some(1), 2, 3]
+  })
+}
+
+test "of a confirmation and a call that would change it, just one goes through" {
+  set_time_limit(5m)
+  play(() => {
+    Club { keeper, ann, bo, .. } = held_line()
+    seen = Seen.of(keeper.send(Server.holds.review(1)).forecast)
+    rivals = [
+      keeper.new_call(Server.confirmation.confirm(seen, "Another finding")),
+      keeper.new_call(Server.holds.lift(1, "")),
+      keeper.new_call(Server.holds.clear(1, lid.d, "Clean")),
+      ann.new_call(Server.repayments.register(lid.b, batch(1))),
+      bo.new_call(Server.loans.cancel(loan(bo, lid.c))),
+    ]
+
+    rival = each(0..5)
+    racing = [keeper.new_call(Server.confirmation.confirm(seen, "Mold")), copy rivals[rival]]
+    simulate(only: [], () => {
+      statuses = tasks.map_index(2, i => racing[i].send().status())
+      expect statuses.count(it => it == 200) == 1 and statuses.all(it => it < 500)
+      expect condemned(ann).size == if statuses[0] == 200 or rival == 0 { 8 } else { 0 }
+    })
+  })
+}
+
+test "a confirmation is saved whole and once, even if the server crashes" {
+  set_time_limit(5m)
+  play(() => {
+    Club { keeper, ann, bo, .. } = held_line()
+    seen = Seen.of(keeper.send(Server.holds.review(1)).forecast)
+    same_call = keeper.with_header("idempotency-key", "confirmation")
+    _ = simulate(() => same_call.post_call(Server.confirmation.confirm(seen, "Mold")))
+    same_call.send(Server.confirmation.confirm(seen, "Mold"))
+    expect condemned(ann).size == 8 and told(ann).size == 2 and place_of(bo) == 1
   })
 }
 

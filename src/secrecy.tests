@@ -13,6 +13,7 @@ import ./desk
 import ./holds
 import ./loans { Loan }
 import ./main { play }
+import ./moldy_line { confirm }
 import ./notices { told }
 import ./people
 import ./repayments
@@ -123,6 +124,50 @@ fn check_ending(keeper: TestClient, cy: TestClient) {
     "Hold 3 has been lifted, which clears LC-0015, LC-0018, LC-0019.",
     "To give you time to recover, LC-0015 is now due in 14 days, on 2027-04-13 (UTC).",
   ]
+}
+
+test "a member can't tell whose plates were cleared or condemned, or whose turn was kept" {
+  set_time_limit(10m)
+  two_worlds.run(play, worlds => {
+    keeper = stocked_library()
+    (ann, bo, cy, di) = (joined("ann"), joined("bo"), joined("cy"), joined("di"))
+    _ = worlds.secretly_either(
+      owner: keeper,
+      outsiders: [cy, anonymous()],
+      () => see_holds_through(keeper, cy, ann, bo, di),
+      () => see_holds_through(keeper, cy, bo, di, ann),
+    )
+
+    for outsider in [copy cy, anonymous()] { try_keepers_calls(outsider) }
+    try_anothers_loan(keeper, cy, 5)
+  })
+}
+
+// Cy's daughter 5 goes out to someone else, and is condemned. So is the rest of Cy's line, but for
+// the daughter 6.
+fn see_holds_through(
+  keeper: TestClient,
+  cy: TestClient,
+  borrower: TestClient,
+  reserver: TestClient,
+  other: TestClient,
+) -> Reply {
+  cy.send(Server.loans.reserve(3))
+  cy.send(Server.loans.cancel(loan(cy, 3)))
+  lend(keeper, cy, 4)
+  expect cy.send(Server.repayments.register(4, batch(2))) == [5, 6]
+  keeper.send(Server.repayments.pass(5))
+  lend(keeper, borrower, 5)
+  reserver.send(Server.loans.reserve(2))
+  lend(keeper, other, 3)
+  confirm(keeper, keeper.send(Server.holds.place(5, "Mold")))
+
+  wide = keeper.send(Server.holds.place(1, "Mites"))
+  for branch in [3, 6] { keeper.send(Server.holds.clear(wide, branch, "Clean")) }
+  confirm(keeper, wide)
+  cy.send(Server.waiting.join(1))
+  expect cy.send(Server.catalog.strain(1)).place_in_queue == 2 and told(cy).size == 6
+  other.post_call(Server.reports.send(3, "Slow to grow"))
 }
 
 // Cy guesses at every member as the borrower, with the rest of the loan exactly right.
