@@ -8,9 +8,8 @@ pub data Setback { loan: Int, daughter: Int, needs_replacing: Bool }
 pub fn State.setback_from(self, hold: Hold) -> Setback? {
   suspect = try @find_plate(hold.suspect)
   parent = try @find_plate(try suspect.parent())
-  if suspect.is_condemned() or suspect.source is not :repayment or parent.status is not :lent {
-    return none
-  }
+  if suspect.is_condemned() or not hold.covers(suspect) { return none }
+  if suspect.source is not :repayment or parent.status is not :lent { return none }
 
   others = @offered_for(parent.number).count(daughter => daughter != suspect.number)
   Setback {
@@ -80,21 +79,73 @@ fn Setback.news(self) -> Text {
 }
 
 // Every reservation lasts as long, so the earliest deadline is the first turn to be kept.
-pub fn State.condemn_all(
-  edit self,
-  edit tx: saved_state.Tx,
-  id: Int,
-  plates: [Plate],
-  finding: Reason,
-) {
+pub fn State.condemn_all(edit self, edit tx: saved_state.Tx, id: Int, hold: Hold, finding: Reason) {
+  claim @has_only_condemned(old self, id, hold) and @has_only_kept_turns(old self)
+  claim if succeeds {
+    every number: Int {
+      if (old self).is_covered_in_strain(number, hold) { @is_condemned_at(number) }
+    }
+  }
+
   now = tx.now
-  for plate in plates.sorted_by(it => (it.deadline else now, it.number)) {
-    @condemn(edit tx, id, plate.number, finding)
+  in_turn = @undecided_under(hold).sorted_by(it => (it.deadline else now, it.number))
+  for done, listed in in_turn {
+    invariant @has_only_condemned(old self, id, hold) and @has_only_kept_turns(old self)
+    invariant every at in 0..done { @is_condemned_at(in_turn[at].number) }
+
+    plate = @find_plate(listed.number) else panic("a plate is never deleted")
+    if plate.is_condemned() or not hold.covers(plate) { panic("each of its plates is listed once") }
+    @condemn(edit tx, id, plate, finding)
   }
 }
 
-fn State.condemn(edit self, edit tx: saved_state.Tx, id: Int, number: Int, finding: Reason) {
-  plate = @find_plate(number) else panic("a plate is never deleted")
+pub spec fn State.is_condemned_at(self, number: Int) -> Bool {
+  @plates.row(number)?.condemned_by is not none
+}
+
+// The rules on lineage say that each plate is under its own number, and of its ancestors' strain.
+pub spec fn State.is_covered_in_strain(self, number: Int, hold: Hold) -> Bool {
+  @plates.row(number) is some(plate)
+    and plate.number == number
+    and @plates.row(hold.suspect)?.strain_id == plate.strain_id
+    and hold.covers(plate)
+}
+
+// For the proofs of the rules: each plate is as it was, or else the hold covered it, and it's newly
+// condemned. It then keeps its borrower, unless it was only reserved.
+spec fn State.has_only_condemned(self, earlier: State, id: Int, hold: Hold) -> Bool {
+  every number: Int {
+    (identical(@plates.row(number), earlier.plates.row(number))
+        and identical(@borrowers.row(number), earlier.borrowers.row(number)))
+      or (earlier.plates.row(number) is some(was)
+        and was.condemned_by is none
+        and hold.covers(was)
+        and identical(@plates.row(number), some(condemned(was, id)))
+        and if was.status is :reserved {
+          @borrowers.row(number) is none
+        } else {
+          identical(@borrowers.row(number), earlier.borrowers.row(number))
+        })
+  }
+}
+
+// Each place on a list is as it was, or else that member's reserved plate has been condemned.
+spec fn State.has_only_kept_turns(self, earlier: State) -> Bool {
+  every key: (Int, Text) {
+    identical(@waiting.row(key), earlier.waiting.row(key))
+      or (@waiting.row(key) is not none and any number: Int {
+        earlier.borrowers.row(number) == key.1
+          and earlier.plates.row(number) is some(was)
+          and was.strain_id == key.0
+          and was.status is :reserved
+          and @plates.row(number)?.status == :discarded
+          and @borrowers.row(number) is none
+      })
+  }
+}
+
+fn State.condemn(edit self, edit tx: saved_state.Tx, id: Int, plate: Plate, finding: Reason) {
+  number = plate.number
   if plate.status is :reserved {
     member_id = @borrowers.get(number) else panic("a reserved plate has a borrower")
     @keep_turn(edit tx, plate.strain_id, member_id)

@@ -41,6 +41,12 @@ export mutation confirm(
   seen: Seen<Forecast>,
   finding: Reason,
 ) {
+  claim if succeeds and (old db).holds.row(seen.value.hold) is some(confirmed) {
+    every number: Int {
+      if (old db).is_covered_in_strain(number, confirmed) { db.is_condemned_at(number) }
+    }
+  }
+
   id = seen.value.hold
   hold = db.standing_hold(id)
   seen.check_unchanged(
@@ -48,9 +54,9 @@ export mutation confirm(
     message: "What this would do has changed. Look it over, and confirm again.",
   )
 
-  (plates, setback) = (db.undecided_under(hold), db.setback_from(hold))
+  setback = db.setback_from(hold)
   db.announce_confirmation(edit tx, id, hold, finding)
-  db.condemn_all(edit tx, id, plates, finding)
+  db.condemn_all(edit tx, id, hold, finding)
   db.holds.put(id, Hold { ..hold, confirmation: Confirmation { at: tx.now, finding } })
   if setback is some(found) { loans.give_time_to_recover(edit db, edit tx, found.loan) }
 }

@@ -126,18 +126,21 @@ export query review(keeper: Staff, db: State, id: Int) -> Review {
 }
 
 export mutation lift(_keeper: Staff, edit db: State, edit tx: Tx, id: Int, remark: Remark) {
-  // A plate that another standing hold covers is still held afterwards.
+  // Each other standing hold is as it was, so a plate that it covers is still held afterwards.
   claim every other: Int {
     every plate: Plate {
       if other != id and (old db).holds.row(other) is some(standing) and standing.is_standing() {
-        if standing.covers(plate) { db.is_held(plate) }
+        identical(db.holds.row(other), (old db).holds.row(other))
+          and if succeeds and standing.covers(plate) { db.is_held(plate) }
       }
     }
   }
 
   hold = db.standing_hold(id)
   db.holds.put(id, Hold { ..hold, lifting: Lifting { at: tx.now, remark } })
-  let_go(edit db, edit tx, db.undecided_under(hold), :hold_lifted, "Hold {id} has been lifted")
+  announce(edit db, edit tx, db.undecided_under(hold), :hold_lifted, "Hold {id} has been lifted")
+  db.settle_debts(edit tx)
+  loans.give_time_to_freed(edit db, edit tx, hold)
 }
 
 // Takes the plate and all its descendants out of this hold.
@@ -149,6 +152,28 @@ export mutation clear(
   number: Int,
   finding: Reason,
 ) {
+  // Of all plates, even those to come, just the ones in this branch that no other hold covers are
+  // freed.
+  claim if succeeds {
+    every any_plate: Plate {
+      db.is_held(any_plate)
+        == if any_plate.is_in_line_of(number) {
+          any other: Int {
+            other != id
+              and (old db).holds.row(other) is some(standing)
+              and standing.is_standing()
+              and standing.covers(any_plate)
+          }
+        } else {
+          (old db).is_held(any_plate)
+        }
+    }
+  }
+
+  claim if succeeds {
+    (old db).plates.row(number) is some(row) and row.condemned_by is none
+  }
+
   (hold, plate) = (db.standing_hold(id), db.plate(number))
   if not hold.covers(plate) {
     fail calls.invalid("Hold {id} doesn't cover {code(number)}.")
@@ -172,19 +197,18 @@ export mutation clear(
     db.stamp(cleared.number, :cleared, tx.now, finding, hold: id)
   }
 
-  let_go(edit db, edit tx, branch, :cleared, "The keeper has taken a branch out of hold {id}")
+  announce(edit db, edit tx, branch, :cleared, "The keeper has taken a branch out of hold {id}")
+  db.settle_debts(edit tx)
+  loans.give_time_to_freed(edit db, edit tx, hold)
 }
 
 // Call this once the plates have left a hold. `cause` begins each notice, and `topic` is for those
 // that say a plate is clear.
-fn let_go(edit db: State, edit tx: Tx, plates: [Plate], topic: Topic, cause: Str) {
+fn announce(edit db: State, edit tx: Tx, plates: [Plate], topic: Topic, cause: Str) {
   (freed, still_held) =
     (plates.filter(it => not db.is_held(it)), plates.filter(it => db.is_held(it)))
   db.notify_holders(edit tx, freed, topic, codes => "{cause}, which clears {codes}.")
   db.notify_holders(edit tx, still_held, :hold, codes => {
     "{cause}, but another hold still covers {codes}."
   })
-
-  db.settle_debts(edit tx)
-  for plate in freed { loans.give_time_to_recover(edit db, edit tx, plate.number) }
 }

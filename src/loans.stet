@@ -5,7 +5,7 @@ import server/backend { Staff, Tx, User }
 import server/jobs
 import ../share/plate { code, Reason, Status }
 import ../share/terms { Obstacle }
-import ./records { Plate }
+import ./records { Hold, Plate }
 import ./reminders
 import ./state { as_keeper, as_member, database, State, Viewer }
 
@@ -54,9 +54,46 @@ export mutation extend(keeper: Staff, edit db: State, edit tx: Tx, seen: Seen<Lo
   db.notify_holder(edit tx, plate, :loan, news)
 }
 
+// Call this once some plates have left a hold. `hold` is as it was before.
+pub fn give_time_to_freed(edit db: State, edit tx: Tx, hold: Hold) {
+  claim has_only_given_time(old db, db, hold, tx.now) and tx.now == (old tx).now
+
+  for listed in db.plates_that_are(:lent) {
+    invariant has_only_given_time(old db, db, hold, tx.now) and tx.now == (old tx).now
+
+    plate = db.find_plate(listed.number) else panic("a plate is never deleted")
+    if hold.covers(plate) and not db.is_held(plate) {
+      give_time_to_recover(edit db, edit tx, plate.number)
+    }
+  }
+}
+
+// For the proofs of the rules: each plate is as it was, or else it has been freed, and is due
+// later.
+spec fn has_only_given_time(before: State, after: State, hold: Hold, now: Moment) -> Bool {
+  every number: Int {
+    identical(after.plates.row(number), before.plates.row(number))
+      or (before.plates.row(number) is some(was)
+        and was.status is :lent
+        and hold.covers(was)
+        and not before.is_held(was)
+        and was.deadline is some(was_due)
+        and after.plates.row(number) is some(moved)
+        and identical(moved, Plate { ..was, deadline: moved.deadline })
+        and moved.deadline is some(due)
+        and was_due < due
+        and due == now + 24h * terms.days_to_recover)
+  }
+}
+
 // For a borrower whom a hold has kept from growing daughters, or has cost one. It does nothing
 // unless the plate is on loan, and due sooner.
 pub fn give_time_to_recover(edit db: State, edit tx: Tx, number: Int) {
+  // Whatever its date was, an open loan then has at least 14 days to run.
+  claim if db.plates.row(number) is some(loan) and loan.status is :lent {
+    loan.deadline is some(day) and day >= tx.now + 24h * 14
+  }
+
   plate = db.find_plate(number) else panic("a plate is never deleted")
   if plate.status is not :lent { return }
   due = plate.deadline else panic("a loan has a due date")

@@ -103,6 +103,12 @@ pub fn Hold.is_standing(self) -> Bool { @lifting is none and @confirmation is no
 pub fn Hold.covers(self, plate: Plate) -> Bool { @covers_line(plate.number, plate.ancestors) }
 
 pub fn Hold.covers_line(self, number: Int, ancestors: [Int]) -> Bool {
+  // The rules about condemning call this too.
+  claim result
+    == ((@suspect == number or ancestors.has(@suspect)) and every clearing in @clearings {
+      clearing.branch != number and not ancestors.has(clearing.branch)
+    })
+
   (@suspect == number or ancestors.has(@suspect))
     and @clearings.all(it => it.branch != number and not ancestors.has(it.branch))
 }

@@ -42,7 +42,7 @@ fn keeps_deadlines(
         is_keeper
           and (is_extension(loan.deadline, plate.deadline, now)
             or (is_time_to_recover(loan.deadline, plate.deadline, now)
-              and needs_recovery(before, after, loan)))
+              and needs_recovery(before, after, number, loan)))
       } else {
         plate.deadline == now + 24h * terms.days_on_loan
       }
@@ -83,11 +83,26 @@ fn is_time_to_recover(from: Moment?, to: Moment?, now: Moment) -> Bool {
 }
 
 // Whether this change has freed the borrowed plate, or condemned one of its borrower's daughters.
-fn needs_recovery(before: State, after: State, loan: Plate) -> Bool {
-  (before.is_held(loan) and not after.is_held(loan))
-    or before.repayments(loan.number).any(daughter => {
-      not daughter.is_condemned() and after.plates.get(daughter.number)?.condemned_by is not none
-    })
+fn needs_recovery(before: State, after: State, number: Int, loan: Plate) -> Bool {
+  (before.is_held(loan) and not after.is_held(loan)) or has_lost_daughter(before, after, number)
+}
+
+fn has_lost_daughter(before: State, after: State, borrowed: Int) -> Bool {
+  claim result == any daughter: Int { is_lost_daughter(before, after, daughter, borrowed) }
+
+  for daughter in before.plates.all_with_key(it => it.parent, borrowed).keys() {
+    if is_lost_daughter(before, after, daughter, borrowed) { return true }
+  }
+
+  false
+}
+
+fn is_lost_daughter(before: State, after: State, daughter: Int, borrowed: Int) -> Bool {
+  before.plates.get(daughter) is some(was)
+    and was.ancestors.last() == borrowed
+    and was.source is :repayment
+    and was.condemned_by is none
+    and after.plates.get(daughter)?.condemned_by is not none
 }
 
 fn borrowers_asked(before: State, after: State, user_id: Str) -> Bool {
