@@ -22,6 +22,16 @@ pub fn State.setback_from(self, hold: Hold) -> Setback? {
 // Each member who'd hear of the hold's confirmation, with their plates that it would condemn. A
 // grower who is set back may have none.
 fn State.members_to_tell(self, hold: Hold) -> Map<Text, List<Int>> {
+  claim if succeeds {
+    every number: Int {
+      every member_id: Text {
+        if @has_undecided(member_id, number, hold) {
+          result.get(member_id) is some(theirs) and theirs.size > 0
+        }
+      }
+    }
+  }
+
   var members = @by_holder(@undecided_under(hold))
   if @setback_from(hold) is some(setback) and @borrowers.get(setback.loan) is some(grower_id) {
     _ = members.get_or_insert(grower_id, [])
@@ -40,8 +50,15 @@ pub fn State.announce_confirmation(
   hold: Hold,
   finding: Str,
 ) {
+  claim if succeeds { @has_told_holders(old self, hold) }
+
   (members, setback) = (@members_to_tell(hold), @setback_from(hold))
   for member_id, numbers in members {
+    invariant @keeps_notices(old self)
+    invariant every told, theirs in members {
+      _rest.has(told) or theirs.is_empty() or @has_confirmation_for(old self, told)
+    }
+
     var outcomes = numbers.map(number => fate(tx, member_id, @plate(number))).join("")
     if setback is some(theirs) and @borrowers.get(theirs.loan) == member_id {
       if numbers.is_empty() {
@@ -54,6 +71,34 @@ pub fn State.announce_confirmation(
 
     news = "Hold {id} has been confirmed, which condemns {codes(numbers)}.{outcomes} {destroy_them} The keeper's finding: {finding}"
     @notify(edit tx, member_id, :condemned, numbers[0], news)
+  }
+}
+
+// Whoever had a plate that the hold condemns, or its reservation, has a notice of that.
+pub spec fn State.has_told_holders(self, earlier: State, hold: Hold) -> Bool {
+  every number: Int {
+    every member_id: Text {
+      if earlier.has_undecided(member_id, number, hold) {
+        @has_confirmation_for(earlier, member_id)
+      }
+    }
+  }
+}
+
+spec fn State.has_undecided(self, member_id: Text, number: Int, hold: Hold) -> Bool {
+  @has_in_line(member_id, number, hold.suspect)
+    and @is_covered_in_strain(number, hold)
+    and not @is_condemned_at(number)
+}
+
+spec fn State.has_confirmation_for(self, earlier: State, member_id: Text) -> Bool {
+  any index: Int {
+    any notice: Notice {
+      earlier.notices.row((member_id, index)) is none
+        and identical(@notices.row((member_id, index)), some(Private(member_id, notice)))
+        and notice.topic is :condemned
+        and not notice.is_read
+    }
   }
 }
 

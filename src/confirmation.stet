@@ -47,6 +47,10 @@ export mutation confirm(
     }
   }
 
+  claim if succeeds and (old db).holds.row(seen.value.hold) is some(confirmed) {
+    db.has_told_holders(old db, confirmed)
+  }
+
   id = seen.value.hold
   hold = db.standing_hold(id)
   seen.check_unchanged(
