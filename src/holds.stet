@@ -126,13 +126,11 @@ export query review(keeper: Staff, db: State, id: Int) -> Review {
 }
 
 export mutation lift(_keeper: Staff, edit db: State, edit tx: Tx, id: Int, remark: Remark) {
-  // Each other standing hold is as it was, so a plate that it covers is still held afterwards.
-  claim every other: Int {
+  // Each other hold is as it was, and a plate is held afterwards just if one of those covers it.
+  claim db.holds.differs_only_at((old db).holds, id)
+  claim if succeeds {
     every plate: Plate {
-      if other != id and (old db).holds.row(other) is some(standing) and standing.is_standing() {
-        identical(db.holds.row(other), (old db).holds.row(other))
-          and if succeeds and standing.covers(plate) { db.is_held(plate) }
-      }
+      if db.is_held(plate) returns is_held { is_held == is_under_another(old db, id, plate) }
     }
   }
 
@@ -158,12 +156,7 @@ export mutation clear(
     every any_plate: Plate {
       db.is_held(any_plate)
         == if any_plate.is_in_line_of(number) {
-          any other: Int {
-            other != id
-              and (old db).holds.row(other) is some(standing)
-              and standing.is_standing()
-              and standing.covers(any_plate)
-          }
+          is_under_another(old db, id, any_plate)
         } else {
           (old db).is_held(any_plate)
         }
@@ -200,6 +193,12 @@ export mutation clear(
   announce(edit db, edit tx, branch, :cleared, "The keeper has taken a branch out of hold {id}")
   db.settle_debts(edit tx)
   loans.give_time_to_freed(edit db, edit tx, hold)
+}
+
+spec fn is_under_another(db: State, id: Int, plate: Plate) -> Bool {
+  any other: Int {
+    other != id and db.holds.row(other) is some(hold) and hold.is_standing() and hold.covers(plate)
+  }
 }
 
 // Call this once the plates have left a hold. `cause` begins each notice, and `topic` is for those
