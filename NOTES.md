@@ -62,7 +62,7 @@ Lineage:
 - Up to 6 daughters of one loan can wait for inspection. Spare ones can still be shelved after the loan is repaid.
 - A daughter that's registered under a standing hold brings no new notice, since its grower has had one for the parent.
 - A daughter that's discarded before the loan is repaid doesn't count towards it, and its grower is told. They're also told when a hold stops one from counting.
-- The keeper can clear any plate that a hold covers, other than its suspect. That plate and its descendants, including later ones, leave that hold, and follow the usual rules at once, even if their parent is still held. Whoever has one is told that it's clear, or that another hold still covers it. They hear no more of that hold.
+- The keeper can clear any plate that a hold covers, other than its suspect. That plate and its descendants, including later ones, leave that hold, and follow the usual rules at once, even if their parent is still held. Whoever has one is told that it's clear, or that another hold still covers it. That hold's later notices leave those plates out.
 - Confirming a hold discards its plates that are in the library, rejects those that await inspection, and writes off those that are on loan. Members who had reserved them keep their turns, earliest reservation first, and then by lowest plate number.
 - Whoever has a newly condemned plate, or its reservation, gets one notice of the confirmation. It names their plates, says what became of their loan or reservation, and tells them to destroy those at home, and anything grown from them that wasn't cleared.
 - A grower whose loan stays open is told that a condemned daughter doesn't count. They're told to replace her unless two others count, await inspection or are in the library.

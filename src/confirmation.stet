@@ -61,6 +61,10 @@ export mutation confirm(
   setback = db.setback_from(hold)
   db.announce_confirmation(edit tx, id, hold, finding)
   db.condemn_all(edit tx, id, hold, finding)
+  prove every number: Int {
+    if (old db).is_covered_in_strain(number, hold) { db.is_condemned_at(number) }
+  }
+
   db.holds.put(id, Hold { ..hold, confirmation: Confirmation { at: tx.now, finding } })
   if setback is some(found) { loans.give_time_to_recover(edit db, edit tx, found.loan) }
 }
