@@ -4,8 +4,8 @@
 
 Each says what the library does today.
 
-- **Should a disabled grower be mailed that a condemned daughter has to be replaced?** Only if they also have a newly condemned plate, since it's then part of their notice of the confirmation. By itself it's a notice about their debt, like the one for a held daughter.
-- **Should a standing hold still cover a plate that another hold has condemned?** It does. Its page lists that plate as condemned, and a new hold's notice names it, and says that it should still be destroyed. The desk's counts leave it out, and nothing that then becomes of that hold changes it.
+- **Should the keeper be able to make a reserved plate the master?** It's refused, and they're told to cancel the reservation first. The plate is in the library, but a master is never reserved, and choosing one isn't among the ways that a promise ends. A canceled plate goes straight to whoever is waiting, so in a strain with a list, the keeper may have to make transfers first.
+- **Should all the other plates be lent while the master is on hold?** One of them stays, since a held master isn't clean, and the last clean plate is never lent. So a held master and two clean plates on the shelf make one to lend.
 
 ## Rules that must always hold
 
@@ -14,7 +14,7 @@ Who may see and do what:
 - A visitor sees nothing but the sign-in form. Nobody creates their own account: the keeper invites each member.
 - A member sees every strain, every plate, every hold and the whole lineage.
 - A member can reserve a plate, cancel their own reservation, register daughters of a plate that they have on loan, wait for a strain, and report contamination.
-- Only the keeper adds strains and originals, makes transfers in the library, hands plates over, inspects, discards, extends or forgives a loan, places, lifts and confirms holds, clears branches, sees a hold's page, and manages people. A keeper can also borrow, as any member does.
+- Only the keeper adds strains and originals, makes transfers in the library, chooses a strain's master or makes it ordinary, hands plates over, inspects, discards, extends or forgives a loan, places, lifts and confirms holds, clears branches, sees a hold's page, and manages people. A keeper can also borrow, as any member does.
 - Only the keeper sees who has someone else's plate. That covers who reserved it, who grew it, who reported it and who is waiting, since each would give the borrower away.
 - Only the borrower and the keeper read a write-off's reason, however old it is. Nothing that's sent to any other member reveals it, and no printed record shows it.
 - Nobody reads another person's notices.
@@ -28,6 +28,7 @@ Lending:
 - Nobody is on a waiting list unless they joined it or kept a turn, and neither changes anyone else's order on it.
 - Disabling a member leaves them with no reservation and no place on a list, and no disabled member gains either.
 - A strain's last clean plate is never lent. A clean plate is one that's in the library, has passed inspection and isn't on hold.
+- A strain has one master at most, which is one of its plates on the shelf. A master is never reserved or handed over.
 - A plate that has gone out never comes back.
 - A daughter reaches the shelf only after the keeper has inspected it.
 - A loan is repaid only by two of the borrower's daughters of that plate, which passed inspection and aren't on hold or condemned.
@@ -50,6 +51,11 @@ Lineage:
 ## Other rules
 
 - A reservation has to leave a clean plate that's promised to nobody. If a hold or a discard then takes that one, the last clean plate stays in the library even though it's reserved.
+- The keeper can make any plate on the shelf its strain's master, even a held one, and the earlier master then becomes ordinary. Neither that nor making a master ordinary takes a reason or leaves a stamp. No strain starts with a master, even in the sample collection.
+- A clean master is the plate that stays, so all the strain's other clean plates can be lent. Its transfers are ordinary plates.
+- A master stays the master while it's on hold. Once it's discarded or condemned, the strain has none.
+- Everyone sees "Master" beside it on the strain's page, in the register and on its record, in print too. Whoever tries to reserve it is told that it's the master, whatever else would stop them.
+- Making a plate ordinary is refused unless it's the master, so a stale page can't undo a later choice.
 - A reservation lasts 7 days, held or not, and a loan 28 days from the handover. The keeper can add 14 days at a time, which count from today if it's late. Each deadline has 24 hours' grace, so the day that's shown is good to its end in any time zone.
 - A member keeps their turn if their reserved plate is discarded. They also keep it if the reservation lapses, or the keeper cancels it, while the plate is held or is the last clean one. Their notice gives the cause, and says that they've kept their turn.
 - A kept turn is a place on the strain's waiting list, behind earlier kept turns and ahead of everyone who joined. The limit on turns doesn't prevent it, and the list's usual rules then apply.
@@ -68,12 +74,13 @@ Lineage:
 - A grower whose loan stays open is told that a condemned daughter doesn't count. They're told to replace her unless two others count, await inspection or are in the library.
 - Before confirming, the keeper sees how many plates will be discarded and rejected, loans written off, members told and clean plates left, with a warning if none is left. It's refused, and shown afresh, if those numbers, the plates, their statuses or what the grower would be told have changed since.
 - A finding is required and public. Each plate that's cleared or newly condemned gets a dated stamp with the hold's number, and the finding goes in the keeper's remarks, in print too. A plate that's registered in a branch after it was cleared shows nothing of that hold.
+- A standing hold still covers a plate that another has condemned. Its page lists that plate as condemned, and a new hold's notice names it, and says that it should still be destroyed. The desk's counts leave it out.
 - A condemned plate reads "Condemned" wherever it would read "On hold".
 - A loan gets time to recover when a lifting or a clearing leaves its plate under no hold, or a confirmation condemns a daughter that was registered for it, even a rejected one. If it's still open, it becomes due 14 days from then, unless it's already due later. A moved date brings an extension's stamp, a notice and a fresh reminder.
 - A species has one spelling. A new strain takes the catalog's, and correcting its capitals in one strain corrects them in all.
 - A plate can't be dated in the future, or before its parent. A daughter may be dated before the handover, since handovers get recorded late.
 - The keeper's own transfers go straight to the shelf, leave the parent there, and never count towards anyone's debt.
-- When a plate comes free, it's reserved for whoever has waited longest for the strain, who gets the newest plate if there's a choice. Someone who can't borrow just then is passed over, and keeps their place.
+- When a plate comes free, it's reserved for whoever has waited longest for the strain, who gets the newest plate other than the master. Someone who can't borrow just then is passed over, and keeps their place.
 - When a member is disabled, their reserved plates go back to the shelf or to whoever is next, and they keep no turn. Their loans stand. Enabling them restores nothing, and they then find a notice of each reservation that ended.
 - A member who was disabled before that rule came in may still have a reservation. It ends in the usual ways, and keeps no turn.
 - Someone who has had 10 turns in 24 hours can't join another list until that's no longer so. They keep their places, and can still reserve a free plate.
@@ -82,4 +89,4 @@ Lineage:
 - Two members may have the same name, so the keeper is always shown a member's email address with it.
 - A printed record names no borrower or grower, even the keeper's copy, since it's kept with the culture.
 - Each notice is also sent by email. If the relay is down or refuses it, it's tried again for 14 days, so letters can arrive out of order.
-- Of the notices that are left while a member is disabled, only those of a hold, or its lifting, clearing or confirmation, are mailed. One about their debt isn't, even that a held daughter no longer counts. A letter that was already waiting still goes.
+- Of the notices that are left while a member is disabled, only those of a hold, or its lifting, clearing or confirmation, are mailed. One about their debt isn't, even that a held daughter no longer counts. That a condemned daughter has to be replaced is mailed only as part of a confirmation's notice, if they also have a newly condemned plate. A letter that was already waiting still goes.
