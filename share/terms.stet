@@ -21,6 +21,7 @@ pub fn has_passed(deadline: Moment, now: Moment) -> Bool { now - deadline >= gra
 // What can stop a plate from being reserved or handed over.
 pub table Obstacle | message: Str {
   held             | "This plate is on hold, so it can't go out."
+  master           | "This plate is the strain's master, so it stays in the library."
   promised         | "This plate is already promised to someone."
   off_shelf        | "This plate isn't on the shelf."
   last_clean       | "A strain's last clean plate stays in the library."

@@ -10,6 +10,7 @@ import ./desk
 import ./holds
 import ./loans { Loan }
 import ./main { play }
+import ./masters
 import ./people { invited }
 import ./register
 import ./repayments
@@ -95,7 +96,7 @@ fn use_the_library(keeper: TestClient, grower: TestClient, other: TestClient) ->
 const only_for_keepers = """
   /_calls/accession/* /_calls/desk/* /_calls/holds/* /_calls/people/* /_calls/samples/* /_calls/strains/*
   /_calls/confirmation/* /_calls/loans/hand_over /_calls/loans/extend /_calls/loans/write_off
-  /_calls/repayments/pass /_calls/repayments/reject /_calls/reports/close
+  /_calls/masters/* /_calls/repayments/pass /_calls/repayments/reject /_calls/reports/close
   """
 
 // This is called for each of two users, on one server. If the test can't make an export work, it
@@ -140,8 +141,12 @@ fn give_plates(keeper: TestClient, member: TestClient, name: Str) {
     Server.holds.clear(keeper.send(Server.holds.place(branch - 1, "Mold")), branch, "Clean")
   )
 
-  // A handover works only once, so the test can try it as someone else only if it comes last.
+  keeper.send(Server.masters.choose(branch))
+
+  // A handover works only once, so the test can try it as someone else only if it comes last, and
+  // is followed by a read of a reservation that still stands.
   lend(keeper, member, new_plate(keeper, "Third {name.size}"))
+  _ = loan(keeper, reserved)
 }
 
 // Adds a strain with three plates, and returns the number of one.

@@ -57,6 +57,7 @@ export mutation discard(
     db.release_keeping_turn(edit tx, plate, cause)
   }
 
+  if db.is_master(plate) { db.masters.remove(plate.strain_id) }
   db.plates.put(number, Plate { ..plate, status: :discarded, deadline: none })
   db.stamp(number, :discarded, tx.now, reason)
   tell_grower(edit db, edit tx, plate)

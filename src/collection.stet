@@ -66,6 +66,8 @@ pub fn State.clean_plates(self, strain_id: Int) -> List<Plate> {
   @plates.all_with_key(it => it.in_library, strain_id).values().filter(plate => not @is_held(plate))
 }
 
+pub fn State.is_master(self, plate: Plate) -> Bool { @masters.get(plate.strain_id) == plate.number }
+
 pub fn State.is_held(self, plate: Plate) -> Bool {
   is_under_hold(@holds, plate.number, plate.ancestors)
 }

@@ -197,6 +197,7 @@ fn State.condemn(edit self, edit tx: saved_state.Tx, id: Int, plate: Plate, find
     @borrowers.remove(number)
   }
 
+  if @is_master(plate) { @masters.remove(plate.strain_id) }
   @plates.put(number, condemned(plate, id))
   if closing_mark(plate.status) is some(mark) { @stamp(number, mark, tx.now) }
   @stamp(number, :condemned, tx.now, finding, hold: id)

@@ -13,6 +13,7 @@ pub data Entry {
   status: Status,
   is_held: Bool,  // false once it's condemned
   is_condemned: Bool,
+  is_master: Bool,
 }
 
 pub fn entry(db: State, plate: Plate) -> Entry {
@@ -25,5 +26,6 @@ pub fn entry(db: State, plate: Plate) -> Entry {
     status: plate.status,
     is_held: not plate.is_condemned() and db.is_held(plate),
     is_condemned: plate.is_condemned(),
+    is_master: db.is_master(plate),
   }
 }

@@ -5,16 +5,20 @@ part of state
 pub fn State.reserving_obstacle(self, plate: Plate) -> Obstacle? {
   // The rules would all hold if nothing were ever lent, so this says exactly when a plate is free.
   claim (result is none)
-    == (plate.status is :shelved and not @is_held(plate) and any number: Int {
-      @plates.row(number) is some(other)
-        and number != plate.number
-        and other.strain_id == plate.strain_id
-        and other.status is :shelved
-        and not @is_held(other)
-    })
+    == (plate.status is :shelved
+      and @masters.row(plate.strain_id) != plate.number
+      and not @is_held(plate)
+      and any number: Int {
+        @plates.row(number) is some(other)
+          and number != plate.number
+          and other.strain_id == plate.strain_id
+          and other.status is :shelved
+          and not @is_held(other)
+      })
 
   if plate.status is :reserved { return :promised }
   if plate.status is not :shelved { return :off_shelf }
+  if @is_master(plate) { return :master }
   if @is_held(plate) { return :held }
 
   // A plate that's promised is as good as gone, so it can't be the one that stays.
@@ -26,7 +30,8 @@ pub fn State.reserving_obstacle(self, plate: Plate) -> Obstacle? {
   :last_clean
 }
 
-// How many more of the strain's plates could be reserved.
+// How many more of the strain's plates could be reserved. One clean plate stays, and that's the
+// master unless there's none or it's held.
 pub fn State.count_to_lend(self, strain_id: Int) -> Int {
   max(0, @clean_plates(strain_id).count(plate => plate.status is :shelved) - 1)
 }
@@ -90,6 +95,9 @@ pub fn State.reserve(edit self, tx: saved_state.Tx, number: Int) {
   }
 
   plate = @plate(number)
+
+  // This comes first, since nothing that the member could put right would get them this plate.
+  if @is_master(plate) { fail calls.invalid(Obstacle.master.message) }
   obstacle = @borrowing_obstacle(tx.user_id, plate.strain_id, tx.now)
   if obstacle is some(found) { fail calls.invalid(found.message) }
   if @reserving_obstacle(plate) is some(found) { fail calls.invalid(found.message) }

@@ -10,6 +10,7 @@ import ./confirmation
 import ./desk
 import ./holds
 import ./loans
+import ./masters
 import ./notice_mail
 import ./notices
 import ./people
@@ -40,6 +41,7 @@ pub fn add(edit router: backend.Router) {
   desk.add_routes(edit router)
   holds.add_routes(edit router)
   loans.add_routes(edit router)
+  masters.add_routes(edit router)
   notices.add_routes(edit router)
   people.add_routes(edit router)
   register.add_routes(edit router)

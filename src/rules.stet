@@ -19,6 +19,7 @@ pub State is saved_state.Stored {
     State {
       names,
       strains,
+      masters,
       stamps,
       notices,
       plates: _,
@@ -84,6 +85,9 @@ pub State is saved_state.Stored {
     one_stays = keeps_a_clean_plate(before, after)
     kept_last_plates = tx.keeps_rule("a strain's last clean plate is never lent", one_stays)
     proved require kept_last_plates
+
+    keeper_chooses = masters.all_changes(before.masters, (_, _, _) => is_keeper)
+    tx.guard_rule("only the keeper chooses a strain's master", keeper_chooses)
 
     own_daughters = offers_own_daughters(before, after, member_id)
     kept_daughters =
@@ -181,5 +185,7 @@ pub State is saved_state.Stored {
       "a plate has a deadline just while it's reserved or on loan",
       deadlines_match(before, after),
     )
+
+    checks.guard_rule("a master is on its own strain's shelf", masters_are_shelved(before, after))
   }
 }

@@ -28,6 +28,7 @@ pub type State {
   pub names: store.Table<Text, UserName> = store.Table(),  // by member id
   pub strains: store.Table<Int, Strain> = store.Table(),  // by id, counting from 1
   pub plates: store.Table<Int, Plate, store.InMemory, PlateIndexes> = store.Table(),  // by number
+  pub masters: store.Table<Int, Int> = store.Table(),  // a plate's number, by its strain's id
   stamps: store.Table<(Int, Int), Stamp> = store.Table(),  // by plate, in order
   pub holds: Holds = store.Table(),  // by number
   pub notices: store.Table<(Text, Int), Private<Notice>> = store.Table(),  // by member, in order

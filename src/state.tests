@@ -338,6 +338,35 @@ test "only the keeper hands a plate over, and not a held one or the last clean o
   }).contains("last clean plate")
 }
 
+// Like `broken_by`, where plate 2 is the master.
+fn broken_with_master(user_id: Str, make_edit: fn(edit State)) -> Text {
+  var before = sample_state()
+  before.masters.put(1, 2)
+  broken_from(before, day(0), user_id, make_edit)
+}
+
+test "only the keeper chooses a master, or makes it ordinary" {
+  user_id = each("keeper", "ann", "")
+  for broken in [
+    broken_by(user_id, db => db.masters.put(1, 2)),
+    broken_with_master(user_id, db => db.masters.put(1, 1)),
+    broken_with_master(user_id, db => db.masters.remove(1)),
+  ] {
+    expect if user_id == "keeper" { broken == "" } else { broken.contains("keeper chooses") }
+  }
+}
+
+test "a master is a plate of its own strain, and stays on the shelf" {
+  for broken in [
+    broken_by("keeper", db => db.masters.put(1, each(4, 5, 7, 9))),
+    broken_by("keeper", db => db.masters.put(2, 2)),
+    broken_with_master("bo", db => promise(edit db, plate(2, [1], :reserved), "bo")),
+    broken_with_master("keeper", db => put(edit db, plate(2, [1], :discarded))),
+  ] {
+    expect broken.contains("own strain's shelf")
+  }
+}
+
 test "only a plate's borrower offers its daughters, and only the keeper passes them" {
   expect broken_by("bo", db => put(edit db, daughter(9, :awaiting))) == ""
   expect broken_by("ann", db => put(edit db, daughter(9, :awaiting))).contains("borrower offers")

@@ -157,6 +157,19 @@ fn keeps_a_clean_plate(before: State, after: State) -> Bool {
   })
 }
 
+fn masters_are_shelved(before: State, after: State) -> Bool {
+  after.masters.all_changes(
+    before.masters,
+    (strain_id, _, _) => after.has_master_shelved(strain_id),
+  ) and after.plates.all_old_rows(before.plates, plate => after.has_master_shelved(plate.strain_id))
+}
+
+// It's true of a strain that has no master.
+fn State.has_master_shelved(self, strain_id: Int) -> Bool {
+  number = @masters.get(strain_id) else return true
+  @plates.get(number) is some(plate) and plate.strain_id == strain_id and plate.status is :shelved
+}
+
 fn offers_own_daughters(before: State, after: State, user_id: Str) -> Bool {
   after.plates.all_changes(before.plates, (_, was, now) => {
     plate = now else return true

@@ -1,0 +1,187 @@
+// The keeper keeps a master plate back.
+import server/scenarios { kill, start, TestClient }
+import ./accession
+import ./account { joined, signed_in }
+import ./catalog
+import ./club { add_strain, batch, lend, loan, place_of, status_of }
+import ./holds
+import ./kept_turns { discard, reservations }
+import ./loans
+import ./main { play }
+import ./moldy_line { confirm }
+import ./notices { told }
+import ./register
+import ./repayments
+import ./samples
+import ./waiting
+
+with scenarios
+
+// The number on each plate's lid.
+const original = 1
+const older = 2
+const newer = 3
+
+const kept_back = "This plate is the strain's master, so it stays in the library."
+
+// Returns the keeper, Ann and Bo. Strain 1 has an original and two transfers from it.
+fn three_plates() -> (TestClient, TestClient, TestClient) {
+  keeper = signed_in("admin")
+  _ = add_strain(keeper, "Harbor Blue")
+  (keeper, joined("ann"), joined("bo"))
+}
+
+// The masters of all the strains.
+fn masters_shown(viewer: TestClient) -> List<Int> {
+  viewer.send(Server.register.list()).filter(it => it.plate.is_master).map(it => it.plate.number)
+}
+
+fn to_lend(viewer: TestClient) -> Int {
+  count = viewer.send(Server.catalog.strain(1)).to_lend
+  expect viewer.send(Server.catalog.list())[0].to_lend == count
+  count
+}
+
+fn reserved_for(member: TestClient) -> List<Int> { reservations(member).map(it => it.0) }
+
+test "a master can't be reserved, and both of the other plates can go out" {
+  play(() => {
+    (keeper, ann, bo) = three_plates()
+    stamps = ann.send(Server.register.record(original)).stamps
+    keeper.send(Server.masters.choose(original))
+    expect ann.send(Server.register.record(original)).stamps == stamps
+    expect ann.send(Server.loans.reserve(original)) fails e and e.message == kept_back
+    expect to_lend(ann) == 2 and ann.send(Server.catalog.strain(1)).reservable == [older, newer]
+
+    ann.send(Server.loans.reserve(older))
+    bo.send(Server.loans.reserve(newer))
+    for number in [older, newer] { keeper.send(Server.loans.hand_over(loan(keeper, number))) }
+    expect to_lend(ann) == 0
+
+    // Ann's own loan would stop her too, but repaying it wouldn't get her this plate.
+    expect ann.send(Server.loans.reserve(original)) fails e and e.message == kept_back
+  })
+}
+
+test "a transfer from the master is an ordinary plate, and goes to whoever is waiting" {
+  play(() => {
+    ((keeper, ann, bo), cy) = (three_plates(), joined("cy"))
+    keeper.send(Server.masters.choose(original))
+    lend(keeper, ann, older)
+    lend(keeper, bo, newer)
+    cy.send(Server.waiting.join(1))
+    expect place_of(cy) == 1
+
+    expect keeper.send(Server.accession.transfer(original, batch(1))) == [4]
+    expect reserved_for(cy) == [4] and masters_shown(cy) == [original]
+  })
+}
+
+test "the waiting list skips the master, and gives the newest of the other plates" {
+  play(() => {
+    ((keeper, ann, bo), cy) = (three_plates(), joined("cy"))
+    keeper.send(Server.masters.choose(newer))
+    for member in [copy ann, copy bo, copy cy] { member.send(Server.waiting.join(1)) }
+    expect reserved_for(ann) == [older] and reserved_for(bo) == [original]
+    expect reserved_for(cy).is_empty() and place_of(cy) == 1
+  })
+}
+
+test "choosing another master makes the earlier one ordinary, in that strain alone" {
+  play(() => {
+    (keeper, ann, bo) = three_plates()
+    _ = add_strain(keeper, "Another")
+    for number in [5, original, older] { keeper.send(Server.masters.choose(number)) }
+    expect masters_shown(ann) == [older, 5]
+    kill()
+    start([])
+    expect masters_shown(ann) == [older, 5]
+    expect ann.send(Server.loans.reserve(older)) fails e and e.message == kept_back
+    ann.send(Server.loans.reserve(original))
+
+    keeper.send(Server.masters.make_ordinary(older))
+    bo.send(Server.loans.reserve(older))
+    expect masters_shown(ann) == [5]
+  })
+}
+
+test "only the keeper chooses a master, from the library, and a refusal changes nothing" {
+  play(() => {
+    (keeper, ann, _) = three_plates()
+    keeper.send(Server.masters.choose(original))
+    expect ann.send(Server.masters.choose(older)) fails e and e.kind is :forbidden
+    expect ann.send(Server.masters.make_ordinary(original)) fails e and e.kind is :forbidden
+
+    lend(keeper, ann, older)
+    discard(keeper, newer)
+    expect ann.send(Server.repayments.register(older, batch(2))) == [4, 5]
+    keeper.send(Server.repayments.reject(5, "Wet"))
+    for number in [older, newer, 4, 5] {
+      expect keeper.send(Server.masters.choose(number)) fails e
+        and e.message == "LC-000{number} isn't in the library."
+      expect keeper.send(Server.masters.make_ordinary(number)) fails e
+        and e.message == "LC-000{number} isn't its strain's master."
+    }
+
+    expect keeper.send(Server.masters.choose(6)) fails e and e.kind is :not_found
+    expect masters_shown(ann) == [original]
+  })
+}
+
+test "a reserved plate can't be the master until its reservation has ended" {
+  play(() => {
+    (keeper, ann, _) = three_plates()
+    keeper.send(Server.masters.choose(original))
+    ann.send(Server.loans.reserve(older))
+    expect keeper.send(Server.masters.choose(older)) fails e
+      and e.message.contains("Cancel the reservation first")
+    expect reserved_for(ann) == [older] and told(ann).is_empty()
+    expect masters_shown(ann) == [original]
+
+    keeper.send(Server.loans.cancel(loan(keeper, older)))
+    keeper.send(Server.masters.choose(older))
+    expect masters_shown(ann) == [older]
+  })
+}
+
+test "a master that's discarded or condemned leaves the strain with none" {
+  play(() => {
+    (keeper, ann, _) = three_plates()
+    keeper.send(Server.masters.choose(original))
+    discard(keeper, original)
+    expect masters_shown(ann).is_empty()
+
+    keeper.send(Server.masters.choose(older))
+    expect keeper.send(Server.accession.transfer(older, batch(2))) == [4, 5]
+    discard(keeper, 4)
+    confirm(keeper, keeper.send(Server.holds.place(5, "Mold")))
+    expect masters_shown(ann) == [older]
+
+    confirm(keeper, keeper.send(Server.holds.place(each(original, older), "Mold")))
+    expect status_of(ann, older) is :discarded and masters_shown(ann).is_empty()
+  })
+}
+
+test "while the master is on hold, one of the other plates stays as the last clean one" {
+  play(() => {
+    (keeper, ann, bo) = three_plates()
+    hold = keeper.send(Server.holds.place(newer, "Mold"))
+    keeper.send(Server.masters.choose(newer))
+    expect to_lend(ann) == 1
+    lend(keeper, ann, older)
+    expect bo.send(Server.loans.reserve(original)) fails e and e.message.contains("last clean")
+    expect bo.send(Server.loans.reserve(newer)) fails e and e.message == kept_back
+
+    bo.send(Server.waiting.join(1))
+    keeper.send(Server.holds.lift(hold, ""))
+    expect reserved_for(bo) == [original] and masters_shown(bo) == [newer]
+  })
+}
+
+test "the sample collection has no master" {
+  play(() => {
+    keeper = signed_in("admin")
+    keeper.send(Server.samples.load())
+    expect masters_shown(keeper).is_empty()
+  })
+}
