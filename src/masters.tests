@@ -1,5 +1,6 @@
 // The keeper keeps a master plate back.
-import server/scenarios { kill, start, TestClient }
+import test_tabs { BrowserTab, css }
+import server/scenarios { kill, start, TestClient, wait }
 import ./accession
 import ./account { joined, signed_in }
 import ./catalog
@@ -183,5 +184,82 @@ test "the sample collection has no master" {
     keeper = signed_in("admin")
     keeper.send(Server.samples.load())
     expect masters_shown(keeper).is_empty()
+  })
+}
+
+// The rows of the screen's table that read “Master”, by their first cell.
+fn marked_rows(tab: BrowserTab) -> List<Text> {
+  tab.texts(css("tbody td:first-child")).filter(it => it.contains("Master"))
+}
+
+test "everyone sees “Master” beside the plate, in print too, and no button to reserve it"
+    with test_tabs {
+  play(() => {
+    (keeper, ann, _) = three_plates()
+    keeper.send(Server.masters.choose(original))
+    tab = (if each(true, false) { keeper } else { ann }).open_tab("/")
+    expect tab.texts(css(".availability")) == ["2 plates to lend"]
+    tab.visit("/strains/1")
+    expect tab.has_text(css(".lending"), "2 plates to lend")
+    expect not tab.is_visible("Reserve LC-0001")
+      and tab.is_visible("Reserve LC-0002")
+      and tab.is_visible("Reserve LC-0003")
+    tab.visit("/plates/1")
+    expect tab.is_visible(kept_back) and not tab.is_visible("Reserve LC-0001")
+
+    for is_printing in [false, true] {
+      tab.set_printing(is_printing)
+      for address in ["/strains/1", "/plates"] {
+        tab.visit(address)
+        expect marked_rows(tab) == ["LC-0001 Master"]
+      }
+
+      tab.visit("/plates/1")
+      expect tab.is_visible("Master") and tab.has_text(css(".serial"), "Master")
+      tab.visit("/plates/2")
+      expect not tab.screen().contains("Master")
+    }
+  })
+}
+
+test "a member whose page is older than the choice is told that it's the master" with test_tabs {
+  play(() => {
+    (keeper, ann, _) = three_plates()
+    tab = ann.open_tab("/strains/1")
+    tab.set_network(:late_request(2s))
+    tab.click("Reserve LC-0001")
+    keeper.send(Server.masters.choose(original))
+    tab.set_network(:ok)
+    wait(3s)
+    expect tab.screen().contains(kept_back) and reserved_for(ann).is_empty()
+  })
+}
+
+test "the keeper makes a plate the master, ordinary again or discarded, from its record"
+    with test_tabs {
+  play(() => {
+    (keeper, ann, _) = three_plates()
+    tab = keeper.open_tab("/plates/1")
+    tab.click("Make master")
+    expect tab.is_visible("Master") and masters_shown(ann) == [original]
+    expect not ann.open_tab("/plates/1").is_visible("Make ordinary")
+    expect not ann.open_tab("/plates/2").is_visible("Make master")
+    tab.click("Make ordinary")
+    expect not tab.is_visible("Master") and masters_shown(ann).is_empty()
+
+    tab.click("Make master")
+    tab.click("Discard LC-0001")
+    tab.type("Reason", "Dried out")
+    tab.click("Discard it")
+    expect status_of(ann, original) is :discarded and not tab.screen().contains("Master")
+    expect not tab.is_visible("Make master")
+
+    ann.send(Server.loans.reserve(newer))
+    tab.visit("/plates/3")
+    tab.click("Make master")
+    expect tab.screen().contains("LC-0003 is reserved, so it can't be the master.")
+    tab.visit("/plates/2")
+    tab.click("Make master")
+    expect masters_shown(ann) == [older]
   })
 }

@@ -18,6 +18,7 @@ header { --drawing-size: 4rem; display: flex; flex-wrap: wrap; align-items: cent
 .form-title { font: 600 clamp(1.15rem, 3vw, 1.7rem)/1.2 var(--font-heading) }
 .serial { margin-inline-start: auto; padding: .35rem .9rem; border: 3px double var(--rule) }
 h1 { margin: 0; color: #a32a20; font: bold 1.8rem/1.1 var(--font-typed) }
+.master { font: bold 1rem/1.4 var(--font-typed); text-align: center }
 footer { padding-top: .75rem; text-align: center }
 
 dl { display: grid; grid-template-columns: repeat(4, minmax(0, 1fr)); gap: 1px; margin: 0; border: 2px solid var(--rule); background: var(--rule) }

@@ -21,6 +21,7 @@ pub view AccessionForm(record: Record) {
       <div class="serial">
         <p class="printed">"Accession no."</p>
         <h1>{code(@plate.number)}</h1>
+        if @plate.is_master { <p class="master">"Master"</p> }
       </div>
     </header>
     <dl>

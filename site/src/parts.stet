@@ -10,6 +10,11 @@ pub view PlateLink(number: Int) {
   <a class="plate-code" href="/plates/{number}">{code(number)}</a>
 }
 
+// This follows a plate's number.
+pub view MasterBadge(plate: Entry) {
+  if plate.is_master { " " <span class="badge primary">"Master"</span> }
+}
+
 pub view StatusBadge(plate: Entry) {
   <span class="badges">
     <span class="badge {if plate.is_held { "" } else { tone(plate.status) }}">

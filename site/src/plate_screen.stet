@@ -6,6 +6,7 @@ import ../../share/plate { code, codes }
 import ../../src/accession { Specimen }
 import ../../src/account
 import ../../src/entries { Entry }
+import ../../src/masters
 import ../../src/register
 import ./accession_form { AccessionForm }
 import ./layout { Shell }
@@ -26,6 +27,7 @@ view PlateScreen(number: Int) at "/plates/{number}" in Shell {
       </button>
       if @me.is_keeper and @record.plate.status.is_in_library() {
         <TransferButton number={number}/>
+        <MasterButton plate={@record.plate}/>
         <DiscardButton plate={@record.plate}/>
       }
       if @me.is_keeper {
@@ -60,6 +62,14 @@ view TransferButton(number: Int) {
     <p class="muted">"The daughters go straight to the shelf, and this plate stays there."</p>
     <BatchFields count={2}/>
   </FormButton>
+}
+
+view MasterButton(plate: Entry) {
+  if plate.is_master {
+    <button on.click={await Server.masters.make_ordinary(plate.number)}>"Make ordinary"</button>
+  } else {
+    <button on.click={await Server.masters.choose(plate.number)}>"Make master"</button>
+  }
 }
 
 view DiscardButton(plate: Entry) {

@@ -6,7 +6,7 @@ import extra/data_table { DataTable }
 import ../../share/plate { code }
 import ../../src/register
 import ./layout { Shell }
-import ./parts { PlateLink, StatusBadge, trouble }
+import ./parts { MasterBadge, PlateLink, StatusBadge, trouble }
 
 data Row {
   number: Int,
@@ -55,7 +55,10 @@ view RegisterScreen() at "/plates" in Shell {
     view cell(row, field) {
       plate = @plates.get(row.number) else return
       match field {
-        "code" => <PlateLink number={row.number}/>
+        "code" => {
+          <PlateLink number={row.number}/>
+          <MasterBadge plate={plate}/>
+        }
         "plated_on" => "{locale.date(row.plated_on)}"
         "status" => <StatusBadge plate={plate}/>
         else => "{@table.cell_text(row, field)}"

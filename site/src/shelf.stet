@@ -6,7 +6,7 @@ import extra/data_table
 import ../../share/plate { code }
 import ../../src/entries { Entry }
 import ./loan_parts { ReserveButton }
-import ./parts { PlateLink, StatusBadge }
+import ./parts { MasterBadge, PlateLink, StatusBadge }
 
 data Row { number: Int, code: Text, transfers: Int, medium: Text, plated_on: time.Date }
 
@@ -39,7 +39,10 @@ pub view Shelf(plates: [Entry], reservable: [Int]) {
     view cell(row, field) {
       plate = plates.first_where(it => it.number == row.number) else return
       match field {
-        "code" => <PlateLink number={row.number}/>
+        "code" => {
+          <PlateLink number={row.number}/>
+          <MasterBadge plate={plate}/>
+        }
         "status" => <StatusBadge plate={plate}/>
         "plated_on" => "{locale.date(row.plated_on)}"
         "actions" => if reservable.has(row.number) {
