@@ -14,6 +14,7 @@ import ./confirmation { numbers }
 import ./holds
 import ./loans { Loan }
 import ./main { play }
+import ./masters
 import ./notices { told }
 import ./people { id_of }
 import ./register
@@ -32,6 +33,8 @@ type Step =
   | original
   | transfer
   | discard
+  | choose_master
+  | make_ordinary
   | hold
   | hold_near_loan
   | lift
@@ -61,6 +64,9 @@ type Turn =
 // The same, for stories in which holds are seen through.
 type Twist = cleared_but_held | recovered | turns_kept_together | condemned_twice | grower_set_back
 
+// The same, for stories with masters.
+type MasterEvent = replaced | refused | skipped | held_with_others | discarded | condemned
+
 data ModelHold { suspect: Int, cleared: List<Int> = [] }
 
 data ModelPlate {
@@ -69,6 +75,7 @@ data ModelPlate {
   status: Status,
   is_repayment: Bool = false,
   is_condemned: Bool = false,
+  is_master: Bool = false,
   borrower: Int? = none,
   last_day: Int? = none,
   promised_in: Int = 0,  // which change reserved it, since the oldest reservation lapses first
@@ -92,12 +99,14 @@ data Model {
   changes: Int = 0,
   turns: Set<Turn> = Set(),
   twists: Set<Twist> = Set(),
+  master_events: Set<MasterEvent> = Set(),
 }
 
 fn Model.at(self, number: Int) -> ModelPlate { @plates.get(number) else panic("no such plate") }
 
 fn Model.set(edit self, number: Int, status: Status, borrower: Int?, last_day: Int? = none) {
-  @plates[number] = ModelPlate { ..@at(number), status, borrower, last_day }
+  is_master = @at(number).is_master and status is :shelved | :reserved
+  @plates[number] = ModelPlate { ..@at(number), status, borrower, last_day, is_master }
 }
 
 fn Model.promise(edit self, number: Int, member: Int) {
@@ -191,9 +200,22 @@ fn Model.may_borrow(self, member: Int, strain: Int) -> Bool {
   open.size < 3 and not @has_strain(member, strain) and not open.any(it => @is_overdue(it))
 }
 
+fn Model.master(self, strain: Int) -> Int? {
+  @plates.keys().first_where(it => @at(it).strain == strain and @at(it).is_master)
+}
+
+fn Model.others(self, strain: Int) -> List<Int> {
+  @clean(strain, :shelved).filter(it => not @at(it).is_master)
+}
+
+// Without a clean master, one of the other plates has to stay.
+fn Model.to_lend(self, strain: Int) -> Int {
+  count = @others(strain).size
+  if @master(strain) is some(number) and not @is_held(number) { count } else { max(0, count - 1) }
+}
+
 fn Model.free(self, strain: Int) -> List<Int> {
-  shelved = @clean(strain, :shelved)
-  if shelved.size > 1 { shelved } else { [] }
+  if @to_lend(strain) > 0 { @others(strain) } else { [] }
 }
 
 fn Model.can_go_out(self, number: Int) -> Bool {
@@ -218,6 +240,8 @@ fn Model.allows(self, step: Step, member: Int, number: Int) -> Bool {
     :pass => plate.status is :awaiting and not @is_held(number)
     :reject => plate.status is :awaiting
     :transfer | :discard => plate.status is :shelved | :reserved
+    :choose_master => plate.status is :shelved
+    :make_ordinary => plate.is_master
     :lift | :confirm => @holds.has(number)
     :clear => not plate.is_condemned
       and @covers(@hold_over(number), number)
@@ -252,8 +276,18 @@ fn Model.take_step(edit self, step: Step, member: Int, number: Int) {
     :transfer => @add(plate.strain, number, :shelved)
     :discard => {
       if plate.status is :reserved { @keep_turn(number) }
+      if plate.is_master { @master_events.add(:discarded) }
       @set(number, :discarded, none)
     }
+    :choose_master => {
+      if @master(plate.strain) is some(earlier) and earlier != number {
+        @plates[earlier] = ModelPlate { ..@at(earlier), is_master: false }
+        @master_events.add(:replaced)
+      }
+
+      @plates[number] = ModelPlate { ..plate, is_master: true }
+    }
+    :make_ordinary => @plates[number] = ModelPlate { ..plate, is_master: false }
     :hold | :hold_near_loan => @place_hold(number)
     :lift => _ = @holds.swap_remove(number)
     :clear => @clear(number)
@@ -330,6 +364,7 @@ fn Model.confirm(edit self, id: Int) {
   if reserved.size > 1 { @twists.add(:turns_kept_together) }
 
   for number in doomed {
+    if @at(number).is_master { @master_events.add(:condemned) }
     match @at(number).status {
       :shelved | :reserved => @set(number, :discarded, none)
       :awaiting => @set(number, :rejected, none)
@@ -413,6 +448,14 @@ fn Model.serve(edit self) {
     newest = @free(place.strain).max()
     if newest is some(number) and @may_borrow(place.member, place.strain) {
       @promise(number, place.member)
+      if @master(place.strain) is some(master) {
+        if @is_held(master) {
+          @master_events.add(:held_with_others)
+        } else if master > number {
+          @master_events.add(:skipped)
+        }
+      }
+
       if still_waiting.any(ahead => ahead.strain == place.strain) { @turns.add(:overtaken) }
     } else {
       if newest is not none { @turns.add(:passed_over) }
@@ -427,6 +470,7 @@ fn Model.serve(edit self) {
 
 fn Model.note_refusal(edit self, step: Step, member: Int, number: Int) {
   strain = @at(number).strain
+  if step is :reserve and @at(number).is_master { @master_events.add(:refused) }
   if step is not :reserve or not @free(strain).has(number) or @has_strain(member, strain) { return }
   is_overdue = @open_loans(member).any(it => @is_overdue(it))
   is_full = @open_loans(member).size == 3
@@ -453,6 +497,8 @@ fn send(model: Model, keeper: TestClient, member: TestClient, step: Step, number
     :transfer => keeper.post_call(Server.accession.transfer(number, batch(1)))
     :discard =>
       keeper.post_call(Server.accession.discard(Seen.of(Specimen { number, status }), "Dry"))
+    :choose_master => keeper.post_call(Server.masters.choose(number))
+    :make_ordinary => keeper.post_call(Server.masters.make_ordinary(number))
     :hold | :hold_near_loan => keeper.post_call(Server.holds.place(number, "Mold"))
     :lift => keeper.post_call(Server.holds.lift(number, ""))
     :clear => keeper.post_call(Server.holds.clear(model.hold_over(number), number, "Clean"))
@@ -475,6 +521,7 @@ fn compare(model: Model, members: [TestClient], began: Moment, number: Int) {
     == model.plates.map((each, plate) => (plate.parent, plate.status, model.is_held(each)))
   expect listed.map(plate => plate.is_condemned)
     == model.plates.map((_, plate) => plate.is_condemned)
+  expect listed.map(plate => plate.is_master) == model.plates.map((_, plate) => plate.is_master)
 
   for index, member in members {
     compare_strain(model, member, index, model.at(number).strain)
@@ -493,6 +540,7 @@ fn compare_strain(model: Model, member: TestClient, index: Int, strain: Int) {
       .filter(it => model.at(it).strain == strain)
       .map(it => (model.at(it).parent, model.at(it).status, model.is_held(it)))
   expect page.reservable == if model.may_borrow(index, strain) { model.free(strain) } else { [] }
+  expect page.to_lend == model.to_lend(strain)
 
   queue = model.queue.filter(place => place.strain == strain).map(place => place.member)
   expect page.place_in_queue == queue.find(index).map(place => place + 1)
@@ -677,10 +725,28 @@ test "the server agrees with a plain model, when holds are cleared and confirmed
   })
 }
 
+// The keeper often changes masters here, and loses some, while members wait for the other plates.
+const kept_back: List<Step> = [
+  :choose_master, :choose_master, :choose_master, :make_ordinary, :reserve, :reserve, :reserve,
+  :wait, :wait, :wait, :cancel, :cancel, :hand_over, :write_off, :register, :pass, :original,
+  :transfer, :transfer, :discard, :discard, :hold, :hold, :clear, :confirm, :lift, :next_week,
+]
+
+test "the server agrees with a plain model, when strains have masters" with scenarios {
+  set_time_limit(5m)
+
+  // Each of these stories has every event but one.
+  (seed, missed) = each((3, MasterEvent.discarded), (5, :held_with_others), (8, :condemned))
+  play(() => {
+    model = play_story(u64(seed), kept_back, 250, strain_count: 2, borrower_count: 4)
+    expect MasterEvent.all.filter(event => not model.master_events.has(event)) == [missed]
+  })
+}
+
 // `stet test --for 5m` keeps giving this one new seeds.
 test "the server agrees with a plain model, in any short story" (seed: u64) with scenarios {
   set_time_limit(5m)
   play(() => {
-    _ = play_story(seed, each(season, outbreak), 50, strain_count: 4, borrower_count: 2)
+    _ = play_story(seed, each(season, outbreak, kept_back), 50, strain_count: 4, borrower_count: 2)
   })
 }
