@@ -1,4 +1,5 @@
 // The keeper keeps a master plate back.
+import tasks
 import test_tabs { BrowserTab, css }
 import server/scenarios { kill, start, TestClient, wait }
 import ./accession
@@ -33,7 +34,7 @@ fn three_plates() -> (TestClient, TestClient, TestClient) {
 }
 
 // The masters of all the strains.
-fn masters_shown(viewer: TestClient) -> List<Int> {
+pub fn masters_shown(viewer: TestClient) -> List<Int> {
   viewer.send(Server.register.list()).filter(it => it.plate.is_master).map(it => it.plate.number)
 }
 
@@ -184,6 +185,32 @@ test "the sample collection has no master" {
     keeper = signed_in("admin")
     keeper.send(Server.samples.load())
     expect masters_shown(keeper).is_empty()
+  })
+}
+
+test "of choosing a master and reserving that plate at once, just one goes through" {
+  play(() => {
+    (keeper, ann, _) = three_plates()
+    racing = [
+      keeper.new_call(Server.masters.choose(newer)),
+      ann.new_call(Server.loans.reserve(newer)),
+    ]
+    simulate(only: [], () => {
+      statuses = tasks.map_index(2, i => racing[i].send().status())
+      expect statuses.count(it => it == 200) == 1 and statuses.all(it => it < 500)
+      expect (masters_shown(ann) == [newer]) == (statuses[0] == 200)
+      expect (reserved_for(ann) == [newer]) == (statuses[1] == 200)
+    })
+  })
+}
+
+test "three choices at once leave the strain with one master" {
+  play(() => {
+    (keeper, ann, _) = three_plates()
+    simulate(only: [], () => {
+      replies = tasks.map_index(3, i => keeper.post_call(Server.masters.choose(i + 1)))
+      expect replies.all(reply => reply.status() == 200) and masters_shown(ann).size == 1
+    })
   })
 }
 

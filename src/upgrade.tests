@@ -11,6 +11,7 @@ import ./holds { held }
 import ./kept_turns { discard }
 import ./loans
 import ./main { play_on }
+import ./masters { masters_shown }
 import ./moldy_line { condemned, confirm, lid }
 import ./notices { told }
 import ./people { id_of }
@@ -61,6 +62,15 @@ test "someone who was disabled earlier keeps no turn, and isn't told that they h
     keeper.send(Server.people.set_disabled(id_of(keeper, "cy"), false))
     cy = signed_in("cy")
     expect place_of(cy) is none and told(cy).size == 2 and not told(cy)[1].contains("turn")
+  })
+}
+
+test "a strain that was saved earlier has no master until the keeper chooses one" {
+  play_after_upgrade(() => {
+    keeper = signed_in("admin")
+    expect masters_shown(keeper).is_empty()
+    keeper.send(Server.masters.choose(1))
+    expect masters_shown(keeper) == [1]
   })
 }
 
