@@ -6,6 +6,12 @@ import ./state { State }
 
 // Makes the plate its strain's master, in place of any earlier one.
 export mutation choose(_keeper: Staff, edit db: State, number: Int) {
+  claim succeeds == ((old db).plates.row(number)?.status == :shelved)
+  claim if succeeds and (old db).plates.row(number) is some(chosen) {
+    db.masters.row(chosen.strain_id) == number
+      and db.masters.differs_only_at((old db).masters, chosen.strain_id)
+  }
+
   plate = db.plate(number)
   if plate.status is :reserved {
     fail calls.invalid(

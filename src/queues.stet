@@ -108,8 +108,9 @@ fn State.serve_queues(edit self, edit tx: saved_state.Tx) {
   }
 }
 
-// Every change's proof rests on this. Each plate is as it was, or else it was on the shelf, clean
-// and not the last, and is now reserved, for the full time, for someone who was waiting.
+// Every change's proof rests on this. Each plate is as it was, or else it was on the shelf, clean,
+// and neither the last nor the master, and is now reserved, for the full time, for someone who was
+// waiting.
 spec fn State.has_only_served(self, earlier: State, now: Moment) -> Bool {
   every number: Int {
     (identical(@plates.row(number), earlier.plates.row(number))
@@ -117,6 +118,7 @@ spec fn State.has_only_served(self, earlier: State, now: Moment) -> Bool {
       or (earlier.plates.row(number) is some(was)
         and was.status is :shelved
         and not earlier.is_held(was)
+        and earlier.masters.row(was.strain_id) != number
         and earlier.has_another_on_shelf(number, was.strain_id)
         and earlier.borrowers.row(number) is none
         and @plates.row(number) is some(served)
@@ -167,6 +169,7 @@ fn State.next_to_lend(self, strain_id: Int) -> Plate? {
       and plate.strain_id == strain_id
       and plate.status is :shelved
       and not @is_held(plate)
+      and @masters.row(strain_id) != plate.number
       and @has_another_on_shelf(plate.number, strain_id)
   }
 

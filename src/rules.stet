@@ -87,7 +87,13 @@ pub State is saved_state.Stored {
     proved require kept_last_plates
 
     keeper_chooses = masters.all_changes(before.masters, (_, _, _) => is_keeper)
-    tx.guard_rule("only the keeper chooses a strain's master", keeper_chooses)
+    kept_masters = tx.keeps_rule("only the keeper chooses a strain's master", keeper_chooses)
+    proved require kept_masters
+
+    // This too is only proved, and tested by `invariants`.
+    if not tx.skips_proof {
+      proved require if before.has_sound_masters() { after.has_sound_masters() }
+    }
 
     own_daughters = offers_own_daughters(before, after, member_id)
     kept_daughters =

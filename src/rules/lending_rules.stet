@@ -157,6 +157,19 @@ fn keeps_a_clean_plate(before: State, after: State) -> Bool {
   })
 }
 
+// Each master is on its own strain's shelf, so it's neither reserved nor gone.
+spec fn State.has_sound_masters(self) -> Bool {
+  every strain_id: Int {
+    if @masters.row(strain_id) is some(number) {
+      @plates.row(number) is some(plate)
+        and plate.strain_id == strain_id
+        and plate.status is :shelved
+    }
+  }
+}
+
+pub proof fn new_library_has_sound_masters() { claim State {}.has_sound_masters() }
+
 fn masters_are_shelved(before: State, after: State) -> Bool {
   after.masters.all_changes(
     before.masters,
