@@ -8,7 +8,9 @@ import server/scenarios { wait }
 import ./account { signed_in }
 import ./club { loan, place_of, status_of }
 import ./holds { held }
+import ./invitations { accept, invite, listed, Removal, remove }
 import ./kept_turns { discard }
+import ./leavers { set_disabled }
 import ./loans
 import ./main { play_on }
 import ./masters { masters_shown }
@@ -94,5 +96,56 @@ test "a hold that was saved earlier can be cleared and confirmed, and keeps the 
     confirm(keeper, 1)
     expect condemned(keeper) == [lid.a, lid.b, lid.c, lid.d, lid.g, lid.h, lid.f]
     expect place_of(signed_in("di")) == 1 and place_of(signed_in("bo")) == 2
+  })
+}
+
+// The last release before invitations had senders (6c901a6) saved this one. Kay, a keeper, has
+// invited Xi as a keeper, and the first keeper has invited Wen. Neither has accepted.
+//
+// Strain 1 has an original, and the transfers 2 and 3. Ann borrowed 2, and registered 4 and 5. The
+// keeper rejected 4, discarded 3, held the original, cleared 2 with "Tested clean", and lifted the
+// hold with "Safe to use". Strains 2 to 4 are of one species, each in its own spelling, and 2 and 3
+// have the same name.
+const recent_rows: [u8] = embed "../test/before_senders/state.0"
+const recent_log: [u8] = embed "../test/before_senders/state.1"
+const recent_repeats: [u8] = embed "../test/before_senders/state.repeats"
+
+const link_of_xi = "82acb00ffaa47d801a3a43a309b2494n"
+const link_of_wen = "25893e6e6f4622251debd03046ee4a9n"
+
+fn play_before_senders(scene: fn()) {
+  files: [(Str, [u8])] = [
+    ("data/state.0", recent_rows),
+    ("data/state.1", recent_log),
+    ("data/state.repeats", recent_repeats),
+  ]
+  play_on(files, () => {
+    wait(48h)
+    scene()
+  })
+}
+
+test "an invitation with no known sender is withdrawn when any keeper is disabled or demoted" {
+  removal = each(Removal.disabled, :demoted)
+  play_before_senders(() => {
+    keeper = signed_in("admin")
+    expect accept(invite(keeper, "lee", :keeper))
+    newer = invite(keeper, "yo")
+    remove(keeper, each("kay", "lee"), removal)
+    expect not accept(link_of_xi) and not accept(link_of_wen) and accept(newer)
+    expect listed(keeper) == ["Keeper", "ann", "kay", "lee", "yo"]
+  })
+}
+
+test "such an invitation outlasts any other change to an account" {
+  play_before_senders(() => {
+    keeper = signed_in("admin")
+    for (name, removal) in [("ann", Removal.disabled), ("ann", :demoted), ("xi", :demoted)] {
+      remove(keeper, name, removal)
+    }
+
+    set_disabled(keeper, "kay", false)
+    keeper.send(Server.people.set_role(id_of(keeper, "kay"), :keeper))
+    expect accept(link_of_xi) and accept(link_of_wen)
   })
 }
