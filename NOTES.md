@@ -4,6 +4,7 @@
 
 Each says what the library does today.
 
+- **Should an invitation with no known sender end if a keeper was removed before senders were recorded?** It lasts until its week is up, or until a keeper is next disabled or demoted. An earlier demotion left no trace, so the only sure way is to end them all. The keeper can delete them under People.
 - **Should the keeper be able to make a reserved plate the master?** It's refused, and they're told to cancel the reservation first. The plate is in the library, but a master is never reserved, and choosing one isn't among the ways that a promise ends. A canceled plate goes straight to whoever is waiting, so in a strain with a list, the keeper may have to make transfers first.
 - **Should all the other plates be lent while the master is on hold?** One of them stays, since a held master isn't clean, and the last clean plate is never lent. So a held master and two clean plates on the shelf make one to lend.
 
@@ -12,6 +13,7 @@ Each says what the library does today.
 Who may see and do what:
 
 - A visitor sees nothing but the sign-in form. Nobody creates their own account: the keeper invites each member.
+- Nobody gets in by the invitation of someone who has since been disabled or demoted. An open question above gives the one exception.
 - A member sees every strain, every plate, every hold and the whole lineage.
 - A member can reserve a plate, cancel their own reservation, register daughters of a plate that they have on loan, wait for a strain, and report contamination.
 - Only the keeper adds strains and originals, makes transfers in the library, chooses a strain's master or makes it ordinary, hands plates over, inspects, discards, extends or forgives a loan, places, lifts and confirms holds, clears branches, sees a hold's page, and manages people. A keeper can also borrow, as any member does.
@@ -81,6 +83,8 @@ Lineage:
 - A plate can't be dated in the future, or before its parent. A daughter may be dated before the handover, since handovers get recorded late.
 - The keeper's own transfers go straight to the shelf, leave the parent there, and never count towards anyone's debt.
 - When a plate comes free, it's reserved for whoever has waited longest for the strain, who gets the newest plate other than the master. Someone who can't borrow just then is passed over, and keeps their place.
+- Disabling or demoting a keeper withdraws every unaccepted invitation that they were the last to send, whatever its role, and every one that has no known sender. Those people leave the People list, and can be invited again. Restoring the keeper brings none back.
+- Someone who has only been invited as a keeper isn't one yet, so disabling or demoting them withdraws nothing. Changing an invitee's role doesn't change who sent the invitation.
 - When a member is disabled, their reserved plates go back to the shelf or to whoever is next, and they keep no turn. Their loans stand. Enabling them restores nothing, and they then find a notice of each reservation that ended.
 - A member who was disabled before that rule came in may still have a reservation. It ends in the usual ways, and keeps no turn.
 - Someone who has had 10 turns in 24 hours can't join another list until that's no longer so. They keep their places, and can still reserve a free plate.

@@ -16,6 +16,10 @@ fn is_disabled(tx: saved_state.Tx, member_id: Str) -> Bool {
   tx.members.get(member_id)?.disabled == true
 }
 
+fn is_active_keeper(tx: saved_state.Tx, member_id: Str) -> Bool {
+  tx.members.get(member_id) is some(member) and roles.is_keeper(member.role) and not member.disabled
+}
+
 // The id of whoever reserved or borrowed the plate, if the viewer may know it.
 pub fn State.borrower(self, viewer: Viewer, number: Int) -> Text? {
   claim if result is some(id) { viewer.is_keeper or id == viewer.id }

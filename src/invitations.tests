@@ -1,5 +1,6 @@
 // An invitation lasts only as long as whoever sent it is a keeper.
 import random
+import tasks
 import test_tabs { css }
 import server/scenarios { anonymous, checkpoint, kill, start, TestClient, wait }
 import ./account { mailed_code, signed_in }
@@ -95,6 +96,27 @@ test "People stops listing a disabled keeper's invitations" with test_tabs {
     expect tab.texts(css(".list small")) == ["keeper", "keeper", "keeper, invited"]
     tab.click("Disable kay@example.com")
     expect tab.texts(css(".list small")) == ["keeper", "keeper"]
+  })
+}
+
+test "no invitation is left by what's under way as its sender is removed" {
+  removal = each(Removal.disabled, :demoted)
+  play(() => {
+    (first, (kay, kay_id)) = (signed_in("admin"), invited("kay", :keeper))
+    racing = [
+      match removal {
+        :disabled => first.new_call(Server.people.set_disabled(kay_id, true))
+        :demoted => first.new_call(Server.people.set_role(kay_id, :member))
+      },
+      anonymous().new_call(Server.reset.set_password(invite(kay, "xi", :keeper), "a-password")),
+      kay.new_call(Server.people.invite("yo", "yo@example.com", :keeper)),
+    ]
+
+    simulate(only: [], () => {
+      replies = tasks.map_index(3, i => racing[i].send())
+      expect replies[0].status() == 200 and replies.all(reply => reply.status() < 500)
+      expect listed(first)[2..] == if replies[1].status() == 200 { ["xi"] } else { [] }
+    })
   })
 }
 

@@ -60,6 +60,7 @@ Invitation is backend.Change {
     member = password_reset.invite(edit tx, @email, members.as_staff(staff), database)
     members.set_role(edit tx, member.id, @role.rank(), members.as_staff(staff), database)
     db.names.put(member.id, @name)
+    db.inviters.put(member.id, tx.user_id)
   }
 }
 
@@ -67,9 +68,22 @@ Invitation is backend.Change {
 export mutation withdraw(staff: Staff, edit db: State, edit tx: Tx, id: Text) {
   members.withdraw_invitation(edit tx, id, members.as_staff(staff), database)
   db.names.remove(id)
+  db.inviters.remove(id)
 }
 
-export mutation set_role(staff: Staff, edit _db: State, edit tx: Tx, id: Text, role: Role) {
+// Call this before disabling or demoting someone, so that a keeper can't come back by a link of
+// their own. An invitation that an earlier release saved has no known sender, so it may be theirs.
+fn withdraw_sent_by(staff: Staff, edit db: State, edit tx: Tx, id: Str) {
+  sender = tx.members.get(id) else return
+  if sender.invited or not roles.is_keeper(sender.role) { return }
+  for invitee in tx.members.list().items.filter(it => it.invited) {
+    inviter = db.inviters.get(invitee.id)
+    if inviter is none or inviter == id { withdraw(staff, edit db, edit tx, invitee.id) }
+  }
+}
+
+export mutation set_role(staff: Staff, edit db: State, edit tx: Tx, id: Text, role: Role) {
+  if role is not :keeper { withdraw_sent_by(staff, edit db, edit tx, id) }
   members.set_role(edit tx, id, role.rank(), members.as_staff(staff), database)
 }
 
@@ -85,6 +99,7 @@ export mutation set_disabled(
   claim if succeeds and is_disabled { db.has_nothing_coming(id) }
 
   if is_disabled {
+    withdraw_sent_by(staff, edit db, edit tx, id)
     members.disable(edit tx, id, members.as_staff(staff), database)
     db.leave_all_queues(id)
     db.release_all(edit tx, id)

@@ -18,6 +18,7 @@ pub State is saved_state.Stored {
     // A new table won't compile until it's listed here. Give it a rule below.
     State {
       names,
+      inviters,
       strains,
       masters,
       stamps,
@@ -168,6 +169,13 @@ pub State is saved_state.Stored {
 
     only_own_name = names.all_changes(before.names, (id, _, _) => id == member_id)
     tx.guard_rule("only the keeper can set someone else's name", only_own_name or is_keeper)
+
+    only_own_invitations = inviters.all_new_values(before.inviters, id => id, id => id == member_id)
+    tx.guard_rule("an invitation is in its sender's name", only_own_invitations)
+
+    // A change to the sender's account changes no row here, so this looks at them all.
+    sent_by_keepers = inviters.all().values().all(id => is_active_keeper(tx, id))
+    tx.guard_rule("an invitation lasts only while its sender is a keeper", sent_by_keepers)
 
     only_own_notices = notices.all_old_rows(before.notices, notice => notice.owner == member_id)
     kept_notices = tx.keeps_rule("nobody changes another person's notices", only_own_notices)

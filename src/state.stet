@@ -26,6 +26,7 @@ pub type UserName = Text
 
 pub type State {
   pub names: store.Table<Text, UserName> = store.Table(),  // by member id
+  pub inviters: store.Table<Text, Text> = store.Table(),  // who last invited each invitee, by id
   pub strains: store.Table<Int, Strain> = store.Table(),  // by id, counting from 1
   pub plates: store.Table<Int, Plate, store.InMemory, PlateIndexes> = store.Table(),  // by number
   pub masters: store.Table<Int, Int> = store.Table(),  // a plate's number, by its strain's id

@@ -83,6 +83,27 @@ test "only the keeper can set someone else's name" {
   expect broken_by("bo", db => db.names.put("ann", "Ann")).contains("someone else's name")
 }
 
+test "an invitation is in its sender's name" {
+  expect broken_by("keeper", db => db.inviters.put("xi", "kay")).contains("its sender's name")
+}
+
+test "an invitation lasts only while its sender is a keeper" {
+  var before = sample_state(), tx = saved_state.fake_tx("keeper", day(0), Role.keeper.rank())
+  (role, is_disabled) = (each(Role.member, :keeper), each(false, true))
+  kay = members.add_account(edit tx, "kay", members.no_password(), database).id
+  members.set_role(edit tx, kay, role.rank(), members.allowed_by_app(), database)
+  if is_disabled {
+    members.disable(edit tx, kay, members.allowed_by_app(), database)
+  }
+
+  before.inviters.put("xi", kay)
+
+  var after = copy before
+  saved_state.run_rules(before, after, edit tx)
+  expect (tx.broken_rule is some(broken) and "{broken.text()}".contains("its sender is a keeper"))
+    == (role is :member or is_disabled)
+}
+
 test "only the keeper edits strains, and none is deleted" {
   expect broken_by("keeper", db => db.strains.put(2, oyster)) == ""
   expect broken_by("ann", db => db.strains.put(2, oyster)).contains("edits strains")
