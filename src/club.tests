@@ -56,6 +56,18 @@ pub fn one_spare_plate() -> (TestClient, TestClient, TestClient) {
   (keeper, ann, bo)
 }
 
+// Returns the keeper and Ann, who has just borrowed 2. Its daughters await inspection.
+//
+//     1 ─┬─ 2 ─── 4, 5
+//        └─ 3
+pub fn loan_with_daughters() -> (TestClient, TestClient) {
+  (keeper, ann) = (signed_in("admin"), joined("ann"))
+  _ = add_strain(keeper, "Harbor Blue")
+  lend(keeper, ann, 2)
+  expect ann.send(Server.repayments.register(2, batch(2))) == [4, 5]
+  (keeper, ann)
+}
+
 // Their place on strain 1's waiting list.
 pub fn place_of(member: TestClient) -> Int? { member.send(Server.catalog.strain(1)).place_in_queue }
 

@@ -4,6 +4,7 @@
 // In it, Ann, Bo and Cy created their own accounts. Strain 1 has an original and the plates 2 to 4.
 // Ann's loan of 2 was written off with "Moved away", and she has reserved 3. Cy reserved 4, and
 // still has it though he was then disabled. Bo is on the waiting list.
+import test_tabs
 import server/scenarios { wait }
 import ./account { signed_in }
 import ./club { loan, place_of, status_of }
@@ -18,6 +19,7 @@ import ./moldy_line { condemned, confirm, lid }
 import ./notices { told }
 import ./people { id_of }
 import ./register
+import ./spoiled { records_with, stamped_cleared }
 
 with scenarios
 
@@ -147,5 +149,15 @@ test "such an invitation outlasts any other change to an account" {
     set_disabled(keeper, "kay", false)
     keeper.send(Server.people.set_role(id_of(keeper, "kay"), :keeper))
     expect accept(link_of_xi) and accept(link_of_wen)
+  })
+}
+
+test "an earlier Cleared stamp stays, but an earlier lifting doesn't vouch for a discarded plate"
+    with test_tabs {
+  set_time_limit(2m)
+  play_before_senders(() => {
+    ann = signed_in("ann")
+    expect stamped_cleared(ann) == [2, 4, 5] and records_with(ann, "Tested clean") == [2, 4, 5]
+    expect records_with(ann, "Safe to use") == [1]
   })
 }
