@@ -76,6 +76,7 @@ data ModelPlate {
   is_repayment: Bool = false,
   is_condemned: Bool = false,
   is_master: Bool = false,
+  clean_in: List<Int> = [],  // the holds whose clearing or lifting found it clean
   borrower: Int? = none,
   last_day: Int? = none,
   promised_in: Int = 0,  // which change reserved it, since the oldest reservation lapses first
@@ -289,7 +290,7 @@ fn Model.take_step(edit self, step: Step, member: Int, number: Int) {
     }
     :make_ordinary => @plates[number] = ModelPlate { ..plate, is_master: false }
     :hold | :hold_near_loan => @place_hold(number)
-    :lift => _ = @holds.swap_remove(number)
+    :lift => @lift(number)
     :clear => @clear(number)
     :confirm => @confirm(number)
     :wait => if not @queue.has(place) { @queue.push(place) }
@@ -320,8 +321,28 @@ fn Model.give_time(edit self, number: Int) {
 fn Model.clear(edit self, number: Int) {
   id = @hold_over(number)
   hold = @holds.get(id) else panic("it's standing")
+  branch = @plates.keys().filter(it => @covers(id, it) and @descends_from(it, number))
   @holds[id] = ModelHold { ..hold, cleared: hold.cleared + [number] }
+  @find_clean(id, branch, "The keeper has taken a branch out of hold {id}")
   if @is_held(number) { @twists.add(:cleared_but_held) }
+}
+
+fn Model.lift(edit self, id: Int) {
+  covered = @plates.keys().filter(it => @covers(id, it))
+  _ = @holds.swap_remove(id)
+  @find_clean(id, covered, "Hold {id} has been lifted")
+}
+
+// These plates have just left the hold.
+fn Model.find_clean(edit self, id: Int, plates: [Int], cause: Str) {
+  clean =
+    plates.filter(it => @at(it).status is not :rejected | :discarded and not @at(it).is_condemned)
+  for number in clean {
+    @plates[number] = ModelPlate { ..@at(number), clean_in: @at(number).clean_in + [id] }
+  }
+
+  @warn(clean.filter(it => not @is_held(it)), "{cause}, which clears")
+  @warn(clean.filter(it => @is_held(it)), "{cause}, but another hold still covers")
 }
 
 fn Model.doomed(self, id: Int) -> List<Int> {
@@ -500,7 +521,7 @@ fn send(model: Model, keeper: TestClient, member: TestClient, step: Step, number
     :choose_master => keeper.post_call(Server.masters.choose(number))
     :make_ordinary => keeper.post_call(Server.masters.make_ordinary(number))
     :hold | :hold_near_loan => keeper.post_call(Server.holds.place(number, "Mold"))
-    :lift => keeper.post_call(Server.holds.lift(number, ""))
+    :lift => keeper.post_call(Server.holds.lift(number, "Clean"))
     :clear => keeper.post_call(Server.holds.clear(model.hold_over(number), number, "Clean"))
     :confirm => {
       if not model.holds.has(number) { return keeper.post_call(Server.holds.review(number)) }
@@ -562,8 +583,18 @@ fn compare_bench(model: Model, member: TestClient, index: Int, began: Moment) {
 fn compare_warnings(model: Model, members: [TestClient]) {
   for index, member in members {
     beginnings = told(member).map(text => Text(text.cut('.').0))
-    expect beginnings.filter(it => it.starts_with("Hold") and not it.contains("lifted"))
+    expect beginnings.filter(it => it.starts_with("Hold") or it.contains("out of hold"))
       == model.warnings.filter(it => it.0 == index).map(it => it.1)
+  }
+}
+
+// Compares the holds that each record says it was found clean in, wherever it says so.
+fn compare_findings(model: Model, member: TestClient) {
+  for number, plate in model.plates {
+    record = member.send(Server.register.record(number))
+    stamped = record.stamps.filter(it => it.mark is :cleared).filter_map(it => it.hold)
+    remarked = record.holds.filter(it => it.ending?.finding == "Clean").map(it => it.id)
+    expect (stamped + remarked).sorted() == plate.clean_in.sorted()
   }
 }
 
@@ -655,6 +686,7 @@ fn play_story(
   }
 
   compare_warnings(model, members)
+  compare_findings(model, members[0])
   model
 }
 

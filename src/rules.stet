@@ -148,6 +148,12 @@ pub State is saved_state.Stored {
       condemns_all_covered(before, after),
     )
 
+    kept_clearings = tx.keeps_rule(
+      "no rejected, discarded or condemned plate is stamped as cleared",
+      clears_only_sound_plates(before, after),
+    )
+    proved require kept_clearings
+
     stay_put = held_plates_stay_put(before, after)
     kept_held_plates = tx.keeps_rule("a held plate isn't passed, reserved or lent", stay_put)
     proved require kept_held_plates

@@ -254,6 +254,18 @@ test "a confirmed hold and a condemned plate never change" {
     .contains("never changes")
 }
 
+test "no rejected, discarded or condemned plate is stamped as cleared" {
+  var before = sample_state()
+  put(edit before, each(daughter(7, :rejected), daughter(7, :discarded), Plate {
+    ..daughter(7, :repaid),
+    condemned_by: 9,
+  }))
+
+  expect broken_from(before, day(0), "keeper", db => db.stamp(6, :cleared, day(0))) == ""
+  expect broken_from(before, day(0), "keeper", db => db.stamp(7, :cleared, day(0)))
+    .contains("stamped as cleared")
+}
+
 test "a plate is promised to one person, who asked for it" {
   expect broken_by("bo", db => promise(edit db, plate(2, [1], :reserved), "bo")) == ""
   expect broken_by("bo", db => promise(edit db, plate(4, [1], :reserved), "bo"))

@@ -45,6 +45,15 @@ fn condemns_all_covered(before: State, after: State) -> Bool {
   })
 }
 
+fn clears_only_sound_plates(before: State, after: State) -> Bool {
+  after.stamps.all_changes(before.stamps, ((number, _), _, now) => {
+    if now?.mark != :cleared { return true }
+    before.plates.get(number) is some(plate)
+      and plate.status is not :rejected | :discarded
+      and plate.condemned_by is none
+  })
+}
+
 fn held_plates_stay_put(before: State, after: State) -> Bool {
   after.plates.all_changes(before.plates, (_, was, now) => {
     plate = now else return true
