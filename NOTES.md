@@ -44,7 +44,8 @@ Contamination:
 - Lifting or confirming one hold leaves any others standing. A hold that's lifted or confirmed never changes again.
 - Clearing frees only that branch, from that hold. Confirming condemns exactly what that hold still covers.
 - A condemned plate stays condemned. It's never again shelved, reserved, lent or counted towards an open debt, and nobody owes anything for borrowing it.
-- A condemned plate can't be cleared from any hold, and no notice calls it clear.
+- A condemned plate can't be cleared from any hold.
+- Nothing newly calls a rejected, discarded or condemned plate clear.
 
 Lineage:
 
@@ -71,11 +72,13 @@ Lineage:
 - A daughter that's registered under a standing hold brings no new notice, since its grower has had one for the parent.
 - A daughter that's discarded before the loan is repaid doesn't count towards it, and its grower is told. They're also told when a hold stops one from counting.
 - The keeper can clear any plate that a hold covers, other than its suspect. That plate and its descendants, including later ones, leave that hold, and follow the usual rules at once, even if their parent is still held. Whoever has one is told that it's clear, or that another hold still covers it. That hold's later notices leave those plates out.
+- A plate that's already rejected, discarded or condemned is left out of a clearing's or a lifting's notices, so someone with no other plate there gets none. Its record gets no "Cleared" stamp, and shows neither finding, though it does show that the hold was lifted. It leaves the hold with the rest, and the keeper can clear a branch that starts at a rejected or discarded plate.
+- A stamp or a finding stays on a plate that's rejected, discarded or condemned afterwards. So does a "Cleared" stamp that such a plate got before that rule came in, with its finding. An earlier lifting's finding follows today's rule.
 - Confirming a hold discards its plates that are in the library, rejects those that await inspection, and writes off those that are on loan. Members who had reserved them keep their turns, earliest reservation first, and then by lowest plate number.
 - Whoever has a newly condemned plate, or its reservation, gets one notice of the confirmation. It names their plates, says what became of their loan or reservation, and tells them to destroy those at home, and anything grown from them that wasn't cleared.
 - A grower whose loan stays open is told that a condemned daughter doesn't count. They're told to replace her unless two others count, await inspection or are in the library.
 - Before confirming, the keeper sees how many plates will be discarded and rejected, loans written off, members told and clean plates left, with a warning if none is left. It's refused, and shown afresh, if those numbers, the plates, their statuses or what the grower would be told have changed since.
-- A finding is required and public. Each plate that's cleared or newly condemned gets a dated stamp with the hold's number, and the finding goes in the keeper's remarks, in print too. A plate that's registered in a branch after it was cleared shows nothing of that hold.
+- A finding is required and public. Each plate that's called clear or newly condemned gets a dated stamp with the hold's number, and the finding goes in the keeper's remarks, in print too. A plate that's registered in a branch after it was cleared shows nothing of that hold.
 - A standing hold still covers a plate that another has condemned. Its page lists that plate as condemned, and a new hold's notice names it, and says that it should still be destroyed. The desk's counts leave it out.
 - A condemned plate reads "Condemned" wherever it would read "On hold".
 - A loan gets time to recover when a lifting or a clearing leaves its plate under no hold, or a confirmation condemns a daughter that was registered for it, even a rejected one. If it's still open, it becomes due 14 days from then, unless it's already due later. A moved date brings an extension's stamp, a notice and a fresh reminder.

@@ -95,6 +95,12 @@ pub fn State.registered_at(self, number: Int) -> Moment {
   @stamps.all().under(number).values()[0].at
 }
 
+// When the plate was first rejected, discarded or condemned, if it has been.
+pub fn State.spoiled_at(self, number: Int) -> Moment? {
+  stamps = @stamps.all().under(number).values()
+  stamps.first_where(it => it.mark is :rejected | :discarded | :condemned)?.at
+}
+
 pub fn State.stamp(
   edit self,
   number: Int,

@@ -136,7 +136,7 @@ export mutation lift(_keeper: Staff, edit db: State, edit tx: Tx, id: Int, remar
 
   hold = db.standing_hold(id)
   db.holds.put(id, Hold { ..hold, lifting: Lifting { at: tx.now, remark } })
-  announce(edit db, edit tx, db.undecided_under(hold), :hold_lifted, "Hold {id} has been lifted")
+  announce(edit db, edit tx, db.covered_by(hold), :hold_lifted, "Hold {id} has been lifted")
   db.settle_debts(edit tx)
   loans.give_time_to_freed(edit db, edit tx, hold)
 }
@@ -180,14 +180,15 @@ export mutation clear(
     fail calls.invalid("{code(number)} is the suspect. If it's clean, lift the hold.")
   }
 
-  branch = db.undecided_under(hold).filter(it => it.is_in_line_of(number))
+  branch = db.covered_by(hold).filter(it => it.is_in_line_of(number))
   db.holds.put(id, Hold {
     ..hold,
     clearings: hold.clearings + [Clearing { branch: number, at: tx.now }],
   })
 
-  for cleared in branch {
-    db.stamp(cleared.number, :cleared, tx.now, finding, hold: id)
+  for listed in branch {
+    if db.plate(listed.number).is_spoiled() { continue }
+    db.stamp(listed.number, :cleared, tx.now, finding, hold: id)
   }
 
   announce(edit db, edit tx, branch, :cleared, "The keeper has taken a branch out of hold {id}")
@@ -202,10 +203,10 @@ spec fn is_under_another(db: State, id: Int, plate: Plate) -> Bool {
 }
 
 // Call this once the plates have left a hold. `cause` begins each notice, and `topic` is for those
-// that say a plate is clear.
+// that say a plate is clear. No notice names a spoiled plate.
 fn announce(edit db: State, edit tx: Tx, plates: [Plate], topic: Topic, cause: Str) {
-  (freed, still_held) =
-    (plates.filter(it => not db.is_held(it)), plates.filter(it => db.is_held(it)))
+  sound = plates.filter(it => not it.is_spoiled())
+  (freed, still_held) = (sound.filter(it => not db.is_held(it)), sound.filter(it => db.is_held(it)))
   db.notify_holders(edit tx, freed, topic, codes => "{cause}, which clears {codes}.")
   db.notify_holders(edit tx, still_held, :hold, codes => {
     "{cause}, but another hold still covers {codes}."

@@ -21,6 +21,9 @@ pub data Plate {
 
 pub fn Plate.is_condemned(self) -> Bool { @condemned_by is not none }
 
+// Nothing may call such a plate clear, since someone may still have it at home.
+pub fn Plate.is_spoiled(self) -> Bool { @status is :rejected | :discarded or @is_condemned() }
+
 pub fn Plate.parent(self) -> Int? { @ancestors.last() }
 
 pub fn Plate.transfers(self) -> Int { @ancestors.size }

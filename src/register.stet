@@ -76,12 +76,12 @@ fn who(viewer: Viewer, member_id: Text?) -> Party {
 
 // This leaves out a hold that had ended, or let its branch go, before the plate was registered.
 fn holds_on(db: State, plate: Plate) -> List<HoldNote> {
-  registered_at = db.registered_at(plate.number)
+  (registered_at, spoiled_at) = (db.registered_at(plate.number), db.spoiled_at(plate.number))
   var notes = List<HoldNote>()
   for row in db.holds.all() {
     hold = row.value()
     if not plate.is_in_line_of(hold.suspect) { continue }
-    ending = ending_for(hold, plate)
+    ending = ending_for(hold, plate, spoiled_at)
     if ending is some(ended) and ended.at < registered_at { continue }
     Hold { suspect, reason, placed_at, .. } = hold
     notes.push(HoldNote { id: row.key(), suspect, reason, placed_at, ending })
@@ -90,7 +90,7 @@ fn holds_on(db: State, plate: Plate) -> List<HoldNote> {
   notes
 }
 
-fn ending_for(hold: Hold, plate: Plate) -> Ending? {
+fn ending_for(hold: Hold, plate: Plate, spoiled_at: Moment?) -> Ending? {
   if hold.clearings.first_where(it => plate.is_in_line_of(it.branch)) is some(clearing) {
     return Ending { way: :cleared, at: clearing.at }
   }
@@ -99,7 +99,10 @@ fn ending_for(hold: Hold, plate: Plate) -> Ending? {
     return Ending { way: :confirmed, at: confirmation.at, finding: confirmation.finding }
   }
 
-  hold.lifting.map(lifting => Ending { way: :lifted, at: lifting.at, finding: lifting.remark })
+  // What the keeper found says nothing of a plate that was spoiled by then.
+  lifting = try hold.lifting
+  was_spoiled = spoiled_at is some(at) and at <= lifting.at
+  Ending { way: :lifted, at: lifting.at, finding: if was_spoiled { "" } else { lifting.remark } }
 }
 
 fn is_close_family(other: Plate, plate: Plate) -> Bool {
