@@ -38,7 +38,8 @@ fn State.is_credit(self, daughter: Int, borrowed: Int) -> Bool {
 // How many daughters the borrower has yet to register. It's 0 while they're waiting for the keeper,
 // whether to inspect or to lift a hold.
 pub fn State.daughters_to_grow(self, plate: Plate) -> Int {
-  // A debt is only put off by two daughters that count, or that the keeper can still decide on.
+  // Nobody is told that they have enough unless two daughters count, are in the library, or could
+  // pass if they were brought in.
   claim if result == 0 and plate.status is :lent and not @is_held(plate) {
     any first: Int {
       any second: Int {
@@ -62,6 +63,16 @@ pub fn State.daughters_to_grow(self, plate: Plate) -> Int {
 pub fn State.has_daughters_to_bring(self, plate: Plate) -> Bool {
   claim if not result and plate.status is :lent and not @is_held(plate) {
     @daughters_to_grow(plate) > 0 or @has_two_passed_daughters(plate.number)
+  }
+
+  // Nobody is sent to the keeper without a daughter that could pass.
+  claim if result {
+    @daughters_to_grow(plate) == 0 and any daughter: Int {
+      @plates.row(daughter) is some(row)
+        and row.ancestors.last() == plate.number
+        and row.status is :awaiting
+        and not @is_held(row)
+    }
   }
 
   if plate.status is not :lent { return false }
@@ -92,7 +103,7 @@ spec fn State.counts_or_is_with_keeper(self, daughter: Int, borrowed: Int) -> Bo
     or (@plates.row(daughter) is some(row)
       and row.ancestors.last() == borrowed
       and row.source is :repayment
-      and row.status is :awaiting | :shelved | :reserved)
+      and (row.status is :shelved | :reserved or (row.status is :awaiting and not @is_held(row))))
 }
 
 pub fn State.is_overdue(self, plate: Plate, now: Moment) -> Bool {

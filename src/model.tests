@@ -37,6 +37,7 @@ type Step =
   | make_ordinary
   | hold
   | hold_near_loan
+  | hold_daughter
   | lift
   | clear
   | confirm
@@ -66,6 +67,14 @@ type Twist = cleared_but_held | recovered | turns_kept_together | condemned_twic
 
 // The same, for stories with masters.
 type MasterEvent = replaced | refused | skipped | held_with_others | discarded | condemned
+
+// What a borrower can be asked to do. A refusal gives the first that fits any overdue loan.
+table Advice   | words: Str {
+  replace      | "Register a replacement"
+  register     | "Register its daughters"
+  bring_unheld | "Bring in only its daughters that aren't on hold"
+  bring        | "Bring its daughters in"
+}
 
 data ModelHold { suspect: Int, cleared: List<Int> = [] }
 
@@ -101,6 +110,7 @@ data Model {
   turns: Set<Turn> = Set(),
   twists: Set<Twist> = Set(),
   master_events: Set<MasterEvent> = Set(),
+  refusals: Set<Advice> = Set(),  // those that an overdue borrower would have got
 }
 
 fn Model.at(self, number: Int) -> ModelPlate { @plates.get(number) else panic("no such plate") }
@@ -179,6 +189,34 @@ fn Model.puts_off(self, daughter: Int, lent: Int) -> Bool {
   }
 }
 
+// The daughters that the borrower needn't do anything more about.
+fn Model.handed_in(self, lent: Int) -> Int {
+  @daughters(lent).count(it => @counts(it) or @at(it).status is :shelved | :reserved)
+}
+
+fn Model.at_home(self, lent: Int, is_held: Bool) -> Int {
+  @daughters(lent).count(it => @at(it).status is :awaiting and @is_held(it) == is_held)
+}
+
+fn Model.missing(self, lent: Int) -> Int {
+  max(0, 2 - @handed_in(lent) - @at_home(lent, is_held: false))
+}
+
+fn Model.advice(self, lent: Int) -> Advice? {
+  if @at(lent).status is not :lent or @is_held(lent) or @handed_in(lent) >= 2 { return none }
+  match (@missing(lent) > 0, @at_home(lent, is_held: true) > 0) {
+    (true, true) => :replace
+    (true, false) => :register
+    (false, true) => :bring_unheld
+    (false, false) => :bring
+  }
+}
+
+fn Model.refusal(self, member: Int) -> Advice? {
+  overdue = @open_loans(member).filter(it => @is_overdue(it))
+  Advice.all.first_where(advice => overdue.any(it => @advice(it) == advice))
+}
+
 // How many daughters count towards each loan that's out.
 fn Model.credits(self) -> Map<Int, Int> {
   lent = @plates.keys().filter(it => @at(it).status is :lent)
@@ -249,7 +287,8 @@ fn Model.allows(self, step: Step, member: Int, number: Int) -> Bool {
       and @holds.get(@hold_over(number))?.suspect != number
     :wait => not @has_strain(member, strain)
     :leave_and_return => member != the_keeper
-    :original | :hold | :hold_near_loan | :stop_waiting | :next_day | :next_week => true
+    :original | :hold | :hold_near_loan | :hold_daughter | :stop_waiting | :next_day | :next_week =>
+      true
   }
 }
 
@@ -289,7 +328,7 @@ fn Model.take_step(edit self, step: Step, member: Int, number: Int) {
       @plates[number] = ModelPlate { ..plate, is_master: true }
     }
     :make_ordinary => @plates[number] = ModelPlate { ..plate, is_master: false }
-    :hold | :hold_near_loan => @place_hold(number)
+    :hold | :hold_near_loan | :hold_daughter => @place_hold(number)
     :lift => @lift(number)
     :clear => @clear(number)
     :confirm => @confirm(number)
@@ -308,6 +347,7 @@ fn Model.take_step(edit self, step: Step, member: Int, number: Int) {
   @settle_debts()
   for freed in were_held.filter(it => not @is_held(it)) { @give_time(freed) }
   @serve()
+  if @refusal(member) is some(advice) { @refusals.add(advice) }
 }
 
 fn Model.give_time(edit self, number: Int) {
@@ -520,7 +560,7 @@ fn send(model: Model, keeper: TestClient, member: TestClient, step: Step, number
       keeper.post_call(Server.accession.discard(Seen.of(Specimen { number, status }), "Dry"))
     :choose_master => keeper.post_call(Server.masters.choose(number))
     :make_ordinary => keeper.post_call(Server.masters.make_ordinary(number))
-    :hold | :hold_near_loan => keeper.post_call(Server.holds.place(number, "Mold"))
+    :hold | :hold_near_loan | :hold_daughter => keeper.post_call(Server.holds.place(number, "Mold"))
     :lift => keeper.post_call(Server.holds.lift(number, "Clean"))
     :clear => keeper.post_call(Server.holds.clear(model.hold_over(number), number, "Clean"))
     :confirm => {
@@ -562,6 +602,9 @@ fn compare_strain(model: Model, member: TestClient, index: Int, strain: Int) {
       .map(it => (model.at(it).parent, model.at(it).status, model.is_held(it)))
   expect page.reservable == if model.may_borrow(index, strain) { model.free(strain) } else { [] }
   expect page.to_lend == model.to_lend(strain)
+  if not model.has_strain(index, strain) and model.refusal(index) is some(advice) {
+    expect page.obstacle?.message.contains(advice.words) == true
+  }
 
   queue = model.queue.filter(place => place.strain == strain).map(place => place.member)
   expect page.place_in_queue == queue.find(index).map(place => place + 1)
@@ -576,6 +619,11 @@ fn compare_bench(model: Model, member: TestClient, index: Int, began: Moment) {
 
   borrowed = model.plates.keys().filter(it => model.at(it).borrower == index)
   expect shown == borrowed.map(it => (it, model.at(it).last_day, model.is_overdue(it)))
+  for listed in bench.loans {
+    advice = model.advice(listed.number)
+    expect listed.has_daughters_to_bring == (advice is some(:bring | :bring_unheld))
+  }
+
   expect bench.waits.map(it => it.strain_id)
     == model.queue.filter(it => it.member == index).map(it => it.strain).sorted()
 }
@@ -623,9 +671,12 @@ fn Model.is_near_loan(self, number: Int) -> Bool {
 // borrow asks for one that's free, so that their own limits are what refuses them.
 fn Model.choices(self, step: Step, member: Int, edit rng: random.Rng) -> List<Int> {
   all = @plates.keys()
-  fitting = all.filter(
-    it => @allows(step, member, it) and (step is not :hold_near_loan or @is_near_loan(it))
-  )
+  fitting = all.filter(it => match step {
+    :hold_near_loan => @is_near_loan(it)
+    :hold_daughter => @at(it).status is :awaiting
+    else => @allows(step, member, it)
+  })
+
   if not fitting.is_empty() {
     return if rng.below(4) == 0 { all } else { fitting }
   }
@@ -772,6 +823,25 @@ test "the server agrees with a plain model, when strains have masters" with scen
   play(() => {
     model = play_story(u64(seed), kept_back, 250, strain_count: 2, borrower_count: 4)
     expect MasterEvent.all.filter(event => not model.master_events.has(event)) == [missed]
+  })
+}
+
+// Daughters are held more often than they're inspected here, while their growers' loans run out.
+const sealed_at_home: List<Step> = [
+  :reserve, :reserve, :hand_over, :hand_over, :register, :register, :register, :register, :pass,
+  :reject, :original, :transfer, :hold_daughter, :hold_daughter, :lift, :confirm, :next_day,
+  :next_week, :next_week,
+]
+
+test "the server agrees with a plain model, when daughters are held before inspection"
+    with scenarios {
+  set_time_limit(5m)
+
+  // Each of these stories comes to every refusal.
+  seed = u64(each(3..=6))
+  play(() => {
+    refusals = play_story(seed, sealed_at_home, 250, strain_count: 4, borrower_count: 3).refusals
+    expect Advice.all.filter(advice => not refusals.has(advice)).is_empty()
   })
 }
 
