@@ -5,6 +5,7 @@
 Each says what the library does today.
 
 - **Should an invitation with no known sender end if a keeper was removed before senders were recorded?** It lasts until its week is up, or until a keeper is next disabled or demoted. An earlier demotion left no trace, so the only sure way is to end them all. The keeper can delete them under People.
+- **Should held daughters count towards the six that can wait for inspection?** They do. So a borrower who has six waiting, five of them held, is asked for a replacement but can't register it until the keeper has rejected or passed one.
 - **Should the keeper be able to make a reserved plate the master?** It's refused, and they're told to cancel the reservation first. The plate is in the library, but a master is never reserved, and choosing one isn't among the ways that a promise ends. A canceled plate goes straight to whoever is waiting, so in a strain with a list, the keeper may have to make transfers first.
 - **Should all the other plates be lent while the master is on hold?** One of them stays, since a held master isn't clean, and the last clean plate is never lent. So a held master and two clean plates on the shelf make one to lend.
 
@@ -67,7 +68,8 @@ Lineage:
 - A loan isn't overdue while its plate is on hold, or while two of its daughters count, await inspection, or are on hold in the library. A daughter that has passed stops counting for as long as it's held, and has to be replaced if it has gone out to someone else.
 - Daughters that await inspection put off a loan only until 14 days after its due date, with the day's grace, whenever they were registered. They can still pass and repay it. An extension moves that limit with the due date. A hold on just such a daughter gives no more time, though she can't pass while it stands.
 - A borrower who has registered enough daughters is asked to bring them in, and not to register more. Their bench says so from then on, unless the borrowed plate is held. A refusal says so too, unless another overdue loan of theirs is still short of daughters.
-- A borrower who still has daughters to grow is reminded a week before the loan is due.
+- A held daughter that awaits inspection isn't one that the borrower can bring in. If they're short without her, their bench and an overdue refusal say that a daughter is on hold, and ask for a replacement. That refusal comes before any other overdue loan's. If they aren't short, they're asked to bring in only those that aren't held.
+- A borrower who still has daughters to grow is reminded a week before the loan is due. The reminder counts a held daughter that awaits inspection as missing.
 - Up to 6 daughters of one loan can wait for inspection. Spare ones can still be shelved after the loan is repaid.
 - A daughter that's registered under a standing hold brings no new notice, since its grower has had one for the parent.
 - A daughter that's discarded before the loan is repaid doesn't count towards it, and its grower is told. They're also told when a hold stops one from counting.
@@ -76,7 +78,7 @@ Lineage:
 - A stamp or a finding stays on a plate that's rejected, discarded or condemned afterwards. So does a "Cleared" stamp that such a plate got before that rule came in, with its finding. An earlier lifting's finding follows today's rule.
 - Confirming a hold discards its plates that are in the library, rejects those that await inspection, and writes off those that are on loan. Members who had reserved them keep their turns, earliest reservation first, and then by lowest plate number.
 - Whoever has a newly condemned plate, or its reservation, gets one notice of the confirmation. It names their plates, says what became of their loan or reservation, and tells them to destroy those at home, and anything grown from them that wasn't cleared.
-- A grower whose loan stays open is told that a condemned daughter doesn't count. They're told to replace her unless two others count, await inspection or are in the library.
+- A grower whose loan stays open is told that a condemned daughter doesn't count. They're told to replace her unless two others count, are in the library, or await inspection and aren't held.
 - Before confirming, the keeper sees how many plates will be discarded and rejected, loans written off, members told and clean plates left, with a warning if none is left. It's refused, and shown afresh, if those numbers, the plates, their statuses or what the grower would be told have changed since.
 - A finding is required and public. Each plate that's called clear or newly condemned gets a dated stamp with the hold's number, and the finding goes in the keeper's remarks, in print too. A plate that's registered in a branch after it was cleared shows nothing of that hold.
 - A standing hold still covers a plate that another has condemned. Its page lists that plate as condemned, and a new hold's notice names it, and says that it should still be destroyed. The desk's counts leave it out.

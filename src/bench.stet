@@ -16,7 +16,9 @@ pub data ListedLoan {
   strain_id: Int,
   strain: Strain,
   is_overdue: Bool,
+  daughters_to_grow: Int,
   has_daughters_to_bring: Bool,
+  has_sealed_daughter: Bool,  // one that's held while it awaits inspection
   daughters: List<Entry>,
   credits: Int,         // how many of those count towards the debt
   obstacle: Obstacle?,  // to collecting it
@@ -40,7 +42,9 @@ fn describe(db: State, loans: [Loan?], now: Moment) -> List<ListedLoan> {
       strain_id: plate.strain_id,
       strain: db.strain(plate.strain_id),
       is_overdue: db.is_overdue(plate, now),
+      daughters_to_grow: db.daughters_to_grow(plate),
       has_daughters_to_bring: db.has_daughters_to_bring(plate),
+      has_sealed_daughter: db.count_sealed_daughters(plate) > 0,
       daughters: db.repayments(plate.number).map(daughter => entry(db, daughter)),
       credits: db.credits(plate.number).size,
       obstacle: if plate.status is :reserved { db.handover_obstacle(plate) } else { none },

@@ -59,7 +59,7 @@ pub fn State.daughters_to_grow(self, plate: Plate) -> Int {
   max(0, terms.plates_owed - offered.size)
 }
 
-// Whether the borrower has registered enough daughters, but only with some that await inspection.
+// Whether the borrower has enough daughters, but only with some that they've yet to bring in.
 pub fn State.has_daughters_to_bring(self, plate: Plate) -> Bool {
   claim if not result and plate.status is :lent and not @is_held(plate) {
     @daughters_to_grow(plate) > 0 or @has_two_passed_daughters(plate.number)
@@ -82,6 +82,10 @@ pub fn State.has_daughters_to_bring(self, plate: Plate) -> Bool {
     or (inspected[0] != inspected[1]
       and @is_passed_daughter(inspected[0], plate.number)
       and @is_passed_daughter(inspected[1], plate.number))
+  prove inspected.size == offered.size or any daughter in offered {
+    @plates.row(daughter)?.status == :awaiting
+  }
+
   inspected.size < terms.plates_owed <= offered.size and not @is_held(plate)
 }
 
@@ -93,9 +97,14 @@ fn State.offered_for(self, number: Int) -> List<Int> {
 fn State.is_offered(self, daughter: Int) -> Bool {
   plate = @plates.get(daughter) else return false
   if plate.source is not :repayment or plate.is_condemned() { return false }
-  plate.status is :awaiting
-    or plate.status.is_in_library()
-    or (plate.status.has_passed() and not @is_held(plate))
+  plate.status.is_in_library()
+    or ((plate.status is :awaiting or plate.status.has_passed()) and not @is_held(plate))
+}
+
+// How many of the loan's daughters are held while they await inspection. Their grower has been told
+// to keep them sealed, so they aren't among those that are offered.
+pub fn State.count_sealed_daughters(self, plate: Plate) -> Int {
+  @repayments(plate.number).count(daughter => daughter.status is :awaiting and @is_held(daughter))
 }
 
 spec fn State.counts_or_is_with_keeper(self, daughter: Int, borrowed: Int) -> Bool {
@@ -122,9 +131,13 @@ pub fn State.is_overdue(self, plate: Plate, now: Moment) -> Bool {
 
   due = plate.deadline else return false
   if not terms.has_passed(due, now) { return false }
-  @daughters_to_grow(plate) > 0
-    or (terms.has_passed(due + 24h * terms.days_to_bring_in, now)
-      and @has_daughters_to_bring(plate))
+  missing = @daughters_to_grow(plate)
+  if terms.has_passed(due + 24h * terms.days_to_bring_in, now) {
+    return missing > 0 or @has_daughters_to_bring(plate)
+  }
+
+  // Until then, any daughter that awaits inspection puts off the loan, even a held one.
+  missing > @count_sealed_daughters(plate)
 }
 
 spec fn State.has_two_passed_daughters(self, borrowed: Int) -> Bool {

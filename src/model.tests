@@ -622,6 +622,8 @@ fn compare_bench(model: Model, member: TestClient, index: Int, began: Moment) {
   for listed in bench.loans {
     advice = model.advice(listed.number)
     expect listed.has_daughters_to_bring == (advice is some(:bring | :bring_unheld))
+    expect listed.daughters_to_grow == if advice is none { 0 } else { model.missing(listed.number) }
+    expect listed.has_sealed_daughter == (model.at_home(listed.number, is_held: true) > 0)
   }
 
   expect bench.waits.map(it => it.strain_id)

@@ -95,9 +95,18 @@ view LoanCard(listed: ListedLoan, has_reported: Bool) {
       <p class="alert danger">
         "This plate is on hold. Keep it and its held daughters sealed and apart. Those can't repay the loan until the keeper clears them or lifts the hold."
       </p>
+    } else if listed.has_sealed_daughter and listed.daughters_to_grow > 0 {
+      more = listed.daughters_to_grow.with_noun("more daughter", "more daughters")
+      <p class="alert warning">
+        "A daughter is on hold, and needs a replacement. Keep it sealed and apart, and register {more}."
+      </p>
     } else if listed.has_daughters_to_bring {
       <p class="alert" class.warning={listed.is_overdue}>
-        "Bring this plate's daughters in for the keeper to inspect. There's no need to register more."
+        if listed.has_sealed_daughter {
+          "Bring in only the daughters that aren't on hold, for the keeper to inspect. There's no need to register more."
+        } else {
+          "Bring this plate's daughters in for the keeper to inspect. There's no need to register more."
+        }
       </p>
     }
     if listed.loan.status is :lent { <Repayment listed={listed} has_reported={has_reported}/> }
