@@ -1,8 +1,9 @@
 import test_tabs { css }
-import server/scenarios
+import server/scenarios { TestClient }
 import ./account { joined, signed_in }
 import ./main { play }
 import ./catalog
+import ./samples
 
 with scenarios
 
@@ -49,6 +50,50 @@ test "the keeper can correct the spelling of a species that two strains share" {
 
     _ = keeper.send(Server.strains.update(1, Edit.of(misspelled, oyster)))
     expect keeper.send(Server.catalog.list()).map(it => it.strain.species) == ["Oyster", "Oyster"]
+  })
+}
+
+// Each of the catalog's buttons for a species with "mane" in it, and the strains that it shows.
+pub fn manes(viewer: TestClient) -> List<Text> {
+  tab = viewer.open_tab("/")
+  var found = List<Text>()
+  for index, label in tab.texts(css(".species button")) {
+    if not label.contains("mane") { continue }
+    tab.click(css(".species button:nth-of-type({index + 1})"))
+    found.push("{label}: {tab.texts(css(".strain-card h2")).join(", ")}")
+  }
+
+  tab.close()
+  found
+}
+
+pub fn saved_strain(keeper: TestClient, id: Int) -> Strain {
+  keeper.send(Server.catalog.strain(id)).strain
+}
+
+test "a curly apostrophe or a doubled space makes no new strain or species" with test_tabs {
+  play(() => {
+    keeper = signed_in("admin")
+    keeper.send(Server.samples.load())
+    for (name, species) in [("Beech Hanger", "Lion’s mane"), ("Beech  Hanger", "Lion's mane")] {
+      expect keeper.send(Server.strains.add(Strain { ..oyster, name, species })) fails e
+        and e.message == "The catalog already has that strain."
+    }
+
+    typed = Strain { ..oyster, name: "Oak Ridge", species: "lion’s mane" }
+    id = keeper.send(Server.strains.add(typed))
+    added = saved_strain(keeper, id)
+    expect added.species == "Lion's mane"
+    expect manes(keeper) == ["Lion's mane: Beech Hanger, Oak Ridge"]
+
+    _ = keeper.send(Server.strains.update(id, Edit.of(added, Strain {
+      ..added,
+      species: "Lion’s mane",
+    })))
+
+    expect [6, id].all(it => saved_strain(keeper, it).species == "Lion’s mane")
+    _ = keeper.send(Server.strains.add(Strain { ..typed, species: "Lions mane" }))
+    expect manes(keeper) == ["Lion’s mane: Beech Hanger, Oak Ridge", "Lions mane: Oak Ridge"]
   })
 }
 

@@ -4,8 +4,10 @@
 // In it, Ann, Bo and Cy created their own accounts. Strain 1 has an original and the plates 2 to 4.
 // Ann's loan of 2 was written off with "Moved away", and she has reserved 3. Cy reserved 4, and
 // still has it though he was then disabled. Bo is on the waiting list.
-import test_tabs
-import server/scenarios { wait }
+import calls { Edit }
+import test_tabs { css }
+import server/scenarios { TestClient, wait }
+import ../share/strain { Strain }
 import ./account { signed_in }
 import ./club { loan, place_of, status_of }
 import ./holds { held }
@@ -20,6 +22,7 @@ import ./notices { told }
 import ./people { id_of }
 import ./register
 import ./spoiled { records_with, stamped_cleared }
+import ./strains { manes, saved_strain }
 
 with scenarios
 
@@ -159,5 +162,38 @@ test "an earlier Cleared stamp stays, but an earlier lifting doesn't vouch for a
     ann = signed_in("ann")
     expect stamped_cleared(ann) == [2, 4, 5] and records_with(ann, "Tested clean") == [2, 4, 5]
     expect records_with(ann, "Safe to use") == [1]
+  })
+}
+
+test "a species that was split has one button, and one search finds all its strains"
+    with test_tabs {
+  play_before_senders(() => {
+    keeper = signed_in("admin")
+    _ = keeper.send(Server.strains.add(Strain { ..saved_strain(keeper, 3), name: "Ash Grove" }))
+    expect saved_strain(keeper, 5).species == "Lion's mane"
+    expect manes(keeper) == ["Lion's mane: Ash Grove, Beech Hanger, Beech Hanger, Oak Ridge"]
+
+    tab = keeper.open_tab("/")
+    tab.type("Search", "lion‘s\u{a0}mane")
+    expect tab.is_visible("4 of 5 strains")
+  })
+}
+
+fn change(keeper: TestClient, id: Int, edited: fn(Strain) -> Strain) -> Bool {
+  saved = saved_strain(keeper, id)
+  keeper.post_call(Server.strains.update(id, Edit.of(saved, edited(saved)))).status() == 200
+}
+
+test "twin strains stay, and can be edited, respelled and renamed, but gain no third" {
+  play_before_senders(() => {
+    keeper = signed_in("admin")
+    expect change(keeper, 3, it => Strain { ..it, notes: "Slow" })
+    expect saved_strain(keeper, 3).species == "Lion’s mane"
+    expect not change(keeper, 4, it => Strain { ..it, name: "Beech Hanger" })
+
+    expect change(keeper, 3, it => Strain { ..it, species: "Lion's Mane" })
+    expect [2, 3, 4].all(id => saved_strain(keeper, id).species == "Lion's Mane")
+    expect change(keeper, 3, it => Strain { ..it, name: "Beech Hanger II" })
+    expect not change(keeper, 3, it => Strain { ..it, name: "Beech  Hanger" })
   })
 }
