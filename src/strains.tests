@@ -1,3 +1,4 @@
+import random
 import test_tabs { css }
 import server/scenarios { TestClient }
 import ./account { joined, signed_in }
@@ -129,6 +130,67 @@ test "an edit that's accepted always shows, and a species is left with one spell
       == [edited, before[1], before[2]].map(it => species_key(it.species))
     expect Set.of(after.map(it => it.species)).size
       == Set.of(after.map(it => species_key(it.species))).size
+  })
+}
+
+// A reader tells each of these from the others, however it's typed.
+const distinct_names: List<Text> = ["lion's mane", "lions mane", "lion'smane", "bear's head o' oak"]
+
+const apostrophes: List<Text> = ["'", "‘", "’", "ʼ"]
+const spaces: List<Text> = [" ", "  ", "\u{a0}", "\u{202f}", " \u{a0} "]
+
+fn as_typed(name: Int, edit rng: random.Rng) -> Text {
+  var typed = ""
+  for c in "{distinct_names[name]}{" ".repeat(rng.below(2))}".chars {
+    typed.add(match c {
+      '\'' => apostrophes[rng.below(apostrophes.size)]
+      ' ' => spaces[rng.below(spaces.size)]
+      else => if rng.below(8) == 0 { "{c}".upper_ascii() } else { "{c}" }
+    })
+  }
+
+  typed
+}
+
+test "however they're typed, the catalog has each strain once, and each species in one spelling" (
+  seed: u64,
+) {
+  play(() => {
+    keeper = signed_in("admin")
+    var rng = random.new(seed), entered = List<(Int, Int)>()  // each strain's name and species
+    for _ in 0..20 {
+      meant = (rng.below(distinct_names.size), rng.below(distinct_names.size))
+      typed = Strain {
+        ..oyster,
+        name: as_typed(meant.0, edit rng),
+        species: as_typed(meant.1, edit rng),
+      }
+
+      at = if rng.below(2) == 0 { entered.size } else { rng.below(entered.size + 1) }
+      reply = if at == entered.size {
+        keeper.post_call(Server.strains.add(typed))
+      } else {
+        keeper.post_call(
+          Server.strains.update(at + 1, Edit.of(saved_strain(keeper, at + 1), typed))
+        )
+      }
+
+      is_taken = entered.find(meant) is some(other) and other != at
+      expect if is_taken {
+        reply.contains("already has that strain")
+      } else {
+        reply.status() == 200
+      }
+
+      if is_taken { continue }
+      if at == entered.size { entered.push(meant) } else { entered[at] = meant }
+
+      shown = keeper.send(Server.catalog.list()).map(it => it.strain)
+      expect shown.size == entered.size and shown[at].name == typed.name
+      for other, strain in shown {
+        expect (strain.species == shown[at].species) == (entered[other].1 == meant.1)
+      }
+    }
   })
 }
 
