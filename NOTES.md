@@ -48,6 +48,10 @@ Contamination:
 - A condemned plate can't be cleared from any hold.
 - Nothing newly calls a rejected, discarded or condemned plate clear.
 
+The catalog:
+
+- A species appears once in the catalog.
+
 Lineage:
 
 - Every plate can be traced to an original of its own strain. Its ancestry is never rewritten, and its record is never deleted.
@@ -84,7 +88,9 @@ Lineage:
 - A standing hold still covers a plate that another has condemned. Its page lists that plate as condemned, and a new hold's notice names it, and says that it should still be destroyed. The desk's counts leave it out.
 - A condemned plate reads "Condemned" wherever it would read "On hold".
 - A loan gets time to recover when a lifting or a clearing leaves its plate under no hold, or a confirmation condemns a daughter that was registered for it, even a rejected one. If it's still open, it becomes due 14 days from then, unless it's already due later. A moved date brings an extension's stamp, a notice and a fresh reminder.
-- A species has one spelling. A new strain takes the catalog's, and correcting its capitals in one strain corrects them in all.
+- Names and species are compared without regard to capitals, with ', ‘, ’ and ʼ as one character, and with any run of spaces, no-break ones included, as one space. A strain whose name and species then match another's is refused.
+- A species has one spelling. A new strain takes the catalog's, and correcting its capitals, apostrophes or spaces in one strain corrects them in all.
+- A species that was split before those rules came in has one button, spelled as its oldest strain is, which shows all its strains. Each keeps its own spelling until one is corrected. Twin strains from then stay, and can be edited and renamed.
 - A plate can't be dated in the future, or before its parent. A daughter may be dated before the handover, since handovers get recorded late.
 - The keeper's own transfers go straight to the shelf, leave the parent there, and never count towards anyone's debt.
 - When a plate comes free, it's reserved for whoever has waited longest for the strain, who gets the newest plate other than the master. Someone who can't borrow just then is passed over, and keeps their place.

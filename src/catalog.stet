@@ -4,13 +4,17 @@ import ../share/strain { Strain }
 import ../share/terms { Obstacle }
 import ./entries { Entry, entry }
 import ./state { as_member, State }
+import ./strains { Spellings }
 
-pub data Listing { key id: Int, strain: Strain, to_lend: Int }
+// `species` is spelled the same for all of its strains, even if they were saved otherwise.
+pub data Listing { key id: Int, strain: Strain, species: Text, to_lend: Int }
 
 export query list(_user: User, db: State) -> List<Listing> {
+  spellings = Spellings(db)
   db.strains.all().map(row => Listing {
     id: row.key(),
     strain: row.value(),
+    species: spellings.of(row.value().species),
     to_lend: db.count_to_lend(row.key()),
   })
 }

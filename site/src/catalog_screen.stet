@@ -19,7 +19,7 @@ view CatalogScreen(edit search: Text = "", edit species: Text = "") at "/" in Sh
   live me = await Server.account.me()
   live listings = await Server.catalog.list()
   live shown = in_order(@listings.filter(listing => {
-    (@species.is_empty() or listing.strain.species == @species)
+    (@species.is_empty() or listing.species == @species)
       and can_fruit(listing.strain, @room)
       and is_found(listing.strain, @search)
   }))
@@ -63,7 +63,7 @@ view CatalogScreen(edit search: Text = "", edit species: Text = "") at "/" in Sh
 }
 
 view Filters(listings: [Listing], edit search: Text, edit species: Text) {
-  live all_species = Set.of(in_order(listings).map(listing => listing.strain.species))
+  live all_species = Set.of(in_order(listings).map(listing => listing.species))
 
   <search class="filters">
     <label>
@@ -132,9 +132,9 @@ fn can_fruit(strain: Strain, range: Range) -> Bool {
 
 fn is_found(strain: Strain, search: Str) -> Bool {
   text = "{strain.name} {strain.species} {strain.latin_name} {strain.substrate}"
-  search.words().list().all(word => text_search.contains(text, word))
+  text_search.fold(search).words().list().all(word => text_search.contains(text, word))
 }
 
 fn in_order(listings: [Listing]) -> List<Listing> {
-  listings.sorted_by(it => (text_search.fold(it.strain.species), text_search.fold(it.strain.name)))
+  listings.sorted_by(it => (text_search.fold(it.species), text_search.fold(it.strain.name)))
 }
