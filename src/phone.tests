@@ -1,8 +1,13 @@
 // The screens on a phone, as Chromium lays them out.
-import test_tabs { BrowserTab, css }
+import test_tabs { css }
 import server/scenarios
 import ../share/strain { Strain }
 import ./account { signed_in }
+import ./club { add_strain, batch, lend }
+import ./holds
+import ./reports
+import ./repayments
+import ./waiting
 import ./main { play }
 import ./samples
 import ./strains { oyster }
@@ -38,5 +43,40 @@ test "a strain's name, its species and the keeper's buttons all show on a phone"
         expect not tab.overflows_horizontally(css("html, hgroup, h1, hgroup p"))
       }
     }
+  })
+}
+
+// Text that's wider than its box runs under whatever is beside it, or off the screen.
+test "on every screen that shows a strain's name, the text stays in its box on a phone" {
+  set_time_limit(2m)
+  name = each(long_names[0], long_names[1])
+  play(() => {
+    keeper = signed_in("admin")
+    _ = add_strain(keeper, name)
+    keeper.send(Server.waiting.join(keeper.send(Server.strains.add(Strain {
+      ..oyster,
+      name,
+      species: name,
+    }))))
+
+    lend(keeper, keeper, 2)
+    _ = keeper.send(Server.repayments.register(2, batch(2)))
+    keeper.send(Server.reports.send(2, "Green"))
+    _ = keeper.send(Server.holds.place(4, "Mold"))
+
+    tab = keeper.open_tab("/")
+    tab.resize(320, 800)
+    var spilled = List<Text>()
+    for address in [
+      "/", "/strains/1", "/strains/1/edit", "/plates", "/plates/2", "/plates/2/hold", "/holds/1",
+      "/bench", "/desk",
+    ] {
+      tab.visit(address)
+      if tab.overflows_horizontally(css("html, main :is(hgroup, h1, h2, p, dd)")) {
+        spilled.push(address)
+      }
+    }
+
+    expect spilled == []
   })
 }
