@@ -18,6 +18,7 @@
 /* Type, and the small parts that many screens have */
 h1 { font-size: 2.1rem }
 h2 { font-family: var(--font-heading); font-size: 1.4rem }
+h1, h2, hgroup, .toolbar > a { overflow-wrap: anywhere }  /* These can hold a strain's name. */
 main section { border-top: 1px solid var(--input) }
 .brand { font-family: var(--font-heading); font-size: 1.2rem }
 .plate-code { font-family: var(--font-typed); font-weight: bold; white-space: nowrap }
@@ -37,7 +38,8 @@ main section { border-top: 1px solid var(--input) }
 .facts dd { margin: 0; overflow-wrap: anywhere }
 
 .strain-heading { --drawing-size: 7rem; align-items: center }
-.strain-heading hgroup { flex: 1; margin-inline-start: .75rem }
+.strain-heading hgroup { flex: 1 1 11rem; margin-inline-start: .75rem }
+@media (max-width: 40rem) { .strain-heading { --drawing-size: 5rem } }
 
 .record-screen { display: grid; grid-template-columns: minmax(0, 1fr); gap: 1rem; width: 100%; max-width: 58rem; margin-inline: auto }
 @media print { .toolbar, .shell > header { display: none } }

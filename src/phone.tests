@@ -30,7 +30,7 @@ test "a strain's name, its species and the keeper's buttons all show on a phone"
 
     tab = keeper.open_tab("/")
     for id in [1] + added {
-      for width in [390, 320] {
+      for width in [768, 520, 390, 320] {
         tab.resize(width, 800)
         tab.visit("/strains/{id}")
         boxes =

@@ -23,8 +23,10 @@ view StrainScreen(id: Int) at "/strains/{id}" in Shell {
       <p>"{@page.strain.species} " <i>{@page.strain.latin_name}</i></p>
     </hgroup>
     if @me.is_keeper {
-      <a class="button" href="/strains/{id}/edit">"Edit"</a>
-      <OriginalButton strain_id={id}/>
+      <div class="row">
+        <a class="button" href="/strains/{id}/edit">"Edit"</a>
+        <OriginalButton strain_id={id}/>
+      </div>
     }
   </header>
   <div class="columns">
