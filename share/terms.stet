@@ -28,7 +28,7 @@ pub table Obstacle | message: Str {
   overdue          | "You have an overdue loan. Register its daughters before you borrow again."
   not_brought_in   | "You have an overdue loan. Bring its daughters in for inspection before you borrow again. There's no need to register more."
   not_replaced     | "You have an overdue loan, and one of its daughters is on hold. Register a replacement before you borrow again."
-  rest_not_brought_in | "You have an overdue loan. Bring in only its daughters that aren't on hold, for inspection, before you borrow again. There's no need to register more."
+  rest_not_brought | "You have an overdue loan. Bring in only its daughters that aren't on hold, for inspection, before you borrow again. There's no need to register more."
   has_strain       | "You already have a plate of this strain reserved or on loan."
   at_limit         | "You already have three plates reserved or on loan."
 }

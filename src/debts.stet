@@ -82,9 +82,8 @@ pub fn State.has_daughters_to_bring(self, plate: Plate) -> Bool {
     or (inspected[0] != inspected[1]
       and @is_passed_daughter(inspected[0], plate.number)
       and @is_passed_daughter(inspected[1], plate.number))
-  prove inspected.size == offered.size or any daughter in offered {
-    @plates.row(daughter)?.status == :awaiting
-  }
+  prove inspected.size == offered.size
+    or any daughter in offered { @plates.row(daughter)?.status == :awaiting }
 
   inspected.size < terms.plates_owed <= offered.size and not @is_held(plate)
 }

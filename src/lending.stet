@@ -75,7 +75,7 @@ fn State.obstacle_from(self, borrowed: [Plate], strain_id: Int, now: Moment) -> 
   with_sealed = overdue.filter(plate => @count_sealed_daughters(plate) > 0)
   if with_sealed.any(plate => @daughters_to_grow(plate) > 0) { return :not_replaced }
   if overdue.any(plate => @daughters_to_grow(plate) > 0) { return :overdue }
-  if not with_sealed.is_empty() { return :rest_not_brought_in }
+  if not with_sealed.is_empty() { return :rest_not_brought }
   if not overdue.is_empty() { return :not_brought_in }
   if open.size >= terms.most_open_loans { :at_limit } else { none }
 }

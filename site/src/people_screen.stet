@@ -29,7 +29,9 @@ view PeopleScreen() at "/people" in Shell {
         }
       </select>
     </label>
-    <p class="muted">"A keeper can demote or disable any other keeper, including you. That withdraws their invitations that haven't been accepted."</p>
+    <p class="muted">
+      "A keeper can demote or disable any other keeper, including you. That withdraws their invitations that haven't been accepted."
+    </p>
     <button class="primary">"Invite"</button>
   </form>
 }
