@@ -23,21 +23,21 @@ fn one_passed_one_held() -> (TestClient, TestClient) {
 }
 
 // Returns the keeper and Ann, whose sessions may have ended meanwhile.
-fn days_later(count: Int) -> (TestClient, TestClient) {
+pub fn days_later(count: Int) -> (TestClient, TestClient) {
   wait(24h * count)
   (signed_in("admin"), signed_in("ann"))
 }
 
-fn advice(member: TestClient) -> List<Text> {
+pub fn advice(member: TestClient) -> List<Text> {
   tab = member.open_tab("/bench")
   alerts = tab.texts(css(".loan-card .alert"))
   tab.close()
   alerts
 }
 
-fn is_overdue(member: TestClient) -> Bool { member.send(Server.bench.mine()).loans[0].is_overdue }
+pub fn is_overdue(member: TestClient) -> Bool { member.send(Server.bench.mine()).loans[0].is_overdue }
 
-fn replace_her(more: Str) -> Text {
+pub fn replace_her(more: Str) -> Text {
   "A daughter is on hold, and needs a replacement. Keep it sealed and apart, and register {more}."
 }
 
