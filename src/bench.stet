@@ -1,5 +1,6 @@
 // A member's own reservations and loans.
 import server/backend { Now, User }
+import ../share/next_step { NextStep }
 import ../share/strain { Strain }
 import ../share/terms { Obstacle }
 import ./entries { Entry, entry }
@@ -16,9 +17,7 @@ pub data ListedLoan {
   strain_id: Int,
   strain: Strain,
   is_overdue: Bool,
-  daughters_to_grow: Int,
-  has_daughters_to_bring: Bool,
-  has_sealed_daughter: Bool,  // one that's held while it awaits inspection
+  next_step: NextStep?,
   daughters: List<Entry>,
   credits: Int,         // how many of those count towards the debt
   obstacle: Obstacle?,  // to collecting it
@@ -42,9 +41,7 @@ fn describe(db: State, loans: [Loan?], now: Moment) -> List<ListedLoan> {
       strain_id: plate.strain_id,
       strain: db.strain(plate.strain_id),
       is_overdue: db.is_overdue(plate, now),
-      daughters_to_grow: db.daughters_to_grow(plate),
-      has_daughters_to_bring: db.has_daughters_to_bring(plate),
-      has_sealed_daughter: db.count_sealed_daughters(plate) > 0,
+      next_step: db.next_step(plate),
       daughters: db.repayments(plate.number).map(daughter => entry(db, daughter)),
       credits: db.credits(plate.number).size,
       obstacle: if plate.status is :reserved { db.handover_obstacle(plate) } else { none },

@@ -11,7 +11,8 @@ pub fn State.setback_from(self, hold: Hold) -> Setback? {
   if suspect.is_condemned() or not hold.covers(suspect) { return none }
   if suspect.source is not :repayment or parent.status is not :lent { return none }
 
-  others = @offered_for(parent.number).count(daughter => daughter != suspect.number)
+  usable = @handed_in(parent.number) + @ready_to_bring(parent.number)
+  others = usable.count(daughter => daughter != suspect.number)
   Setback {
     loan: parent.number,
     daughter: suspect.number,

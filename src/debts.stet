@@ -35,83 +35,74 @@ fn State.is_credit(self, daughter: Int, borrowed: Int) -> Bool {
     and not @is_held(plate)
 }
 
-// How many daughters the borrower has yet to register. It's 0 while they're waiting for the keeper,
-// whether to inspect or to lift a hold.
-pub fn State.daughters_to_grow(self, plate: Plate) -> Int {
-  // Nobody is told that they have enough unless two daughters count, are in the library, or could
-  // pass if they were brought in.
-  claim if result == 0 and plate.status is :lent and not @is_held(plate) {
-    any first: Int {
-      any second: Int {
-        first != second
-          and @counts_or_is_with_keeper(first, plate.number)
-          and @counts_or_is_with_keeper(second, plate.number)
-      }
-    }
-  }
+// The daughters that the borrower can do no more about: those that count, and those that are on
+// hold in the library. The keeper can discard one of those, but not one that has gone out again.
+fn State.handed_in(self, number: Int) -> List<Int> {
+  claim every daughter in result { @is_handed_in(daughter, number) }
+  claim result.size < 2 or result[0] != result[1]
 
+  @plates.all_with_key(it => it.parent, number).keys().filter(daughter => {
+    plate = @plates.get(daughter) else return false
+    if plate.source is not :repayment or plate.is_condemned() { return false }
+    plate.status.is_in_library() or (plate.status.has_passed() and not @is_held(plate))
+  })
+}
+
+// The daughters that the borrower has registered and still has at home, held or not.
+pub fn State.awaiting_inspection(self, number: Int) -> List<Int> {
+  @plates.all_with_key(it => it.parent, number).keys().filter(daughter => {
+    @plates.get(daughter) is some(plate)
+      and plate.source is :repayment
+      and plate.status is :awaiting
+  })
+}
+
+// Those of them that aren't held, and so could pass.
+fn State.ready_to_bring(self, number: Int) -> List<Int> {
+  claim every daughter in result { @is_ready_to_bring(daughter, number) }
+  claim result.size < 2 or result[0] != result[1]
+
+  @awaiting_inspection(number)
+    .filter(daughter => @plates.get(daughter) is some(plate) and not @is_held(plate))
+}
+
+// How many more daughters the borrower has to hand in. Nothing is asked while their plate is held.
+fn State.count_owed(self, plate: Plate) -> Int {
   if plate.status is not :lent or @is_held(plate) { return 0 }
-  offered = @offered_for(plate.number)
-  prove offered.size < 2
-    or (offered[0] != offered[1]
-      and @counts_or_is_with_keeper(offered[0], plate.number)
-      and @counts_or_is_with_keeper(offered[1], plate.number))
-  max(0, terms.plates_owed - offered.size)
+  max(0, terms.plates_owed - @handed_in(plate.number).size)
 }
 
-// Whether the borrower has enough daughters, but only with some that they've yet to bring in.
-pub fn State.has_daughters_to_bring(self, plate: Plate) -> Bool {
-  claim if not result and plate.status is :lent and not @is_held(plate) {
-    @daughters_to_grow(plate) > 0 or @has_two_passed_daughters(plate.number)
+// Returns none if the plate isn't on loan, or the next move is the keeper's.
+pub fn State.next_step(self, plate: Plate) -> NextStep? {
+  // Nobody is left with nothing to do unless their plate is held, or two daughters are handed in.
+  claim if result is none and plate.status is :lent and not @is_held(plate) {
+    @has_two_handed_in(plate.number)
   }
 
-  // Nobody is sent to the keeper without a daughter that could pass.
-  claim if result {
-    @daughters_to_grow(plate) == 0 and any daughter: Int {
-      @plates.row(daughter) is some(row)
-        and row.ancestors.last() == plate.number
-        and row.status is :awaiting
-        and not @is_held(row)
-    }
+  // Nobody is told to register no more unless two daughters are handed in or could pass, or is sent
+  // to the keeper without one that could pass.
+  claim if result is some(:bring_all | :bring_unheld) or result?.count_to_register() == 0 {
+    @has_two_handed_in_or_ready(plate.number)
+      and any daughter: Int { @is_ready_to_bring(daughter, plate.number) }
   }
 
-  if plate.status is not :lent { return false }
-  offered = @offered_for(plate.number)
-  inspected = offered.filter(daughter => @plates.get(daughter)?.status != :awaiting)
-  prove inspected.size < 2
-    or (inspected[0] != inspected[1]
-      and @is_passed_daughter(inspected[0], plate.number)
-      and @is_passed_daughter(inspected[1], plate.number))
-  prove inspected.size == offered.size
-    or any daughter in offered { @plates.row(daughter)?.status == :awaiting }
+  owed = @count_owed(plate)
+  if owed == 0 { return none }
+  ready = @ready_to_bring(plate.number)
+  has_held = ready.size < @awaiting_inspection(plate.number).size
+  missing = owed - ready.size
+  if missing > 0 {
+    return if has_held { :replace(missing) } else { :register(missing) }
+  }
 
-  inspected.size < terms.plates_owed <= offered.size and not @is_held(plate)
-}
+  prove @is_ready_to_bring(ready[0], plate.number) and not @is_handed_in(ready[0], plate.number)
+  prove if owed == 1 {
+    any daughter: Int { @is_handed_in(daughter, plate.number) }
+  } else {
+    @is_ready_to_bring(ready[1], plate.number)
+  }
 
-fn State.offered_for(self, number: Int) -> List<Int> {
-  @plates.all_with_key(it => it.parent, number).keys().filter(daughter => @is_offered(daughter))
-}
-
-// The keeper can reject or discard a held daughter, but not one that has gone out to someone else.
-fn State.is_offered(self, daughter: Int) -> Bool {
-  plate = @plates.get(daughter) else return false
-  if plate.source is not :repayment or plate.is_condemned() { return false }
-  plate.status.is_in_library()
-    or ((plate.status is :awaiting or plate.status.has_passed()) and not @is_held(plate))
-}
-
-// How many of the loan's daughters are held while they await inspection. Their grower has been told
-// to keep them sealed, so they aren't among those that are offered.
-pub fn State.count_sealed_daughters(self, plate: Plate) -> Int {
-  @repayments(plate.number).count(daughter => daughter.status is :awaiting and @is_held(daughter))
-}
-
-spec fn State.counts_or_is_with_keeper(self, daughter: Int, borrowed: Int) -> Bool {
-  @is_credit(daughter, borrowed)
-    or (@plates.row(daughter) is some(row)
-      and row.ancestors.last() == borrowed
-      and row.source is :repayment
-      and (row.status is :shelved | :reserved or (row.status is :awaiting and not @is_held(row))))
+  if has_held { :bring_unheld } else { :bring_all }
 }
 
 pub fn State.is_overdue(self, plate: Plate, now: Moment) -> Bool {
@@ -125,32 +116,53 @@ pub fn State.is_overdue(self, plate: Plate, now: Moment) -> Bool {
 
   // Whatever a borrower registers, they can't put off a loan for more than 14 days and the grace.
   claim if plate.status is :lent and plate.deadline is some(day) and now - day >= 24h * 15 {
-    result or @is_held(plate) or @has_two_passed_daughters(plate.number)
+    result or @is_held(plate) or @has_two_handed_in(plate.number)
   }
+
+  // Nobody is overdue with nothing that they can do about it.
+  claim if result { @next_step(plate) is not none }
 
   due = plate.deadline else return false
   if not terms.has_passed(due, now) { return false }
-  missing = @daughters_to_grow(plate)
-  if terms.has_passed(due + 24h * terms.days_to_bring_in, now) {
-    return missing > 0 or @has_daughters_to_bring(plate)
-  }
-
-  // Until then, any daughter that awaits inspection puts off the loan, even a held one.
-  missing > @count_sealed_daughters(plate)
+  owed = @count_owed(plate)
+  if terms.has_passed(due + 24h * terms.days_to_bring_in, now) { return owed > 0 }
+  owed > @awaiting_inspection(plate.number).size
 }
 
-spec fn State.has_two_passed_daughters(self, borrowed: Int) -> Bool {
+// The claims above go by these four, which are kept apart from the code that they check.
+
+spec fn State.is_handed_in(self, daughter: Int, borrowed: Int) -> Bool {
+  @is_credit(daughter, borrowed)
+    or (@plates.row(daughter) is some(row)
+      and row.ancestors.last() == borrowed
+      and row.source is :repayment
+      and row.status is :shelved | :reserved)
+}
+
+spec fn State.is_ready_to_bring(self, daughter: Int, borrowed: Int) -> Bool {
+  @plates.row(daughter) is some(row)
+    and row.ancestors.last() == borrowed
+    and row.source is :repayment
+    and row.status is :awaiting
+    and not @is_held(row)
+}
+
+spec fn State.has_two_handed_in(self, borrowed: Int) -> Bool {
   any first: Int {
     any second: Int {
-      first != second
-        and @is_passed_daughter(first, borrowed)
-        and @is_passed_daughter(second, borrowed)
+      first != second and @is_handed_in(first, borrowed) and @is_handed_in(second, borrowed)
     }
   }
 }
 
-spec fn State.is_passed_daughter(self, daughter: Int, borrowed: Int) -> Bool {
-  @counts_or_is_with_keeper(daughter, borrowed) and @plates.row(daughter)?.status != :awaiting
+spec fn State.has_two_handed_in_or_ready(self, borrowed: Int) -> Bool {
+  any first: Int {
+    any second: Int {
+      first != second
+        and (@is_handed_in(first, borrowed) or @is_ready_to_bring(first, borrowed))
+        and (@is_handed_in(second, borrowed) or @is_ready_to_bring(second, borrowed))
+    }
+  }
 }
 
 // Closes each loan that has enough credits. It gains them by an inspection, or when a daughter

@@ -35,7 +35,9 @@ pub fn advice(member: TestClient) -> List<Text> {
   alerts
 }
 
-pub fn is_overdue(member: TestClient) -> Bool { member.send(Server.bench.mine()).loans[0].is_overdue }
+pub fn is_overdue(member: TestClient) -> Bool {
+  member.send(Server.bench.mine()).loans[0].is_overdue
+}
 
 pub fn replace_her(more: Str) -> Text {
   "A daughter is on hold, and needs a replacement. Keep it sealed and apart, and register {more}."

@@ -102,7 +102,7 @@ test "a hold on the borrowed plate still excuses the loan, but one on a late dau
     expect is_overdue(ann)
     _ = keeper.send(Server.holds.place(2, "Mold"))
     listed = ann.send(Server.bench.mine()).loans[0]
-    expect not listed.is_overdue and not listed.has_daughters_to_bring
+    expect not listed.is_overdue and listed.next_step is none
   })
 }
 
@@ -124,6 +124,7 @@ test "someone with two overdue loans is asked to register if either is short of 
     (_, ann) = signed_in_after(1_033h)
     expect ann.send(Server.loans.reserve(9)) fails e
       and e.message.contains("Register its daughters")
-    expect ann.send(Server.bench.mine()).loans.map(it => it.has_daughters_to_bring) == [true, false]
+    expect ann.send(Server.bench.mine()).loans.map(it => it.next_step)
+      == [some(:bring_all), some(:register(2))]
   })
 }

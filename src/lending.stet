@@ -71,12 +71,8 @@ fn State.borrowing_obstacle(self, member_id: Str, strain_id: Int, now: Moment) -
 fn State.obstacle_from(self, borrowed: [Plate], strain_id: Int, now: Moment) -> Obstacle? {
   open = borrowed.filter(plate => plate.status.is_open_loan())
   if open.any(plate => plate.strain_id == strain_id) { return :has_strain }
-  overdue = open.filter(plate => @is_overdue(plate, now))
-  with_sealed = overdue.filter(plate => @count_sealed_daughters(plate) > 0)
-  if with_sealed.any(plate => @daughters_to_grow(plate) > 0) { return :not_replaced }
-  if overdue.any(plate => @daughters_to_grow(plate) > 0) { return :overdue }
-  if not with_sealed.is_empty() { return :rest_not_brought }
-  if not overdue.is_empty() { return :not_brought_in }
+  late_steps = open.filter(plate => @is_overdue(plate, now)).filter_map(plate => @next_step(plate))
+  if refusal_for(late_steps) is some(refusal) { return refusal }
   if open.size >= terms.most_open_loans { :at_limit } else { none }
 }
 

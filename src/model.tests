@@ -4,6 +4,7 @@
 import calls { Seen }
 import random
 import server/scenarios { checkpoint, kill, move_clock, Reply, start, TestClient, wait }
+import ../share/next_step { NextStep }
 import ../share/plate { Status }
 import ./accession { Specimen }
 import ./account { joined, signed_in }
@@ -620,10 +621,16 @@ fn compare_bench(model: Model, member: TestClient, index: Int, began: Moment) {
   borrowed = model.plates.keys().filter(it => model.at(it).borrower == index)
   expect shown == borrowed.map(it => (it, model.at(it).last_day, model.is_overdue(it)))
   for listed in bench.loans {
-    advice = model.advice(listed.number)
-    expect listed.has_daughters_to_bring == (advice is some(:bring | :bring_unheld))
-    expect listed.daughters_to_grow == if advice is none { 0 } else { model.missing(listed.number) }
-    expect listed.has_sealed_daughter == (model.at_home(listed.number, is_held: true) > 0)
+    missing = model.missing(listed.number)
+    expect listed.next_step == model.advice(listed.number).map(advice => match advice {
+      :replace => NextStep.replace(missing)
+      :register => :register(missing)
+      :bring_unheld => :bring_unheld
+      :bring => :bring_all
+    })
+
+    held_at_home = listed.daughters.count(it => it.status is :awaiting and it.is_held)
+    expect held_at_home == model.at_home(listed.number, is_held: true)
   }
 
   expect bench.waits.map(it => it.strain_id)

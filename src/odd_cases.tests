@@ -2,7 +2,6 @@
 import test_tabs { css }
 import server/scenarios { TestClient, wait }
 import ../share/topic { Topic }
-import ./bench
 import ./club { add_strain, batch, loan, loan_with_daughters, status_of }
 import ./desk
 import ./held_daughters { advice, days_later, is_overdue, replace_her }

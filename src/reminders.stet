@@ -18,7 +18,8 @@ pub fn send_when_due() {
 fn remind(edit db: State, edit tx: Tx, number: Int) {
   db.reminders.remove(number)
   plate = db.find_plate(number) else panic("a plate is never deleted")
-  missing = db.daughters_to_grow(plate)
+  step = db.next_step(plate) else return
+  missing = step.count_to_register()
   if missing == 0 { return }
   news = "{code(number)} is nearly due. Please register {missing.with_noun("more daughter", "more daughters")}."
   db.notify_holder(edit tx, plate, :loan, news)

@@ -19,8 +19,7 @@ export mutation register(
     fail calls.forbidden("You can only register daughters of a plate that you have on loan.")
   }
 
-  waiting = db.repayments(number).count(daughter => daughter.status is :awaiting)
-  if waiting + batch.count > largest_batch {
+  if db.awaiting_inspection(number).size + batch.count > largest_batch {
     fail calls.invalid(
       "Only six daughters of a plate can wait for inspection at once.",
       field: "count",

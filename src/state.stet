@@ -9,6 +9,7 @@ import server/members
 import server/private_rows { Private }
 import server/saved_state
 import server/store
+import ../share/next_step { NextStep, refusal_for }
 import ../share/plate { code, codes, Mark, Reason, Remark, Status }
 import ../share/strain { Strain }
 import ../share/terms { Obstacle }

@@ -1,4 +1,5 @@
 // A member's bench: what they've reserved, what they owe, and what they've borrowed before.
+import ../../share/next_step { NextStep }
 import ../../share/terms
 import ../../src/bench { ListedLoan, Wait }
 import ../../src/waiting
@@ -95,20 +96,24 @@ view LoanCard(listed: ListedLoan, has_reported: Bool) {
       <p class="alert danger">
         "This plate is on hold. Keep it and its held daughters sealed and apart. Those can't repay the loan until the keeper clears them or lifts the hold."
       </p>
-    } else if listed.has_sealed_daughter and listed.daughters_to_grow > 0 {
-      more = listed.daughters_to_grow.with_noun("more daughter", "more daughters")
-      <p class="alert warning">
-        "A daughter is on hold, and needs a replacement. Keep it sealed and apart, and register {more}."
-      </p>
-    } else if listed.has_daughters_to_bring {
-      <p class="alert" class.warning={listed.is_overdue}>
-        if listed.has_sealed_daughter {
-          "Bring in only the daughters that aren't on hold, for the keeper to inspect. There's no need to register more."
-        } else {
-          "Bring this plate's daughters in for the keeper to inspect. There's no need to register more."
-        }
-      </p>
+    } else if listed.next_step is some(step) {
+      <Advice step={step} is_overdue={listed.is_overdue}/>
     }
     if listed.loan.status is :lent { <Repayment listed={listed} has_reported={has_reported}/> }
   </article>
+}
+
+view Advice(step: NextStep, is_overdue: Bool) {
+  match step {
+    :replace(count) => <p class="alert warning">
+      "A daughter is on hold, and needs a replacement. Keep it sealed and apart, and register {count.with_noun("more daughter", "more daughters")}."
+    </p>
+    :register(_) => {}  // The card's button says that already.
+    :bring_unheld => <p class="alert" class.warning={is_overdue}>
+      "Bring in only the daughters that aren't on hold, for the keeper to inspect. There's no need to register more."
+    </p>
+    :bring_all => <p class="alert" class.warning={is_overdue}>
+      "Bring this plate's daughters in for the keeper to inspect. There's no need to register more."
+    </p>
+  }
 }
