@@ -78,4 +78,3 @@ main .tray { margin: 0; padding: 1.1rem 1.25rem; border-top-color: var(--border)
 .sign-in-again[open] { display: grid; gap: 1rem }
 .sign-in-again > .row { order: -1 }
 .sign-in-again::backdrop { background: var(--background) }
-fieldset[name=code] { display: contents }

@@ -1,4 +1,4 @@
-// Scenes get their users from `joined`, `signed_in` and `join_by_form`, and from people.tests.
+// Scenes get their users from `joined` and `signed_in`, and from people.tests.
 import test_tabs { BrowserTab, css, open_tab }
 import server/scenarios {
   Checkpoint, Reply, TestClient, anonymous, as_user, becomes_true, checkpoint, last_as_reply, wait,
@@ -11,17 +11,7 @@ import ./people { invited }
 pub fn joined(name: Str) -> TestClient { joined_as(name, name) }
 
 // `name` makes their address, and `shown` is what they call themselves.
-pub fn joined_as(name: Str, shown: Str) -> TestClient {
-  if not anyone_may_join { return invited(name, shown: shown).0 }
-  since = checkpoint()
-  _ = post_join(name, none, shown: shown)
-  as_user(name).with_login(post_join(name, mailed_code(name, since), shown: shown))
-}
-
-fn post_join(name: Str, code: Text?, shown: Str? = none) -> Reply {
-  joining = Server.account.join(shown else name, "{name}@example.com", "a-password", code)
-  anonymous().post_call(joining)
-}
+pub fn joined_as(name: Str, shown: Str) -> TestClient { invited(name, shown: shown).0 }
 
 // Returns the code in the newest mail to them, which starts with that or with a link that ends in
 // it.
@@ -36,22 +26,6 @@ pub fn mailed_code(name: Str, since: Checkpoint) -> Text {
 pub fn signed_in(name: Str) -> TestClient {
   signing_in = Server.account.sign_in("{name}@example.com", "a-password")
   as_user(name).with_login(anonymous().post_call(signing_in))
-}
-
-pub fn join_by_form(tab: BrowserTab, name: Str) {
-  if not anyone_may_join {
-    _ = invited(name)
-    return sign_in_by_form(tab, name, "a-password")
-  }
-
-  tab.click("Create an account")
-  tab.type("Email", "{name}@example.com")
-  tab.type("Name", name)
-  tab.type("Password", "a-password")
-  since = checkpoint()
-  tab.click("Join")
-  tab.type("Code", mailed_code(name, since))
-  tab.click("Join")
 }
 
 pub fn sign_in_by_form(tab: BrowserTab, name: Str, password: Str) {
@@ -74,17 +48,6 @@ test "signing in takes the right password, which its owner can change" with scen
   })
 }
 
-test "nobody joins without the code that was mailed to their address" with scenarios {
-  play(() => {
-    since = checkpoint()
-    _ = post_join("ann", none)
-    code = if anyone_may_join { mailed_code("ann", since) } else { "" }
-    refusal = if anyone_may_join { "That code is wrong" } else { "You need an invitation" }
-    expect post_join("bo", code).contains(refusal)
-    expect anonymous().send(Server.account.sign_in("bo@example.com", "a-password")) fails _
-  })
-}
-
 test "a visitor is told to ask for an invitation, and can't create an account"
     with scenarios, test_tabs {
   play(() => {
@@ -92,13 +55,18 @@ test "a visitor is told to ask for an invitation, and can't create an account"
     expect tab.is_visible("Not a member yet? Ask the keeper for an invitation.")
     expect tab.texts(css("main button, main a")) == ["Sign in", "Forgot your password?"]
 
-    for code in [none, some(Text("123456"))] {
-      reply = post_join("cy", code)
+    for body in [
+      `{"name":"cy","email":"cy@example.com","password":"a-password","code":null}`,
+      `{"name":"cy","email":"cy@example.com","password":"a-password","code":""}`,
+      `{"name":"cy","email":"cy@example.com","password":"a-password","code":"123456"}`,
+    ] {
+      reply = anonymous().post("/_calls/account/join", body)
       expect reply.status() == 403 and reply.contains("You need an invitation")
     }
 
     wait(1h)
     expect since.outgoing_calls("MAIL").is_empty()
+    expect anonymous().send(Server.account.sign_in("cy@example.com", "a-password")) fails _
     expect signed_in("admin").send(Server.people.list()).size == 1
   })
 }

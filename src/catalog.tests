@@ -1,6 +1,6 @@
 import test_tabs { css, open_tab }
 import server/scenarios { anonymous }
-import ./account { join_by_form, joined, signed_in }
+import ./account { joined, sign_in_by_form, signed_in }
 import ./club { stocked_library }
 import ./main { play }
 import ./strains { oyster }
@@ -9,7 +9,8 @@ test "a newcomer finds an empty catalog, and a visitor is refused" with scenario
   play(() => {
     tab = open_tab("/")
     expect tab.is_visible("Living Culture Lending Library")
-    join_by_form(tab, "ann")
+    _ = joined("ann")
+    sign_in_by_form(tab, "ann", "a-password")
     expect tab.is_visible("The library has no cultures yet.")
     expect anonymous().send(Server.catalog.list()) fails e and e.kind is :signed_out
   })

@@ -55,7 +55,6 @@ pub fn add(edit router: backend.Router) {
   router.background(() => loans.end_lapsed_reservations())
   router.background(() => reminders.send_when_due())
   router.background(() => notice_mail.send_letters())
-  router.background(() => account_mail.send_codes(database))
   router.background(() => account_mail.send_links(database))
 }
 
