@@ -4,18 +4,19 @@ import server/scenarios { anonymous, Reply, TestClient }
 import server/two_worlds
 import ../share/strain { Strain }
 import ./accession
-import ./account { joined, signed_in }
-import ./club { batch, day, lend, loan, stocked_library, try_keepers_calls }
+import ./club {
+  batch, day, invited, joined, lend, loan, oyster, signed_in, stocked_library, try_keepers_calls,
+}
 import ./desk
 import ./holds
 import ./loans { Loan }
 import ./main { play }
 import ./masters
-import ./people { invited }
+import ./people
 import ./register
 import ./repayments
 import ./reports
-import ./strains { oyster }
+import ./strains
 import ./waiting
 
 // This fails if a member can see or change what's another's, or use what's only for the keeper. It

@@ -1,6 +1,5 @@
 import server/scenarios
-import ./account { joined }
-import ./club { batch, day, stocked_library }
+import ./club { batch, day, joined, stocked_library }
 import ./main { play }
 
 with scenarios

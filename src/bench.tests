@@ -1,7 +1,6 @@
 import test_tabs { css }
 import server/scenarios { becomes_true, wait }
-import ./account { joined }
-import ./club { lend, status_of, stocked_library }
+import ./club { joined, lend, status_of, stocked_library }
 import ./holds
 import ./loans
 import ./main { play }

@@ -1,9 +1,8 @@
 import test_tabs { css, open_tab }
 import server/scenarios { anonymous }
-import ./account { joined, sign_in_by_form, signed_in }
-import ./club { stocked_library }
+import ./club { joined, oyster, sign_in_by_form, signed_in, stocked_library }
 import ./main { play }
-import ./strains { oyster }
+import ./strains
 
 test "a newcomer finds an empty catalog, and a visitor is refused" with scenarios, test_tabs {
   play(() => {

@@ -2,15 +2,12 @@
 import test_tabs { css }
 import server/scenarios { checkpoint, last_as_reply, wait }
 import ./accession
-import ./club { batch, status_of }
+import ./club { batch, box, held, printed, reservations, set_disabled, status_of, told }
 import ./desk
-import ./holds { held }
-import ./kept_turns { reservations }
-import ./leavers { set_disabled }
+import ./holds
 import ./main { play }
 import ./moldy_line { Club, held_line, lid }
-import ./notices { told }
-import ./register { box, printed }
+import ./register
 import ./repayments
 
 with scenarios

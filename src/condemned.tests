@@ -1,16 +1,14 @@
 // What a condemned plate means for other holds, and for the loan that it was grown to repay.
 import server/scenarios { checkpoint, TestClient, wait }
 import ./bench
-import ./club { batch, lend, status_of }
-import ./confirmation { numbers }
+import ./club {
+  batch, condemned, confirm, forecast_counts, held, lend, reservations, set_disabled,
+  signed_in_after, status_of, told,
+}
 import ./desk
-import ./holds { held }
-import ./kept_turns { reservations }
-import ./leavers { set_disabled }
+import ./holds
 import ./main { play }
-import ./moldy_line { Club, condemned, confirm, days_later, grown_line, held_line, lid }
-import ./notices { told }
-import ./recovery { due_day }
+import ./moldy_line { Club, due_day, grown_line, held_line, lid }
 import ./register
 import ./repayments
 
@@ -51,7 +49,7 @@ test "a second confirmation neither stamps nor announces a plate that's already 
   play(() => {
     Club { keeper, cy, .. } = held_line()
     confirm(keeper, keeper.send(Server.holds.place(lid.d, "Mites")))
-    expect numbers(keeper, 1) == [2, 2, 1, 2, 1]
+    expect forecast_counts(keeper, 1) == [2, 2, 1, 2, 1]
     earlier = told(cy)
     confirm(keeper, 1)
     expect told(cy) == earlier and findings(cy, lid.d) == ["condemned 2"]
@@ -75,9 +73,9 @@ const setback =
 test "a condemned daughter has to be replaced, and her grower gets 14 days" {
   play(() => {
     grown_line().keeper.send(Server.repayments.pass(lid.e))
-    Club { keeper, ann, .. } = days_later(27)
+    (keeper, ann) = signed_in_after(24h * 27)
     hold = keeper.send(Server.holds.place(lid.e, "Mold"))
-    expect numbers(keeper, hold) == [1, 0, 0, 1, 5]
+    expect forecast_counts(keeper, hold) == [1, 0, 0, 1, 5]
     earlier = told(ann).size
     confirm(keeper, hold)
     expect status_of(ann, lid.e) is :discarded and condemned(ann) == [lid.e] and due_day(ann) == 41
@@ -103,7 +101,7 @@ test "a condemned daughter that has gone out neither counts nor puts off her gro
     expect status_of(bo, lid.e) is :written_off
       and told(ann).last() == "{setback} It has to be replaced."
     keeper.send(Server.repayments.pass(lid.f))
-    listed = days_later(30).ann.send(Server.bench.mine()).loans[0]
+    listed = signed_in_after(24h * 30).1.send(Server.bench.mine()).loans[0]
     expect listed.loan.status is :lent and listed.credits == 1 and listed.is_overdue
   })
 }
@@ -114,7 +112,7 @@ test "a grower who still has the daughter hears it all in one notice, and a spar
     has_spare = each(false, true)
     if has_spare { _ = ann.send(Server.repayments.register(lid.b, batch(1))) }
     hold = keeper.send(Server.holds.place(lid.e, "Mold"))
-    expect numbers(keeper, hold) == [0, 1, 0, 1, 5]
+    expect forecast_counts(keeper, hold) == [0, 1, 0, 1, 5]
     confirm(keeper, hold)
     expect told(ann).size == 2 and told(ann)[1].contains("LC-0008 has been rejected. {setback}")
     expect told(ann)[1].contains("replaced") != has_spare and due_day(ann) == 28

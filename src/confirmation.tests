@@ -1,16 +1,16 @@
 import tasks
 import test_tabs { css }
-import server/scenarios { checkpoint, last_as_reply, TestClient, wait }
+import server/scenarios { checkpoint, last_as_reply, wait }
 import ../share/plate { Status }
-import ./club { batch, loan, place_of, status_of }
+import ./club {
+  batch, box, condemned, confirm, discard, forecast_counts, held, loan, place_of, printed,
+  reservations, set_disabled, status_of, told,
+}
 import ./desk
-import ./holds { held }
-import ./kept_turns { discard, reservations }
-import ./leavers { set_disabled }
+import ./holds
 import ./main { play }
-import ./moldy_line { Club, condemned, confirm, grown_line, held_line, lid }
-import ./notices { told }
-import ./register { box, printed }
+import ./moldy_line { Club, grown_line, held_line, lid }
+import ./register
 import ./waiting
 import ./repayments
 import ./reports
@@ -19,16 +19,10 @@ with scenarios
 
 const ending = "Destroy any of these that you have at home, and anything grown from them that wasn't cleared. The keeper's finding: Trichoderma"
 
-// How many plates would be discarded and rejected, loans written off, members told and plates left.
-pub fn numbers(keeper: TestClient, id: Int) -> List<Int> {
-  it = keeper.send(Server.holds.review(id)).forecast
-  [it.discard_count, it.reject_count, it.write_off_count, it.told_count, it.clean_left]
-}
-
 test "confirming a hold condemns its eight plates, and ends what was pending on each" {
   play(() => {
     Club { keeper, bo, di, .. } = held_line()
-    expect numbers(keeper, 1) == [4, 2, 1, 3, 1]
+    expect forecast_counts(keeper, 1) == [4, 2, 1, 3, 1]
     confirm(keeper, 1)
     expect condemned(di) == List.filled_by(8, i => i + 2) and held(di).is_empty()
     expect [lid.a, lid.c, lid.g, lid.h].all(number => status_of(di, number) is :discarded)
@@ -103,7 +97,7 @@ test "a confirmation is refused, and changes nothing, if what it would do has ch
     } else {
       discard(keeper, lid.g)
       _ = keeper.send(Server.accession.transfer(lid.h, batch(1)))
-      expect numbers(keeper, 1) == [4, 2, 1, 3, 1]
+      expect forecast_counts(keeper, 1) == [4, 2, 1, 3, 1]
     }
 
     expect keeper.send(Server.confirmation.confirm(seen, "Mold")) fails e
@@ -118,7 +112,7 @@ test "cleared daughters and the debt that they settled outlast the confirmation"
     Club { keeper, ann, bo, .. } = held_line()
     for number in [lid.e, lid.f] { keeper.send(Server.holds.clear(1, number, "Clean")) }
     for number in [lid.e, lid.f] { keeper.send(Server.repayments.pass(number)) }
-    expect numbers(keeper, 1) == [4, 0, 0, 3, 3]
+    expect forecast_counts(keeper, 1) == [4, 0, 0, 3, 3]
     confirm(keeper, 1)
     expect condemned(ann) == [lid.a, lid.b, lid.c, lid.d, lid.g, lid.h]
     expect status_of(ann, lid.b) is :repaid and reservations(bo) == [(lid.f, 24h * 7)]

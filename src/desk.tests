@@ -1,11 +1,11 @@
 import test_tabs { BrowserTab, css }
 import server/scenarios { becomes_true, wait }
-import ./account { joined, joined_as, signed_in }
-import ./club { add_strain, batch, lend, status_of, stocked_library }
+import ./club {
+  add_strain, batch, box, joined, joined_as, lend, signed_in, status_of, stocked_library,
+}
 import ./holds
 import ./loans
 import ./main { play }
-import ./register { box }
 import ./repayments { two_daughters }
 import ./reports
 import ./waiting

@@ -3,13 +3,12 @@ import calls { Seen }
 import random
 import server/scenarios { TestClient, wait }
 import ./accession
-import ./account { joined }
 import ./bench
-import ./club { add_strain, batch, lend, stocked_library }
+import ./club { add_strain, batch, joined, lend, stocked_library, told }
 import ./desk
 import ./loans
 import ./main { play }
-import ./notices { told }
+import ./notices
 import ./repayments
 import ./reports
 import ./waiting

@@ -1,14 +1,13 @@
 // A held daughter that awaits inspection stays sealed at home, so her grower can't bring her in.
-import test_tabs { css }
+import test_tabs
 import server/scenarios { TestClient, wait }
-import ./account { signed_in }
-import ./bench
-import ./club { add_strain, batch, lend, loan_with_daughters, status_of }
+import ./club {
+  add_strain, advice, batch, confirm, is_overdue, lend, loan_with_daughters, replace_her,
+  signed_in_after, status_of, told,
+}
 import ./holds
 import ./loans
 import ./main { play }
-import ./moldy_line { confirm }
-import ./notices { told }
 import ./repayments
 
 with scenarios, test_tabs
@@ -22,27 +21,6 @@ fn one_passed_one_held() -> (TestClient, TestClient) {
   (keeper, ann)
 }
 
-// Returns the keeper and Ann, whose sessions may have ended meanwhile.
-pub fn days_later(count: Int) -> (TestClient, TestClient) {
-  wait(24h * count)
-  (signed_in("admin"), signed_in("ann"))
-}
-
-pub fn advice(member: TestClient) -> List<Text> {
-  tab = member.open_tab("/bench")
-  alerts = tab.texts(css(".loan-card .alert"))
-  tab.close()
-  alerts
-}
-
-pub fn is_overdue(member: TestClient) -> Bool {
-  member.send(Server.bench.mine()).loans[0].is_overdue
-}
-
-pub fn replace_her(more: Str) -> Text {
-  "A daughter is on hold, and needs a replacement. Keep it sealed and apart, and register {more}."
-}
-
 const bring_the_rest = "Bring in only the daughters that aren't on hold, for the keeper to inspect. There's no need to register more."
 
 const replacement_refusal = "You have an overdue loan, and one of its daughters is on hold. Register a replacement before you borrow again."
@@ -51,11 +29,11 @@ test "a borrower whose daughter is held is asked for a replacement, which repays
   play(() => {
     expect advice(one_passed_one_held().1) == [replace_her("1 more daughter")]
     wait(1m)
-    expect told(days_later(21).1).last()
+    expect told(signed_in_after(24h * 21).1).last()
       == "LC-0002 is nearly due. Please register 1 more daughter."
-    expect not is_overdue(days_later(21).1)
+    expect not is_overdue(signed_in_after(24h * 21).1)
 
-    (keeper, ann) = days_later(2)
+    (keeper, ann) = signed_in_after(24h * 2)
     expect is_overdue(ann) and advice(ann) == [replace_her("1 more daughter")]
     expect ann.send(Server.loans.reserve(7)) fails e and e.message == replacement_refusal
 
@@ -88,7 +66,7 @@ test "two held daughters need two replacements, but none while the borrowed plat
     _ = keeper.send(Server.holds.place(2, "Mold"))
     expect advice(ann)[0].starts_with("This plate is on hold.") and advice(ann).size == 1
     earlier = told(ann)
-    expect told(days_later(22).1) == earlier
+    expect told(signed_in_after(24h * 22).1) == earlier
   })
 }
 
@@ -98,7 +76,7 @@ test "a refusal asks for the replacement, whatever her other overdue loan lacks"
     lend(keeper, ann, 7)
     _ = add_strain(keeper, "Third")
     _ = ann.send(Server.repayments.register(7, batch(each(1, 2))))
-    expect days_later(44).1.send(Server.loans.reserve(10)) fails e
+    expect signed_in_after(24h * 44).1.send(Server.loans.reserve(10)) fails e
       and e.message == replacement_refusal
   })
 }

@@ -1,19 +1,12 @@
 import test_tabs { css }
-import server/scenarios { TestClient, wait }
+import server/scenarios { wait }
 import ./accession
-import ./account { joined }
-import ./catalog
-import ./club { batch, stocked_library }
-import ./kept_turns { discard }
+import ./club { batch, box, discard, held, joined, stocked_library }
 import ./main { play }
 import ./moldy_line { Club, held_line, lid }
-import ./register { box }
+import ./register
 
 with scenarios
-
-pub fn held(member: TestClient) -> List<Int> {
-  member.send(Server.catalog.strain(1)).plates.filter(it => it.is_held).map(it => it.number)
-}
 
 test "a hold covers the suspect and its descendants, even later ones, and nothing else" {
   play(() => {

@@ -3,45 +3,16 @@ import random
 import tasks
 import test_tabs { css }
 import server/scenarios { anonymous, checkpoint, kill, start, TestClient, wait }
-import ./account { mailed_code, signed_in }
-import ./leavers { set_disabled }
+import ./account
+import ./club {
+  accept, id_of, invite, invited, people_listed, Removal, remove, set_disabled, signed_in,
+}
 import ./main { play }
-import ./people { id_of, invited }
+import ./people
 import ./reset
 import ./roles { Role }
 
 with scenarios
-
-// Returns the code in their link.
-pub fn invite(keeper: TestClient, name: Str, role: Role = :member) -> Text {
-  since = checkpoint()
-  keeper.send(Server.people.invite(name, "{name}@example.com", role))
-  mailed_code(name, since)
-}
-
-// Returns whether the link worked.
-pub fn accept(code: Str) -> Bool {
-  anonymous().send(Server.reset.set_password(code, "a-password")) catch e {
-    expect e.code == "bad-link"
-    return false
-  }
-
-  true
-}
-
-// The names under People.
-pub fn listed(keeper: TestClient) -> List<Text> {
-  keeper.send(Server.people.list()).map(it => it.name)
-}
-
-pub type Removal = disabled | demoted
-
-pub fn remove(keeper: TestClient, name: Str, removal: Removal) {
-  match removal {
-    :disabled => set_disabled(keeper, name, true)
-    :demoted => keeper.send(Server.people.set_role(id_of(keeper, name), :member))
-  }
-}
 
 fn restore(keeper: TestClient, name: Str) {
   set_disabled(keeper, name, false)
@@ -61,7 +32,7 @@ test "disabling or demoting a keeper withdraws their invitations for good, and n
     remove(first, "kay", removal)
     if each(false, true) { restore(first, "kay") }
     expect not accept(xi) and not accept(yo)
-    expect listed(first) == ["Keeper", "kay", "zed", "wen"]
+    expect people_listed(first) == ["Keeper", "kay", "zed", "wen"]
 
     wait(1h)
     since = checkpoint()
@@ -83,7 +54,7 @@ test "an invitation is its last sender's, and disabling an ordinary member withd
     (_, _) = (invite(kay, "yo"), invite(first, "wen"))
     (yo, wen) = (invite(first, "yo"), invite(kay, "wen"))
     set_disabled(first, "zed", true)
-    expect listed(first) == ["Keeper", "kay", "zed", "yo", "wen"]
+    expect people_listed(first) == ["Keeper", "kay", "zed", "yo", "wen"]
     set_disabled(first, "kay", true)
     expect accept(yo) and not accept(wen)
   })
@@ -115,7 +86,7 @@ test "no invitation is left by what's under way as its sender is removed" {
     simulate(only: [], () => {
       replies = tasks.map_index(3, i => racing[i].send())
       expect replies[0].status() == 200 and replies.all(reply => reply.status() < 500)
-      expect listed(first)[2..] == if replies[1].status() == 200 { ["xi"] } else { [] }
+      expect people_listed(first)[2..] == if replies[1].status() == 200 { ["xi"] } else { [] }
     })
   })
 }

@@ -1,34 +1,20 @@
 // A member who couldn't collect their plate keeps their turn.
-import calls { Seen }
+import calls
 import tasks
-import server/scenarios { checkpoint, kill, start, TestClient, wait }
-import ./accession { Specimen }
-import ./account { joined }
-import ./bench
-import ./club { batch, loan, one_spare_plate, place_of, status_of, stocked_library }
+import server/scenarios { kill, start, wait }
+import ./accession
+import ./club {
+  batch, discard, joined, loan, one_spare_plate, place_of, reservations, status_of, stocked_library,
+  told,
+}
 import ./holds
 import ./loans
 import ./main { play }
-import ./notices { told }
 import ./waiting
 
 with scenarios
 
 const kept = "You've kept your turn on the waiting list."
-
-pub fn discard(keeper: TestClient, number: Int) {
-  seen = Seen.of(Specimen { number, status: status_of(keeper, number) })
-  keeper.send(Server.accession.discard(seen, "Dry"))
-}
-
-// Each plate that they've reserved, and how long they have to collect it, to the nearest hour.
-pub fn reservations(member: TestClient) -> List<(Int, Duration)> {
-  now = Moment.from_ms(checkpoint().at)
-  member.send(Server.bench.mine()).loans.filter(it => it.loan.status is :reserved).map(listed => {
-    left = (listed.loan.deadline else panic("a reservation has a deadline")) - now
-    (listed.number, 1h * ((left + 30m).ms() / 1h.ms()))
-  })
-}
 
 test "a member whose plate is discarded is told, and gets the next one" {
   play(() => {

@@ -1,9 +1,10 @@
 // Daughters that await inspection put off a late loan for 14 days at most.
 import test_tabs { css }
 import server/scenarios { TestClient, wait }
-import ./account { signed_in }
 import ./bench
-import ./club { add_strain, batch, lend, loan, one_spare_plate, status_of }
+import ./club {
+  add_strain, batch, is_overdue, lend, loan, one_spare_plate, signed_in_after, status_of,
+}
 import ./holds
 import ./loans
 import ./main { play }
@@ -19,14 +20,6 @@ fn borrow_and_register() -> (TestClient, TestClient) {
   expect ann.send(Server.repayments.register(2, batch(2))) == [6, 7]
   (keeper, ann)
 }
-
-// Returns the keeper and Ann, whose sessions will have ended meanwhile.
-fn signed_in_after(time: Duration) -> (TestClient, TestClient) {
-  wait(time)
-  (signed_in("admin"), signed_in("ann"))
-}
-
-fn is_overdue(member: TestClient) -> Bool { member.send(Server.bench.mine()).loans[0].is_overdue }
 
 const request =
   "Bring this plate's daughters in for the keeper to inspect. There's no need to register more."

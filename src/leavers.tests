@@ -1,16 +1,17 @@
 // Disabling a member ends their reservations, and most of their mail.
 import tasks
 import server/scenarios { checkpoint, TestClient, last_as_reply, wait }
-import ./account { signed_in }
 import ./bench
-import ./club { add_strain, batch, lend, loan, one_spare_plate, place_of, status_of }
+import ./club {
+  add_strain, batch, discard, id_of, lend, loan, one_spare_plate, place_of, reservations,
+  set_disabled, signed_in, status_of, told,
+}
 import ./desk
 import ./holds
-import ./kept_turns { discard, reservations }
 import ./loans
 import ./main { play }
-import ./notices { told }
-import ./people { id_of }
+import ./notices
+import ./people
 import ./repayments
 import ./reports
 import ./waiting
@@ -23,10 +24,6 @@ fn with_a_loan() -> (TestClient, TestClient, TestClient) {
   _ = add_strain(keeper, "Other")
   lend(keeper, ann, 4)
   (keeper, ann, bo)
-}
-
-pub fn set_disabled(keeper: TestClient, name: Str, is_disabled: Bool) {
-  keeper.send(Server.people.set_disabled(id_of(keeper, name), is_disabled))
 }
 
 test "a disabled member's reservations end for good, and their loan stands" {

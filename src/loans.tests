@@ -2,11 +2,12 @@ import tasks
 import server/scenarios { kill, start, TestClient, wait }
 import ../share/strain
 import ./accession { Specimen }
-import ./account { joined, signed_in }
-import ./club { batch, day, lend, loan, status_of, stocked_library }
+import ./club {
+  batch, day, joined, lend, loan, oyster, signed_in, signed_in_after, status_of, stocked_library,
+}
 import ./holds
 import ./main { play }
-import ./strains { oyster }
+import ./strains
 
 with scenarios
 
@@ -131,8 +132,7 @@ test "a member has one plate of a strain, and three in all, and none while they'
     for number in [5, 7] { ann.send(Server.loans.reserve(number)) }
     expect refusal(ann, Server.loans.reserve(9)).contains("three plates")
 
-    wait(24h * 29 + 1m)
-    (keeper_again, ann_again) = (signed_in("admin"), signed_in("ann"))
+    (keeper_again, ann_again) = signed_in_after(24h * 29 + 1m)
     expect refusal(ann_again, Server.loans.reserve(9)).contains("overdue")
     keeper_again.send(Server.loans.extend(loan(keeper_again, 3)))
     ann_again.send(Server.loans.reserve(9))

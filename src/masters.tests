@@ -3,15 +3,14 @@ import tasks
 import test_tabs { BrowserTab, css }
 import server/scenarios { kill, start, TestClient, wait }
 import ./accession
-import ./account { joined, signed_in }
 import ./catalog
-import ./club { add_strain, batch, lend, loan, place_of, status_of }
+import ./club {
+  add_strain, batch, confirm, discard, joined, lend, loan, masters_shown, place_of, reservations,
+  signed_in, status_of, told,
+}
 import ./holds
-import ./kept_turns { discard, reservations }
 import ./loans
 import ./main { play }
-import ./moldy_line { confirm }
-import ./notices { told }
 import ./register
 import ./repayments
 import ./samples
@@ -31,11 +30,6 @@ fn three_plates() -> (TestClient, TestClient, TestClient) {
   keeper = signed_in("admin")
   _ = add_strain(keeper, "Harbor Blue")
   (keeper, joined("ann"), joined("bo"))
-}
-
-// The masters of all the strains.
-pub fn masters_shown(viewer: TestClient) -> List<Int> {
-  viewer.send(Server.register.list()).filter(it => it.plate.is_master).map(it => it.plate.number)
 }
 
 fn to_lend(viewer: TestClient) -> Int {

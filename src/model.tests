@@ -7,17 +7,17 @@ import server/scenarios { checkpoint, kill, move_clock, Reply, start, TestClient
 import ../share/next_step { NextStep }
 import ../share/plate { Status }
 import ./accession { Specimen }
-import ./account { joined, signed_in }
 import ./bench
 import ./catalog
-import ./club { add_strain, batch, day, stocked_library }
-import ./confirmation { numbers }
+import ./club {
+  add_strain, batch, day, forecast_counts, id_of, joined, signed_in, stocked_library, told,
+}
+import ./confirmation
 import ./holds
 import ./loans { Loan }
 import ./main { play }
 import ./masters
-import ./notices { told }
-import ./people { id_of }
+import ./people
 import ./register
 import ./repayments
 import ./waiting
@@ -566,7 +566,7 @@ fn send(model: Model, keeper: TestClient, member: TestClient, step: Step, number
     :clear => keeper.post_call(Server.holds.clear(model.hold_over(number), number, "Clean"))
     :confirm => {
       if not model.holds.has(number) { return keeper.post_call(Server.holds.review(number)) }
-      expect numbers(keeper, number) == model.forecast(number)
+      expect forecast_counts(keeper, number) == model.forecast(number)
       seen = Seen.of(keeper.send(Server.holds.review(number)).forecast)
       keeper.post_call(Server.confirmation.confirm(seen, "Mold"))
     }

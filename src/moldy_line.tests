@@ -3,12 +3,10 @@
 //     O ─── A ─┬─ B ─── E, F    Ann has just collected B, and E and F await inspection.
 //              ├─ C             Bo has reserved C.
 //              └─ D ─── G, H    Cy borrowed D, and repaid it with G and H.
-import calls { Seen }
-import server/scenarios { TestClient, wait }
+import calls
+import server/scenarios { TestClient }
 import ./accession
-import ./account { joined, signed_in }
-import ./club { add_strain, batch, lend }
-import ./confirmation
+import ./club { add_strain, batch, joined, lend, loan, signed_in }
 import ./holds
 import ./loans
 import ./repayments
@@ -50,18 +48,10 @@ pub fn held_line() -> Club {
   club
 }
 
-// Signs everyone in again, since a session lasts only 30 days.
-pub fn days_later(count: Int) -> Club {
-  wait(24h * count)
-  (keeper, ann, bo) = (signed_in("admin"), signed_in("ann"), signed_in("bo"))
-  Club { keeper, ann, bo, cy: signed_in("cy"), di: signed_in("di") }
-}
-
-pub fn confirm(keeper: TestClient, id: Int) {
-  seen = Seen.of(keeper.send(Server.holds.review(id)).forecast)
-  keeper.send(Server.confirmation.confirm(seen, "Trichoderma"))
-}
-
-pub fn condemned(viewer: TestClient) -> List<Int> {
-  viewer.send(Server.register.list()).filter(it => it.plate.is_condemned).map(it => it.plate.number)
+// The day that Ann's loan of B is due, counting from its handover.
+pub fn due_day(viewer: TestClient) -> Int {
+  stamps = viewer.send(Server.register.record(lid.b)).stamps
+  lent = stamps.first_where(it => it.mark is :lent) else panic("it has been lent")
+  due = loan(viewer, lid.b).value.deadline else panic("it's still on loan")
+  (due - lent.at).ms() / 24h.ms()
 }

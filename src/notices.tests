@@ -1,20 +1,14 @@
 import test_tabs { css }
 import server/scenarios {
-  becomes_true, checkpoint, kill, last_as_reply, PeerResponse, set_peer, start, TestClient, wait,
+  becomes_true, checkpoint, kill, last_as_reply, PeerResponse, set_peer, start, wait,
 }
-import ./account { joined, signed_in }
-import ./club { batch, lend, loan, stocked_library }
+import ./club { joined, lend, loan, signed_in, stocked_library, told }
 import ./holds
 import ./loans
 import ./main { play }
 import ./repayments { two_daughters }
 
 with scenarios
-
-// What they've been told, oldest first.
-pub fn told(member: TestClient) -> List<Text> {
-  member.send(Server.notices.mine()).reversed().map(notice => notice.text)
-}
 
 test "a hold tells whoever has one of its plates, about their own plates only" {
   play(() => {

@@ -2,16 +2,15 @@
 import test_tabs { css }
 import server/scenarios { TestClient, wait }
 import ../share/topic { Topic }
-import ./club { add_strain, batch, loan, loan_with_daughters, status_of }
+import ./club {
+  add_strain, advice, batch, box, confirm, discard, is_overdue, loan, loan_with_daughters,
+  replace_her, signed_in_after, status_of, told,
+}
 import ./desk
-import ./held_daughters { advice, days_later, is_overdue, replace_her }
 import ./holds
-import ./kept_turns { discard }
 import ./loans
 import ./main { play }
-import ./moldy_line { confirm }
-import ./notices { told }
-import ./register { box }
+import ./notices
 import ./repayments
 import ./reports
 
@@ -61,7 +60,7 @@ test "a held daughter puts off the loan, until she's rejected" {
     early_keeper.send(Server.holds.lift(1, ""))
     expect advice(early_ann) == [replace_her("1 more daughter")]
 
-    (keeper, ann) = days_later(30)
+    (keeper, ann) = signed_in_after(24h * 30)
     expect not is_overdue(ann)
     keeper.send(Server.repayments.reject(d, "Mold"))
     expect is_overdue(ann) and advice(ann).is_empty()
@@ -73,11 +72,11 @@ test "a held daughter puts off the loan, until she's rejected" {
 test "an overdue member collects a plate that she reserved in time" {
   play(() => {
     _ = two_strains()
-    (_, early_ann) = days_later(42)
+    (_, early_ann) = signed_in_after(24h * 42)
     expect not is_overdue(early_ann)
     early_ann.send(Server.loans.reserve(x))
 
-    (keeper, ann) = days_later(2)
+    (keeper, ann) = signed_in_after(24h * 2)
     expect is_overdue(ann)
     keeper.send(Server.loans.hand_over(loan(keeper, x)))
     expect deadlines(ann) == ["Overdue since Mar 29, 2027", "Due May 12, 2027"]  // days 28 and 72
@@ -91,7 +90,7 @@ test "discarding a daughter that was held in the library makes a late loan overd
     _ = early_keeper.send(Server.holds.place(c, "Mold"))
     early_keeper.send(Server.repayments.pass(d))
 
-    (keeper, ann) = days_later(40)
+    (keeper, ann) = signed_in_after(24h * 40)
     expect not is_overdue(ann)
     discard(keeper, c)
     expect told(ann).last()

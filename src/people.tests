@@ -1,24 +1,9 @@
 import test_tabs { css, open_tab }
-import server/scenarios { TestClient, anonymous, checkpoint }
-import ./account { mailed_code, sign_in_by_form, signed_in }
-import ./club { one_spare_plate, place_of }
+import server/scenarios { anonymous, checkpoint }
+import ./club { id_of, invited, mailed_code, one_spare_plate, place_of, sign_in_by_form, signed_in }
 import ./main { play }
 import ./people
 import ./reset
-import ./roles { Role }
-
-// Returns someone whom the keeper has invited, and their account's id.
-pub fn invited(name: Str, role: Role = :member, shown: Str? = none) -> (TestClient, Text) {
-  (admin, since) = (signed_in("admin"), checkpoint())
-  admin.send(Server.people.invite(shown else name, "{name}@example.com", role))
-  anonymous().send(Server.reset.set_password(mailed_code(name, since), "a-password"))
-  (signed_in(name), id_of(admin, name))
-}
-
-pub fn id_of(keeper: TestClient, name: Str) -> Text {
-  everyone = keeper.send(Server.people.list())
-  copy (everyone.first_where(it => it.email == "{name}@example.com") else panic("not listed")).id
-}
 
 test "the keeper invites another keeper, demotes them, and disables them"
     with scenarios, test_tabs {

@@ -2,15 +2,14 @@
 import test_tabs { css }
 import server/scenarios
 import ../share/strain { Strain }
-import ./account { signed_in }
-import ./club { add_strain, batch, lend }
+import ./club { add_strain, batch, lend, oyster, signed_in }
 import ./holds
 import ./reports
 import ./repayments
 import ./waiting
 import ./main { play }
 import ./samples
-import ./strains { oyster }
+import ./strains
 
 with scenarios, test_tabs
 

@@ -1,23 +1,13 @@
 // A loan that a hold has set back gets time to recover.
 import server/scenarios { TestClient }
-import ./bench
-import ./club { loan, status_of }
+import ./club { is_overdue, signed_in_after, status_of, told }
 import ./holds
 import ./main { play }
-import ./moldy_line { Club, days_later, held_line, lid }
-import ./notices { told }
+import ./moldy_line { due_day, held_line, lid }
 import ./register
 import ./repayments
 
 with scenarios
-
-// The day that Ann's loan of B is due, counting from its handover.
-pub fn due_day(viewer: TestClient) -> Int {
-  stamps = viewer.send(Server.register.record(lid.b)).stamps
-  lent = stamps.first_where(it => it.mark is :lent) else panic("it has been lent")
-  due = loan(viewer, lid.b).value.deadline else panic("it's still on loan")
-  (due - lent.at).ms() / 24h.ms()
-}
 
 fn extension_count(viewer: TestClient) -> Int {
   viewer.send(Server.register.record(lid.b)).stamps.count(it => it.mark is :extended)
@@ -34,7 +24,7 @@ fn free_b(keeper: TestClient, id: Int) {
 test "a loan that's already due later keeps its date" {
   play(() => {
     _ = held_line()
-    Club { keeper, ann, .. } = days_later(10)
+    (keeper, ann) = signed_in_after(24h * 10)
     free_b(keeper, 1)
     expect due_day(ann) == 28 and extension_count(ann) == 0
     expect not told(ann).any(it => it.contains("now due"))
@@ -44,14 +34,14 @@ test "a loan that's already due later keeps its date" {
 test "a plate that's freed on day 40 is due on day 54, with a stamp, a notice and a reminder" {
   play(() => {
     held_line().keeper.send(Server.repayments.reject(lid.f, "Wet"))
-    Club { keeper, ann, .. } = days_later(40)
+    (keeper, ann) = signed_in_after(24h * 40)
     free_b(keeper, 1)
     expect due_day(ann) == 54 and extension_count(ann) == 1
-    expect not ann.send(Server.bench.mine()).loans[0].is_overdue
+    expect not is_overdue(ann)
     moved = "To give you time to recover, LC-0003 is now due in 14 days, on 2027-04-24 (UTC)."
     expect told(ann).last() == moved
-    expect told(days_later(6).ann).last() == moved
-    expect told(days_later(2).ann).last()
+    expect told(signed_in_after(24h * 6).1).last() == moved
+    expect told(signed_in_after(24h * 2).1).last()
       == "LC-0003 is nearly due. Please register 1 more daughter."
   })
 }
@@ -59,8 +49,8 @@ test "a plate that's freed on day 40 is due on day 54, with a stamp, a notice an
 test "the date doesn't move until the last hold on the plate is lifted" {
   play(() => {
     second = held_line().keeper.send(Server.holds.place(lid.b, "Mites"))
-    free_b(days_later(40).keeper, 1)
-    Club { keeper, ann, .. } = days_later(5)
+    free_b(signed_in_after(24h * 40).0, 1)
+    (keeper, ann) = signed_in_after(24h * 5)
     expect due_day(ann) == 28
     keeper.send(Server.holds.lift(second, ""))
     expect due_day(ann) == 59 and extension_count(ann) == 1
@@ -70,7 +60,7 @@ test "the date doesn't move until the last hold on the plate is lifted" {
 test "lifting a hold gives no time to a plate that was cleared from it earlier" {
   play(() => {
     held_line().keeper.send(Server.holds.clear(1, lid.b, "Clean"))
-    Club { keeper, ann, .. } = days_later(40)
+    (keeper, ann) = signed_in_after(24h * 40)
     keeper.send(Server.holds.lift(1, ""))
     expect due_day(ann) == 28
   })
@@ -79,7 +69,7 @@ test "lifting a hold gives no time to a plate that was cleared from it earlier" 
 test "freeing just a daughter gives no time, and nor does a lifting that repays the loan" {
   play(() => {
     _ = held_line()
-    Club { keeper, ann, .. } = days_later(40)
+    (keeper, ann) = signed_in_after(24h * 40)
     keeper.send(Server.holds.clear(1, lid.e, "Clean"))
     keeper.send(Server.repayments.pass(lid.e))
     expect due_day(ann) == 28

@@ -1,19 +1,13 @@
-import test_tabs { BrowserTab, css }
-import server/scenarios { TestClient }
+import test_tabs { css }
+import server/scenarios
 import ./accession
-import ./account { joined }
-import ./club { batch, day, stocked_library }
+import ./club { batch, box, day, joined, printed, stocked_library }
 import ./holds
 import ./loans
 import ./main { play }
 import ./repayments { two_daughters }
 
 with scenarios, test_tabs
-
-// Returns what's typed in one box of the accession form.
-pub fn box(tab: BrowserTab, label: Str) -> Text {
-  tab.texts(css(".box[aria-label=\"{label}\"] dd")).join("")
-}
 
 test "a record has the plate's pedigree, and a tree of its close family" {
   play(() => {
@@ -84,14 +78,6 @@ test "the form that's printed to go with a daughter doesn't say who grew it" {
     tab.set_printing(true)
     expect not tab.screen().contains("ann@example.com")
   })
-}
-
-pub fn printed(viewer: TestClient, number: Int) -> Text {
-  tab = viewer.open_tab("/plates/{number}")
-  tab.set_printing(true)
-  paper = tab.screen()
-  tab.close()
-  paper
 }
 
 test "whoever prints a record, it's the one that an outsider would print" {

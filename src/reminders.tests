@@ -1,9 +1,7 @@
 import server/scenarios { wait }
-import ./account { joined, signed_in }
-import ./club { batch, lend, loan, stocked_library }
+import ./club { batch, joined, lend, loan, signed_in, stocked_library, told }
 import ./loans
 import ./main { play }
-import ./notices { told }
 import ./repayments
 
 with scenarios

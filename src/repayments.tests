@@ -1,13 +1,12 @@
 import test_tabs { css }
-import server/scenarios { becomes_true, TestClient, wait }
-import ./accession { Specimen }
-import ./account { joined, signed_in }
+import server/scenarios { becomes_true, TestClient }
 import ./bench
-import ./club { batch, lend, loan, status_of, stocked_library }
+import ./club {
+  batch, discard, is_overdue, joined, lend, loan, signed_in_after, status_of, stocked_library, told,
+}
 import ./holds
 import ./loans
 import ./main { play }
-import ./notices { told }
 import ./register
 
 with scenarios
@@ -92,9 +91,7 @@ test "a daughter that's held after it passed settles nothing, until its last hol
 
     is_discarded = each(false, true)
     if is_discarded {
-      keeper.send(
-        Server.accession.discard(calls.Seen.of(Specimen { number: 5, status: :shelved }), "Mold")
-      )
+      discard(keeper, 5)
       expect told(ann).last()
         == "LC-0005 has been discarded, so it no longer counts towards your loan."
     }
@@ -116,13 +113,10 @@ test "the keeper's own transfers from a plate don't pay its borrower's debt" {
   })
 }
 
-fn is_overdue(member: TestClient) -> Bool { member.send(Server.bench.mine()).loans[0].is_overdue }
-
 test "a borrower isn't overdue while they're waiting for the keeper" {
   play(() => {
     _ = two_daughters()
-    wait(24h * 30)
-    (keeper, ann) = (signed_in("admin"), signed_in("ann"))
+    (keeper, ann) = signed_in_after(24h * 30)
     expect not is_overdue(ann)
     keeper.send(Server.repayments.reject(5, "Mold"))
     expect is_overdue(ann)
@@ -151,8 +145,7 @@ test "a borrower is told when a hold stops one of their daughters from counting"
 test "a held daughter that has left the library doesn't excuse a late loan" {
   play(() => {
     one_daughter_spoiled().0.send(Server.repayments.pass(6))
-    wait(24h * 30)
-    (keeper, ann) = (signed_in("admin"), signed_in("ann"))
+    (keeper, ann) = signed_in_after(24h * 30)
     expect is_overdue(ann)
     expect told(ann).last() == "LC-0003 is nearly due. Please register 1 more daughter."
     keeper.send(Server.holds.lift(1, ""))

@@ -1,13 +1,10 @@
 import test_tabs { css }
 import server/scenarios { TestClient }
-import ./account { joined }
-import ./club { lend, stocked_library }
+import ./club { id_of, joined, lend, stocked_library, told }
 import ./desk
 import ./holds
 import ./loans
 import ./main { play }
-import ./notices { told }
-import ./people { id_of }
 
 with scenarios
 

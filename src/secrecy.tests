@@ -4,17 +4,17 @@ import calls { Seen }
 import server/scenarios { anonymous, move_clock, Reply, TestClient, wait }
 import server/two_worlds
 import ../share/plate { Status }
-import ./accession { Specimen }
-import ./account { joined }
+import ./accession
 import ./bench
 import ./catalog
-import ./club { add_strain, batch, lend, loan, status_of, stocked_library, try_keepers_calls }
+import ./club {
+  add_strain, batch, confirm, discard, joined, lend, loan, status_of, stocked_library, told,
+  try_keepers_calls,
+}
 import ./desk
 import ./holds
 import ./loans { Loan }
 import ./main { play }
-import ./moldy_line { confirm }
-import ./notices { told }
 import ./people
 import ./repayments
 import ./reports
@@ -93,7 +93,7 @@ fn play_a_month(keeper: TestClient, cy: TestClient, cast: Cast) -> Reply {
   expect cast.late.send(Server.repayments.register(9, batch(1))) == [17]
 
   // The reservation of 12 lapses, and it goes to the member who is ahead of Cy on the list.
-  keeper.send(Server.accession.discard(Seen.of(Specimen { number: 13, status: :shelved }), "Dry"))
+  discard(keeper, 13)
   cast.no_show.send(Server.loans.reserve(12))
   for member in [copy cast.next_in_line, copy cy] { member.send(Server.waiting.join(4)) }
   _ = cy.send(Server.repayments.register(15, batch(2)))  // so that Cy is never overdue

@@ -1,35 +1,16 @@
 // A clearing or a lifting says nothing of a plate that's already rejected, discarded or condemned.
 import test_tabs { css }
-import server/scenarios { checkpoint, TestClient, wait }
+import server/scenarios { checkpoint, wait }
 import ./accession
-import ./catalog
-import ./club { batch, loan_with_daughters, status_of }
-import ./holds { held }
-import ./kept_turns { discard }
+import ./club {
+  batch, box, condemned, confirm, discard, held, loan_with_daughters, records_with, stamped_cleared,
+  status_of, told,
+}
+import ./holds
 import ./main { play }
-import ./moldy_line { condemned, confirm }
-import ./notices { told }
-import ./register { box, printed }
 import ./repayments
 
 with scenarios, test_tabs
-
-// The plates whose records have these words, which are the same on the screen and in print.
-pub fn records_with(viewer: TestClient, words: Str) -> List<Int> {
-  viewer.send(Server.catalog.strain(1)).plates.map(it => it.number).filter(number => {
-    tab = viewer.open_tab("/plates/{number}")
-    is_shown = tab.screen().contains(words)
-    tab.close()
-    expect printed(viewer, number).contains(words) == is_shown
-    is_shown
-  })
-}
-
-pub fn stamped_cleared(viewer: TestClient) -> List<Int> {
-  viewer.send(Server.catalog.strain(1)).plates.map(it => it.number).filter(number => {
-    viewer.send(Server.register.record(number)).stamps.any(it => it.mark is :cleared)
-  })
-}
 
 test "a rejected daughter leaves the hold with her branch, but isn't called clear" {
   set_time_limit(2m)

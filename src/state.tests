@@ -1,8 +1,8 @@
 // These tests break each rule on purpose. The mutations never do, so nothing else would notice if
 // a rule were weakened or removed.
 import time
+import ./club { oyster }
 
-const oyster = Strain { name: "Harbor Blue", species: "Oyster", fruits_from: 10, fruits_to: 18 }
 const notice = Notice { topic: :hold, plate: 5, text: "LC-0005, LC-0007", at: Moment.epoch() }
 const report = Report { plate: 5, observation: "Green", at: Moment.epoch() }
 const hold = Hold { suspect: 3, reason: "Mold", placed_at: Moment.epoch() }

@@ -1,14 +1,12 @@
 import random
 import test_tabs { css }
-import server/scenarios { TestClient }
-import ./account { joined, signed_in }
+import server/scenarios
+import ./club { joined, manes, oyster, saved_strain, signed_in }
 import ./main { play }
 import ./catalog
 import ./samples
 
 with scenarios
-
-pub const oyster = Strain { name: "Harbor Blue", species: "Oyster", fruits_from: 10, fruits_to: 18 }
 
 test "the keeper adds a strain, is stopped at a backwards range, and corrects it" with test_tabs {
   play(() => {
@@ -52,24 +50,6 @@ test "the keeper can correct the spelling of a species that two strains share" {
     _ = keeper.send(Server.strains.update(1, Edit.of(misspelled, oyster)))
     expect keeper.send(Server.catalog.list()).map(it => it.strain.species) == ["Oyster", "Oyster"]
   })
-}
-
-// Each of the catalog's buttons for a species with "mane" in it, and the strains that it shows.
-pub fn manes(viewer: TestClient) -> List<Text> {
-  tab = viewer.open_tab("/")
-  var found = List<Text>()
-  for index, label in tab.texts(css(".species button")) {
-    if not label.contains("mane") { continue }
-    tab.click(css(".species button:nth-of-type({index + 1})"))
-    found.push("{label}: {tab.texts(css(".strain-card h2")).join(", ")}")
-  }
-
-  tab.close()
-  found
-}
-
-pub fn saved_strain(keeper: TestClient, id: Int) -> Strain {
-  keeper.send(Server.catalog.strain(id)).strain
 }
 
 test "a curly apostrophe or a doubled space makes no new strain or species" with test_tabs {

@@ -5,24 +5,22 @@
 // Ann's loan of 2 was written off with "Moved away", and she has reserved 3. Cy reserved 4, and
 // still has it though he was then disabled. Bo is on the waiting list.
 import calls { Edit }
-import test_tabs { css }
+import test_tabs
 import server/scenarios { TestClient, wait }
 import ../share/strain { Strain }
-import ./account { signed_in }
-import ./club { loan, place_of, status_of }
-import ./holds { held }
-import ./invitations { accept, invite, listed, Removal, remove }
-import ./kept_turns { discard }
-import ./leavers { set_disabled }
+import ./club {
+  accept, condemned, confirm, discard, held, id_of, invite, loan, manes, masters_shown,
+  people_listed, place_of, records_with, Removal, remove, saved_strain, set_disabled, signed_in,
+  stamped_cleared, status_of, told,
+}
+import ./holds
 import ./loans
 import ./main { play_on }
-import ./masters { masters_shown }
-import ./moldy_line { condemned, confirm, lid }
-import ./notices { told }
-import ./people { id_of }
+import ./masters
+import ./moldy_line { lid }
+import ./people
 import ./register
-import ./spoiled { records_with, stamped_cleared }
-import ./strains { manes, saved_strain }
+import ./strains
 
 with scenarios
 
@@ -138,7 +136,7 @@ test "an invitation with no known sender is withdrawn when any keeper is disable
     newer = invite(keeper, "yo")
     remove(keeper, each("kay", "lee"), removal)
     expect not accept(link_of_xi) and not accept(link_of_wen) and accept(newer)
-    expect listed(keeper) == ["Keeper", "ann", "kay", "lee", "yo"]
+    expect people_listed(keeper) == ["Keeper", "ann", "kay", "lee", "yo"]
   })
 }
 

@@ -2,16 +2,16 @@ import test_tabs { css }
 import server/scenarios { TestClient, wait }
 import ../share/strain
 import ./accession
-import ./account { joined, signed_in }
 import ./bench
-import ./club { batch, day, lend, loan, status_of, stocked_library }
+import ./club {
+  batch, day, invited, joined, lend, loan, oyster, signed_in, status_of, stocked_library, told,
+}
 import ./holds
 import ./loans
 import ./main { play }
-import ./notices { told }
-import ./people { invited }
+import ./people
 import ./repayments
-import ./strains { oyster }
+import ./strains
 
 with scenarios
 

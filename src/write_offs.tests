@@ -2,12 +2,13 @@
 import test_tabs { css }
 import server/scenarios { anonymous, checkpoint, wait }
 import server/two_worlds
-import ./account { joined }
-import ./club { batch, lend, loan, one_spare_plate, stocked_library, try_keepers_calls }
+import ./club {
+  batch, box, joined, lend, loan, one_spare_plate, stocked_library, try_keepers_calls,
+}
 import ./holds
 import ./loans
 import ./main { play }
-import ./register { box }
+import ./register
 import ./repayments
 
 with scenarios
