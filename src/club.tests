@@ -149,15 +149,17 @@ pub fn one_spare_plate() -> (TestClient, TestClient, TestClient) {
   (keeper, ann, bo)
 }
 
-// Returns the keeper and Ann, who has just borrowed 2. Its daughters await inspection.
+// Returns the keeper and Ann, who has just borrowed 2. Its daughters await inspection, and a
+// second strain has plates to lend.
 //
-//     1 ─┬─ 2 ─── 4, 5
-//        └─ 3
+//     1 ─┬─ 2 ─── 4, 5        6 ─┬─ 7
+//        └─ 3                    └─ 8
 pub fn loan_with_daughters() -> (TestClient, TestClient) {
   (keeper, ann) = (signed_in("admin"), joined("ann"))
   _ = add_strain(keeper, "Harbor Blue")
   lend(keeper, ann, 2)
   expect ann.send(Server.repayments.register(2, batch(2))) == [4, 5]
+  _ = add_strain(keeper, "Other")
   (keeper, ann)
 }
 

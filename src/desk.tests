@@ -1,12 +1,13 @@
 import test_tabs { BrowserTab, css }
 import server/scenarios { becomes_true, wait }
 import ./club {
-  add_strain, batch, box, joined, joined_as, lend, signed_in, status_of, stocked_library,
+  add_strain, batch, box, joined, joined_as, lend, loan_with_daughters, signed_in, status_of,
+  stocked_library,
 }
 import ./holds
 import ./loans
 import ./main { play }
-import ./repayments { two_daughters }
+import ./repayments
 import ./reports
 import ./waiting
 
@@ -37,15 +38,15 @@ test "the keeper hands a plate over, and isn't offered one that's held" {
 
 test "the keeper inspects two daughters" {
   play(() => {
-    (keeper, ann) = two_daughters()
+    (keeper, ann) = loan_with_daughters()
     tab = keeper.open_tab("/desk")
     expect tab.count(css("li"), showing: "Grown by ann") == 2
-    tab.click("Pass LC-0005")
-    tab.click("Reject LC-0006")
+    tab.click("Pass LC-0004")
+    tab.click("Reject LC-0005")
     tab.type("Reason", "Wet spot")
     tab.click("Reject it")
     expect tab.is_visible("No daughters are waiting.") and tab.is_visible("1 of 2 repaid")
-    expect status_of(ann, 5) is :shelved and status_of(ann, 6) is :rejected
+    expect status_of(ann, 4) is :shelved and status_of(ann, 5) is :rejected
   })
 }
 
@@ -69,15 +70,15 @@ test "a loan shows as overdue after its day, and the keeper writes it off" {
 
 test "a record names its borrower and its grower only to them and the keeper" {
   play(() => {
-    ((keeper, ann), bo) = (two_daughters(), joined("bo"))
+    ((keeper, ann), bo) = (loan_with_daughters(), joined("bo"))
     for (viewer, name) in [
       (keeper, "ann@example.com (ann)"),
       (ann, "You"),
       (bo, "Known to the keeper"),
     ] {
-      tab = viewer.open_tab("/plates/3")
+      tab = viewer.open_tab("/plates/2")
       expect box(tab, "Borrower") == name and box(tab, "Grown by") == "The library"
-      tab.visit("/plates/5")
+      tab.visit("/plates/4")
       expect box(tab, "Borrower") == "None" and box(tab, "Grown by") == name
     }
   })

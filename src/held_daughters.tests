@@ -12,12 +12,11 @@ import ./repayments
 
 with scenarios, test_tabs
 
-// Of Ann's daughters, 4 has passed and 5 is under hold 1. Another strain has the plates 6 to 8.
+// Of Ann's daughters, 4 has passed and 5 is under hold 1.
 fn one_passed_one_held() -> (TestClient, TestClient) {
   (keeper, ann) = loan_with_daughters()
   keeper.send(Server.repayments.pass(4))
   _ = keeper.send(Server.holds.place(5, "Mold"))
-  _ = add_strain(keeper, "Other")
   (keeper, ann)
 }
 

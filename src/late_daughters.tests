@@ -1,9 +1,10 @@
 // Daughters that await inspection put off a late loan for 14 days at most.
 import test_tabs { css }
-import server/scenarios { TestClient, wait }
+import server/scenarios { wait }
 import ./bench
 import ./club {
-  add_strain, batch, is_overdue, lend, loan, one_spare_plate, signed_in_after, status_of,
+  add_strain, batch, is_overdue, joined, lend, loan, loan_with_daughters, signed_in_after,
+  status_of,
 }
 import ./holds
 import ./loans
@@ -12,15 +13,6 @@ import ./repayments
 
 with scenarios, test_tabs
 
-// Ann borrows plate 2, and registers 6 and 7 at once. Another strain has the plates from 3 to 5.
-fn borrow_and_register() -> (TestClient, TestClient) {
-  (keeper, ann, _) = one_spare_plate()
-  _ = add_strain(keeper, "Other")
-  keeper.send(Server.loans.hand_over(loan(keeper, 2)))
-  expect ann.send(Server.repayments.register(2, batch(2))) == [6, 7]
-  (keeper, ann)
-}
-
 const request =
   "Bring this plate's daughters in for the keeper to inspect. There's no need to register more."
 
@@ -28,7 +20,7 @@ const refusal = "You have an overdue loan. Bring its daughters in for inspection
 
 test "a borrower who never brings their daughters in is overdue, and is asked to bring them" {
   play(() => {
-    _ = borrow_and_register()
+    _ = loan_with_daughters()
     (keeper, ann) = signed_in_after(1_031h)
     early = ann.open_tab("/bench")
     expect early.texts(css(".deadline")) == ["Due Mar 29, 2027"] and early.is_visible(request)
@@ -37,9 +29,9 @@ test "a borrower who never brings their daughters in is overdue, and is asked to
     wait(2h)
     tab = ann.open_tab("/bench")
     expect tab.is_visible("Overdue since Mar 29, 2027") and tab.is_visible(request)
-    tab.visit("/plates/4")
-    expect tab.is_visible(refusal) and not tab.is_visible("Reserve LC-0004")
-    expect ann.send(Server.loans.reserve(4)) fails e and e.message == refusal
+    tab.visit("/plates/7")
+    expect tab.is_visible(refusal) and not tab.is_visible("Reserve LC-0007")
+    expect ann.send(Server.loans.reserve(7)) fails e and e.message == refusal
 
     desk = keeper.open_tab("/desk")
     expect desk.is_visible("Overdue since Mar 29, 2027") and desk.texts(css(".stats dd"))[2] == "1"
@@ -48,35 +40,36 @@ test "a borrower who never brings their daughters in is overdue, and is asked to
 
 test "registering other daughters doesn't restart the time" {
   play(() => {
-    _ = borrow_and_register()
+    _ = loan_with_daughters()
     (keeper, ann) = signed_in_after(1_033h)
-    for number in [6, 7] { keeper.send(Server.repayments.reject(number, "Never came")) }
-    expect ann.send(Server.loans.reserve(4)) fails e
+    for number in [4, 5] { keeper.send(Server.repayments.reject(number, "Never came")) }
+    expect ann.send(Server.loans.reserve(7)) fails e
       and e.message.contains("Register its daughters")
     expect not ann.open_tab("/bench").is_visible(request)
 
     _ = ann.send(Server.repayments.register(2, batch(2)))
     expect is_overdue(ann)
-    expect ann.send(Server.loans.reserve(4)) fails e and e.message == refusal
+    expect ann.send(Server.loans.reserve(7)) fails e and e.message == refusal
   })
 }
 
 test "late daughters still repay the loan, once both have passed" {
   play(() => {
-    _ = borrow_and_register()
+    _ = loan_with_daughters()
     (keeper, ann) = signed_in_after(1_033h)
-    keeper.send(Server.repayments.pass(6))
+    keeper.send(Server.repayments.pass(4))
+    joined("bo").send(Server.loans.reserve(4))
     expect is_overdue(ann)
-    expect ann.send(Server.loans.reserve(4)) fails e and e.message == refusal
-    keeper.send(Server.repayments.pass(7))
+    expect ann.send(Server.loans.reserve(7)) fails e and e.message == refusal
+    keeper.send(Server.repayments.pass(5))
     expect status_of(ann, 2) is :repaid
-    ann.send(Server.loans.reserve(4))
+    ann.send(Server.loans.reserve(7))
   })
 }
 
 test "an extension moves the due date, and the limit with it" {
   play(() => {
-    _ = borrow_and_register()
+    _ = loan_with_daughters()
     (keeper, ann) = signed_in_after(1_033h)
     keeper.send(Server.loans.extend(loan(keeper, 2)))
     tab = ann.open_tab("/bench")
@@ -89,9 +82,9 @@ test "an extension moves the due date, and the limit with it" {
 
 test "a hold on the borrowed plate still excuses the loan, but one on a late daughter doesn't" {
   play(() => {
-    _ = borrow_and_register()
+    _ = loan_with_daughters()
     (keeper, ann) = signed_in_after(1_033h)
-    _ = keeper.send(Server.holds.place(6, "Mold"))
+    _ = keeper.send(Server.holds.place(4, "Mold"))
     expect is_overdue(ann)
     _ = keeper.send(Server.holds.place(2, "Mold"))
     listed = ann.send(Server.bench.mine()).loans[0]
@@ -101,21 +94,22 @@ test "a hold on the borrowed plate still excuses the loan, but one on a late dau
 
 test "a daughter that has passed, and is held in the library, puts off the loan with no limit" {
   play(() => {
-    (keeper, _) = borrow_and_register()
-    keeper.send(Server.repayments.pass(6))
-    _ = keeper.send(Server.holds.place(6, "Mold"))
-    keeper.send(Server.repayments.pass(7))
+    (keeper, _) = loan_with_daughters()
+    keeper.send(Server.repayments.pass(4))
+    joined("bo").send(Server.loans.reserve(4))
+    _ = keeper.send(Server.holds.place(4, "Mold"))
+    keeper.send(Server.repayments.pass(5))
     expect not is_overdue(signed_in_after(24h * 90).1)
   })
 }
 
 test "someone with two overdue loans is asked to register if either is short of daughters" {
   play(() => {
-    (keeper, early) = borrow_and_register()
-    lend(keeper, early, 4)
+    (keeper, early) = loan_with_daughters()
+    lend(keeper, early, 7)
     _ = add_strain(keeper, "Third")
     (_, ann) = signed_in_after(1_033h)
-    expect ann.send(Server.loans.reserve(9)) fails e
+    expect ann.send(Server.loans.reserve(10)) fails e
       and e.message.contains("Register its daughters")
     expect ann.send(Server.bench.mine()).loans.map(it => it.next_step)
       == [some(:bring_all), some(:register(2))]

@@ -2,25 +2,25 @@ import test_tabs { css }
 import server/scenarios {
   becomes_true, checkpoint, kill, last_as_reply, PeerResponse, set_peer, start, wait,
 }
-import ./club { joined, lend, loan, signed_in, stocked_library, told }
+import ./club { joined, lend, loan, loan_with_daughters, signed_in, stocked_library, told }
 import ./holds
 import ./loans
 import ./main { play }
-import ./repayments { two_daughters }
+import ./repayments
 
 with scenarios
 
 test "a hold tells whoever has one of its plates, about their own plates only" {
   play(() => {
-    ((keeper, ann), bo, cy) = (two_daughters(), joined("bo"), joined("cy"))
-    lend(keeper, cy, 4)
-    keeper.send(Server.repayments.pass(5))
-    bo.send(Server.loans.reserve(5))
-    expect keeper.send(Server.holds.plan(5)).choices.map(it => it.holder_count) == [3, 2, 1]
+    ((keeper, ann), bo, cy) = (loan_with_daughters(), joined("bo"), joined("cy"))
+    lend(keeper, cy, 3)
+    keeper.send(Server.repayments.pass(4))
+    bo.send(Server.loans.reserve(4))
+    expect keeper.send(Server.holds.plan(4)).choices.map(it => it.holder_count) == [3, 2, 1]
 
-    _ = keeper.send(Server.holds.place(3, "Green mold"))
-    expect told(ann).size == 2 and told(ann)[1].starts_with("Hold 1 covers LC-0003, LC-0006.")
-    expect told(bo).size == 1 and told(bo)[0].starts_with("Hold 1 covers LC-0005.")
+    _ = keeper.send(Server.holds.place(2, "Green mold"))
+    expect told(ann).size == 2 and told(ann)[1].starts_with("Hold 1 covers LC-0002, LC-0005.")
+    expect told(bo).size == 1 and told(bo)[0].starts_with("Hold 1 covers LC-0004.")
     expect told(bo)[0].ends_with("Green mold")
     expect told(cy).is_empty() and told(keeper).is_empty()
   })
@@ -28,17 +28,17 @@ test "a hold tells whoever has one of its plates, about their own plates only" {
 
 test "someone who has repaid is still warned, and is only cleared when the last hold is lifted" {
   play(() => {
-    (keeper, ann) = two_daughters()
-    for number in [5, 6] { keeper.send(Server.repayments.pass(number)) }
-    expect told(ann)[2] == "Your loan of LC-0003 is repaid. Thank you!"
+    (keeper, ann) = loan_with_daughters()
+    for number in [4, 5] { keeper.send(Server.repayments.pass(number)) }
+    expect told(ann)[2] == "Your loan of LC-0002 is repaid. Thank you!"
 
     (wide, narrow) =
-      (keeper.send(Server.holds.place(1, "Mold")), keeper.send(Server.holds.place(3, "Mites")))
+      (keeper.send(Server.holds.place(1, "Mold")), keeper.send(Server.holds.place(2, "Mites")))
     keeper.send(Server.holds.lift(wide, ""))
     keeper.send(Server.holds.lift(narrow, ""))
-    expect told(ann)[3].starts_with("Hold 1 covers LC-0003.")
-    expect told(ann)[5] == "Hold 1 has been lifted, but another hold still covers LC-0003."
-    expect told(ann)[6] == "Hold 2 has been lifted, which clears LC-0003."
+    expect told(ann)[3].starts_with("Hold 1 covers LC-0002.")
+    expect told(ann)[5] == "Hold 1 has been lifted, but another hold still covers LC-0002."
+    expect told(ann)[6] == "Hold 2 has been lifted, which clears LC-0002."
   })
 }
 
@@ -62,14 +62,14 @@ test "a member is told when their reservation ends, unless they ended it" {
 test "the header counts unread notices, and one that comes late isn't marked as read"
     with test_tabs {
   play(() => {
-    (keeper, ann) = two_daughters()
-    keeper.send(Server.repayments.reject(5, "Wet spot"))
+    (keeper, ann) = loan_with_daughters()
+    keeper.send(Server.repayments.reject(4, "Wet spot"))
     (tab, unread) = (ann.open_tab("/notices"), css("nav [href='/notices'] .count"))
     expect tab.texts(unread) == ["1"] and tab.has_text(css(".notice"), "Wet spot")
 
     tab.set_network(:late_request(2s))
     tab.click("Mark all as read")
-    _ = keeper.send(Server.holds.place(6, "Mold"))
+    _ = keeper.send(Server.holds.place(5, "Mold"))
     tab.set_network(:ok)
     wait(20s)
     expect tab.count(css(".notice")) == 2 and tab.count(css(".unread.urgent")) == 1
@@ -129,9 +129,9 @@ test "a letter that has been refused for two weeks is given up" {
 
 test "a grower is warned about a daughter that was rejected, which they may still have" {
   play(() => {
-    (keeper, ann) = two_daughters()
-    keeper.send(Server.repayments.reject(5, "Wet spot"))
-    _ = keeper.send(Server.holds.place(5, "Bacteria"))
-    expect told(ann)[1].starts_with("Hold 1 covers LC-0005.")
+    (keeper, ann) = loan_with_daughters()
+    keeper.send(Server.repayments.reject(4, "Wet spot"))
+    _ = keeper.send(Server.holds.place(4, "Bacteria"))
+    expect told(ann)[1].starts_with("Hold 1 covers LC-0004.")
   })
 }

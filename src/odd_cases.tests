@@ -1,10 +1,10 @@
-// Cases in which several rules meet. Each starts from `loan_with_daughters`, with a second strain.
+// Cases in which several rules meet.
 import test_tabs { css }
 import server/scenarios { TestClient, wait }
 import ../share/topic { Topic }
 import ./club {
-  add_strain, advice, batch, box, confirm, discard, is_overdue, loan, loan_with_daughters,
-  replace_her, signed_in_after, status_of, told,
+  advice, batch, box, confirm, discard, is_overdue, loan, loan_with_daughters, replace_her,
+  signed_in_after, status_of, told,
 }
 import ./desk
 import ./holds
@@ -24,12 +24,6 @@ const c = 4
 const d = 5
 const x = 7
 
-fn two_strains() -> (TestClient, TestClient) {
-  (keeper, ann) = loan_with_daughters()
-  _ = add_strain(keeper, "Other")
-  (keeper, ann)
-}
-
 fn plates_on_hold(keeper: TestClient) -> Text {
   keeper.open_tab("/desk").texts(css(".stats dd"))[3]
 }
@@ -38,7 +32,7 @@ fn deadlines(member: TestClient) -> List<Text> { member.open_tab("/bench").texts
 
 test "held daughters count towards the six that can await inspection" {
   play(() => {
-    (keeper, ann) = two_strains()
+    (keeper, ann) = loan_with_daughters()
     more = ann.send(Server.repayments.register(a, batch(4)))
     for number in [c] + more { _ = keeper.send(Server.holds.place(number, "Mold")) }
     expect advice(ann) == [replace_her("1 more daughter")]
@@ -55,7 +49,7 @@ test "held daughters count towards the six that can await inspection" {
 
 test "a held daughter puts off the loan, until she's rejected" {
   play(() => {
-    (early_keeper, early_ann) = two_strains()
+    (early_keeper, early_ann) = loan_with_daughters()
     for number in [c, d] { _ = early_keeper.send(Server.holds.place(number, "Mold")) }
     early_keeper.send(Server.holds.lift(1, ""))
     expect advice(early_ann) == [replace_her("1 more daughter")]
@@ -71,7 +65,7 @@ test "a held daughter puts off the loan, until she's rejected" {
 
 test "an overdue member collects a plate that she reserved in time" {
   play(() => {
-    _ = two_strains()
+    _ = loan_with_daughters()
     (_, early_ann) = signed_in_after(24h * 42)
     expect not is_overdue(early_ann)
     early_ann.send(Server.loans.reserve(x))
@@ -85,7 +79,7 @@ test "an overdue member collects a plate that she reserved in time" {
 
 test "discarding a daughter that was held in the library makes a late loan overdue at once" {
   play(() => {
-    (early_keeper, _) = two_strains()
+    (early_keeper, _) = loan_with_daughters()
     early_keeper.send(Server.repayments.pass(c))
     _ = early_keeper.send(Server.holds.place(c, "Mold"))
     early_keeper.send(Server.repayments.pass(d))
@@ -101,7 +95,7 @@ test "discarding a daughter that was held in the library makes a late loan overd
 
 test "a lifting first names the plates that are clear, and then those that another hold covers" {
   play(() => {
-    (keeper, ann) = two_strains()
+    (keeper, ann) = loan_with_daughters()
     for number in [o, c] { _ = keeper.send(Server.holds.place(number, "Mold")) }
     keeper.send(Server.holds.lift(1, ""))
     expect ann.send(Server.notices.mine()).reversed()[2..].map(it => it.topic)
@@ -116,7 +110,7 @@ test "a lifting first names the plates that are clear, and then those that anoth
 
 test "a plate that's cleared from one hold and condemned by another shows both findings" {
   play(() => {
-    (keeper, ann) = two_strains()
+    (keeper, ann) = loan_with_daughters()
     _ = keeper.send(Server.holds.place(o, "Mites"))
     _ = keeper.send(Server.holds.place(a, "Mold"))
     keeper.send(Server.holds.clear(1, d, "Tested clean"))
@@ -143,7 +137,7 @@ test "a plate that's cleared from one hold and condemned by another shows both f
 
 test "a plate that was already condemned shows a second confirmation's finding, with no stamp" {
   play(() => {
-    (keeper, ann) = two_strains()
+    (keeper, ann) = loan_with_daughters()
     for number in [o, a] { _ = keeper.send(Server.holds.place(number, "Mold")) }
     for id in [2, 1] { confirm(keeper, id) }
 
@@ -160,7 +154,7 @@ test "a plate that was already condemned shows a second confirmation's finding, 
 
 test "a reported daughter repays a loan, and the hold that answers the report doesn't reopen it" {
   play(() => {
-    (keeper, ann) = two_strains()
+    (keeper, ann) = loan_with_daughters()
     ann.send(Server.reports.send(c, "Green"))
     for number in [c, d] { keeper.send(Server.repayments.pass(number)) }
     open = keeper.send(Server.desk.overview()).reports

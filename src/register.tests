@@ -1,11 +1,11 @@
 import test_tabs { css }
 import server/scenarios
 import ./accession
-import ./club { batch, box, day, joined, printed, stocked_library }
+import ./club { batch, box, day, joined, loan_with_daughters, printed, stocked_library }
 import ./holds
 import ./loans
 import ./main { play }
-import ./repayments { two_daughters }
+import ./repayments
 
 with scenarios, test_tabs
 
@@ -73,7 +73,7 @@ test "the register can be narrowed to the plates that are on hold" {
 
 test "the form that's printed to go with a daughter doesn't say who grew it" {
   play(() => {
-    tab = two_daughters().0.open_tab("/plates/5")
+    tab = loan_with_daughters().0.open_tab("/plates/4")
     expect box(tab, "Grown by") == "ann@example.com (ann)"
     tab.set_printing(true)
     expect not tab.screen().contains("ann@example.com")
@@ -83,12 +83,12 @@ test "the form that's printed to go with a daughter doesn't say who grew it" {
 test "whoever prints a record, it's the one that an outsider would print" {
   set_time_limit(5m)
   play(() => {
-    ((keeper, ann), bo, outsider) = (two_daughters(), joined("bo"), joined("cy"))
-    keeper.send(Server.repayments.pass(5))
-    bo.send(Server.loans.reserve(5))
+    ((keeper, ann), bo, outsider) = (loan_with_daughters(), joined("bo"), joined("cy"))
+    keeper.send(Server.repayments.pass(4))
+    bo.send(Server.loans.reserve(4))
 
     // These have neither a borrower nor a grower, a borrower, both, and a grower.
-    for number in [1, 3, 5, 6] {
+    for number in [1, 2, 4, 5] {
       public = printed(outsider, number)
       expect public.contains("LC-000{number}")
       for insider in [copy keeper, copy ann, copy bo] { expect printed(insider, number) == public }

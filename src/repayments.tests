@@ -2,7 +2,8 @@ import test_tabs { css }
 import server/scenarios { becomes_true, TestClient }
 import ./bench
 import ./club {
-  batch, discard, is_overdue, joined, lend, loan, signed_in_after, status_of, stocked_library, told,
+  batch, discard, is_overdue, joined, lend, loan, loan_with_daughters, signed_in_after, status_of,
+  stocked_library, told,
 }
 import ./holds
 import ./loans
@@ -10,14 +11,6 @@ import ./main { play }
 import ./register
 
 with scenarios
-
-// Returns the keeper, and Ann, who has borrowed plate 3 and registered its daughters 5 and 6.
-pub fn two_daughters() -> (TestClient, TestClient) {
-  (keeper, ann) = (stocked_library(), joined("ann"))
-  lend(keeper, ann, 3)
-  expect ann.send(Server.repayments.register(3, batch(2))) == [5, 6]
-  (keeper, ann)
-}
 
 test "a member repays a loan, and a rejected daughter doesn't count" with test_tabs {
   play(() => {
@@ -49,55 +42,55 @@ test "a member repays a loan, and a rejected daughter doesn't count" with test_t
 
 test "only its borrower registers a plate's daughters, and only the keeper inspects them, once" {
   play(() => {
-    ((keeper, ann), bo) = (two_daughters(), joined("bo"))
-    bo.send(Server.loans.reserve(4))
+    ((keeper, ann), bo) = (loan_with_daughters(), joined("bo"))
+    bo.send(Server.loans.reserve(3))
     for other in [copy bo, copy keeper] {
-      expect other.send(Server.repayments.register(3, batch(1))) fails e and e.kind is :forbidden
+      expect other.send(Server.repayments.register(2, batch(1))) fails e and e.kind is :forbidden
     }
 
-    expect bo.send(Server.repayments.register(4, batch(1))) fails e and e.kind is :forbidden
-    expect ann.send(Server.repayments.register(3, batch(5))) fails e
+    expect bo.send(Server.repayments.register(3, batch(1))) fails e and e.kind is :forbidden
+    expect ann.send(Server.repayments.register(2, batch(5))) fails e
       and e.message.contains("Only six")
-    expect ann.send(Server.repayments.pass(5)) fails e and e.kind is :forbidden
-    expect ann.send(Server.repayments.reject(5, "Oops")) fails e and e.kind is :forbidden
-    expect joined("cy").send(Server.loans.reserve(5)) fails e
+    expect ann.send(Server.repayments.pass(4)) fails e and e.kind is :forbidden
+    expect ann.send(Server.repayments.reject(4, "Oops")) fails e and e.kind is :forbidden
+    expect joined("cy").send(Server.loans.reserve(4)) fails e
       and e.message.contains("isn't on the shelf")
 
-    keeper.send(Server.repayments.reject(5, "Mold"))
-    expect keeper.send(Server.repayments.pass(5)) fails e and e.message.contains("isn't waiting")
+    keeper.send(Server.repayments.reject(4, "Mold"))
+    expect keeper.send(Server.repayments.pass(4)) fails e and e.message.contains("isn't waiting")
   })
 }
 
 test "a held daughter can't pass until the hold is lifted" {
   play(() => {
-    (keeper, ann) = two_daughters()
-    hold = keeper.send(Server.holds.place(each(1, 3, 5), "Mold"))
-    expect keeper.send(Server.repayments.pass(5)) fails e and e.message.contains("on hold")
+    (keeper, ann) = loan_with_daughters()
+    hold = keeper.send(Server.holds.place(each(1, 2, 4), "Mold"))
+    expect keeper.send(Server.repayments.pass(4)) fails e and e.message.contains("on hold")
     keeper.send(Server.holds.lift(hold, ""))
-    for number in [5, 6] { keeper.send(Server.repayments.pass(number)) }
-    expect status_of(ann, 3) is :repaid
+    for number in [4, 5] { keeper.send(Server.repayments.pass(number)) }
+    expect status_of(ann, 2) is :repaid
   })
 }
 
 test "a daughter that's held after it passed settles nothing, until its last hold is lifted" {
   play(() => {
-    (keeper, ann) = two_daughters()
-    keeper.send(Server.repayments.pass(5))
+    (keeper, ann) = loan_with_daughters()
+    keeper.send(Server.repayments.pass(4))
     (first, second) =
-      (keeper.send(Server.holds.place(5, "Mold")), keeper.send(Server.holds.place(5, "Mites")))
-    keeper.send(Server.repayments.pass(6))
+      (keeper.send(Server.holds.place(4, "Mold")), keeper.send(Server.holds.place(4, "Mites")))
+    keeper.send(Server.repayments.pass(5))
     keeper.send(Server.holds.lift(first, ""))
-    expect status_of(ann, 3) is :lent and ann.send(Server.bench.mine()).loans[0].credits == 1
+    expect status_of(ann, 2) is :lent and ann.send(Server.bench.mine()).loans[0].credits == 1
 
     is_discarded = each(false, true)
     if is_discarded {
-      discard(keeper, 5)
+      discard(keeper, 4)
       expect told(ann).last()
-        == "LC-0005 has been discarded, so it no longer counts towards your loan."
+        == "LC-0004 has been discarded, so it no longer counts towards your loan."
     }
 
     keeper.send(Server.holds.lift(second, ""))
-    expect status_of(ann, 3) == if is_discarded { :lent } else { :repaid }
+    expect status_of(ann, 2) == if is_discarded { :lent } else { :repaid }
   })
 }
 
@@ -115,53 +108,53 @@ test "the keeper's own transfers from a plate don't pay its borrower's debt" {
 
 test "a borrower isn't overdue while they're waiting for the keeper" {
   play(() => {
-    _ = two_daughters()
+    _ = loan_with_daughters()
     (keeper, ann) = signed_in_after(24h * 30)
     expect not is_overdue(ann)
-    keeper.send(Server.repayments.reject(5, "Mold"))
+    keeper.send(Server.repayments.reject(4, "Mold"))
     expect is_overdue(ann)
-    _ = keeper.send(Server.holds.place(3, "Mold"))
+    _ = keeper.send(Server.holds.place(2, "Mold"))
     expect not is_overdue(ann)
   })
 }
 
-// Returns the keeper, and Ann. Her daughter 5 has passed, gone out to Bo, and gone on hold.
-fn one_daughter_spoiled() -> (TestClient, TestClient) {
-  (keeper, ann) = two_daughters()
-  keeper.send(Server.repayments.pass(5))
-  lend(keeper, joined("bo"), 5)
-  _ = keeper.send(Server.holds.place(5, "Mold"))
+// Returns the keeper, and Ann. Her daughter 4 has passed, gone out to Bo, and gone on hold.
+fn one_daughter_out_and_held() -> (TestClient, TestClient) {
+  (keeper, ann) = loan_with_daughters()
+  keeper.send(Server.repayments.pass(4))
+  lend(keeper, joined("bo"), 4)
+  _ = keeper.send(Server.holds.place(4, "Mold"))
   (keeper, ann)
 }
 
 test "a borrower is told when a hold stops one of their daughters from counting" {
   play(() => {
-    (_, ann) = one_daughter_spoiled()
+    (_, ann) = one_daughter_out_and_held()
     expect told(ann).last()
-      == "LC-0005 is on hold, so it doesn't count towards your loan of LC-0003 unless that's lifted."
+      == "LC-0004 is on hold, so it doesn't count towards your loan of LC-0002 unless that's lifted."
   })
 }
 
 test "a held daughter that has left the library doesn't excuse a late loan" {
   play(() => {
-    one_daughter_spoiled().0.send(Server.repayments.pass(6))
+    one_daughter_out_and_held().0.send(Server.repayments.pass(5))
     (keeper, ann) = signed_in_after(24h * 30)
     expect is_overdue(ann)
-    expect told(ann).last() == "LC-0003 is nearly due. Please register 1 more daughter."
+    expect told(ann).last() == "LC-0002 is nearly due. Please register 1 more daughter."
     keeper.send(Server.holds.lift(1, ""))
-    expect status_of(ann, 3) is :repaid
+    expect status_of(ann, 2) is :repaid
   })
 }
 
 test "the inspection that settles a loan is saved whole and once, even if the server crashes" {
   set_time_limit(5m)
   play(() => {
-    (keeper, ann) = two_daughters()
-    keeper.send(Server.repayments.pass(5))
+    (keeper, ann) = loan_with_daughters()
+    keeper.send(Server.repayments.pass(4))
     same_call = keeper.with_header("idempotency-key", "second-pass")
-    _ = simulate(() => same_call.post_call(Server.repayments.pass(6)))
-    same_call.send(Server.repayments.pass(6))
-    expect status_of(ann, 3) is :repaid and status_of(ann, 6) is :shelved
+    _ = simulate(() => same_call.post_call(Server.repayments.pass(5)))
+    same_call.send(Server.repayments.pass(5))
+    expect status_of(ann, 2) is :repaid and status_of(ann, 5) is :shelved
     expect told(ann).size == 3
   })
 }

@@ -44,10 +44,10 @@ test "a branch can be cleared from a discarded plate, and neither it nor a conde
   set_time_limit(2m)
   play(() => {
     (keeper, ann) = loan_with_daughters()
-    expect keeper.send(Server.accession.transfer(3, batch(1))) == [6]
+    expect keeper.send(Server.accession.transfer(3, batch(1))) == [9]
     discard(keeper, 3)
     keeper.send(Server.holds.clear(keeper.send(Server.holds.place(1, "Mites")), 3, "Tested clean"))
-    expect held(ann) == [1, 2, 4, 5] and stamped_cleared(ann) == [6]
+    expect held(ann) == [1, 2, 4, 5] and stamped_cleared(ann) == [9]
 
     confirm(keeper, keeper.send(Server.holds.place(2, "Mold")))
     keeper.send(Server.holds.lift(1, "Safe to use"))
