@@ -1,9 +1,4 @@
-// These scenes start on stores that earlier releases saved. The first is from the last release
-// before invitations (e3e3a4c).
-//
-// In it, Ann, Bo and Cy created their own accounts. Strain 1 has an original and the plates 2 to 4.
-// Ann's loan of 2 was written off with "Moved away", and she has reserved 3. Cy reserved 4, and
-// still has it though he was then disabled. Bo is on the waiting list.
+// These scenes start on stores that earlier releases saved.
 import calls { Edit }
 import test_tabs
 import server/scenarios { TestClient, wait }
@@ -24,20 +19,24 @@ import ./strains
 
 with scenarios
 
-const rows: [u8] = embed "../test/earlier_release/state.0"
-const log: [u8] = embed "../test/earlier_release/state.1"
-const repeats: [u8] = embed "../test/earlier_release/state.repeats"
-
-fn play_after_upgrade(scene: fn()) {
-  play_on([("data/state.0", rows), ("data/state.1", log), ("data/state.repeats", repeats)], () => {
+fn play_after_upgrade(store: [(Str, [u8])], scene: fn()) {
+  paths = store.map(((name, _)) => Text("data/{name}"))
+  play_on(List.filled_by(store.size, i => (paths[i][..], store[i].1)), () => {
     // Every scene sends the same idempotency keys, so those in the store have to expire first.
-    wait(48h)
+    wait(72h)
     scene()
   })
 }
 
+// The last release before invitations (e3e3a4c) saved this one.
+//
+// In it, Ann, Bo and Cy created their own accounts. Strain 1 has an original and the plates 2 to 4.
+// Ann's loan of 2 was written off with "Moved away", and she has reserved 3. Cy reserved 4, and
+// still has it though he was then disabled. Bo is on the waiting list.
+const before_invitations = embed "../test/before_invitations/"
+
 test "members who created their own accounts sign in, and an earlier write-off is private" {
-  play_after_upgrade(() => {
+  play_after_upgrade(before_invitations, () => {
     for (name, remark) in [("admin", "Moved away"), ("ann", "Moved away"), ("bo", "")] {
       stamp = signed_in(name).send(Server.register.record(2)).stamps[2]
       expect stamp.mark is :written_off and stamp.remark == remark
@@ -46,14 +45,14 @@ test "members who created their own accounts sign in, and an earlier write-off i
 }
 
 test "a kept turn goes ahead of a place that was saved earlier" {
-  play_after_upgrade(() => {
+  play_after_upgrade(before_invitations, () => {
     discard(signed_in("admin"), 3)
     expect place_of(signed_in("ann")) == 1 and place_of(signed_in("bo")) == 2
   })
 }
 
 test "someone who was disabled earlier keeps no turn, and isn't told that they have" {
-  play_after_upgrade(() => {
+  play_after_upgrade(before_invitations, () => {
     keeper = signed_in("admin")
     expect status_of(keeper, 4) is :reserved
     _ = keeper.send(Server.holds.place(4, "Mold"))
@@ -71,7 +70,7 @@ test "someone who was disabled earlier keeps no turn, and isn't told that they h
 }
 
 test "a strain that was saved earlier has no master until the keeper chooses one" {
-  play_after_upgrade(() => {
+  play_after_upgrade(before_invitations, () => {
     keeper = signed_in("admin")
     expect masters_shown(keeper).is_empty()
     keeper.send(Server.masters.choose(1))
@@ -81,18 +80,10 @@ test "a strain that was saved earlier has no master until the keeper chooses one
 
 // The last release before holds could be confirmed (280b020) saved this one. It has the family in
 // moldy_line.tests. Di reserved H a day before Bo reserved C, and hold 1 was then placed on A.
-const held_rows: [u8] = embed "../test/held_line/state.0"
-const held_log: [u8] = embed "../test/held_line/state.1"
-const held_repeats: [u8] = embed "../test/held_line/state.repeats"
+const before_confirmations = embed "../test/before_confirmations/"
 
 test "a hold that was saved earlier can be cleared and confirmed, and keeps the turns in order" {
-  files: [(Str, [u8])] = [
-    ("data/state.0", held_rows),
-    ("data/state.1", held_log),
-    ("data/state.repeats", held_repeats),
-  ]
-  play_on(files, () => {
-    wait(72h)
+  play_after_upgrade(before_confirmations, () => {
     keeper = signed_in("admin")
     expect held(keeper).size == 8 and condemned(keeper).is_empty()
     keeper.send(Server.holds.clear(1, lid.e, "Clean"))
@@ -109,28 +100,14 @@ test "a hold that was saved earlier can be cleared and confirmed, and keeps the 
 // keeper rejected 4, discarded 3, held the original, cleared 2 with "Tested clean", and lifted the
 // hold with "Safe to use". Strains 2 to 4 are of one species, each in its own spelling, and 2 and 3
 // have the same name.
-const recent_rows: [u8] = embed "../test/before_senders/state.0"
-const recent_log: [u8] = embed "../test/before_senders/state.1"
-const recent_repeats: [u8] = embed "../test/before_senders/state.repeats"
+const before_senders = embed "../test/before_senders/"
 
 const link_of_xi = "82acb00ffaa47d801a3a43a309b2494n"
 const link_of_wen = "25893e6e6f4622251debd03046ee4a9n"
 
-fn play_before_senders(scene: fn()) {
-  files: [(Str, [u8])] = [
-    ("data/state.0", recent_rows),
-    ("data/state.1", recent_log),
-    ("data/state.repeats", recent_repeats),
-  ]
-  play_on(files, () => {
-    wait(48h)
-    scene()
-  })
-}
-
 test "an invitation with no known sender is withdrawn when any keeper is disabled or demoted" {
   removal = each(Removal.disabled, :demoted)
-  play_before_senders(() => {
+  play_after_upgrade(before_senders, () => {
     keeper = signed_in("admin")
     expect accept(invite(keeper, "lee", :keeper))
     newer = invite(keeper, "yo")
@@ -141,7 +118,7 @@ test "an invitation with no known sender is withdrawn when any keeper is disable
 }
 
 test "such an invitation outlasts any other change to an account" {
-  play_before_senders(() => {
+  play_after_upgrade(before_senders, () => {
     keeper = signed_in("admin")
     for (name, removal) in [("ann", Removal.disabled), ("ann", :demoted), ("xi", :demoted)] {
       remove(keeper, name, removal)
@@ -156,7 +133,7 @@ test "such an invitation outlasts any other change to an account" {
 test "an earlier Cleared stamp stays, but an earlier lifting doesn't vouch for a discarded plate"
     with test_tabs {
   set_time_limit(2m)
-  play_before_senders(() => {
+  play_after_upgrade(before_senders, () => {
     ann = signed_in("ann")
     expect stamped_cleared(ann) == [2, 4, 5] and records_with(ann, "Tested clean") == [2, 4, 5]
     expect records_with(ann, "Safe to use") == [1]
@@ -165,7 +142,7 @@ test "an earlier Cleared stamp stays, but an earlier lifting doesn't vouch for a
 
 test "a species that was split has one button, and one search finds all its strains"
     with test_tabs {
-  play_before_senders(() => {
+  play_after_upgrade(before_senders, () => {
     keeper = signed_in("admin")
     _ = keeper.send(Server.strains.add(Strain { ..saved_strain(keeper, 3), name: "Ash Grove" }))
     expect saved_strain(keeper, 5).species == "Lion's mane"
@@ -183,7 +160,7 @@ fn change(keeper: TestClient, id: Int, edited: fn(Strain) -> Strain) -> Bool {
 }
 
 test "twin strains stay, and can be edited, respelled and renamed, but gain no third" {
-  play_before_senders(() => {
+  play_after_upgrade(before_senders, () => {
     keeper = signed_in("admin")
     expect change(keeper, 3, it => Strain { ..it, notes: "Slow" })
     expect saved_strain(keeper, 3).species == "Lion’s mane"
