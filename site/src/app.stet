@@ -6,7 +6,6 @@ import ./account_screen
 import ./bench_screen
 import ./catalog_screen
 import ./desk_screen
-import ./hold_screen
 import ./layout { FrontDoor, Layout }
 import ./notices_screen
 import ./people_screen
@@ -17,6 +16,7 @@ import ./review_screen
 import ./sign_in { SignInForm }
 import ./strain_forms
 import ./strain_screen
+import ./trace_screen
 
 // The page's settings, which an ordinary app leaves as they are.
 const config = site.Config {}

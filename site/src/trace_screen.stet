@@ -1,4 +1,4 @@
-// Where the keeper looks back along a plate's line, and picks the earliest suspect.
+// The Trace page, where the keeper looks back along a plate's line, and picks the earliest suspect.
 import locale
 import router
 import widgets/toasts
@@ -9,7 +9,7 @@ import ./layout { Shell }
 import ./parts { PublicRemark }
 import ./roster { MemberLabel }
 
-view HoldScreen(number: Int, report: Text? = none) at "/plates/{number}/hold" in Shell {
+view TraceScreen(number: Int, report: Text? = none) at "/plates/{number}/hold" in Shell {
   live plan = await Server.holds.plan(number)
   var suspect = number
   live chosen = @plan.choices.first_where(choice => choice.plate.number == @suspect)
