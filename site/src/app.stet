@@ -6,13 +6,13 @@ import ./account_screen
 import ./bench_screen
 import ./catalog_screen
 import ./desk_screen
+import ./hold_screen
 import ./layout { FrontDoor, Layout }
 import ./notices_screen
 import ./people_screen
 import ./plate_screen
 import ./register_screen
 import ./reset_screens
-import ./review_screen
 import ./sign_in { SignInForm }
 import ./strain_forms
 import ./strain_screen

@@ -13,7 +13,7 @@ import ./layout { Shell }
 import ./parts { FormButton, PlateLink, PublicRemark, StatusBadge }
 import ./roster
 
-view ReviewScreen(id: Int) at "/holds/{id}" in Shell {
+view HoldScreen(id: Int) at "/holds/{id}" in Shell {
   live review = await Server.holds.review(id)
   live people = await Server.people.list()
 
