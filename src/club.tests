@@ -233,7 +233,7 @@ pub fn is_overdue(member: TestClient) -> Bool {
 
 // Strain 1's plates that read “On hold”.
 pub fn held(member: TestClient) -> List<Int> {
-  member.send(Server.catalog.strain(1)).plates.filter(it => it.is_held).map(it => it.number)
+  member.send(Server.catalog.strain(1)).plates.filter(it => it.reads_on_hold).map(it => it.number)
 }
 
 pub fn condemned(viewer: TestClient) -> List<Int> {

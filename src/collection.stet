@@ -68,6 +68,7 @@ pub fn State.clean_plates(self, strain_id: Int) -> List<Plate> {
 
 pub fn State.is_master(self, plate: Plate) -> Bool { @masters.get(plate.strain_id) == plate.number }
 
+// Whether a standing hold covers the plate. That says nothing of whether it's condemned.
 pub fn State.is_held(self, plate: Plate) -> Bool {
   is_under_hold(@holds, plate.number, plate.ancestors)
 }

@@ -1,7 +1,7 @@
 // What needs the keeper's attention.
 import server/backend { Now, Staff }
 import ./bench { list_loans, ListedLoan }
-import ./entries { Entry, entry }
+import ./entries { Entry, entry, reads_on_hold }
 import ./reports { open_reports, OpenReport }
 import ./state { as_keeper, State, Viewer }
 
@@ -40,9 +40,7 @@ export query overview(keeper: Staff, db: State, now: Now) -> Desk {
     loans: list_loans(db, viewer, db.plates_that_are(:lent), now),
     shortages: shortages(keeper, db),
     clean_count: db.strains.all().keys().sum(id => db.clean_plates(id).size),
-    held_count: db.plates.all()
-      .values()
-      .count(plate => not plate.is_condemned() and db.is_held(plate)),
+    held_count: db.plates.all().values().count(plate => reads_on_hold(db, plate)),
   }
 }
 

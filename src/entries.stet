@@ -11,7 +11,7 @@ pub data Entry {
   medium: Medium,
   plated_on: time.Date,
   status: Status,
-  is_held: Bool,  // false once it's condemned
+  reads_on_hold: Bool,
   is_condemned: Bool,
   is_master: Bool,
 }
@@ -24,8 +24,13 @@ pub fn entry(db: State, plate: Plate) -> Entry {
     medium: plate.medium,
     plated_on: plate.plated_on,
     status: plate.status,
-    is_held: not plate.is_condemned() and db.is_held(plate),
+    reads_on_hold: reads_on_hold(db, plate),
     is_condemned: plate.is_condemned(),
     is_master: db.is_master(plate),
   }
+}
+
+// A hold can still cover a condemned plate, but that one reads “Condemned” instead.
+pub fn reads_on_hold(db: State, plate: Plate) -> Bool {
+  not plate.is_condemned() and db.is_held(plate)
 }

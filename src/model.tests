@@ -579,7 +579,7 @@ fn send(model: Model, keeper: TestClient, member: TestClient, step: Step, number
 // Compares what each member is shown of their own affairs, and of this plate and its strain.
 fn compare(model: Model, members: [TestClient], began: Moment, number: Int) {
   listed = members[0].send(Server.register.list()).map(line => line.plate)
-  expect listed.map(plate => (plate.parent, plate.status, plate.is_held))
+  expect listed.map(plate => (plate.parent, plate.status, plate.reads_on_hold))
     == model.plates.map((each, plate) => (plate.parent, plate.status, model.is_held(each)))
   expect listed.map(plate => plate.is_condemned)
     == model.plates.map((_, plate) => plate.is_condemned)
@@ -597,7 +597,7 @@ fn compare(model: Model, members: [TestClient], began: Moment, number: Int) {
 
 fn compare_strain(model: Model, member: TestClient, index: Int, strain: Int) {
   page = member.send(Server.catalog.strain(strain))
-  expect page.plates.map(plate => (plate.parent, plate.status, plate.is_held))
+  expect page.plates.map(plate => (plate.parent, plate.status, plate.reads_on_hold))
     == model.plates.keys()
       .filter(it => model.at(it).strain == strain)
       .map(it => (model.at(it).parent, model.at(it).status, model.is_held(it)))
@@ -629,7 +629,7 @@ fn compare_bench(model: Model, member: TestClient, index: Int, began: Moment) {
       :bring => :bring_all
     })
 
-    held_at_home = listed.daughters.count(it => it.status is :awaiting and it.is_held)
+    held_at_home = listed.daughters.count(it => it.status is :awaiting and it.reads_on_hold)
     expect held_at_home == model.at_home(listed.number, is_held: true)
   }
 

@@ -46,7 +46,7 @@ pub view AccessionForm(record: Record) {
       <Box label="Status" span={2}>
         {@plate.status.label}
         if not record.repaid_with.is_empty() { " with {codes(record.repaid_with)}" }
-        if @plate.is_held { <strong class="held">", on hold"</strong> }
+        if @plate.reads_on_hold { <strong class="held">", on hold"</strong> }
         if @plate.is_condemned { <strong class="held">", condemned"</strong> }
       </Box>
       <Box label="Grown by">

@@ -92,7 +92,7 @@ view LoanCard(listed: ListedLoan, has_reported: Bool) {
     </header>
     if listed.obstacle is some(obstacle) {
       <p class="alert warning">"You can't collect it just now. {obstacle.message}"</p>
-    } else if listed.plate.is_held {
+    } else if listed.plate.reads_on_hold {
       <p class="alert danger">
         "This plate is on hold. Keep it and its held daughters sealed and apart. Those can't repay the loan until the keeper clears them or lifts the hold."
       </p>

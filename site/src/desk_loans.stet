@@ -43,7 +43,7 @@ pub view LoanTable(loans: [ListedLoan], people: [Person]) {
       match field {
         "code" => {
           <PlateLink number={row.number}/>
-          if listed.plate.is_held { " " <span class="badge danger">"On hold"</span> }
+          if listed.plate.reads_on_hold { " " <span class="badge danger">"On hold"</span> }
         }
         "due" => <Deadline listed={listed}/>
         "credits" => <Credits count={row.credits}/>

@@ -94,7 +94,7 @@ pub view InspectionRow(inspection: Inspection, people: [Person]) {
     <div>
       <p><PlateLink number={@plate.number}/> " {inspection.strain}"</p>
       <small>"Grown by {@grower} · {@plate.medium.label} · {locale.date(@plate.plated_on)}"</small>
-      if @plate.is_held {
+      if @plate.reads_on_hold {
         <p class="danger">"This plate is on hold, so it can't pass."</p>
       }
     </div>
@@ -109,7 +109,7 @@ pub view InspectionRow(inspection: Inspection, people: [Person]) {
       <p class="muted">"It won't be shelved, and won't count towards the loan."</p>
       <PublicRemark label="Reason" name="reason" required/>
     </FormButton>
-    if not @plate.is_held {
+    if not @plate.reads_on_hold {
       <button
         aria-label="Pass {code(@plate.number)}"
         on.click={

@@ -63,7 +63,7 @@ view Dish(plate: Entry, y: F64, is_marked: Bool, is_current: Bool) {
     <a
       href="/plates/{plate.number}"
       class="dish is-{plate.status.name}"
-      class.held={plate.is_held}
+      class.held={plate.reads_on_hold}
       class.condemned={plate.is_condemned}
       class.marked={is_marked}
       aria-current={if is_current { "true" }}
@@ -71,7 +71,7 @@ view Dish(plate: Entry, y: F64, is_marked: Bool, is_current: Bool) {
       <rect x="-19" y="-19" width="135" height="38" rx="19"/>
       <circle class="agar" r="14"/>
       <circle class="colony" r="8"/>
-      if plate.is_held { <path class="bar" d="M-10 10L10 -10"/> }
+      if plate.reads_on_hold { <path class="bar" d="M-10 10L10 -10"/> }
       if plate.is_condemned { <path class="bar" d="M-10 10L10 -10M-10 -10L10 10"/> }
       <text class="code" x="20" y="-2">{code(plate.number)}</text>
       <text class="caption" x="20" y="11">{trouble(plate) else plate.status.label}</text>

@@ -17,7 +17,7 @@ pub view MasterBadge(plate: Entry) {
 
 pub view StatusBadge(plate: Entry) {
   <span class="badges">
-    <span class="badge {if plate.is_held { "" } else { tone(plate.status) }}">
+    <span class="badge {if plate.reads_on_hold { "" } else { tone(plate.status) }}">
       {plate.status.label}
     </span>
     <TroubleBadge plate={plate}/>
@@ -29,7 +29,7 @@ pub view TroubleBadge(plate: Entry) {
 }
 
 pub fn trouble(plate: Entry) -> Text? {
-  if plate.is_condemned { "Condemned" } else if plate.is_held { "On hold" } else { none }
+  if plate.is_condemned { "Condemned" } else if plate.reads_on_hold { "On hold" } else { none }
 }
 
 table tone(status: Status) -> Literal {
