@@ -136,9 +136,7 @@ export mutation lift(_keeper: Staff, edit db: State, edit tx: Tx, id: Int, remar
 
   hold = db.standing_hold(id)
   db.holds.put(id, Hold { ..hold, lifting: Lifting { at: tx.now, remark } })
-  announce(edit db, edit tx, db.covered_by(hold), :hold_lifted, "Hold {id} has been lifted")
-  db.settle_debts(edit tx)
-  loans.give_time_to_freed(edit db, edit tx, hold)
+  let_go(edit db, edit tx, hold, db.covered_by(hold), :hold_lifted, "Hold {id} has been lifted")
 }
 
 // Takes the plate and all its descendants out of this hold.
@@ -187,13 +185,13 @@ export mutation clear(
   })
 
   for listed in branch {
+    // The prover can't tell that `listed` is the row under its own number, which gets the stamp. It
+    // needs this second lookup to show that no spoiled plate is stamped as cleared.
     if db.plate(listed.number).is_spoiled() { continue }
     db.stamp(listed.number, :cleared, tx.now, finding, hold: id)
   }
 
-  announce(edit db, edit tx, branch, :cleared, "The keeper has taken a branch out of hold {id}")
-  db.settle_debts(edit tx)
-  loans.give_time_to_freed(edit db, edit tx, hold)
+  let_go(edit db, edit tx, hold, branch, :cleared, "The keeper has taken a branch out of hold {id}")
 }
 
 spec fn is_under_another(db: State, id: Int, plate: Plate) -> Bool {
@@ -202,11 +200,19 @@ spec fn is_under_another(db: State, id: Int, plate: Plate) -> Bool {
   }
 }
 
-// Call this once the plates have left a hold. `cause` begins each notice, and `topic` is for those
-// that say a plate is clear. No notice names a spoiled plate.
+// What follows once these plates have left a hold. `hold` is as it was before. Debts are settled
+// before loans get time, so that one that's now repaid gets none.
+fn let_go(edit db: State, edit tx: Tx, hold: Hold, plates: [Plate], topic: Topic, cause: Str) {
+  announce(edit db, edit tx, plates, topic, cause)
+  db.settle_debts(edit tx)
+  loans.give_time_to_freed(edit db, edit tx, hold)
+}
+
+// `cause` begins each notice, and `topic` is for those that say a plate is clear.
 fn announce(edit db: State, edit tx: Tx, plates: [Plate], topic: Topic, cause: Str) {
-  sound = plates.filter(it => not it.is_spoiled())
-  (freed, still_held) = (sound.filter(it => not db.is_held(it)), sound.filter(it => db.is_held(it)))
+  unspoiled = plates.filter(it => not it.is_spoiled())
+  freed = unspoiled.filter(it => not db.is_held(it))
+  still_held = unspoiled.filter(it => db.is_held(it))
   db.notify_holders(edit tx, freed, topic, codes => "{cause}, which clears {codes}.")
   db.notify_holders(edit tx, still_held, :hold, codes => {
     "{cause}, but another hold still covers {codes}."
