@@ -25,14 +25,9 @@ export mutation reserve(_user: User, edit db: State, edit tx: Tx, number: Int) {
 
 export mutation cancel(user: User, edit db: State, edit tx: Tx, seen: Seen<Loan>) {
   plate = as_seen(db, as_member(user), seen, :reserved)
+  if db.borrower(as_member(user), plate.number) == tx.user_id { return db.release(plate) }
   news = "The keeper has canceled your reservation of {code(plate.number)}."
-  is_own = db.borrower(as_member(user), plate.number) == tx.user_id
-  if not is_own and db.handover_obstacle(plate) is some(obstacle) {
-    return db.release_keeping_turn(edit tx, plate, "{news} It was {as_cause(obstacle)}.")
-  }
-
-  db.notify_holder(edit tx, plate, :reservation, news)
-  db.release(plate)
+  take_back(edit db, edit tx, plate, news, cause => "{news} It was {cause}.")
 }
 
 export mutation hand_over(keeper: Staff, edit db: State, edit tx: Tx, seen: Seen<Loan>) {
@@ -148,12 +143,19 @@ pub fn end_lapsed_reservations() {
 fn lapse(edit db: State, edit tx: Tx, number: Int) {
   plate = db.plate(number) catch _ { panic("a plate that's due is there") }
   if not plate.has_lapsed(tx.now) { return }
+  news = "{code(number)} wasn't collected in time, so your reservation has lapsed."
+  take_back(edit db, edit tx, plate, news, cause => {
+    "Your reservation has lapsed while {code(number)} was {cause}."
+  })
+}
+
+// Ends a reservation that its member didn't give up, and tells them `news`. If the plate couldn't
+// have gone out, they keep their turn, and `news_for` words their notice from the cause instead.
+fn take_back(edit db: State, edit tx: Tx, plate: Plate, news: Str, news_for: fn(Text) -> Text) {
   if db.handover_obstacle(plate) is some(obstacle) {
-    cause = "Your reservation has lapsed while {code(number)} was {as_cause(obstacle)}."
-    return db.release_keeping_turn(edit tx, plate, cause)
+    return db.release_keeping_turn(edit tx, plate, news_for(as_cause(obstacle)))
   }
 
-  news = "{code(number)} wasn't collected in time, so your reservation has lapsed."
   db.notify_holder(edit tx, plate, :reservation, news)
   db.release(plate)
 }
