@@ -83,14 +83,10 @@ test "a plate that has already been cleared isn't stamped or announced again" {
     Club { keeper, cy, .. } = held_line()
     keeper.send(Server.holds.clear(1, lid.g, "First"))
     keeper.send(Server.holds.clear(1, lid.d, "Second"))
-    findings = [lid.a, lid.d, lid.g, lid.h].map(number => {
-      cy.send(Server.register.record(number)).stamps
-        .filter(it => it.hold == 1)
-        .map(it => it.remark)
-        .join(", ")
-    })
-
-    expect findings == ["", "Second", "First", "Second"]
+    records = [lid.a, lid.d, lid.g, lid.h].map(number => cy.send(Server.register.record(number)))
+    expect records.map(record => record.stamps.count(it => it.hold == 1)) == [0, 1, 1, 1]
+    expect records.map(record => record.holds[0].ending?.finding else "")
+      == ["", "Second", "First", "Second"]
     earlier = told(cy)
     keeper.send(Server.holds.lift(1, ""))
     expect told(cy) == earlier

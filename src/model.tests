@@ -645,13 +645,14 @@ fn compare_warnings(model: Model, members: [TestClient]) {
   }
 }
 
-// Compares the holds that each record says it was found clean in, wherever it says so.
+// Compares the holds that each record says it was found clean in. Each clearing leaves one stamp.
 fn compare_findings(model: Model, member: TestClient) {
   for number, plate in model.plates {
     record = member.send(Server.register.record(number))
     stamped = record.stamps.filter(it => it.mark is :cleared).filter_map(it => it.hold)
-    remarked = record.holds.filter(it => it.ending?.finding == "Clean").map(it => it.id)
-    expect (stamped + remarked).sorted() == plate.clean_in.sorted()
+    remarked = record.holds.filter(it => it.ending?.finding == "Clean")
+    expect remarked.map(it => it.id) == plate.clean_in.sorted()
+    expect stamped.sorted() == remarked.filter(it => it.ending?.way == :cleared).map(it => it.id)
   }
 }
 

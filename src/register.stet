@@ -9,15 +9,17 @@ import ./records { Hold, Plate }
 import ./reports
 import ./state { as_member, State, Viewer }
 
+// One that has a hold's number has no remark, since that hold's `Ending` gives the finding.
 pub data Stamp { mark: Mark, at: Moment, remark: Text, hold: Int? }
 
 // A hold that covers the plate, or once did.
 pub data HoldNote { key id: Int, suspect: Int, reason: Text, placed_at: Moment, ending: Ending? }
 
-// How a hold came to cover the plate no longer. A clearing's finding is on the plate's own stamp.
-pub data Ending { way: Way, at: Moment, finding: Text = "" }
+// How a hold came to cover the plate no longer. `finding` is blank if there's none for this plate.
+pub data Ending { way: Way, at: Moment, finding: Text }
 
-pub type Way = lifted | cleared | confirmed
+// A confirmed hold has `condemned` the plate, unless another hold had done so already.
+pub type Way = lifted | cleared | condemned | confirmed
 
 // Who borrowed or grew a plate, as far as the viewer may know. Only the keeper is sent an id.
 pub type Party = secret | you | member(id: Text)
@@ -44,6 +46,7 @@ export query record(user: User, db: State, now: Now, number: Int) -> Record {
   viewer = as_member(user)
   plate = db.plate(number)
   family = db.plates_of(plate.strain_id).filter(other => is_close_family(other, plate))
+  stamps = db.stamps_on(viewer, number)
   Record {
     plate: entry(db, plate),
     strain_id: plate.strain_id,
@@ -53,9 +56,8 @@ export query record(user: User, db: State, now: Now, number: Int) -> Record {
     descendant_count: family.count(other => other.ancestors.has(number)),
     repaid_with: plate.repaid_with,
     family: family.map(other => entry(db, other)),
-    stamps: db.stamps_on(viewer, number)
-      .map(it => Stamp { mark: it.mark, at: it.at, remark: it.remark, hold: it.hold }),
-    holds: holds_on(db, plate),
+    stamps: stamps.map(as_shown),
+    holds: holds_on(db, plate, stamps),
     borrower: if plate.status.has_borrower() {
       who(viewer, db.borrower(viewer, number))
     } else {
@@ -68,6 +70,11 @@ export query record(user: User, db: State, now: Now, number: Int) -> Record {
   }
 }
 
+fn as_shown(stamp: records.Stamp) -> Stamp {
+  records.Stamp { mark, at, remark, hold } = stamp
+  Stamp { mark, at, remark: if hold is none { remark } else { "" }, hold }
+}
+
 // `member_id` is none if the viewer may not know it.
 fn who(viewer: Viewer, member_id: Text?) -> Party {
   id = member_id else return :secret
@@ -75,13 +82,13 @@ fn who(viewer: Viewer, member_id: Text?) -> Party {
 }
 
 // This leaves out a hold that had ended, or let its branch go, before the plate was registered.
-fn holds_on(db: State, plate: Plate) -> List<HoldNote> {
+fn holds_on(db: State, plate: Plate, stamps: [records.Stamp]) -> List<HoldNote> {
   (registered_at, spoiled_at) = (db.registered_at(plate.number), db.spoiled_at(plate.number))
   var notes = List<HoldNote>()
   for row in db.holds.all() {
     hold = row.value()
     if not plate.is_in_line_of(hold.suspect) { continue }
-    ending = ending_for(hold, plate, spoiled_at)
+    ending = ending_for(row.key(), hold, plate, stamps, spoiled_at)
     if ending is some(ended) and ended.at < registered_at { continue }
     Hold { suspect, reason, placed_at, .. } = hold
     notes.push(HoldNote { id: row.key(), suspect, reason, placed_at, ending })
@@ -90,13 +97,16 @@ fn holds_on(db: State, plate: Plate) -> List<HoldNote> {
   notes
 }
 
-fn ending_for(hold: Hold, plate: Plate, spoiled_at: Moment?) -> Ending? {
+fn ending_for(id: Int, hold: Hold, plate: Plate, stamps: [records.Stamp], spoiled_at: Moment?) -> Ending? {
   if hold.clearings.first_where(it => plate.is_in_line_of(it.branch)) is some(clearing) {
-    return Ending { way: :cleared, at: clearing.at }
+    // A clearing's finding is saved only in its stamps, and a spoiled plate gets none.
+    finding = stamps.first_where(it => it.hold == id)?.remark else ""
+    return Ending { way: :cleared, at: clearing.at, finding }
   }
 
   if hold.confirmation is some(confirmation) {
-    return Ending { way: :confirmed, at: confirmation.at, finding: confirmation.finding }
+    way = if plate.condemned_by == id { Way.condemned } else { Way.confirmed }
+    return Ending { way, at: confirmation.at, finding: confirmation.finding }
   }
 
   // What the keeper found says nothing of a plate that was spoiled by then.

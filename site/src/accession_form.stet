@@ -1,7 +1,7 @@
 // A plate's record, laid out like a printed accession form that has been typed on and stamped.
 import locale
 import ../../share/plate { code, codes }
-import ../../src/register { Party, Record }
+import ../../src/register { Party, Record, Way }
 import ./family_tree { FamilyTree }
 import ./mushroom { Mushroom }
 import ./parts { PlateLink }
@@ -115,16 +115,23 @@ view Stamps(record: Record) {
 
 view Remarks(record: Record) {
   <div class="ruled">
-    for i, stamp in record.stamps if stamp.hold is none and not stamp.remark.is_blank() key i {
+    for i, stamp in record.stamps if not stamp.remark.is_blank() key i {
       <p class.on-screen={stamp.mark.has_private_remark()}>"{stamp.mark.label}: {stamp.remark}"</p>
     }
     for hold in record.holds {
       <p>"Hold {hold.id}, from " <PlateLink number={hold.suspect}/> ": {hold.reason}"</p>
-      if record.stamps.first_where(it => it.hold == hold.id) is some(stamp) {
-        <p>"{stamp.mark.label}, hold {hold.id}: {stamp.remark}"</p>
-      } else if hold.ending is some(ending) and not ending.finding.is_blank() {
-        <p>"Hold {hold.id} {ending.way.name}: {ending.finding}"</p>
+      if hold.ending is some(ending) and not ending.finding.is_blank() {
+        <p>"{heading(ending.way, hold.id)}: {ending.finding}"</p>
       }
     }
   </div>
+}
+
+fn heading(way: Way, id: Int) -> Text {
+  match way {
+    :lifted => "Hold {id} lifted"
+    :cleared => "Cleared, hold {id}"
+    :condemned => "Condemned, hold {id}"
+    :confirmed => "Hold {id} confirmed"
+  }
 }
