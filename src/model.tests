@@ -48,33 +48,45 @@ type Step =
   | next_day
   | next_week
 
+type Subject = lending | holds | masters | advice
+
 // What a story may come upon. The tests expect these, so that they can't quietly stop being tried.
-type Turn =
-  | repaid
-  | warned
-  | refused_at_limit
-  | refused_as_overdue
-  | lapsed
-  | served_after_lapse
-  | extended_early
-  | extended_late
-  | passed_over
-  | overtaken
-  | kept_turn
-  | not_brought_in
-
-// The same, for stories in which holds are seen through.
-type Twist = cleared_but_held | recovered | turns_kept_together | condemned_twice | grower_set_back
-
-// The same, for stories with masters.
-type MasterEvent = replaced | refused | skipped | held_with_others | discarded | condemned
+table Event               | subject: Subject {
+  repaid                  | :lending
+  warned                  | :lending
+  refused_at_limit        | :lending
+  refused_as_overdue      | :lending
+  lapsed                  | :lending
+  served_after_lapse      | :lending
+  extended_early          | :lending
+  extended_late           | :lending
+  passed_over             | :lending
+  overtaken               | :lending
+  kept_turn               | :lending
+  not_brought_in          | :lending
+  cleared_but_held        | :holds
+  recovered               | :holds
+  turns_kept_together     | :holds
+  condemned_twice         | :holds
+  grower_set_back         | :holds
+  master_replaced         | :masters
+  master_refused          | :masters
+  master_skipped          | :masters
+  master_held_with_others | :masters
+  master_discarded        | :masters
+  master_condemned        | :masters
+  told_to_replace         | :advice
+  told_to_register        | :advice
+  told_to_bring_unheld    | :advice
+  told_to_bring           | :advice
+}
 
 // What a borrower can be asked to do. A refusal gives the first that fits any overdue loan.
-table Advice   | words: Str {
-  replace      | "Register a replacement"
-  register     | "Register its daughters"
-  bring_unheld | "Bring in only its daughters that aren't on hold"
-  bring        | "Bring its daughters in"
+table Advice   | event: Event          | words: Str {
+  replace      | :told_to_replace      | "Register a replacement"
+  register     | :told_to_register     | "Register its daughters"
+  bring_unheld | :told_to_bring_unheld | "Bring in only its daughters that aren't on hold"
+  bring        | :told_to_bring        | "Bring its daughters in"
 }
 
 data ModelHold { suspect: Int, cleared: List<Int> = [] }
@@ -108,10 +120,11 @@ data Model {
   warnings: List<(Int, Text)> = [],  // to whom, and how each begins
   today: Int = 0,
   changes: Int = 0,
-  turns: Set<Turn> = Set(),
-  twists: Set<Twist> = Set(),
-  master_events: Set<MasterEvent> = Set(),
-  refusals: Set<Advice> = Set(),  // those that an overdue borrower would have got
+  events: Set<Event> = Set(),  // those that the story has come upon
+}
+
+fn Model.missed(self, subject: Subject) -> List<Event> {
+  Event.all.filter(event => event.subject == subject and not @events.has(event))
 }
 
 fn Model.at(self, number: Int) -> ModelPlate { @plates.get(number) else panic("no such plate") }
@@ -306,7 +319,7 @@ fn Model.take_step(edit self, step: Step, member: Int, number: Int) {
     :pass => @set(number, :shelved, none)
     :hand_over => @set(number, :lent, plate.borrower, last_day: @today + 28)
     :extend => {
-      @turns.add(if @is_late(number) { :extended_late } else { :extended_early })
+      @events.add(if @is_late(number) { :extended_late } else { :extended_early })
       due = plate.last_day else panic("a loan has a last day")
       @set(number, :lent, plate.borrower, last_day: max(due, @today) + 14)
     }
@@ -317,13 +330,13 @@ fn Model.take_step(edit self, step: Step, member: Int, number: Int) {
     :transfer => @add(plate.strain, number, :shelved)
     :discard => {
       if plate.status is :reserved { @keep_turn(number) }
-      if plate.is_master { @master_events.add(:discarded) }
+      if plate.is_master { @events.add(:master_discarded) }
       @set(number, :discarded, none)
     }
     :choose_master => {
       if @master(plate.strain) is some(earlier) and earlier != number {
         @plates[earlier] = ModelPlate { ..@at(earlier), is_master: false }
-        @master_events.add(:replaced)
+        @events.add(:master_replaced)
       }
 
       @plates[number] = ModelPlate { ..plate, is_master: true }
@@ -348,14 +361,14 @@ fn Model.take_step(edit self, step: Step, member: Int, number: Int) {
   @settle_debts()
   for freed in were_held.filter(it => not @is_held(it)) { @give_time(freed) }
   @serve()
-  if @refusal(member) is some(advice) { @refusals.add(advice) }
+  if @refusal(member) is some(advice) { @events.add(advice.event) }
 }
 
 fn Model.give_time(edit self, number: Int) {
   plate = @at(number)
   if plate.status is :lent and plate.last_day is some(due) and due < @today + 14 {
     @set(number, :lent, plate.borrower, last_day: @today + 14)
-    @twists.add(:recovered)
+    @events.add(:recovered)
   }
 }
 
@@ -365,7 +378,7 @@ fn Model.clear(edit self, number: Int) {
   branch = @plates.keys().filter(it => @covers(id, it) and @descends_from(it, number))
   @holds[id] = ModelHold { ..hold, cleared: hold.cleared + [number] }
   @find_clean(id, branch, "The keeper has taken a branch out of hold {id}")
-  if @is_held(number) { @twists.add(:cleared_but_held) }
+  if @is_held(number) { @events.add(:cleared_but_held) }
 }
 
 fn Model.lift(edit self, id: Int) {
@@ -417,16 +430,16 @@ fn Model.forecast(self, id: Int) -> List<Int> {
 fn Model.confirm(edit self, id: Int) {
   (doomed, bereaved) = (@doomed(id), @bereaved(id))
   if @plates.any((it, plate) => plate.is_condemned and @covers(id, it)) {
-    @twists.add(:condemned_twice)
+    @events.add(:condemned_twice)
   }
 
   @warn(doomed, "Hold {id} has been confirmed, which condemns")
   reserved = doomed.filter(it => @at(it).status is :reserved)
   for number in reserved.sorted_by(it => (@at(it).promised_in, it)) { @keep_turn(number) }
-  if reserved.size > 1 { @twists.add(:turns_kept_together) }
+  if reserved.size > 1 { @events.add(:turns_kept_together) }
 
   for number in doomed {
-    if @at(number).is_master { @master_events.add(:condemned) }
+    if @at(number).is_master { @events.add(:master_condemned) }
     match @at(number).status {
       :shelved | :reserved => @set(number, :discarded, none)
       :awaiting => @set(number, :rejected, none)
@@ -439,7 +452,7 @@ fn Model.confirm(edit self, id: Int) {
 
   for number in bereaved {
     @give_time(number)
-    @twists.add(:grower_set_back)
+    @events.add(:grower_set_back)
   }
 
   _ = @holds.swap_remove(id)
@@ -450,7 +463,7 @@ fn Model.keep_turn(edit self, number: Int) {
   place = Place { strain: plate.strain, member: plate.borrower else panic("it's reserved") }
   @queue.insert(@kept.size, place)
   @kept.push(place)
-  @turns.add(:kept_turn)
+  @events.add(:kept_turn)
 }
 
 fn Model.place_hold(edit self, suspect: Int) {
@@ -465,7 +478,7 @@ fn Model.warn(edit self, plates: [Int], beginning: Str) {
     if theirs.is_empty() { continue }
     lids = theirs.map(it => "LC-{it.zero_pad(4)}").join(", ")
     @warnings.push((member, "{beginning} {lids}"))
-    @turns.add(:warned)
+    @events.add(:warned)
   }
 }
 
@@ -481,7 +494,7 @@ fn Model.pass_days(edit self, days: Int) {
   @today += days
   for number in @plates.keys().filter(it => @is_overdue(it)) {
     registered = @daughters(number).count(it => @counts(it) or @at(it).status is :awaiting)
-    if registered >= 2 { @turns.add(:not_brought_in) }
+    if registered >= 2 { @events.add(:not_brought_in) }
   }
 
   lapsed = @plates.keys().filter(it => @at(it).status is :reserved and @is_late(it))
@@ -490,7 +503,7 @@ fn Model.pass_days(edit self, days: Int) {
     @set(number, :shelved, none)
     waited = @queue.size
     @serve()
-    @turns.add(if @queue.size < waited { :served_after_lapse } else { :lapsed })
+    @events.add(if @queue.size < waited { :served_after_lapse } else { :lapsed })
   }
 }
 
@@ -498,7 +511,7 @@ fn Model.settle_debts(edit self) {
   for lent in @plates.keys().filter(it => @at(it).status is :lent) {
     if @daughters(lent).count(it => @counts(it)) >= 2 {
       @set(lent, :repaid, @at(lent).borrower)
-      @turns.add(:repaid)
+      @events.add(:repaid)
     }
   }
 }
@@ -512,15 +525,15 @@ fn Model.serve(edit self) {
       @promise(number, place.member)
       if @master(place.strain) is some(master) {
         if @is_held(master) {
-          @master_events.add(:held_with_others)
+          @events.add(:master_held_with_others)
         } else if master > number {
-          @master_events.add(:skipped)
+          @events.add(:master_skipped)
         }
       }
 
-      if still_waiting.any(ahead => ahead.strain == place.strain) { @turns.add(:overtaken) }
+      if still_waiting.any(ahead => ahead.strain == place.strain) { @events.add(:overtaken) }
     } else {
-      if newest is not none { @turns.add(:passed_over) }
+      if newest is not none { @events.add(:passed_over) }
       still_waiting.push(place)
     }
   }
@@ -532,12 +545,12 @@ fn Model.serve(edit self) {
 
 fn Model.note_refusal(edit self, step: Step, member: Int, number: Int) {
   strain = @at(number).strain
-  if step is :reserve and @at(number).is_master { @master_events.add(:refused) }
+  if step is :reserve and @at(number).is_master { @events.add(:master_refused) }
   if step is not :reserve or not @free(strain).has(number) or @has_strain(member, strain) { return }
   is_overdue = @open_loans(member).any(it => @is_overdue(it))
   is_full = @open_loans(member).size == 3
   if is_overdue != is_full {
-    @turns.add(if is_full { :refused_at_limit } else { :refused_as_overdue })
+    @events.add(if is_full { :refused_at_limit } else { :refused_as_overdue })
   }
 }
 
@@ -761,7 +774,8 @@ test "the server agrees with a plain model, on one strain's busy day" with scena
   set_time_limit(5m)
   seed = u64(each(1..=4))
   play(() => {
-    expect play_story(seed, busy_day, 200, strain_count: 1, borrower_count: 3).turns.has(:repaid)
+    model = play_story(seed, busy_day, 200, strain_count: 1, borrower_count: 3)
+    expect model.events.has(:repaid)
   })
 }
 
@@ -776,11 +790,11 @@ const season: List<Step> = [
 test "the server agrees with a plain model, over a season with four strains" with scenarios {
   set_time_limit(5m)
 
-  // About one story in four takes every turn. If a change to the steps loses one, find other seeds.
+  // About one story in four misses no event. If a change to the steps loses one, find other seeds.
   seed = u64(each(5, 9, 11, 18))
   play(() => {
-    turns = play_story(seed, season, 300, strain_count: 4, borrower_count: 4).turns
-    expect Turn.all.filter(turn => not turns.has(turn)).is_empty()
+    model = play_story(seed, season, 300, strain_count: 4, borrower_count: 4)
+    expect model.missed(:lending).is_empty()
   })
 }
 
@@ -795,7 +809,8 @@ test "the server agrees with a plain model, when plates are lost and members lea
   set_time_limit(5m)
   seed = u64(each(1..=3))
   play(() => {
-    expect play_story(seed, bad_year, 200, strain_count: 2, borrower_count: 3).turns.has(:kept_turn)
+    model = play_story(seed, bad_year, 200, strain_count: 2, borrower_count: 3)
+    expect model.events.has(:kept_turn)
   })
 }
 
@@ -810,11 +825,11 @@ const outbreak: List<Step> = [
 test "the server agrees with a plain model, when holds are cleared and confirmed" with scenarios {
   set_time_limit(5m)
 
-  // Each of these stories takes every twist but one.
-  (seed, missed) = each((2, Twist.recovered), (3, :turns_kept_together), (5, :turns_kept_together))
+  // Each of these stories misses just one event.
+  (seed, missed) = each((2, Event.recovered), (3, :turns_kept_together), (5, :turns_kept_together))
   play(() => {
-    twists = play_story(u64(seed), outbreak, 300, strain_count: 1, borrower_count: 4).twists
-    expect Twist.all.filter(twist => not twists.has(twist)) == [missed]
+    model = play_story(u64(seed), outbreak, 300, strain_count: 1, borrower_count: 4)
+    expect model.missed(:holds) == [missed]
   })
 }
 
@@ -828,11 +843,12 @@ const kept_back: List<Step> = [
 test "the server agrees with a plain model, when strains have masters" with scenarios {
   set_time_limit(5m)
 
-  // Each of these stories has every event but one.
-  (seed, missed) = each((3, MasterEvent.discarded), (5, :held_with_others), (8, :condemned))
+  // Each of these stories misses just one event.
+  (seed, missed) =
+    each((3, Event.master_discarded), (5, :master_held_with_others), (8, :master_condemned))
   play(() => {
     model = play_story(u64(seed), kept_back, 250, strain_count: 2, borrower_count: 4)
-    expect MasterEvent.all.filter(event => not model.master_events.has(event)) == [missed]
+    expect model.missed(:masters) == [missed]
   })
 }
 
@@ -850,8 +866,8 @@ test "the server agrees with a plain model, when daughters are held before inspe
   // Each of these stories comes to every refusal.
   seed = u64(each(3..=6))
   play(() => {
-    refusals = play_story(seed, sealed_at_home, 250, strain_count: 4, borrower_count: 3).refusals
-    expect Advice.all.filter(advice => not refusals.has(advice)).is_empty()
+    model = play_story(seed, sealed_at_home, 250, strain_count: 4, borrower_count: 3)
+    expect model.missed(:advice).is_empty()
   })
 }
 
