@@ -22,7 +22,7 @@ import ./register
 import ./repayments
 import ./waiting
 
-type Step =
+type Action =
   | reserve
   | cancel
   | hand_over
@@ -37,8 +37,6 @@ type Step =
   | choose_master
   | make_ordinary
   | hold
-  | hold_near_loan
-  | hold_daughter
   | lift
   | clear
   | confirm
@@ -47,6 +45,17 @@ type Step =
   | leave_and_return
   | next_day
   | next_week
+
+// `member` takes the step, unless it's the keeper's to take. One that's about a strain takes the
+// plate's. Whatever the step, the plate and its strain are compared afterwards.
+data Step {
+  action: Action,
+  member: Int,
+  plate: Int,
+  hold: Int? = none,  // the one to lift, clear from or confirm
+}
+
+fn Step.hold_id(self) -> Int { @hold else panic("that step is about a hold") }
 
 type Subject = lending | holds | masters | advice
 
@@ -157,11 +166,6 @@ fn Model.covers(self, id: Int, number: Int) -> Bool {
   hold = @holds.get(id) else return false
   if hold.cleared.has(number) { return false }
   number == hold.suspect or (@at(number).parent is some(parent) and @covers(id, parent))
-}
-
-// The hold to try clearing this plate from, which is the oldest that covers it if there's one.
-fn Model.hold_over(self, number: Int) -> Int {
-  @holds.keys().filter(id => @covers(id, number)).min() else 1
 }
 
 fn Model.clean(self, strain: Int, status: Status) -> List<Int> {
@@ -276,12 +280,11 @@ fn Model.can_go_out(self, number: Int) -> Bool {
   not @is_held(number) and @clean(strain, :reserved).size + @clean(strain, :shelved).size > 1
 }
 
-// A step that's about a strain takes the plate's, and :lift and :confirm take the number as a
-// hold's.
-fn Model.allows(self, step: Step, member: Int, number: Int) -> Bool {
+fn Model.allows(self, step: Step) -> Bool {
+  (member, number) = (step.member, step.plate)
   plate = @at(number)
   strain = plate.strain
-  match step {
+  match step.action {
     :reserve =>
       plate.status is :shelved and @may_borrow(member, strain) and @free(strain).has(number)
     :cancel => plate.status is :reserved and (plate.borrower == member or member == the_keeper)
@@ -295,22 +298,22 @@ fn Model.allows(self, step: Step, member: Int, number: Int) -> Bool {
     :transfer | :discard => plate.status is :shelved | :reserved
     :choose_master => plate.status is :shelved
     :make_ordinary => plate.is_master
-    :lift | :confirm => @holds.has(number)
+    :lift | :confirm => @holds.has(step.hold_id())
     :clear => not plate.is_condemned
-      and @covers(@hold_over(number), number)
-      and @holds.get(@hold_over(number))?.suspect != number
+      and @covers(step.hold_id(), number)
+      and @holds.get(step.hold_id())?.suspect != number
     :wait => not @has_strain(member, strain)
     :leave_and_return => member != the_keeper
-    :original | :hold | :hold_near_loan | :hold_daughter | :stop_waiting | :next_day | :next_week =>
-      true
+    :original | :hold | :stop_waiting | :next_day | :next_week => true
   }
 }
 
-fn Model.take_step(edit self, step: Step, member: Int, number: Int) {
+fn Model.take_step(edit self, step: Step) {
+  (member, number) = (step.member, step.plate)
   plate = @at(number)
   place = Place { strain: plate.strain, member }
   were_held = @plates.keys().filter(it => @is_held(it))
-  match step {
+  match step.action {
     :reserve => @promise(number, member)
     :cancel => {
       if plate.borrower != member and not @can_go_out(number) { @keep_turn(number) }
@@ -342,10 +345,10 @@ fn Model.take_step(edit self, step: Step, member: Int, number: Int) {
       @plates[number] = ModelPlate { ..plate, is_master: true }
     }
     :make_ordinary => @plates[number] = ModelPlate { ..plate, is_master: false }
-    :hold | :hold_near_loan | :hold_daughter => @place_hold(number)
-    :lift => @lift(number)
-    :clear => @clear(number)
-    :confirm => @confirm(number)
+    :hold => @place_hold(number)
+    :lift => @lift(step.hold_id())
+    :clear => @clear(step.hold_id(), number)
+    :confirm => @confirm(step.hold_id())
     :wait => if not @queue.has(place) { @queue.push(place) }
     :stop_waiting => @queue.retain(other => other != place)
     :leave_and_return => {
@@ -372,8 +375,7 @@ fn Model.give_time(edit self, number: Int) {
   }
 }
 
-fn Model.clear(edit self, number: Int) {
-  id = @hold_over(number)
+fn Model.clear(edit self, id: Int, number: Int) {
   hold = @holds.get(id) else panic("it's standing")
   branch = @plates.keys().filter(it => @covers(id, it) and @descends_from(it, number))
   @holds[id] = ModelHold { ..hold, cleared: hold.cleared + [number] }
@@ -543,10 +545,12 @@ fn Model.serve(edit self) {
   @changes += 1
 }
 
-fn Model.note_refusal(edit self, step: Step, member: Int, number: Int) {
+fn Model.note_refusal(edit self, step: Step) {
+  (member, number) = (step.member, step.plate)
   strain = @at(number).strain
-  if step is :reserve and @at(number).is_master { @events.add(:master_refused) }
-  if step is not :reserve or not @free(strain).has(number) or @has_strain(member, strain) { return }
+  if step.action is not :reserve { return }
+  if @at(number).is_master { @events.add(:master_refused) }
+  if not @free(strain).has(number) or @has_strain(member, strain) { return }
   is_overdue = @open_loans(member).any(it => @is_overdue(it))
   is_full = @open_loans(member).size == 3
   if is_overdue != is_full {
@@ -554,11 +558,12 @@ fn Model.note_refusal(edit self, step: Step, member: Int, number: Int) {
   }
 }
 
-fn send(model: Model, keeper: TestClient, member: TestClient, step: Step, number: Int) -> Reply {
+fn send(model: Model, members: [TestClient], step: Step) -> Reply {
+  (keeper, member, number) = (members[the_keeper], members[step.member], step.plate)
   record = keeper.send(Server.register.record(number))
   (status, strain) = (record.plate.status, record.strain_id)
   loan = Seen.of(record.loan else Loan { number, status, borrower_id: "", deadline: none })
-  match step {
+  match step.action {
     :reserve => member.post_call(Server.loans.reserve(number))
     :cancel => member.post_call(Server.loans.cancel(loan))
     :hand_over => keeper.post_call(Server.loans.hand_over(loan))
@@ -574,13 +579,14 @@ fn send(model: Model, keeper: TestClient, member: TestClient, step: Step, number
       keeper.post_call(Server.accession.discard(Seen.of(Specimen { number, status }), "Dry"))
     :choose_master => keeper.post_call(Server.masters.choose(number))
     :make_ordinary => keeper.post_call(Server.masters.make_ordinary(number))
-    :hold | :hold_near_loan | :hold_daughter => keeper.post_call(Server.holds.place(number, "Mold"))
-    :lift => keeper.post_call(Server.holds.lift(number, "Clean"))
-    :clear => keeper.post_call(Server.holds.clear(model.hold_over(number), number, "Clean"))
+    :hold => keeper.post_call(Server.holds.place(number, "Mold"))
+    :lift => keeper.post_call(Server.holds.lift(step.hold_id(), "Clean"))
+    :clear => keeper.post_call(Server.holds.clear(step.hold_id(), number, "Clean"))
     :confirm => {
-      if not model.holds.has(number) { return keeper.post_call(Server.holds.review(number)) }
-      expect forecast_counts(keeper, number) == model.forecast(number)
-      seen = Seen.of(keeper.send(Server.holds.review(number)).forecast)
+      id = step.hold_id()
+      if not model.holds.has(id) { return keeper.post_call(Server.holds.review(id)) }
+      expect forecast_counts(keeper, id) == model.forecast(id)
+      seen = Seen.of(keeper.send(Server.holds.review(id)).forecast)
       keeper.post_call(Server.confirmation.confirm(seen, "Mold"))
     }
     :wait => member.post_call(Server.waiting.join(strain))
@@ -683,72 +689,108 @@ fn stock(strain_count: Int) -> Model {
   model
 }
 
+// Which plates a story's holds are mostly placed on.
+type Suspects = any_plate | near_a_loan | awaiting_inspection
+
+// What a story's steps are drawn from. An action that's listed twice comes up twice as often.
+data Mix { actions: List<Action>, suspects: Suspects = :any_plate }
+
+fn draw_step(model: Model, mix: Mix, borrower_count: Int, edit rng: random.Rng) -> Step {
+  (action, member) = (mix.actions[rng.below(mix.actions.size)], rng.below(borrower_count))
+  all = candidates(model, action, member)
+  fitting = all.filter(step => {
+    if action is :hold { is_suspect(model, mix.suspects, step.plate) } else { model.allows(step) }
+  })
+
+  // One step in four needn't fit, so that refusals are tried too.
+  choices = if fitting.is_empty() {
+    near_misses(model, all)
+  } else if rng.below(4) == 0 {
+    all
+  } else {
+    fitting
+  }
+
+  choices[rng.below(choices.size)]
+}
+
+// Each way to try the action, whether or not it would be allowed.
+fn candidates(model: Model, action: Action, member: Int) -> List<Step> {
+  match action {
+    // With as many numbers as there are plates, some are of holds that have ended or are to come.
+    :lift | :confirm => List.filled_by(model.plates.size, index => {
+      hold = index + 1
+      Step { action, member, plate: model.holds.get(hold)?.suspect else 1, hold }
+    })
+    :clear => model.plates.keys().map(plate => {
+      oldest = model.holds.keys().filter(id => model.covers(id, plate)).min()
+      Step { action, member, plate, hold: oldest else 1 }
+    })
+    else => model.plates.keys().map(plate => Step { action, member, plate })
+  }
+}
+
+fn is_suspect(model: Model, suspects: Suspects, number: Int) -> Bool {
+  match suspects {
+    :any_plate => true
+    :near_a_loan => is_near_loan(model, number)
+    :awaiting_inspection => model.at(number).status is :awaiting
+  }
+}
+
 // Whether it's an ancestor of a plate that's reserved or on loan, such a plate, or its daughter.
-fn Model.is_near_loan(self, number: Int) -> Bool {
-  @plates.any((it, plate) => {
-    plate.status is :reserved | :lent and (@descends_from(it, number) or @at(number).parent == it)
+fn is_near_loan(model: Model, number: Int) -> Bool {
+  model.plates.any((it, plate) => {
+    plate.status is :reserved | :lent
+      and (model.descends_from(it, number) or model.at(number).parent == it)
   })
 }
 
-// The plates to try the step on, which are mostly those that it's allowed on. A member who may not
-// borrow asks for one that's free, so that their own limits are what refuses them.
-fn Model.choices(self, step: Step, member: Int, edit rng: random.Rng) -> List<Int> {
-  all = @plates.keys()
-  fitting = all.filter(it => match step {
-    :hold_near_loan => @is_near_loan(it)
-    :hold_daughter => @at(it).status is :awaiting
-    else => @allows(step, member, it)
+// A member who may not borrow asks for a plate that's free, so that their own limits are what
+// refuses them. For any other refusal, one step is as good as another.
+fn near_misses(model: Model, steps: [Step]) -> List<Step> {
+  near = steps.filter(step => {
+    strain = model.at(step.plate).strain
+    step.action is :reserve
+      and model.free(strain).has(step.plate)
+      and not model.has_strain(step.member, strain)
   })
 
-  if not fitting.is_empty() {
-    return if rng.below(4) == 0 { all } else { fitting }
-  }
-
-  near = all.filter(it => @free(@at(it).strain).has(it) and not @has_strain(member, @at(it).strain))
-  if step is :reserve and not near.is_empty() { near } else { all }
+  if near.is_empty() { steps } else { near }
 }
 
 // Returns the model as the story left it. Only the first `borrower_count` people act as members.
-fn play_story(
-  seed: u64,
-  steps: [Step],
-  length: Int,
-  strain_count: Int,
-  borrower_count: Int,
-) -> Model {
+fn play_story(seed: u64, mix: Mix, length: Int, strain_count: Int, borrower_count: Int) -> Model {
   began = Moment.from_ms(checkpoint().at)
   var rng = random.new(seed), model = stock(strain_count)
   for name in names[..the_keeper] { _ = joined(name) }
   var members = names.map(name => signed_in(name))
 
   for count in 1..=length {
-    (step, member) = (steps[rng.below(steps.size)], rng.below(borrower_count))
-    choices = model.choices(step, member, edit rng)
-    number = choices[rng.below(choices.size)]
-
-    if step is :next_day | :next_week {
-      move_clock(if step is :next_day { 24h } else { 24h * 7 })
+    step = draw_step(model, mix, borrower_count, edit rng)
+    if step.action is :next_day | :next_week {
+      move_clock(if step.action is :next_day { 24h } else { 24h * 7 })
       wait(5s)                                      // for the jobs that are now due
       members = names.map(name => signed_in(name))  // A session lasts only 30 days.
-      model.take_step(step, member, number)
-    } else if step is :leave_and_return {
+      model.take_step(step)
+    } else if step.action is :leave_and_return {
       keeper = copy members[the_keeper]
       for is_disabled in [true, false] {
-        keeper.send(Server.people.set_disabled(id_of(keeper, names[member]), is_disabled))
+        keeper.send(Server.people.set_disabled(id_of(keeper, names[step.member]), is_disabled))
       }
 
-      members[member] = signed_in(names[member])
-      model.take_step(step, member, number)
-    } else if model.allows(step, member, number) {
+      members[step.member] = signed_in(names[step.member])
+      model.take_step(step)
+    } else if model.allows(step) {
       (credits, notice_counts) = (model.credits(), members.map(it => told(it).size))
-      expect send(model, members[the_keeper], members[member], step, number).status() == 200
-      model.take_step(step, member, number)
+      expect send(model, members, step).status() == 200
+      model.take_step(step)
       for borrower in model.set_back_since(credits) {
         expect told(members[borrower]).size > notice_counts[borrower]
       }
     } else {
-      expect 400 <= send(model, members[the_keeper], members[member], step, number).status() < 500
-      model.note_refusal(step, member, number)
+      expect 400 <= send(model, members, step).status() < 500
+      model.note_refusal(step)
     }
 
     if count % 70 == 0 {
@@ -756,7 +798,7 @@ fn play_story(
       start([])
     }
 
-    compare(model, members, began, number)
+    compare(model, members, began, step.plate)
   }
 
   compare_warnings(model, members)
@@ -765,10 +807,12 @@ fn play_story(
 }
 
 // A step that moves a loan along comes up more often, so that stories get as far as repayment.
-const busy_day: List<Step> = [
-  :reserve, :reserve, :cancel, :hand_over, :hand_over, :register, :register, :register, :pass,
-  :pass, :pass, :reject, :original, :transfer, :discard, :hold, :lift, :lift, :wait,
-]
+const busy_day = Mix {
+  actions: [
+    :reserve, :reserve, :cancel, :hand_over, :hand_over, :register, :register, :register, :pass,
+    :pass, :pass, :reject, :original, :transfer, :discard, :hold, :lift, :lift, :wait,
+  ],
+}
 
 test "the server agrees with a plain model, on one strain's busy day" with scenarios {
   set_time_limit(5m)
@@ -780,12 +824,14 @@ test "the server agrees with a plain model, on one strain's busy day" with scena
 }
 
 // Members borrow more than they repay here, so that they reach their limits and fall behind.
-const season: List<Step> = [
-  :reserve, :reserve, :reserve, :reserve, :reserve, :cancel, :hand_over, :hand_over, :hand_over,
-  :extend, :write_off, :register, :register, :register, :register, :pass, :pass, :pass, :reject,
-  :original, :transfer, :discard, :hold, :lift, :lift, :wait, :wait, :wait, :wait, :stop_waiting,
-  :next_day, :next_day, :next_week, :next_week, :next_week,
-]
+const season = Mix {
+  actions: [
+    :reserve, :reserve, :reserve, :reserve, :reserve, :cancel, :hand_over, :hand_over, :hand_over,
+    :extend, :write_off, :register, :register, :register, :register, :pass, :pass, :pass, :reject,
+    :original, :transfer, :discard, :hold, :lift, :lift, :wait, :wait, :wait, :wait, :stop_waiting,
+    :next_day, :next_day, :next_week, :next_week, :next_week,
+  ],
+}
 
 test "the server agrees with a plain model, over a season with four strains" with scenarios {
   set_time_limit(5m)
@@ -799,11 +845,13 @@ test "the server agrees with a plain model, over a season with four strains" wit
 }
 
 // Plates are lost faster than they're collected here, so kept turns pile up, and members leave.
-const bad_year: List<Step> = [
-  :reserve, :reserve, :wait, :wait, :wait, :stop_waiting, :cancel, :hand_over, :original, :original,
-  :transfer, :discard, :discard, :discard, :hold, :hold, :lift, :next_week, :next_week,
-  :leave_and_return,
-]
+const bad_year = Mix {
+  actions: [
+    :reserve, :reserve, :wait, :wait, :wait, :stop_waiting, :cancel, :hand_over, :original,
+    :original, :transfer, :discard, :discard, :discard, :hold, :hold, :lift, :next_week, :next_week,
+    :leave_and_return,
+  ],
+}
 
 test "the server agrees with a plain model, when plates are lost and members leave" with scenarios {
   set_time_limit(5m)
@@ -815,12 +863,15 @@ test "the server agrees with a plain model, when plates are lost and members lea
 }
 
 // Holds are cleared and confirmed here, and new plates come fast enough to replace those lost.
-const outbreak: List<Step> = [
-  :reserve, :reserve, :reserve, :reserve, :reserve, :hand_over, :hand_over, :register, :register,
-  :register, :pass, :pass, :pass, :reject, :original, :transfer, :transfer, :transfer,
-  :hold_near_loan, :hold_near_loan, :hold_near_loan, :clear, :clear, :clear, :confirm, :confirm,
-  :lift, :wait, :wait, :next_day, :next_week,
-]
+const outbreak = Mix {
+  actions: [
+    :reserve, :reserve, :reserve, :reserve, :reserve, :hand_over, :hand_over, :register, :register,
+    :register, :pass, :pass, :pass, :reject, :original, :transfer, :transfer, :transfer, :hold,
+    :hold, :hold, :clear, :clear, :clear, :confirm, :confirm, :lift, :wait, :wait, :next_day,
+    :next_week,
+  ],
+  suspects: :near_a_loan,
+}
 
 test "the server agrees with a plain model, when holds are cleared and confirmed" with scenarios {
   set_time_limit(5m)
@@ -834,11 +885,13 @@ test "the server agrees with a plain model, when holds are cleared and confirmed
 }
 
 // The keeper often changes masters here, and loses some, while members wait for the other plates.
-const kept_back: List<Step> = [
-  :choose_master, :choose_master, :choose_master, :make_ordinary, :reserve, :reserve, :reserve,
-  :wait, :wait, :wait, :cancel, :cancel, :hand_over, :write_off, :register, :pass, :original,
-  :transfer, :transfer, :discard, :discard, :hold, :hold, :clear, :confirm, :lift, :next_week,
-]
+const kept_back = Mix {
+  actions: [
+    :choose_master, :choose_master, :choose_master, :make_ordinary, :reserve, :reserve, :reserve,
+    :wait, :wait, :wait, :cancel, :cancel, :hand_over, :write_off, :register, :pass, :original,
+    :transfer, :transfer, :discard, :discard, :hold, :hold, :clear, :confirm, :lift, :next_week,
+  ],
+}
 
 test "the server agrees with a plain model, when strains have masters" with scenarios {
   set_time_limit(5m)
@@ -853,11 +906,13 @@ test "the server agrees with a plain model, when strains have masters" with scen
 }
 
 // Daughters are held more often than they're inspected here, while their growers' loans run out.
-const sealed_at_home: List<Step> = [
-  :reserve, :reserve, :hand_over, :hand_over, :register, :register, :register, :register, :pass,
-  :reject, :original, :transfer, :hold_daughter, :hold_daughter, :lift, :confirm, :next_day,
-  :next_week, :next_week,
-]
+const sealed_at_home = Mix {
+  actions: [
+    :reserve, :reserve, :hand_over, :hand_over, :register, :register, :register, :register, :pass,
+    :reject, :original, :transfer, :hold, :hold, :lift, :confirm, :next_day, :next_week, :next_week,
+  ],
+  suspects: :awaiting_inspection,
+}
 
 test "the server agrees with a plain model, when daughters are held before inspection"
     with scenarios {
