@@ -97,7 +97,13 @@ fn holds_on(db: State, plate: Plate, stamps: [records.Stamp]) -> List<HoldNote> 
   notes
 }
 
-fn ending_for(id: Int, hold: Hold, plate: Plate, stamps: [records.Stamp], spoiled_at: Moment?) -> Ending? {
+fn ending_for(
+  id: Int,
+  hold: Hold,
+  plate: Plate,
+  stamps: [records.Stamp],
+  spoiled_at: Moment?,
+) -> Ending? {
   if hold.clearings.first_where(it => plate.is_in_line_of(it.branch)) is some(clearing) {
     // A clearing's finding is saved only in its stamps, and a spoiled plate gets none.
     finding = stamps.first_where(it => it.hold == id)?.remark else ""
