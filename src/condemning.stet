@@ -127,7 +127,7 @@ fn Setback.news(self) -> Text {
 // Every reservation lasts as long, so the earliest deadline is the first turn to be kept.
 pub fn State.condemn_all(edit self, edit tx: saved_state.Tx, id: Int, hold: Hold, finding: Reason) {
   claim @has_only_condemned(old self, id, hold) and @has_only_kept_turns(old self)
-  claim if (old self).has_sound_masters() { @has_sound_masters() }
+  claim if (old self).has_consistent_masters() { @has_consistent_masters() }
   claim if succeeds {
     every number: Int {
       if (old self).is_covered_in_strain(number, hold) { @is_condemned_at(number) }
@@ -138,7 +138,7 @@ pub fn State.condemn_all(edit self, edit tx: saved_state.Tx, id: Int, hold: Hold
   in_turn = @undecided_under(hold).sorted_by(it => (it.deadline else now, it.number))
   for done, listed in in_turn {
     invariant @has_only_condemned(old self, id, hold) and @has_only_kept_turns(old self)
-    invariant if (old self).has_sound_masters() { @has_sound_masters() }
+    invariant if (old self).has_consistent_masters() { @has_consistent_masters() }
     invariant every at in 0..done { @is_condemned_at(in_turn[at].number) }
 
     plate = @find_plate(listed.number) else panic("a plate is never deleted")

@@ -45,7 +45,8 @@ fn condemns_all_covered(before: State, after: State) -> Bool {
   })
 }
 
-fn clears_only_sound_plates(before: State, after: State) -> Bool {
+// This doesn't call `is_spoiled`, so that a slip there can't change both the code and the rule.
+fn clears_no_spoiled_plate(before: State, after: State) -> Bool {
   after.stamps.all_changes(before.stamps, ((number, _), _, now) => {
     if now?.mark != :cleared { return true }
     before.plates.get(number) is some(plate)

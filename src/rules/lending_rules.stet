@@ -117,7 +117,7 @@ fn borrowers_asked(before: State, after: State, user_id: Str) -> Bool {
 
 // A plate has a borrower just when it's promised or has gone out, and a deadline just while its
 // loan is open. This names the statuses itself, so as to share no helper with the code.
-spec fn State.has_sound_loans(self) -> Bool {
+spec fn State.has_consistent_loans(self) -> Bool {
   every number: Int {
     if @plates.row(number) is some(plate) {
       (@borrowers.row(number) is not none)
@@ -129,7 +129,7 @@ spec fn State.has_sound_loans(self) -> Bool {
   }
 }
 
-pub proof fn new_library_has_sound_loans() { claim State {}.has_sound_loans() }
+pub proof fn new_library_has_consistent_loans() { claim State {}.has_consistent_loans() }
 
 fn borrowers_match(before: State, after: State) -> Bool {
   after.plates.all_changes(before.plates, (number, _, _) => after.borrower_matches(number))
@@ -158,7 +158,7 @@ fn keeps_a_clean_plate(before: State, after: State) -> Bool {
 }
 
 // Each master is on its own strain's shelf, so it's neither reserved nor gone.
-spec fn State.has_sound_masters(self) -> Bool {
+spec fn State.has_consistent_masters(self) -> Bool {
   every strain_id: Int {
     if @masters.row(strain_id) is some(number) {
       @plates.row(number) is some(plate)
@@ -168,7 +168,7 @@ spec fn State.has_sound_masters(self) -> Bool {
   }
 }
 
-pub proof fn new_library_has_sound_masters() { claim State {}.has_sound_masters() }
+pub proof fn new_library_has_consistent_masters() { claim State {}.has_consistent_masters() }
 
 fn masters_are_shelved(before: State, after: State) -> Bool {
   after.masters.all_changes(
