@@ -43,7 +43,7 @@ Reserving and waiting:
 
 - A member may have 3 plates reserved or on loan, one of each strain. While a loan is overdue they can't reserve, but can collect a plate that they reserved earlier.
 - A reservation has to leave a clean plate that's promised to nobody. If a hold or a discard then takes that one, the last clean plate stays in the library even though it's reserved.
-- A reservation's 7 days run even while its plate is held. Every deadline has 24 hours' grace, so that the day that's shown is good to its end in any time zone.
+- A reservation's 7 days run even while its plate is held. A loan's 28 count from the handover, and an extension's 14 from the due date, or from today if that has passed. Every deadline has 24 hours' grace, so that the day that's shown is good to its end in any time zone.
 - When a plate comes free, it's reserved for whoever has waited longest for the strain, who gets the newest plate other than the master. Someone who can't borrow just then is passed over, and keeps their place.
 - Someone who has had 10 turns in 24 hours can't join another list until that's no longer so. They keep their places, and can still keep a turn or reserve a free plate.
 - A member keeps their turn if their reserved plate is discarded or condemned, or if the reservation lapses or the keeper cancels it while the plate is held or is the last clean one. They go on the strain's list behind earlier kept turns and ahead of everyone who joined, and their notice says so and gives the cause. The turns from one confirmation go by earliest reservation, and then by lowest plate number. Canceling your own reservation keeps no turn, even for a keeper. A keeper who discards their own reserved plate does keep it, with no notice.
